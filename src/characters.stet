@@ -1,0 +1,45 @@
+// Positions in a text, and the kinds of character that the other modules look for.
+import unicode
+
+// A range of bytes, which includes its start but not its end.
+pub data Span { start: Size, end: Size } where start <= end
+
+pub fn char_at(text: Str, at: Size) -> Char? {
+  var rest = text[at..]
+  rest.next_char()
+}
+
+pub fn char_before(text: Str, at: Size) -> Char? {
+  var rest = text[..at]
+  rest.next_back()
+}
+
+// Returns where the run of characters that starts at `start` and passes the test ends.
+pub fn skip_while(text: Str, start: Size, passes: fn(Char) -> Bool) -> Size {
+  start + unicode.split_prefix_where(text[start..], passes).0.size
+}
+
+pub const soft_hyphen = "\u{ad}"
+
+// Soft hyphens count as parts of a word, and so do the dots of an umlaut that are stored apart.
+pub fn is_word_char(c: Char) -> Bool {
+  unicode.is_letter(c) or c.is_digit() or c is '\u{ad}' | '\u{300}'..='\u{36f}'
+}
+
+pub fn is_white(c: Char) -> Bool { c.is_space() or unicode.category(c) == :space_separator }
+
+pub fn is_capitalized(word: Str) -> Bool { char_at(word, 0) is some(c) and unicode.is_upper(c) }
+
+pub fn is_all_capitals(word: Str) -> Bool {
+  not word.chars.any(c => unicode.is_lower(c)) and word.chars.any(c => unicode.is_upper(c))
+}
+
+pub fn capitalized(word: Str) -> Text {
+  first = word.first_chars(1)
+  "{unicode.upper(first)}{word[first.size..]}"
+}
+
+pub fn uncapitalized(word: Str) -> Text {
+  first = word.first_chars(1)
+  "{unicode.lower(first)}{word[first.size..]}"
+}

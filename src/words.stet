@@ -1,0 +1,122 @@
+// Splits a text into words. A star, colon or slash that can be part of an inclusive form goes into
+// its word here, so that it's never taken for emphasis. Any other stays in the gap between words.
+import unicode
+import ./characters {
+  Span, char_at, is_all_capitals, is_white, is_word_char, skip_while, soft_hyphen,
+}
+
+// What separates a word from the one before it.
+pub type Gap =
+  | space  // There's only white space, perhaps with emphasis marks or a link's brackets.
+  | comma  // A clause may start here.
+  | sentence
+  | paragraph
+  | other
+
+pub data Word {
+  span: Span,
+  source: Str,
+  text: Text,  // It's in NFC, without soft hyphens, and has a bare star for each mark.
+  key: Text,   // This is `text` in lower case.
+  gap: Gap,
+  has_odd_mark: Bool,  // Its mark is an underscore, or is mixed up with emphasis marks.
+}
+
+pub fn Word.is_marked(self) -> Bool { @key.has('*') }
+
+pub fn Word.starts_sentence(self) -> Bool { @gap is :sentence | :paragraph }
+
+const marks = ["*", "\\*", ":", "/", "/-"]
+const emphasis_marks = ascii_set("*_~[]")
+
+// These follow "in" to leave the number open, as in "Bürger*in(nen)".
+const optional_plurals = ["(nen)", "/nen", "/-nen", "/innen", "/-innen", "*nen", ":nen"]
+
+pub fn split(text: Str) -> List<Word> {
+  var words = List<Word>(), gap_start: Size = 0
+  loop {
+    start = skip_while(text, gap_start, c => not is_word_char(c))
+    if start == text.size { return words }
+    gap = if words.is_empty() { Gap.paragraph } else { classify(text[gap_start..start]) }
+    word = read_word(text, start, gap)
+    gap_start = word.span.end
+    words.push(word)
+  }
+}
+
+fn read_word(text: Str, start: Size, gap: Gap) -> Word {
+  var end = end_of_letters(text, start), has_odd_mark = false
+  var spelling = normalized(text[start..end])
+  loop {
+    mark_end = end_of_mark(text, end)
+    part_end = end_of_letters(text, mark_end)
+    part = normalized(text[mark_end..part_end])
+    if mark_end == end or not is_noun_ending(part) { break }
+    if not marks.has(text[end..mark_end]) { has_odd_mark = true }
+    spelling.add("*{part}")
+    end = part_end
+    if part == "in" and optional_plural(text, end) is some(plural) {
+      spelling.add("(nen)")
+      end += plural.size
+      break
+    }
+  }
+
+  key = unicode.lower_simple(spelling)
+  Word {
+    span: Span { start, end },
+    source: text[start..end],
+    text: spelling,
+    key,
+    gap,
+    has_odd_mark,
+  }
+}
+
+// A word includes its inner hyphens, and the last one of "Schüler- und Elternrat".
+fn end_of_letters(text: Str, start: Size) -> Size {
+  var end = skip_while(text, start, c => is_word_char(c))
+  while end > start and text.get(end) == '-' and char_at(text, end + 1) is some(next) {
+    if is_white(next) or next is ',' | '/' | ')' { return end + 1 }
+    if not is_word_char(next) { break }
+    end = skip_while(text, end + 1, c => is_word_char(c))
+  }
+
+  end
+}
+
+fn end_of_mark(text: Str, start: Size) -> Size {
+  if text[start..].starts_with("/-") { return start + 2 }
+  skip_while(text, start, c => c is '*' | ':' | '/' | '_' | '\\')
+}
+
+fn normalized(letters: Str) -> Text {
+  if letters.bytes.is_ascii() { letters } else { unicode.nfc(letters.replace(soft_hyphen, "")) }
+}
+
+// The rest of a compound may follow the ending, but "Minister/Innenminister" is two words.
+fn is_noun_ending(part: Str) -> Bool {
+  lower = part.lower_ascii()
+  lower.cut('-').0 is "in" | "innen"
+    or part.starts_with("innen")
+    or (lower.starts_with("innen") and is_all_capitals(part))
+}
+
+fn optional_plural(text: Str, at: Size) -> Str? {
+  plural = try optional_plurals.first_where(ending => text[at..].starts_with(ending))
+  if char_at(text, at + plural.size) is some(next) and is_word_char(next) { none } else { plural }
+}
+
+fn classify(gap: Str) -> Gap {
+  if gap == " " { return :space }
+  lines = gap.split('\n').list()
+  if lines.size > 2 and lines[1..lines.size - 1].any(line => line.is_blank()) { return :paragraph }
+
+  punctuation = gap.trim_chars(emphasis_marks)
+  if not punctuation.is_empty() and punctuation.chars.all(c => is_white(c)) { return :space }
+
+  starts_list_item = lines.size > 1 and lines[lines.size - 1].chars.any(c => not is_white(c))
+  if gap.chars.any(c => c is ',' | ';' | '(' | '–' | '—') { return :comma }
+  if starts_list_item or gap.chars.any(c => c is '.' | '!' | '?' | ':' | '|') { return :sentence }
+  if gap.has('-') { :comma } else { :other }
+}

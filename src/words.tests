@@ -1,0 +1,51 @@
+fn spellings(text: Str) -> Text { split(text).map(word => word.text).join(" ") }
+
+test "every mark is read as the same one" {
+  mark = each("*", "\\*", ":", "/", "/-")
+  expect spellings("Ärzt{mark}in, Bürger{mark}innenbüro") == "Ärzt*in Bürger*innenbüro"
+}
+
+test "emphasis and punctuation stay outside of words" {
+  expect spellings("*Bürger*innen* und **Lehrer*in**") == "Bürger*innen und Lehrer*in"
+  expect spellings("*Lehrer* in un*glaub*lich") == "Lehrer in un glaub lich"
+  expect spellings("Hinweis:Bürger*innen/Eltern") == "Hinweis Bürger*innen Eltern"
+  expect spellings("Minister/Innenminister Lehrer/intern") == "Minister Innenminister Lehrer intern"
+}
+
+test "hyphens, capitals and other spellings" {
+  expect spellings("IT-Berater*innen- und Lehrer*in--so") == "IT-Berater*innen- und Lehrer*in so"
+  expect spellings("BÜRGER*INNENBÜRO Bürger*Innen") == "BÜRGER*INNENBÜRO Bürger*Innen"
+  expect spellings("Bu\u{308}r\u{ad}ger:innen") == "Bürger*innen"
+  expect spellings("Lehrer/-in/-innen Lehrer*in(nen)") == "Lehrer*in(nen) Lehrer*in(nen)"
+}
+
+test "a mark that's mixed up with emphasis is noticed" {
+  expect split(each("**Bürger***innen", "*Bürger*:innen", "Bürger_innen"))[0].has_odd_mark
+  expect not split("**Bürger*innen**")[0].has_odd_mark
+}
+
+test "gaps" {
+  expect split("a **b**\r\n[c], d. e\n* f\n \ng/h - i\u{a0}j").map(word => word.gap) == [
+    :paragraph,
+    :space,
+    :space,
+    :comma,
+    :sentence,
+    :sentence,
+    :paragraph,
+    :other,
+    :comma,
+    :space,
+  ]
+}
+
+test "words are in order, and cover every letter" (text: Text) {
+  var end = 0
+  for word in split(text) {
+    expect word.span.start >= end and word.source == text[word.span.start..word.span.end]
+    expect not text[end..word.span.start].chars.any(c => is_word_char(c))
+    end = word.span.end
+  }
+
+  expect not text[end..].chars.any(c => is_word_char(c))
+}
