@@ -1,0 +1,119 @@
+// Recognizes an inclusive personal noun in a word, by the word list.
+import unicode
+import ./characters { is_capitalized, uncapitalized }
+import ./grammar { Forms, Inflection, Noun, Number, all_inflections }
+import ./word_list { Entry, WordList, feminine_noun }
+import ./words { Word }
+
+pub type Recognition =
+  | listed
+  | unlisted   // It only looks like an inclusive form, and its entry is a guess.
+  | irregular  // It has an odd mark, or lacks its capital letter.
+
+// "Grundschullehrer*innenbildung" has the prefix "Grundschul", the head "lehrer" and the tail
+// "bildung".
+pub data PersonalNoun {
+  entry: Entry,
+  prefix: Text,
+  head: Text,
+  tail: Text,
+  inflections: List<Inflection>,  // These are the ones that its spelling allows.
+  recognition: Recognition,
+}
+
+// "Ex-" and "Amts" are prefixes, but one or two letters are more likely to be a coincidence.
+const shortest_prefix = 3
+
+pub fn recognize(word: Word, list: WordList) -> PersonalNoun? {
+  (left, some(right)) = word.text.cut_last('*') else return none
+  (numbers, tail) = try read_ending(right)
+  has_capital = word.text != word.key
+  is_regular = not word.has_odd_mark and (has_capital or not tail.is_empty())
+
+  // "Schüler*innenvertreter*in" is only known if both of its nouns are.
+  if left.split('*').all(part => find_head(part, list) is not none)
+      and find_head(left, list) is some((at, entry)) {
+    head = left[at..]
+    inflections = all_inflections.filter(inflection => {
+      numbers.has(inflection.number) and can_precede_mark(head, entry, inflection)
+    })
+
+    if not inflections.is_empty() {
+      recognition: Recognition = if is_regular { :listed } else { :irregular }
+      return PersonalNoun { entry, prefix: left[..at], head, tail, inflections, recognition }
+    }
+  }
+
+  // These are ordinary text, as "außen/innen" and "check_in" are.
+  if not has_capital and (word.source.has('/') or word.has_odd_mark) { return none }
+
+  PersonalNoun {
+    entry: guess_entry(left),
+    prefix: "",
+    head: left,
+    tail,
+    inflections: all_inflections.filter(inflection => numbers.has(inflection.number)),
+    recognition: :unlisted,
+  }
+}
+
+// Spells the word as far as its tail, with `noun` in place of its head.
+pub fn PersonalNoun.with_head(self, noun: Noun, inflection: Inflection) -> Text {
+  form = noun.form(inflection)
+  is_capital = is_capitalized(@head) or (@prefix.is_empty() and @tail.is_empty())
+  "{@prefix}{if is_capital { form } else { uncapitalized(form) }}"
+}
+
+// Returns the numbers that the text after a mark allows, and the rest of the compound.
+fn read_ending(ending: Str) -> (List<Number>, Str)? {
+  lower = ending.lower_ascii()
+  if lower == "in(nen)" { return ([:singular, :plural], "") }
+  if lower.starts_with("innen") { return ([:plural], ending["innen".size..]) }
+  if lower.cut('-').0 == "in" { return ([:singular], ending["in".size..]) }
+  none
+}
+
+// Finds the longest listed noun that the text ends with, and where it starts.
+fn find_head(text: Str, list: WordList) -> (Size, read Entry)? {
+  for at in max(text.size - list.longest_key, 0)..text.size {
+    if not text.is_boundary(at) { continue }
+    key = unicode.lower(text[at..])
+    entry = list.find(key) else continue
+    prefix = text[..at]
+    if at == 0 or prefix.ends_with("-") { return (at, entry) }
+
+    // The umlaut has to agree, or "Demokrat*in" would be a kind of "Rätin".
+    if prefix.char_count() >= shortest_prefix and key.starts_with(entry.stem()) {
+      return (at, entry)
+    }
+  }
+
+  none
+}
+
+// Writers put the mark after the feminine's stem, as in "Kolleg*innen", or after the whole
+// masculine, as in "Kollegen*innen".
+fn can_precede_mark(head: Str, entry: Entry, inflection: Inflection) -> Bool {
+  entry.feminine.forms is :regular(_, _, _)
+    and (unicode.equals_no_case(head, entry.stem())
+      or unicode.equals_no_case(head, entry.masculine.form(inflection)))
+}
+
+// This is only ever used for a suggestion.
+fn guess_entry(stem: Str) -> Entry {
+  forms: Forms = if stem.ends_with("er") {
+    :regular(stem, "{stem}s", stem)
+  } else if stem.ends_with("eur") or stem.ends_with("är") {
+    :regular(stem, "{stem}s", "{stem}e")
+  } else if stem.ends_with("or") {
+    :regular(stem, "{stem}s", "{stem}en")
+  } else {
+    :regular(stem, "{stem}en", "{stem}en")
+  }
+
+  Entry {
+    masculine: Noun { gender: :masculine, forms },
+    feminine: feminine_noun("{stem}in"),
+    neutral: none,
+  }
+}
