@@ -43,3 +43,15 @@ pub fn uncapitalized(word: Str) -> Text {
   first = word.first_chars(1)
   "{unicode.lower(first)}{word[first.size..]}"
 }
+
+// Returns the position after the line's newline, or the end of the text.
+pub fn end_of_line(text: Str, at: Size) -> Size {
+  if text.bytes[at..].find('\n') is some(offset) { at + offset + 1 } else { text.size }
+}
+
+// Returns where the first blank line after this one starts, or the end of the text.
+pub fn end_of_paragraph(text: Str, at: Size) -> Size {
+  var end = end_of_line(text, at)
+  while not text[end..end_of_line(text, end)].is_blank() { end = end_of_line(text, end) }
+  end
+}

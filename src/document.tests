@@ -23,3 +23,8 @@ test "in Markdown, a star that's written can't open emphasis" {
   expect output("*Bürger:innen* und Lehrer*innen und Ärzt\\*innen", :star, escapes_stars: true)
     == "*Bürger\\*innen* und Lehrer\\*innen und Ärzt\\*innen"
 }
+
+test "code, addresses and block quotes stay as they are" {
+  expect output("`Ärzt*in` [Ärzt*in](/Ärzt/in) <b>Ärzt*in</b>\n\n> Ärzt*in\n\nÄrzt*in", :colon)
+    == "`Ärzt*in` [Ärzt:in](/Ärzt/in) <b>Ärzt:in</b>\n\n> Ärzt*in\n\nÄrzt:in"
+}

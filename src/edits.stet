@@ -1,14 +1,24 @@
 // The only code that puts the output together.
 import ./characters { Span }
+import ./shields { Shield }
 
 pub data Edit { span: Span, text: Text }
 
-pub fn apply(text: [u8], edits: [Edit]) -> List<u8> {
+pub fn apply(text: [u8], edits: [Edit], shields: [Shield]) -> List<u8> {
+  require shields.size == text.size
   require every change in edits { change.span.end <= text.size }
   require every i in 1..edits.size { edits[i - 1].span.end <= edits[i].span.start }
+  require every change in edits {
+    every at in change.span.start..change.span.end { shields[at] == :open }
+  }
 
   // The output is the input with just these edits made.
   claim result == edited(text, edits, text.size)
+
+  // Every protected byte is in the output, and has only moved by what was edited before it.
+  claim every at in 0..text.size {
+    if shields[at] != :open { result.get(at + growth_before(edits, at)) == text[at] }
+  }
 
   var output = List<u8>(), copied: Size = 0
   for i, change in edits {
@@ -20,7 +30,16 @@ pub fn apply(text: [u8], edits: [Edit]) -> List<u8> {
     copied = change.span.end
   }
 
+  prove edits[..edits.size] == edits
+  spec before = output
+  prove every at in copied..=text.size { growth_before(edits, at) == before.size - copied }
+  prove every at in 0..copied {
+    if shields[at] != :open { before.get(at + growth_before(edits, at)) == text[at] }
+  }
+
   output.extend(text[copied..])
+  prove every at in copied..text.size { output.get(at + before.size - copied) == text[at] }
+  prove every at in 0..before.size { output.get(at) == before.get(at) }
   output
 }
 
@@ -32,6 +51,12 @@ spec fn edited(text: [u8], edits: [Edit], end: Int) -> [u8] {
     + part(text, last.span.end, end)
 }
 
+spec fn growth_before(edits: [Edit], at: Int) -> Int {
+  last = edits.last() else return 0
+  growth = if last.span.end <= at { last.text.size - (last.span.end - last.span.start) } else { 0 }
+  growth_before(edits[..edits.size - 1], at) + growth
+}
+
 spec fn part(text: [u8], start: Int, end: Int) -> [u8] {
   if 0 <= start <= end <= text.size { text[start..end] } else { [] }
 }
@@ -39,10 +64,12 @@ spec fn part(text: [u8], start: Int, end: Int) -> [u8] {
 // Puts a backslash before each star, so that Markdown shows it and doesn't take it for emphasis.
 pub fn escape_stars(word: Str) -> Text { word.replace("*", "\\*") }
 
-test "edits may touch each other and the ends of the text" {
-  expect apply("abcd", [
+test "edits may touch each other, a protected byte and the ends of the text" {
+  changes = [
     Edit { span: Span { start: 0, end: 1 }, text: "xx" },
     Edit { span: Span { start: 1, end: 2 }, text: "" },
     Edit { span: Span { start: 3, end: 4 }, text: "y" },
-  ]) == "xxcy".bytes
+  ]
+
+  expect apply("abcd", changes, [:open, :open, :quoted, :open]) == "xxcy".bytes
 }

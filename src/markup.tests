@@ -1,0 +1,45 @@
+fn stretches(text: Str) -> Text {
+  find(text).map(next => "{next.shield.name}({text[next.span.start..next.span.end]})").join(" ")
+}
+
+test "code" {
+  expect stretches("a `b` ``c ` d`` \\`e `f\n\ng`") == "markup(`b`) markup(``c ` d``)"
+  expect stretches("a\n```sh\nb\n\nc\n```\nd") == "markup(```sh\nb\n\nc\n```\n)"
+  expect stretches("```a``` b") == "markup(```a```)"
+  expect stretches("a\n~~~\nb\n\nc") == "doubtful(~~~\nb\n\nc)"
+}
+
+test "block quotes" {
+  expect stretches("a > b\n> c\nd\n\ne") == "quoted(> c\nd\n)"
+  expect stretches("\u{feff}- > a\r\n- b") == "quoted(- > a\r\n)"
+}
+
+test "tags" {
+  expect stretches("a < b <i id=x>c</i> <Name>") == "markup(<i id=x>) markup(</i>)"
+  expect stretches("<q>a</q> b") == "markup(<q>) markup(<q>a</q>)"
+  expect stretches("<pre>a\n\nb") == "markup(<pre>) doubtful(<pre>a\n\nb)"
+}
+
+test "addresses" {
+  address = each("https://a/Lehrer/in", "amt.example/Lehrer:innen", "lehrer/in@amt", "/Lehrer/in")
+  expect stretches("„{address}“ Lehrer/innen, bzw./oder z.B. so") == "markup({address})"
+  expect stretches("[Lehrer/in](a_(b)/Lehrer/in) c") == "markup(](a_(b)/Lehrer/in)"
+}
+
+table Piece | text: Str {
+  backtick  | "`"
+  fence     | "```"
+  open_tag  | "<q"
+  close_tag | "</q"
+  angle     | ">"
+  link      | "]("
+  backslash | "\\"
+  newline   | "\n"
+  space     | " "
+  letter    | "ä"
+}
+
+test "any mix of markup gives stretches of whole characters" (pieces: List<Piece>) {
+  text = pieces.map(piece => piece.text).join("")
+  expect find(text).all(next => text.slice(next.span.start, next.span.end) is not none)
+}
