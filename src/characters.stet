@@ -9,8 +9,8 @@ pub fn char_at(text: Str, at: Size) -> Char? {
   rest.next_char()
 }
 
-pub fn char_before(text: Str, at: Size) -> Char? {
-  var rest = text[..at]
+pub fn last_char(text: Str) -> Char? {
+  var rest = text
   rest.next_back()
 }
 

@@ -2,6 +2,7 @@
 import ./edits { Edit }
 import ./markup
 import ./nouns
+import ./quotations
 import ./shields { Shield }
 import ./styles { Style }
 import ./word_list { WordList }
@@ -30,6 +31,8 @@ pub fn rewrite(text: Str, rules: HouseRules) -> Rewritten {
 fn find_protection(text: Str) -> List<Shield> {
   var protection = List.filled(text.size, Shield.open)
   shields.cover(edit protection, markup.find(text))
+  quoted = quotations.find(text, protection)
+  shields.cover(edit protection, quoted)
   protection
 }
 

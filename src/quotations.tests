@@ -1,0 +1,46 @@
+fn stretches(text: Str) -> Text {
+  find(text, List.filled(text.size, Shield.open))
+    .map(next => "{next.shield.name}({text[next.span.start..next.span.end]})")
+    .join(" ")
+}
+
+test "every usual pair of marks" {
+  (open, close) = each(
+    ("„", "“"),
+    ("„", "\""),
+    ("„", "”"),
+    ("“", "”"),
+    ("\"", "\""),
+    (",,", "\""),
+    ("»", "«"),
+    ("«", "»"),
+    ("‚", "‘"),
+    ("‘", "’"),
+    ("'", "'"),
+    ("›", "‹"),
+    ("‹", "›"),
+  )
+  quotation = "{open}{each("b", "b.", "*b*", "(b)", " b ", "… b", "geht's b", "b\nc")}{close}"
+  (before, after) = each(("a ", " c"), ("", ""), ("(*", "*)."), ("a:", ", c"))
+  expect stretches("{before}{quotation}{after} {quotation}")
+    == "quoted({quotation}) quoted({quotation})"
+}
+
+test "quotations nest" {
+  expect stretches("„a \"b\" c“ d") == "quoted(\"b\") quoted(„a \"b\" c“)"
+  expect stretches("„a ‚b‘ c“ d") == "quoted(‚b‘) quoted(„a ‚b‘ c“)"
+}
+
+test "a quotation may have several paragraphs" {
+  expect stretches("„a\n\nb“ c") == "quoted(„a\n\nb“)"
+  expect stretches("\"a\n\nb\" c") == "doubtful(\"a\n\nb\")"
+  expect stretches("„a\n\n„b“ c") == "quoted(„b“) doubtful(„a\n)"
+}
+
+test "apostrophes and inch signs don't start or cut short a quotation" {
+  expect stretches("Klaus' 24\" geht’s") == ""
+  expect stretches("\"a 24\" b\" c") == "quoted(\"a 24\") doubtful( b\")"
+  expect stretches("'a'\n\nKlaus' b") == "quoted('a')"
+}
+
+test "a mark in code doesn't count" { expect find("\"a\"", [:markup, :open, :open]).is_empty() }
