@@ -5,17 +5,19 @@ import ./nouns
 import ./quotations
 import ./shields { Shield }
 import ./styles { Style }
+import ./titles { Titles }
 import ./word_list { WordList }
-import ./words
+import ./words { Word }
 
-pub data HouseRules { words: WordList, style: Style, escapes_stars: Bool }
+pub data HouseRules { words: WordList, titles: Titles, style: Style, escapes_stars: Bool }
 
 pub data Rewritten { text: List<u8> }
 
 pub fn rewrite(text: Str, rules: HouseRules) -> Rewritten {
-  protection = find_protection(text)
+  all_words = words.split(text)
+  protection = find_protection(text, all_words, rules.titles)
   var changes = List<Edit>()
-  for word in words.split(text) {
+  for word in all_words {
     if shields.strongest(protection, word.span) != :open { continue }
     if nouns.recognize(word, rules.words)?.recognition != :listed { continue }
     changes.push(Edit {
@@ -28,11 +30,11 @@ pub fn rewrite(text: Str, rules: HouseRules) -> Rewritten {
 }
 
 // Returns a shield for each byte.
-fn find_protection(text: Str) -> List<Shield> {
+fn find_protection(text: Str, all_words: [Word], protected: Titles) -> List<Shield> {
   var protection = List.filled(text.size, Shield.open)
   shields.cover(edit protection, markup.find(text))
   quoted = quotations.find(text, protection)
-  shields.cover(edit protection, quoted)
+  shields.cover(edit protection, quoted + protected.find(all_words))
   protection
 }
 

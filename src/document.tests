@@ -1,7 +1,8 @@
 import ./samples
 
 fn run(text: Str, style: Style, escapes_stars: Bool = false) -> Rewritten {
-  rewrite(text, HouseRules { words: samples.list(), style, escapes_stars })
+  protected = titles.parse(samples.title)
+  rewrite(text, HouseRules { words: samples.list(), titles: protected, style, escapes_stars })
 }
 
 fn output(text: Str, style: Style, escapes_stars: Bool = false) -> Text {
@@ -32,4 +33,9 @@ test "code, addresses and block quotes stay as they are" {
 test "quotations stay as they are" {
   expect output("Ärzt*in „Ärzt*in, ‚Ärzt/in‘“ Ärzt*in \"Ärzt*in\n\nÄrzt*in", :colon)
     == "Ärzt:in „Ärzt*in, ‚Ärzt/in‘“ Ärzt:in \"Ärzt*in\n\nÄrzt:in"
+}
+
+test "a protected title stays as it is" {
+  expect output("Bürger*innenräte laut des *Gesetzes über Bürger/innenräte*", :colon)
+    == "Bürger:innenräte laut des *Gesetzes über Bürger/innenräte*"
 }

@@ -4,6 +4,7 @@ import io
 import system
 import ./document { HouseRules }
 import ./styles { Style }
+import ./titles
 import ./word_list { WordList }
 
 // Rewrites inclusive forms of German personal nouns in one house style.
@@ -11,11 +12,12 @@ data Options {
   file: cli.FileOrDash?,  // the text, in UTF-8 (standard input if it's left out)
   words: cli.File,        // the list of personal nouns
   style: Style,           // the style to write
+  titles: cli.File?,      // the legal titles to leave as they are, one on each line
   plain: Bool,            // the text isn't Markdown, so write * and not \*
 }
 
 Options is cli.Cli {
-  file as "FILE", words as "-w --words LIST", style as "-s --style"
+  file as "FILE", words as "-w --words LIST", style as "-s --style", titles as "-t --titles LIST"
 }
 
 type Failure = bad_input(Text) | write_failed(Text)
@@ -33,8 +35,10 @@ fn read_word_list(file: cli.File) -> WordList {
 }
 
 fn run(options: Options) -> u8 {
+  titles_text = if options.titles is some(file) { read_text(file.path(), file.text()) } else { "" }
   rules = HouseRules {
     words: read_word_list(options.words),
+    titles: titles.parse(titles_text),
     style: options.style,
     escapes_stars: not options.plain,
   }

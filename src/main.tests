@@ -6,7 +6,12 @@ fn with_tool(scene: fn()) {
   scenarios.run(
     main,
     autostart: false,
-    files: [("words", samples.word_list_text), ("bad", "\nLehrer\n"), ("in", "Ärzt:innen\n")],
+    files: [
+      ("words", samples.word_list_text),
+      ("bad", "\nLehrer\n"),
+      ("in", "Ärzt:innen\n"),
+      ("titles", samples.title),
+    ],
     scene,
   )
 }
@@ -22,6 +27,14 @@ test "the text comes from a file or from standard input" with scenarios {
     expect run_command("--words words --style slash", input: "\u{feff}Ärzt*in")
       == CommandResult { stdout: "\u{feff}Ärzt/in" }
     expect run_command("-w words -s colon -") == CommandResult {}
+  })
+}
+
+test "titles are only protected if they're given" with scenarios {
+  with_tool(() => {
+    expect run_command("-w words -s colon -t titles", input: samples.title).stdout == samples.title
+    expect run_command("-w words -s colon", input: samples.title).stdout
+      == "Gesetz über Bürger:innenräte"
   })
 }
 

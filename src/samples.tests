@@ -1,4 +1,4 @@
-// The word list that the tests share.
+// The word list and the title that the tests share.
 import ./word_list { WordList }
 
 pub const word_list_text = """
@@ -14,6 +14,8 @@ pub const word_list_text = """
   Beamte | Beamtin
   Vorsitzende | Vorsitzende | der Vorsitz, Vorsitzes, Vorsitze
   """
+
+pub const title = "Gesetz über Bürger*innenräte"
 
 pub fn list() -> WordList {
   word_list.parse(word_list_text) catch _ { panic("the list is valid") }
