@@ -4,6 +4,7 @@ import unicode
 import ./characters {
   Span, char_at, is_all_capitals, is_white, is_word_char, skip_while, soft_hyphen,
 }
+import ./modifiers
 
 // What separates a word from the one before it.
 pub type Gap =
@@ -47,12 +48,15 @@ pub fn split(text: Str) -> List<Word> {
 fn read_word(text: Str, start: Size, gap: Gap) -> Word {
   var end = end_of_letters(text, start), has_odd_mark = false
   var spelling = normalized(text[start..end])
+  if read_contraction(text, start) is some(both) { (spelling, end) = both }
   loop {
     mark_end = end_of_mark(text, end)
     part_end = end_of_letters(text, mark_end)
     part = normalized(text[mark_end..part_end])
-    if mark_end == end or not is_noun_ending(part) { break }
-    if not marks.has(text[end..mark_end]) { has_odd_mark = true }
+    if mark_end == end or part.is_empty() { break }
+    is_mark = marks.has(text[end..mark_end])
+    if not (is_noun_ending(part) or (is_mark and is_gender_pair(spelling, part))) { break }
+    if not is_mark { has_odd_mark = true }
     spelling.add("*{part}")
     end = part_end
     if part == "in" and optional_plural(text, end) is some(plural) {
@@ -71,6 +75,29 @@ fn read_word(text: Str, start: Size, gap: Gap) -> Word {
     gap,
     has_odd_mark,
   }
+}
+
+// "vom*von der" and "von der/vom" are each one word, despite the space.
+fn read_contraction(text: Str, start: Size) -> (Text, Size)? {
+  for (short, long) in modifiers.contractions {
+    for (left, right) in [(short, long), (long, short)] {
+      written = text.slice(start, start + left.size) else continue
+      if not written.equals_no_case_ascii(left) { continue }
+      mark_end = end_of_mark(text, start + left.size)
+      end = mark_end + right.size
+      if marks.has(text[start + left.size..mark_end])
+          and text[mark_end..].starts_with(right)
+          and end_of_letters(text, end) == end {
+        return ("{written}*{right}", end)
+      }
+    }
+  }
+
+  none
+}
+
+fn is_gender_pair(left: Str, right: Str) -> Bool {
+  modifiers.genders(unicode.lower_simple("{left}*{right}")) is not none
 }
 
 // A word includes its inner hyphens, and the last one of "Schüler- und Elternrat".

@@ -12,6 +12,12 @@ test "emphasis and punctuation stay outside of words" {
   expect spellings("Minister/Innenminister Lehrer/intern") == "Minister Innenminister Lehrer intern"
 }
 
+test "a mark joins the two forms of an article, an adjective or a pronoun" {
+  expect spellings("Der/Die eine/-n *neue*r* er:sie") == "Der*Die eine*n neue*r er*sie"
+  expect spellings("der/das und/oder km/h") == "der das und oder km h"
+  expect split("Vom/von der in der*im").map(word => word.text) == ["Vom*von der", "in der*im"]
+}
+
 test "hyphens, capitals and other spellings" {
   expect spellings("IT-Berater*innen- und Lehrer*in--so") == "IT-Berater*innen- und Lehrer*in so"
   expect spellings("BÜRGER*INNENBÜRO Bürger*Innen") == "BÜRGER*INNENBÜRO Bürger*Innen"
