@@ -1,0 +1,99 @@
+// What the small words around a noun say about it. There's no dictionary, so these lists only hold
+// words that can be relied on, and a word that's missing leaves more of a phrase open.
+import ./grammar { Case }
+import ./modifiers
+import ./words { Word }
+
+// "um", "ohne", "seit", "bis", "statt" and "während" are left out because they can start a clause,
+// and "gegenüber" and "wegen" because they can follow their noun.
+table cases_after(preposition: Str) -> List<Case>? {
+  "für" or "durch" or "gegen"       => [:accusative]
+  "mit" or "von" or "bei" or "zu" or "aus" or "nach" => [:dative]
+  "an" or "auf" or "in" or "vor" or "über" or "unter" => [:accusative, :dative]
+  "neben" or "hinter" or "zwischen" => [:accusative, :dative]
+  "trotz" or "dank" or "laut"       => [:dative, :genitive]
+  "aufgrund" or "seitens" or "anstelle" or "mithilfe" => [:genitive]
+  else                              => none
+}
+
+pub fn is_preposition(word: Word) -> Bool { cases_after(word.key) is not none }
+
+// The last word of each of these doesn't govern what follows.
+const idioms = [
+  "bis zu", "ab und zu", "nach wie vor", "nach und nach", "was für", "meinung nach", "ansicht nach",
+  "auffassung nach", "einschätzung nach", "erfahrung nach", "kenntnis nach", "anschein nach",
+  "vernehmen nach", "reihe nach",
+]
+
+// Returns the cases that a phrase can have after these words, or none if they don't tell.
+pub fn governed_cases(before: [Word], first: Word) -> List<Case>? {
+  preposition = try before.last()
+  if first.gap != :space { return none }
+  cases = try cases_after(preposition.key)
+
+  recent = before.last_items(3).map(word => word.key)
+  is_idiom = idioms.any(idiom => recent.last_items(idiom.count(" ") + 1).join(" ") == idiom)
+    or recent is ["von" | "vom", _, "aus" | "an" | "auf"]
+
+  // In "die zu prüfenden Schüler*innen", "zu" belongs to the adjective.
+  is_degree = preposition.key == "zu"
+    and looks_like_adjective(first)
+    and first.key == first.text
+    and modifiers.determiner(first.key) is none
+
+  if is_idiom or is_degree { none } else { cases }
+}
+
+const other_words: Set<Text> = set_of("""
+  sie ihnen denen deren dessen wer wem wen aber oder sowie ohne wegen gegenüber außer entgegen
+  wie indem nachdem seitdem solange insbesondere heute morgen gestern immer wieder gerne lange
+  leider eher früher später bisher daher hier außerdem zudem trotzdem eben oben unten außen innen
+  zusammen gerade beispielsweise beziehungsweise weder entweder
+  """)
+
+// Most words that pass are adjectives or verbs.
+pub fn looks_like_adjective(word: Word) -> Bool {
+  modifiers.adjective_stem(word.key) is not none
+    and not other_words.has(word.key)
+    and not is_preposition(word)
+}
+
+const adjective_stems: Set<Text> = set_of("""
+  aktiv alt ander angehend anwesend befragt berechtigt beteiligt betroffen beid bisherig ehemalig
+  einig einzeln engagiert erfahren erst extern freiwillig geehrt geeignet gewählt gut interessiert
+  intern jeweilig jung jünger künftig lieb mehrer meist minderjährig motiviert neu qualifiziert
+  solch übrig verehrt verschieden viel volljährig weiter wenig zahlreich zukünftig zuständig älter
+  """)
+
+pub fn is_surely_adjective(word: Word) -> Bool {
+  stem = modifiers.adjective_stem(word.key) else return false
+  if word.key is "lieber" | "weniger" { return false }  // These are also adverbs.
+
+  // "ermöglichen" and "verdeutlichen" are verbs.
+  has_suffix = stem.ends_with("isch") or stem.ends_with("lich")
+  is_derived = has_suffix and not (stem.starts_with("er") or stem.starts_with("ver"))
+  word.is_marked() or adjective_stems.has(stem) or is_derived or is_present_participle(word)
+}
+
+// Verbs such as "senden" and "verwenden" don't count.
+pub fn is_present_participle(word: Word) -> Bool {
+  stem = modifiers.adjective_stem(word.key) else return false
+  stem.ends_with("end")
+    and not ["send", "wend", "spend", "beend", "blend", "vollend"].any(verb => stem.ends_with(verb))
+}
+
+const numerals: Set<Text> =
+  set_of("zwei drei vier fünf sechs sieben acht neun zehn elf zwölf zwanzig hundert tausend")
+
+// A number that may be a year doesn't count.
+pub fn is_numeral(word: Word) -> Bool {
+  numerals.has(word.key) or (word.key.to_u64() is some(number) and number is not 1900..=2099)
+}
+
+pub fn is_degree_adverb(word: Word) -> Bool {
+  word.key is "sehr" | "besonders" | "gut" | "neu" | "rund" | "etwa" | "mindestens" | "höchstens"
+}
+
+pub fn is_conjunction(word: Word) -> Bool { word.key is "und" | "oder" | "sowie" | "bzw" }
+
+fn set_of(text: Str) -> Set<Text> { Set.of(text.words().map(word => "{word}")) }
