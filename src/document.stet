@@ -14,11 +14,13 @@ pub data HouseRules { words: WordList, titles: Titles, style: Style, escapes_sta
 pub data Rewritten { text: List<u8> }
 
 pub fn rewrite(text: Str, rules: HouseRules) -> Rewritten {
-  all_words = words.split(text)
+  var all_words = words.split(text)
   protection = find_protection(text, all_words, rules.titles)
+  for edit word in all_words { word.shield = shields.strongest(protection, word.span) }
+
   var changes = List<Edit>()
   for word in all_words {
-    if shields.strongest(protection, word.span) != :open { continue }
+    if word.shield != :open { continue }
     if nouns.recognize(word, rules.words)?.recognition != :listed { continue }
     changes.push(Edit {
       span: word.span,

@@ -5,6 +5,7 @@ import ./characters {
   Span, char_at, is_all_capitals, is_white, is_word_char, skip_while, soft_hyphen,
 }
 import ./modifiers
+import ./shields { Shield }
 
 // What separates a word from the one before it.
 pub type Gap =
@@ -20,7 +21,8 @@ pub data Word {
   text: Text,  // It's in NFC, without soft hyphens, and has a bare star for each mark.
   key: Text,   // This is `text` in lower case.
   gap: Gap,
-  has_odd_mark: Bool,  // Its mark is an underscore, or is mixed up with emphasis marks.
+  has_odd_mark: Bool,      // Its mark is an underscore, or is mixed up with emphasis marks.
+  shield: Shield = :open,  // This is set once the protected stretches are known.
 }
 
 pub fn Word.is_marked(self) -> Bool { @key.has('*') }

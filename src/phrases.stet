@@ -1,0 +1,195 @@
+// Finds the words that belong to a noun, and every case and number that the phrase could have.
+// An extra reading only sends a phrase to review, but a missing one can spoil a sentence.
+import ./characters { is_capitalized }
+import ./cues
+import ./grammar { Inflection }
+import ./modifiers { Modifier }
+import ./nouns { PersonalNoun }
+import ./words { Word }
+
+// In a bare reading, the words before the noun aren't its own, as in "Ämter, die Bürger*innen
+// helfen".
+pub data Reading { inflection: Inflection, is_bare: Bool }
+
+pub data Phrase {
+  words: [Word],              // The noun is the last.
+  modifiers: List<Modifier>,  // There's one for each of the other words.
+  noun: PersonalNoun,
+  readings: List<Reading>,
+}
+
+// No article is looked for further back than this many words.
+const reach = 12
+
+// Reads the phrase whose noun is `text[at]`.
+pub fn read_phrase(text: [Word], at: Size, noun: PersonalNoun) -> Phrase {
+  if not noun.tail.is_empty() {
+    // Within a compound the noun isn't declined, and "Studierenden-" has its weak form.
+    inflection = Inflection { ..noun.inflections[0], case: :nominative, declension: :weak }
+    readings = [Reading { inflection, is_bare: true }]
+    return Phrase { words: text[at..at + 1], modifiers: [], noun, readings }
+  }
+
+  start = find_start(text, at)
+  has_one_number = noun.inflections.all(next => next.number == noun.inflections[0].number)
+  if start < at and has_one_number {
+    phrase_modifiers = text[start..at].map(word => modifier_of(word))
+    var readings = agreeing_readings(text, start, phrase_modifiers, noun)
+    if not readings.is_empty() {
+      if may_be_unrelated(text, start, at) { readings.append(bare_readings(text, at, noun)) }
+      return Phrase { words: text[start..at + 1], modifiers: phrase_modifiers, noun, readings }
+    }
+  }
+
+  Phrase { words: text[at..at + 1], modifiers: [], noun, readings: bare_readings(text, at, noun) }
+}
+
+// Goes back to the determiner or the preposition, or else to the first word that's surely an
+// adjective.
+fn find_start(text: [Word], noun_at: Size) -> Size {
+  var start = noun_at
+  for at in reverse max(noun_at - reach, 0)..noun_at {
+    word = text[at]
+    next = text[at + 1]
+    is_before_adjective =
+      at + 1 < noun_at and (can_be_adjective(next) or cues.is_degree_adverb(next))
+    is_listing = next.gap == :comma and is_before_adjective and cues.is_surely_adjective(word)
+    if word.shield != :open or not (next.gap == :space or is_listing) { break }
+    if cues.is_conjunction(next) and not can_be_adjective(word) { break }
+    if modifiers.determiner(word.key) is not none {
+      return if is_listing { start } else { at }
+    }
+
+    if cues.is_preposition(word) { return at + 1 }
+
+    if can_be_adjective(word) {
+      if cues.is_surely_adjective(word) { start = at }
+      continue
+    }
+
+    is_filler = cues.is_numeral(word)
+      or (cues.is_conjunction(word) and is_before_adjective)
+      or (cues.is_degree_adverb(word) and at + 1 < noun_at)
+    if not is_filler { break }
+  }
+
+  start
+}
+
+// A word with a capital is taken for a noun, unless something else explains the capital.
+fn can_be_adjective(word: Word) -> Bool {
+  cues.looks_like_adjective(word)
+    and (not is_capitalized(word.text)
+      or word.is_marked()
+      or (word.starts_sentence() and cues.is_surely_adjective(word)))
+}
+
+fn modifier_of(word: Word) -> Modifier {
+  if modifiers.determiner(word.key) is some(determiner) { return determiner }
+  if can_be_adjective(word) and modifiers.adjective(word.key) is some(adjective) {
+    return adjective
+  }
+
+  :fixed(word.key)
+}
+
+fn agreeing_readings(
+  text: [Word],
+  start: Size,
+  phrase_modifiers: [Modifier],
+  noun: PersonalNoun,
+) -> List<Reading> {
+  cases = cues.governed_cases(text[..start], text[start])
+
+  // With no determiner or preposition in sight, there may be a determiner further back, as in "die
+  // für Sie zuständigen Berater*innen".
+  must_be_strong = phrase_modifiers[0] is :adjective(_) | :fixed(_)
+    and (cases is not none or noun.inflections[0].number == :singular)
+
+  noun.inflections
+    .filter(inflection => {
+      (cases?.has(inflection.case) else true)
+        and (inflection.declension == :strong or not must_be_strong)
+        and every i in 0..phrase_modifiers.size {
+          is_last = i == phrase_modifiers.size - 1
+          agrees(text[start + i], phrase_modifiers[i], inflection, is_last)
+        }
+    })
+    .map(inflection => Reading { inflection, is_bare: false })
+}
+
+fn agrees(word: Word, modifier: Modifier, inflection: Inflection, is_last: Bool) -> Bool {
+  // In "ein*e besser bezahlte*r", "besser" mustn't be taken for a masculine, and then be declined.
+  may_be_adverb = modifier is :adjective(_) and not is_last and not cues.is_surely_adjective(word)
+  modifier.fits(word.key, inflection)
+    and not (may_be_adverb
+      and modifier.form(:masculine, inflection) != modifier.form(:feminine, inflection))
+}
+
+// German has no genitive without a determiner or an adjective.
+fn bare_readings(text: [Word], at: Size, noun: PersonalNoun) -> List<Reading> {
+  cases = if precedes_participle(text, at) {
+    none
+  } else {
+    cues.governed_cases(text[..at], text[at])
+  }
+
+  likely = noun.inflections.filter(inflection => {
+    inflection.declension == :strong
+      and inflection.case != :genitive
+      and (cases?.has(inflection.case) else true)
+  })
+
+  inflections = if likely.is_empty() { noun.inflections } else { likely }
+  inflections.map(inflection => Reading { inflection, is_bare: true })
+}
+
+// Tests whether the words from `start` might only agree with the noun by chance.
+fn may_be_unrelated(text: [Word], start: Size, at: Size) -> Bool {
+  first = text[start]
+  after_preposition = start > 0 and first.gap == :space and cues.is_preposition(text[start - 1])
+  opener = if after_preposition { start - 1 } else { start }
+  after_determiner = opener > 0
+    and text[opener].gap == :space
+    and modifiers.determiner(text[opener - 1].key) is not none
+
+  may_be_relative =
+    modifier_of(first) is :definite | :like_dieser("welch") and text[opener].gap == :comma
+
+  // "das meinen Bürger*innen", "zum einen Lehrer*in"
+  may_be_other_word = not after_preposition
+    and (first.key is "meinen" | "ihr" | "sein" or (first.key == "einen" and after_determiner))
+
+  // "den für alle zuständigen Berater*innen"
+  may_be_attribute = after_preposition and after_determiner and can_be_adjective(text[at - 1])
+
+  // "am liebsten Lehrer*in"
+  may_be_idiom =
+    modifier_of(first) is :contraction(_, _) and not first.is_marked() and start + 1 < at
+
+  may_be_relative
+    or may_be_other_word
+    or may_be_attribute
+    or may_be_idiom
+    or may_end_in_verb(text[start..at])
+    or precedes_participle(text, at)
+}
+
+// In "Alle helfen Bürger*innen", the words before the verb are a phrase by themselves.
+fn may_end_in_verb(before_noun: [Word]) -> Bool {
+  [.., previous, last] = before_noun else return false
+  if modifier_of(last) is not :adjective(_) or cues.is_surely_adjective(last) { return false }
+  match modifier_of(previous) {
+    :adjective(_) | :like_dieser(_) => true
+    :definite => previous.starts_sentence()
+    :like_ein(_) | :contraction(_, _) | :fixed(_) => false
+  }
+}
+
+// In "mit Bürger*innen betreffenden Fragen", the noun is the participle's object.
+fn precedes_participle(text: [Word], at: Size) -> Bool {
+  text.get(at + 1) is some(next)
+    and next.gap == :space
+    and not is_capitalized(next.text)
+    and cues.is_present_participle(next)
+}
