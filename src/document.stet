@@ -1,8 +1,11 @@
 // Rewrites a whole text. Nothing here reads or writes a file.
+import ./decisions { Decision }
 import ./edits { Edit }
 import ./markup
 import ./nouns
+import ./phrases
 import ./quotations
+import ./report { Notice, Proposal }
 import ./shields { Shield }
 import ./styles { Style }
 import ./titles { Titles }
@@ -11,24 +14,22 @@ import ./words { Word }
 
 pub data HouseRules { words: WordList, titles: Titles, style: Style, escapes_stars: Bool }
 
-pub data Rewritten { text: List<u8> }
+pub data Rewritten { text: List<u8>, notices: List<Notice> }
+
+type Draft { changes: List<Edit> = [], notices: List<Notice> = [] }
 
 pub fn rewrite(text: Str, rules: HouseRules) -> Rewritten {
   var all_words = words.split(text)
   protection = find_protection(text, all_words, rules.titles)
   for edit word in all_words { word.shield = shields.strongest(protection, word.span) }
 
-  var changes = List<Edit>()
-  for word in all_words {
-    if word.shield != :open { continue }
-    if nouns.recognize(word, rules.words)?.recognition != :listed { continue }
-    changes.push(Edit {
-      span: word.span,
-      text: rules.written(styles.with_symbol(word, rules.style)),
-    })
-  }
+  // A phrase ends with its noun, so this goes backward, and no word gets into two phrases.
+  var draft = Draft {}, end = all_words.size
+  while end > 0 { end -= draft.handle(all_words, end - 1, rules) }
 
-  Rewritten { text: edits.apply(text, changes, protection) }
+  draft.changes.sort_by_int(change => change.span.start)
+  draft.notices.sort_by_int(notice => notice.at)
+  Rewritten { text: edits.apply(text, draft.changes, protection), notices: draft.notices }
 }
 
 // Returns a shield for each byte.
@@ -40,6 +41,37 @@ fn find_protection(text: Str, all_words: [Word], protected: Titles) -> List<Shie
   protection
 }
 
-fn HouseRules.written(self, wording: Str) -> Text {
+// Deals with the word at `at`, or the phrase that ends there, and returns how many words that was.
+fn Draft.handle(edit self, text: [Word], at: Size, rules: HouseRules) -> Size {
+  if text[at].shield is :quoted | :markup { return 1 }
+  noun = nouns.recognize(text[at], rules.words) else return 1
+  phrase = phrases.read_phrase(text, at, noun)
+  @carry_out(phrase.words, decisions.decide(phrase, rules.style), rules)
+  phrase.words.size
+}
+
+fn Draft.carry_out(edit self, phrase: [Word], decision: Decision, rules: HouseRules) {
+  match decision {
+    :rewrite(wording) => for i, word in phrase {
+      text = rules.written(word, wording[i])
+      if text != word.source { @changes.push(Edit { span: word.span, text }) }
+    }
+    :review(doubt, suggestions) => {
+      original = report.one_line(phrase, phrase.map(word => "{word.source}"))
+      proposals = suggestions.map(suggestion => {
+        texts = List.filled_by(phrase.size, i => rules.written(phrase[i], suggestion.wording[i]))
+        Proposal { text: report.one_line(phrase, texts), readings: suggestion.readings }
+      })
+
+      // There's nothing to review if the phrase is already in the house style.
+      if proposals.all(proposal => proposal.text == original) { return }
+      @notices.push(Notice { at: phrase[0].span.start, phrase: original, doubt, proposals })
+    }
+  }
+}
+
+// A word that stays the same keeps its bytes, including any soft hyphens.
+fn HouseRules.written(self, word: Word, wording: Str) -> Text {
+  if wording == word.text and not word.is_marked() { return word.source }
   if @escapes_stars { edits.escape_stars(wording) } else { wording }
 }

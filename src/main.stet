@@ -1,8 +1,10 @@
-// The command: it reads the files, and writes the rewritten text to standard output.
+// The command: it reads the files, and writes the rewritten text to standard output and the
+// phrases to review to standard error.
 import cli
 import io
 import system
 import ./document { HouseRules }
+import ./report
 import ./styles { Style }
 import ./titles
 import ./word_list { WordList }
@@ -50,7 +52,9 @@ fn run(options: Options) -> u8 {
     fail Failure.write_failed("the output is incomplete: {e.text()}")
   }
 
-  0
+  if rewritten.notices.is_empty() { return 0 }
+  io.print_error(report.format(name, text, rewritten.notices).trim_end())
+  1
 }
 
 fn report_error(exit_code: u8, message: Str) -> u8 {

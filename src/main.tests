@@ -38,6 +38,16 @@ test "titles are only protected if they're given" with scenarios {
   })
 }
 
+test "phrases to review go to standard error, and the exit code is 1" with scenarios {
+  with_tool(() => {
+    expect run_command("-w words -s colon", input: "Ärzt*in\nÜber Maler*innen") == CommandResult {
+      exit_code: 1,
+      stdout: "Ärzt:in\nÜber Maler*innen",
+      stderr: "-:2:6: Maler*innen: the noun isn't in the word list\n  suggestion: Maler:innen\n",
+    }
+  })
+}
+
 test "bad input is refused before anything is written" with scenarios {
   with_tool(() => {
     expect run_command("-w words -s star x") == refusal("\"x\": no such file or folder")

@@ -1,0 +1,84 @@
+// Decides whether a phrase is rewritten, or left for a person to review.
+import ./phrases { Phrase, Reading }
+import ./styles { Style, wording }
+
+pub table Doubt     | message: Str {
+  open_case         | "the case can't be settled"
+  open_number       | "the number can't be settled"
+  unlisted          | "the noun isn't in the word list"
+  irregular         | "the noun has an unusual mark, or no capital letter"
+  unclear_quotation | "this may be quoted, but the quotation's marks don't pair up"
+}
+
+pub data Suggestion { wording: List<Text>, readings: List<Reading> }
+
+pub type Decision = rewrite(List<Text>) | review(Doubt, List<Suggestion>)
+
+pub fn decide(phrase: Phrase, style: Style) -> Decision {
+  // A phrase is only rewritten to a wording that's right for every reading.
+  claim if result is :rewrite(chosen) {
+    not phrase.readings.is_empty()
+      and obstacle(phrase, style) is none
+      and every reading in phrase.readings { wording(phrase, reading, style) == chosen }
+  }
+
+  // An open case or number doesn't stop it if the spelling is the same either way.
+  claim if obstacle(phrase, style) is none
+      and not phrase.readings.is_empty()
+      and every reading in phrase.readings {
+        wording(phrase, reading, style) == wording(phrase, phrase.readings[0], style)
+      } {
+    result is :rewrite(_)
+  }
+
+  // A phrase that's left has a suggestion for every reading.
+  claim if result is :review(_, suggestions) {
+    every reading in phrase.readings {
+      any suggestion in suggestions { suggestion.wording == wording(phrase, reading, style) }
+    }
+  }
+
+  wordings = phrase.readings.map(reading => wording(phrase, reading, style))
+  doubt = obstacle(phrase, style)
+  if doubt is none and wordings.first() is some(first) and wordings.all(other => other == first) {
+    return :rewrite(first)
+  }
+
+  :review(doubt else what_is_open(phrase), suggest(phrase.readings, wordings))
+}
+
+// Returns what stops a phrase from being rewritten even if its case and number are settled.
+fn obstacle(phrase: Phrase, _style: Style) -> Doubt? {
+  if phrase.words.any(word => word.shield != :open) { return :unclear_quotation }
+  match phrase.noun.recognition {
+    :unlisted => :unlisted
+    :irregular => :irregular
+    :listed => none
+  }
+}
+
+fn what_is_open(phrase: Phrase) -> Doubt {
+  singulars = phrase.readings.count(reading => reading.inflection.number == :singular)
+  if 0 < singulars < phrase.readings.size { :open_number } else { :open_case }
+}
+
+// Puts together the readings that have the same wording.
+fn suggest(readings: [Reading], wordings: [List<Text>]) -> List<Suggestion> {
+  require readings.size == wordings.size
+  claim every text in wordings {
+    any suggestion in result { suggestion.wording == text }
+  }
+
+  var suggestions = List<Suggestion>()
+  for i, text in wordings {
+    if suggestions.any(suggestion => suggestion.wording == text) { continue }
+    var same = List<Reading>()
+    for j in i..wordings.size {
+      if wordings[j] == text { same.push(readings[j]) }
+    }
+
+    suggestions.push(Suggestion { wording: text, readings: same })
+  }
+
+  suggestions
+}

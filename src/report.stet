@@ -1,0 +1,58 @@
+// The list of phrases that are left for review.
+import ./decisions { Doubt }
+import ./grammar { Case, Number }
+import ./phrases { Reading }
+import ./words { Word }
+
+pub data Proposal { text: Text, readings: List<Reading> }
+
+pub data Notice { at: Size, phrase: Text, doubt: Doubt, proposals: List<Proposal> }
+
+// Puts a phrase on one line, with `texts` in place of its words and no emphasis.
+pub fn one_line(phrase: [Word], texts: [Text]) -> Text {
+  var line = ""
+  for i, text in texts {
+    if i > 0 {
+      line.add(if phrase[i].gap == :comma { ", " } else { " " })
+    }
+
+    line.add(text)
+  }
+
+  line
+}
+
+// The notices have to be in the text's order. A column counts characters.
+pub fn format(name: Str, text: Str, notices: [Notice]) -> Text {
+  var report = "", line = 1, column = 1, counted = text.size - text.trim_prefix("\u{feff}").size
+  for notice in notices {
+    for c in text[counted..notice.at].chars {
+      if c == '\n' { (line, column) = (line + 1, 1) } else { column += 1 }
+    }
+
+    counted = notice.at
+    report.add("{name}:{line}:{column}: {notice.phrase}: {notice.doubt.message}\n")
+    for proposal in notice.proposals {
+      label = if notice.proposals.size == 1 { "suggestion" } else { describe(proposal.readings) }
+      report.add("  {label}: {proposal.text}\n")
+    }
+  }
+
+  report
+}
+
+// Gives a label such as "nominative or accusative plural".
+fn describe(readings: [Reading]) -> Text {
+  Number.all
+    .filter_map(number => {
+      cases = Case.all.filter(case => {
+        readings.any(
+          reading => reading.inflection.number == number and reading.inflection.case == case
+        )
+      })
+
+      if cases.is_empty() { return none }
+      "{cases.map(case => case.name).join(" or ")} {number.name}"
+    })
+    .join(", or ")
+}
