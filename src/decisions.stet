@@ -8,6 +8,8 @@ pub table Doubt     | message: Str {
   unlisted          | "the noun isn't in the word list"
   irregular         | "the noun has an unusual mark, or no capital letter"
   unclear_quotation | "this may be quoted, but the quotation's marks don't pair up"
+  unclear_start     | "the words before it may have to change too"
+  awkward_compound  | "the compound may not work with another noun in it"
 }
 
 pub data Suggestion { wording: List<Text>, readings: List<Reading> }
@@ -48,13 +50,16 @@ pub fn decide(phrase: Phrase, style: Style) -> Decision {
 }
 
 // Returns what stops a phrase from being rewritten even if its case and number are settled.
-fn obstacle(phrase: Phrase, _style: Style) -> Doubt? {
+fn obstacle(phrase: Phrase, style: Style) -> Doubt? {
+  noun = phrase.noun
   if phrase.words.any(word => word.shield != :open) { return :unclear_quotation }
-  match phrase.noun.recognition {
-    :unlisted => :unlisted
-    :irregular => :irregular
-    :listed => none
-  }
+  if noun.recognition == :unlisted { return :unlisted }
+  if noun.recognition == :irregular { return :irregular }
+  if style.symbol is not none { return none }
+
+  if phrase.may_start_earlier { return :unclear_start }
+  is_derived = ["schaft", "tum"].any(suffix => noun.tail.lower_ascii().starts_with(suffix))
+  if noun.prefix.has('*') or is_derived { :awkward_compound } else { none }
 }
 
 fn what_is_open(phrase: Phrase) -> Doubt {

@@ -71,3 +71,66 @@ test "a doubtful word is left and listed, unless it's already in the house style
       suggestion: Ärzt:in
     """
 }
+
+test "paired words in the plural" {
+  expect output("Liebe Bürger*innen,", :pair) == "Liebe Bürgerinnen und Bürger,"
+  expect output("mit *Zahnärzt:innen*", :pair) == "mit *Zahnärztinnen und Zahnärzten*"
+  expect output("die Beamt/-innen, den Räten/innen", :pair)
+    == "die Beamtinnen und Beamten, den Rätinnen und Räten"
+  expect output("für Beamt*innen", :pair) == "für Beamtinnen und Beamte"
+  expect output("AN ALLE BÜRGER*INNEN", :pair) == "AN ALLE BÜRGERINNEN UND BÜRGER"
+}
+
+test "paired words in the singular" {
+  expect output("Der*die neue Ärzt*in", :pair) == "Die neue Ärztin oder der neue Arzt"
+  expect output("des/der **Ärzt/in**", :pair) == "der **Ärztin oder des Arztes**"
+  expect output("eine*n nette*n, kluge*n Student*in", :pair)
+    == "eine nette, kluge Studentin oder einen netten, klugen Studenten"
+  expect output("Jede*r Beamt*in", :pair) == "Jede Beamtin und jeder Beamte"
+  expect output("mit Ihrem Ärzt*in", :pair) == "mit Ihrer Ärztin oder Ihrem Arzt"
+  expect output("vom*von der Rät*in", :pair) == "von der Rätin oder vom Rat"
+  expect output("Nette*r Ärzt*in gesucht", :pair) == "Nette Ärztin oder netter Arzt gesucht"
+  expect output("Wer als Lehrer*in kommt", :pair) == "Wer als Lehrerin oder Lehrer kommt"
+}
+
+test "paired words at the start of a compound" {
+  expect output("im Bürger*innenbüro", :pair) == "im Bürgerinnen- und Bürgerbüro"
+  expect output("ärzt*innennah", :pair) == "ärztinnen- und ärztenah"
+}
+
+test "an open case only matters if it affects the spelling" {
+  expect output("Wir helfen Kolleg*innen", :pair) == "Wir helfen Kolleginnen und Kollegen"
+  expect review("Wir helfen Bürger*innen", :pair) == """
+    in:1:12: Bürger*innen: the case can't be settled
+      nominative or accusative plural: Bürgerinnen und Bürger
+      dative plural: Bürgerinnen und Bürgern
+    """
+}
+
+test "and so does an open number" {
+  expect output("für Lehrer/-in/-innen", :colon) == "für Lehrer:in(nen)"
+  expect review("für Lehrer*in(nen)", :pair) == """
+    in:1:5: Lehrer*in(nen): the number can't be settled
+      accusative singular: Lehrerin oder Lehrer
+      accusative plural: Lehrerinnen und Lehrer
+    """
+}
+
+test "a noun isn't reworded without the words that may belong to it" {
+  text = each(
+    "eine befähigte, geübte Ärzt*in",
+    "die stellv. Ärzt*in",
+    "ein „guter“ Ärzt*in",
+    "die für Sie zuständige Ärzt*in",
+    "ein*e im Team geübte*r Ärzt*in",
+    "Maler*in oder Ärzt*in",
+    "die Haus- und Zahnärzt*innen",
+    "für (Fach-)Ärzt*innen",
+  )
+  expect review(text, :pair).contains(decisions.Doubt.unclear_start.message)
+}
+
+test "some compounds are only suggested" {
+  expect review(each("Lehrer*innenschaft", "die Bürger*innenrät*innen"), :pair)
+    .contains(decisions.Doubt.awkward_compound.message)
+}

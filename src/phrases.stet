@@ -16,32 +16,47 @@ pub data Phrase {
   modifiers: List<Modifier>,  // There's one for each of the other words.
   noun: PersonalNoun,
   readings: List<Reading>,
+  may_start_earlier: Bool,  // Words before it might have to change along with the noun.
 }
+
+pub fn Phrase.noun_word(self) -> read Word { @words[@words.size - 1] }
 
 // No article is looked for further back than this many words.
 const reach = 12
 
 // Reads the phrase whose noun is `text[at]`.
 pub fn read_phrase(text: [Word], at: Size, noun: PersonalNoun) -> Phrase {
+  (start, readings) = settle(text, at, noun)
+  may_be_singular = noun.tail.is_empty() and noun.inflections[0].number == :singular
+  Phrase {
+    words: text[start..at + 1],
+    modifiers: text[start..at].map(word => modifier_of(word)),
+    noun,
+    readings,
+    may_start_earlier: shares_its_head(text[..at])
+      or (may_be_singular and may_lack_modifiers(text, start, at)),
+  }
+}
+
+// Returns where the phrase starts, and its readings.
+fn settle(text: [Word], at: Size, noun: PersonalNoun) -> (Size, List<Reading>) {
   if not noun.tail.is_empty() {
     // Within a compound the noun isn't declined, and "Studierenden-" has its weak form.
     inflection = Inflection { ..noun.inflections[0], case: :nominative, declension: :weak }
-    readings = [Reading { inflection, is_bare: true }]
-    return Phrase { words: text[at..at + 1], modifiers: [], noun, readings }
+    return (at, [Reading { inflection, is_bare: true }])
   }
 
   start = find_start(text, at)
   has_one_number = noun.inflections.all(next => next.number == noun.inflections[0].number)
   if start < at and has_one_number {
-    phrase_modifiers = text[start..at].map(word => modifier_of(word))
-    var readings = agreeing_readings(text, start, phrase_modifiers, noun)
+    var readings = agreeing_readings(text, start, at, noun)
     if not readings.is_empty() {
       if may_be_unrelated(text, start, at) { readings.append(bare_readings(text, at, noun)) }
-      return Phrase { words: text[start..at + 1], modifiers: phrase_modifiers, noun, readings }
+      return (start, readings)
     }
   }
 
-  Phrase { words: text[at..at + 1], modifiers: [], noun, readings: bare_readings(text, at, noun) }
+  (at, bare_readings(text, at, noun))
 }
 
 // Goes back to the determiner or the preposition, or else to the first word that's surely an
@@ -93,12 +108,8 @@ fn modifier_of(word: Word) -> Modifier {
   :fixed(word.key)
 }
 
-fn agreeing_readings(
-  text: [Word],
-  start: Size,
-  phrase_modifiers: [Modifier],
-  noun: PersonalNoun,
-) -> List<Reading> {
+fn agreeing_readings(text: [Word], start: Size, at: Size, noun: PersonalNoun) -> List<Reading> {
+  phrase_modifiers = text[start..at].map(word => modifier_of(word))
   cases = cues.governed_cases(text[..start], text[start])
 
   // With no determiner or preposition in sight, there may be a determiner further back, as in "die
@@ -192,4 +203,47 @@ fn precedes_participle(text: [Word], at: Size) -> Bool {
     and next.gap == :space
     and not is_capitalized(next.text)
     and cues.is_present_participle(next)
+}
+
+// In "Haus- und Zahnärzt*innen", the first word borrows its head from the noun.
+fn shares_its_head(before: [Word]) -> Bool {
+  match before {
+    [.., last] if last.key.ends_with("-") => true
+    [.., first, last] => first.key.ends_with("-") and cues.is_conjunction(last)
+    else => false
+  }
+}
+
+// Tests whether a singular may have an article or an adjective that wasn't found.
+fn may_lack_modifiers(text: [Word], start: Size, at: Size) -> Bool {
+  first = text[start]
+  if start < at and modifiers.determiner(first.key) is not none { return false }
+  if start == 0 or first.gap == :paragraph { return false }
+
+  previous = text[start - 1]
+  if cues.governed_cases(text[..start], first) is not none { return false }
+  if previous.key == "als" and first.gap == :space { return false }
+
+  // "die für Sie zuständige Ärzt*in"
+  if text[start..at].any(word => not word.is_marked()) { return true }
+
+  // "befähigte Ärzt*in", "ein „guter“ Ärzt*in"
+  is_attached = first.gap is :space | :other
+  if is_attached and (cues.looks_like_adjective(previous) or previous.shield != :open) {
+    return true
+  }
+
+  // "ein*e Ärzt*in oder Pfleger*in", "die stellv. Ärzt*in", "ein*e im Team geübte*r Ärzt*in"
+  for back, word in text[..start].last_items(reach).reversed() {
+    is_near = back < 2
+    if modifiers.determiner(word.key) is not none {
+      if is_near or word.is_marked() { return true }
+    } else if word.is_marked() and modifiers.genders(word.key) is none {
+      return is_near and not first.starts_sentence()
+    }
+
+    if word.gap == :paragraph { break }
+  }
+
+  false
 }

@@ -12,9 +12,7 @@ pub data Notice { at: Size, phrase: Text, doubt: Doubt, proposals: List<Proposal
 pub fn one_line(phrase: [Word], texts: [Text]) -> Text {
   var line = ""
   for i, text in texts {
-    if i > 0 {
-      line.add(if phrase[i].gap == :comma { ", " } else { " " })
-    }
+    if i > 0 { line.add(phrase[i].separator()) }
 
     line.add(text)
   }

@@ -6,7 +6,8 @@ import ./modifiers { Modifier }
 import ./phrases { Phrase, Reading }
 import ./words { Word }
 
-pub table Style | symbol: Str {
+pub table Style | symbol: Str? {
+  pair          | none
   star          | "*"
   colon         | ":"
   slash         | "/"
@@ -14,7 +15,8 @@ pub table Style | symbol: Str {
 
 // Returns the text that takes the place of each word, so what's between words is never touched.
 pub fn wording(phrase: Phrase, reading: Reading, style: Style) -> List<Text> {
-  with_symbol(phrase, reading, style.symbol)
+  if style.symbol is some(symbol) { return with_symbol(phrase, reading, symbol) }
+  paired(phrase, reading)
 }
 
 // A word that has a mark keeps its author's spelling. An article or an adjective that has only one
@@ -30,6 +32,53 @@ fn with_symbol(phrase: Phrase, reading: Reading, symbol: Str) -> List<Text> {
   }
 
   texts.map(text => text.replace("*", symbol))
+}
+
+// A singular repeats its modifiers, as in "die neue Ärztin oder der neue Arzt". It's joined by
+// "oder" so that the verb can stay as it is.
+fn paired(phrase: Phrase, reading: Reading) -> List<Text> {
+  noun = phrase.noun
+  feminine = noun.with_head(noun.entry.feminine, reading.inflection)
+  masculine = noun.with_head(noun.entry.masculine, reading.inflection)
+  is_plural = reading.inflection.number == :plural
+  is_each = not reading.is_bare and phrase.modifiers.first() is some(:like_dieser("jed"))
+
+  var text = if noun.tail.is_empty() { feminine } else { "{feminine}-" }
+  text.add(if is_plural or is_each { " und " } else { " oder " })
+  if not (is_plural or reading.is_bare) { text.add(repeated_modifiers(phrase, reading.inflection)) }
+  text.add("{masculine}{noun.tail}")
+  with_noun(phrase, reading, :feminine, text)
+}
+
+// Returns the masculine modifiers, with a space after each.
+fn repeated_modifiers(phrase: Phrase, inflection: Inflection) -> Text {
+  var text = ""
+  for i, modifier in phrase.modifiers {
+    word = phrase.words[i]
+    form = form_of(modifier, :masculine, inflection)
+    keeps_capital = match modifier {
+      :like_ein("ihr") => true  // It's the polite form.
+      :adjective(_) => not word.starts_sentence()
+      else => false
+    }
+
+    text.add(if keeps_capital { cased_like(word, form) } else { form })
+    text.add(phrase.words[i + 1].separator())
+  }
+
+  text
+}
+
+// Puts `text` in the noun's place, and makes the modifiers agree with `gender`.
+fn with_noun(phrase: Phrase, reading: Reading, gender: Gender, text: Str) -> List<Text> {
+  modifier_texts = List.filled_by(phrase.modifiers.size, i => {
+    word = phrase.words[i]
+    if reading.is_bare { return word.text }
+    cased_like(word, form_of(phrase.modifiers[i], gender, reading.inflection))
+  })
+
+  is_shouted = is_all_capitals(phrase.noun_word().text)
+  modifier_texts + [if is_shouted { unicode.upper(text) } else { text }]
 }
 
 fn form_of(modifier: Modifier, gender: Gender, inflection: Inflection) -> Text {

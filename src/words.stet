@@ -29,6 +29,11 @@ pub fn Word.is_marked(self) -> Bool { @key.has('*') }
 
 pub fn Word.starts_sentence(self) -> Bool { @gap is :sentence | :paragraph }
 
+// What goes before this word when its phrase is written out again.
+pub fn Word.separator(self) -> Str {
+  if @gap == :comma { ", " } else { " " }
+}
+
 const marks = ["*", "\\*", ":", "/", "/-"]
 const emphasis_marks = ascii_set("*_~[]")
 
