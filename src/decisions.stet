@@ -10,6 +10,8 @@ pub table Doubt     | message: Str {
   unclear_quotation | "this may be quoted, but the quotation's marks don't pair up"
   unclear_start     | "the words before it may have to change too"
   awkward_compound  | "the compound may not work with another noun in it"
+  no_neutral_term   | "the word list has no neutral term for this form"
+  pronoun           | "the pronoun after it may have to change too"
 }
 
 pub data Suggestion { wording: List<Text>, readings: List<Reading> }
@@ -59,7 +61,19 @@ fn obstacle(phrase: Phrase, style: Style) -> Doubt? {
 
   if phrase.may_start_earlier { return :unclear_start }
   is_derived = ["schaft", "tum"].any(suffix => noun.tail.lower_ascii().starts_with(suffix))
-  if noun.prefix.has('*') or is_derived { :awkward_compound } else { none }
+  if noun.prefix.has('*') or is_derived { return :awkward_compound }
+  if style == :neutral { neutral_obstacle(phrase) } else { none }
+}
+
+fn neutral_obstacle(phrase: Phrase) -> Doubt? {
+  for reading in phrase.readings {
+    term = styles.neutral_term(phrase, reading) else return :no_neutral_term
+
+    // "Arbeitskraft" can stand for "Arbeiter*in", but there's no "Mitarbeitskraft".
+    if phrase.noun.is_compound() and not term.forms_compounds { return :awkward_compound }
+  }
+
+  if phrase.may_have_pronoun { :pronoun } else { none }
 }
 
 fn what_is_open(phrase: Phrase) -> Doubt {

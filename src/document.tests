@@ -134,3 +134,45 @@ test "some compounds are only suggested" {
   expect review(each("Lehrer*innenschaft", "die Bürger*innenrät*innen"), :pair)
     .contains(decisions.Doubt.awkward_compound.message)
 }
+
+test "a neutral term takes its own gender" {
+  expect output("Der*die neue Lehrer*in", :neutral) == "Die neue Lehrkraft"
+  expect output("Ein*e neue*r *Beirät*in*", :neutral) == "Ein neues *Beiratsmitglied*"
+  expect output("des/der Beirät/in", :neutral) == "des Beiratsmitglieds"
+  expect output("zum*zur Lehrer*in", :neutral) == "zur Lehrkraft"
+  expect output("Lehrer*in gesucht", :neutral) == "Lehrkraft gesucht"
+}
+
+test "a neutral term is declined" {
+  expect output("mit Lehrer*innen", :neutral) == "mit Lehrkräften"
+  expect output("für Student*innen", :neutral) == "für Studierende"
+  expect output("für die Student*innen", :neutral) == "für die Studierenden"
+  expect output("Rechte junger Student*innen", :neutral) == "Rechte junger Studierender"
+  expect output("von dem*der Halter*in", :neutral) == "von der haltenden Person"
+  expect review("Halter*innen", :neutral) == """
+    in:1:1: Halter*innen: the case can't be settled
+      nominative or accusative plural: Haltende Personen
+      dative plural: Haltenden Personen
+    """
+}
+
+test "a neutral term only goes into compounds if the word list says so" {
+  expect output("die Musiklehrer*innen", :neutral) == "die Musiklehrkräfte"
+  expect output("das Student*innenwerk", :neutral) == "das Studierendenwerk"
+  expect review("die Mitarbeiter*innen", :neutral)
+    .contains(decisions.Doubt.awkward_compound.message)
+}
+
+test "paired words are suggested where there's no neutral term" {
+  expect review("die Bürger*innen, ja, mit dem*der Student*in", :neutral) == """
+    in:1:1: die Bürger*innen: the word list has no neutral term for this form
+      suggestion: die Bürgerinnen und Bürger
+    in:1:27: dem*der Student*in: the word list has no neutral term for this form
+      suggestion: der Studentin oder dem Studenten
+    """
+}
+
+test "a noun's gender isn't changed before a relative pronoun" {
+  expect review("mit dem Lehrer*in, {each("der", "für den", "dessen")} es", :neutral)
+    .contains(decisions.Doubt.pronoun.message)
+}

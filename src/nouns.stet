@@ -57,10 +57,12 @@ pub fn recognize(word: Word, list: WordList) -> PersonalNoun? {
   }
 }
 
+pub fn PersonalNoun.is_compound(self) -> Bool { not (@prefix.is_empty() and @tail.is_empty()) }
+
 // Spells the word as far as its tail, with `noun` in place of its head.
 pub fn PersonalNoun.with_head(self, noun: Noun, inflection: Inflection) -> Text {
   form = noun.form(inflection)
-  is_capital = is_capitalized(@head) or (@prefix.is_empty() and @tail.is_empty())
+  is_capital = is_capitalized(@head) or not @is_compound()
   "{@prefix}{if is_capital { form } else { uncapitalized(form) }}"
 }
 

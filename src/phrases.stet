@@ -17,6 +17,7 @@ pub data Phrase {
   noun: PersonalNoun,
   readings: List<Reading>,
   may_start_earlier: Bool,  // Words before it might have to change along with the noun.
+  may_have_pronoun: Bool,   // It's a singular, and a relative pronoun may follow it.
 }
 
 pub fn Phrase.noun_word(self) -> read Word { @words[@words.size - 1] }
@@ -35,6 +36,7 @@ pub fn read_phrase(text: [Word], at: Size, noun: PersonalNoun) -> Phrase {
     readings,
     may_start_earlier: shares_its_head(text[..at])
       or (may_be_singular and may_lack_modifiers(text, start, at)),
+    may_have_pronoun: may_be_singular and starts_relative_clause(text[at + 1..]),
   }
 }
 
@@ -51,7 +53,10 @@ fn settle(text: [Word], at: Size, noun: PersonalNoun) -> (Size, List<Reading>) {
   if start < at and has_one_number {
     var readings = agreeing_readings(text, start, at, noun)
     if not readings.is_empty() {
-      if may_be_unrelated(text, start, at) { readings.append(bare_readings(text, at, noun)) }
+      if may_be_unrelated(text, start, at, readings) {
+        readings.append(bare_readings(text, at, noun))
+      }
+
       return (start, readings)
     }
   }
@@ -156,7 +161,7 @@ fn bare_readings(text: [Word], at: Size, noun: PersonalNoun) -> List<Reading> {
 }
 
 // Tests whether the words from `start` might only agree with the noun by chance.
-fn may_be_unrelated(text: [Word], start: Size, at: Size) -> Bool {
+fn may_be_unrelated(text: [Word], start: Size, at: Size, readings: [Reading]) -> Bool {
   first = text[start]
   after_preposition = start > 0 and first.gap == :space and cues.is_preposition(text[start - 1])
   opener = if after_preposition { start - 1 } else { start }
@@ -164,8 +169,11 @@ fn may_be_unrelated(text: [Word], start: Size, at: Size) -> Bool {
     and text[opener].gap == :space
     and modifiers.determiner(text[opener - 1].key) is not none
 
-  may_be_relative =
-    modifier_of(first) is :definite | :like_dieser("welch") and text[opener].gap == :comma
+  // A bare singular can only follow a relative pronoun in the nominative, as in "die Ärzt*in ist".
+  is_plural = readings[0].inflection.number == :plural
+  may_be_relative = modifier_of(first) is :definite | :like_dieser("welch")
+    and text[opener].gap == :comma
+    and (is_plural or readings.any(next => next.inflection.case == :nominative))
 
   // "das meinen Bürger*innen", "zum einen Lehrer*in"
   may_be_other_word = not after_preposition
@@ -246,4 +254,12 @@ fn may_lack_modifiers(text: [Word], start: Size, at: Size) -> Bool {
   }
 
   false
+}
+
+fn starts_relative_clause(after: [Word]) -> Bool {
+  first = after.first() else return false
+  pronoun = if cues.is_preposition(first) { after.get(1) else return false } else { first }
+  first.gap == :comma
+    and (modifier_of(pronoun) is :definite | :like_dieser("welch")
+      or pronoun.key.cut('*').0 is "dessen" | "deren")
 }

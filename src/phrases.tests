@@ -18,6 +18,7 @@ test "determiners, adjectives and prepositions settle the case together" {
   expect analysis("mit Bürger*innen") == "Bürger*innen: dat"
   expect analysis("mit rund 20 klugen Bürger*innen") == "rund 20 klugen Bürger*innen: dat"
   expect analysis("des*der Bürger*in") == "des*der Bürger*in: gen"
+  expect analysis("ja, dem*der Bürger*in") == "dem*der Bürger*in: dat"
   expect analysis("von der Bürger*in") == "der Bürger*in: dat"
   expect analysis("eine*n nette*n, sehr kluge*n und gute*n Ärzt*in")
     == "eine*n nette*n sehr kluge*n und gute*n Ärzt*in: acc"
@@ -36,6 +37,7 @@ test "words that may agree with the noun by chance settle nothing" {
     "Ämter, die Bürger*innen helfen",
     "ein Antrag, den Bürger*innen stellen",
     "Feste, für die Bürger*innen danken",
+    "jemand, der*die Bürger*in ist",
     "Alle helfen Bürger*innen",
     "Den kennen Bürger*innen",
     "Das meinen Bürger*innen",

@@ -1,13 +1,15 @@
 // The house styles, and how a phrase is worded in each.
 import unicode
 import ./characters { capitalized, is_all_capitals, is_capitalized }
-import ./grammar { Gender, Inflection }
+import ./grammar { Gender, Inflection, adjective_ending }
 import ./modifiers { Modifier }
 import ./phrases { Phrase, Reading }
+import ./word_list { NeutralTerm }
 import ./words { Word }
 
 pub table Style | symbol: Str? {
   pair          | none
+  neutral       | none
   star          | "*"
   colon         | ":"
   slash         | "/"
@@ -16,7 +18,21 @@ pub table Style | symbol: Str? {
 // Returns the text that takes the place of each word, so what's between words is never touched.
 pub fn wording(phrase: Phrase, reading: Reading, style: Style) -> List<Text> {
   if style.symbol is some(symbol) { return with_symbol(phrase, reading, symbol) }
+  if style == :neutral and neutral_term(phrase, reading) is some(term) {
+    return with_term(phrase, reading, term)
+  }
+
+  // Paired words are also what's suggested in place of a neutral term that's missing.
   paired(phrase, reading)
+}
+
+// Returns none if the word list has no term that can stand here.
+pub fn neutral_term(phrase: Phrase, reading: Reading) -> NeutralTerm? {
+  term = try phrase.noun.entry.neutral
+
+  // "Studierende" has a gender again in the singular.
+  if term.noun.forms is :adjectival(_) and reading.inflection.number == :singular { return none }
+  if term.adjective is not none and phrase.noun.is_compound() { none } else { term }
 }
 
 // A word that has a mark keeps its author's spelling. An article or an adjective that has only one
@@ -48,6 +64,16 @@ fn paired(phrase: Phrase, reading: Reading) -> List<Text> {
   if not (is_plural or reading.is_bare) { text.add(repeated_modifiers(phrase, reading.inflection)) }
   text.add("{masculine}{noun.tail}")
   with_noun(phrase, reading, :feminine, text)
+}
+
+fn with_term(phrase: Phrase, reading: Reading, term: NeutralTerm) -> List<Text> {
+  var text = "{phrase.noun.with_head(term.noun, reading.inflection)}{phrase.noun.tail}"
+  if term.adjective is some(stem) {
+    text = "{stem}{adjective_ending(term.noun.gender, reading.inflection)} {text}"
+    if phrase.noun_word().starts_sentence() { text = capitalized(text) }
+  }
+
+  with_noun(phrase, reading, term.noun.gender, text)
 }
 
 // Returns the masculine modifiers, with a space after each.
