@@ -2,7 +2,6 @@
 import ./decisions { Decision }
 import ./edits { Edit }
 import ./markup
-import ./nouns
 import ./phrases
 import ./quotations
 import ./report { Notice, Proposal }
@@ -44,8 +43,7 @@ fn find_protection(text: Str, all_words: [Word], protected: Titles) -> List<Shie
 // Deals with the word at `at`, or the phrase that ends there, and returns how many words that was.
 fn Draft.handle(edit self, text: [Word], at: Size, rules: HouseRules) -> Size {
   if text[at].shield is :quoted | :markup { return 1 }
-  noun = nouns.recognize(text[at], rules.words) else return 1
-  phrase = phrases.read_phrase(text, at, noun)
+  phrase = phrases.find(text, at, rules.words) else return 1
   @carry_out(phrase.words, decisions.decide(phrase, rules.style), rules)
   phrase.words.size
 }

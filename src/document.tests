@@ -176,3 +176,20 @@ test "a noun's gender isn't changed before a relative pronoun" {
   expect review("mit dem Lehrer*in, {each("der", "für den", "dessen")} es", :neutral)
     .contains(decisions.Doubt.pronoun.message)
 }
+
+test "nouns that are declined like adjectives" {
+  expect output("ein/e Vorsitzende/r", :colon) == "ein:e Vorsitzende:r"
+  expect output("ein*e Vorsitzende*r", :pair) == "eine Vorsitzende oder ein Vorsitzender"
+  expect output("der/die Vorsitzende/r", :pair) == "die Vorsitzende oder der Vorsitzende"
+  expect output("dem*der neuen Ratsvorsitzenden", :pair)
+    == "der neuen Ratsvorsitzenden oder dem neuen Ratsvorsitzenden"
+  expect output("an den*die Vorsitzende*n", :neutral) == "an den Vorsitz"
+  expect output("als Vorsitzende*r Ärzt*in", :pair)
+    == "als Vorsitzende Ärztin oder Vorsitzender Arzt"
+  expect review("Ein*e Delegierte*r", :pair)
+    .ends_with("suggestion: Eine Delegierte oder ein Delegierter")
+}
+
+test "a word with one gender, or with a choice of number, isn't an inclusive form" {
+  expect review("Maler:in, die Vorsitzende, 3 Seite/n", :colon) == ""
+}

@@ -2,6 +2,7 @@
 import unicode
 import ./characters { is_capitalized, uncapitalized }
 import ./grammar { Forms, Inflection, Noun, Number, all_inflections }
+import ./modifiers
 import ./word_list { Entry, WordList, feminine_noun }
 import ./words { Word }
 
@@ -26,7 +27,7 @@ const shortest_prefix = 3
 
 pub fn recognize(word: Word, list: WordList) -> PersonalNoun? {
   (left, some(right)) = word.text.cut_last('*') else return none
-  (numbers, tail) = try read_ending(right)
+  (numbers, tail) = read_ending(right) else return recognize_adjectival(word, list)
   has_capital = word.text != word.key
   is_regular = not word.has_odd_mark and (has_capital or not tail.is_empty())
 
@@ -55,6 +56,50 @@ pub fn recognize(word: Word, list: WordList) -> PersonalNoun? {
     inflections: all_inflections.filter(inflection => numbers.has(inflection.number)),
     recognition: :unlisted,
   }
+}
+
+// Recognizes a noun such as "Vorsitzende*r". It needs no mark of its own in "der*die Vorsitzende".
+pub fn recognize_adjectival(word: Word, list: WordList) -> PersonalNoun? {
+  if not is_capitalized(word.text) or modifiers.determiner(word.key) is not none { return none }
+  if word.is_marked() and modifiers.genders(word.key)?.is_pronoun != false { return none }
+
+  left = word.text.cut('*').0
+  if find_head(left, list) is some((at, entry)) and entry.feminine.forms is :adjectival(_) {
+    return adjectival(word, left[..at], left[at..], entry, :listed)
+  }
+
+  // "Seite/n" offers a choice of number, and not of gender.
+  if not word.is_marked() or (word.source.has('/') and not word.key.ends_with("*r")) { return none }
+
+  stem = left.first_chars((try modifiers.adjective_stem(word.key)).char_count())
+  entry = Entry {
+    masculine: Noun { gender: :masculine, forms: :adjectival(stem) },
+    feminine: Noun { gender: :feminine, forms: :adjectival(stem) },
+    neutral: none,
+  }
+
+  adjectival(word, "", left, entry, :unlisted)
+}
+
+fn adjectival(
+  word: Word,
+  prefix: Str,
+  head: Str,
+  entry: Entry,
+  recognition: Recognition,
+) -> PersonalNoun? {
+  inflections = all_inflections.filter(inflection => {
+    masculine = unicode.lower_simple("{prefix}{entry.masculine.form(inflection)}")
+    feminine = unicode.lower_simple("{prefix}{entry.feminine.form(inflection)}")
+
+    // Writers often add a mark that isn't needed, as in "der*die Vorsitzende*r".
+    inflection.number == :singular
+      and (modifiers.stands_for(word.key, masculine, feminine)
+        or (word.is_marked() and masculine == feminine))
+  })
+
+  if inflections.is_empty() { return none }
+  PersonalNoun { entry, prefix, head, tail: "", inflections, recognition }
 }
 
 pub fn PersonalNoun.is_compound(self) -> Bool { not (@prefix.is_empty() and @tail.is_empty()) }

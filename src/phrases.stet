@@ -5,6 +5,7 @@ import ./cues
 import ./grammar { Inflection }
 import ./modifiers { Modifier }
 import ./nouns { PersonalNoun }
+import ./word_list { WordList }
 import ./words { Word }
 
 // In a bare reading, the words before the noun aren't its own, as in "Ämter, die Bürger*innen
@@ -25,8 +26,26 @@ pub fn Phrase.noun_word(self) -> read Word { @words[@words.size - 1] }
 // No article is looked for further back than this many words.
 const reach = 12
 
-// Reads the phrase whose noun is `text[at]`.
-pub fn read_phrase(text: [Word], at: Size, noun: PersonalNoun) -> Phrase {
+// Returns the inclusive phrase that ends with `text[at]`, if there is one.
+pub fn find(text: [Word], at: Size, list: WordList) -> Phrase? {
+  if text[at].is_marked() {
+    return read_phrase(text, at, try nouns.recognize(text[at], list))
+  }
+
+  if not text[..at].last_items(reach).any(word => word.is_marked()) { return none }
+
+  // "Vorsitzende" is an adjective in "der*die Vorsitzende Richter".
+  if text.get(at + 1) is some(next) and next.gap == :space and is_capitalized(next.text) {
+    return none
+  }
+
+  phrase = read_phrase(text, at, try nouns.recognize_adjectival(text[at], list))
+  if phrase.words.any(word => word.is_marked()) { phrase } else { none }
+}
+
+fn read_phrase(text: [Word], at: Size, noun: PersonalNoun) -> Phrase {
+  from text
+
   (start, readings) = settle(text, at, noun)
   may_be_singular = noun.tail.is_empty() and noun.inflections[0].number == :singular
   Phrase {
