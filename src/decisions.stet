@@ -1,6 +1,9 @@
 // Decides whether a phrase is rewritten, or left for a person to review.
+import ./characters { is_capitalized }
+import ./modifiers
 import ./phrases { Phrase, Reading }
 import ./styles { Style, wording }
+import ./words { Word }
 
 pub table Doubt     | message: Str {
   open_case         | "the case can't be settled"
@@ -12,6 +15,7 @@ pub table Doubt     | message: Str {
   awkward_compound  | "the compound may not work with another noun in it"
   no_neutral_term   | "the word list has no neutral term for this form"
   pronoun           | "the pronoun after it may have to change too"
+  no_noun           | "this doesn't clearly belong to a listed noun"
 }
 
 pub data Suggestion { wording: List<Text>, readings: List<Reading> }
@@ -49,6 +53,23 @@ pub fn decide(phrase: Phrase, style: Style) -> Decision {
   }
 
   :review(doubt else what_is_open(phrase), suggest(phrase.readings, wordings))
+}
+
+// Decides about a marked pronoun, article or adjective that's in no phrase. Returns none for any
+// other word.
+pub fn decide_stray(word: Word, style: Style) -> Decision? {
+  genders = try modifiers.genders(word.key)
+  is_determiner = modifiers.determiner(word.key) is not none
+  if is_capitalized(word.text) and not (genders.is_pronoun or is_determiner) { return none }
+
+  // A slash may offer a choice of number, as in "der/die Vertrag/Verträge", and an adjective's star
+  // may close emphasis, as in "*neue*n".
+  is_inclusive = genders.is_pronoun or (is_determiner and not word.source.has('/'))
+  text = styles.stray_wording(word, genders, style)
+  if word.shield == :open and is_inclusive and style.symbol is not none { return :rewrite([text]) }
+
+  doubt: Doubt = if word.shield == :open { :no_noun } else { :unclear_quotation }
+  :review(doubt, [Suggestion { wording: [text], readings: [] }])
 }
 
 // Returns what stops a phrase from being rewritten even if its case and number are settled.

@@ -43,9 +43,16 @@ fn find_protection(text: Str, all_words: [Word], protected: Titles) -> List<Shie
 // Deals with the word at `at`, or the phrase that ends there, and returns how many words that was.
 fn Draft.handle(edit self, text: [Word], at: Size, rules: HouseRules) -> Size {
   if text[at].shield is :quoted | :markup { return 1 }
-  phrase = phrases.find(text, at, rules.words) else return 1
-  @carry_out(phrase.words, decisions.decide(phrase, rules.style), rules)
-  phrase.words.size
+  if phrases.find(text, at, rules.words) is some(phrase) {
+    @carry_out(phrase.words, decisions.decide(phrase, rules.style), rules)
+    return phrase.words.size
+  }
+
+  if decisions.decide_stray(text[at], rules.style) is some(decision) {
+    @carry_out(text[at..at + 1], decision, rules)
+  }
+
+  1
 }
 
 fn Draft.carry_out(edit self, phrase: [Word], decision: Decision, rules: HouseRules) {

@@ -193,3 +193,17 @@ test "nouns that are declined like adjectives" {
 test "a word with one gender, or with a choice of number, isn't an inclusive form" {
   expect review("Maler:in, die Vorsitzende, 3 Seite/n", :colon) == ""
 }
+
+test "a pronoun or an article with no noun gets the symbol" {
+  expect output("Jede*r, der*die kommt, zeigt seinen/ihren Pass. Er/sie darf.", :colon)
+    == "Jede:r, der:die kommt, zeigt seinen:ihren Pass. Er:sie darf."
+}
+
+test "it's listed if it can't be reworded, or may not be inclusive" {
+  expect review("Jede*r darf", :pair) == """
+    in:1:1: Jede*r: this doesn't clearly belong to a listed noun
+      suggestion: Jede oder jeder
+    """
+  expect review(each("der/die Vertrag/Verträge", "die *neue*n Regeln"), :colon)
+    .contains(decisions.Doubt.no_noun.message)
+}

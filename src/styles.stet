@@ -2,7 +2,7 @@
 import unicode
 import ./characters { capitalized, is_all_capitals, is_capitalized }
 import ./grammar { Gender, Inflection, adjective_ending }
-import ./modifiers { Modifier }
+import ./modifiers { Genders, Modifier }
 import ./phrases { Phrase, Reading }
 import ./word_list { NeutralTerm }
 import ./words { Word }
@@ -24,6 +24,12 @@ pub fn wording(phrase: Phrase, reading: Reading, style: Style) -> List<Text> {
 
   // Paired words are also what's suggested in place of a neutral term that's missing.
   paired(phrase, reading)
+}
+
+// Words a pronoun, an article or an adjective that has no noun.
+pub fn stray_wording(word: Word, genders: Genders, style: Style) -> Text {
+  if style.symbol is some(symbol) { return word.text.replace("*", symbol) }
+  cased_like(word, "{genders.feminine} oder {genders.masculine}")
 }
 
 // Returns none if the word list has no term that can stand here.
