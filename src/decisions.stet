@@ -16,6 +16,7 @@ pub table Doubt     | message: Str {
   no_neutral_term   | "the word list has no neutral term for this form"
   pronoun           | "the pronoun after it may have to change too"
   no_noun           | "this doesn't clearly belong to a listed noun"
+  bare_star         | "this has to stay as it is, but Markdown may take its star for emphasis"
 }
 
 pub data Suggestion { wording: List<Text>, readings: List<Reading> }

@@ -2,10 +2,13 @@
 import ./decisions { Decision }
 import ./edits { Edit }
 import ./markup
+import ./modifiers
+import ./nouns
 import ./phrases
 import ./quotations
 import ./report { Notice, Proposal }
 import ./shields { Shield }
+import ./stars
 import ./styles { Style }
 import ./titles { Titles }
 import ./word_list { WordList }
@@ -27,6 +30,11 @@ pub fn rewrite(text: Str, rules: HouseRules) -> Rewritten {
   while end > 0 { end -= draft.handle(all_words, end - 1, rules) }
 
   draft.changes.sort_by_int(change => change.span.start)
+  if rules.escapes_stars {
+    unsafe_stars = stars.find_unsafe(text, draft.changes, protection)
+    draft.notices.append(all_words.filter_map(word => quoted_star(word, unsafe_stars, rules.words)))
+  }
+
   draft.notices.sort_by_int(notice => notice.at)
   Rewritten { text: edits.apply(text, draft.changes, protection), notices: draft.notices }
 }
@@ -75,8 +83,18 @@ fn Draft.carry_out(edit self, phrase: [Word], decision: Decision, rules: HouseRu
   }
 }
 
+// A star in a quotation or a title can't be escaped here, so the writer is told about it.
+fn quoted_star(word: Word, unsafe_stars: Set<Size>, list: WordList) -> Notice? {
+  if word.shield != :quoted or not word.is_marked() or word.has_odd_mark { return none }
+  if not any at in word.span.start..word.span.end { unsafe_stars.has(at) } { return none }
+  if nouns.recognize(word, list) is none and modifiers.genders(word.key) is none { return none }
+
+  proposal = Proposal { text: stars.escape(word.source.replace("\\*", "*")), readings: [] }
+  Notice { at: word.span.start, phrase: word.source, doubt: :bare_star, proposals: [proposal] }
+}
+
 // A word that stays the same keeps its bytes, including any soft hyphens.
 fn HouseRules.written(self, word: Word, wording: Str) -> Text {
   if wording == word.text and not word.is_marked() { return word.source }
-  if @escapes_stars { edits.escape_stars(wording) } else { wording }
+  if @escapes_stars { stars.escape(wording) } else { wording }
 }

@@ -10,8 +10,8 @@ fn output(text: Str, style: Style, escapes_stars: Bool = false) -> Text {
 }
 
 // Checks that the text is unchanged, and returns the report without its final newline.
-fn review(text: Str, style: Style) -> Text {
-  rewritten = run(text, style)
+fn review(text: Str, style: Style, escapes_stars: Bool = false) -> Text {
+  rewritten = run(text, style, escapes_stars)
   expect rewritten.text == text.bytes
   report.format("in", text, rewritten.notices).trim_end()
 }
@@ -206,4 +206,15 @@ test "it's listed if it can't be reworded, or may not be inclusive" {
     """
   expect review(each("der/die Vertrag/Verträge", "die *neue*n Regeln"), :colon)
     .contains(decisions.Doubt.no_noun.message)
+}
+
+test "a quoted star is listed if Markdown could pair it with another" {
+  expect review("„Ärzt*in“ *so*", :pair, escapes_stars: true) == """
+    in:1:2: Ärzt*in: this has to stay as it is, but Markdown may take its star for emphasis
+      suggestion: Ärzt\\*in
+    """
+  expect review("„Ärzt*in“ *so*", :pair) == ""
+
+  safe = each("„Ärzt*in“ Ärzt*in", "„Ärzt*in“\n\n*so*", "„Ärzt\\*in“ *so*", "„Ärzt*in“ `*`")
+  expect run(safe, :star, escapes_stars: true).notices.is_empty()
 }

@@ -61,9 +61,6 @@ spec fn part(text: [u8], start: Int, end: Int) -> [u8] {
   if 0 <= start <= end <= text.size { text[start..end] } else { [] }
 }
 
-// Puts a backslash before each star, so that Markdown shows it and doesn't take it for emphasis.
-pub fn escape_stars(word: Str) -> Text { word.replace("*", "\\*") }
-
 test "edits may touch each other, a protected byte and the ends of the text" {
   changes = [
     Edit { span: Span { start: 0, end: 1 }, text: "xx" },
