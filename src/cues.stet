@@ -45,7 +45,7 @@ pub fn governed_cases(before: [Word], first: Word) -> List<Case>? {
 }
 
 const other_words: Set<Text> = set_of("""
-  sie ihnen denen deren dessen wer wem wen aber oder sowie ohne wegen gegenüber außer entgegen
+  sie allem ihnen denen deren dessen wer wem wen aber oder sowie ohne wegen gegenüber außer entgegen
   wie indem nachdem seitdem solange insbesondere heute morgen gestern immer wieder gerne lange
   leider eher früher später bisher daher hier außerdem zudem trotzdem eben oben unten außen innen
   zusammen gerade beispielsweise beziehungsweise weder entweder

@@ -218,3 +218,8 @@ test "a quoted star is listed if Markdown could pair it with another" {
   safe = each("„Ärzt*in“ Ärzt*in", "„Ärzt*in“\n\n*so*", "„Ärzt\\*in“ *so*", "„Ärzt*in“ `*`")
   expect run(safe, :star, escapes_stars: true).notices.is_empty()
 }
+
+test "an idiom isn't declined along with the noun" {
+  expect output("vor allem Lehrer*in", :pair) == "vor allem Lehrerin oder Lehrer"
+  expect review("unter anderem Lehrer*in", :neutral).contains(": anderem Lehrkraft")
+}

@@ -201,9 +201,11 @@ fn may_be_unrelated(text: [Word], start: Size, at: Size, readings: [Reading]) ->
   // "den für alle zuständigen Berater*innen"
   may_be_attribute = after_preposition and after_determiner and can_be_adjective(text[at - 1])
 
-  // "am liebsten Lehrer*in"
-  may_be_idiom =
-    modifier_of(first) is :contraction(_, _) and not first.is_marked() and start + 1 < at
+  // "am liebsten Lehrer*in", "unter anderem Lehrer*in"
+  may_be_idiom = not is_plural
+    and modifier_of(first) is :contraction(_, _) | :adjective(_)
+    and modifier_of(text[at - 1]) is :adjective(_)
+    and not text[start..at].any(word => word.is_marked())
 
   may_be_relative
     or may_be_other_word

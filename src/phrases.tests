@@ -47,6 +47,7 @@ test "words that may agree with the noun by chance settle nothing" {
     "mit Bürger*innen betreffenden Fragen",
     "die Bürger*innen dienenden Stellen",
     "am liebsten Bürger*in",
+    "unter anderem Bürger*in",
     "zum einen Bürger*in",
   )
   expect analysis(text).contains(": nom acc dat")
