@@ -81,9 +81,9 @@ fn obstacle(phrase: Phrase, style: Style) -> Doubt? {
   if noun.recognition == :irregular { return :irregular }
   if style.symbol is not none { return none }
 
-  if phrase.may_start_earlier { return :unclear_start }
   is_derived = ["schaft", "tum"].any(suffix => noun.tail.lower_ascii().starts_with(suffix))
-  if noun.prefix.has('*') or is_derived { return :awkward_compound }
+  if noun.prefix.has('*') or is_derived or phrase.is_in_split_compound { return :awkward_compound }
+  if phrase.may_start_earlier { return :unclear_start }
   if style == :neutral { neutral_obstacle(phrase) } else { none }
 }
 

@@ -223,3 +223,10 @@ test "an idiom isn't declined along with the noun" {
   expect output("vor allem Lehrer*in", :pair) == "vor allem Lehrerin oder Lehrer"
   expect review("unter anderem Lehrer*in", :neutral).contains(": anderem Lehrkraft")
 }
+
+test "a compound that's split by emphasis gets a symbol, but isn't reworded" {
+  text = each("mit dem **Lehrer*in**-Team", "die *Lehrer*innen*bildung", "für *Musik*lehrer*innen")
+  expect output(text, :colon) == text.replace("ehrer*", "ehrer:")
+  expect review(text, each(Style.pair, Style.neutral))
+    .contains(decisions.Doubt.awkward_compound.message)
+}

@@ -29,7 +29,7 @@ pub fn recognize(word: Word, list: WordList) -> PersonalNoun? {
   (left, some(right)) = word.text.cut_last('*') else return none
   (numbers, tail) = read_ending(right) else return recognize_adjectival(word, list)
   has_capital = word.text != word.key
-  is_regular = not word.has_odd_mark and (has_capital or not tail.is_empty())
+  is_regular = not word.has_odd_mark and (has_capital or not tail.is_empty() or word.gap == :joined)
 
   // "Schüler*innenvertreter*in" is only known if both of its nouns are.
   if left.split('*').all(part => find_head(part, list) is not none)

@@ -17,8 +17,9 @@ pub data Phrase {
   modifiers: List<Modifier>,  // There's one for each of the other words.
   noun: PersonalNoun,
   readings: List<Reading>,
-  may_start_earlier: Bool,  // Words before it might have to change along with the noun.
-  may_have_pronoun: Bool,   // It's a singular, and a relative pronoun may follow it.
+  may_start_earlier: Bool,     // Words before it might have to change along with the noun.
+  may_have_pronoun: Bool,      // It's a singular, and a relative pronoun may follow it.
+  is_in_split_compound: Bool,  // The noun's word goes on beyond an emphasis or quotation mark.
 }
 
 pub fn Phrase.noun_word(self) -> read Word { @words[@words.size - 1] }
@@ -56,12 +57,15 @@ fn read_phrase(text: [Word], at: Size, noun: PersonalNoun) -> Phrase {
     may_start_earlier: shares_its_head(text[..at])
       or (may_be_singular and may_lack_modifiers(text, start, at)),
     may_have_pronoun: may_be_singular and starts_relative_clause(text[at + 1..]),
+    is_in_split_compound: text[at].gap == :joined or is_joined_to_next(text, at),
   }
 }
 
+fn is_joined_to_next(text: [Word], at: Size) -> Bool { text.get(at + 1)?.gap == :joined }
+
 // Returns where the phrase starts, and its readings.
 fn settle(text: [Word], at: Size, noun: PersonalNoun) -> (Size, List<Reading>) {
-  if not noun.tail.is_empty() {
+  if not noun.tail.is_empty() or is_joined_to_next(text, at) {
     // Within a compound the noun isn't declined, and "Studierenden-" has its weak form.
     inflection = Inflection { ..noun.inflections[0], case: :nominative, declension: :weak }
     return (at, [Reading { inflection, is_bare: true }])

@@ -9,8 +9,9 @@ import ./shields { Shield }
 
 // What separates a word from the one before it.
 pub type Gap =
-  | space  // There's only white space, perhaps with emphasis marks or a link's brackets.
-  | comma  // A clause may start here.
+  | space   // There's only white space, perhaps with emphasis marks or a link's brackets.
+  | comma   // A clause may start here.
+  | joined  // It's within a compound, as in "**Bürger*innen**büro" or "„Corona“-Hilfe".
   | sentence
   | paragraph
   | other
@@ -149,8 +150,14 @@ fn classify(gap: Str) -> Gap {
   punctuation = gap.trim_chars(emphasis_marks)
   if not punctuation.is_empty() and punctuation.chars.all(c => is_white(c)) { return :space }
 
+  if is_within_compound(gap) { return :joined }
+
   starts_list_item = lines.size > 1 and lines[lines.size - 1].chars.any(c => not is_white(c))
   if gap.chars.any(c => c is ',' | ';' | '(' | '–' | '—') { return :comma }
   if starts_list_item or gap.chars.any(c => c is '.' | '!' | '?' | ':' | '|') { return :sentence }
   if gap.has('-') { :comma } else { :other }
+}
+
+fn is_within_compound(gap: Str) -> Bool {
+  gap.count("-") <= 1 and gap.chars.all(c => c is '-' | '*' | '_' | '"' | '„' | '“' | '»' | '«')
 }
