@@ -1,0 +1,125 @@
+// Tries the rules in NOTES.md on generated texts, from the outside.
+import sim
+import ./document { HouseRules, Rewritten }
+import ./samples
+import ./styles { Style }
+import ./titles
+
+fn run(text: Str, style: Style) -> (Text, Rewritten) {
+  protected = titles.parse(samples.title)
+  rules = HouseRules { words: samples.list(), titles: protected, style, escapes_stars: true }
+  rewritten = document.rewrite(text, rules)
+  (rewritten.text.utf8() else panic("the output is UTF-8"), rewritten)
+}
+
+// Every mark here is a colon, so each star and underscore in a text is emphasis.
+table Token        | text: Str {
+  plural           | "Bürger:innen"
+  singular         | "Lehrer:in"
+  either_number    | "Ärzt:in(nen)"
+  compound         | "Student:innenwerk"
+  adjectival       | "Vorsitzende:r"
+  unlisted         | "Maler:innen"
+  article          | "der:die"
+  indefinite       | "Eine:n"
+  contraction      | "vom:von der"
+  plain_article    | "den"
+  adjective        | "neuen"
+  marked_adjective | "nette:n"
+  preposition      | "mit"
+  conjunction      | "und"
+  number           | "20"
+  verb             | "helfen"
+}
+
+table Separator | text: Str {
+  space         | " "
+  line          | "\r\n"
+  paragraph     | "\n\n"
+  comma         | ", "
+  period        | ". "
+  open_star     | " *"
+  close_star    | "* "
+  bold          | "** _"
+}
+
+type Prose = List<(Token, Separator)>
+
+fn written(prose: Prose) -> Text {
+  prose.map(((token, separator)) => "{token.text}{separator.text}").join("")
+}
+
+test "quotations and titles come out as they went in" (
+  before: Prose,
+  inside: Prose,
+  after: Prose,
+  style: Style,
+) {
+  kept = sim.one_of(["„{written(inside)}so“", "»Also {written(inside)}so«", "{samples.title}"])
+  expect run("{written(before)}{kept} {written(after)}", style).0.contains(kept)
+}
+
+// An escaped star isn't emphasis.
+fn layout(text: Str) -> List<u8> {
+  text.replace("\\*", "").bytes.filter(byte => byte is '*' | '_' | '.' | '\r' | '\n')
+}
+
+test "emphasis, sentences and lines are never added, lost or reordered" (
+  prose: Prose,
+  style: Style,
+) {
+  text = written(prose)
+  expect layout(run(text, style).0) == layout(text)
+}
+
+test "every old mark that's left is in a listed phrase" (prose: Prose, style: Style) {
+  if style == :colon { return }
+  (output, rewritten) = run(written(prose), style)
+  expect output.count(":") == rewritten.notices.sum(notice => notice.phrase.count(":"))
+  expect rewritten.notices.all(notice => not notice.proposals.is_empty())
+}
+
+test "no text makes it panic, and one with no mark is unchanged" (text: Text, style: Style) {
+  output = run(text, style).0
+  expect output == text or text.has('*') or text.has(':') or text.has('/')
+}
+
+// Each sentence has the right wordings for "Lehrer*innen" and "Student*innen", written by hand.
+table Sentence    | frame: Str                     | pair: Str | neutral: Str {
+  subject         | "@ lernen."                    | "Lehrer"  | "Studierende"
+  fronted_object  | "@ wird geholfen."             | "Lehrern" | "Studierenden"
+  article         | "Wir loben die @."             | "Lehrer"  | "Studierenden"
+  dative          | "Wir danken allen neuen @."    | "Lehrern" | "Studierenden"
+  genitive        | "Rechte vieler @"              | "Lehrer"  | "Studierender"
+  relative        | "Ämter, die @ helfen"          | "Lehrern" | "Studierenden"
+  relative_object | "ein Rat, den @ geben"         | "Lehrer"  | "Studierende"
+  relative_place  | "ein Ort, an dem @ wohnen"     | "Lehrer"  | "Studierende"
+  infinitive      | "um @ zu helfen"               | "Lehrern" | "Studierenden"
+  without         | "ohne @ zu schaden"            | "Lehrern" | "Studierenden"
+  since           | "seit @ zahlen"                | "Lehrer"  | "Studierende"
+  postposition    | "weil der Reihe nach @ kommen" | "Lehrer"  | "Studierende"
+  up_to           | "Es kommen bis zu 20 @."       | "Lehrer"  | "Studierende"
+  year            | "weil für 2027 @ gedankt wird" | "Lehrern" | "Studierenden"
+  pronoun         | "Viele danken @."              | "Lehrern" | "Studierenden"
+  adverb          | "Wir helfen lieber @."         | "Lehrern" | "Studierenden"
+  far_article     | "die hier wohnenden @"         | "Lehrer"  | "Studierenden"
+  gerundive       | "die zu ehrenden @"            | "Lehrer"  | "Studierenden"
+  participle      | "für @ dienende Zwecke"        | "Lehrern" | "Studierenden"
+  both            | "die ersten beiden @"          | "Lehrer"  | "Studierenden"
+}
+
+test "a sentence comes out right, or else is unchanged and has the right suggestion" {
+  sentence = each(Sentence.all)
+  (noun, style, right) = each(
+    ("Lehrer*innen", Style.pair, "Lehrerinnen und {sentence.pair}"),
+    ("Student*innen", Style.neutral, "{sentence.neutral}"),
+  )
+
+  text = sentence.frame.replace("@", noun)
+  (output, rewritten) = run(text, style)
+  if rewritten.notices is [notice] {
+    expect output == text and notice.proposals.any(proposal => proposal.text.ends_with(right))
+  } else {
+    expect output == sentence.frame.replace("@", right) and rewritten.notices.is_empty()
+  }
+}
