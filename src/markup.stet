@@ -3,7 +3,7 @@ import ./characters { char_at, end_of_line, end_of_paragraph, is_word_char, skip
 import ./shields { Stretch, stretch }
 
 const verbatim_elements = ["blockquote", "q", "cite", "code", "pre", "script", "style"]
-const list_markers = ascii_set(" \t-+*.)0123456789")
+const digits = ascii_set("0123456789")
 
 type Scanner {
   text: Str,
@@ -31,7 +31,7 @@ pub fn find(text: Str) -> List<Stretch> {
 // Reads the code block or block quote that starts on this line, if any, and returns its end.
 fn Scanner.read_block(edit self, start: Size) -> Size? {
   var end = end_of_line(@text, start)
-  line = @text[start..end].trim_start_chars(list_markers)
+  line = without_list_markers(@text[start..end])
   if line.starts_with(">") {
     // As in Markdown, a line with no > of its own continues the quote.
     while end < @paragraph_end and not starts_block(@text[end..]) { end = end_of_line(@text, end) }
@@ -49,6 +49,16 @@ fn Scanner.read_block(edit self, start: Size) -> Size? {
 
   @found.push(stretch(start, end, :doubtful))
   end
+}
+
+fn without_list_markers(line: Str) -> Str {
+  var rest = line.trim_start()
+  while rest.cut(' ') is (marker, some(after))
+      and (marker is "-" | "+" | "*" or marker.trim_start_chars(digits) is "." | ")") {
+    rest = after.trim_start()
+  }
+
+  rest
 }
 
 fn starts_block(line: Str) -> Bool {

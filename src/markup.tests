@@ -14,6 +14,10 @@ test "block quotes" {
   expect stretches("\u{feff}- > a\r\n- b") == "quoted(- > a\r\n)"
 }
 
+test "an arrow or a comparison doesn't start a block quote" {
+  expect stretches("-> a\n5 > 3\n1. > b") == "quoted(1. > b)"
+}
+
 test "tags" {
   expect stretches("a < b <i id=x>c</i> <Name>") == "markup(<i id=x>) markup(</i>)"
   expect stretches("<q>a</q> b") == "markup(<q>) markup(<q>a</q>)"
