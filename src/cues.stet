@@ -54,6 +54,7 @@ const other_words: Set<Text> = set_of("""
 // Most words that pass are adjectives or verbs.
 pub fn looks_like_adjective(word: Word) -> Bool {
   modifiers.adjective_stem(word.key) is not none
+    and (not word.is_marked() or modifiers.genders(word.key) is not none)
     and not other_words.has(word.key)
     and not is_preposition(word)
 }
@@ -67,12 +68,13 @@ const adjective_stems: Set<Text> = set_of("""
 
 pub fn is_surely_adjective(word: Word) -> Bool {
   stem = modifiers.adjective_stem(word.key) else return false
+  if word.is_marked() { return looks_like_adjective(word) }
   if word.key is "lieber" | "weniger" { return false }  // These are also adverbs.
 
   // "ermöglichen" and "verdeutlichen" are verbs.
   has_suffix = stem.ends_with("isch") or stem.ends_with("lich")
   is_derived = has_suffix and not (stem.starts_with("er") or stem.starts_with("ver"))
-  word.is_marked() or adjective_stems.has(stem) or is_derived or is_present_participle(word)
+  adjective_stems.has(stem) or is_derived or is_present_participle(word)
 }
 
 // Verbs such as "senden" and "verwenden" don't count.

@@ -230,3 +230,13 @@ test "a compound that's split by emphasis gets a symbol, but isn't reworded" {
   expect review(text, each(Style.pair, Style.neutral))
     .contains(decisions.Doubt.awkward_compound.message)
 }
+
+test "a phrase takes in its adverb, but not the nouns before it" {
+  expect output("Hallo. Sehr geehrte*r Lehrer*in, liebe*r Kolleg*in", :pair)
+    == "Hallo. Sehr geehrte Lehrerin oder sehr geehrter Lehrer, liebe*r Kolleg*in"
+  expect output("für Lehrer*innen und neue Bürger*innen", :pair)
+    == "für Lehrerinnen und Lehrer und neue Bürgerinnen und Bürger"
+  expect output("als Vorsitzende*r und neue*r Ärzt*in", :pair)
+    == "als Vorsitzende oder Vorsitzender und neue*r Ärzt*in"
+  expect output("DER*DIE NEUE LEHRER*IN", :neutral) == "DIE NEUE LEHRKRAFT"
+}

@@ -1,6 +1,6 @@
 // Finds the words that belong to a noun, and every case and number that the phrase could have.
 // An extra reading only sends a phrase to review, but a missing one can spoil a sentence.
-import ./characters { is_capitalized }
+import ./characters { is_all_capitals, is_capitalized }
 import ./cues
 import ./grammar { Inflection }
 import ./modifiers { Modifier }
@@ -96,9 +96,13 @@ fn find_start(text: [Word], noun_at: Size) -> Size {
     next = text[at + 1]
     is_before_adjective =
       at + 1 < noun_at and (can_be_adjective(next) or cues.is_degree_adverb(next))
-    is_listing = next.gap == :comma and is_before_adjective and cues.is_surely_adjective(word)
+
+    // "Vorsitzende*r" is a noun in "als Vorsitzende*r und neue*r Leiter*in".
+    can_list = can_be_adjective(word) and (word.starts_sentence() or not is_capitalized(word.text))
+    is_listing =
+      next.gap == :comma and is_before_adjective and can_list and cues.is_surely_adjective(word)
     if word.shield != :open or not (next.gap == :space or is_listing) { break }
-    if cues.is_conjunction(next) and not can_be_adjective(word) { break }
+    if cues.is_conjunction(next) and not can_list { break }
     if modifiers.determiner(word.key) is not none {
       return if is_listing { start } else { at }
     }
@@ -114,6 +118,7 @@ fn find_start(text: [Word], noun_at: Size) -> Size {
       or (cues.is_conjunction(word) and is_before_adjective)
       or (cues.is_degree_adverb(word) and at + 1 < noun_at)
     if not is_filler { break }
+    if cues.is_degree_adverb(word) and start == at + 1 { start = at }
   }
 
   start
@@ -124,7 +129,8 @@ fn can_be_adjective(word: Word) -> Bool {
   cues.looks_like_adjective(word)
     and (not is_capitalized(word.text)
       or word.is_marked()
-      or (word.starts_sentence() and cues.is_surely_adjective(word)))
+      or ((word.starts_sentence() or is_all_capitals(word.text))
+        and cues.is_surely_adjective(word)))
 }
 
 fn modifier_of(word: Word) -> Modifier {
@@ -258,7 +264,7 @@ fn may_lack_modifiers(text: [Word], start: Size, at: Size) -> Bool {
   if previous.key == "als" and first.gap == :space { return false }
 
   // "die für Sie zuständige Ärzt*in"
-  if text[start..at].any(word => not word.is_marked()) { return true }
+  if text[start..at].any(word => can_be_adjective(word) and not word.is_marked()) { return true }
 
   // "befähigte Ärzt*in", "ein „guter“ Ärzt*in"
   is_attached = first.gap is :space | :other
@@ -271,7 +277,7 @@ fn may_lack_modifiers(text: [Word], start: Size, at: Size) -> Bool {
     is_near = back < 2
     if modifiers.determiner(word.key) is not none {
       if is_near or word.is_marked() { return true }
-    } else if word.is_marked() and modifiers.genders(word.key) is none {
+    } else if word.is_marked() and (is_capitalized(word.text) or not can_be_adjective(word)) {
       return is_near and not first.starts_sentence()
     }
 
