@@ -85,12 +85,14 @@ pub fn adjective_stem(key: Str) -> Str? {
   if stem.size >= 3 { stem } else { none }
 }
 
-// Tests whether a word is a way of writing these two forms. One with no mark is either of them.
+// Tests whether a word is a way of writing these two forms. One with no mark is either of them, and
+// "eine*m" only spells out the masculine.
 pub fn stands_for(key: Str, masculine: Str, feminine: Str) -> Bool {
   (left, some(right)) = key.cut('*') else return key == masculine or key == feminine
   masculine != feminine
     and ((left == masculine and leads_to(left, right, feminine))
-      or (left == feminine and leads_to(left, right, masculine)))
+      or (left == feminine and leads_to(left, right, masculine))
+      or ("{left}{right}" == masculine and feminine.starts_with(left)))
 }
 
 // What follows a mark is a whole word ("der*die"), an added ending ("ein*e") or another ending
@@ -98,6 +100,7 @@ pub fn stands_for(key: Str, masculine: Str, feminine: Str) -> Bool {
 fn leads_to(left: Str, right: Str, other: Str) -> Bool {
   right == other
     or "{left}{right}" == other
+    or (left, right, other) is ("euer", "e", "eure")
     or (right.size <= 2
       and left.size == other.size
       and other.strip_suffix(right) is some(stem)

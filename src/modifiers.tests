@@ -34,6 +34,7 @@ test "the usual short forms are read and written" {
 
 test "other orders and spellings are read too" {
   expect genders(each("die*der", "einer*m", "einem*er", "eine*ein", "sie*er")) is not none
+  expect genders("eine*m")?.feminine == "einer" and genders("euer*e")?.feminine == "eure"
   expect genders(each("der*das", "der*der", "und*oder", "kind*er", "die", "der*die*das")) is none
 }
 
