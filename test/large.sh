@@ -1,0 +1,33 @@
+#!/bin/sh
+# Runs about 10 MB of text through each style, and then texts that could slow the parsers down.
+set -eu
+
+echo 'Lehrer, Lehrers, Lehrer | Lehrerin | die Lehrkraft, Lehrkraft, Lehrkräfte' > words
+echo 'Gesetz über Lehrer*innen' > titles
+
+paragraphs() {
+  awk -v text="Wir danken den *$1* laut dem Gesetz über Lehrer:innen für „Wir Lehrer/innen“.\n" \
+    'BEGIN { for (i = 0; i < 100000; i++) print text }'
+}
+
+check() {
+  "$PROGRAM" --words words --titles titles --style "$1" --plain in > out
+  paragraphs "$2" | cmp - out
+}
+
+paragraphs 'Lehrer/-innen' > in
+check pair 'Lehrerinnen und Lehrern'
+check neutral 'Lehrkräften'
+check star 'Lehrer*innen'
+check colon 'Lehrer:innen'
+check slash 'Lehrer/innen'
+
+# None of these has a listed noun to rewrite, so each has to come out as it went in.
+for piece in '„' '"' '` `` ' '<a' '<q>' '](' '*' 'A*in' 'Nette*r ' 'der*die ' '„Lehrer*in“ '; do
+  awk -v text="$piece" 'BEGIN { for (i = 0; i < 200000; i++) printf "%s", text }' > in
+  code=0
+  timeout 60 "$PROGRAM" --words words --style pair in > out 2> err || code=$?
+  if [ -s err ]; then expected_code=1; else expected_code=0; fi
+  [ "$code" = "$expected_code" ] || { echo "$piece: exit code $code"; exit 1; }
+  cmp in out
+done
