@@ -5,8 +5,10 @@
 - "A star within a recognized word never opens emphasis" could be about reading or about writing,
   so it's taken as both, and a star that the command writes is escaped as `\*`. That clashes with
   leaving quotations, titles and uncertain phrases unchanged. There the text wins: the star stays
-  bare, and is listed.
+  bare, and is listed if Markdown could pair it with another.
 - The spec doesn't say how a legal title is known to be protected. The user supplies a list.
+- The spec doesn't say what the neutral style does with a noun that has no neutral term. It's left
+  and listed, with paired words as the suggestion.
 
 ## What must always hold
 1. A quotation or a protected legal title comes out exactly as it went in.
@@ -14,3 +16,30 @@
 3. A phrase that's left for review is listed, with a wording for each way of reading it.
 4. A star within a recognized word never opens emphasis, and real emphasis is never damaged.
 5. Nothing changes but the words of the phrases that are rewritten.
+
+## Other rules
+- The marks that are read are `*`, `\*`, `:`, `/` and `/-`. A noun with an underscore, with emphasis
+  marks at its mark, or with no capital letter is listed. "BürgerInnen" and "Lehrer/Lehrerin" aren't
+  read as inclusive forms.
+- A word that looks like an inclusive form but isn't in the word list is listed, with a guess.
+- A phrase that's already spelled as every suggestion would spell it isn't listed.
+- The case comes from the noun's spelling, its determiner and adjectives, and a preposition right
+  before them. Verbs, word order and "und" settle nothing, so a bare "Bürger\*innen" is open even at
+  the start of a sentence. After a comma, "die" or "den" may be a relative pronoun.
+- "Lehrer\*in(nen)" and "Lehrer/-in/-innen" have an open number, and a symbol style writes both
+  with "(nen)".
+- A pair has the feminine first. Plurals and "jede" are joined by "und", and other singulars by
+  "oder". "Bürger\*innenbüro" becomes "Bürgerinnen- und Bürgerbüro".
+- A symbol style keeps the author's spelling around a mark, and adds the missing gender to an
+  article or an adjective, as in "mit dem:der Ärzt:in" for "mit dem Ärzt\*in".
+- A marked pronoun or article with no noun gets the symbol, and is listed in the other styles. An
+  adjective with no noun is always listed, and so is such an article if it has a slash.
+- The pair and neutral styles list a noun whose article or adjective may be out of reach, a compound
+  that has two marks, ends in -schaft or -tum or is split by emphasis, and "Haus- und
+  Zahnärzt\*innen". The neutral style also lists a singular before a relative pronoun.
+- Emphasis stays where it is, so the whole second half of a pair goes inside the noun's emphasis.
+- Double, single and angle quotation marks all count. One that's never closed protects the rest of
+  its paragraph, and the forms there are listed. So are those between straight or spaced marks that
+  are in different paragraphs, and those after a code fence that's never closed.
+- Indented text is prose, and not code.
+- A rewritten word loses its soft hyphens, and is written in Unicode's composed form.
