@@ -62,8 +62,8 @@ Proved:
 Checked on every run: no replacement touches text that was found to be protected. Given that check,
 it's proved that all of this text is copied to the output.
 
-Only tested: finding quotations, titles, markup, nouns and the possible cases, the German wordings
-themselves, that each word that's written gets escaped, and printing the list. The case comes from
-the words next to the noun and not from the whole sentence, so an unusual sentence can mislead it.
-Pronouns elsewhere that refer to a reworded noun aren't changed. Read the result before you publish
-it.
+Only tested: finding quotations, titles, markup, nouns and the possible cases, the other reasons for
+doubt, the German wordings themselves, turning a decision into escaped replacements, and printing
+the list. The case comes from the words next to the noun and not from the whole sentence, so an
+unusual sentence can mislead it. Pronouns elsewhere that refer to a reworded noun aren't changed.
+Read the result before you publish it.

@@ -23,6 +23,8 @@ pub fn apply(text: [u8], edits: [Edit], shields: [Shield]) -> List<u8> {
   var output = List<u8>(), copied: Size = 0
   for i, change in edits {
     invariant copied == if i == 0 { 0 } else { edits[i - 1].span.end }
+
+    // So far, the output is what the text before `copied` becomes.
     invariant output == edited(text, edits[..i], copied)
 
     output.extend(text[copied..change.span.start])
@@ -30,7 +32,6 @@ pub fn apply(text: [u8], edits: [Edit], shields: [Shield]) -> List<u8> {
     copied = change.span.end
   }
 
-  prove edits[..edits.size] == edits
   spec before = output
   prove every at in copied..=text.size { growth_before(edits, at) == before.size - copied }
   prove every at in 0..copied {
@@ -38,8 +39,6 @@ pub fn apply(text: [u8], edits: [Edit], shields: [Shield]) -> List<u8> {
   }
 
   output.extend(text[copied..])
-  prove every at in copied..text.size { output.get(at + before.size - copied) == text[at] }
-  prove every at in 0..before.size { output.get(at) == before.get(at) }
   output
 }
 
