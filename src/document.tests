@@ -240,3 +240,55 @@ test "a phrase takes in its adverb, but not the nouns before it" {
     == "als Vorsitzende oder Vorsitzender und neue*r Ärzt*in"
   expect output("DER*DIE NEUE LEHRER*IN", :neutral) == "DIE NEUE LEHRKRAFT"
 }
+
+test "a heading's last words don't belong to the phrase under it" {
+  newline = each("\n", "\r\n")
+  expect review("## Das steht Ihnen zu{newline}Bürger*innen erhalten Wohngeld.", :pair) == """
+    in:2:1: Bürger*innen: the case can't be settled
+      nominative or accusative plural: Bürgerinnen und Bürger
+      dative plural: Bürgerinnen und Bürgern
+    """
+  expect review("# Für alle{newline}Student*innen können teilnehmen.", :neutral)
+    .contains(decisions.Doubt.open_case.message)
+  expect output("## Machen Sie mit{newline}Die Lehrer*innen helfen gern.", :pair)
+    == "## Machen Sie mit{newline}Die Lehrerinnen und Lehrer helfen gern."
+}
+
+test "a heading has one to six # and a space or a tab, after three spaces at most" {
+  start = each("# ", "###### ", "#\t", "   ## ", "\u{feff}# ", "Hallo\n# ", "# Hallo\n## ")
+  expect review("{start}Machen Sie mit\nBürger*innen", :pair)
+    .contains(decisions.Doubt.open_case.message)
+}
+
+test "any other line runs on, and the forms in a heading are rewritten" {
+  line = each("mit", "**Wir reden mit**", "#mit", "####### mit", "    # mit", "\t# mit", "a # mit")
+  expect output("## Hilfe für Lehrer*innen\n{line}\nBürger*innen.", :pair)
+    == "## Hilfe für Lehrerinnen und Lehrer\n{line}\nBürgerinnen und Bürgern."
+}
+
+test "a heading is worded without the line under it" {
+  expect output("# Der*die\nLehrer*in", :neutral) == "# Der*die\nLehrkraft"
+  expect output("# Kommen Sie als Lehrer*in, mit\nDer Ausflug", :neutral)
+    == "# Kommen Sie als Lehrkraft, mit\nDer Ausflug"
+}
+
+test "code and tags don't run on from a heading" {
+  (opening, closing) = each(("So geht`s", "gibt`s"), ("Wenn a <b", "a> b"))
+  expect output("# {opening} für Ärzt*innen\nFür Ärzt*innen {closing}", :colon)
+    == "# {opening} für Ärzt:innen\nFür Ärzt:innen {closing}"
+}
+
+test "quotations and titles are protected across the end of a heading" {
+  quoted = each(
+    "# „Für Ärzt*innen\nfür Ärzt*innen“",
+    "# \"Für Ärzt*innen\nfür Ärzt*innen\"",
+    "# <q>Für Ärzt*innen\nfür Ärzt*innen</q>",
+    "> Zitat\n  # Titel\nfür Ärzt*innen",
+    "# Gesetz über\nBürger*innenräte",
+  )
+  expect review(quoted, :pair) == ""
+  expect review("# „Titel\nfür Ärzt*innen", :pair)
+    .contains(decisions.Doubt.unclear_quotation.message)
+  expect review("# *Titel*\n„Ärzt*in“", :pair, escapes_stars: true)
+    .contains(decisions.Doubt.bare_star.message)
+}
