@@ -1,0 +1,76 @@
+// Tries the rules about headings on generated texts, from the outside.
+import sim
+import ./document { HouseRules }
+import ./report { Notice }
+import ./samples
+import ./styles { Style }
+import ./titles
+
+// Returns the output, and the notices without their positions.
+fn run(text: Str, style: Style) -> (Text, List<Notice>) {
+  rules = HouseRules { words: samples.list(), titles: titles.parse(""), style, escapes_stars: true }
+  rewritten = document.rewrite(text, rules)
+  output = rewritten.text.into_text() else panic("the output is UTF-8")
+  (output, rewritten.notices.map(notice => Notice { ..notice, at: 0 }))
+}
+
+// Each piece can affect its neighbors, or be affected by them. None is a quotation mark, since a
+// quotation may run on from a heading.
+table Piece     | text: Str {
+  plural        | "Bürger*innen"
+  singular      | "als Lehrer*in"
+  bare_singular | "Halter:in"
+  adjectival    | "Vorsitzende"
+  article       | "der*die"
+  plain_article | "Die"
+  quantifier    | "alle"
+  adjective     | "nette*r"
+  participle    | "helfende"
+  preposition   | "mit"
+  clause        | ", für"
+  conjunction   | "und"
+  shared_head   | "Haus-"
+  comma         | ","
+  emphasis      | "**"
+  backtick      | "`"
+  tag_start     | "<b"
+  tag_end       | "b>"
+}
+
+fn line(pieces: [Piece]) -> Text { pieces.map(piece => piece.text).join(" ") }
+
+// `top` is the text as far as the end of a heading's line.
+fn expect_independent(top: Str, newline: Str, below: Str, style: Style) {
+  (top_output, top_notices) = run(top, style)
+  (output, notices) = run("{top}{below}", style)
+
+  // The heading is worded and listed as it is with nothing under it.
+  expect output.starts_with(top_output) and notices.first_items(top_notices.size) == top_notices
+
+  // A blank line makes no difference to the rest.
+  expect run("{top}{newline}{below}", style)
+    == ("{top_output}{newline}{output[top_output.size..]}", notices)
+}
+
+test "a heading and the text under it are worded as if a blank line were between them" (
+  above: List<Piece>,
+  heading: List<Piece>,
+  below: List<Piece>,
+  style: Style,
+) {
+  newline = sim.one_of(["\n", "\r\n"])
+  start = sim.one_of(["", "\u{feff}", "{line(above)}{newline}"])
+  marker = "{" ".repeat(Sim.below(4))}{"#".repeat(1 + Sim.below(6))}{sim.one_of([" ", "\t"])}"
+  expect_independent("{start}{marker}{line(heading)}{newline}", newline, line(below), style)
+}
+
+// Random texts seldom have just the right words at this spot.
+test "that holds for any two pieces that meet at the end of a heading" {
+  top = "# Wir als Lehrer*in {each(Piece.all).text}\n"
+  expect_independent(
+    top,
+    "\n",
+    "{each(Piece.all).text} Student*innen",
+    each(Style.pair, Style.neutral),
+  )
+}
