@@ -1,6 +1,10 @@
 # Notes
 
 ## Open questions about the spec
+- Should the end of a heading also end a quotation's paragraph? Rule 6 suggests so, but quotations
+  and titles are to keep their protection, and their stars are to stay listed. So for these a heading
+  is an ordinary line, and a blank line after it can still matter: a quotation that's open at its
+  end protects the lines under it, and a quoted star is listed if its only partner is across it.
 - The spec names no markup language. The input is read as Markdown, which plain text fits too.
 - "A star within a recognized word never opens emphasis" could be about reading or about writing,
   so it's taken as both, and a star that the command writes is escaped as `\*`. That clashes with
@@ -16,6 +20,9 @@
 3. A phrase that's left for review is listed, with a wording for each way of reading it.
 4. A star within a recognized word never opens emphasis, and real emphasis is never damaged.
 5. Nothing changes but the words of the phrases that are rewritten.
+6. A phrase is worded or listed the same whether or not a blank line follows the heading above it.
+   Rule 1 comes first, as the open question says.
+7. No word of a heading changes because of the line under it.
 
 ## Other rules
 - The marks that are read are `*`, `\*`, `:`, `/` and `/-`. A noun with an underscore, with emphasis
@@ -41,5 +48,5 @@
 - Double, single and angle quotation marks all count. One that's never closed protects the rest of
   its paragraph, and the forms there are listed. So are those between straight or spaced marks that
   are in different paragraphs, and those after a code fence that's never closed.
-- Indented text is prose, and not code.
+- Indented text is prose, and not code. Code in backticks and tags don't go past a heading's end.
 - A rewritten word loses its soft hyphens, and is written in Unicode's composed form.

@@ -29,6 +29,11 @@ The text is UTF-8, and is read as Markdown. Stars are written with a backslash s
 open emphasis, unless you pass `--plain`. Quotations, block quotes, protected titles, code, tags and
 addresses are left as they are.
 
+A heading is a line that begins with one to six `#` and then a space or a tab, after three spaces at
+most. Its forms are rewritten, and the line under it begins a new sentence. Other lines run on as
+wrapped prose, even one that's wholly bold. So put a blank line after any other kind of heading, or
+its last words may set the case of the phrase under it.
+
 ## The lists
 `--words` names the word list, and [lists/words.txt](lists/words.txt) is one to start from. Each
 line has two to four columns, and `#` starts a comment.
@@ -62,8 +67,8 @@ Proved:
 Checked on every run: no replacement touches text that was found to be protected. Given that check,
 it's proved that all of this text is copied to the output.
 
-Only tested: finding quotations, titles, markup, nouns and the possible cases, the other reasons for
-doubt, the German wordings themselves, turning a decision into escaped replacements, and printing
-the list. The case comes from the words next to the noun and not from the whole sentence, so an
-unusual sentence can mislead it. Pronouns elsewhere that refer to a reworded noun aren't changed.
-Read the result before you publish it.
+Only tested: finding quotations, titles, markup, headings, nouns and the possible cases, the other
+reasons for doubt, the German wordings themselves, turning a decision into escaped replacements, and
+printing the list. The case comes from the words next to the noun and not from the whole sentence,
+so an unusual sentence can mislead it. Pronouns elsewhere that refer to a reworded noun aren't
+changed. Read the result before you publish it.

@@ -55,3 +55,22 @@ pub fn end_of_paragraph(text: Str, at: Size) -> Size {
   while not text[end..end_of_line(text, end)].is_blank() { end = end_of_line(text, end) }
   end
 }
+
+// This is like `end_of_paragraph`, but also stops after a heading.
+pub fn end_of_paragraph_or_heading(text: Str, at: Size) -> Size {
+  var end = end_of_line(text, at)
+  while not (follows_heading(text, end) or text[end..end_of_line(text, end)].is_blank()) {
+    end = end_of_line(text, end)
+  }
+
+  end
+}
+
+// Tests whether the line under a heading starts at `at`.
+pub fn follows_heading(text: [u8], at: Size) -> Bool {
+  before = text[..at].strip_suffix("\n") else return false
+  line = before.cut_last('\n').1 else before.strip_prefix("\u{feff}") else before
+  indent = line.skip(0, " ")
+  marks_end = line.skip(indent, "#")
+  indent <= 3 and 1 <= marks_end - indent <= 6 and line.get(marks_end) is some(' ' | '\t')
+}

@@ -1,5 +1,5 @@
 // Finds the Markdown and HTML that has to be left alone: code, tags, addresses and block quotes.
-import ./characters { char_at, end_of_line, end_of_paragraph, is_word_char, skip_while }
+import ./characters { char_at, end_of_line, end_of_paragraph_or_heading, is_word_char, skip_while }
 import ./shields { Stretch, stretch }
 
 const verbatim_elements = ["blockquote", "q", "cite", "code", "pre", "script", "style"]
@@ -7,7 +7,7 @@ const digits = ascii_set("0123456789")
 
 type Scanner {
   text: Str,
-  paragraph_end: Size = 0,
+  inline_limit: Size = 0,          // Code in backticks and tags have to end by here.
   open_elements: List<Size> = [],  // Where each verbatim element that's still open starts.
   found: List<Stretch> = [],
 }
@@ -16,7 +16,7 @@ pub fn find(text: Str) -> List<Stretch> {
   var scanner = Scanner { text }, at: Size = text.size - text.trim_prefix("\u{feff}").size
   start = at
   while at < text.size {
-    if at >= scanner.paragraph_end { scanner.paragraph_end = end_of_paragraph(text, at) }
+    if at >= scanner.inline_limit { scanner.inline_limit = end_of_paragraph_or_heading(text, at) }
     block_end = if at == start or text[at - 1] == '\n' { scanner.read_block(at) } else { none }
     at = block_end else scanner.read_inline(at)
   }
@@ -34,7 +34,7 @@ fn Scanner.read_block(edit self, start: Size) -> Size? {
   line = without_list_markers(@text[start..end])
   if line.starts_with(">") {
     // As in Markdown, a line with no > of its own continues the quote.
-    while end < @paragraph_end and not starts_block(@text[end..]) { end = end_of_line(@text, end) }
+    while continues_quote(@text[end..end_of_line(@text, end)]) { end = end_of_line(@text, end) }
     @found.push(stretch(start, end, :quoted))
     return end
   }
@@ -61,8 +61,9 @@ fn without_list_markers(line: Str) -> Str {
   rest
 }
 
-fn starts_block(line: Str) -> Bool {
-  ["#", "- ", "* ", "+ ", "```", "~~~"].any(marker => line.starts_with(marker))
+fn continues_quote(line: Str) -> Bool {
+  not line.is_blank()
+    and not ["#", "- ", "* ", "+ ", "```", "~~~"].any(marker => line.starts_with(marker))
 }
 
 fn fence_of(line: Str) -> Str? {
@@ -97,7 +98,7 @@ fn Scanner.keep(edit self, start: Size, end: Size) -> Size {
 fn Scanner.read_code(edit self, start: Size) -> Size {
   opening_end = skip_while(@text, start, c => c == '`')
   var at = opening_end
-  while @text[at..@paragraph_end].find('`') is some(offset) {
+  while @text[at..@inline_limit].find('`') is some(offset) {
     closing = at + offset
     at = skip_while(@text, closing, c => c == '`')
     if at - closing == opening_end - start { return @keep(start, at) }
@@ -109,7 +110,7 @@ fn Scanner.read_code(edit self, start: Size) -> Size {
 // A tag's name is in lower case, which tells it from a placeholder such as <Name>.
 fn Scanner.read_tag(edit self, start: Size) -> Size? {
   if @text.get(start + 1) is not some('a'..='z' | '/' | '!') { return none }
-  last = skip_while(@text[..@paragraph_end], start + 1, c => c is not '<' | '>')
+  last = skip_while(@text[..@inline_limit], start + 1, c => c is not '<' | '>')
   if @text.get(last) != '>' { return none }
 
   inside = @text[start + 1..last]

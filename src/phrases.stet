@@ -291,6 +291,7 @@ fn starts_relative_clause(after: [Word]) -> Bool {
   first = after.first() else return false
   pronoun = if cues.is_preposition(first) { after.get(1) else return false } else { first }
   first.gap == :comma
+    and pronoun.gap != :paragraph
     and (modifier_of(pronoun) is :definite | :like_dieser("welch")
       or pronoun.key.cut('*').0 is "dessen" | "deren")
 }

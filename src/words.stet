@@ -2,7 +2,7 @@
 // its word here, so that it's never taken for emphasis. Any other stays in the gap between words.
 import unicode
 import ./characters {
-  Span, char_at, is_all_capitals, is_white, is_word_char, skip_while, soft_hyphen,
+  Span, char_at, follows_heading, is_all_capitals, is_white, is_word_char, skip_while, soft_hyphen,
 }
 import ./modifiers
 import ./shields { Shield }
@@ -13,7 +13,7 @@ pub type Gap =
   | comma   // A clause may start here.
   | joined  // It's within a compound, as in "**Bürger*innen**büro" or "„Corona“-Hilfe".
   | sentence
-  | paragraph
+  | paragraph  // There's a blank line, or the end of a heading.
   | other
 
 pub data Word {
@@ -46,7 +46,13 @@ pub fn split(text: Str) -> List<Word> {
   loop {
     start = skip_while(text, gap_start, c => not is_word_char(c))
     if start == text.size { return words }
-    gap = if words.is_empty() { Gap.paragraph } else { classify(text[gap_start..start]) }
+    is_after_heading = any at in gap_start..start { follows_heading(text, at + 1) }
+    gap = if words.is_empty() or is_after_heading {
+      Gap.paragraph
+    } else {
+      classify(text[gap_start..start])
+    }
+
     word = read_word(text, start, gap)
     gap_start = word.span.end
     words.push(word)
