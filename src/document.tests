@@ -292,3 +292,29 @@ test "quotations and titles are protected across the end of a heading" {
   expect review("# *Titel*\n„Ärzt*in“", :pair, escapes_stars: true)
     .contains(decisions.Doubt.bare_star.message)
 }
+
+test "a pair after \"kein\" is joined by \"und\"" {
+  expect output("Kein*e Bürger*in darf benachteiligt werden.", :pair)
+    == "Keine Bürgerin und kein Bürger darf benachteiligt werden."
+  expect output("Das gilt für keine:n neue:n Lehrer:in, aber für eine:n Bürger:in.", :pair)
+    == "Das gilt für keine neue Lehrerin und keinen neuen Lehrer, aber für eine Bürgerin oder einen Bürger."
+  expect output("KEIN*E VORSITZENDE*R", :pair) == "KEINE VORSITZENDE UND KEIN VORSITZENDER"
+}
+
+test "so is one that's suggested" {
+  text = "Kein*e Bürger*in fehlt. Kein*e Lehrer*in fehlt."
+  expect output(text, :neutral) == "Kein*e Bürger*in fehlt. Keine Lehrkraft fehlt."
+  expect run(text, :neutral).notices.flat_map(notice => notice.proposals.map(next => next.text))
+    == ["Keine Bürgerin und kein Bürger"]
+  expect review("Hier ist keine Ärzt*in", :pair) == """
+    in:1:10: keine Ärzt*in: the case can't be settled
+      nominative singular: keine Ärztin und kein Arzt
+      accusative singular: keine Ärztin und keinen Arzt
+    """
+}
+
+test "and so is \"kein\" with no noun" {
+  expect review("Keine*r darf", :pair).ends_with("suggestion: Keine und keiner")
+  expect review("Das hilft keinem*r", :neutral).ends_with("suggestion: keiner und keinem")
+  expect review("Eine*r darf", :pair).ends_with("suggestion: Eine oder einer")
+}
