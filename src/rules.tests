@@ -123,3 +123,44 @@ test "a sentence comes out right, or else is unchanged and has the right suggest
     expect output == sentence.frame.replace("@", right) and rewritten.notices.is_empty()
   }
 }
+
+// What's said of each person, or of none, has to be said of both halves of the pair. What's said of
+// one person is said of either half. The forms are written by hand, with the feminine first.
+table Determiner | means_both: Bool | forms: Str {
+  der            | false            | "die der, die den, der dem, der des"
+  ein            | false            | "eine ein, eine einen, einer einem, einer eines"
+  irgendein      | false            | "irgendeine irgendein, irgendeine irgendeinen, irgendeiner irgendeinem"
+  kein           | true             | "keine kein, keine keinen, keiner keinem, keiner keines"
+  mein           | false            | "meine mein, meine meinen, meiner meinem, meiner meines"
+  dein           | false            | "deine dein, deine deinen, deiner deinem, deiner deines"
+  sein           | false            | "seine sein, seine seinen, seiner seinem, seiner seines"
+  ihr            | false            | "ihre ihr, ihre ihren, ihrer ihrem, ihrer ihres"
+  unser          | false            | "unsere unser, unsere unseren, unserer unserem, unserer unseres"
+  euer           | false            | "eure euer, eure euren, eurer eurem, eurer eures"
+  dieser         | false            | "diese dieser, diese diesen, dieser diesem, dieser dieses"
+  jener          | false            | "jene jener, jene jenen, jener jenem, jener jenes"
+  jeder          | true             | "jede jeder, jede jeden, jeder jedem, jeder jedes"
+  welcher        | false            | "welche welcher, welche welchen, welcher welchem, welcher welches"
+  mancher        | false            | "manche mancher, manche manchen, mancher manchem, mancher manches"
+}
+
+test "a singular pair covers the same people as its determiner, written or suggested" {
+  determiner = each(Determiner.all)
+  forms = determiner.forms.split_text(", ").list()
+  case = each(0..forms.size)
+  [feminine, masculine] = forms[case].words().list() else panic("there are two forms")
+  mark = each("*", ":", "/")
+  marked = each("{feminine}{mark}{masculine}", "{masculine}{mark}{feminine}")
+  style = each(Style.pair, Style.neutral)
+
+  // "Ärzt*in" has no neutral term, so that style suggests the pair.
+  (output, rewritten) = run("{marked} Ärzt{mark}in", style)
+  wordings = match style {
+    :pair => [output]
+    else => rewritten.notices.flat_map(notice => notice.proposals.map(proposal => proposal.text))
+  }
+
+  conjunction = if determiner.means_both { "und" } else { "oder" }
+  noun = if case == 3 { "Arztes" } else { "Arzt" }
+  expect wordings == ["{feminine} Ärztin {conjunction} {masculine} {noun}"]
+}
