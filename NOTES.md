@@ -35,8 +35,10 @@
   the start of a sentence. After a comma, "die" or "den" may be a relative pronoun.
 - "Lehrer\*in(nen)" and "Lehrer/-in/-innen" have an open number, and a symbol style writes both
   with "(nen)".
-- A pair has the feminine first. Plurals and "jede" are joined by "und", and other singulars by
-  "oder". "Bürger\*innenbüro" becomes "Bürgerinnen- und Bürgerbüro".
+- A pair has the feminine first. Plurals are joined by "und", and so are singulars after any form of
+  "jede" or "kein", in suggestions too. Other singulars are joined by "oder". With no noun, the
+  suggestions are "keine und keiner" but "jede oder jeder".
+- "Bürger\*innenbüro" becomes "Bürgerinnen- und Bürgerbüro".
 - A symbol style keeps the author's spelling around a mark, and adds the missing gender to an
   article or an adjective, as in "mit dem:der Ärzt:in" for "mit dem Ärzt\*in".
 - A marked pronoun or article with no noun gets the symbol, and is listed in the other styles. An

@@ -29,7 +29,13 @@ pub fn wording(phrase: Phrase, reading: Reading, style: Style) -> List<Text> {
 // Words a pronoun, an article or an adjective that has no noun.
 pub fn stray_wording(word: Word, genders: Genders, style: Style) -> Text {
   if style.symbol is some(symbol) { return word.text.replace("*", symbol) }
-  cased_like(word, "{genders.feminine} oder {genders.masculine}")
+  conjunction = if modifiers.determiner(word.key) is some(:like_ein("kein")) {
+    "und"
+  } else {
+    "oder"
+  }
+
+  cased_like(word, "{genders.feminine} {conjunction} {genders.masculine}")
 }
 
 // Returns none if the word list has no term that can stand here.
@@ -57,16 +63,17 @@ fn with_symbol(phrase: Phrase, reading: Reading, symbol: Str) -> List<Text> {
 }
 
 // A singular repeats its modifiers, as in "die neue Ärztin oder der neue Arzt". It's joined by
-// "oder" so that the verb can stay as it is.
+// "oder" so that the verb can stay as it is, but "jede" and "kein" speak of both, and take "und".
 fn paired(phrase: Phrase, reading: Reading) -> List<Text> {
   noun = phrase.noun
   feminine = noun.with_head(noun.entry.feminine, reading.inflection)
   masculine = noun.with_head(noun.entry.masculine, reading.inflection)
   is_plural = reading.inflection.number == :plural
-  is_each = not reading.is_bare and phrase.modifiers.first() is some(:like_dieser("jed"))
+  means_both = not reading.is_bare
+    and phrase.modifiers.first() is some(:like_dieser("jed") | :like_ein("kein"))
 
   var text = if noun.tail.is_empty() { feminine } else { "{feminine}-" }
-  text.add(if is_plural or is_each { " und " } else { " oder " })
+  text.add(if is_plural or means_both { " und " } else { " oder " })
   if not (is_plural or reading.is_bare) { text.add(repeated_modifiers(phrase, reading.inflection)) }
   text.add("{masculine}{noun.tail}")
   with_noun(phrase, reading, :feminine, text)
