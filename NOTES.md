@@ -5,14 +5,6 @@
   and titles are to keep their protection, and their stars are to stay listed. So for these a heading
   is an ordinary line, and a blank line after it can still matter: a quotation that's open at its
   end protects the lines under it, and a quoted star is listed if its only partner is across it.
-- The spec names no markup language. The input is read as Markdown, which plain text fits too.
-- "A star within a recognized word never opens emphasis" could be about reading or about writing,
-  so it's taken as both, and a star that the command writes is escaped as `\*`. That clashes with
-  leaving quotations, titles and uncertain phrases unchanged. There the text wins: the star stays
-  bare, and is listed if Markdown could pair it with another.
-- The spec doesn't say how a legal title is known to be protected. The user supplies a list.
-- The spec doesn't say what the neutral style does with a noun that has no neutral term. It's left
-  and listed, with paired words as the suggestion.
 
 ## What must always hold
 1. A quotation or a protected legal title comes out exactly as it went in.
@@ -25,6 +17,10 @@
 7. No word of a heading changes because of the line under it.
 
 ## Other rules
+- A star that the command writes is escaped. One in text that has to stay unchanged stays bare,
+  despite rule 4, and is listed if Markdown could pair it with another.
+- In the neutral style, a noun with no neutral term is left and listed, with paired words as the
+  suggestion.
 - The marks that are read are `*`, `\*`, `:`, `/` and `/-`. A noun with an underscore, with emphasis
   marks at its mark, or with no capital letter is listed. "BürgerInnen" and "Lehrer/Lehrerin" aren't
   read as inclusive forms.
