@@ -4,25 +4,46 @@ import ./edits { Edit }
 import ./shields { Shield }
 
 pub fn escape(word: Str) -> Text {
-  // Every star has a backslash before it, and nothing else is added or lost.
-  claim every at in 0..result.size {
-    if result[at] == '*' { at > 0 and result[at - 1] == '\\' }
-  }
+  // Each star or backslash gets exactly one backslash before it, and nothing else changes.
+  claim result.bytes == with_escapes(word.bytes)
 
-  claim without_backslashes(result.bytes) == without_backslashes(word.bytes)
+  // Markdown shows the whole word, so none of its stars is taken for emphasis.
+  claim shown(result.bytes) == word.bytes
 
   var escaped = List<u8>()
   for at, byte in word.bytes {
-    invariant without_backslashes(escaped) == without_backslashes(word.bytes[..at])
+    invariant escaped == with_escapes(word.bytes[..at])
 
-    if byte == '*' { escaped.push('\\') }
+    if byte is '*' | '\\' { escaped.push('\\') }
     escaped.push(byte)
   }
 
-  escaped.into_text() else panic("a backslash before a star keeps UTF-8 valid")
+  proof escapes_read_back(word.bytes, [])
+  escaped.into_text() else panic("a backslash before an ASCII character keeps UTF-8 valid")
 }
 
-spec fn without_backslashes(text: [u8]) -> [u8] { text.filter(byte => byte != '\\') }
+spec fn with_escapes(word: [u8]) -> [u8] {
+  last = word.last() else return []
+  with_escapes(word[..word.size - 1]) + if last is '*' | '\\' { ['\\', last] } else { [last] }
+}
+
+// What a reader sees, if every star that Markdown could take for emphasis is taken for it.
+spec fn shown(markdown: [u8]) -> [u8] {
+  first = markdown.first() else return []
+  if first == '\\' and markdown.get(1) is some('*' | '\\') {
+    return [markdown[1]] + shown(markdown[2..])
+  }
+
+  if first == '*' { shown(markdown[1..]) } else { [first] + shown(markdown[1..]) }
+}
+
+proof fn escapes_read_back(word: [u8], rest: [u8]) {
+  claim shown(with_escapes(word) + rest) == word + shown(rest)
+
+  if word.last() is some(last) {
+    escapes_read_back(word[..word.size - 1], with_escapes([last]) + rest)
+  }
+}
 
 // Returns the positions of the bare stars that are left after the edits, and that have another in
 // their paragraph to pair up with. The edits have to be in order.
@@ -46,3 +67,4 @@ pub fn find_unsafe(text: Str, changes: [Edit], shields: [Shield]) -> Set<Size> {
 }
 
 expect escape("Bürger*innenrät*in") == "Bürger\\*innenrät\\*in"
+expect escape(`a\*b`) == `a\\\*b`
