@@ -40,10 +40,26 @@ pub fn decide(phrase: Phrase, style: Style) -> Decision {
     result is :rewrite(_)
   }
 
-  // A phrase that's left has a suggestion for every reading.
+  // A phrase that may be quoted, or whose noun is only a guess, is never rewritten.
+  claim if result is :rewrite(_) {
+    phrase.noun.recognition == :listed and every word in phrase.words { word.shield == :open }
+  }
+
+  // A phrase that's left has a suggestion for every reading, and it names that reading.
   claim if result is :review(_, suggestions) {
     every reading in phrase.readings {
-      any suggestion in suggestions { suggestion.wording == wording(phrase, reading, style) }
+      any suggestion in suggestions {
+        suggestion.wording == wording(phrase, reading, style) and suggestion.readings.has(reading)
+      }
+    }
+  }
+
+  // No suggestion names a reading that it's wrong for.
+  claim if result is :review(_, suggestions) {
+    every suggestion in suggestions {
+      every reading in suggestion.readings {
+        phrase.readings.has(reading) and suggestion.wording == wording(phrase, reading, style)
+      }
     }
   }
 
@@ -59,6 +75,10 @@ pub fn decide(phrase: Phrase, style: Style) -> Decision {
 // Decides about a marked pronoun, article or adjective that's in no phrase. Returns none for any
 // other word.
 pub fn decide_stray(word: Word, style: Style) -> Decision? {
+  // Only a symbol is ever changed unasked, and never in a word that may be quoted.
+  claim if result is some(:rewrite(_)) { word.shield == :open and style.symbol is not none }
+  claim if result is some(:review(_, suggestions)) { not suggestions.is_empty() }
+
   genders = try modifiers.genders(word.key)
   is_determiner = modifiers.determiner(word.key) is not none
   if is_capitalized(word.text) and not (genders.is_pronoun or is_determiner) { return none }
@@ -106,15 +126,38 @@ fn what_is_open(phrase: Phrase) -> Doubt {
 // Puts together the readings that have the same wording.
 fn suggest(readings: [Reading], wordings: [List<Text>]) -> List<Suggestion> {
   require readings.size == wordings.size
-  claim every text in wordings {
-    any suggestion in result { suggestion.wording == text }
+  claim every i, text in wordings {
+    any suggestion in result {
+      suggestion.wording == text and suggestion.readings.has(readings[i])
+    }
+  }
+
+  claim every suggestion in result {
+    every reading in suggestion.readings {
+      any i, text in wordings { text == suggestion.wording and readings[i] == reading }
+    }
   }
 
   var suggestions = List<Suggestion>()
   for i, text in wordings {
+    // A suggestion is complete from the start, with the later readings too.
+    invariant every suggestion in suggestions {
+      every j, other in wordings {
+        if other == suggestion.wording { suggestion.readings.has(readings[j]) }
+      }
+    }
+
+    invariant every j in 0..i {
+      any suggestion in suggestions { suggestion.wording == wordings[j] }
+    }
+
     if suggestions.any(suggestion => suggestion.wording == text) { continue }
     var same = List<Reading>()
     for j in i..wordings.size {
+      invariant every k in 0..j {
+        if wordings[k] == text { same.has(readings[k]) }
+      }
+
       if wordings[j] == text { same.push(readings[j]) }
     }
 
