@@ -15,13 +15,49 @@ pub fn stretch(start: Size, end: Size, shield: Shield) -> Stretch {
 }
 
 pub fn cover(edit shields: [Shield], stretches: [Stretch]) {
+  // Every byte of a stretch gets that stretch's shield, or a stronger one.
+  claim every next in stretches {
+    is_covered(shields, next.span.start, next.span.end, next.shield)
+  }
+
+  // No byte loses its protection, and none gets any that no stretch gives it.
+  claim every at in 0..shields.size { Int(shields[at]) >= Int((old shields)[at]) }
+  claim every at in 0..shields.size {
+    shields[at] == (old shields)[at] or any next in stretches {
+      next.span.start <= at < next.span.end and next.shield == shields[at]
+    }
+  }
+
   in_order = stretches.sorted_by(next => next.span.start)
-  for shield in Shield.all {
+  for rank, shield in Shield.all {
+    invariant every next in in_order {
+      if Int(next.shield) < rank {
+        is_covered(shields, next.span.start, next.span.end, next.shield)
+      }
+    }
+
     // No byte is visited twice, however deeply the stretches nest.
     var covered: Size = 0
-    for next in in_order {
+    for i, next in in_order {
+      invariant every done in in_order {
+        if Int(done.shield) < rank {
+          is_covered(shields, done.span.start, done.span.end, done.shield)
+        }
+      }
+
+      invariant every done in in_order[..i] {
+        if done.shield == shield { is_covered(shields, done.span.start, done.span.end, shield) }
+      }
+
+      // No stretch that's still to come has a gap before `covered`.
+      invariant every later in in_order[i..] {
+        is_covered(shields, later.span.start, covered, shield)
+      }
+
       if next.shield != shield { continue }
       for at in max(covered, next.span.start)..next.span.end {
+        invariant is_covered(shields, next.span.start, at, shield)
+
         if Int(shields[at]) < Int(shield) { shields[at] = shield }
       }
 
@@ -30,7 +66,14 @@ pub fn cover(edit shields: [Shield], stretches: [Stretch]) {
   }
 }
 
+pub spec fn is_covered(shields: [Shield], start: Int, end: Int, least: Shield) -> Bool {
+  every at in start..end { 0 <= at < shields.size and Int(shields[at]) >= Int(least) }
+}
+
 pub fn strongest(shields: [Shield], span: Span) -> Shield {
+  claim every at in span.start..span.end { Int(shields[at]) <= Int(result) }
+  claim result == :open or any at in span.start..span.end { shields[at] == result }
+
   shields[span.start..span.end].max_by(shield => Int(shield)) else :open
 }
 
