@@ -1,5 +1,5 @@
 // Rewrites a whole text. Nothing here reads or writes a file.
-import ./decisions { Decision }
+import ./decisions { Decision, Doubt, Suggestion }
 import ./edits { Edit }
 import ./markup
 import ./modifiers
@@ -64,16 +64,34 @@ fn Draft.handle(edit self, text: [Word], at: Size, rules: HouseRules) -> Size {
 }
 
 fn Draft.carry_out(edit self, phrase: [Word], decision: Decision, rules: HouseRules) {
+  claim (old @changes).is_prefix_of(@changes) and (old @notices).is_prefix_of(@notices)
+
+  // A phrase under review gets no edit, and is listed.
+  claim if decision is :review(doubt, suggestions) {
+    @changes == old @changes and is_listed(phrase, doubt, suggestions, @notices, rules)
+  }
+
+  // A rewritten phrase gets its wording, and each new edit replaces just one of its words.
+  claim if decision is :rewrite(wording) {
+    @notices == old @notices
+      and is_reworded(phrase, wording, @changes, rules)
+      and every change in @changes[(old @changes).size..] {
+        is_edit_of(phrase, wording, change, rules)
+      }
+  }
+
   match decision {
     :rewrite(wording) => for i, word in phrase {
       text = rules.written(word, wording[i])
       if text != word.source { @changes.push(Edit { span: word.span, text }) }
     }
     :review(doubt, suggestions) => {
-      original = report.one_line(phrase, phrase.map(word => "{word.source}"))
+      original = source_line(phrase)
       proposals = suggestions.map(suggestion => {
-        texts = List.filled_by(phrase.size, i => rules.written(phrase[i], suggestion.wording[i]))
-        Proposal { text: report.one_line(phrase, texts), readings: suggestion.readings }
+        Proposal {
+          text: rules.written_line(phrase, suggestion.wording),
+          readings: suggestion.readings,
+        }
       })
 
       // There's nothing to review if the phrase is already in the house style.
@@ -95,6 +113,91 @@ fn quoted_star(word: Word, unsafe_stars: Set<Size>, list: WordList) -> Notice? {
 
 // A word that stays the same keeps its bytes, including any soft hyphens.
 fn HouseRules.written(self, word: Word, wording: Str) -> Text {
+  claim result.bytes == spelling(word, wording, self)
+
+  // In Markdown, no star that's written is taken for emphasis.
+  claim if @escapes_stars and (word.is_marked() or wording != word.text) {
+    stars.shown(result.bytes) == wording.bytes
+  }
+
   if wording == word.text and not word.is_marked() { return word.source }
   if @escapes_stars { stars.escape(wording) } else { wording }
+}
+
+fn HouseRules.written_line(self, phrase: [Word], wording: [Text]) -> Text {
+  claim result.bytes == suggested_line(phrase, wording, self, phrase.size)
+
+  texts = List.filled_by(phrase.size, i => @written(phrase[i], wording[i]))
+  report.one_line(phrase, texts)
+}
+
+fn source_line(phrase: [Word]) -> Text {
+  claim result.bytes == original_line(phrase, phrase.size)
+
+  report.one_line(phrase, phrase.map(word => "{word.source}"))
+}
+
+// The rest of this file is the terms that the claims above use.
+
+spec fn spelling(word: Word, wording: Str, rules: HouseRules) -> [u8] {
+  if wording == word.text and not word.is_marked() { return word.source.bytes }
+  if rules.escapes_stars { stars.with_escapes(wording.bytes) } else { wording.bytes }
+}
+
+spec fn is_edit_of(phrase: [Word], wording: [Text], change: Edit, rules: HouseRules) -> Bool {
+  any i, word in phrase {
+    i < wording.size
+      and change.span == word.span
+      and change.text.bytes == spelling(word, wording[i], rules)
+  }
+}
+
+// Each word has its edit, unless it's already spelled that way.
+spec fn is_reworded(phrase: [Word], wording: [Text], changes: [Edit], rules: HouseRules) -> Bool {
+  every i, word in phrase {
+    i < wording.size
+      and (word.source.bytes == spelling(word, wording[i], rules) or any change in changes {
+        change.span == word.span and change.text.bytes == spelling(word, wording[i], rules)
+      })
+  }
+}
+
+// A notice has the phrase's place, its doubt and each suggestion, unless no suggestion would change
+// it.
+spec fn is_listed(
+  phrase: [Word],
+  doubt: Doubt,
+  suggestions: [Suggestion],
+  notices: [Notice],
+  rules: HouseRules,
+) -> Bool {
+  original = original_line(phrase, phrase.size)
+  is_in_house_style = every suggestion in suggestions {
+    suggested_line(phrase, suggestion.wording, rules, phrase.size) == original
+  }
+
+  is_in_house_style or any notice in notices {
+    notice.at == phrase.first()?.span.start
+      and notice.phrase.bytes == original
+      and notice.doubt == doubt
+      and notice.proposals.size == suggestions.size
+      and every i, proposal in notice.proposals {
+        proposal.text.bytes == suggested_line(phrase, suggestions[i].wording, rules, phrase.size)
+          and proposal.readings == suggestions[i].readings
+      }
+  }
+}
+
+// This and `suggested_line` put the first `count` words on one line.
+spec fn original_line(phrase: [Word], count: Int) -> [u8] {
+  word = phrase.get(count - 1) else return []
+  original_line(phrase, count - 1) + report.space_before(phrase, count - 1) + word.source.bytes
+}
+
+spec fn suggested_line(phrase: [Word], wording: [Text], rules: HouseRules, count: Int) -> [u8] {
+  word = phrase.get(count - 1) else return []
+  text = wording.get(count - 1) else return []
+  suggested_line(phrase, wording, rules, count - 1)
+    + report.space_before(phrase, count - 1)
+    + spelling(word, text, rules)
 }

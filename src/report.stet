@@ -10,14 +10,27 @@ pub data Notice { at: Size, phrase: Text, doubt: Doubt, proposals: List<Proposal
 
 // Puts a phrase on one line, with `texts` in place of its words and no emphasis.
 pub fn one_line(phrase: [Word], texts: [Text]) -> Text {
+  claim result.bytes == joined(phrase, texts, texts.size)
+
   var line = ""
   for i, text in texts {
+    invariant line.bytes == joined(phrase, texts, i)
+
     if i > 0 { line.add(phrase[i].separator()) }
 
     line.add(text)
   }
 
   line
+}
+
+pub spec fn joined(phrase: [Word], texts: [Text], count: Int) -> [u8] {
+  text = texts.get(count - 1) else return []
+  joined(phrase, texts, count - 1) + space_before(phrase, count - 1) + text.bytes
+}
+
+pub spec fn space_before(phrase: [Word], i: Int) -> [u8] {
+  if 0 < i < phrase.size { phrase[i].separator().bytes } else { [] }
 }
 
 // The notices have to be in the text's order. A column counts characters.

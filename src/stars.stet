@@ -22,13 +22,13 @@ pub fn escape(word: Str) -> Text {
   escaped.into_text() else panic("a backslash before an ASCII character keeps UTF-8 valid")
 }
 
-spec fn with_escapes(word: [u8]) -> [u8] {
+pub spec fn with_escapes(word: [u8]) -> [u8] {
   last = word.last() else return []
   with_escapes(word[..word.size - 1]) + if last is '*' | '\\' { ['\\', last] } else { [last] }
 }
 
 // What a reader sees, if every star that Markdown could take for emphasis is taken for it.
-spec fn shown(markdown: [u8]) -> [u8] {
+pub spec fn shown(markdown: [u8]) -> [u8] {
   first = markdown.first() else return []
   if first == '\\' and markdown.get(1) is some('*' | '\\') {
     return [markdown[1]] + shown(markdown[2..])
