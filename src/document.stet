@@ -1,13 +1,10 @@
 // Rewrites a whole text. Nothing here reads or writes a file.
+import ./analyzer { Analysis, Ruling, analyze, is_consistent, phrase_of }
 import ./decisions { Decision, Doubt, Suggestion }
 import ./edits { Edit }
-import ./markup
 import ./modifiers
 import ./nouns
-import ./phrases
-import ./quotations
 import ./report { Notice, Proposal }
-import ./shields { Shield }
 import ./stars
 import ./styles { Style }
 import ./titles { Titles }
@@ -21,46 +18,52 @@ pub data Rewritten { text: List<u8>, notices: List<Notice> }
 type Draft { changes: List<Edit> = [], notices: List<Notice> = [] }
 
 pub fn rewrite(text: Str, rules: HouseRules) -> Rewritten {
-  var all_words = words.split(text)
-  protection = find_protection(text, all_words, rules.titles)
-  for edit word in all_words { word.shield = shields.strongest(protection, word.span) }
+  // The output is the input with the words of the rewritten phrases replaced. No edit touches
+  // protected text, or any part of a phrase under review.
+  claim if analyze(text, rules) returns analysis {
+    any changes: List<Edit> {
+      result.text == edits.edited(text.bytes, changes, text.size)
+        and edits.fit(changes, analysis.protection)
+        and rewords_just(analysis.words, analysis.rulings, changes, rules)
+        and spares_reviewed(analysis.words, analysis.rulings, changes)
+    }
+  }
 
-  // A phrase ends with its noun, so this goes backward, and no word gets into two phrases.
-  var draft = Draft {}, end = all_words.size
-  while end > 0 { end -= draft.handle(all_words, end - 1, rules) }
+  // Every phrase under review is listed, with each of its suggestions.
+  claim if analyze(text, rules) returns analysis {
+    lists_reviewed(analysis.words, analysis.rulings, result.notices, rules)
+  }
 
-  draft.changes.sort_by_int(change => change.span.start)
+  analysis = analyze(text, rules)
+  var draft = make_draft(analysis, rules)
   if rules.escapes_stars {
-    unsafe_stars = stars.find_unsafe(text, draft.changes, protection)
-    draft.notices.append(all_words.filter_map(word => quoted_star(word, unsafe_stars, rules.words)))
+    unsafe_stars = stars.find_unsafe(text, draft.changes, analysis.protection)
+    draft.notices.append(
+      analysis.words.filter_map(word => quoted_star(word, unsafe_stars, rules.words))
+    )
   }
 
   draft.notices.sort_by_int(notice => notice.at)
-  Rewritten { text: edits.apply(text, draft.changes, protection), notices: draft.notices }
+  Rewritten { text: edits.apply(text, draft.changes, analysis.protection), notices: draft.notices }
 }
 
-// Returns a shield for each byte.
-fn find_protection(text: Str, all_words: [Word], protected: Titles) -> List<Shield> {
-  var protection = List.filled(text.size, Shield.open)
-  shields.cover(edit protection, markup.find(text))
-  quoted = quotations.find(text, protection)
-  shields.cover(edit protection, quoted + protected.find(all_words))
-  protection
-}
+fn make_draft(analysis: Analysis, rules: HouseRules) -> Draft {
+  proved require is_consistent(analysis)
+  claim edits.fit(result.changes, analysis.protection)
+  claim rewords_just(analysis.words, analysis.rulings, result.changes, rules)
+  claim spares_reviewed(analysis.words, analysis.rulings, result.changes)
+  claim lists_reviewed(analysis.words, analysis.rulings, result.notices, rules)
 
-// Deals with the word at `at`, or the phrase that ends there, and returns how many words that was.
-fn Draft.handle(edit self, text: [Word], at: Size, rules: HouseRules) -> Size {
-  if text[at].shield is :quoted | :markup { return 1 }
-  if phrases.find(text, at, rules.words) is some(phrase) {
-    @carry_out(phrase.words, decisions.decide(phrase, rules.style), rules)
-    return phrase.words.size
+  var draft = Draft {}
+  for i, ruling in analysis.rulings {
+    invariant rewords_just(analysis.words, analysis.rulings[..i], draft.changes, rules)
+    invariant lists_reviewed(analysis.words, analysis.rulings[..i], draft.notices, rules)
+    invariant edits.fit(draft.changes, analysis.protection)
+
+    draft.carry_out(analysis.words[ruling.start..ruling.end], ruling.decision, rules)
   }
 
-  if decisions.decide_stray(text[at], rules.style) is some(decision) {
-    @carry_out(text[at..at + 1], decision, rules)
-  }
-
-  1
+  draft
 }
 
 fn Draft.carry_out(edit self, phrase: [Word], decision: Decision, rules: HouseRules) {
@@ -78,6 +81,11 @@ fn Draft.carry_out(edit self, phrase: [Word], decision: Decision, rules: HouseRu
       and every change in @changes[(old @changes).size..] {
         is_edit_of(phrase, wording, change, rules)
       }
+  }
+
+  // The new edits are in the order of the words.
+  claim if words.are_in_order(phrase, Int.max_value()) {
+    are_apart(@changes[(old @changes).size..])
   }
 
   match decision {
@@ -138,6 +146,50 @@ fn source_line(phrase: [Word]) -> Text {
 }
 
 // The rest of this file is the terms that the claims above use.
+
+spec fn are_apart(changes: [Edit]) -> Bool {
+  every i in 1..changes.size { changes[i - 1].span.end <= changes[i].span.start }
+}
+
+// Every rewritten phrase has its edits, and there are no others.
+spec fn rewords_just(text: [Word], rulings: [Ruling], changes: [Edit], rules: HouseRules) -> Bool {
+  (every ruling in rulings {
+    if ruling.decision is :rewrite(wording) {
+      is_reworded(phrase_of(text, ruling), wording, changes, rules)
+    }
+  })
+    and every change in changes {
+      any ruling in rulings {
+        ruling.decision is :rewrite(wording)
+          and is_edit_of(phrase_of(text, ruling), wording, change, rules)
+      }
+    }
+}
+
+// No edit reaches into a phrase under review, even between its words.
+spec fn spares_reviewed(text: [Word], rulings: [Ruling], changes: [Edit]) -> Bool {
+  every ruling in rulings {
+    if ruling.decision is :review(_, _) {
+      ruling.start < ruling.end <= text.size and every change in changes {
+        change.span.end <= text[ruling.start].span.start
+          or text[ruling.end - 1].span.end <= change.span.start
+      }
+    }
+  }
+}
+
+spec fn lists_reviewed(
+  text: [Word],
+  rulings: [Ruling],
+  notices: [Notice],
+  rules: HouseRules,
+) -> Bool {
+  every ruling in rulings {
+    if ruling.decision is :review(doubt, suggestions) {
+      is_listed(phrase_of(text, ruling), doubt, suggestions, notices, rules)
+    }
+  }
+}
 
 spec fn spelling(word: Word, wording: Str, rules: HouseRules) -> [u8] {
   if wording == word.text and not word.is_marked() { return word.source.bytes }

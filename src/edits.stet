@@ -12,6 +12,9 @@ pub fn apply(text: [u8], edits: [Edit], shields: [Shield]) -> List<u8> {
     every at in change.span.start..change.span.end { shields[at] == :open }
   }
 
+  // No text can make those checks fail.
+  proved require shields.size == text.size and fit(edits, shields)
+
   // The output is the input with just these edits made.
   claim result == edited(text, edits, text.size)
 
@@ -42,15 +45,24 @@ pub fn apply(text: [u8], edits: [Edit], shields: [Shield]) -> List<u8> {
   output
 }
 
+// The edits are in order, don't overlap, and only touch bytes that aren't protected.
+pub spec fn fit(edits: [Edit], shields: [Shield]) -> Bool {
+  every i, change in edits {
+    change.span.end <= shields.size
+      and (i == 0 or edits[i - 1].span.end <= change.span.start)
+      and every at in change.span.start..change.span.end { shields[at] == :open }
+  }
+}
+
 // What the text before `end` becomes.
-spec fn edited(text: [u8], edits: [Edit], end: Int) -> [u8] {
+pub spec fn edited(text: [u8], edits: [Edit], end: Int) -> [u8] {
   last = edits.last() else return part(text, 0, end)
   edited(text, edits[..edits.size - 1], last.span.start)
     + last.text.bytes
     + part(text, last.span.end, end)
 }
 
-spec fn growth_before(edits: [Edit], at: Int) -> Int {
+pub spec fn growth_before(edits: [Edit], at: Int) -> Int {
   last = edits.last() else return 0
   growth = if last.span.end <= at { last.text.size - (last.span.end - last.span.start) } else { 0 }
   growth_before(edits[..edits.size - 1], at) + growth

@@ -29,6 +29,18 @@ const reach = 12
 
 // Returns the inclusive phrase that ends with `text[at]`, if there is one.
 pub fn find(text: [Word], at: Size, list: WordList) -> Phrase? {
+  claim if result is some(found) {
+    1 <= found.words.size <= at + 1 and found.words == text[at + 1 - found.words.size..at + 1]
+  }
+
+  // With no reading there would be nothing to suggest, and the phrase wouldn't be listed.
+  claim if result is some(found) { not found.readings.is_empty() }
+
+  // No marked noun is passed over.
+  claim if text[at].is_marked() and nouns.recognize(text[at], list) is not none {
+    result is not none
+  }
+
   if text[at].is_marked() {
     return read_phrase(text, at, try nouns.recognize(text[at], list))
   }

@@ -16,16 +16,12 @@ pub fn stretch(start: Size, end: Size, shield: Shield) -> Stretch {
 
 pub fn cover(edit shields: [Shield], stretches: [Stretch]) {
   // Every byte of a stretch gets that stretch's shield, or a stronger one.
-  claim every next in stretches {
-    is_covered(shields, next.span.start, next.span.end, next.shield)
-  }
+  claim covers(shields, stretches)
 
   // No byte loses its protection, and none gets any that no stretch gives it.
   claim every at in 0..shields.size { Int(shields[at]) >= Int((old shields)[at]) }
   claim every at in 0..shields.size {
-    shields[at] == (old shields)[at] or any next in stretches {
-      next.span.start <= at < next.span.end and next.shield == shields[at]
-    }
+    shields[at] == (old shields)[at] or comes_from(stretches, at, shields[at])
   }
 
   in_order = stretches.sorted_by(next => next.span.start)
@@ -66,7 +62,19 @@ pub fn cover(edit shields: [Shield], stretches: [Stretch]) {
   }
 }
 
-pub spec fn is_covered(shields: [Shield], start: Int, end: Int, least: Shield) -> Bool {
+pub spec fn covers(shields: [Shield], stretches: [Stretch]) -> Bool {
+  every next in stretches {
+    is_covered(shields, next.span.start, next.span.end, next.shield)
+  }
+}
+
+pub spec fn comes_from(stretches: [Stretch], at: Int, shield: Shield) -> Bool {
+  any next in stretches {
+    next.span.start <= at < next.span.end and next.shield == shield
+  }
+}
+
+spec fn is_covered(shields: [Shield], start: Int, end: Int, least: Shield) -> Bool {
   every at in start..end { 0 <= at < shields.size and Int(shields[at]) >= Int(least) }
 }
 

@@ -41,9 +41,20 @@ const emphasis_marks = ascii_set("*_~[]")
 // These follow "in" to leave the number open, as in "Bürger*in(nen)".
 const optional_plurals = ["(nen)", "/nen", "/-nen", "/innen", "/-innen", "*nen", ":nen"]
 
+// The words are within a text of this size, in order, and don't overlap.
+pub spec fn are_in_order(words: [Word], text_size: Int) -> Bool {
+  every i, word in words {
+    word.span.end <= text_size and every j in 0..i { words[j].span.end <= word.span.start }
+  }
+}
+
 pub fn split(text: Str) -> List<Word> {
+  claim are_in_order(result, text.size)
+
   var words = List<Word>(), gap_start: Size = 0
   loop {
+    invariant gap_start <= text.size and are_in_order(words, gap_start)
+
     start = skip_while(text, gap_start, c => not is_word_char(c))
     if start == text.size { return words }
     is_after_heading = any at in gap_start..start { follows_heading(text, at + 1) }
@@ -60,6 +71,8 @@ pub fn split(text: Str) -> List<Word> {
 }
 
 fn read_word(text: Str, start: Size, gap: Gap) -> Word {
+  claim result.span.start == start and result.span.end <= text.size
+
   var end = end_of_letters(text, start), has_odd_mark = false
   var spelling = normalized(text[start..end])
   if read_contraction(text, start) is some(both) { (spelling, end) = both }
