@@ -116,6 +116,13 @@ test "and so does an open number" {
     """
 }
 
+test "an open number that's mixed up with emphasis is left and listed" {
+  expect review(each("*Lehrer:in*nen", "**Lehrer/in/innen**team"), :colon)
+    .contains(decisions.Doubt.irregular.message)
+  expect output("*Lehrer*in*nen* und **Lehrer/in/innen**-Team", :colon)
+    == "*Lehrer:in(nen)* und **Lehrer:in(nen)**-Team"
+}
+
 test "a noun isn't reworded without the words that may belong to it" {
   text = each(
     "eine befähigte, geübte Ärzt*in",

@@ -1,5 +1,6 @@
 // Tries the rules in NOTES.md on generated texts, from the outside.
 import sim
+import unicode
 import ./document { HouseRules, Rewritten }
 import ./samples
 import ./styles { Style }
@@ -41,6 +42,8 @@ table Separator | text: Str {
   open_star     | " *"
   close_star    | "* "
   bold          | "** _"
+  open_bold     | " **"
+  close_both    | "_***, "
 }
 
 type Prose = List<(Token, Separator)>
@@ -70,6 +73,106 @@ test "emphasis, sentences and lines are never added, lost or reordered" (
 ) {
   text = written(prose)
   expect layout(run(text, style).0) == layout(text)
+}
+
+// A run of stars or underscores, and whether it can open or close emphasis by CommonMark's rules.
+data Delimiter { marks: Text, can_open: Bool, can_close: Bool }
+
+type Neighbor = white | punctuation | letter
+
+fn neighbor(c: Char) -> Neighbor {
+  if c.is_space() {
+    :white
+  } else if unicode.is_letter(c) or c.is_digit() {
+    :letter
+  } else {
+    :punctuation
+  }
+}
+
+// The texts here have no backslash but those before stars.
+fn delimiters(markdown: Str) -> List<Delimiter> {
+  chars = " {markdown.replace("\\*", "!")} ".char_list()
+  var found = List<Delimiter>()
+  for start, c in chars {
+    if c is not '*' | '_' or chars[start - 1] == c { continue }
+    var end = start
+    while chars[end] == c { end += 1 }
+    (before, after) = (neighbor(chars[start - 1]), neighbor(chars[end]))
+    found.push(Delimiter {
+      marks: "{c}".repeat(end - start),
+      can_open: after == :letter or (after == :punctuation and before != :letter),
+      can_close: before == :letter or (before == :punctuation and after != :letter),
+    })
+  }
+
+  found
+}
+
+test "every emphasis mark can open and close just what it could before" (
+  prose: Prose,
+  style: Style,
+) {
+  text = written(prose)
+  expect delimiters(run(text, style).0) == delimiters(text)
+}
+
+test "emphasis that ends within a word still closes" {
+  form = each(
+    "Lehrer:in",
+    "Lehrer/in",
+    "Lehrer:innen",
+    "Lehrer/in/innen",
+    "Lehrer:in:nen",
+    "Lehrer:in(nen)",
+  )
+  emphasis = each("*", "**", "_")
+  text = "für {emphasis}{form}{emphasis}{each("nen", "innen", "team", "-Team", "(nen)", ".")}"
+  output = run(text, each(Style.all)).0
+
+  // After a new "(nen)" the last mark may be able to open too, but Markdown tries closing first.
+  expect delimiters(output).map(next => (next.marks, next.can_close))
+    == delimiters(text).map(next => (next.marks, next.can_close))
+}
+
+// Together with the tests above, this shows that emphasis is safe beside star forms too.
+fn expect_same_as_with_colons(with_colons: Str, mark: Str, style: Style) {
+  expected = run(with_colons, style).0
+  (output, rewritten) = run(with_colons.replace(":", mark), style)
+
+  // The colon style writes colons too, so there an old mark can't be told from a new one.
+  expect output.replace(":", mark) == expected.replace(":", mark)
+  if style != :colon { expect not output.has(':') }
+
+  // Each star that's bare is real emphasis, or is in a listed phrase.
+  expect bare_stars(output)
+    == bare_stars(with_colons) + rewritten.notices.sum(notice => bare_stars(notice.phrase))
+}
+
+fn bare_stars(markdown: Str) -> Int { markdown.count("*") - markdown.count("\\*") }
+
+test "star forms are read as colon forms are, whatever emphasis is beside them" (
+  prose: Prose,
+  style: Style,
+) {
+  expect_same_as_with_colons(written(prose), sim.one_of(["*", "\\*"]), style)
+}
+
+test "that holds for each form in each kind of emphasis" {
+  form = each(Token.all).text
+  text = each(
+    "*@*",
+    "**@**",
+    "***@***",
+    "_@_",
+    "*so @*",
+    "*@ so*",
+    "**so *@***",
+    "*@*, *@*",
+    "(*@*)",
+    "* @\n* @",
+  )
+  expect_same_as_with_colons("für {text.replace("@", form)}", each("*", "\\*"), each(Style.all))
 }
 
 test "every old mark that's left is in a listed phrase" (prose: Prose, style: Style) {

@@ -81,7 +81,8 @@ fn read_word(text: Str, start: Size, gap: Gap) -> Word {
     part_end = end_of_letters(text, mark_end)
     part = normalized(text[mark_end..part_end])
     if mark_end == end or part.is_empty() { break }
-    is_mark = marks.has(text[end..mark_end])
+    mark = text[end..mark_end]
+    is_mark = marks.has(mark)
     if not (is_noun_ending(part) or (is_mark and is_gender_pair(spelling, part))) { break }
     if not is_mark { has_odd_mark = true }
     spelling.add("*{part}")
@@ -89,6 +90,7 @@ fn read_word(text: Str, start: Size, gap: Gap) -> Word {
     if part == "in" and optional_plural(text, end) is some(plural) {
       spelling.add("(nen)")
       end += plural.size
+      if may_hold_emphasis(mark, plural, text[end..]) { has_odd_mark = true }
       break
     }
   }
@@ -159,6 +161,17 @@ fn is_noun_ending(part: Str) -> Bool {
 fn optional_plural(text: Str, at: Size) -> Str? {
   plural = try optional_plurals.first_where(ending => text[at..].starts_with(ending))
   if char_at(text, at + plural.size) is some(next) and is_word_char(next) { none } else { plural }
+}
+
+// Tests whether writing an optional plural as "(nen)" could damage emphasis. That would lose the
+// second star of "*Lehrer:in*nen", and in "*Lehrer/in/innen*team" no star can close after a ")".
+fn may_hold_emphasis(mark: Str, plural: Str, after: Str) -> Bool {
+  if plural.starts_with("*") and mark != "*" { return true }
+  next = char_at(after.trim_start_chars(emphasis_marks), 0)
+  plural != "(nen)"
+    and after.get(0) is some('*' | '_' | '~')
+    and next is some(c)
+    and is_word_char(c)
 }
 
 fn classify(gap: Str) -> Gap {
