@@ -17,11 +17,13 @@ table family_of(mark: Char) -> Family? {
 
 type Role = opens | closes | apostrophe
 
-data Opening { at: Size, paragraph_end: Size, is_unmistakable: Bool }
+data Opening { mark: Char, at: Size, paragraph_end: Size, is_spaced: Bool }
 
 type Pairing {
   open: List<Opening> = [],
-  last_closing: Size? = none,  // This is in the current paragraph.
+  last_closing: Size? = none,  // This is in the current paragraph, unless `may_go_on`.
+  may_go_on: Bool = false,     // That mark may be an inch sign, or the apostrophe of "Klaus'".
+  spaced_mark: Char? = none,   // It opened the last quotation, if that had spaces within its marks.
 }
 
 // `markup` has a shield for each byte. Marks within code and block quotes don't count.
@@ -34,20 +36,27 @@ pub fn find(text: Str, markup: [Shield]) -> List<Stretch> {
     if markup[at] != :open { continue }
     if at >= paragraph_end {
       paragraph_end = end_of_paragraph(text, at)
-      for edit pairing in pairings { pairing.last_closing = none }
+      for edit pairing in pairings {
+        if not pairing.may_go_on { pairing.last_closing = none }
+      }
     }
 
     edit pairing = pairings[Int(family)]
     end = at + c.utf8_size()
-    before = last_char(text[..at].trim_end_chars(emphasis_marks)) else ' '
-    after = char_at(text[end..].trim_start_chars(emphasis_marks), 0) else ' '
+    before = last_char(text[..at].trim_end_chars(unseen_marks)) else ' '
+    rest = text[end..].trim_start_chars(unseen_marks)
+    after = if rest.starts_with("...") { '…' } else { char_at(rest, 0) else ' ' }
     match role(mark, before, after, is_inside: not pairing.open.is_empty()) {
       :apostrophe => {}
       :opens => {
-        is_unmistakable = mark is not '"' | '\'' and not is_white(after)
-        pairing.open.push(Opening { at, paragraph_end, is_unmistakable })
+        if pairing.may_end_late(mark, before, after) and pairing.last_closing is some(start) {
+          found.push(stretch(start, at, :doubtful))
+          pairing.may_go_on = false
+        }
+
+        pairing.open.push(Opening { mark, at, paragraph_end, is_spaced: is_white(after) })
       }
-      :closes => if pairing.close(end) is some(quotation) { found.push(quotation) }
+      :closes => if pairing.close(mark, before, end) is some(quotation) { found.push(quotation) }
     }
   }
 
@@ -60,20 +69,37 @@ pub fn find(text: Str, markup: [Shield]) -> List<Stretch> {
   found
 }
 
-const emphasis_marks = ascii_set("*_")
+// Markdown doesn't show emphasis marks and escapes.
+const unseen_marks = ascii_set("*_\\")
 
-fn Pairing.close(edit self, end: Size) -> Stretch? {
+fn Pairing.close(edit self, mark: Char, before: Char, end: Size) -> Stretch? {
   opening = @open.pop() else {
     // The last mark may have been an apostrophe or an inch sign, and this one the real end.
     start = try @last_closing
     @last_closing = end
+    @may_go_on = false
+    @spaced_mark = none
     return stretch(start, end, :doubtful)
   }
 
   @last_closing = end
-  is_sure = end <= opening.paragraph_end or opening.is_unmistakable
+  @may_go_on = (mark is '"' | '”' and before.is_digit())
+    or (mark is '\'' | '’' and before is 's' | 'ß' | 'x' | 'z')
+  @spaced_mark = if opening.is_spaced and is_white(before) { opening.mark } else { none }
+  is_unmistakable = opening.mark is not '"' | '\'' and not opening.is_spaced
+  is_sure = end <= opening.paragraph_end or is_unmistakable
   stretch(opening.at, end, if is_sure { :quoted } else { :doubtful })
 }
+
+// Tests whether a mark that's taken to open a quotation could be the real end of the last one, as
+// in „der 24" Monitor (neu)“.
+fn Pairing.may_end_late(self, mark: Char, before: Char, after: Char) -> Bool {
+  if not @open.is_empty() or mark is '„' | '‚' or mark == @spaced_mark { return false }
+  is_attached = not (is_white(before) or before is '(' | '[')
+  can_follow_end(after) or (is_attached and not is_word_char(after))
+}
+
+fn can_follow_end(c: Char) -> Bool { is_white(c) or c is '.' | ',' | ';' | ':' | '!' | '?' | ')' }
 
 // Most marks open a quotation in one country and close it in another, so their neighbors decide.
 fn role(mark: Char, before: Char, after: Char, is_inside: Bool) -> Role {
@@ -88,9 +114,8 @@ fn role(mark: Char, before: Char, after: Char, is_inside: Bool) -> Role {
   }
 
   if not is_inside {
-    return if before is '.' | '!' | '?' { :closes } else { :opens }
+    return if before is '.' | '!' | '?' and after is not '…' | '(' { :closes } else { :opens }
   }
 
-  may_end = is_white(after) or after is '.' | ',' | ';' | ':' | '!' | '?' | ')'
-  if is_white(before) and not may_end { :opens } else { :closes }
+  if is_white(before) and not can_follow_end(after) { :opens } else { :closes }
 }

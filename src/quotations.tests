@@ -43,4 +43,15 @@ test "apostrophes and inch signs don't start or cut short a quotation" {
   expect stretches("'a'\n\nKlaus' b") == "quoted('a')"
 }
 
+test "that holds if the real end follows punctuation, or is in a later paragraph" {
+  expect stretches("„24\" a (b)“") == "quoted(„24\") doubtful( a (b)) doubtful(“)"
+  expect stretches("„24\" a\n\nb“ c") == "quoted(„24\") doubtful( a\n\nb“)"
+  expect stretches("‚Klaus’ a\n\nb‘ c") == "quoted(‚Klaus’) doubtful( a\n\nb‘)"
+}
+
+test "a quotation may start with an ellipsis" {
+  expect stretches("Ja.\"... a\" b") == "quoted(\"... a\")"
+  expect stretches("„a \"... b\" c“") == "quoted(\"... b\") quoted(„a \"... b\" c“)"
+}
+
 test "a mark in code doesn't count" { expect find("\"a\"", [:markup, :open, :open]).is_empty() }

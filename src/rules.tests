@@ -52,14 +52,70 @@ fn written(prose: Prose) -> Text {
   prose.map(((token, separator)) => "{token.text}{separator.text}").join("")
 }
 
+table Quotes      | opening: Str | closing: Str {
+  german          | "„"          | "“"
+  half_straight   | "„"          | "\""
+  polish          | "„"          | "”"
+  english         | "“"          | "”"
+  straight        | "\""         | "\""
+  escaped         | "\\\""       | "\\\""
+  commas          | ",,"         | "\""
+  angles          | "»"          | "«"
+  swiss           | "«"          | "»"
+  french          | "«\u{a0}"    | "\u{a0}»"
+  spaced          | "\" "        | " \""
+  german_single   | "‚"          | "‘"
+  english_single  | "‘"          | "’"
+  straight_single | "'"          | "'"
+  single_angles   | "›"          | "‹"
+  swiss_single    | "‹"          | "›"
+  q               | "<q>"        | "</q>"
+  cite            | "<cite>"     | "</cite>"
+}
+
+// What a quotation may start with, and end with.
+const first_words = [
+  "Also ", "… ", "... ", "(Ja) ", "*Ja* ", "Geht's ", "Klaus' ", "Klaus’ ", "Die 24\" ",
+]
+
+const last_words = ["so", "so.", "so?", "so …", "(so)", "*so*", "5 %", "amt.example"]
+
 test "quotations and titles come out as they went in" (
   before: Prose,
   inside: Prose,
   after: Prose,
+  quotes: Quotes,
   style: Style,
 ) {
-  kept = sim.one_of(["„{written(inside)}so“", "»Also {written(inside)}so«", "{samples.title}"])
+  words = "{sim.one_of(first_words)}{written(inside)}{sim.one_of(last_words)}"
+  marked = words.replace(":", sim.one_of([":", "*", "\\*", "/"]))
+  kept = sim.one_of(["{quotes.opening}{marked}{quotes.closing}", "{samples.title}"])
   expect run("{written(before)}{kept} {written(after)}", style).0.contains(kept)
+}
+
+test "that holds for every pair of marks, whatever stands next to them" {
+  quotes = each(Quotes.all)
+  kept = "{quotes.opening}{each(first_words)}für Lehrer*innen {each(last_words)}{quotes.closing}"
+  text = each("@", "Sie sagt: @, ja.", "(*@*)", "@ und @", "# @\n\n@").replace("@", kept)
+  expect run(text, :pair).0 == text
+}
+
+test "a quotation within another one doesn't end it" {
+  (outer, inner) = (each(Quotes.all), each(Quotes.all))
+
+  // Nobody can tell " a " b " c " from two quotations with b between them.
+  if outer == :spaced and inner == :spaced { return }
+  quoted = "{inner.opening}{each("", "… ")}für Ärzt*innen{each("", " (so)")}{inner.closing}"
+  text = "{outer.opening}Für Lehrer*innen {quoted} für Lehrer*innen{each("", " …")}{outer.closing}"
+  expect run(text, :pair).0 == text
+}
+
+// Protecting everything would pass the tests above.
+test "the forms before and after a quotation are rewritten" {
+  quotes = each(Quotes.all)
+  kept = "{quotes.opening}für Lehrer*innen {each(last_words)}{quotes.closing}"
+  expect run("Ärzt*in {kept} Ärzt*in {kept} Ärzt*in", :colon).0
+    == "Ärzt:in {kept} Ärzt:in {kept} Ärzt:in"
 }
 
 // An escaped star isn't emphasis.
