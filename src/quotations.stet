@@ -1,7 +1,7 @@
 // Finds the text between quotation marks. Where the marks don't pair up, it errs toward protecting
 // too much, and calls that stretch doubtful.
 import unicode
-import ./characters { char_at, last_char, end_of_paragraph, is_white, is_word_char }
+import ./characters { char_at, last_char, end_of_paragraph, is_white, is_word_char, skip_while }
 import ./shields { Shield, Stretch, stretch }
 
 // Marks of one family can pair up, since writers often mix them, as in „so".
@@ -31,7 +31,7 @@ pub fn find(text: Str, markup: [Shield]) -> List<Stretch> {
   var found = List<Stretch>(), paragraph_end: Size = 0
   var pairings = Family.all.map(_ => Pairing {})
   for (at, c) in unicode.char_indices(text) {
-    mark = if c == ',' and text.get(at + 1) == ',' { '„' } else { c }
+    (mark, end) = read_mark(text, at, c)
     family = family_of(mark) else continue
     if markup[at] != :open { continue }
     if at >= paragraph_end {
@@ -42,7 +42,6 @@ pub fn find(text: Str, markup: [Shield]) -> List<Stretch> {
     }
 
     edit pairing = pairings[Int(family)]
-    end = at + c.utf8_size()
     before = last_char(text[..at].trim_end_chars(unseen_marks)) else ' '
     rest = text[end..].trim_start_chars(unseen_marks)
     after = if rest.starts_with("...") { '…' } else { char_at(rest, 0) else ' ' }
@@ -67,6 +66,44 @@ pub fn find(text: Str, markup: [Shield]) -> List<Stretch> {
   }
 
   found
+}
+
+// Returns the character that `c`, which is at `at`, stands for, and where its spelling ends.
+fn read_mark(text: Str, at: Size, c: Char) -> (Char, Size) {
+  if c == ',' and text.get(at + 1) == ',' { return ('„', at + 1) }
+  if c == '&' {
+    end = skip_while(text, at + 1, next => is_word_char(next) or next == '#')
+    if text.get(end) == ';' and entity(text[at + 1..end]) is some(mark) { return (mark, end + 1) }
+  }
+
+  (c, at + c.utf8_size())
+}
+
+fn entity(name: Str) -> Char? {
+  number = name.strip_prefix("#") else return named_mark(name)
+  code = if number.get(0) is some('x' | 'X') {
+    number[1..].parse_digits(16)
+  } else {
+    number.parse_digits(10)
+  }
+
+  Char.of(try u32.of(try code))
+}
+
+table named_mark(name: Str) -> Char? {
+  "bdquo"  => '„'
+  "ldquo"  => '“'
+  "rdquo"  => '”'
+  "quot"   => '"'
+  "sbquo"  => '‚'
+  "lsquo"  => '‘'
+  "rsquo"  => '’'
+  "apos"   => '\''
+  "raquo"  => '»'
+  "laquo"  => '«'
+  "rsaquo" => '›'
+  "lsaquo" => '‹'
+  else     => none
 }
 
 // Markdown doesn't show emphasis marks and escapes.

@@ -19,6 +19,14 @@ test "every usual pair of marks" {
     ("'", "'"),
     ("›", "‹"),
     ("‹", "›"),
+    ("&bdquo;", "&ldquo;"),
+    ("&ldquo;", "&rdquo;"),
+    ("&quot;", "&quot;"),
+    ("&sbquo;", "&lsquo;"),
+    ("&apos;", "&rsquo;"),
+    ("&raquo;", "&laquo;"),
+    ("&rsaquo;", "&lsaquo;"),
+    ("&#8222;", "&#x201C;"),
   )
   quotation = "{open}{each("b", "b.", "*b*", "(b)", " b ", "… b", "geht's b", "b\nc")}{close}"
   (before, after) = each(("a ", " c"), ("", ""), ("(*", "*)."), ("a:", ", c"))
@@ -55,3 +63,7 @@ test "a quotation may start with an ellipsis" {
 }
 
 test "a mark in code doesn't count" { expect find("\"a\"", [:markup, :open, :open]).is_empty() }
+
+test "no other entity is a mark" {
+  expect stretches("a &amp; &quot b &#; &#x; &#99999999999999999999; &#xD800; geht&#39;s &") == ""
+}
