@@ -118,6 +118,32 @@ test "the forms before and after a quotation are rewritten" {
     == "Ärzt:in {kept} Ärzt:in {kept} Ärzt:in"
 }
 
+// What may stand between two words of a title.
+const title_gaps = [
+  " ",
+  "\r\n  ",
+  "\u{a0}",
+  "&nbsp;",
+  "&#160;",
+  "** *",
+  "<br>",
+  "</i> <b class=a>",
+  "](gesetz-über.html) [",
+  "][a] ",
+  "[^1] ",
+]
+
+test "a title is protected whatever markup is within it" {
+  text =
+    "laut [Gesetzes{each(title_gaps)}über{each(title_gaps)}Bürger{each("*", "\\*", "/-")}innenräte"
+  expect run("{text} für Ärzt*innen", :colon).0 == "{text} für Ärzt:innen"
+}
+
+test "other words within it make it ordinary text" {
+  text = "Gesetz {each("nicht", "<b>nicht</b>", "[nicht](a)", "& mehr")} über Bürger"
+  expect run("{text}*innenräte", :colon).0 == "{text}:innenräte"
+}
+
 // An escaped star isn't emphasis.
 fn layout(text: Str) -> List<u8> {
   text.replace("\\*", "").bytes.filter(byte => byte is '*' | '_' | '.' | '\r' | '\n')

@@ -2,7 +2,10 @@ const list =
   "# Gesetz\n\nGesetz über Bürger*innenräte\nDie Ordnung der Ärzt*innen\nLehrer*innengesetz"
 
 fn matches(text: Str) -> Text {
-  parse(list).find(words.split(text)).map(next => text[next.span.start..next.span.end]).join("|")
+  parse(list)
+    .find(text, words.split(text), List.filled(text.size, Shield.open))
+    .map(next => text[next.span.start..next.span.end])
+    .join("|")
 }
 
 test "a title is found however it's declined, marked or wrapped" {

@@ -24,10 +24,10 @@ check slash 'Lehrer/innen'
 
 # None of these has a listed noun to rewrite, so each has to come out as it went in.
 for piece in '„' '"' '` `` ' '<a' '<q>' '](' '*' 'A*in' 'Nette*r ' 'der*die ' '„Lehrer*in“ ' \
-  '# `a\n' '> a\n# b\n' '&#' '&quot;'; do
+  '# `a\n' '> a\n# b\n' '&#' '&quot;' '`Gesetz` ' 'Gesetz<b>'; do
   awk -v text="$piece" 'BEGIN { for (i = 0; i < 200000; i++) printf "%s", text }' > in
   code=0
-  timeout 60 "$PROGRAM" --words words --style pair in > out 2> err || code=$?
+  timeout 60 "$PROGRAM" --words words --titles titles --style pair in > out 2> err || code=$?
   if [ -s err ]; then expected_code=1; else expected_code=0; fi
   [ "$code" = "$expected_code" ] || { echo "$piece: exit code $code"; exit 1; }
   cmp in out
