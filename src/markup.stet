@@ -2,13 +2,14 @@
 import ./characters { char_at, end_of_line, end_of_paragraph_or_heading, is_word_char, skip_while }
 import ./shields { Stretch, stretch }
 
-const verbatim_elements = ["blockquote", "q", "cite", "code", "pre", "script", "style"]
+const quoting_elements = ["blockquote", "q", "cite"]
+const code_elements = ["code", "pre", "script", "style"]
 const digits = ascii_set("0123456789")
 
 type Scanner {
   text: Str,
   inline_limit: Size = 0,          // Code in backticks and tags have to end by here.
-  open_elements: List<Size> = [],  // Where each verbatim element that's still open starts.
+  open_elements: List<Size> = [],  // Where each of those elements that's still open starts.
   found: List<Stretch> = [],
 }
 
@@ -114,11 +115,15 @@ fn Scanner.read_tag(edit self, start: Size) -> Size? {
   if @text.get(last) != '>' { return none }
 
   inside = @text[start + 1..last]
-  if verbatim_elements.has(inside.trim_prefix("/").words().first() else "") {
+  name = inside.trim_prefix("/").words().first() else ""
+  if quoting_elements.has(name) or code_elements.has(name) {
     if not inside.starts_with("/") {
       @open_elements.push(start)
     } else if @open_elements.pop() is some(opening) {
-      return @keep(opening, last + 1)
+      if code_elements.has(name) { return @keep(opening, last + 1) }
+
+      // Markdown still looks for emphasis here, as in any other quotation.
+      @found.push(stretch(opening, start, :quoted))
     }
   }
 

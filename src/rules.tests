@@ -257,6 +257,25 @@ test "that holds for each form in each kind of emphasis" {
   expect_same_as_with_colons("für {text.replace("@", form)}", each("*", "\\*"), each(Style.all))
 }
 
+test "a quoted star is listed just if its paragraph has another bare star" {
+  quotes = each(Quotes.all)
+  kept = each("{quotes.opening}Für Ärzt*innen{quotes.closing}", "{samples.title}")
+  (other, is_bare) = each(
+    ("*so*", true),
+    ("und\nso*", true),
+    (`so\\*`, true),
+    (`so\*`, false),
+    (`so\\\*`, false),
+    ("`*`", false),
+    ("\n\n*so*\n\n", false),
+    ("Lehrer*innen", false),  // This one is rewritten.
+  )
+
+  text = each("{kept} {other}", "{other} {kept}")
+  notices = run(text, :star).1.notices
+  expect notices.map(notice => notice.doubt.name) == if is_bare { ["bare_star"] } else { [] }
+}
+
 test "every old mark that's left is in a listed phrase" (prose: Prose, style: Style) {
   if style == :colon { return }
   (output, rewritten) = run(written(prose), style)

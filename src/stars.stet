@@ -50,7 +50,7 @@ proof fn escapes_read_back(word: [u8], rest: [u8]) {
 pub fn find_unsafe(text: Str, changes: [Edit], shields: [Shield]) -> Set<Size> {
   var found = Set<Size>(), previous: Size = 0, paragraph_end: Size = 0
   for at, byte in text.bytes {
-    if byte != '*' or shields[at] == :markup or text.get(at - 1) == '\\' { continue }
+    if byte != '*' or shields[at] == :markup or is_escaped(text, at) { continue }
     nearest = changes.partition_point(change => change.span.end <= at)
     if changes.get(nearest) is some(change) and change.span.start <= at { continue }
 
@@ -64,6 +64,12 @@ pub fn find_unsafe(text: Str, changes: [Edit], shields: [Shield]) -> Set<Size> {
   }
 
   found
+}
+
+// Of two backslashes, the first escapes the second.
+fn is_escaped(text: Str, at: Size) -> Bool {
+  backslashes = at - text.bytes[..at].trim_end_chars("\\").size
+  backslashes % 2 == 1
 }
 
 expect escape("Bürger*innenrät*in") == "Bürger\\*innenrät\\*in"
