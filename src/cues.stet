@@ -22,8 +22,28 @@ pub fn is_preposition(word: Word) -> Bool { cases_after(word.key) is not none }
 const idioms = [
   "bis zu", "ab und zu", "nach wie vor", "nach und nach", "was für", "meinung nach", "ansicht nach",
   "auffassung nach", "einschätzung nach", "erfahrung nach", "kenntnis nach", "anschein nach",
-  "vernehmen nach", "reihe nach",
+  "vernehmen nach", "reihe nach", "durch und durch", "über und über",
 ]
+
+// Tests whether the last word may close an idiom, and so not be a preposition.
+pub fn ends_in_idiom(before: [Word]) -> Bool {
+  recent = before.last_items(3).map(word => word.key)
+  idioms.any(idiom => recent.last_items(idiom.count(" ") + 1).join(" ") == idiom)
+    or ends_starting_point(before)
+}
+
+// "von Haus aus" and "von der ersten Woche an" have one to three words in the middle.
+fn ends_starting_point(before: [Word]) -> Bool {
+  last = before.last() else return false
+  if last.key is not "aus" | "an" | "auf" { return false }
+  for at in reverse max(before.size - 5, 0)..before.size {
+    word = before[at]
+    if at < before.size - 2 and word.key is "von" | "vom" { return true }
+    if word.gap is :comma | :paragraph { break }
+  }
+
+  false
+}
 
 // Returns the cases that a phrase can have after these words, or none if they don't tell.
 pub fn governed_cases(before: [Word], first: Word) -> List<Case>? {
@@ -31,17 +51,13 @@ pub fn governed_cases(before: [Word], first: Word) -> List<Case>? {
   if first.gap != :space { return none }
   cases = try cases_after(preposition.key)
 
-  recent = before.last_items(3).map(word => word.key)
-  is_idiom = idioms.any(idiom => recent.last_items(idiom.count(" ") + 1).join(" ") == idiom)
-    or recent is ["von" | "vom", _, "aus" | "an" | "auf"]
-
   // In "die zu prüfenden Schüler*innen", "zu" belongs to the adjective.
   is_degree = preposition.key == "zu"
     and looks_like_adjective(first)
     and first.key == first.text
     and modifiers.determiner(first.key) is none
 
-  if is_idiom or is_degree { none } else { cases }
+  if ends_in_idiom(before) or is_degree { none } else { cases }
 }
 
 const other_words: Set<Text> = set_of("""

@@ -176,6 +176,9 @@ fn agreeing_readings(text: [Word], start: Size, at: Size, noun: PersonalNoun) ->
 }
 
 fn agrees(word: Word, modifier: Modifier, inflection: Inflection, is_last: Bool) -> Bool {
+  // In "mit 25 Lehrer*in werden", the number doesn't count the noun.
+  if inflection.number == :singular and cues.is_numeral(word) and word.key != "1" { return false }
+
   // In "ein*e besser bezahlte*r", "besser" mustn't be taken for a masculine, and then be declined.
   may_be_adverb = modifier is :adjective(_) and not is_last and not cues.is_surely_adjective(word)
   modifier.fits(word.key, inflection)
@@ -183,7 +186,6 @@ fn agrees(word: Word, modifier: Modifier, inflection: Inflection, is_last: Bool)
       and modifier.form(:masculine, inflection) != modifier.form(:feminine, inflection))
 }
 
-// German has no genitive without a determiner or an adjective.
 fn bare_readings(text: [Word], at: Size, noun: PersonalNoun) -> List<Reading> {
   cases = if precedes_participle(text, at) {
     none
@@ -191,9 +193,16 @@ fn bare_readings(text: [Word], at: Size, noun: PersonalNoun) -> List<Reading> {
     cues.governed_cases(text[..at], text[at])
   }
 
+  // German has no genitive without a determiner or an adjective, but one such as "kluger" in
+  // "Rechte kluger Bürger*innen" may not have been recognized.
+  may_have_adjective = at > 0
+    and text[at].gap == :space
+    and can_be_adjective(text[at - 1])
+    and text[at - 1].key.ends_with("er")
+
   likely = noun.inflections.filter(inflection => {
     inflection.declension == :strong
-      and inflection.case != :genitive
+      and (inflection.case != :genitive or (may_have_adjective and inflection.number == :plural))
       and (cases?.has(inflection.case) else true)
   })
 
@@ -210,11 +219,16 @@ fn may_be_unrelated(text: [Word], start: Size, at: Size, readings: [Reading]) ->
     and text[opener].gap == :space
     and modifiers.determiner(text[opener - 1].key) is not none
 
-  // A bare singular can only follow a relative pronoun in the nominative, as in "die Ärzt*in ist".
   is_plural = readings[0].inflection.number == :plural
   may_be_relative = modifier_of(first) is :definite | :like_dieser("welch")
     and text[opener].gap == :comma
-    and (is_plural or readings.any(next => next.inflection.case == :nominative))
+    and (is_plural or may_be_relative_before_singular(text[..opener], first, readings))
+
+  // "nach wie vor fehlen Bürger*innen"
+  may_be_verb = after_preposition
+    and cues.ends_in_idiom(text[..start])
+    and modifier_of(first) is :adjective(_)
+    and not cues.is_surely_adjective(first)
 
   // "das meinen Bürger*innen", "zum einen Lehrer*in"
   may_be_other_word = not after_preposition
@@ -230,11 +244,25 @@ fn may_be_unrelated(text: [Word], start: Size, at: Size, readings: [Reading]) ->
     and not text[start..at].any(word => word.is_marked())
 
   may_be_relative
+    or may_be_verb
     or may_be_other_word
     or may_be_attribute
     or may_be_idiom
     or may_end_in_verb(text[start..at])
     or precedes_participle(text, at)
+}
+
+// "die Ärzt*in ist", "ein Land, in dem Ärzt*in ein Beruf ist". In the other cases, an article with
+// a mark is taken for the noun's own, as in a list, unless it follows a word such as "jemand".
+fn may_be_relative_before_singular(before: [Word], article: Word, readings: [Reading]) -> Bool {
+  if readings.any(next => next.inflection.case == :nominative) { return true }
+  if readings.all(next => next.inflection.case == :genitive) { return false }
+  previous = before.last() else return false
+  not article.is_marked()
+    or previous.key.starts_with("jemand")
+    or previous.key.starts_with("niemand")
+    or (previous.is_marked() and modifiers.determiner(previous.key) is not none)
+    or modifiers.genders(previous.key)?.is_pronoun == true
 }
 
 // In "Alle helfen Bürger*innen", the words before the verb are a phrase by themselves.

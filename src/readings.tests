@@ -1,0 +1,186 @@
+// Looks for a missing reading, which the claims on `decide` can't notice. All the right wordings
+// here are written by hand.
+import ./document { HouseRules }
+import ./grammar { Case }
+import ./samples
+import ./styles { Style }
+import ./titles
+
+type Outcome = rewritten | suggested | wrong(Text)
+
+// `right` is the text with one phrase reworded.
+fn outcome(text: Str, style: Style, right: Str) -> Outcome {
+  rules = HouseRules {
+    words: samples.list(),
+    titles: titles.parse(""),
+    style,
+    escapes_stars: false,
+  }
+
+  rewritten = document.rewrite(text, rules)
+  output = rewritten.text.into_text() else panic("the output is UTF-8")
+  if output == right and rewritten.notices.is_empty() { return :rewritten }
+  if output != text { return :wrong(output) }
+
+  offered = rewritten.notices.flat_map(notice => {
+    notice.proposals.map(proposal => text.replace(notice.phrase, proposal.text))
+  })
+
+  if offered.has(right) { :suggested } else { :wrong(offered.join(" | ")) }
+}
+
+// "Student" shows its case in the singular, and "das Beiratsmitglied" has a third gender.
+table Singular | frame: Str                  | before: Str   | pair: Str                              | neutral: Str {
+  predicate    | "Sie ist @."                | ""            | "Studentin oder Student"               | "Beiratsmitglied"
+  object       | "Wir suchen Sie als @."     | ""            | "Studentin oder Studenten"             | "Beiratsmitglied"
+  subject      | "Hier ist @."               | "die"         | "die Studentin oder der Student"       | "das Beiratsmitglied"
+  accusative   | "Wir loben @."              | "die"         | "die Studentin oder den Studenten"     | "das Beiratsmitglied"
+  nominative   | "Heute kommt @."            | "der"         | "die Studentin oder der Student"       | "das Beiratsmitglied"
+  dative       | "Wir danken @."             | "der"         | "der Studentin oder dem Studenten"     | "dem Beiratsmitglied"
+  genitive     | "im Namen @"                | "der"         | "der Studentin oder des Studenten"     | "des Beiratsmitglieds"
+  both_marked  | "im Namen @"                | "einer*eines" | "einer Studentin oder eines Studenten" | "eines Beiratsmitglieds"
+  listed       | "Wir danken allen, auch @." | "dem"         | "der Studentin oder dem Studenten"     | "dem Beiratsmitglied"
+  after_comma  | "Wir danken ihm, @."        | "dem"         | "der Studentin oder dem Studenten"     | "dem Beiratsmitglied"
+  possessive   | "Heute kommt @."            | "ihr"         | "ihre Studentin oder ihr Student"      | "ihr Beiratsmitglied"
+  strong       | "@ gesucht"                 | "Neue*r"      | "Neue Studentin oder neuer Student"    | "Neues Beiratsmitglied"
+}
+
+// In these the noun is a bare nominative, and the words before it only seem to belong to it.
+const bare_singulars = [
+  "ein Mann, der @ ist",
+  "eine Frau, die @ ist",
+  "ein Land, in dem @ ein Beruf ist",
+  "Menschen, für die @ ein Ziel ist",
+  "ein Kind, dem @ als Beruf gefällt",
+  "Man kann mit 25 @ werden.",
+  "Wer unter 18 @ ist",
+  "Wer unter achtzehn @ ist",
+  "Wer mit rund zwanzig @ wird",
+  "Sie ist durch und durch @.",
+  "Sie ist nach wie vor @.",
+  "Sie ist von Haus aus @.",
+  "Sie ist vom ersten Tag an @.",
+  "Sie ist vom 1. Mai an @.",
+  "Sie ist von der ersten Woche an @.",
+  "Sie ist meiner Meinung nach @.",
+  "Sie ist seit langem @.",
+  "Sie ist von neuem @.",
+  "Sie ist für immer @.",
+  "Sie ist für viele @.",
+  "Sie ist bei ihr @.",
+  "Sie ist trotz allem @.",
+  "Sie ist im wesentlichen @.",
+  "Sie ist zum einen @.",
+  "Sie wäre lieber @.",
+  "Wir werden @.",
+  "Nach und nach werde @, wer mag.",
+]
+
+fn phrase(before: Str, noun: Str) -> Text { "{before} {noun}".trim() }
+
+test "a singular comes out right, or else is unchanged and has the right suggestion" {
+  sentence = each(Singular.all)
+  (noun, style, right) =
+    each(("Student*in", Style.pair, sentence.pair), ("Beirät*in", Style.neutral, sentence.neutral))
+  text = sentence.frame.replace("@", phrase(sentence.before, noun))
+  expect outcome(text, style, sentence.frame.replace("@", right)) is :rewritten | :suggested
+}
+
+test "so does a bare singular after words that only seem to govern it" {
+  frame = each(bare_singulars)
+  (noun, style, right) = each(
+    ("Student*in", Style.pair, "Studentin oder Student"),
+    ("Beirät*in", Style.neutral, "Beiratsmitglied"),
+  )
+  expect outcome(frame.replace("@", noun), style, frame.replace("@", right)) is :rewritten
+    | :suggested
+}
+
+test "so does a plural after an idiom, or after an adjective that isn't known" {
+  (frame, pair, neutral) = each(
+    ("Nach wie vor fehlen @.", "Lehrer", "Studierende"),
+    ("Nach wie vor fehlen 20 @.", "Lehrer", "Studierende"),
+    ("Ab und zu helfen @.", "Lehrer", "Studierende"),
+    ("Vom ersten Tag an helfen @.", "Lehrer", "Studierende"),
+    ("von zu Hause aus @ anrufen", "Lehrer", "Studierende"),
+    ("von einem Team aus @ beraten", "Lehrern", "Studierenden"),
+    ("Rechte kluger @", "Lehrer", "Studierender"),
+    ("Rechte zweier @", "Lehrer", "Studierender"),
+  )
+  (noun, style, right) = each(
+    ("Lehrer*innen", Style.pair, "Lehrerinnen und {pair}"),
+    ("Student*innen", Style.neutral, "{neutral}"),
+  )
+  expect outcome(frame.replace("@", noun), style, frame.replace("@", right)) is :rewritten
+    | :suggested
+}
+
+// The feminine and the masculine of a phrase, in the order of Case.
+const declensions = [
+  [("die", "der"), ("die", "den"), ("der", "dem"), ("der", "des")],
+  [("eine", "ein"), ("eine", "einen"), ("einer", "einem"), ("einer", "eines")],
+  [
+    ("die neue", "der neue"),
+    ("die neue", "den neuen"),
+    ("der neuen", "dem neuen"),
+    ("der neuen", "des neuen"),
+  ],
+  [
+    ("eine kluge", "ein kluger"),
+    ("eine kluge", "einen klugen"),
+    ("einer klugen", "einem klugen"),
+    ("einer klugen", "eines klugen"),
+  ],
+  [("diese", "dieser"), ("diese", "diesen"), ("dieser", "diesem"), ("dieser", "dieses")],
+  [("unsere", "unser"), ("unsere", "unseren"), ("unserer", "unserem"), ("unserer", "unseres")],
+]
+
+// The words that each case can follow.
+table governors(case: Case) -> Str {
+  :nominative => "kommt als"
+  :accusative => "loben für durch gegen ohne um an auf in vor über unter neben hinter zwischen"
+  :dative     => "danken mit von bei zu aus nach seit an auf in vor über unter neben hinter zwischen trotz dank laut"
+  :genitive   => "Name wegen trotz dank laut aufgrund seitens anstelle mithilfe"
+}
+
+test "an article of one gender is read in every case that it can have, after any preposition" {
+  case = each(Case.all)
+  (feminine, masculine) = each(declensions)[Int(case)]
+  governor = each(governors(case).words().list())
+  noun = if case == :genitive { "Arztes" } else { "Arzt" }
+  right = "{governor} {feminine} Ärztin oder {masculine} {noun}"
+  expect outcome("{governor} {each(feminine, masculine)} Ärzt*in", :pair, right) is :rewritten
+    | :suggested
+}
+
+// Listing everything would pass the tests above.
+test "a preposition settles the case of an article that has several" {
+  (prepositions, article, right) = each(
+    (
+      "für durch gegen an auf in vor über unter neben hinter zwischen",
+      "die",
+      "die Ärztin oder den Arzt",
+    ),
+    (
+      "mit von bei zu aus nach an auf in vor über unter neben hinter zwischen",
+      "der",
+      "der Ärztin oder dem Arzt",
+    ),
+    ("aufgrund seitens anstelle mithilfe", "der", "der Ärztin oder des Arztes"),
+  )
+  preposition = each(prepositions.words().list())
+  expect outcome("{preposition} {article} Ärzt*in", :pair, "{preposition} {right}") == :rewritten
+}
+
+test "a marked article is only taken for a relative pronoun after a pronoun" {
+  right = "für den*die Studentin oder Student"
+  pronoun = each("jemand", "Niemanden", "jede*r", "derjenige*diejenige")
+  expect outcome("{pronoun}, für den*die Student*in", :pair, "{pronoun}, {right}") == :suggested
+  expect outcome(
+    "für sie, für den*die Student*in",
+    :pair,
+    "für sie, für die Studentin oder den Studenten",
+  ) == :rewritten
+}
+
+expect outcome("für 1 Ärzt*in", :pair, "für 1 Ärztin oder 1 Arzt") == :rewritten
