@@ -168,6 +168,7 @@ test "a neutral term only goes into compounds if the word list says so" {
   expect output("das Student*innenwerk", :neutral) == "das Studierendenwerk"
   expect review("die Mitarbeiter*innen", :neutral)
     .contains(decisions.Doubt.awkward_compound.message)
+  expect review("die Hundehalter*innen", :neutral).contains(decisions.Doubt.no_neutral_term.message)
 }
 
 test "paired words are suggested where there's no neutral term" {
@@ -177,6 +178,11 @@ test "paired words are suggested where there's no neutral term" {
     in:1:27: dem*der Student*in: the word list has no neutral term for this form
       suggestion: der Studentin oder dem Studenten
     """
+}
+
+test "\"des\" after a comma is no relative pronoun" {
+  expect output("im Namen der Stadt, des Ärzt*in", :pair)
+    == "im Namen der Stadt, der Ärztin oder des Arztes"
 }
 
 test "a noun's gender isn't changed before a relative pronoun" {

@@ -2,6 +2,7 @@
 import sim
 import unicode
 import ./document { HouseRules, Rewritten }
+import ./report
 import ./samples
 import ./styles { Style }
 import ./titles
@@ -281,6 +282,38 @@ test "every old mark that's left is in a listed phrase" (prose: Prose, style: St
   (output, rewritten) = run(written(prose), style)
   expect output.count(":") == rewritten.notices.sum(notice => notice.phrase.count(":"))
   expect rewritten.notices.all(notice => not notice.proposals.is_empty())
+}
+
+test "the printed list has each phrase's place, and each of its wordings" (
+  prose: Prose,
+  style: Style,
+) {
+  text = written(prose)
+  start = sim.one_of(["", "\u{feff}"])
+  notices = run("{start}{text}", style).1.notices
+  var printed = report.format("in", "{start}{text}", notices).lines().map(line => "{line}")
+  printed.reverse()
+  for notice in notices {
+    (before, after) = (text[..notice.at - start.size], text[notice.at - start.size..])
+    expect after.starts_with(notice.phrase.cut(' ').0.trim_suffix(","))
+
+    column = (before.cut_last('\n').1 else before).char_count() + 1
+    expect printed.pop()
+      == "in:{before.count("\n") + 1}:{column}: {notice.phrase}: {notice.doubt.message}"
+    for proposal in notice.proposals {
+      (label, wording) = (printed.pop() else "").cut_text(": ")
+      expect wording == proposal.text
+      if notice.proposals.size == 1 { continue }
+      for reading in proposal.readings {
+        expect label.split(',').any(
+          part => part.contains(reading.inflection.case.name)
+            and part.ends_with(reading.inflection.number.name)
+        )
+      }
+    }
+  }
+
+  expect printed.is_empty()
 }
 
 test "no text makes it panic, and one with no mark is unchanged" (text: Text, style: Style) {
