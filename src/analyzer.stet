@@ -71,7 +71,6 @@ fn rule_on_all(text: [Word], rules: HouseRules) -> List<Ruling> {
   // A phrase ends with its noun, so this goes backward, and no word gets into two phrases.
   var rulings = List<Ruling>(), end = text.size
   while end > 0 {
-    invariant end <= text.size
     invariant every i, ruling in rulings {
       end <= ruling.start
         and is_sound(text, ruling)

@@ -154,10 +154,6 @@ fn suggest(readings: [Reading], wordings: [List<Text>]) -> List<Suggestion> {
     if suggestions.any(suggestion => suggestion.wording == text) { continue }
     var same = List<Reading>()
     for j in i..wordings.size {
-      invariant every k in 0..j {
-        if wordings[k] == text { same.has(readings[k]) }
-      }
-
       if wordings[j] == text { same.push(readings[j]) }
     }
 

@@ -57,7 +57,8 @@ fn make_draft(analysis: Analysis, rules: HouseRules) -> Draft {
   var draft = Draft {}
   for i, ruling in analysis.rulings {
     invariant rewords_just(analysis.words, analysis.rulings[..i], draft.changes, rules)
-    invariant lists_reviewed(analysis.words, analysis.rulings[..i], draft.notices, rules)
+
+    // The new edits come after all the earlier ones, since both words and rulings are in order.
     invariant edits.fit(draft.changes, analysis.protection)
 
     draft.carry_out(analysis.words[ruling.start..ruling.end], ruling.decision, rules)

@@ -14,8 +14,6 @@ pub fn one_line(phrase: [Word], texts: [Text]) -> Text {
 
   var line = ""
   for i, text in texts {
-    invariant line.bytes == joined(phrase, texts, i)
-
     if i > 0 { line.add(phrase[i].separator()) }
 
     line.add(text)

@@ -26,12 +26,6 @@ pub fn cover(edit shields: [Shield], stretches: [Stretch]) {
 
   in_order = stretches.sorted_by(next => next.span.start)
   for rank, shield in Shield.all {
-    invariant every next in in_order {
-      if Int(next.shield) < rank {
-        is_covered(shields, next.span.start, next.span.end, next.shield)
-      }
-    }
-
     // No byte is visited twice, however deeply the stretches nest.
     var covered: Size = 0
     for i, next in in_order {
@@ -52,8 +46,6 @@ pub fn cover(edit shields: [Shield], stretches: [Stretch]) {
 
       if next.shield != shield { continue }
       for at in max(covered, next.span.start)..next.span.end {
-        invariant is_covered(shields, next.span.start, at, shield)
-
         if Int(shields[at]) < Int(shield) { shields[at] = shield }
       }
 

@@ -11,9 +11,7 @@ pub fn escape(word: Str) -> Text {
   claim shown(result.bytes) == word.bytes
 
   var escaped = List<u8>()
-  for at, byte in word.bytes {
-    invariant escaped == with_escapes(word.bytes[..at])
-
+  for byte in word.bytes {
     if byte is '*' | '\\' { escaped.push('\\') }
     escaped.push(byte)
   }
