@@ -5,6 +5,13 @@
   and titles are to keep their protection, and their stars are to stay listed. So for these a heading
   is an ordinary line, and a blank line after it can still matter: a quotation that's open at its
   end protects the lines under it, and a quoted star is listed if its only partner is across it.
+- Should a singular be listed whenever its article could be a pronoun? In "Wenn jede\*r Lehrer\*in
+  wäre" and "ein\*e Student\*in, für den\*die Lehrer\*in ein Ziel ist" it is one, so rule 2 suggests
+  so. But that would list nearly every "jede\*r Lehrer\*in", and every list of singulars. So it's
+  taken for the article, and such a sentence comes out wrong.
+- Should a star in an address such as "amt.example/Lehrer\*innen" be listed, or count as a partner
+  for a quoted one? Some kinds of Markdown take it for emphasis, and others make a link. It's treated
+  as one in code is, and is neither.
 
 ## What must always hold
 1. A quotation or a protected legal title comes out exactly as it went in.
@@ -28,9 +35,13 @@
 - A phrase that's already spelled as every suggestion would spell it isn't listed.
 - The case comes from the noun's spelling, its determiner and adjectives, and a preposition right
   before them. Verbs, word order and "und" settle nothing, so a bare "Bürger\*innen" is open even at
-  the start of a sentence. After a comma, "die" or "den" may be a relative pronoun.
+  the start of a sentence. A number other than 1 doesn't belong to a singular.
+- After a comma, "die", "dem" or "den" may be a relative pronoun. One with a mark, before a
+  singular, only may be in the nominative or after a word such as "jemand" or "jede\*r".
+- "aus", "an" and "auf" settle no case if "von" or "vom" is two to four words before them in the
+  same clause, as in "vom ersten Tag an".
 - "Lehrer\*in(nen)" and "Lehrer/-in/-innen" have an open number, and a symbol style writes both
-  with "(nen)".
+  with "(nen)". They're listed if that could damage emphasis, as in "\*Lehrer:in\*nen".
 - A pair has the feminine first. Plurals are joined by "und", and so are singulars after any form of
   "jede" or "kein", in suggestions too. Other singulars are joined by "oder". With no noun, the
   suggestions are "keine und keiner" but "jede oder jeder".
@@ -43,8 +54,12 @@
   that has two marks, ends in -schaft or -tum or is split by emphasis, and "Haus- und
   Zahnärzt\*innen". The neutral style also lists a singular before a relative pronoun.
 - Emphasis stays where it is, so the whole second half of a pair goes inside the noun's emphasis.
-- Double, single and angle quotation marks all count. One that's never closed protects the rest of
-  its paragraph, and the forms there are listed. So are those between straight or spaced marks that
-  are in different paragraphs, and those after a code fence that's never closed.
+- Double, single and angle quotation marks all count, also as entities such as `&bdquo;`. One that's
+  never closed protects the rest of its paragraph, and the forms there are listed. So are those
+  between straight or spaced marks that are in different paragraphs, and those after a code fence
+  that's never closed.
+- Forms between a quotation's end and a later mark that could be its real end are listed. That mark
+  has to be in the same paragraph, unless the first could be an inch sign or a genitive's apostrophe.
+  `" a " b " c "` is two quotations, and b isn't protected.
 - Indented text is prose, and not code. Code in backticks and tags don't go past a heading's end.
 - A rewritten word loses its soft hyphens, and is written in Unicode's composed form.

@@ -53,22 +53,35 @@ line has two to four columns, and `#` starts a comment.
    a compound is only suggested. A listed noun is always *recognized* in compounds.
 
 `--titles` names the protected legal titles, one on each line, as in
-[lists/titles.txt](lists/titles.txt). A title is also found if it's declined, wrapped over lines, or
-spelled with other marks or capitals.
+[lists/titles.txt](lists/titles.txt). A title is also found if it's declined, wrapped over lines,
+spelled with other marks or capitals, or has a link, a tag or a footnote within it.
 
 ## How sure it is
+The proofs start from what the command *finds* in a text, and hold whatever that is. They end at the
+finished text and the entries of the list, and say nothing about a run that crashes.
+
 Proved:
+- Every quotation, title and piece of markup that was found is copied to the output. This is also
+  checked on every run.
+- Every phrase that's found outside of those is either rewritten or left for review. It's left if it
+  may be quoted, or if its noun isn't in the word list.
 - A phrase is only rewritten if every case and number that was found for it gives the same wording.
-  If they all do, and there's no other reason for doubt, it is rewritten. If it's left, each of
-  them gets a suggestion.
-- The output is the input with just the chosen replacements made.
-- Escaping a word puts a backslash before each of its stars, and changes nothing but backslashes.
+  If they all do, and there's no other reason for doubt, it is rewritten.
+- The output is the input with just the words of the rewritten phrases replaced by their wordings.
+  Nothing between words changes, and nothing in a phrase that's left for review.
+- A phrase that's left gets an entry in the list, unless every suggestion would spell it as it is.
+  The entry has a wording for each case and number that was found, and says which it's for.
+- Without `--plain`, each star in a rewritten word has a backslash that makes Markdown show it.
 
-Checked on every run: no replacement touches text that was found to be protected. Given that check,
-it's proved that all of this text is copied to the output.
+Only tested:
+- Finding quotations, titles, markup, headings, words and nouns. Generated texts try 18 pairs of
+  quotation marks, also within each other.
+- Finding every possible case and number, by hand-written sentences in the singular and the plural.
+- The other reasons for doubt, the German wordings themselves, and the rules about headings.
+- Telling a star in a word from emphasis, that emphasis still works beside a new wording, and
+  listing a quoted star that Markdown could pair with another.
+- Reading the files, writing the output, printing the list and the exit codes.
 
-Only tested: finding quotations, titles, markup, headings, nouns and the possible cases, the other
-reasons for doubt, the German wordings themselves, turning a decision into escaped replacements, and
-printing the list. The case comes from the words next to the noun and not from the whole sentence,
-so an unusual sentence can mislead it. Pronouns elsewhere that refer to a reworded noun aren't
-changed. Read the result before you publish it.
+The case comes from the words next to the noun and not from the whole sentence, so an unusual
+sentence can mislead it, such as "Wenn jede\*r Lehrer\*in wäre". Pronouns elsewhere that refer to a
+reworded noun aren't changed. Read the result before you publish it.
