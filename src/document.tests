@@ -37,6 +37,12 @@ test "code, addresses and block quotes stay as they are" {
     == "`Ärzt*in` [Ärzt:in](/Ärzt/in) <b>Ärzt:in</b>\n\n> Ärzt*in\n\nÄrzt:in"
 }
 
+test "a link or a footnote still finds its target" {
+  expect review("Text[^Ärzt*innen]\n\n[^Ärzt*innen]: so\n\n[a]: Ärzt/innen/index", :colon) == ""
+  expect review("mit [Ärzt*innen]\n\n[Ärzt*innen]: /a", :pair)
+    .ends_with("suggestion: Ärztinnen und Ärzten")
+}
+
 test "quotations stay as they are" {
   expect output("Ärzt*in „Ärzt*in, ‚Ärzt/in‘“ Ärzt*in \"Ärzt*in\n\nÄrzt*in", :colon)
     == "Ärzt:in „Ärzt*in, ‚Ärzt/in‘“ Ärzt:in \"Ärzt*in\n\nÄrzt:in"
