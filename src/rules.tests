@@ -119,6 +119,66 @@ test "the forms before and after a quotation are rewritten" {
     == "Ärzt:in {kept} Ärzt:in {kept} Ärzt:in"
 }
 
+// Each place in Markdown or HTML where a form isn't prose.
+const hidden_places = [
+  "`@`",
+  "\n```\n@\n```\n",
+  "\n```\n```sh\n@\n```\n",
+  "\n~~~~\n~~~\n\n@\n~~~~\n",
+  "<code>@</code>",
+  "<CODE>@</CODE>",
+  "<pre></code> @</pre>",
+  "<a href=@>",
+  "<A HREF=@>",
+  "<img alt=\"a > @\">",
+  "<img alt='a > @'>",
+  "<!-- @ -->",
+  "<!-- a > b < @ -->",
+  "\n<!-- a\n\n@\n\n-->\n",
+  "[a](@)",
+  "[a]( @ )",
+  "[a](<b @>)",
+  "[a](b \"@\")",
+  "[a](b (@))",
+  "[a][@]",
+  "[a][für @]",
+  "a[^@]",
+  "\n\n[^@]: a\n\n",
+  "\n\n[@]: a\n\n",
+  "\n\n[a]: @\n\n",
+  "\n\n[a]: <b @> 'für @'\n\n",
+]
+
+test "markup comes out as it went in" (before: Prose, form: Token, after: Prose, style: Style) {
+  kept = sim.one_of(hidden_places).replace("@", form.text.replace(" ", "-"))
+  expect run("{written(before)}{kept} {written(after)}", style).0.contains(kept)
+}
+
+test "that holds for each kind, and the forms around it are rewritten" {
+  kept = each(hidden_places).replace("@", each("Ärzt*innen", "Ärzt/innen"))
+  (output, rewritten) = run("Ärzt*in {kept} Ärzt*in {kept} Ärzt*in", :colon)
+  expect output == "Ärzt:in {kept} Ärzt:in {kept} Ärzt:in" and rewritten.notices.is_empty()
+}
+
+test "a link's text is left and listed just if it's also the name of its target" {
+  (link, is_name) = each(
+    ("[@]", true),
+    ("![@]", true),
+    ("[@][]", true),
+    ("[@](a)", false),
+    ("[@][a]", false),
+    ("[so @]", false),
+    ("\n\n[a]: das ist @", false),
+  )
+
+  definition = "[{each("für Ärzt*innen", "FÜR  ÄRZT*INNEN")}]: /a"
+  frame = each("{link}\n\n{definition}", "{definition}\n\n{link}")
+  text = frame.replace("@", "für Ärzt*innen")
+  (output, rewritten) = run(text, each(Style.pair, Style.star, Style.colon))
+  expect output.contains(definition)
+  expect (output == text, rewritten.notices.size) == if is_name { (true, 1) } else { (false, 0) }
+}
+
 // What may stand between two words of a title.
 const title_gaps = [
   " ",
