@@ -57,9 +57,11 @@
 - Double, single and angle quotation marks all count, also as entities such as `&bdquo;`. One that's
   never closed protects the rest of its paragraph, and the forms there are listed. So are those
   between straight or spaced marks that are in different paragraphs, and those after a code fence
-  that's never closed.
+  or a comment that's never closed.
 - Forms between a quotation's end and a later mark that could be its real end are listed. That mark
   has to be in the same paragraph, unless the first could be an inch sign or a genitive's apostrophe.
   `" a " b " c "` is two quotations, and b isn't protected.
+- The names of links and footnotes, and a link's definition, stay as they are. A form in a link such
+  as "[Bürger\*innen]", whose text is also its name, is left and listed.
 - Indented text is prose, and not code. Code in backticks and tags don't go past a heading's end.
 - A rewritten word loses its soft hyphens, and is written in Unicode's composed form.

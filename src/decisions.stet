@@ -2,6 +2,7 @@
 import ./characters { is_capitalized }
 import ./modifiers
 import ./phrases { Phrase, Reading }
+import ./shields { Shield }
 import ./styles { Style, wording }
 import ./words { Word }
 
@@ -11,6 +12,7 @@ pub table Doubt     | message: Str {
   unlisted          | "the noun isn't in the word list"
   irregular         | "the noun has an unusual mark, or no capital letter"
   unclear_quotation | "this may be quoted, but the quotation's marks don't pair up"
+  link_label        | "the link's definition would have to change too"
   unclear_start     | "the words before it may have to change too"
   awkward_compound  | "the compound may not work with another noun in it"
   no_neutral_term   | "the word list has no neutral term for this form"
@@ -89,14 +91,16 @@ pub fn decide_stray(word: Word, style: Style) -> Decision? {
   text = styles.stray_wording(word, genders, style)
   if word.shield == :open and is_inclusive and style.symbol is not none { return :rewrite([text]) }
 
-  doubt: Doubt = if word.shield == :open { :no_noun } else { :unclear_quotation }
-  :review(doubt, [Suggestion { wording: [text], readings: [] }])
+  :review(doubt_about(word.shield) else :no_noun, [Suggestion { wording: [text], readings: [] }])
 }
 
 // Returns what stops a phrase from being rewritten even if its case and number are settled.
 fn obstacle(phrase: Phrase, style: Style) -> Doubt? {
   noun = phrase.noun
-  if phrase.words.any(word => word.shield != :open) { return :unclear_quotation }
+  for word in phrase.words {
+    if doubt_about(word.shield) is some(doubt) { return doubt }
+  }
+
   if noun.recognition == :unlisted { return :unlisted }
   if noun.recognition == :irregular { return :irregular }
   if style.symbol is not none { return none }
@@ -105,6 +109,12 @@ fn obstacle(phrase: Phrase, style: Style) -> Doubt? {
   if noun.prefix.has('*') or is_derived or phrase.is_in_split_compound { return :awkward_compound }
   if phrase.may_start_earlier { return :unclear_start }
   if style == :neutral { neutral_obstacle(phrase) } else { none }
+}
+
+table doubt_about(shield: Shield) -> Doubt? {
+  :open  => none
+  :label => :link_label
+  else   => :unclear_quotation
 }
 
 fn neutral_obstacle(phrase: Phrase) -> Doubt? {

@@ -1,15 +1,24 @@
-// Finds the Markdown and HTML that has to be left alone: code, tags, addresses and block quotes.
-import ./characters { char_at, end_of_line, end_of_paragraph_or_heading, is_word_char, skip_while }
+// Finds the Markdown and HTML that has to be left alone: code, tags, addresses, the names of links
+// and footnotes, and block quotes.
+import ./characters {
+  Span, char_at, end_of_line, end_of_paragraph_or_heading, is_word_char, skip_while,
+}
+import ./links
 import ./shields { Stretch, stretch }
 
 const quoting_elements = ["blockquote", "q", "cite"]
 const code_elements = ["code", "pre", "script", "style"]
 const digits = ascii_set("0123456789")
 
+data Element { name: Text, start: Size }
+
 type Scanner {
   text: Str,
-  inline_limit: Size = 0,          // Code in backticks and tags have to end by here.
-  open_elements: List<Size> = [],  // Where each of those elements that's still open starts.
+  inline_limit: Size = 0,             // Code in backticks, tags and links have to end by here.
+  comment_end: Size = 0,              // This is where the last search for a comment's end stopped.
+  open_elements: List<Element> = [],  // These are the quoting and code elements that are open.
+  defined_labels: Set<Text> = Set(),
+  bracketed: List<Span> = [],  // Each is a link, if its text is defined as a label.
   found: List<Stretch> = [],
 }
 
@@ -23,13 +32,19 @@ pub fn find(text: Str) -> List<Stretch> {
   }
 
   if scanner.open_elements.first() is some(first) {
-    scanner.found.push(stretch(first, text.size, :doubtful))
+    scanner.found.push(stretch(first.start, text.size, :doubtful))
+  }
+
+  for span in scanner.bracketed {
+    if scanner.defined_labels.has(links.key_of(text[span.start..span.end])) {
+      scanner.found.push(Stretch { span, shield: :label })
+    }
   }
 
   take scanner.found
 }
 
-// Reads the code block or block quote that starts on this line, if any, and returns its end.
+// Reads the block that starts on this line, unless that's prose, and returns its end.
 fn Scanner.read_block(edit self, start: Size) -> Size? {
   var end = end_of_line(@text, start)
   line = without_list_markers(@text[start..end])
@@ -40,10 +55,22 @@ fn Scanner.read_block(edit self, start: Size) -> Size? {
     return end
   }
 
+  if links.defined_by(line) is some(label) {
+    @defined_labels.add(links.key_of(label))
+    return @keep(start, end)
+  }
+
+  if line.starts_with("<!--") {
+    if @read_comment(end - line.size, @text.size) is some(comment_end) { return comment_end }
+    @found.push(stretch(start, @text.size, :doubtful))
+    return @text.size
+  }
+
   fence = try fence_of(line)
   while end < @text.size {
     next = end_of_line(@text, end)
-    is_closing = @text[end..next].trim_start().starts_with(fence)
+    marks = @text[end..next].trim()
+    is_closing = marks.starts_with(fence) and marks.bytes.all(mark => mark == fence[0])
     end = next
     if is_closing { return @keep(start, end) }
   }
@@ -78,10 +105,12 @@ fn fence_of(line: Str) -> Str? {
 fn Scanner.read_inline(edit self, at: Size) -> Size {
   c = char_at(@text, at) else panic("the scan stops at the end")
   match c {
-    '\\' if @text.get(at + 1) is some('`' | '<' | ']' | '\\') => at + 2
+    '\\' if @text.get(at + 1) is some('`' | '<' | '[' | ']' | '\\') => at + 2
     '`' => @read_code(at)
-    '<' => @read_tag(at) else at + 1
-    ']' if @text.get(at + 1) == '(' => @keep(at, end_of_link_target(@text, at + 2))
+    '<' => @read_comment(at, @inline_limit) else @read_tag(at) else at + 1
+    '[' => @read_label(at) else at + 1
+    ']' if @text.get(at + 1) == '(' =>
+      @keep(at, links.end_of_target(@text[..@inline_limit], at + 2))
     _ if is_word_char(c) or c == '/' => {
       end = skip_while(@text, at, next => is_address_char(next))
       if is_address(@text[at..end]) { @keep(at, end) } else { end }
@@ -108,36 +137,70 @@ fn Scanner.read_code(edit self, start: Size) -> Size {
   opening_end
 }
 
-// A tag's name is in lower case, which tells it from a placeholder such as <Name>.
-fn Scanner.read_tag(edit self, start: Size) -> Size? {
-  if @text.get(start + 1) is not some('a'..='z' | '/' | '!') { return none }
-  last = skip_while(@text[..@inline_limit], start + 1, c => c is not '<' | '>')
-  if @text.get(last) != '>' { return none }
+// Returns the end of a name that a reader doesn't see, as in "[^name]" and "[text][name]".
+fn Scanner.read_label(edit self, start: Size) -> Size? {
+  label = try links.label_at(@text[..@inline_limit], start)
+  end = start + label.size + 2
+  after = @text[end..]
+  if after.starts_with("(") { return none }
+  if label.starts_with("^") or @text[..start].ends_with("]") { return @keep(start, end) }
+  if after.starts_with("[]") or not after.starts_with("[") {
+    @bracketed.push(Span { start: start + 1, end: end - 1 })
+  }
 
+  none
+}
+
+fn Scanner.read_comment(edit self, start: Size, limit: Size) -> Size? {
+  if not @text[start..].starts_with("<!--") { return none }
+  if @comment_end <= start {
+    @comment_end = if @text.bytes[start..].find_bytes("-->") is some(offset) {
+      start + offset
+    } else {
+      @text.size
+    }
+  }
+
+  if @comment_end < limit { @keep(start, @comment_end + "-->".size) } else { none }
+}
+
+fn Scanner.read_tag(edit self, start: Size) -> Size? {
+  first = try @text.get(start + 1)
+  if not (first.is_letter() or first is '/' | '!') { return none }
+  last = try find_tag_end(@text[..@inline_limit], start + 1)
   inside = @text[start + 1..last]
-  name = inside.trim_prefix("/").words().first() else ""
+  name = (inside.trim_prefix("/").words().first() else "").lower_ascii()
   if quoting_elements.has(name) or code_elements.has(name) {
-    if not inside.starts_with("/") {
-      @open_elements.push(start)
-    } else if @open_elements.pop() is some(opening) {
-      if code_elements.has(name) { return @keep(opening, last + 1) }
+    if first != '/' {
+      @open_elements.push(Element { name, start })
+    } else if @open_elements.last()?.name == name and @open_elements.pop() is some(element) {
+      if code_elements.has(name) { return @keep(element.start, last + 1) }
 
       // Markdown still looks for emphasis here, as in any other quotation.
-      @found.push(stretch(opening, start, :quoted))
+      @found.push(stretch(element.start, start, :quoted))
     }
+  } else if first is 'A'..='Z' and not inside.has('=') {
+    return none  // It's a placeholder, such as <Name>.
   }
 
   @keep(start, last + 1)
 }
 
-fn end_of_link_target(text: Str, start: Size) -> Size {
-  var depth = 1
+// Returns the position of the first ">" that isn't within an attribute's value, or else of the
+// first one at all.
+fn find_tag_end(text: Str, start: Size) -> Size? {
+  var quote: u8? = none, first: Size? = none
   for at in start..text.size {
-    if text[at] == '(' { depth += 1 } else if text[at] == ')' { depth -= 1 }
-    if depth == 0 or text[at].is_space() { return at }
+    match text[at] {
+      '<' => break
+      '>' if quote is none => return at
+      '>' => first = first else at
+      '"' | '\'' if quote is none and text[at - 1] == '=' => quote = text[at]
+      other => if quote == other { quote = none }
+    }
   }
 
-  text.size
+  first
 }
 
 fn is_address_char(c: Char) -> Bool {

@@ -4,6 +4,7 @@ import ./characters { Span }
 // These are in order of strength, and the stronger one counts where two overlap.
 pub type Shield =
   | open
+  | label     // It's a link's text, and also the name by which the link finds its target.
   | doubtful  // It may be quoted, but the quotation's end is unclear.
   | quoted    // It's in a quotation or a protected title.
   | markup    // It's code, a tag or an address, and so isn't prose.
