@@ -48,6 +48,18 @@ test "quotations stay as they are" {
     == "Ärzt:in „Ärzt*in, ‚Ärzt/in‘“ Ärzt:in \"Ärzt*in\n\nÄrzt:in"
 }
 
+test "so do those that start in an unusual way" {
+  text = each(
+    "Sie sagt: ”für Ärzt*innen”",
+    "Sie sagt: ,für Ärzt*innen‘",
+    "Sie sagt: >>für Ärzt*innen<<",
+    "So ist es.\"§ 5 gilt für Ärzt*innen\"",
+    "> Das ist die\n#1 für Ärzt*innen",
+    "1.\t> für Ärzt*innen",
+  )
+  expect output(text, :pair) == text
+}
+
 test "a protected title stays as it is" {
   expect output("Bürger*innenräte laut des *Gesetzes über Bürger/innenräte*", :colon)
     == "Bürger:innenräte laut des *Gesetzes über Bürger/innenräte*"
