@@ -70,6 +70,9 @@ table Quotes      | opening: Str | closing: Str {
   straight_single | "'"          | "'"
   single_angles   | "›"          | "‹"
   swiss_single    | "‹"          | "›"
+  ascii_angles    | "Ja >>"      | "<<"  // At the start of a line it would be a block quote.
+  ascii_swiss     | "<<"         | ">>"
+  capital_q       | "<Q>"        | "</Q>"
   q               | "<q>"        | "</q>"
   cite            | "<cite>"     | "</cite>"
 }
@@ -109,6 +112,41 @@ test "a quotation within another one doesn't end it" {
   quoted = "{inner.opening}{each("", "… ")}für Ärzt*innen{each("", " (so)")}{inner.closing}"
   text = "{outer.opening}Für Lehrer*innen {quoted} für Lehrer*innen{each("", " …")}{outer.closing}"
   expect run(text, :pair).0 == text
+}
+
+// Each is a start that the command can't know for one, or that's hidden in markup.
+const lost_starts = [
+  "",
+  "”",
+  "’",
+  "\u{201f}",
+  ",",
+  "``",
+  "So.\"§ 5 ",
+  "so\"[…] ",
+  "`„` ",
+  "> „Ja\n\n",
+]
+
+test "a quotation whose start is lost is still kept" (inside: Prose, style: Style) {
+  words = written(inside).replace("\n\n", "\n")
+  text = "{sim.one_of(lost_starts)}{words}so{sim.one_of(["“", "”", "\"", "«", "»", "‘", "’", "'"])}"
+  expect run(text, style).0 == text
+}
+
+test "its forms are listed, and those outside of its paragraph are rewritten" {
+  closing = each("“", "”", "\"", "«", "»", "‘", "’", "'", "‹", "›", "&ldquo;", "<<")
+  kept = "Ja: {each(lost_starts)}für\nÄrzt*innen {each("so", "so.", "*so*")}{closing}"
+  (output, rewritten) = run("Ärzt*in\n\n{kept}\n\nÄrzt*in", :colon)
+  expect output == "Ärzt:in\n\n{kept}\n\nÄrzt:in"
+  expect rewritten.notices.map(notice => notice.doubt.name) == ["unclear_quotation"]
+}
+
+test "a block quote is kept wherever it starts, as far as Markdown takes it" {
+  start = each("", "   ", "- ", "-\t", "*  ", "1. ", "1)\t", "- 1. ", "[^1]: ")
+  next = each("> ", ">", "", "  ", "#1 ", "#so ", "-5 ", "*so* ", "+1 ")
+  kept = "{start}> Ärzt*in\n{next}Ärzt*in\n{each("\n", "# ", "- ", "-\t")}"
+  expect run("{kept}Ärzt*in", :colon).0 == "{kept}Ärzt:in"
 }
 
 // Protecting everything would pass the tests above.
