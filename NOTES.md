@@ -54,8 +54,10 @@
   that has two marks, ends in -schaft or -tum or is split by emphasis, and "Haus- und
   Zahnärzt\*innen". The neutral style also lists a singular before a relative pronoun.
 - Emphasis stays where it is, so the whole second half of a pair goes inside the noun's emphasis.
-- Double, single and angle quotation marks all count, also as entities such as `&bdquo;`. One that's
-  never closed protects the rest of its paragraph, and the forms there are listed. So are those
+- Double, single and angle quotation marks all count, also as entities such as `&bdquo;`, or typed
+  as `,,`, `>>` and `<<`. One that's never closed protects the rest of its paragraph, and one that was
+  never opened protects the start, unless it could be an inch sign or a genitive's apostrophe. The
+  forms there are listed. So are those
   between straight or spaced marks that are in different paragraphs, and those after a code fence
   or a comment that's never closed.
 - Forms between a quotation's end and a later mark that could be its real end are listed. That mark

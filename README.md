@@ -74,7 +74,7 @@ Proved:
 - Without `--plain`, each star in a rewritten word has a backslash that makes Markdown show it.
 
 Only tested:
-- Finding quotations, titles, markup, headings, words and nouns. Generated texts try 18 pairs of
+- Finding quotations, titles, markup, headings, words and nouns. Generated texts try 21 pairs of
   quotation marks, also within each other.
 - Finding every possible case and number, by hand-written sentences in the singular and the plural.
 - The other reasons for doubt, the German wordings themselves, and the rules about headings.

@@ -79,19 +79,24 @@ fn Scanner.read_block(edit self, start: Size) -> Size? {
   end
 }
 
+// A footnote's name counts as a marker too.
 fn without_list_markers(line: Str) -> Str {
   var rest = line.trim_start()
-  while rest.cut(' ') is (marker, some(after))
-      and (marker is "-" | "+" | "*" or marker.trim_start_chars(digits) is "." | ")") {
-    rest = after.trim_start()
+  while rest.words().first() is some(marker)
+      and (marker is "-" | "+" | "*"
+        or marker.trim_start_chars(digits) is "." | ")"
+        or (marker.starts_with("[^") and marker.ends_with("]:"))) {
+    rest = rest[marker.size..].trim_start()
   }
 
   rest
 }
 
 fn continues_quote(line: Str) -> Bool {
-  not line.is_blank()
-    and not ["#", "- ", "* ", "+ ", "```", "~~~"].any(marker => line.starts_with(marker))
+  first = line.words().first() else return false
+  starts_block = first is "-" | "*" | "+" | "#" | "##" | "###" | "####" | "#####" | "######"
+    or fence_of(first) is not none
+  not (starts_block and line.starts_with(first))
 }
 
 fn fence_of(line: Str) -> Str? {
@@ -107,6 +112,7 @@ fn Scanner.read_inline(edit self, at: Size) -> Size {
   match c {
     '\\' if @text.get(at + 1) is some('`' | '<' | '[' | ']' | '\\') => at + 2
     '`' => @read_code(at)
+    '<' if @text.get(at + 1) == '<' => at + 2  // It's a quotation mark.
     '<' => @read_comment(at, @inline_limit) else @read_tag(at) else at + 1
     '[' => @read_label(at) else at + 1
     ']' if @text.get(at + 1) == '(' =>

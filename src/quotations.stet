@@ -28,14 +28,16 @@ type Pairing {
 
 // `markup` has a shield for each byte. Marks within code and block quotes don't count.
 pub fn find(text: Str, markup: [Shield]) -> List<Stretch> {
-  var found = List<Stretch>(), paragraph_end: Size = 0
+  var found = List<Stretch>(), mark_end: Size = 0
+  var paragraph_start: Size = 0, paragraph_end: Size = 0
   var pairings = Family.all.map(_ => Pairing {})
   for (at, c) in unicode.char_indices(text) {
     (mark, end) = read_mark(text, at, c)
     family = family_of(mark) else continue
-    if markup[at] != :open { continue }
-    if at >= paragraph_end {
-      paragraph_end = end_of_paragraph(text, at)
+    if markup[at] != :open or at < mark_end { continue }
+    mark_end = end
+    while at >= paragraph_end {
+      (paragraph_start, paragraph_end) = (paragraph_end, end_of_paragraph(text, paragraph_end))
       for edit pairing in pairings {
         if not pairing.may_go_on { pairing.last_closing = none }
       }
@@ -55,7 +57,9 @@ pub fn find(text: Str, markup: [Shield]) -> List<Stretch> {
 
         pairing.open.push(Opening { mark, at, paragraph_end, is_spaced: is_white(after) })
       }
-      :closes => if pairing.close(mark, before, end) is some(quotation) { found.push(quotation) }
+      :closes => if pairing.close(mark, before, end, paragraph_start) is some(quotation) {
+        found.push(quotation)
+      }
     }
   }
 
@@ -70,13 +74,21 @@ pub fn find(text: Str, markup: [Shield]) -> List<Stretch> {
 
 // Returns the character that `c`, which is at `at`, stands for, and where its spelling ends.
 fn read_mark(text: Str, at: Size, c: Char) -> (Char, Size) {
-  if c == ',' and text.get(at + 1) == ',' { return ('„', at + 1) }
+  if doubled_mark(c) is some(mark) and char_at(text, at + 1) == c { return (mark, at + 2) }
   if c == '&' {
     end = skip_while(text, at + 1, next => is_word_char(next) or next == '#')
     if text.get(end) == ';' and entity(text[at + 1..end]) is some(mark) { return (mark, end + 1) }
   }
 
   (c, at + c.utf8_size())
+}
+
+// These are typed twice, as in ,,so" and >>so<<.
+table doubled_mark(c: Char) -> Char? {
+  ','  => '„'
+  '>'  => '»'
+  '<'  => '«'
+  else => none
 }
 
 fn entity(name: Str) -> Char? {
@@ -109,10 +121,19 @@ table named_mark(name: Str) -> Char? {
 // Markdown doesn't show emphasis marks and escapes.
 const unseen_marks = ascii_set("*_\\")
 
-fn Pairing.close(edit self, mark: Char, before: Char, end: Size) -> Stretch? {
+fn Pairing.close(
+  edit self,
+  mark: Char,
+  before: Char,
+  end: Size,
+  paragraph_start: Size,
+) -> Stretch? {
   opening = @open.pop() else {
-    // The last mark may have been an apostrophe or an inch sign, and this one the real end.
-    start = try @last_closing
+    if @last_closing is none and may_belong_to_word(mark, before) { return none }
+
+    // The last mark may have been an apostrophe or an inch sign, and this one the real end. With no
+    // last mark, the opening one may be mistyped, or hidden in what looks like code.
+    start = @last_closing else paragraph_start
     @last_closing = end
     @may_go_on = false
     @spaced_mark = none
@@ -120,12 +141,17 @@ fn Pairing.close(edit self, mark: Char, before: Char, end: Size) -> Stretch? {
   }
 
   @last_closing = end
-  @may_go_on = (mark is '"' | '”' and before.is_digit())
-    or (mark is '\'' | '’' and before is 's' | 'ß' | 'x' | 'z')
+  @may_go_on = may_belong_to_word(mark, before)
   @spaced_mark = if opening.is_spaced and is_white(before) { opening.mark } else { none }
   is_unmistakable = opening.mark is not '"' | '\'' and not opening.is_spaced
   is_sure = end <= opening.paragraph_end or is_unmistakable
   stretch(opening.at, end, if is_sure { :quoted } else { :doubtful })
+}
+
+// Tests whether a closing mark could be an inch sign, or the apostrophe of "Klaus'".
+fn may_belong_to_word(mark: Char, before: Char) -> Bool {
+  (mark is '"' | '”' and before.is_digit())
+    or (mark is '\'' | '’' and before.lower_ascii() is 's' | 'ß' | 'x' | 'z')
 }
 
 // Tests whether a mark that's taken to open a quotation could be the real end of the last one, as

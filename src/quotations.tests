@@ -62,7 +62,10 @@ test "a quotation may start with an ellipsis" {
   expect stretches("„a \"... b\" c“") == "quoted(\"... b\") quoted(„a \"... b\" c“)"
 }
 
-test "a mark in code doesn't count" { expect find("\"a\"", [:markup, :open, :open]).is_empty() }
+test "a mark in code doesn't count" {
+  expect find("\"a\"", [:markup, :open, :markup]).is_empty()
+  expect find("\"a\"", [:markup, :open, :open]) == [stretch(0, 3, :doubtful)]
+}
 
 test "no other entity is a mark" {
   expect stretches("a &amp; &quot b &#; &#x; &#99999999999999999999; &#xD800; geht&#39;s &") == ""

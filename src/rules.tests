@@ -136,7 +136,7 @@ test "a quotation whose start is lost is still kept" (inside: Prose, style: Styl
 
 test "its forms are listed, and those outside of its paragraph are rewritten" {
   closing = each("“", "”", "\"", "«", "»", "‘", "’", "'", "‹", "›", "&ldquo;", "<<")
-  kept = "Ja: {each(lost_starts)}für\nÄrzt*innen {each("so", "so.", "*so*")}{closing}"
+  kept = "{each(lost_starts)}für\nÄrzt*innen {each("so", "so.", "*so*")}{closing}"
   (output, rewritten) = run("Ärzt*in\n\n{kept}\n\nÄrzt*in", :colon)
   expect output == "Ärzt:in\n\n{kept}\n\nÄrzt:in"
   expect rewritten.notices.map(notice => notice.doubt.name) == ["unclear_quotation"]
