@@ -65,6 +65,11 @@ test "a protected title stays as it is" {
     == "Bürger:innenräte laut des *Gesetzes über Bürger/innenräte*"
 }
 
+test "even if it's hyphenated, or has a numbered footnote" {
+  text = each("Ge-\nsetz über Bürger*innenräte", "Gesetz<sup>1</sup> über Bürger*innenräte")
+  expect output(text, :colon) == text
+}
+
 test "articles and adjectives get the symbol too, where the case is settled" {
   expect output("Der/die *neue* Ärzt/in", :colon) == "Der:die *neue* Ärzt:in"
   expect output("mit dem Ärzt*in", :colon) == "mit dem:der Ärzt:in"
