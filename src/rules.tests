@@ -230,6 +230,25 @@ const title_gaps = [
   "](gesetz-über.html) [",
   "][a] ",
   "[^1] ",
+  "[^mein_satz] ",
+  "[1] ",
+  "<sup>12</sup> ",
+  "][zwei worte] ",
+  "](a \"Zum Text\") [",
+  " <!-- a > b --> ",
+]
+
+// What may stand between two letters of a title.
+const title_breaks = [
+  "-\n",
+  "-\r\n  ",
+  "\u{ad}",
+  "\u{ad}\n",
+  "&shy;",
+  "\u{200b}",
+  "<wbr>",
+  "**",
+  "</b>",
 ]
 
 test "a title is protected whatever markup is within it" {
@@ -238,8 +257,34 @@ test "a title is protected whatever markup is within it" {
   expect run("{text} für Ärzt*innen", :colon).0 == "{text} für Ärzt:innen"
 }
 
+test "a title is protected wherever a word of it is broken" {
+  title = each("Gesetz über Bürger*innenräte", "Gesetzen über Bürger:innenräte")
+  start = title.first_chars(each(1..title.char_count()))
+  kept = "{start}{each(title_breaks)}{title[start.size..]}"
+  expect run("{kept} für Ärzt*innen", :slash).0 == "{kept} für Ärzt/innen"
+}
+
+test "a title is protected however its letters are spelled" {
+  title = "Größere Maßnahmen für Bürger*innen"
+  kept = each(
+    unicode.upper(title),
+    title.replace("ß", each("ss", "ẞ", "&szlig;")),
+    title.replace("ö", each("o\u{308}", "&ouml;", "&#246;", "&#xF6;")),
+    title.replace("für", "f&uuml;r"),
+  )
+  rules = HouseRules {
+    words: samples.list(),
+    titles: titles.parse(title),
+    style: :colon,
+    escapes_stars: true,
+  }
+
+  expect document.rewrite("{kept} für Ärzt*innen", rules).text == "{kept} für Ärzt:innen".bytes
+}
+
 test "other words within it make it ordinary text" {
-  text = "Gesetz {each("nicht", "<b>nicht</b>", "[nicht](a)", "& mehr")} über Bürger"
+  text =
+    "Gesetz {each("nicht", "<b>nicht</b>", "[nicht](a)", "& mehr", "2", "[nicht]")} über Bürger"
   expect run("{text}*innenräte", :colon).0 == "{text}:innenräte"
 }
 
