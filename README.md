@@ -53,7 +53,7 @@ line has two to four columns, and `#` starts a comment.
    a compound is only suggested. A listed noun is always *recognized* in compounds.
 
 `--titles` names the protected legal titles, one on each line, as in
-[lists/titles.txt](lists/titles.txt). A title is also found if it's declined, wrapped over lines,
+[lists/titles.txt](lists/titles.txt). A title is also found if it's declined, wrapped or hyphenated,
 spelled with other marks or capitals, or has a link, a tag or a footnote within it.
 
 ## How sure it is

@@ -1,24 +1,34 @@
 // Finds the protected legal titles. A title is declined within a sentence, and may be spelled with
-// another mark, so words are compared without their case, marks and endings.
-import ./characters { Span }
+// another mark, so words are compared without their case, marks and endings. A word may also be
+// broken, as at the end of a line, so several pieces in a row can make up one of a title's.
+import html
+import unicode
+import ./characters { Span, is_white, last_char }
 import ./shields { Shield, Stretch, stretch }
 import ./words { Word }
 
-pub type Titles { by_first_stem: Map<Text, List<List<Text>>> = Map() }
+pub type Titles {
+  by_first_stem: Map<Text, List<List<Text>>> = Map(),  // A value has each title's other stems.
+  first_stem_starts: Set<Text> = Set(),
+}
 
 // A word, or one of the pieces of a word that has hyphens.
-data Piece { stem: Text, word: Span }
+data Piece { letters: Text, word: Span, follows_space: Bool }
 
-const endings = ascii_set("emnrs*")
+const endings = ascii_set("emnrs")
+
+// No word is taken to be broken into more pieces than this.
+const most_pieces = 16
 
 // Each line is a title, unless it starts with #.
 pub fn parse(text: Str) -> Titles {
   var titles = Titles {}
   for line in text.trim_prefix("\u{feff}").lines() {
     if line.trim_start().starts_with("#") { continue }
-    stems = pieces_of(words.split(line)).map(piece => piece.stem)
+    stems = pieces_of(line, words.split(line), word => word.key).map(piece => stem_of([piece]))
     first = stems.first() else continue
-    titles.by_first_stem.get_or_insert(first, []).push(stems)
+    titles.by_first_stem.get_or_insert(first, []).push(stems[1..])
+    for count in 0..=first.char_count() { titles.first_stem_starts.add(first.first_chars(count)) }
   }
 
   titles
@@ -26,55 +36,90 @@ pub fn parse(text: Str) -> Titles {
 
 // `markup` has a shield for each byte of the text.
 pub fn Titles.find(self, text: Str, all_words: [Word], markup: [Shield]) -> List<Stretch> {
-  var found = List<Stretch>()
-  if @by_first_stem.is_empty() { return found }
+  if @by_first_stem.is_empty() { return [] }
 
-  pieces = pieces_of(all_words)
+  // What looks like markup may really be a part of the title, so it's tried both ways.
+  var found = @find_in(pieces_of(text, all_words, word => word.key))
+  found.append(@find_in(pieces_of(text, all_words, word => as_seen(word, text, markup))))
+  found.sort_by_int(next => next.span.start)
+  found.dedup()
+  found
+}
+
+fn Titles.find_in(self, pieces: [Piece]) -> List<Stretch> {
+  var found = List<Stretch>()
   for start, first in pieces {
-    for title in @by_first_stem.get(first.stem) else continue {
-      // A search that starts in a block of code mustn't run through all of it.
-      may_skip = not is_insert(first.word, text, markup)
-      rest = pieces[start..]
-      last = find_last_word(rest, title, _ => false)
-        else find_last_word(rest, title, word => may_skip and is_insert(word, text, markup))
-      if last is some(word) { found.push(stretch(first.word.start, word.end, :quoted)) }
+    for next in start + 1..=furthest_end(pieces, start) {
+      stem = stem_of(pieces[start..next])
+      if not @first_stem_starts.has(stem) { break }
+      for other_stems in @by_first_stem.get(stem) else continue {
+        end = skip_stems(pieces, next, other_stems) else continue
+        found.push(stretch(first.word.start, pieces[end - 1].word.end, :quoted))
+      }
     }
   }
 
   found
 }
 
-// Returns the title's last word, if the pieces that aren't skipped start with that title.
-fn find_last_word(pieces: [Piece], title: [Text], skips: fn(Span) -> Bool) -> Span? {
-  var matched: Size = 0
-  for piece in pieces {
-    if skips(piece.word) { continue }
-    if piece.stem != title[matched] { break }
-    matched += 1
-    if matched == title.size { return piece.word }
+// Returns where the pieces from `start` have spelled all these stems, if they do.
+fn skip_stems(pieces: [Piece], start: Size, stems: [Text]) -> Size? {
+  wanted = stems.first() else return start
+  for next in start + 1..=furthest_end(pieces, start) {
+    stem = stem_of(pieces[start..next])
+    if not wanted.starts_with(stem) { break }
+    if stem == wanted and skip_stems(pieces, next, stems[1..]) is some(end) { return end }
   }
 
   none
 }
 
-// Tests for a word that a reader doesn't see as a part of the title. It's in a tag or a link's
-// target, or is the name of a footnote, a link or an entity such as "&nbsp;".
-fn is_insert(word: Span, text: Str, markup: [Shield]) -> Bool {
-  markup[word.start] == :markup
-    or ["[^", "][", "&", "&#"].any(opening => text[..word.start].ends_with(opening))
+// Returns how far a word that starts with this piece can go.
+fn furthest_end(pieces: [Piece], start: Size) -> Size {
+  limit = min(start + most_pieces, pieces.size)
+  for at in start + 1..limit {
+    if pieces[at].follows_space { return at }
+  }
+
+  limit
 }
 
-fn pieces_of(text: [Word]) -> List<Piece> {
-  var pieces = List<Piece>()
-  for word in text {
-    for piece in word.key.split('-') {
-      if not piece.is_empty() { pieces.push(Piece { stem: stem_of(piece), word: word.span }) }
+// Returns what a reader sees of a word. That's nothing if it's markup, a footnote's number or the
+// name of an entity such as "&nbsp;", and a letter if it's that of one such as "&uuml;".
+fn as_seen(word: Word, text: Str, markup: [Shield]) -> Text {
+  before = text[..word.span.start]
+  is_footnote =
+    word.key.to_u64() is not none and (before.ends_with("[") or before.ends_with("<sup>"))
+  if is_footnote or markup[word.span.start] == :markup { return "" }
+
+  opening = ["&", "&#"].first_where(next => before.ends_with(next)) else return word.key
+  seen = html.unescape("{opening}{word.source};")
+  if seen.ends_with(";") { return word.key }
+  if seen.chars.all(c => unicode.is_letter(c)) { seen } else { "" }
+}
+
+fn pieces_of(text: Str, all_words: [Word], spelling: fn(Word) -> Text) -> List<Piece> {
+  var pieces = List<Piece>(), gap_start: Size = 0, follows_space = false
+  for word in all_words {
+    // The space after a hyphen doesn't count, since a line may end there.
+    gap = text[gap_start..word.span.start]
+    is_hyphenated = last_char(text[..gap_start]) is some('-' | '\u{ad}')
+    if gap.chars.any(c => is_white(c)) and not is_hyphenated { follows_space = true }
+    gap_start = word.span.end
+
+    spelled = unicode.fold_full(spelling(word).replace("*", ""))
+    for letters in spelled.split('-') {
+      if letters.is_empty() { continue }
+      pieces.push(Piece { letters, word: word.span, follows_space })
+      follows_space = false
     }
   }
 
   pieces
 }
 
-fn stem_of(key: Str) -> Str {
-  if key is "die" | "das" { "d" } else { key.trim_end_chars(endings) }
+fn stem_of(pieces: [Piece]) -> Text {
+  var word = ""
+  for piece in pieces { word.add(piece.letters) }
+  if word is "die" | "das" { "d" } else { word.trim_end_chars(endings) }
 }

@@ -20,3 +20,7 @@ test "a title is found however it's declined, marked or wrapped" {
 }
 
 expect matches(each("Gesetz über", "Gesetz für Bürger*innenräte", "der Ärzt*innen", "")) == ""
+
+test "two words aren't taken for the pieces of one" {
+  expect matches("für Lehrer*innen{each(" ", ". ", "\n", " *")}Gesetze") == ""
+}
