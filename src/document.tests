@@ -130,6 +130,15 @@ test "an open case only matters if it affects the spelling" {
     """
 }
 
+test "a verb before the noun doesn't settle its case" {
+  text = each(
+    "Aller Voraussicht nach fehlen Lehrer*innen.",
+    "Mit 67 gehen Lehrer*innen in Rente.",
+    "Wir befragten Student*innen.",
+  )
+  expect review(text, :neutral).contains(decisions.Doubt.open_case.message)
+}
+
 test "and so does an open number" {
   expect output("für Lehrer/-in/-innen", :colon) == "für Lehrer:in(nen)"
   expect review("für Lehrer*in(nen)", :pair) == """
