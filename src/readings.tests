@@ -107,12 +107,86 @@ test "so does a plural after an idiom, or after an adjective that isn't known" {
     ("Rechte kluger @", "Lehrer", "Studierender"),
     ("Rechte zweier @", "Lehrer", "Studierender"),
   )
+  expect_right_plural(frame, pair, neutral)
+}
+
+// `masculine` and `neutral` are the right plurals for "Lehrer*innen" and "Student*innen".
+fn expect_right_plural(frame: Str, masculine: Str, neutral: Str) {
   (noun, style, right) = each(
-    ("Lehrer*innen", Style.pair, "Lehrerinnen und {pair}"),
+    ("Lehrer*innen", Style.pair, "Lehrerinnen und {masculine}"),
     ("Student*innen", Style.neutral, "{neutral}"),
   )
   expect outcome(frame.replace("@", noun), style, frame.replace("@", right)) is :rewritten
     | :suggested
+}
+
+// Each can be all that comes before a sentence's verb.
+const sentence_openers = [
+  "Heute",
+  "Inzwischen",
+  "Die",
+  "Aber den",
+  "Und auch die",
+  "Alle",
+  "Vielen",
+  "Die zwei",
+  "Mit 67",
+  "Erst mit rund 30",
+  "Ja, vor 8",
+  "Nach wie vor",
+  "Aller Voraussicht nach",
+  "Der neuen Studie nach",
+  "Medienberichten nach",
+  "Das ganze Jahr über",
+  "Die Nacht durch",
+  "Von Haus aus",
+  "Von ihrem eigenen häuslichen Arbeitsplatz aus",
+]
+
+test "no verb sets the case, whatever comes before it and after it" {
+  start = "{each(sentence_openers)} {each("helfen", "dankten", "können", "mischen")}"
+  (before, masculine, neutral) = each(
+    ("", "Lehrer", "Studierende"),
+    ("", "Lehrern", "Studierenden"),
+    ("20 ", "Lehrer", "Studierende"),
+    ("20 ", "Lehrern", "Studierenden"),
+    ("jungen ", "Lehrern", "Studierenden"),
+  )
+  expect_right_plural("{start} {before}@.", masculine, neutral)
+}
+
+test "nor does a verb or an adverb that's spelled like an adjective" {
+  word = each("befragten", "beteiligten", "motivierten", "lieben", "mischen", "enden", "inzwischen")
+  expect_right_plural("Wir {word} {each("", "20 ")}@.", "Lehrer", "Studierende")
+}
+
+test "nor does an auxiliary after any pronoun, or \"nach\" after its own noun" {
+  before = each(
+    "Für die müssen",
+    "Keine haben",
+    "Laut werden",
+    "weil dem Gesetz nach",
+    "weil meines Wissens nach",
+    "weil der neuen Studie nach",
+  )
+  expect_right_plural("{before} @", "Lehrer", "Studierende")
+}
+
+test "an adjective that can't be a verb leaves the case settled" {
+  (before, masculine) = each(
+    ("Wir reden mit klugen", "Lehrern"),
+    ("Wir reden mit 20 klugen", "Lehrern"),
+    ("Wir danken auch den klugen", "Lehrern"),
+    ("Mit den klugen", "Lehrern"),
+    ("Mit befragten", "Lehrern"),
+    ("Die befragten", "Lehrer"),
+    ("Bedarf an klugen", "Lehrern"),
+    ("Suche nach neuen", "Lehrern"),
+    ("die Suche nach", "Lehrern"),
+    ("bei der Suche nach", "Lehrern"),
+  )
+  right = "{before} Lehrerinnen und {masculine}"
+  expect outcome("{before} Lehrer*innen", :pair, right) == :rewritten
 }
 
 // The feminine and the masculine of a phrase, in the order of Case.
