@@ -39,7 +39,10 @@
 - After a comma, "die", "dem" or "den" may be a relative pronoun. One with a mark, before a
   singular, only may be in the nominative or after a word such as "jemand" or "jede\*r".
 - "aus", "an" and "auf" settle no case if "von" or "vom" is two to four words before them in the
-  same clause, as in "vom ersten Tag an".
+  same clause, as in "vom ersten Tag an". Nor does "nach" where it may follow its own noun, as in
+  "dem Gesetz nach".
+- A word that may be a verb settles nothing if the words before it could open a sentence by
+  themselves, as in "Mit 67 gehen Lehrer\*innen", and so also in "Mit 20 klugen Lehrer\*innen".
 - "Lehrer\*in(nen)" and "Lehrer/-in/-innen" have an open number, and a symbol style writes both
   with "(nen)". They're listed if that could damage emphasis, as in "\*Lehrer:in\*nen".
 - A pair has the feminine first. Plurals are joined by "und", and so are singulars after any form of

@@ -1,5 +1,6 @@
 // What the small words around a noun say about it. There's no dictionary, so these lists only hold
 // words that can be relied on, and a word that's missing leaves more of a phrase open.
+import ./characters { is_capitalized }
 import ./grammar { Case }
 import ./modifiers
 import ./words { Word }
@@ -26,17 +27,27 @@ const idioms = [
 ]
 
 // Tests whether the last word may close an idiom, and so not be a preposition.
-pub fn ends_in_idiom(before: [Word]) -> Bool {
+fn ends_in_idiom(before: [Word]) -> Bool {
   recent = before.last_items(3).map(word => word.key)
   idioms.any(idiom => recent.last_items(idiom.count(" ") + 1).join(" ") == idiom)
-    or ends_starting_point(before)
+    or ends_starting_point(before, longest: 3)
+    or ends_in_source(before)
 }
 
-// "von Haus aus" and "von der ersten Woche an" have one to three words in the middle.
-fn ends_starting_point(before: [Word]) -> Bool {
+// This is for a preposition before what may be a verb, where less is enough for doubt.
+pub fn may_close_phrase(before: [Word]) -> Bool {
+  follows_noun = before is [.., noun, last]
+    and is_capitalized(noun.text)
+    and last.gap == :space
+    and last.key is "nach" | "über" | "durch"
+  follows_noun or ends_in_idiom(before) or ends_starting_point(before, longest: 10)
+}
+
+// "von Haus aus" and "von der ersten Woche an" have from one to `longest` words in the middle.
+fn ends_starting_point(before: [Word], longest: Size) -> Bool {
   last = before.last() else return false
   if last.key is not "aus" | "an" | "auf" { return false }
-  for at in reverse max(before.size - 5, 0)..before.size {
+  for at in reverse max(before.size - longest - 2, 0)..before.size {
     word = before[at]
     if at < before.size - 2 and word.key is "von" | "vom" { return true }
     if word.gap is :comma | :paragraph { break }
@@ -44,6 +55,39 @@ fn ends_starting_point(before: [Word]) -> Bool {
 
   false
 }
+
+// "nach" follows a dative or a genitive of its own in "dem Gesetz nach" and "meines Wissens nach",
+// but not in "die Suche nach" or "bei der Suche nach".
+fn ends_in_source(before: [Word]) -> Bool {
+  [.., noun, last] = before else return false
+  if last.key != "nach" or last.gap != :space or not is_capitalized(noun.text) { return false }
+  for at in reverse max(before.size - 5, 0)..before.size - 2 {
+    word = before[at]
+    if before[at + 1].gap != :space { break }
+    if modifiers.determiner(word.key) is not none {
+      return ["em", "er", "es", "en"].any(ending => word.key.ends_with(ending))
+        and not (at > 0 and word.gap == :space and is_preposition(before[at - 1]))
+    }
+
+    if not looks_like_adjective(word) { break }
+  }
+
+  false
+}
+
+// Tests whether the last word is the first of its clause, apart from any such as "aber" and "auch".
+pub fn ends_in_opener(before: [Word]) -> Bool {
+  for at in reverse 0..before.size {
+    word = before[at]
+    if at < before.size - 1 and not (lead_ins.has(word.key) or is_degree_adverb(word)) { break }
+    if word.starts_sentence() or word.gap == :comma { return true }
+  }
+
+  false
+}
+
+const lead_ins: Set<Text> =
+  set_of("aber auch denn doch erst gerade nur oder schon selbst sogar und")
 
 // Returns the cases that a phrase can have after these words, or none if they don't tell.
 pub fn governed_cases(before: [Word], first: Word) -> List<Case>? {
@@ -64,7 +108,9 @@ const other_words: Set<Text> = set_of("""
   sie allem ihnen denen deren dessen wer wem wen aber oder sowie ohne wegen gegenüber außer entgegen
   wie indem nachdem seitdem solange insbesondere heute morgen gestern immer wieder gerne lange
   leider eher früher später bisher daher hier außerdem zudem trotzdem eben oben unten außen innen
-  zusammen gerade beispielsweise beziehungsweise weder entweder
+  zusammen gerade beispielsweise beziehungsweise weder entweder inzwischen dazwischen
+  haben hatten hätten werden wurden würden waren wären können konnten könnten müssen mussten müssten
+  sollen sollten wollen wollten dürfen durften dürften mögen möchten
   """)
 
 // Most words that pass are adjectives or verbs.
@@ -87,16 +133,27 @@ pub fn is_surely_adjective(word: Word) -> Bool {
   if word.is_marked() { return looks_like_adjective(word) }
   if word.key is "lieber" | "weniger" { return false }  // These are also adverbs.
 
-  // "ermöglichen" and "verdeutlichen" are verbs.
+  // "mischen", "ermöglichen" and "verdeutlichen" are verbs.
   has_suffix = stem.ends_with("isch") or stem.ends_with("lich")
-  is_derived = has_suffix and not (stem.starts_with("er") or stem.starts_with("ver"))
+  is_derived = has_suffix
+    and stem.size > "misch".size
+    and not (stem.starts_with("er") or stem.starts_with("ver"))
   adjective_stems.has(stem) or is_derived or is_present_participle(word)
 }
+
+// These are adjectives after an article, but "wir befragten" and "wir lieben" have verbs.
+const verb_lookalikes: Set<Text> = set_of("""
+  befragten berechtigten beteiligten einigen engagierten interessierten lieben motivierten
+  qualifizierten verehrten
+  """)
+
+pub fn is_verb_lookalike(word: Word) -> Bool { verb_lookalikes.has(word.key) }
 
 // Verbs such as "senden" and "verwenden" don't count.
 pub fn is_present_participle(word: Word) -> Bool {
   stem = modifiers.adjective_stem(word.key) else return false
   stem.ends_with("end")
+    and stem != "end"
     and not ["send", "wend", "spend", "beend", "blend", "vollend"].any(verb => stem.ends_with(verb))
 }
 

@@ -224,12 +224,6 @@ fn may_be_unrelated(text: [Word], start: Size, at: Size, readings: [Reading]) ->
     and text[opener].gap == :comma
     and (is_plural or may_be_relative_before_singular(text[..opener], first, readings))
 
-  // "nach wie vor fehlen Bürger*innen"
-  may_be_verb = after_preposition
-    and cues.ends_in_idiom(text[..start])
-    and modifier_of(first) is :adjective(_)
-    and not cues.is_surely_adjective(first)
-
   // "das meinen Bürger*innen", "zum einen Lehrer*in"
   may_be_other_word = not after_preposition
     and (first.key is "meinen" | "ihr" | "sein" or (first.key == "einen" and after_determiner))
@@ -244,12 +238,11 @@ fn may_be_unrelated(text: [Word], start: Size, at: Size, readings: [Reading]) ->
     and not text[start..at].any(word => word.is_marked())
 
   may_be_relative
-    or may_be_verb
     or may_be_other_word
     or may_be_attribute
     or may_be_idiom
-    or may_end_in_verb(text[start..at])
     or precedes_participle(text, at)
+    or any i in start..at { may_be_verb(text, start, i, at) }
 }
 
 // "die Ärzt*in ist", "ein Land, in dem Ärzt*in ein Beruf ist". In the other cases, an article with
@@ -265,14 +258,32 @@ fn may_be_relative_before_singular(before: [Word], article: Word, readings: [Rea
     or modifiers.genders(previous.key)?.is_pronoun == true
 }
 
-// In "Alle helfen Bürger*innen", the words before the verb are a phrase by themselves.
-fn may_end_in_verb(before_noun: [Word]) -> Bool {
-  [.., previous, last] = before_noun else return false
-  if modifier_of(last) is not :adjective(_) or cues.is_surely_adjective(last) { return false }
+// Tests whether the word at `i`, in the phrase from `start` to `noun_at`, could be a verb. For
+// that, the words before it have to be a phrase by themselves.
+fn may_be_verb(text: [Word], start: Size, i: Size, noun_at: Size) -> Bool {
+  word = text[i]
+  after_preposition =
+    start > 0 and text[start].gap == :space and cues.is_preposition(text[start - 1])
+  if i == start and not after_preposition { return cues.is_verb_lookalike(word) }
+  if modifier_of(word) is not :adjective(_) or cues.is_surely_adjective(word) { return false }
+
+  // "nach wie vor fehlen Bürger*innen"
+  if i == start { return cues.may_close_phrase(text[..start]) }
+  if i + 1 < noun_at and not word.key.ends_with("en") { return false }
+
+  previous = text[i - 1]
   match modifier_of(previous) {
+    // "Alle helfen Bürger*innen"
     :adjective(_) | :like_dieser(_) => true
-    :definite => previous.starts_sentence()
-    :like_ein(_) | :contraction(_, _) | :fixed(_) => false
+
+    // "Aber den kennen Bürger*innen"
+    :definite =>
+      previous.starts_sentence() or (not previous.is_marked() and cues.ends_in_opener(text[..i]))
+
+    // "Mit 67 gehen Bürger*innen"
+    :fixed(_) => cues.is_numeral(previous)
+      and cues.ends_in_opener(text[..if after_preposition { start } else { start + 1 }])
+    :like_ein(_) | :contraction(_, _) => false
   }
 }
 

@@ -16,7 +16,7 @@ test "determiners, adjectives and prepositions settle the case together" {
   expect analysis("Rechte anderer Bürger*innen") == "anderer Bürger*innen: gen"
   expect analysis("Liebe Bürger*innen") == "Liebe Bürger*innen: nom acc"
   expect analysis("mit Bürger*innen") == "Bürger*innen: dat"
-  expect analysis("mit rund 20 klugen Bürger*innen") == "rund 20 klugen Bürger*innen: dat"
+  expect analysis("Wir reden mit rund 20 klugen Bürger*innen") == "rund 20 klugen Bürger*innen: dat"
   expect analysis("des*der Bürger*in") == "des*der Bürger*in: gen"
   expect analysis("ja, dem*der Bürger*in") == "dem*der Bürger*in: dat"
   expect analysis("von der Bürger*in") == "der Bürger*in: dat"
