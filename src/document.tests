@@ -222,6 +222,12 @@ test "a noun's gender isn't changed before a relative pronoun" {
     .contains(decisions.Doubt.pronoun.message)
 }
 
+test "a relative pronoun is seen after \"ohne\", and after a footnote" {
+  text =
+    each("ein Plan, ohne den Lehrer*innen scheitern", "ein Antrag,[^1] den Lehrer*innen stellen")
+  expect review(text, :pair).contains(decisions.Doubt.open_case.message)
+}
+
 test "nouns that are declined like adjectives" {
   expect output("ein/e Vorsitzende/r", :colon) == "ein:e Vorsitzende:r"
   expect output("ein*e Vorsitzende*r", :pair) == "eine Vorsitzende oder ein Vorsitzender"
