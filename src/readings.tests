@@ -189,6 +189,38 @@ test "an adjective that can't be a verb leaves the case settled" {
   expect outcome("{before} Lehrer*innen", :pair, right) == :rewritten
 }
 
+// Each can stand between a noun and its relative pronoun.
+const clause_starts = [
+  ", ",
+  ",\n",
+  ",[^1] ",
+  "[^1], ",
+  ",[1] ",
+  ",<sup>1</sup> ",
+  "<sup>1</sup>, ",
+  ",<br>",
+  "](a.html), ",
+  "</b>, ",
+]
+
+const clause_prepositions = ["", "für ", "ohne ", "um ", "wegen ", "während ", "seit ", "statt "]
+
+test "a relative pronoun isn't taken for an article, however its clause starts" {
+  start = "{each(clause_starts)}{each(clause_prepositions)}{each("den", "der", "die")}"
+  expect_right_plural("das{start} @ zu kämpfen haben", "Lehrer", "Studierende")
+}
+
+test "nor is the gender changed before one" {
+  after = "{each(clause_starts)}{each(clause_prepositions)}{each("den", "dessen")} es geht"
+  expect outcome("mit dem Lehrer*in{after}", :neutral, "mit der Lehrkraft{after}") == :suggested
+}
+
+test "a clause that ends in an infinitive with \"zu\" has no relative pronoun" {
+  (start, end) = ("so, {each("um", "ohne", "statt")} den", each("zu helfen.", "es mitzuteilen, ja"))
+  expect outcome("{start} Lehrer*innen {end}", :pair, "{start} Lehrerinnen und Lehrern {end}")
+    == :rewritten
+}
+
 // The feminine and the masculine of a phrase, in the order of Case.
 const declensions = [
   [("die", "der"), ("die", "den"), ("der", "dem"), ("der", "des")],
