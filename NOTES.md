@@ -36,7 +36,8 @@
 - The case comes from the noun's spelling, its determiner and adjectives, and a preposition right
   before them. Verbs, word order and "und" settle nothing, so a bare "Bürger\*innen" is open even at
   the start of a sentence. A number other than 1 doesn't belong to a singular.
-- After a comma, "die", "dem" or "den" may be a relative pronoun. One with a mark, before a
+- After a comma, and perhaps a preposition, "die", "dem" or "den" may be a relative pronoun, unless
+  the clause ends in an infinitive with "zu". One with a mark, before a
   singular, only may be in the nominative or after a word such as "jemand" or "jede\*r".
 - "aus", "an" and "auf" settle no case if "von" or "vom" is two to four words before them in the
   same clause, as in "vom ersten Tag an". Nor does "nach" where it may follow its own noun, as in

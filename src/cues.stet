@@ -19,6 +19,25 @@ table cases_after(preposition: Str) -> List<Case>? {
 
 pub fn is_preposition(word: Word) -> Bool { cases_after(word.key) is not none }
 
+// This includes the prepositions that settle no case.
+pub fn can_precede_relative(word: Word) -> Bool {
+  is_preposition(word)
+    or word.key is "um" | "ohne" | "statt" | "seit" | "während" | "wegen" | "gegenüber" | "außer"
+}
+
+// Tests for a clause such as "um den Bürger*innen zu helfen" or "ohne es ihnen mitzuteilen".
+pub fn starts_infinitive(clause: [Word]) -> Bool {
+  if clause[0].key is not "um" | "ohne" | "statt" { return false }
+  rest = clause[1..].first_items(40)
+  size = rest.find_where(word => word.gap == :comma or word.starts_sentence()) else rest.size
+  [.., previous, last] = rest[..size] else return false
+  has_infix = last.text.ends_with("n") and last.key.find_bytes("zu") is some(at) and at > 0
+  previous.key == "zu" or (has_infix and not is_capitalized(last.text))
+}
+
+// Tests for markup, or for a number that may be a footnote's. It can stand anywhere in a sentence.
+pub fn is_aside(word: Word) -> Bool { word.shield == :markup or word.key.to_u64() is not none }
+
 // The last word of each of these doesn't govern what follows.
 const idioms = [
   "bis zu", "ab und zu", "nach wie vor", "nach und nach", "was für", "meinung nach", "ansicht nach",

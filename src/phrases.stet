@@ -68,7 +68,7 @@ fn read_phrase(text: [Word], at: Size, noun: PersonalNoun) -> Phrase {
     readings,
     may_start_earlier: shares_its_head(text[..at])
       or (may_be_singular and may_lack_modifiers(text, start, at)),
-    may_have_pronoun: may_be_singular and starts_relative_clause(text[at + 1..]),
+    may_have_pronoun: may_be_singular and precedes_relative_clause(text, at),
     is_in_split_compound: text[at].gap == :joined or is_joined_to_next(text, at),
   }
 }
@@ -221,8 +221,8 @@ fn may_be_unrelated(text: [Word], start: Size, at: Size, readings: [Reading]) ->
 
   is_plural = readings[0].inflection.number == :plural
   may_be_relative = modifier_of(first) is :definite | :like_dieser("welch")
-    and text[opener].gap == :comma
-    and (is_plural or may_be_relative_before_singular(text[..opener], first, readings))
+    and find_clause_start(text, start) is some(clause_start)
+    and (is_plural or may_be_relative_before_singular(text[..clause_start], first, readings))
 
   // "das meinen Bürger*innen", "zum einen Lehrer*in"
   may_be_other_word = not after_preposition
@@ -243,6 +243,20 @@ fn may_be_unrelated(text: [Word], start: Size, at: Size, readings: [Reading]) ->
     or may_be_idiom
     or precedes_participle(text, at)
     or any i in start..at { may_be_verb(text, start, i, at) }
+}
+
+// Returns the position of the word after the comma, if a relative pronoun could stand at `at`.
+fn find_clause_start(text: [Word], at: Size) -> Size? {
+  has_preposition = at > 0 and text[at].gap == :space and cues.can_precede_relative(text[at - 1])
+  opener = if has_preposition { at - 1 } else { at }
+  if cues.starts_infinitive(text[opener..]) { return none }
+  for i in reverse max(opener - reach, 0)..=opener {
+    if i < opener and not cues.is_aside(text[i]) { break }
+    if text[i].gap == :comma { return i }
+    if text[i].gap == :paragraph { break }
+  }
+
+  none
 }
 
 // "die Ärzt*in ist", "ein Land, in dem Ärzt*in ein Beruf ist". In the other cases, an article with
@@ -338,11 +352,18 @@ fn may_lack_modifiers(text: [Word], start: Size, at: Size) -> Bool {
   false
 }
 
-fn starts_relative_clause(after: [Word]) -> Bool {
-  first = after.first() else return false
-  pronoun = if cues.is_preposition(first) { after.get(1) else return false } else { first }
-  first.gap == :comma
-    and pronoun.gap != :paragraph
-    and (modifier_of(pronoun) is :definite | :like_dieser("welch")
-      or pronoun.key.cut('*').0 is "dessen" | "deren")
+// Tests whether the word at `at` may be followed by a relative clause.
+fn precedes_relative_clause(text: [Word], at: Size) -> Bool {
+  for next in at + 1..min(at + reach, text.size) {
+    word = text[next]
+    if word.gap == :paragraph { break }
+    if modifier_of(word) is :definite | :like_dieser("welch")
+        or word.key.cut('*').0 is "dessen" | "deren" {
+      return find_clause_start(text, next) is some(start) and start > at
+    }
+
+    if not (cues.is_aside(word) or cues.can_precede_relative(word)) { break }
+  }
+
+  false
 }
