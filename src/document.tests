@@ -169,6 +169,12 @@ test "a noun isn't reworded without the words that may belong to it" {
   expect review(text, :pair).contains(decisions.Doubt.unclear_start.message)
 }
 
+test "an article isn't changed without its twin" {
+  expect review("mit einem oder einer Lehrer*in", :neutral)
+    .contains(decisions.Doubt.unclear_start.message)
+  expect output("mit der oder dem Lehrer*in", :colon) == "mit der oder dem Lehrer:in"
+}
+
 test "some compounds are only suggested" {
   expect review(each("Lehrer*innenschaft", "die Bürger*innenrät*innen"), :pair)
     .contains(decisions.Doubt.awkward_compound.message)
