@@ -290,3 +290,43 @@ test "a marked article is only taken for a relative pronoun after a pronoun" {
 }
 
 expect outcome("für 1 Ärzt*in", :pair, "für 1 Ärztin oder 1 Arzt") == :rewritten
+
+// Only the noun may change, and only by its symbol.
+fn expect_only_symbol(before: Str) {
+  text = "{before} Lehrer*in"
+  expect outcome(text, :colon, "{before} Lehrer:in") == :rewritten
+
+  rules = HouseRules {
+    words: samples.list(),
+    titles: titles.parse(""),
+    style: each(Style.pair, Style.neutral),
+    escapes_stars: false,
+  }
+
+  rewritten = document.rewrite(text, rules)
+  expect rewritten.text == text.bytes and rewritten.notices.size == 1
+}
+
+test "a noun isn't reworded if both genders are written out before it, with no mark" {
+  (one, other) = each(
+    declensions.flat_map(cases => cases.map(both => both))
+      + [("zur", "zum"), ("von der", "vom"), ("für die", "für den"), ("jede", "jeder")]
+  )
+  joint = each(" oder ", " bzw. ", " und ", " / ", "_")
+  expect_only_symbol(each("{one}{joint}{other}", "{other}{joint}{one}"))
+}
+
+test "nor if an ending is in brackets, or after an underscore" {
+  before = each("Sehr geehrte@r", "ein@e", "eine@n neue@n", "als neue@r", "ein@e sehr kluge@r")
+  (opening, closing) = each(("(", ")"), ("_", ""), ("(-", ")"))
+  expect_only_symbol(
+    before.words()
+      .map(word => if word.has('@') { word.replace("@", opening) + closing } else { "{word}" })
+      .join(" ")
+  )
+}
+
+test "an article after another phrase is no twin" {
+  before = "für {each("die Schule", "sie", "das neue Amt", "alle")} oder"
+  expect outcome("{before} den Lehrer*in", :neutral, "{before} die Lehrkraft") == :rewritten
+}
