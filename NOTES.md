@@ -57,6 +57,8 @@
 - The pair and neutral styles list a noun whose article or adjective may be out of reach, a compound
   that has two marks, ends in -schaft or -tum or is split by emphasis, and "Haus- und
   Zahnärzt\*innen". The neutral style also lists a singular before a relative pronoun.
+- After two articles with no mark, as in "der oder die Lehrer\*in", or after "geehrte(r)", the noun
+  gets the symbol, and is listed in the other styles.
 - Emphasis stays where it is, so the whole second half of a pair goes inside the noun's emphasis.
 - Double, single and angle quotation marks all count, also as entities such as `&bdquo;`, or typed
   as `,,`, `>>` and `<<`. One that's never closed protects the rest of its paragraph, and one that was

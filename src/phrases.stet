@@ -85,7 +85,8 @@ fn settle(text: [Word], at: Size, noun: PersonalNoun) -> (Size, List<Reading>) {
 
   start = find_start(text, at)
   has_one_number = noun.inflections.all(next => next.number == noun.inflections[0].number)
-  if start < at and has_one_number {
+  has_twin = noun.inflections[0].number == :singular and follows_twin(text, start)
+  if start < at and has_one_number and not has_twin {
     var readings = agreeing_readings(text, start, at, noun)
     if not readings.is_empty() {
       if may_be_unrelated(text, start, at, readings) {
@@ -134,6 +135,32 @@ fn find_start(text: [Word], noun_at: Size) -> Size {
   }
 
   start
+}
+
+// Tests whether the determiner at `at` follows one for the other gender, as in "der / die" and "für
+// den neuen oder für die neue". Neither can be changed without the other.
+fn follows_twin(text: [Word], at: Size) -> Bool {
+  determiner = modifiers.determiner(text[at].key) else return false
+  if text[at].is_marked() { return false }
+
+  var end = at
+  if end > 0 and text[end].gap == :space and cues.is_preposition(text[end - 1]) { end -= 1 }
+  if end > 0 and text[end].gap != :paragraph and cues.is_conjunction(text[end - 1]) {
+    end -= 1
+  } else if text[end].gap is not :other | :joined {
+    return false
+  }
+
+  for i in reverse max(end - reach, 0)..end {
+    if text[i + 1].gap == :paragraph { break }
+    if modifiers.determiner(text[i].key) is some(other) {
+      return other == determiner or other is :contraction(_, _) or determiner is :contraction(_, _)
+    }
+
+    if not can_be_adjective(text[i]) { break }
+  }
+
+  false
 }
 
 // A word with a capital is taken for a noun, unless something else explains the capital.
@@ -334,6 +361,11 @@ fn may_lack_modifiers(text: [Word], start: Size, at: Size) -> Bool {
   // "befähigte Ärzt*in", "ein „guter“ Ärzt*in"
   is_attached = first.gap is :space | :other
   if is_attached and (cues.looks_like_adjective(previous) or previous.shield != :open) {
+    return true
+  }
+
+  // "geehrte(r) Ärzt*in"
+  if previous.key is "e" | "m" | "n" | "r" | "s" and previous.gap is :comma | :joined {
     return true
   }
 
