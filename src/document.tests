@@ -169,6 +169,11 @@ test "a noun isn't reworded without the words that may belong to it" {
   expect review(text, :pair).contains(decisions.Doubt.unclear_start.message)
 }
 
+test "its suggestions include the genitive" {
+  expect review("Name {each("des*der stellv.", "d.")} Lehrer*in", :pair)
+    .contains("genitive singular: Lehrerin oder Lehrers")
+}
+
 test "an article isn't changed without its twin" {
   expect review("mit einem oder einer Lehrer*in", :neutral)
     .contains(decisions.Doubt.unclear_start.message)
