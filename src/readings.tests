@@ -330,3 +330,33 @@ test "an article after another phrase is no twin" {
   before = "für {each("die Schule", "sie", "das neue Amt", "alle")} oder"
   expect outcome("{before} den Lehrer*in", :neutral, "{before} die Lehrkraft") == :rewritten
 }
+
+test "a noun whose article is out of reach is offered in every form that it can have" {
+  (article, adjective, regular, adjectival) = each(
+    ("der*die", "neue", "Arzt", "Beamte"),
+    ("den*die", "neuen", "Arzt", "Beamten"),
+    ("dem*der", "neuen", "Arzt", "Beamten"),
+    ("des*der", "neuen", "Arztes", "Beamten"),
+    ("ein*e", "neuer", "Arzt", "Beamter"),
+    ("eines*r", "neuen", "Arztes", "Beamten"),
+  )
+  (noun, masculine) = each(("Ärzt*in", regular), ("Beamt*in", adjectival))
+  (between, right) = each(
+    ("stellv.", "{masculine}"),
+    ("Berliner", "{masculine}"),
+    ("(neu)", "{masculine}"),
+    ("jeweils {adjective}", "{adjective} {masculine}"),
+  )
+
+  rules = HouseRules {
+    words: samples.list(),
+    titles: titles.parse(""),
+    style: :pair,
+    escapes_stars: false,
+  }
+
+  notices = document.rewrite("{article} {between} {noun}", rules).notices
+  expect notices[notices.size - 1].proposals.any(
+    proposal => proposal.text.ends_with(" oder {right}")
+  )
+}
