@@ -97,6 +97,11 @@ fn settle(text: [Word], at: Size, noun: PersonalNoun) -> (Size, List<Reading>) {
     }
   }
 
+  // An article that's out of reach could call for any form.
+  if noun.inflections[0].number == :singular and may_lack_modifiers(text, at, at) {
+    return (at, noun.inflections.map(inflection => Reading { inflection, is_bare: true }))
+  }
+
   (at, bare_readings(text, at, noun))
 }
 
@@ -188,7 +193,8 @@ fn agreeing_readings(text: [Word], start: Size, at: Size, noun: PersonalNoun) ->
   // With no determiner or preposition in sight, there may be a determiner further back, as in "die
   // für Sie zuständigen Berater*innen".
   must_be_strong = phrase_modifiers[0] is :adjective(_) | :fixed(_)
-    and (cases is not none or noun.inflections[0].number == :singular)
+    and (cases is not none
+      or (noun.inflections[0].number == :singular and not may_lack_modifiers(text, start, at)))
 
   noun.inflections
     .filter(inflection => {
@@ -363,6 +369,9 @@ fn may_lack_modifiers(text: [Word], start: Size, at: Size) -> Bool {
   if is_attached and (cues.looks_like_adjective(previous) or previous.shield != :open) {
     return true
   }
+
+  // "Name d. Ärzt*in"
+  if previous.key == "d" { return true }
 
   // "geehrte(r) Ärzt*in"
   if previous.key is "e" | "m" | "n" | "r" | "s" and previous.gap is :comma | :joined {

@@ -28,8 +28,8 @@ test "a noun with nothing to go by stays open" {
   expect analysis(each("Wir helfen Bürger*innen", "diese. Bürger*innen", "mit dem Bürger*innen"))
     == "Bürger*innen: nom acc dat"
   expect analysis("der Bürger*in") == "der Bürger*in: nom dat gen"
-  expect analysis("ein*e besser bezahlte*r Ärzt*in") == "Ärzt*in: nom acc dat"
-  expect analysis("der*die Bürger*in(nen)") == "Bürger*in(nen): nom acc dat"
+  expect analysis("ein*e besser bezahlte*r Ärzt*in") == "Ärzt*in: nom acc dat gen"
+  expect analysis("der*die Bürger*in(nen)") == "Bürger*in(nen): nom acc dat gen"
 }
 
 test "words that may agree with the noun by chance settle nothing" {
