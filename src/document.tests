@@ -293,6 +293,12 @@ test "a compound that's split by emphasis gets a symbol, but isn't reworded" {
     .contains(decisions.Doubt.awkward_compound.message)
 }
 
+test "a compound isn't broken up, or given a first part that German doesn't have" {
+  text =
+    each("mit dem Lehrer*in\u{2011}Team", "den [Lehrer*innen](a)verband", "die Rät*innensitzung")
+  expect review(text, :pair).contains(decisions.Doubt.awkward_compound.message)
+}
+
 test "a phrase takes in its adverb, but not the nouns before it" {
   expect output("Hallo. Sehr geehrte*r Lehrer*in, liebe*r Kolleg*in", :pair)
     == "Hallo. Sehr geehrte Lehrerin oder sehr geehrter Lehrer, liebe*r Kolleg*in"
