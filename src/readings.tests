@@ -1,15 +1,15 @@
 // Looks for a missing reading, which the claims on `decide` can't notice. All the right wordings
 // here are written by hand.
-import ./document { HouseRules }
+import ./document { HouseRules, Rewritten }
 import ./grammar { Case }
 import ./samples
 import ./styles { Style }
 import ./titles
+import ./word_list
 
 type Outcome = rewritten | suggested | wrong(Text)
 
-// `right` is the text with one phrase reworded.
-fn outcome(text: Str, style: Style, right: Str) -> Outcome {
+fn run(text: Str, style: Style) -> Rewritten {
   rules = HouseRules {
     words: samples.list(),
     titles: titles.parse(""),
@@ -17,7 +17,12 @@ fn outcome(text: Str, style: Style, right: Str) -> Outcome {
     escapes_stars: false,
   }
 
-  rewritten = document.rewrite(text, rules)
+  document.rewrite(text, rules)
+}
+
+// `right` is the text with one phrase reworded.
+fn outcome(text: Str, style: Style, right: Str) -> Outcome {
+  rewritten = run(text, style)
   output = rewritten.text.into_text() else panic("the output is UTF-8")
   if output == right and rewritten.notices.is_empty() { return :rewritten }
   if output != text { return :wrong(output) }
@@ -291,19 +296,11 @@ test "a marked article is only taken for a relative pronoun after a pronoun" {
 
 expect outcome("für 1 Ärzt*in", :pair, "für 1 Ärztin oder 1 Arzt") == :rewritten
 
-// Only the noun may change, and only by its symbol.
-fn expect_only_symbol(before: Str) {
-  text = "{before} Lehrer*in"
-  expect outcome(text, :colon, "{before} Lehrer:in") == :rewritten
+// Only the noun's mark may change, so the styles that have no symbol list it.
+fn expect_only_symbol(text: Str) {
+  expect outcome(text, :colon, text.replace("r*in", "r:in")) == :rewritten
 
-  rules = HouseRules {
-    words: samples.list(),
-    titles: titles.parse(""),
-    style: each(Style.pair, Style.neutral),
-    escapes_stars: false,
-  }
-
-  rewritten = document.rewrite(text, rules)
+  rewritten = run(text, each(Style.pair, Style.neutral))
   expect rewritten.text == text.bytes and rewritten.notices.size == 1
 }
 
@@ -313,17 +310,14 @@ test "a noun isn't reworded if both genders are written out before it, with no m
       + [("zur", "zum"), ("von der", "vom"), ("für die", "für den"), ("jede", "jeder")]
   )
   joint = each(" oder ", " bzw. ", " und ", " / ", "_")
-  expect_only_symbol(each("{one}{joint}{other}", "{other}{joint}{one}"))
+  expect_only_symbol(each("{one}{joint}{other}", "{other}{joint}{one}") + " Lehrer*in")
 }
 
 test "nor if an ending is in brackets, or after an underscore" {
-  before = each("Sehr geehrte@r", "ein@e", "eine@n neue@n", "als neue@r", "ein@e sehr kluge@r")
+  before =
+    each("Sehr geehrte<r>", "ein<e>", "eine<n> neue<n>", "als neue<r>", "ein<e> sehr kluge<r>")
   (opening, closing) = each(("(", ")"), ("_", ""), ("(-", ")"))
-  expect_only_symbol(
-    before.words()
-      .map(word => if word.has('@') { word.replace("@", opening) + closing } else { "{word}" })
-      .join(" ")
-  )
+  expect_only_symbol("{before.replace("<", opening).replace(">", closing)} Lehrer*in")
 }
 
 test "an article after another phrase is no twin" {
@@ -348,15 +342,63 @@ test "a noun whose article is out of reach is offered in every form that it can 
     ("jeweils {adjective}", "{adjective} {masculine}"),
   )
 
-  rules = HouseRules {
-    words: samples.list(),
-    titles: titles.parse(""),
-    style: :pair,
-    escapes_stars: false,
-  }
-
-  notices = document.rewrite("{article} {between} {noun}", rules).notices
+  notices = run("{article} {between} {noun}", :pair).notices
   expect notices[notices.size - 1].proposals.any(
     proposal => proposal.text.ends_with(" oder {right}")
   )
+}
+
+// What can stand within a compound, after its first part.
+const compound_joints = [
+  "\u{2010}",
+  "\u{2011}",
+  "&shy;",
+  "\u{200b}",
+  "<wbr>",
+  "</b>",
+  "</strong>-",
+  "](a.html)",
+  "](a.html)-",
+  "**\u{2011}",
+  "-(Fach)",
+  "(fach)",
+]
+
+test "a noun that starts a split compound only gets the symbol" {
+  start = each("mit den Lehrer*innen", "mit dem Lehrer*in")
+  text = each(compound_joints.map(joint => "{start}{joint}team") + ["mit Lehrer*in-\nnen"])
+  expect_only_symbol(text)
+}
+
+test "a noun before markup that ends no compound is still rewritten" {
+  after =
+    each("</b> so", "](a.html) so", "[^1]", "<br>so", "</td><td>so", "/so", " (so)", "\u{2011}")
+  expect outcome("mit Lehrer*innen{after}", :pair, "mit Lehrerinnen und Lehrern{after}")
+    == :rewritten
+}
+
+test "a pair only starts a compound with a plural that can" {
+  (stem, right) = each(
+    ("Bürger", "Bürger"),
+    ("Kolleg", "Kollegen"),
+    ("Beamt", "Beamten"),
+    ("Ärzt", "Ärzte"),
+    ("Anwält", "Anwalts"),
+    ("Freund", "Freundes"),
+    ("Ingenieur", "Ingenieur"),
+    ("Chef", "Chef"),
+  )
+  list = word_list.parse("""
+    {samples.word_list_text}
+    Anwalt, Anwalts, Anwälte | Anwältin
+    Freund, Freundes, Freunde | Freundin
+    Ingenieur, Ingenieurs, Ingenieure | Ingenieurin
+    Chef, Chefs, Chefs | Chefin
+    """)
+
+  text = "{stem}*innenbüro"
+  rules = HouseRules { words: list, titles: titles.parse(""), style: :pair, escapes_stars: false }
+  rewritten = document.rewrite(text, rules)
+  expect rewritten.text
+    == (if rewritten.notices.is_empty() { "{stem}innen- und {right}büro" } else { text }).bytes
 }
