@@ -49,13 +49,14 @@
 - A pair has the feminine first. Plurals are joined by "und", and so are singulars after any form of
   "jede" or "kein", in suggestions too. Other singulars are joined by "oder". With no noun, the
   suggestions are "keine und keiner" but "jede oder jeder".
-- "Bürger\*innenbüro" becomes "Bürgerinnen- und Bürgerbüro".
+- "Bürger\*innenbüro" becomes "Bürgerinnen- und Bürgerbüro". Such a compound is listed if the
+  masculine's plural ends in -e or -s, apart from "Ärzte", since there's no "Anwältebüro".
 - A symbol style keeps the author's spelling around a mark, and adds the missing gender to an
   article or an adjective, as in "mit dem:der Ärzt:in" for "mit dem Ärzt\*in".
 - A marked pronoun or article with no noun gets the symbol, and is listed in the other styles. An
   adjective with no noun is always listed, and so is such an article if it has a slash.
 - The pair and neutral styles list a noun whose article or adjective may be out of reach, a compound
-  that has two marks, ends in -schaft or -tum or is split by emphasis, and "Haus- und
+  that has two marks, ends in -schaft or -tum or is split by markup, and "Haus- und
   Zahnärzt\*innen". The neutral style also lists a singular before a relative pronoun.
 - After two articles with no mark, as in "der oder die Lehrer\*in", or after "geehrte(r)", the noun
   gets the symbol, and is listed in the other styles.

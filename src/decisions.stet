@@ -108,7 +108,8 @@ fn obstacle(phrase: Phrase, style: Style) -> Doubt? {
   is_derived = ["schaft", "tum"].any(suffix => noun.tail.lower_ascii().starts_with(suffix))
   if noun.prefix.has('*') or is_derived or phrase.is_in_split_compound { return :awkward_compound }
   if phrase.may_start_earlier { return :unclear_start }
-  if style == :neutral { neutral_obstacle(phrase) } else { none }
+  if style == :neutral { return neutral_obstacle(phrase) }
+  if noun.needs_other_stem() { :awkward_compound } else { none }
 }
 
 table doubt_about(shield: Shield) -> Doubt? {

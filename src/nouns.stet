@@ -104,6 +104,15 @@ fn adjectival(
 
 pub fn PersonalNoun.is_compound(self) -> Bool { not (@prefix.is_empty() and @tail.is_empty()) }
 
+// Tests whether the masculine's plural may be unable to start this compound. One in -e or -s seldom
+// can, so there's "Anwaltsbüro" and "Chefsache", but also "Ärztekammer".
+pub fn PersonalNoun.needs_other_stem(self) -> Bool {
+  :regular(_, _, plural) = @entry.masculine.forms else return false
+  has_own_hyphen = @tail.starts_with("-") and @tail != "-"
+  not (@tail.is_empty() or has_own_hyphen)
+    and (plural.ends_with("s") or (plural.ends_with("e") and not plural.ends_with("rzte")))
+}
+
 // Spells the word as far as its tail, with `noun` in place of its head.
 pub fn PersonalNoun.with_head(self, noun: Noun, inflection: Inflection) -> Text {
   form = noun.form(inflection)

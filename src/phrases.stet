@@ -19,7 +19,7 @@ pub data Phrase {
   readings: List<Reading>,
   may_start_earlier: Bool,     // Words before it might have to change along with the noun.
   may_have_pronoun: Bool,      // It's a singular, and a relative pronoun may follow it.
-  is_in_split_compound: Bool,  // The noun's word goes on beyond an emphasis or quotation mark.
+  is_in_split_compound: Bool,  // The noun's word goes on beyond markup or a quotation mark.
 }
 
 pub fn Phrase.noun_word(self) -> read Word { @words[@words.size - 1] }
@@ -73,7 +73,9 @@ fn read_phrase(text: [Word], at: Size, noun: PersonalNoun) -> Phrase {
   }
 }
 
-fn is_joined_to_next(text: [Word], at: Size) -> Bool { text.get(at + 1)?.gap == :joined }
+fn is_joined_to_next(text: [Word], at: Size) -> Bool {
+  text[at].goes_on or text.get(at + 1)?.gap == :joined
+}
 
 // Returns where the phrase starts, and its readings.
 fn settle(text: [Word], at: Size, noun: PersonalNoun) -> (Size, List<Reading>) {

@@ -22,7 +22,8 @@ pub data Word {
   text: Text,  // It's in NFC, without soft hyphens, and has a bare star for each mark.
   key: Text,   // This is `text` in lower case.
   gap: Gap,
-  has_odd_mark: Bool,      // Its mark is an underscore, or is mixed up with emphasis marks.
+  goes_on: Bool,  // It has a mark, and a reader sees more letters or a hyphen and letters after it.
+  has_odd_mark: Bool,  // Its mark is an underscore, or is mixed up with emphasis marks.
   shield: Shield = :open,  // This is set once the protected stretches are known.
 }
 
@@ -102,9 +103,38 @@ fn read_word(text: Str, start: Size, gap: Gap) -> Word {
     text: spelling,
     key,
     gap,
+    goes_on: key.has('*') and continues(key, text[end..]),
     has_odd_mark,
   }
 }
+
+// Tests whether a word goes on in the text after it, as in "<b>Bürger*innen</b>büro".
+fn continues(word: Str, after: Str) -> Bool {
+  // "Bürger*in-" may be the start of a plural that's hyphenated.
+  if word.ends_with("*in-") { return after.trim_start().starts_with("nen") }
+
+  var rest = after
+  while skip_unseen(rest) is some(shorter) { rest = shorter }
+  if char_at(rest, 0) is some(c) and is_hyphen(c) { rest = rest[c.utf8_size()..] }
+  char_at(rest.trim_prefix("("), 0) is some(next) and unicode.is_letter(next)
+}
+
+const unseen_markup = [
+  "*", "_", "&shy;", "<wbr>", "</a>", "</b>", "</i>", "</u>", "</em>", "</strong>", "</span>",
+]
+
+// Drops one thing that can stand within a word without being seen.
+fn skip_unseen(text: Str) -> Str? {
+  if text.starts_with("](") {
+    return text[skip_while(text, 2, c => c is not '(' | ')' | '\n')..].strip_prefix(")")
+  }
+
+  first = try char_at(text, 0)
+  if unicode.is_default_ignorable(first) { return text[first.utf8_size()..] }
+  text.strip_prefix(try unseen_markup.first_where(next => text.starts_with(next)))
+}
+
+fn is_hyphen(c: Char) -> Bool { c is '-' | '\u{2010}' | '\u{2011}' }
 
 // "vom*von der" and "von der/vom" are each one word, despite the space.
 fn read_contraction(text: Str, start: Size) -> (Text, Size)? {
@@ -191,5 +221,6 @@ fn classify(gap: Str) -> Gap {
 }
 
 fn is_within_compound(gap: Str) -> Bool {
-  gap.count("-") <= 1 and gap.chars.all(c => c is '-' | '*' | '_' | '"' | '„' | '“' | '»' | '«')
+  gap.count("-") <= 1
+    and gap.chars.all(c => is_hyphen(c) or c is '*' | '_' | '"' | '„' | '“' | '»' | '«')
 }
