@@ -60,6 +60,12 @@ test "so do those that start in an unusual way" {
   expect output(text, :pair) == text
 }
 
+test "text that only resembles an address or a quotation isn't passed over in silence" {
+  expect output("für Ärzt*innen...und so", :colon) == "für Ärzt:innen...und so"
+  expect review("Start › Ärzt*innen › Anträge", :colon)
+    .contains(decisions.Doubt.unclear_quotation.message)
+}
+
 test "a protected title stays as it is" {
   expect output("Bürger*innenräte laut des *Gesetzes über Bürger/innenräte*", :colon)
     == "Bürger:innenräte laut des *Gesetzes über Bürger/innenräte*"
