@@ -173,6 +173,8 @@ const hidden_places = [
   "<!-- @ -->",
   "<!-- a > b < @ -->",
   "\n<!-- a\n\n@\n\n-->\n",
+  "https://amt.example/a...b/@",
+  "amt.example/a(www.@)",
   "[a](@)",
   "[a]( @ )",
   "[a](<b @>)",
@@ -425,6 +427,26 @@ test "every old mark that's left is in a listed phrase" (prose: Prose, style: St
   (output, rewritten) = run(written(prose), style)
   expect output.count(":") == rewritten.notices.sum(notice => notice.phrase.count(":"))
   expect rewritten.notices.all(notice => not notice.proposals.is_empty())
+}
+
+// None of these has a quotation or an address around the @.
+const lookalikes = [
+  "@...und so",
+  "so...und/oder...@",
+  "@(www.amt.example)",
+  "@(https://amt.example)",
+  "Start › @ › so",
+  "Start » @ » so",
+  "so « @ « Start",
+  "„offen\n\n@\n\n24\" breit",
+  "‚offen\n\n@\n\nKlaus’ Rad",
+]
+
+test "a form in what only resembles protected text is rewritten or listed" {
+  text = each(lookalikes).replace("@", each(Token.all).text)
+  (output, rewritten) = run(text, each(Style.pair, Style.neutral, Style.star, Style.slash))
+  left = output.replace("https:", "").count(":")
+  expect left == rewritten.notices.sum(notice => notice.phrase.count(":"))
 }
 
 test "the printed list has each phrase's place, and each of its wordings" (
