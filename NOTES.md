@@ -61,12 +61,13 @@
 - After two articles with no mark, as in "der oder die Lehrer\*in", or after "geehrte(r)", the noun
   gets the symbol, and is listed in the other styles.
 - Emphasis stays where it is, so the whole second half of a pair goes inside the noun's emphasis.
-- Double, single and angle quotation marks all count, also as entities such as `&bdquo;`, or typed
-  as `,,`, `>>` and `<<`. One that's never closed protects the rest of its paragraph, and one that was
-  never opened protects the start, unless it could be an inch sign or a genitive's apostrophe. The
-  forms there are listed. So are those
-  between straight or spaced marks that are in different paragraphs, and those after a code fence
-  or a comment that's never closed.
+- Double, single and angle quotation marks all count, also as entities such as `&bdquo;`, or typed as
+  `,,`, `>>` and `<<`. One that's never closed protects the rest of its paragraph. One that was never
+  opened protects the start, unless it could be an inch sign or a genitive's apostrophe. The forms
+  there are listed.
+- So are those in a quotation of several paragraphs if its marks are straight or spaced, or the last
+  could be an inch sign or an apostrophe. So are those in "Start › Lehrer\*innen › Anträge", and
+  those after a code fence or a comment that's never closed.
 - Forms between a quotation's end and a later mark that could be its real end are listed. That mark
   has to be in the same paragraph, unless the first could be an inch sign or a genitive's apostrophe.
   `" a " b " c "` is two quotations, and b isn't protected.

@@ -118,8 +118,9 @@ fn Scanner.read_inline(edit self, at: Size) -> Size {
     ']' if @text.get(at + 1) == '(' =>
       @keep(at, links.end_of_target(@text[..@inline_limit], at + 2))
     _ if is_word_char(c) or c == '/' => {
-      end = skip_while(@text, at, next => is_address_char(next))
-      if is_address(@text[at..end]) { @keep(at, end) } else { end }
+      end = end_of_chunk(@text, at)
+      if not is_address(@text[at..end]) { return end }
+      @keep(at, skip_while(@text, end, next => is_address_char(next)))
     }
     else => at + c.utf8_size()
   }
@@ -207,6 +208,20 @@ fn find_tag_end(text: Str, start: Size) -> Size? {
   }
 
   first
+}
+
+// Returns the end of what could be an address, or of the prose that runs up to one with no space.
+fn end_of_chunk(text: Str, start: Size) -> Size {
+  var end = start
+  while char_at(text, end) is some(c) and is_address_char(c) {
+    if c is '.' | '(' and ["...", "(www.", "(http"].any(next => text[end..].starts_with(next)) {
+      break
+    }
+
+    end += c.utf8_size()
+  }
+
+  end
 }
 
 fn is_address_char(c: Char) -> Bool {

@@ -143,8 +143,11 @@ fn Pairing.close(
   @last_closing = end
   @may_go_on = may_belong_to_word(mark, before)
   @spaced_mark = if opening.is_spaced and is_white(before) { opening.mark } else { none }
-  is_unmistakable = opening.mark is not '"' | '\'' and not opening.is_spaced
-  is_sure = end <= opening.paragraph_end or is_unmistakable
+  is_unmistakable = opening.mark is not '"' | '\'' and not opening.is_spaced and not @may_go_on
+
+  // "Start › Amt › Anträge"
+  may_be_path = @spaced_mark == mark and mark is '»' | '«' | '›' | '‹'
+  is_sure = (end <= opening.paragraph_end or is_unmistakable) and not may_be_path
   stretch(opening.at, end, if is_sure { :quoted } else { :doubtful })
 }
 
