@@ -186,7 +186,7 @@ fn Scanner.read_tag(edit self, start: Size) -> Size? {
       // Markdown still looks for emphasis here, as in any other quotation.
       @found.push(stretch(element.start, start, :quoted))
     }
-  } else if first is 'A'..='Z' and not inside.has('=') {
+  } else if first is 'A'..='Z' and not (inside.words().get(1) else "").has('=') {
     return none  // It's a placeholder, such as <Name>.
   }
 

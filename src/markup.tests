@@ -20,6 +20,7 @@ test "an arrow or a comparison doesn't start a block quote" {
 
 test "tags" {
   expect stretches("a < b <i id=x>c</i> <Name>") == "markup(<i id=x>) markup(</i>)"
+  expect stretches("A<B und x=1, C>D <A HREF=x>") == "markup(<A HREF=x>)"
   expect stretches("<q>a</q> b") == "markup(<q>) quoted(<q>a) markup(</q>)"
   expect stretches("<code>a</code> b") == "markup(<code>) markup(<code>a</code>)"
   expect stretches("<pre>a\n\nb") == "markup(<pre>) doubtful(<pre>a\n\nb)"
