@@ -19,6 +19,10 @@ table cases_after(preposition: Str) -> List<Case>? {
 
 pub fn is_preposition(word: Word) -> Bool { cases_after(word.key) is not none }
 
+pub fn follows_preposition(text: [Word], at: Size) -> Bool {
+  at > 0 and text[at].gap == :space and is_preposition(text[at - 1])
+}
+
 // This includes the prepositions that settle no case.
 pub fn can_precede_relative(word: Word) -> Bool {
   is_preposition(word)
@@ -85,7 +89,7 @@ fn ends_in_source(before: [Word]) -> Bool {
     if before[at + 1].gap != :space { break }
     if modifiers.determiner(word.key) is not none {
       return ["em", "er", "es", "en"].any(ending => word.key.ends_with(ending))
-        and not (at > 0 and word.gap == :space and is_preposition(before[at - 1]))
+        and not follows_preposition(before, at)
     }
 
     if not looks_like_adjective(word) { break }

@@ -150,8 +150,7 @@ fn follows_twin(text: [Word], at: Size) -> Bool {
   determiner = modifiers.determiner(text[at].key) else return false
   if text[at].is_marked() { return false }
 
-  var end = at
-  if end > 0 and text[end].gap == :space and cues.is_preposition(text[end - 1]) { end -= 1 }
+  var end = if cues.follows_preposition(text, at) { at - 1 } else { at }
   if end > 0 and text[end].gap != :paragraph and cues.is_conjunction(text[end - 1]) {
     end -= 1
   } else if text[end].gap is not :other | :joined {
@@ -248,7 +247,7 @@ fn bare_readings(text: [Word], at: Size, noun: PersonalNoun) -> List<Reading> {
 // Tests whether the words from `start` might only agree with the noun by chance.
 fn may_be_unrelated(text: [Word], start: Size, at: Size, readings: [Reading]) -> Bool {
   first = text[start]
-  after_preposition = start > 0 and first.gap == :space and cues.is_preposition(text[start - 1])
+  after_preposition = cues.follows_preposition(text, start)
   opener = if after_preposition { start - 1 } else { start }
   after_determiner = opener > 0
     and text[opener].gap == :space
@@ -311,8 +310,7 @@ fn may_be_relative_before_singular(before: [Word], article: Word, readings: [Rea
 // that, the words before it have to be a phrase by themselves.
 fn may_be_verb(text: [Word], start: Size, i: Size, noun_at: Size) -> Bool {
   word = text[i]
-  after_preposition =
-    start > 0 and text[start].gap == :space and cues.is_preposition(text[start - 1])
+  after_preposition = cues.follows_preposition(text, start)
   if i == start and not after_preposition { return cues.is_verb_lookalike(word) }
   if modifier_of(word) is not :adjective(_) or cues.is_surely_adjective(word) { return false }
 

@@ -22,8 +22,8 @@ pub data Word {
   text: Text,  // It's in NFC, without soft hyphens, and has a bare star for each mark.
   key: Text,   // This is `text` in lower case.
   gap: Gap,
-  goes_on: Bool,  // It has a mark, and a reader sees more letters or a hyphen and letters after it.
-  has_odd_mark: Bool,  // Its mark is an underscore, or is mixed up with emphasis marks.
+  goes_on: Bool,           // It has a mark, and is the start of a longer word.
+  has_odd_mark: Bool,      // Its mark is an underscore, or is mixed up with emphasis marks.
   shield: Shield = :open,  // This is set once the protected stretches are known.
 }
 
