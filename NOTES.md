@@ -2,16 +2,27 @@
 
 ## Open questions about the spec
 - Should the end of a heading also end a quotation's paragraph? Rule 6 suggests so, but quotations
-  and titles are to keep their protection, and their stars are to stay listed. So for these a heading
-  is an ordinary line, and a blank line after it can still matter: a quotation that's open at its
-  end protects the lines under it, and a quoted star is listed if its only partner is across it.
-- Should a singular be listed whenever its article could be a pronoun? In "Wenn jede\*r Lehrer\*in
-  wäre" and "ein\*e Student\*in, für den\*die Lehrer\*in ein Ziel ist" it is one, so rule 2 suggests
-  so. But that would list nearly every "jede\*r Lehrer\*in", and every list of singulars. So it's
-  taken for the article, and such a sentence comes out wrong.
+  and titles are to keep their protection, and their stars are to stay listed. So for these a
+  heading is an ordinary line, and a blank line after it can still matter: a quotation that's open
+  at its end protects the lines under it, and a quoted star is listed if its only partner is across
+  it.
+- Should a phrase be listed whenever its article could be a pronoun, or its number an age? It is one
+  in "Wenn jede\*r Lehrer\*in wäre", "ein\*e Student\*in, für den\*die Lehrer\*in ein Ziel ist",
+  "Für die zahlen Student\*innen" and "weil mit 67 Lehrer\*innen aufhören", so rule 2 suggests so.
+  But that would list nearly every "jede\*r Lehrer\*in", every list of singulars and every "mit 20
+  Lehrer\*innen". So these are read in the usual way, and such a sentence comes out wrong.
+- Should a star be escaped in a phrase that's left for review? The spec says both that the phrase is
+  left unchanged and that its star never opens emphasis. It's left bare, so Markdown pairs the stars
+  of two such phrases in one paragraph until someone has reviewed them.
+- How should a star be written within a block of HTML, such as a `<table>`? It gets its backslash,
+  which most kinds of Markdown show there, though others need it. `&#42;` would suit both, but is
+  harder to read.
+- Should `" a " b " c "`, with spaces on both sides of each mark, be one quotation within another?
+  It's read as two, so the forms in b are rewritten. Listing them would list all the text between
+  any two such quotations in a paragraph.
 - Should a star in an address such as "amt.example/Lehrer\*innen" be listed, or count as a partner
-  for a quoted one? Some kinds of Markdown take it for emphasis, and others make a link. It's treated
-  as one in code is, and is neither.
+  for a quoted one? Some kinds of Markdown take it for emphasis, and others make a link. It's
+  treated as one in code is, and is neither.
 
 ## What must always hold
 1. A quotation or a protected legal title comes out exactly as it went in.
@@ -37,8 +48,8 @@
   before them. Verbs, word order and "und" settle nothing, so a bare "Bürger\*innen" is open even at
   the start of a sentence. A number other than 1 doesn't belong to a singular.
 - After a comma, and perhaps a preposition, "die", "dem" or "den" may be a relative pronoun, unless
-  the clause ends in an infinitive with "zu". One with a mark, before a
-  singular, only may be in the nominative or after a word such as "jemand" or "jede\*r".
+  the clause ends in an infinitive with "zu". One with a mark, before a singular, only may be in the
+  nominative or after a word such as "jemand" or "jede\*r".
 - "aus", "an" and "auf" settle no case if "von" or "vom" is two to four words before them in the
   same clause, as in "vom ersten Tag an". Nor does "nach" where it may follow its own noun, as in
   "dem Gesetz nach".
@@ -61,16 +72,16 @@
 - After two articles with no mark, as in "der oder die Lehrer\*in", or after "geehrte(r)", the noun
   gets the symbol, and is listed in the other styles.
 - Emphasis stays where it is, so the whole second half of a pair goes inside the noun's emphasis.
-- Double, single and angle quotation marks all count, also as entities such as `&bdquo;`, or typed as
-  `,,`, `>>` and `<<`. One that's never closed protects the rest of its paragraph. One that was never
-  opened protects the start, unless it could be an inch sign or a genitive's apostrophe. The forms
-  there are listed.
+- Double, single and angle quotation marks all count, also as entities such as `&bdquo;`, or typed
+  as `,,`, `>>` and `<<`. One that's never closed protects the rest of its paragraph. One that was
+  never opened protects the start, unless it could be an inch sign or a genitive's apostrophe. The
+  forms there are listed.
 - So are those in a quotation of several paragraphs if its marks are straight or spaced, or the last
   could be an inch sign or an apostrophe. So are those in "Start › Lehrer\*innen › Anträge", and
   those after a code fence or a comment that's never closed.
 - Forms between a quotation's end and a later mark that could be its real end are listed. That mark
-  has to be in the same paragraph, unless the first could be an inch sign or a genitive's apostrophe.
-  `" a " b " c "` is two quotations, and b isn't protected.
+  has to be in the same paragraph, unless the first could be an inch sign or a genitive's
+  apostrophe.
 - The names of links and footnotes, and a link's definition, stay as they are. A form in a link such
   as "[Bürger\*innen]", whose text is also its name, is left and listed.
 - Indented text is prose, and not code. Code in backticks and tags don't go past a heading's end.

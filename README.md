@@ -26,8 +26,9 @@ input. It exits with 0 if there's nothing to review, 1 if there is, 2 for a bad 
 | `slash` | `mit dem/der Lehrer/in` |
 
 The text is UTF-8, and is read as Markdown. Stars are written with a backslash so that they can't
-open emphasis, unless you pass `--plain`. Quotations, block quotes, protected titles, code, tags and
-addresses are left as they are.
+open emphasis, unless you pass `--plain`. Quotations, block quotes, protected titles, code, tags,
+addresses and the names of links and footnotes are left as they are. A star in those, or in a phrase
+that's left for review, gets no backslash.
 
 A heading is a line that begins with one to six `#` and then a space or a tab, after three spaces at
 most. Its forms are rewritten, and the line under it begins a new sentence. Other lines run on as
@@ -64,7 +65,7 @@ Proved:
 - Every quotation, title and piece of markup that was found is copied to the output. This is also
   checked on every run.
 - Every phrase that's found outside of those is either rewritten or left for review. It's left if it
-  may be quoted, or if its noun isn't in the word list.
+  may be quoted, if it's also a link's name, or if its noun isn't in the word list.
 - A phrase is only rewritten if every case and number that was found for it gives the same wording.
   If they all do, and there's no other reason for doubt, it is rewritten.
 - The output is the input with just the words of the rewritten phrases replaced by their wordings.
@@ -72,11 +73,13 @@ Proved:
 - A phrase that's left gets an entry in the list, unless every suggestion would spell it as it is.
   The entry has a wording for each case and number that was found, and says which it's for.
 - Without `--plain`, each star in a rewritten word has a backslash that makes Markdown show it.
+  Within a block of HTML, the backslash may show too.
 
 Only tested:
 - Finding quotations, titles, markup, headings, words and nouns. Generated texts try 21 pairs of
   quotation marks, also within each other.
 - Finding every possible case and number, by hand-written sentences in the singular and the plural.
+- Listing a marked article or pronoun that has no noun.
 - The other reasons for doubt, the German wordings themselves, and the rules about headings.
 - Telling a star in a word from emphasis, that emphasis still works beside a new wording, and
   listing a quoted star that Markdown could pair with another.
