@@ -33,7 +33,7 @@ fn end_of_title(text: Str, start: Size) -> Size {
     skip_space(text, end_of_enclosed(text, address, '<', '>') else end_of_address(text, address))
   end = end_of_enclosed(text, title, '"', '"')
     else end_of_enclosed(text, title, '\'', '\'')
-    else end_of_enclosed(text, title, '(', ')')
+    else end_of_parentheses(text, title)
     else title
   skip_space(text, end)
 }
@@ -52,6 +52,17 @@ fn end_of_enclosed(text: Str, start: Size, opening: u8, closing: u8) -> Size? {
   if text.get(start) != opening { return none }
   last = skip_while(text, start + 1, c => c != Char(opening) and c != Char(closing))
   if text.get(last) == closing { last + 1 } else { none }
+}
+
+// They may hold others, but only one level deep, so that no search runs through all of a text.
+fn end_of_parentheses(text: Str, start: Size) -> Size? {
+  if text.get(start) != '(' { return none }
+  var at = start + 1
+  loop {
+    at = skip_while(text, at, c => c is not '(' | ')')
+    if text.get(at) == ')' { return at + 1 }
+    at = try end_of_enclosed(text, at, '(', ')')
+  }
 }
 
 fn skip_space(text: Str, start: Size) -> Size { skip_while(text, start, c => c.is_space()) }

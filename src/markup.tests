@@ -29,6 +29,7 @@ test "tags" {
 test "addresses" {
   address = each("https://a/Lehrer/in", "amt.example/Lehrer:innen", "lehrer/in@amt", "/Lehrer/in")
   expect stretches("„{address}“ Lehrer/innen, bzw./oder z.B. so") == "markup({address})"
+  expect stretches("[a](b (Ärzt:in(nen))) c") == "markup(](b (Ärzt:in(nen)))"
   expect stretches("[Lehrer/in](a_(b)/Lehrer/in) c") == "markup(](a_(b)/Lehrer/in)"
 }
 
