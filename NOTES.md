@@ -1,28 +1,7 @@
 # Notes
 
 ## Open questions about the spec
-- Should the end of a heading also end a quotation's paragraph? Rule 6 suggests so, but quotations
-  and titles are to keep their protection, and their stars are to stay listed. So for these a
-  heading is an ordinary line, and a blank line after it can still matter: a quotation that's open
-  at its end protects the lines under it, and a quoted star is listed if its only partner is across
-  it.
-- Should a phrase be listed whenever its article could be a pronoun, or its number an age? It is one
-  in "Wenn jede\*r Lehrer\*in wäre", "ein\*e Student\*in, für den\*die Lehrer\*in ein Ziel ist",
-  "Für die zahlen Student\*innen" and "weil mit 67 Lehrer\*innen aufhören", so rule 2 suggests so.
-  But that would list nearly every "jede\*r Lehrer\*in", every list of singulars and every "mit 20
-  Lehrer\*innen". So these are read in the usual way, and such a sentence comes out wrong.
-- Should a star be escaped in a phrase that's left for review? The spec says both that the phrase is
-  left unchanged and that its star never opens emphasis. It's left bare, so Markdown pairs the stars
-  of two such phrases in one paragraph until someone has reviewed them.
-- How should a star be written within a block of HTML, such as a `<table>`? It gets its backslash,
-  which most kinds of Markdown show there, though others need it. `&#42;` would suit both, but is
-  harder to read.
-- Should `" a " b " c "`, with spaces on both sides of each mark, be one quotation within another?
-  It's read as two, so the forms in b are rewritten. Listing them would list all the text between
-  any two such quotations in a paragraph.
-- Should a star in an address such as "amt.example/Lehrer\*innen" be listed, or count as a partner
-  for a quoted one? Some kinds of Markdown take it for emphasis, and others make a link. It's
-  treated as one in code is, and is neither.
+None.
 
 ## What must always hold
 1. A quotation or a protected legal title comes out exactly as it went in.
@@ -31,7 +10,7 @@
 4. A star within a recognized word never opens emphasis, and real emphasis is never damaged.
 5. Nothing changes but the words of the phrases that are rewritten.
 6. A phrase is worded or listed the same whether or not a blank line follows the heading above it.
-   Rule 1 comes first, as the open question says.
+   Rule 1 comes first, so a heading doesn't end a quotation.
 7. No word of a heading changes because of the line under it.
 
 ## Other rules

@@ -85,6 +85,20 @@ Only tested:
   listing a quoted star that Markdown could pair with another.
 - Reading the files, writing the output, printing the list and the exit codes.
 
-The case comes from the words next to the noun and not from the whole sentence, so an unusual
-sentence can mislead it, such as "Wenn jede\*r Lehrer\*in wäre". Pronouns elsewhere that refer to a
-reworded noun aren't changed. Read the result before you publish it.
+## Limits
+Read the result before you publish it.
+- The case comes from the words next to the noun and not from the whole sentence. An article that
+  could be a pronoun, or a number that could be an age, is read in the usual way. So "Wenn jede\*r
+  Lehrer\*in wäre" and "weil mit 67 Lehrer\*innen aufhören" come out wrong, and aren't listed.
+- Pronouns elsewhere that refer to a reworded noun aren't changed.
+- A heading doesn't end a quotation. One that's still open there protects the lines under it, as far
+  as a blank line. A quoted star is also listed if its only partner is across a heading's end.
+- `" a " b " c "`, with spaces on both sides of each mark, is two quotations and not one within
+  another. So the forms in b are rewritten.
+- A phrase that's left for review keeps its bare star. Markdown may pair the stars of two such
+  phrases in one paragraph until you've reviewed them.
+- A written star gets its backslash within a block of HTML too, such as a `<table>`, where most
+  kinds of Markdown show the backslash.
+- A star in an address, such as `amt.example/Lehrer*innen`, is treated as one in code. It isn't
+  escaped or listed, and doesn't count as a partner for a quoted star, though some kinds of Markdown
+  take it for emphasis.
