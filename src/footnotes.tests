@@ -37,3 +37,33 @@ test "a title with a footnote's number is protected" {
   )
   expect output(text, :colon) == text
 }
+
+test "that holds for a number after any of its words, or after all of them" {
+  title = each(title_list.lines()).replace("*", each("*", "/"))
+  number = each("1", "007", "2030", "1,2", "3-5", "**4", ",6", "²", "12345678901234567890123")
+  end = each(0..=title.size)
+  rest = title.bytes[end..]
+  if not (rest.is_empty() or rest.starts_with(" ") or rest.starts_with("-Ä")) { return }
+  kept = each("{title[..end]}{number}{title[end..]}", "{title.replace(" ", "{number} ")}{number}")
+  expect run("{kept} für Kolleg*innen", :colon).text.utf8() == "{kept} für Kolleg:innen"
+}
+
+test "a declined title may have one too" {
+  kept = "des Gesetzes1 über das2 Beteiligung den3 Bürger/innen4"
+  expect output(kept, each(Style.all)) == kept
+}
+
+// Ignoring all digits would pass the tests above.
+test "a title's own digits have to be there" {
+  text = each(
+    "Programm Student*innen",
+    "Programm Student*innen203",
+    "Programm Student*innen2031",
+    "Programm Student*innen12030",
+    "Agenda für Ärzt*innen",
+    "Agenda 2 für Ärzt*innen",
+    "G9 der*die Lehrer*in",
+    "1 geht um Lehrer*in(nen)",
+  )
+  expect output(text, :colon) == text.replace("*", ":")
+}
