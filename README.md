@@ -55,7 +55,9 @@ line has two to four columns, and `#` starts a comment.
 
 `--titles` names the protected legal titles, one on each line, as in
 [lists/titles.txt](lists/titles.txt). A title is also found if it's declined, wrapped or hyphenated,
-spelled with other marks or capitals, or has a link, a tag or a footnote within it.
+spelled with other marks or capitals, or has a link, a tag or a footnote within it. Digits that end
+any of its words are taken for a footnote's number, but those that it has in the list have to be
+there too.
 
 ## How sure it is
 The proofs start from what the command *finds* in a text, and hold whatever that is. They end at the

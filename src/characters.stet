@@ -19,6 +19,7 @@ pub fn skip_while(text: Str, start: Size, passes: fn(Char) -> Bool) -> Size {
   start + unicode.split_prefix_where(text[start..], passes).0.size
 }
 
+pub const digits = ascii_set("0123456789")
 pub const soft_hyphen = "\u{ad}"
 
 // Soft hyphens count as parts of a word, and so do the dots of an umlaut that are stored apart.

@@ -1,14 +1,13 @@
 // Finds the Markdown and HTML that has to be left alone: code, tags, addresses, the names of links
 // and footnotes, and block quotes.
 import ./characters {
-  Span, char_at, end_of_line, end_of_paragraph_or_heading, is_word_char, skip_while,
+  Span, char_at, digits, end_of_line, end_of_paragraph_or_heading, is_word_char, skip_while,
 }
 import ./links
 import ./shields { Stretch, stretch }
 
 const quoting_elements = ["blockquote", "q", "cite"]
 const code_elements = ["code", "pre", "script", "style"]
-const digits = ascii_set("0123456789")
 
 data Element { name: Text, start: Size }
 

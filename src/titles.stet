@@ -3,7 +3,7 @@
 // broken, as at the end of a line, so several pieces in a row can make up one of a title's.
 import html
 import unicode
-import ./characters { Span, is_white, last_char }
+import ./characters { Span, digits, is_white, last_char }
 import ./shields { Shield, Stretch, stretch }
 import ./words { Word }
 
@@ -25,7 +25,8 @@ pub fn parse(text: Str) -> Titles {
   var titles = Titles {}
   for line in text.trim_prefix("\u{feff}").lines() {
     if line.trim_start().starts_with("#") { continue }
-    stems = pieces_of(line, words.split(line), word => word.key).map(piece => stem_of([piece]))
+    stems =
+      pieces_of(line, words.split(line), word => word.key).map(piece => stem_of(piece.letters))
     first = stems.first() else continue
     titles.by_first_stem.get_or_insert(first, []).push(stems[1..])
     for count in 0..=first.char_count() { titles.first_stem_starts.add(first.first_chars(count)) }
@@ -50,11 +51,13 @@ fn Titles.find_in(self, pieces: [Piece]) -> List<Stretch> {
   var found = List<Stretch>()
   for start, first in pieces {
     for next in start + 1..=furthest_end(pieces, start) {
-      stem = stem_of(pieces[start..next])
-      if not @first_stem_starts.has(stem) { break }
-      for other_stems in @by_first_stem.get(stem) else continue {
-        end = skip_stems(pieces, next, other_stems) else continue
-        found.push(stretch(first.word.start, pieces[end - 1].word.end, :quoted))
+      stems = possible_stems(pieces[start..next], stem => @first_stem_starts.has(stem))
+      if stems.is_empty() { break }
+      for stem in stems {
+        for other_stems in @by_first_stem.get(stem) else continue {
+          end = skip_stems(pieces, next, other_stems) else continue
+          found.push(stretch(first.word.start, pieces[end - 1].word.end, :quoted))
+        }
       }
     }
   }
@@ -66,9 +69,9 @@ fn Titles.find_in(self, pieces: [Piece]) -> List<Stretch> {
 fn skip_stems(pieces: [Piece], start: Size, stems: [Text]) -> Size? {
   wanted = stems.first() else return start
   for next in start + 1..=furthest_end(pieces, start) {
-    stem = stem_of(pieces[start..next])
-    if not wanted.starts_with(stem) { break }
-    if stem == wanted and skip_stems(pieces, next, stems[1..]) is some(end) { return end }
+    possible = possible_stems(pieces[start..next], stem => wanted.starts_with(stem))
+    if possible.is_empty() { break }
+    if possible.has(wanted) and skip_stems(pieces, next, stems[1..]) is some(end) { return end }
   }
 
   none
@@ -118,8 +121,20 @@ fn pieces_of(text: Str, all_words: [Word], spelling: fn(Word) -> Text) -> List<P
   pieces
 }
 
-fn stem_of(pieces: [Piece]) -> Text {
-  var word = ""
+// Returns the stems that these pieces may spell, and that could begin the word that's looked for.
+// Any of the digits at the end may be a footnote's number, so "G81" may be "G", "G8" or "G81".
+fn possible_stems(pieces: [Piece], could_begin: fn(Str) -> Bool) -> List<Text> {
+  var word = "", stems = List<Text>()
   for piece in pieces { word.add(piece.letters) }
+  for end in max(word.trim_end_chars(digits).size, 1)..=word.size {
+    stem = stem_of(word[..end])
+    if not could_begin(stem) { break }
+    stems.push(stem)
+  }
+
+  stems
+}
+
+fn stem_of(word: Str) -> Text {
   if word is "die" | "das" { "d" } else { word.trim_end_chars(endings) }
 }

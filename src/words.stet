@@ -2,7 +2,8 @@
 // its word here, so that it's never taken for emphasis. Any other stays in the gap between words.
 import unicode
 import ./characters {
-  Span, char_at, follows_heading, is_all_capitals, is_white, is_word_char, skip_while, soft_hyphen,
+  Span, char_at, digits, follows_heading, is_all_capitals, is_white, is_word_char, skip_while,
+  soft_hyphen,
 }
 import ./modifiers
 import ./shields { Shield }
@@ -190,7 +191,8 @@ fn is_noun_ending(part: Str) -> Bool {
 
 fn optional_plural(text: Str, at: Size) -> Str? {
   plural = try optional_plurals.first_where(ending => text[at..].starts_with(ending))
-  if char_at(text, at + plural.size) is some(next) and is_word_char(next) { none } else { plural }
+  after_number = text.bytes.skip(at + plural.size, digits)
+  if char_at(text, after_number) is some(next) and is_word_char(next) { none } else { plural }
 }
 
 // Tests whether writing an optional plural as "(nen)" could damage emphasis. That would lose the
