@@ -1,5 +1,6 @@
 // Footnote numbers that are typed as plain digits, as in text that's pasted from a word processor.
 import ./document { HouseRules, Rewritten }
+import ./report
 import ./samples
 import ./styles { Style }
 import ./titles
@@ -66,4 +67,27 @@ test "a title's own digits have to be there" {
     "1 geht um Lehrer*in(nen)",
   )
   expect output(text, :colon) == text.replace("*", ":")
+}
+
+test "a footnote's number comes after the whole new wording" {
+  expect output(
+    "Wir reden mit dem*der Lehrer*in1 und den Bürger*innen12. Das Bürger*innenbüro3 ist zu.",
+    :pair,
+  )
+    == "Wir reden mit der Lehrerin oder dem Lehrer1 und den Bürgerinnen und Bürgern12. Das Bürgerinnen- und Bürgerbüro3 ist zu."
+  expect output(
+    "Wir reden mit dem:der Lehrer:in1 und mit Lehrer:innen2. Viele Student:innen3 kamen.",
+    :neutral,
+  ) == "Wir reden mit der Lehrkraft1 und mit Lehrkräften2. Viele Studierende3 kamen."
+}
+
+test "it doesn't settle an open case" {
+  text = "Bürger*innen1 können klagen."
+  rewritten = run(text, :pair)
+  expect rewritten.text == text.bytes
+  expect report.format("in", text, rewritten.notices).trim_end() == """
+    in:1:1: Bürger*innen: the case can't be settled
+      nominative or accusative plural: Bürgerinnen und Bürger
+      dative plural: Bürgerinnen und Bürgern
+    """
 }
