@@ -1,6 +1,6 @@
 // Footnote numbers that are typed as plain digits, as in text that's pasted from a word processor.
 import ./document { HouseRules, Rewritten }
-import ./report
+import ./report { Notice }
 import ./samples
 import ./styles { Style }
 import ./titles
@@ -90,4 +90,74 @@ test "it doesn't settle an open case" {
       nominative or accusative plural: Bürgerinnen und Bürger
       dative plural: Bürgerinnen und Bürgern
     """
+}
+
+// Each ^ is where a number may go.
+const numbered_phrases = [
+  "den Bürger*innen^",
+  "Bürger\\*innen^",
+  "mit dem/der Lehrer/-in^",
+  "des*der neuen Ärzt*in^",
+  "viele Student:innen^",
+  "für Halter*innen^",
+  "AN ALLE LEHRER*INNEN^",
+  "für Lehrer*in(nen)^",
+  "für Lehrer/-in/-innen^",
+  "im Student*innenwerk^",
+  "die Lehrer*in-Stelle^",
+  "ein*e Vorsitzende*r^",
+  "dem*der neuen Vorsitzenden^",
+  "mit den **Lehrer*innen^**",
+  "mit den **Lehrer*innen**^",
+  "für Maler*in^",
+  "für Lehrer_innen^",
+  "Jede*r^",
+]
+
+// What follows a noun can leave its case open, make it a part of a compound, or end a quotation.
+const sequels = [
+  "",
+  ".",
+  " und Kolleg*innen^",
+  ", der es weiß",
+  "\nDie Ärzt*innen^ kommen.",
+  "\n\nÄrzt*in^",
+  " betreffenden Fragen",
+  " nach fehlen Ärzt*innen^",
+  " Meier",
+  "</b>büro",
+  "“",
+  "\" und Ärzt*in^",
+]
+
+// Leaves out where each phrase is, since a number moves what comes after it.
+fn entries(rewritten: Rewritten) -> List<Notice> {
+  rewritten.notices.map(notice => Notice { ..notice, at: 0 })
+}
+
+test "a text is worded and listed as it is with no numbers, and keeps each in its place" {
+  text = "{each(numbered_phrases)}{each(sequels)}"
+  style = each(Style.pair, Style.neutral, Style.star)
+  number = each("1", "2030", "¹²")
+  plain = run(text.replace("^", ""), style)
+  numbered = run(text.replace("^", number), style)
+  expect entries(numbered) == entries(plain)
+
+  // What follows each number is the same, so it's still at the end of its phrase.
+  parts = numbered.text.utf8_lossy().split_text(number).map(part => "{part}")
+  expect parts.join("") == plain.text.utf8_lossy() and parts.size == text.count("^") + 1
+  for i, typed in text.split('^').list() {
+    if i > 0 { expect parts[i].first_chars(2) == typed.first_chars(2) }
+  }
+}
+
+test "a phrase isn't reworded if that would leave a number in the middle of it" {
+  text = "{each("Jede*r", "Ein*e neue*r")}{each("1", "¹")} Lehrer*in"
+  rewritten = run(text, each(Style.pair, Style.neutral))
+  expect rewritten.text == text.bytes and rewritten.notices.size >= 2
+}
+
+test "digits within a compound belong to it" {
+  expect output("Das Bürger*innen2go-Team der Covid19-Ärzt*innen, Ärzt*innen-2030", :pair)
+    == "Das Bürgerinnen- und Bürger2go-Team der Covid19-Ärztinnen und Covid19-Ärzte, Ärztinnen- und Ärzte-2030"
 }
