@@ -1,10 +1,14 @@
 # Notes
 
 ## Open questions about the spec
-None.
+- Is it right that a raised footnote number no longer has a say either? Plain digits are to be read
+  as raised ones were, but those hid the words after them from the noun, against rules 2 and 8, so
+  "mit Bürger\*innen¹ betreffenden Fragen" got a dative. Now both are read as if there were no
+  number, so "für Bürger\*innen¹ geltende Regeln" is listed, as it is without one.
 
 ## What must always hold
-1. A quotation or a protected legal title comes out exactly as it went in.
+1. A quotation or a protected legal title comes out exactly as it went in, whatever footnote numbers
+   it carries.
 2. A phrase isn't changed if its case or number is open and the choice would affect its spelling.
 3. A phrase that's left for review is listed, with a wording for each way of reading it.
 4. A star within a recognized word never opens emphasis, and real emphasis is never damaged.
@@ -12,6 +16,7 @@ None.
 6. A phrase is worded or listed the same whether or not a blank line follows the heading above it.
    Rule 1 comes first, so a heading doesn't end a quotation.
 7. No word of a heading changes because of the line under it.
+8. A footnote's number never changes how a noun is worded, and is never lost or repeated.
 
 ## Other rules
 - A star that the command writes is escaped. One in text that has to stay unchanged stays bare,
@@ -21,6 +26,9 @@ None.
 - The marks that are read are `*`, `\*`, `:`, `/` and `/-`. A noun with an underscore, with emphasis
   marks at its mark, or with no capital letter is listed. "BürgerInnen" and "Lehrer/Lehrerin" aren't
   read as inclusive forms.
+- A footnote's number may also follow a noun's closing stars, a marked article or pronoun, or the
+  noun of "der\*die Vorsitzende". A phrase with one in its middle, as in "jede\*r1 Lehrer\*in", isn't
+  reworded. Digits within a compound or after its hyphen belong to it. The list leaves the number out.
 - A word that looks like an inclusive form but isn't in the word list is listed, with a guess.
 - A phrase that's already spelled as every suggestion would spell it isn't listed.
 - The case comes from the noun's spelling, its determiner and adjectives, and a preposition right

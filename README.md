@@ -30,6 +30,10 @@ open emphasis, unless you pass `--plain`. Quotations, block quotes, protected ti
 addresses and the names of links and footnotes are left as they are. A star in those, or in a phrase
 that's left for review, gets no backslash.
 
+Digits that end a marked noun are a footnote's number, whether they're plain or raised. They stay as
+they're typed, after the whole new wording, so `den Bürger*innen1` becomes
+`den Bürgerinnen und Bürgern1`.
+
 A heading is a line that begins with one to six `#` and then a space or a tab, after three spaces at
 most. Its forms are rewritten, and the line under it begins a new sentence. Other lines run on as
 wrapped prose, even one that's wholly bold. So put a blank line after any other kind of heading, or
@@ -80,6 +84,7 @@ Proved:
 Only tested:
 - Finding quotations, titles, markup, headings, words and nouns. Generated texts try 21 pairs of
   quotation marks, also within each other.
+- Telling a footnote's number from its word, in titles too, and that it changes no wording.
 - Finding every possible case and number, by hand-written sentences in the singular and the plural.
 - Listing a marked article or pronoun that has no noun.
 - The other reasons for doubt, the German wordings themselves, and the rules about headings.

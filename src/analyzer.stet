@@ -35,19 +35,19 @@ fn find_protection(text: Str, all_words: [Word], protected: Titles) -> List<Shie
 
   // All that's found is protected.
   claim shields.covers(result, markup.find(text))
-  claim shields.covers(result, quotations.find(text, markup_shields(text)))
+  claim shields.covers(result, quotations.find(text, all_words, markup_shields(text)))
   claim shields.covers(result, protected.find(text, all_words, markup_shields(text)))
 
   // Nothing else is.
   claim every at, shield in result {
     shield == :open
       or shields.comes_from(markup.find(text), at, shield)
-      or shields.comes_from(quotations.find(text, markup_shields(text)), at, shield)
+      or shields.comes_from(quotations.find(text, all_words, markup_shields(text)), at, shield)
       or shields.comes_from(protected.find(text, all_words, markup_shields(text)), at, shield)
   }
 
   var protection = markup_shields(text)
-  quoted = quotations.find(text, protection)
+  quoted = quotations.find(text, all_words, protection)
   shields.cover(edit protection, quoted + protected.find(text, all_words, protection))
   protection
 }

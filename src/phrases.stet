@@ -6,7 +6,7 @@ import ./grammar { Inflection }
 import ./modifiers { Modifier }
 import ./nouns { PersonalNoun }
 import ./word_list { WordList }
-import ./words { Word }
+import ./words { Word, reach }
 
 // In a bare reading, the words before the noun aren't its own, as in "Ämter, die Bürger*innen
 // helfen".
@@ -23,9 +23,6 @@ pub data Phrase {
 }
 
 pub fn Phrase.noun_word(self) -> read Word { @words[@words.size - 1] }
-
-// No article is looked for further back than this many words.
-const reach = 12
 
 // Returns the inclusive phrase that ends with `text[at]`, if there is one.
 pub fn find(text: [Word], at: Size, list: WordList) -> Phrase? {
@@ -121,7 +118,10 @@ fn find_start(text: [Word], noun_at: Size) -> Size {
     can_list = can_be_adjective(word) and (word.starts_sentence() or not is_capitalized(word.text))
     is_listing =
       next.gap == :comma and is_before_adjective and can_list and cues.is_surely_adjective(word)
-    if word.shield != :open or not (next.gap == :space or is_listing) { break }
+
+    // A footnote's number ends a phrase, or it would be left in the middle of the new wording.
+    is_adjacent = next.gap == :space and word.footnote.is_empty()
+    if word.shield != :open or not (is_adjacent or is_listing) { break }
     if cues.is_conjunction(next) and not can_list { break }
     if modifiers.determiner(word.key) is not none {
       return if is_listing { start } else { at }

@@ -3,6 +3,7 @@
 import unicode
 import ./characters { char_at, last_char, end_of_paragraph, is_white, is_word_char, skip_while }
 import ./shields { Shield, Stretch, stretch }
+import ./words { Word }
 
 // Marks of one family can pair up, since writers often mix them, as in „so".
 type Family = double | single | double_angle | single_angle
@@ -27,7 +28,7 @@ type Pairing {
 }
 
 // `markup` has a shield for each byte. Marks within code and block quotes don't count.
-pub fn find(text: Str, markup: [Shield]) -> List<Stretch> {
+pub fn find(text: Str, all_words: [Word], markup: [Shield]) -> List<Stretch> {
   var found = List<Stretch>(), mark_end: Size = 0
   var paragraph_start: Size = 0, paragraph_end: Size = 0
   var pairings = Family.all.map(_ => Pairing {})
@@ -44,7 +45,7 @@ pub fn find(text: Str, markup: [Shield]) -> List<Stretch> {
     }
 
     edit pairing = pairings[Int(family)]
-    before = last_char(text[..at].trim_end_chars(unseen_marks)) else ' '
+    before = last_seen(text[..at], all_words) else ' '
     rest = text[end..].trim_start_chars(unseen_marks)
     after = if rest.starts_with("...") { '…' } else { char_at(rest, 0) else ' ' }
     match role(mark, before, after, is_inside: not pairing.open.is_empty()) {
@@ -120,6 +121,17 @@ table named_mark(name: Str) -> Char? {
 
 // Markdown doesn't show emphasis marks and escapes.
 const unseen_marks = ascii_set("*_\\")
+
+// This also goes past a footnote's number, so that the mark after one isn't taken for an inch sign.
+fn last_seen(text: Str, all_words: [Word]) -> Char? {
+  seen = text.trim_end_chars(unseen_marks)
+  count = all_words.partition_point(word => word.span.end <= seen.size)
+  if all_words[..count].last() is some(word) and word.end_of_footnote() == seen.size {
+    return last_char(word.source)
+  }
+
+  last_char(seen)
+}
 
 fn Pairing.close(
   edit self,

@@ -1,5 +1,5 @@
 fn stretches(text: Str) -> Text {
-  find(text, List.filled(text.size, Shield.open))
+  find(text, words.split(text), List.filled(text.size, Shield.open))
     .map(next => "{next.shield.name}({text[next.span.start..next.span.end]})")
     .join(" ")
 }
@@ -63,8 +63,8 @@ test "a quotation may start with an ellipsis" {
 }
 
 test "a mark in code doesn't count" {
-  expect find("\"a\"", [:markup, :open, :markup]).is_empty()
-  expect find("\"a\"", [:markup, :open, :open]) == [stretch(0, 3, :doubtful)]
+  expect find("\"a\"", [], [:markup, :open, :markup]).is_empty()
+  expect find("\"a\"", [], [:markup, :open, :open]) == [stretch(0, 3, :doubtful)]
 }
 
 test "no other entity is a mark" {

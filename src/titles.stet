@@ -25,8 +25,8 @@ pub fn parse(text: Str) -> Titles {
   var titles = Titles {}
   for line in text.trim_prefix("\u{feff}").lines() {
     if line.trim_start().starts_with("#") { continue }
-    stems =
-      pieces_of(line, words.split(line), word => word.key).map(piece => stem_of(piece.letters))
+    stems = pieces_of(line, words.split(line), word => with_digits(word))
+      .map(piece => stem_of(piece.letters))
     first = stems.first() else continue
     titles.by_first_stem.get_or_insert(first, []).push(stems[1..])
     for count in 0..=first.char_count() { titles.first_stem_starts.add(first.first_chars(count)) }
@@ -40,7 +40,7 @@ pub fn Titles.find(self, text: Str, all_words: [Word], markup: [Shield]) -> List
   if @by_first_stem.is_empty() { return [] }
 
   // What looks like markup may really be a part of the title, so it's tried both ways.
-  var found = @find_in(pieces_of(text, all_words, word => word.key))
+  var found = @find_in(pieces_of(text, all_words, word => with_digits(word)))
   found.append(@find_in(pieces_of(text, all_words, word => as_seen(word, text, markup))))
   found.sort_by_int(next => next.span.start)
   found.dedup()
@@ -87,6 +87,12 @@ fn furthest_end(pieces: [Piece], start: Size) -> Size {
   limit
 }
 
+// What was taken for a footnote's number may be a title's own, as in "Programm Schüler*innen2030".
+fn with_digits(word: Word) -> Text {
+  number = word.footnote.trim_start_chars("*")
+  word.key + number[..number.bytes.skip(0, digits)]
+}
+
 // Returns what a reader sees of a word. That's nothing if it's markup, a footnote's number or the
 // name of an entity such as "&nbsp;", and a letter if it's that of one such as "&uuml;".
 fn as_seen(word: Word, text: Str, markup: [Shield]) -> Text {
@@ -95,9 +101,9 @@ fn as_seen(word: Word, text: Str, markup: [Shield]) -> Text {
     word.key.to_u64() is not none and (before.ends_with("[") or before.ends_with("<sup>"))
   if is_footnote or markup[word.span.start] == :markup { return "" }
 
-  opening = ["&", "&#"].first_where(next => before.ends_with(next)) else return word.key
+  opening = ["&", "&#"].first_where(next => before.ends_with(next)) else return with_digits(word)
   seen = html.unescape("{opening}{word.source};")
-  if seen.ends_with(";") { return word.key }
+  if seen.ends_with(";") { return with_digits(word) }
   if seen.chars.all(c => unicode.is_letter(c)) { seen } else { "" }
 }
 

@@ -2,8 +2,8 @@
 // its word here, so that it's never taken for emphasis. Any other stays in the gap between words.
 import unicode
 import ./characters {
-  Span, char_at, digits, follows_heading, is_all_capitals, is_white, is_word_char, skip_while,
-  soft_hyphen,
+  Span, char_at, digits, follows_heading, is_all_capitals, is_capitalized, is_white, is_word_char,
+  skip_while, soft_hyphen,
 }
 import ./modifiers
 import ./shields { Shield }
@@ -20,8 +20,9 @@ pub type Gap =
 pub data Word {
   span: Span,
   source: Str,
-  text: Text,  // It's in NFC, without soft hyphens, and has a bare star for each mark.
-  key: Text,   // This is `text` in lower case.
+  text: Text,     // It's in NFC, without soft hyphens, and has a bare star for each mark.
+  key: Text,      // This is `text` in lower case.
+  footnote: Str,  // This is a footnote's number right after `span`, with any stars before it.
   gap: Gap,
   goes_on: Bool,           // It has a mark, and is the start of a longer word.
   has_odd_mark: Bool,      // Its mark is an underscore, or is mixed up with emphasis marks.
@@ -29,6 +30,8 @@ pub data Word {
 }
 
 pub fn Word.is_marked(self) -> Bool { @key.has('*') }
+
+pub fn Word.end_of_footnote(self) -> Int { @span.end + @footnote.size }
 
 pub fn Word.starts_sentence(self) -> Bool { @gap is :sentence | :paragraph }
 
@@ -42,6 +45,9 @@ const emphasis_marks = ascii_set("*_~[]")
 
 // These follow "in" to leave the number open, as in "Bürger*in(nen)".
 const optional_plurals = ["(nen)", "/nen", "/-nen", "/innen", "/-innen", "*nen", ":nen"]
+
+// No article is looked for further back than this many words.
+pub const reach = 12
 
 // The words are within a text of this size, in order, and don't overlap.
 pub spec fn are_in_order(words: [Word], text_size: Int) -> Bool {
@@ -66,21 +72,24 @@ pub fn split(text: Str) -> List<Word> {
       classify(text[gap_start..start])
     }
 
-    word = read_word(text, start, gap)
-    gap_start = word.span.end
+    // A footnote's number is in neither a word nor a gap, so it has no say in how they're read.
+    word = read_word(text, start, gap, words)
+    gap_start = word.end_of_footnote()
     words.push(word)
   }
 }
 
-fn read_word(text: Str, start: Size, gap: Gap) -> Word {
-  claim result.span.start == start and result.span.end <= text.size
+fn read_word(text: Str, start: Size, gap: Gap, before: [Word]) -> Word {
+  from text
+
+  claim result.span.start == start and result.end_of_footnote() <= text.size
 
   var end = end_of_letters(text, start), has_odd_mark = false
   var spelling = normalized(text[start..end])
   if read_contraction(text, start) is some(both) { (spelling, end) = both }
   loop {
     mark_end = end_of_mark(text, end)
-    part_end = end_of_letters(text, mark_end)
+    part_end = mark_end + without_number(text[mark_end..end_of_letters(text, mark_end)]).size
     part = normalized(text[mark_end..part_end])
     if mark_end == end or part.is_empty() { break }
     mark = text[end..mark_end]
@@ -97,16 +106,47 @@ fn read_word(text: Str, start: Size, gap: Gap) -> Word {
     }
   }
 
+  source = without_number(text[start..end])
+  var footnote = read_footnote(text[start + source.size..])
+  if not footnote.is_empty() and (spelling.has('*') or may_need_no_mark(source, before)) {
+    spelling.truncate(spelling.size - (end - start - source.size))
+    end = start + source.size
+  } else {
+    footnote = ""
+  }
+
   key = unicode.lower_simple(spelling)
   Word {
     span: Span { start, end },
     source: text[start..end],
     text: spelling,
     key,
+    footnote,
     gap,
-    goes_on: key.has('*') and continues(key, text[end..]),
+    goes_on: key.has('*') and continues(key, text[end + footnote.size..]),
     has_odd_mark,
   }
+}
+
+// A number by itself or after a hyphen is no footnote's, as in "Ärzt*innen-2030".
+fn without_number(word: Str) -> Str {
+  letters = word.trim_end_chars(digits)
+  if letters.is_empty() or letters.ends_with("-") { word } else { letters }
+}
+
+// Returns the number that the text after a word starts with, as in "Ärzt*in1" and "**Ärzt*in**¹".
+fn read_footnote(after: Str) -> Str {
+  start = after.bytes.skip(0, "*")
+  plain_end = after.bytes.skip(start, digits)
+  end = skip_while(after, plain_end, c => c is '⁰' | '¹' | '²' | '³' | '⁴'..='⁹')
+  if end > start and end_of_letters(after, start) == plain_end { after[..end] } else { "" }
+}
+
+// Tests whether a word could be an inclusive noun all the same, as in "der*die Vorsitzende".
+fn may_need_no_mark(word: Str, before: [Word]) -> Bool {
+  is_capitalized(word)
+    and modifiers.adjective_stem(word.lower_ascii()) is not none
+    and before.last_items(reach).any(other => modifiers.genders(other.key) is not none)
 }
 
 // Tests whether a word goes on in the text after it, as in "<b>Bürger*innen</b>büro".

@@ -50,7 +50,8 @@ test "words are in order, and cover every letter" (text: Text) {
   for word in split(text) {
     expect word.span.start >= end and word.source == text[word.span.start..word.span.end]
     expect not text[end..word.span.start].chars.any(c => is_word_char(c))
-    end = word.span.end
+    expect not word.footnote.chars.any(c => unicode.is_letter(c))
+    end = word.end_of_footnote()
   }
 
   expect not text[end..].chars.any(c => is_word_char(c))
