@@ -55,7 +55,8 @@ line has two to four columns, and `#` starts a comment.
 3. A neutral term, with its article and perhaps an adjective. One such as "Studierende" has no
    article, and is only used in the plural.
 4. `compounds`, if the neutral term also works in compounds, as in "Musiklehrkräfte". Otherwise such
-   a compound is only suggested. A listed noun is always *recognized* in compounds.
+   a compound is only suggested, unless it has a line of its own, as "Schulleiter" does. A listed
+   noun is always *recognized* in compounds.
 
 `--titles` names the protected legal titles, one on each line, as in
 [lists/titles.txt](lists/titles.txt). A title is also found if it's declined, wrapped or hyphenated,

@@ -1,6 +1,8 @@
 # A word list to start from. README.md describes the format.
 # masculine (nominative, genitive, plural) | feminine | neutral term | compounds
 Abgeordnete | Abgeordnete
+Abteilungsleiter, Abteilungsleiters, Abteilungsleiter | Abteilungsleiterin | die Abteilungsleitung, Abteilungsleitung, Abteilungsleitungen
+Altenpfleger, Altenpflegers, Altenpfleger | Altenpflegerin | die Altenpflegekraft, Altenpflegekraft, Altenpflegekräfte
 Anbieter, Anbieters, Anbieter | Anbieterin | die anbietende Person, Person, Personen
 Angehörige | Angehörige
 Angestellte | Angestellte | die angestellte Person, Person, Personen
@@ -42,10 +44,11 @@ Inhaber, Inhabers, Inhaber | Inhaberin
 Journalist, Journalisten, Journalisten | Journalistin
 Kandidat, Kandidaten, Kandidaten | Kandidatin | Kandidierende
 Kollege, Kollegen, Kollegen | Kollegin
+Krankenpfleger, Krankenpflegers, Krankenpfleger | Krankenpflegerin | die Krankenpflegekraft, Krankenpflegekraft, Krankenpflegekräfte
 Kunde, Kunden, Kunden | Kundin
 Künstler, Künstlers, Künstler | Künstlerin | Kunstschaffende
 Lehrer, Lehrers, Lehrer | Lehrerin | die Lehrkraft, Lehrkraft, Lehrkräfte | compounds
-Leiter, Leiters, Leiter | Leiterin | die Leitung, Leitung, Leitungen | compounds
+Leiter, Leiters, Leiter | Leiterin | die Leitung, Leitung, Leitungen
 Leser, Lesers, Leser | Leserin | Lesende
 Meister, Meisters, Meister | Meisterin
 Mieter, Mieters, Mieter | Mieterin | die Mietpartei, Mietpartei, Mietparteien
@@ -55,26 +58,29 @@ Nachbar, Nachbarn, Nachbarn | Nachbarin
 Nutzer, Nutzers, Nutzer | Nutzerin | Nutzende | compounds
 Partner, Partners, Partner | Partnerin
 Patient, Patienten, Patienten | Patientin
-Pfleger, Pflegers, Pfleger | Pflegerin | die Pflegekraft, Pflegekraft, Pflegekräfte | compounds
+Pfleger, Pflegers, Pfleger | Pflegerin | die Pflegekraft, Pflegekraft, Pflegekräfte
 Politiker, Politikers, Politiker | Politikerin
 Polizist, Polizisten, Polizisten | Polizistin | die Polizeikraft, Polizeikraft, Polizeikräfte
 Präsident, Präsidenten, Präsidenten | Präsidentin
 Professor, Professors, Professoren | Professorin
+Projektleiter, Projektleiters, Projektleiter | Projektleiterin | die Projektleitung, Projektleitung, Projektleitungen
 Prüfer, Prüfers, Prüfer | Prüferin | die prüfende Person, Person, Personen
 Rat, Rates, Räte | Rätin
 Referent, Referenten, Referenten | Referentin
 Rentner, Rentners, Rentner | Rentnerin
 Richter, Richters, Richter | Richterin
 Schüler, Schülers, Schüler | Schülerin
+Schulleiter, Schulleiters, Schulleiter | Schulleiterin | die Schulleitung, Schulleitung, Schulleitungen
 Sekretär, Sekretärs, Sekretäre | Sekretärin
 Senior, Seniors, Senioren | Seniorin
 Sprecher, Sprechers, Sprecher | Sprecherin
+Stellvertreter, Stellvertreters, Stellvertreter | Stellvertreterin | die Stellvertretung, Stellvertretung, Stellvertretungen
 Student, Studenten, Studenten | Studentin | Studierende | compounds
 Techniker, Technikers, Techniker | Technikerin
 Teilnehmer, Teilnehmers, Teilnehmer | Teilnehmerin | Teilnehmende | compounds
 Unternehmer, Unternehmers, Unternehmer | Unternehmerin
 Verbraucher, Verbrauchers, Verbraucher | Verbraucherin
-Vertreter, Vertreters, Vertreter | Vertreterin | die Vertretung, Vertretung, Vertretungen | compounds
+Vertreter, Vertreters, Vertreter | Vertreterin | die Vertretung, Vertretung, Vertretungen
 Vorsitzende | Vorsitzende | der Vorsitz, Vorsitzes, Vorsitze | compounds
 Wähler, Wählers, Wähler | Wählerin | Wählende
 Wirt, Wirts, Wirte | Wirtin
