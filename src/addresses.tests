@@ -33,3 +33,78 @@ test "other addresses aren't listed, and nor is one that's in the house style" {
   rewritten = run(text, :colon)
   expect rewritten.text.utf8() == text and rewritten.notices.is_empty()
 }
+
+const listed_phrases = [
+  "den Lehrer*innen",
+  "Bürger*innen",
+  "mit dem*der neuen Lehrer*in",
+  "mit dem Ärzt*in",
+  "für Lehrer*in(nen)",
+  "im Student*innenwerk",
+  "ein*e Vorsitzende*r",
+  "den Lehrer*innen12",
+  "für lehrer*innen",
+  "für Lehrer_innen",
+]
+
+const name_ends = ["und", "pdf", "tar.gz", "amt.example/a", "und/oder", "Amt.example"]
+
+test "a name that begins with a listed noun is unchanged, and gets the usual suggestions" {
+  phrase = each(listed_phrases).replace("*", each("*", "\\*", ":", "/", "/-"))
+  style = each(Style.all)
+  text = "{phrase}.{each(name_ends)}"
+  rewritten = run(text, style)
+  expect rewritten.text.utf8() == text
+  expect rewritten.notices.all(notice => notice.doubt.message.contains("address"))
+
+  spaced = run("{phrase}. So", style)
+  if spaced.notices.is_empty() and spaced.text.utf8() == "{phrase}. So" {
+    expect rewritten.notices.is_empty()
+    return
+  }
+
+  [notice] = rewritten.notices else panic("just the phrase is listed")
+  if spaced.notices is [usual] {
+    expect notice.phrase == usual.phrase and notice.proposals == usual.proposals
+  } else {
+    [proposal] = notice.proposals else panic("there's one wording")
+    expect spaced.text.utf8() == "{phrase.replace(notice.phrase, proposal.text)}. So"
+  }
+}
+
+// Each is tried with a star in a quotation, which would be listed if it had a partner.
+const other_addresses = [
+  "Maler*innen.pdf",
+  "jede*r.und",
+  "Lehrer*innen_neu.pdf",
+  "Lehrer*innen\\_neu.pdf",
+  "Lehrer*innen/liste.pdf",
+  "listen/Lehrer*innen.pdf",
+  "listen/Lehrer*innen/Ärzt:innen.pdf",
+  "/listen/Lehrer*innen.pdf",
+  "www.Lehrer*innen.example",
+  "https://amt.example/Lehrer*innen/Ärzt:innen",
+  "Lehrer*innen.example/?a=https://b",
+  "Lehrer*innen.rat@amt.example",
+  "@Lehrer*innen.example",
+  "`Lehrer*innen.pdf`",
+  "<code>Lehrer*innen.pdf</code>",
+  "<a href=Lehrer*innen.pdf>",
+  "[a](Lehrer*innen.pdf)",
+  "\n\n[a]: Lehrer*innen.pdf\n\n",
+  "„Lehrer*innen.pdf“",
+  "<q>Lehrer*innen.pdf</q>",
+  "\n\n> Lehrer*innen.pdf\n\n",
+]
+
+test "any other address is unchanged and unlisted, and its star is like one in code" {
+  text = "„Ärzt*in“ {each(other_addresses).replace("*", each("*", "\\*", ":"))}"
+  rewritten = run(text, each(Style.all))
+  expect rewritten.text.utf8() == text and rewritten.notices.is_empty()
+}
+
+test "a title isn't listed for a missing space after it" {
+  text = "{samples.title}.und".replace(" über", each(" über", "[^a] über"))
+  rewritten = run(text, each(Style.all))
+  expect rewritten.text.utf8() == text and rewritten.notices.is_empty()
+}
