@@ -5,6 +5,8 @@
   as raised ones were, but those hid the words after them from the noun, against rules 2 and 8, so
   "mit Bürger\*innen¹ betreffenden Fragen" got a dative. Now both are read as if there were no
   number, so "für Bürger\*innen¹ geltende Regeln" is listed, as it is without one.
+- Should "Lehrer\*innen1.und" be listed? With a raised digit it's rewritten, but it could be a file's
+  name, as "Lehrer\*innen2024.pdf" is. So it's left and listed, as it is with no number.
 
 ## What must always hold
 1. A quotation or a protected legal title comes out exactly as it went in, whatever footnote numbers
@@ -17,6 +19,7 @@
    Rule 1 comes first, so a heading doesn't end a quotation.
 7. No word of a heading changes because of the line under it.
 8. A footnote's number never changes how a noun is worded, and is never lost or repeated.
+9. No address or file name is ever changed.
 
 ## Other rules
 - A star that the command writes is escaped. One in text that has to stay unchanged stays bare,
@@ -71,5 +74,7 @@
   apostrophe.
 - The names of links and footnotes, and a link's definition, stay as they are. A form in a link such
   as "[Bürger\*innen]", whose text is also its name, is left and listed.
+- The noun that begins a listed address may be a compound, or have an unusual mark or no capital. An
+  address in a quotation or a title, or right after an "@", isn't listed.
 - Indented text is prose, and not code. Code in backticks and tags don't go past a heading's end.
 - A rewritten word loses its soft hyphens, and is written in Unicode's composed form.

@@ -72,7 +72,8 @@ Proved:
 - Every quotation, title and piece of markup that was found is copied to the output. This is also
   checked on every run.
 - Every phrase that's found outside of those is either rewritten or left for review. It's left if it
-  may be quoted, if it's also a link's name, or if its noun isn't in the word list.
+  may be quoted, if it's also a link's name, if it was found to begin an address, or if its noun
+  isn't in the word list.
 - A phrase is only rewritten if every case and number that was found for it gives the same wording.
   If they all do, and there's no other reason for doubt, it is rewritten.
 - The output is the input with just the words of the rewritten phrases replaced by their wordings.
@@ -83,8 +84,8 @@ Proved:
   Within a block of HTML, the backslash may show too.
 
 Only tested:
-- Finding quotations, titles, markup, headings, words and nouns. Generated texts try 21 pairs of
-  quotation marks, also within each other.
+- Finding quotations, titles, markup, addresses, headings, words and nouns. Generated texts try 21
+  pairs of quotation marks, also within each other.
 - Telling a footnote's number from its word, in titles too, and that it changes no wording.
 - Finding every possible case and number, by hand-written sentences in the singular and the plural.
 - Listing a marked article or pronoun that has no noun.
@@ -107,6 +108,12 @@ Read the result before you publish it.
   phrases in one paragraph until you've reviewed them.
 - A written star gets its backslash within a block of HTML too, such as a `<table>`, where most
   kinds of Markdown show the backslash.
-- A star in an address, such as `amt.example/Lehrer*innen`, is treated as one in code. It isn't
-  escaped or listed, and doesn't count as a partner for a quoted star, though some kinds of Markdown
-  take it for emphasis.
+- Nothing tells a missing space, as in `Lehrer*innen.und`, from a file's name, as in
+  `Lehrer*innen.pdf`. So if what looks like the name of a host or a file begins with a marked noun
+  from the word list, directly followed by the full stop, the phrase is left and listed, unless it's
+  already in the house style. Any other address is unchanged and isn't listed, such as one with `://`
+  or `@`. So a missing space still hides the forms in `Ärzt*innen/Lehrer*innen.und` and
+  `**Lehrer*innen**.und`.
+- Apart from that, a star in an address, such as `amt.example/Lehrer*innen`, is treated as one in
+  code. It isn't escaped or listed, and doesn't count as a partner for a quoted star, though some
+  kinds of Markdown take it for emphasis.

@@ -5,7 +5,6 @@ import ./markup
 import ./phrases
 import ./quotations
 import ./shields { Shield }
-import ./titles { Titles }
 import ./words { Word }
 
 // What's to be done with the words from `start` to before `end`.
@@ -17,44 +16,52 @@ pub fn analyze(text: Str, rules: HouseRules) -> Analysis {
   from text
 
   claim result.protection.size == text.size and is_consistent(result)
-  claim result.protection == find_protection(text, words.split(text), rules.titles)
+  claim result.protection == find_protection(text, words.split(text), rules)
   claim result.words == words.split(text)
-    .map(word => Word { ..word, shield: shields.strongest(result.protection, word.span) })
+    .map(word => Word { ..word, shield: shields.of_word(result.protection, word.span) })
   claim result.rulings == rule_on_all(result.words, rules)
 
   var all_words = words.split(text)
-  protection = find_protection(text, all_words, rules.titles)
-  for edit word in all_words { word.shield = shields.strongest(protection, word.span) }
+  protection = find_protection(text, all_words, rules)
+  for edit word in all_words { word.shield = shields.of_word(protection, word.span) }
   rulings = rule_on_all(all_words, rules)
   Analysis { words: all_words, protection, rulings }
 }
 
 // Returns a shield for each byte.
-fn find_protection(text: Str, all_words: [Word], protected: Titles) -> List<Shield> {
+fn find_protection(text: Str, all_words: [Word], rules: HouseRules) -> List<Shield> {
   claim result.size == text.size
 
   // All that's found is protected.
-  claim shields.covers(result, markup.find(text))
-  claim shields.covers(result, quotations.find(text, all_words, markup_shields(text)))
-  claim shields.covers(result, protected.find(text, all_words, markup_shields(text)))
+  claim shields.covers(result, markup.find(text, rules.words))
+  claim shields.covers(result, quotations.find(text, all_words, markup_shields(text, rules)))
+  claim shields.covers(result, rules.titles.find(text, all_words, markup_shields(text, rules)))
 
   // Nothing else is.
   claim every at, shield in result {
     shield == :open
-      or shields.comes_from(markup.find(text), at, shield)
-      or shields.comes_from(quotations.find(text, all_words, markup_shields(text)), at, shield)
-      or shields.comes_from(protected.find(text, all_words, markup_shields(text)), at, shield)
+      or shields.comes_from(markup.find(text, rules.words), at, shield)
+      or shields.comes_from(
+        quotations.find(text, all_words, markup_shields(text, rules)),
+        at,
+        shield,
+      )
+      or shields.comes_from(
+        rules.titles.find(text, all_words, markup_shields(text, rules)),
+        at,
+        shield,
+      )
   }
 
-  var protection = markup_shields(text)
+  var protection = markup_shields(text, rules)
   quoted = quotations.find(text, all_words, protection)
-  shields.cover(edit protection, quoted + protected.find(text, all_words, protection))
+  shields.cover(edit protection, quoted + rules.titles.find(text, all_words, protection))
   protection
 }
 
-fn markup_shields(text: Str) -> List<Shield> {
+fn markup_shields(text: Str, rules: HouseRules) -> List<Shield> {
   var protection = List.filled(text.size, Shield.open)
-  shields.cover(edit protection, markup.find(text))
+  shields.cover(edit protection, markup.find(text, rules.words))
   protection
 }
 

@@ -40,7 +40,9 @@ pub fn starts_infinitive(clause: [Word]) -> Bool {
 }
 
 // Tests for markup, or for a number that may be a footnote's. It can stand anywhere in a sentence.
-pub fn is_aside(word: Word) -> Bool { word.shield == :markup or word.key.to_u64() is not none }
+pub fn is_aside(word: Word) -> Bool {
+  word.shield is :address | :markup or word.key.to_u64() is not none
+}
 
 // The last word of each of these doesn't govern what follows.
 const idioms = [

@@ -13,6 +13,7 @@ pub table Doubt     | message: Str {
   irregular         | "the noun has an unusual mark, or no capital letter"
   unclear_quotation | "this may be quoted, but the quotation's marks don't pair up"
   link_label        | "the link's definition would have to change too"
+  address           | "this may be part of an address, or a space may be missing after it"
   unclear_start     | "the words before it may have to change too"
   awkward_compound  | "the compound may not work with another noun in it"
   no_neutral_term   | "the word list has no neutral term for this form"
@@ -113,9 +114,10 @@ fn obstacle(phrase: Phrase, style: Style) -> Doubt? {
 }
 
 table doubt_about(shield: Shield) -> Doubt? {
-  :open  => none
-  :label => :link_label
-  else   => :unclear_quotation
+  :open    => none
+  :label   => :link_label
+  :address => :address
+  else     => :unclear_quotation
 }
 
 fn neutral_obstacle(phrase: Phrase) -> Doubt? {

@@ -4,7 +4,10 @@ import ./characters {
   Span, char_at, digits, end_of_line, end_of_paragraph_or_heading, is_word_char, skip_while,
 }
 import ./links
+import ./nouns
 import ./shields { Stretch, stretch }
+import ./word_list { WordList }
+import ./words
 
 const quoting_elements = ["blockquote", "q", "cite"]
 const code_elements = ["code", "pre", "script", "style"]
@@ -21,13 +24,13 @@ type Scanner {
   found: List<Stretch> = [],
 }
 
-pub fn find(text: Str) -> List<Stretch> {
+pub fn find(text: Str, list: WordList) -> List<Stretch> {
   var scanner = Scanner { text }, at: Size = text.size - text.trim_prefix("\u{feff}").size
   start = at
   while at < text.size {
     if at >= scanner.inline_limit { scanner.inline_limit = end_of_paragraph_or_heading(text, at) }
     block_end = if at == start or text[at - 1] == '\n' { scanner.read_block(at) } else { none }
-    at = block_end else scanner.read_inline(at)
+    at = block_end else scanner.read_inline(at, list)
   }
 
   if scanner.open_elements.first() is some(first) {
@@ -106,7 +109,7 @@ fn fence_of(line: Str) -> Str? {
 }
 
 // Reads at least one character, and returns where to go on.
-fn Scanner.read_inline(edit self, at: Size) -> Size {
+fn Scanner.read_inline(edit self, at: Size, list: WordList) -> Size {
   c = char_at(@text, at) else panic("the scan stops at the end")
   match c {
     '\\' if @text.get(at + 1) is some('`' | '<' | '[' | ']' | '\\') => at + 2
@@ -118,8 +121,12 @@ fn Scanner.read_inline(edit self, at: Size) -> Size {
       @keep(at, links.end_of_target(@text[..@inline_limit], at + 2))
     _ if is_word_char(c) or c == '/' => {
       end = end_of_chunk(@text, at)
-      if not is_address(@text[at..end]) { return end }
-      @keep(at, skip_while(@text, end, next => is_address_char(next)))
+      if is_absolute_address(@text[at..end]) { return @keep(at, end_of_address(@text, end)) }
+      if not is_name(@text[at..end]) { return end }
+      if not may_lack_space(@text, at, list) { return @keep(at, end_of_address(@text, end)) }
+
+      @found.push(stretch(at, at + c.utf8_size(), :address))
+      @keep(at + c.utf8_size(), end_of_address(@text, end))
     }
     else => at + c.utf8_size()
   }
@@ -212,25 +219,50 @@ fn find_tag_end(text: Str, start: Size) -> Size? {
 // Returns the end of what could be an address, or of the prose that runs up to one with no space.
 fn end_of_chunk(text: Str, start: Size) -> Size {
   var end = start
-  while char_at(text, end) is some(c) and is_address_char(c) {
-    if c is '.' | '(' and ["...", "(www.", "(http"].any(next => text[end..].starts_with(next)) {
+  while skip_address_char(text, end) is some(next) {
+    if text[end] is '.' | '('
+        and ["...", "(www.", "(http"].any(opening => text[end..].starts_with(opening)) {
       break
     }
 
-    end += c.utf8_size()
+    end = next
   }
 
   end
 }
 
-fn is_address_char(c: Char) -> Bool {
-  is_word_char(c) or (c is '!'..='~' and c is not '<' | '>' | '"' | '\'' | '[' | ']' | '`' | '\\')
+fn end_of_address(text: Str, start: Size) -> Size {
+  var end = start
+  while skip_address_char(text, end) is some(next) { end = next }
+  end
 }
 
-// Tests for a URL, a mail address, an absolute path, or the name of a host or a file.
-fn is_address(chunk: Str) -> Bool {
-  chunk.contains("://")
-    or chunk.has('@')
-    or (chunk.starts_with("/") and chunk.count("/") >= 2)
-    or chunk.split('.').list()[1..].any(piece => piece.bytes is ['a'..='z', 'a'..='z', ..])
+// Returns where the character at `at` ends, if an address can have it. In Markdown, a star or an
+// underscore may be escaped.
+fn skip_address_char(text: Str, at: Size) -> Size? {
+  c = try char_at(text, at)
+  if c == '\\' and text.get(at + 1) is some('*' | '_') { return at + 2 }
+  is_allowed =
+    is_word_char(c) or (c is '!'..='~' and c is not '<' | '>' | '"' | '\'' | '[' | ']' | '`' | '\\')
+  if is_allowed { at + c.utf8_size() } else { none }
+}
+
+// Tests for a URL, a mail address or an absolute path.
+fn is_absolute_address(chunk: Str) -> Bool {
+  chunk.contains("://") or chunk.has('@') or (chunk.starts_with("/") and chunk.count("/") >= 2)
+}
+
+// Tests for the name of a host or a file.
+fn is_name(chunk: Str) -> Bool {
+  chunk.split('.').list()[1..].any(piece => piece.bytes is ['a'..='z', 'a'..='z', ..])
+}
+
+// Tests whether the name at `start` could be a listed noun at the end of a sentence, with the space
+// after it missing. Nothing tells "Lehrer*innen.und" from "Lehrer*innen.pdf".
+fn may_lack_space(text: Str, start: Size, list: WordList) -> Bool {
+  if text[start] == '/' or text[..start].ends_with("@") { return false }
+  word = words.read_word(text, start, :space, before: [])
+  text.get(word.end_of_footnote()) == '.'
+    and word.is_marked()
+    and nouns.recognize(word, list)?.recognition is some(:listed | :irregular)
 }

@@ -1,5 +1,9 @@
+import ./samples
+
 fn stretches(text: Str) -> Text {
-  find(text).map(next => "{next.shield.name}({text[next.span.start..next.span.end]})").join(" ")
+  find(text, samples.list())
+    .map(next => "{next.shield.name}({text[next.span.start..next.span.end]})")
+    .join(" ")
 }
 
 test "code" {
@@ -48,5 +52,6 @@ table Piece | text: Str {
 
 test "any mix of markup gives stretches of whole characters" (pieces: List<Piece>) {
   text = pieces.map(piece => piece.text).join("")
-  expect find(text).all(next => text.slice(next.span.start, next.span.end) is not none)
+  expect find(text, samples.list())
+    .all(next => text.slice(next.span.start, next.span.end) is not none)
 }

@@ -6,6 +6,7 @@ pub type Shield =
   | open
   | label     // It's a link's text, and also the name by which the link finds its target.
   | doubtful  // It may be quoted, but the quotation's end is unclear.
+  | address   // It's the first letter of an address that may be prose. The rest is markup.
   | quoted    // It's in a quotation or a protected title.
   | markup    // It's code, a tag or an address, and so isn't prose.
 
@@ -71,7 +72,16 @@ spec fn is_covered(shields: [Shield], start: Int, end: Int, least: Shield) -> Bo
   every at in start..end { 0 <= at < shields.size and Int(shields[at]) >= Int(least) }
 }
 
-pub fn strongest(shields: [Shield], span: Span) -> Shield {
+// A word is protected as strongly as any part of it, unless it starts an address that may be prose.
+pub fn of_word(shields: [Shield], span: Span) -> Shield {
+  claim if result == :open {
+    every at in span.start..span.end { shields[at] == :open }
+  }
+
+  if shields.get(span.start) == :address { :address } else { strongest(shields, span) }
+}
+
+fn strongest(shields: [Shield], span: Span) -> Shield {
   claim every at in span.start..span.end { Int(shields[at]) <= Int(result) }
   claim result == :open or any at in span.start..span.end { shields[at] == result }
 

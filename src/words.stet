@@ -79,7 +79,7 @@ pub fn split(text: Str) -> List<Word> {
   }
 }
 
-fn read_word(text: Str, start: Size, gap: Gap, before: [Word]) -> Word {
+pub fn read_word(text: Str, start: Size, gap: Gap, before: [Word]) -> Word {
   from text
 
   claim result.span.start == start and result.end_of_footnote() <= text.size
