@@ -108,3 +108,8 @@ test "a title isn't listed for a missing space after it" {
   rewritten = run(text, each(Style.all))
   expect rewritten.text.utf8() == text and rewritten.notices.is_empty()
 }
+
+test "a file's name isn't changed if its extension is in capitals, or has a digit" {
+  text = "für Lehrer*innen.{each("PDF", "m4a")}"
+  expect run(text, :pair).text.utf8() == text
+}
