@@ -113,3 +113,21 @@ test "a file's name isn't changed if its extension is in capitals, or has a digi
   text = "für Lehrer*innen.{each("PDF", "m4a")}"
   expect run(text, :pair).text.utf8() == text
 }
+
+test "that holds for the usual kinds of file, wherever the name has its form" {
+  extension = each("pdf", "docx", "html", "jpeg", "mp3", "m4a", "7z", "3gp", "p12")
+  name = each("Lehrer*innen", "Liste_Lehrer*innen", "listen/Lehrer*innen-2027")
+  file = "{name}.{each(extension, extension.upper_ascii())}"
+  text = each("für @", "für @.", "(@), so", "für *@*!").replace("@", file)
+  rewritten = run(text, each(Style.all))
+  expect rewritten.text.utf8() == text
+  expect rewritten.notices.size == if name == "Lehrer*innen" { 1 } else { 0 }
+}
+
+// Taking every full stop for part of a name would pass the tests above.
+test "a sentence, a footnote or an abbreviation after the full stop is no extension" {
+  text = each("@.Und", "@.12", "@.12Die", "@.EU-Recht", "@.AUSSERDEM", "z.B.IT-@", "Nr.3a/@")
+    .replace("@", "Lehrer*innen")
+  rewritten = run(text, :colon)
+  expect rewritten.text.utf8() == text.replace("*", ":") and rewritten.notices.is_empty()
+}
