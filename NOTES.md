@@ -74,6 +74,8 @@
   apostrophe.
 - The names of links and footnotes, and a link's definition, stay as they are. A form in a link such
   as "[Bürger\*innen]", whose text is also its name, is left and listed.
+- The name of a host or a file has two small letters right after a full stop, or ends in an
+  extension of two to four characters, such as ".PDF" or ".m4a". "Lehrer\*innen.Und" is prose.
 - The noun that begins a listed address may be a compound, or have an unusual mark or no capital. An
   address in a quotation or a title, or right after an "@", isn't listed.
 - Indented text is prose, and not code. Code in backticks and tags don't go past a heading's end.

@@ -11,6 +11,7 @@ import ./words
 
 const quoting_elements = ["blockquote", "q", "cite"]
 const code_elements = ["code", "pre", "script", "style"]
+const closing_marks = ascii_set(".,;:!?)*_")
 
 data Element { name: Text, start: Size }
 
@@ -255,6 +256,15 @@ fn is_absolute_address(chunk: Str) -> Bool {
 // Tests for the name of a host or a file.
 fn is_name(chunk: Str) -> Bool {
   chunk.split('.').list()[1..].any(piece => piece.bytes is ['a'..='z', 'a'..='z', ..])
+    or (chunk.trim_end_chars(closing_marks).cut_last('.').1 is some(last) and is_extension(last))
+}
+
+// "PDF" and "m4a" pass, but a sentence's first word and a footnote's number don't.
+fn is_extension(text: Str) -> Bool {
+  2 <= text.size <= 4
+    and text.bytes.all(byte => byte.is_letter() or byte.is_digit())
+    and text.bytes.any(byte => byte.is_letter())
+    and (text == text.lower_ascii() or text == text.upper_ascii())
 }
 
 // Tests whether the name at `start` could be a listed noun at the end of a sentence, with the space
