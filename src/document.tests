@@ -270,7 +270,7 @@ test "a pronoun or an article with no noun gets the symbol" {
 test "it's listed if it can't be reworded, or may not be inclusive" {
   expect review("Jede*r darf", :pair) == """
     in:1:1: Jede*r: this doesn't clearly belong to a listed noun
-      suggestion: Jede oder jeder
+      suggestion: Jede und jeder
     """
   expect review(each("der/die Vertrag/Verträge", "die *neue*n Regeln"), :colon)
     .contains(decisions.Doubt.no_noun.message)
