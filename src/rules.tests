@@ -566,3 +566,14 @@ test "a singular pair covers the same people as its determiner, written or sugge
   noun = if case == 3 { "Arztes" } else { "Arzt" }
   expect wordings == ["{feminine} Ärztin {conjunction} {masculine} {noun}"]
 }
+
+test "a determiner with no noun covers the same people as it does before one" {
+  determiner = each(Determiner.all)
+  forms = each(determiner.forms.split_text(", ").list())
+  [feminine, masculine] = forms.words().list() else panic("there are two forms")
+  marked = each("{feminine}:{masculine}", "{masculine}:{feminine}")
+  notices = run("{marked} kann", each(Style.pair, Style.neutral)).1.notices
+  conjunction = if determiner.means_both { "und" } else { "oder" }
+  expect notices.flat_map(notice => notice.proposals.map(proposal => proposal.text))
+    == ["{feminine} {conjunction} {masculine}"]
+}
