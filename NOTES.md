@@ -48,8 +48,7 @@
 - "Lehrer\*in(nen)" and "Lehrer/-in/-innen" have an open number, and a symbol style writes both
   with "(nen)". They're listed if that could damage emphasis, as in "\*Lehrer:in\*nen".
 - A pair has the feminine first. Plurals are joined by "und", and so are singulars after any form of
-  "jede" or "kein", in suggestions too. Other singulars are joined by "oder". With no noun, the
-  suggestions are "keine und keiner" but "jede oder jeder".
+  "jede" or "kein", in suggestions too, even with no noun. Other singulars are joined by "oder".
 - "Bürger\*innenbüro" becomes "Bürgerinnen- und Bürgerbüro". Such a compound is listed if the
   masculine's plural ends in -e or -s, apart from "Ärzte", since there's no "Anwältebüro".
 - A symbol style keeps the author's spelling around a mark, and adds the missing gender to an

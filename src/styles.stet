@@ -29,12 +29,7 @@ pub fn wording(phrase: Phrase, reading: Reading, style: Style) -> List<Text> {
 // Words a pronoun, an article or an adjective that has no noun.
 pub fn stray_wording(word: Word, genders: Genders, style: Style) -> Text {
   if style.symbol is some(symbol) { return word.text.replace("*", symbol) }
-  conjunction = if modifiers.determiner(word.key) is some(:like_ein("kein")) {
-    "und"
-  } else {
-    "oder"
-  }
-
+  conjunction = if speaks_of_both(modifiers.determiner(word.key)) { "und" } else { "oder" }
   cased_like(word, "{genders.feminine} {conjunction} {genders.masculine}")
 }
 
@@ -69,14 +64,17 @@ fn paired(phrase: Phrase, reading: Reading) -> List<Text> {
   feminine = noun.with_head(noun.entry.feminine, reading.inflection)
   masculine = noun.with_head(noun.entry.masculine, reading.inflection)
   is_plural = reading.inflection.number == :plural
-  means_both = not reading.is_bare
-    and phrase.modifiers.first() is some(:like_dieser("jed") | :like_ein("kein"))
+  means_both = not reading.is_bare and speaks_of_both(phrase.modifiers.first())
 
   var text = if noun.tail.is_empty() { feminine } else { "{feminine}-" }
   text.add(if is_plural or means_both { " und " } else { " oder " })
   if not (is_plural or reading.is_bare) { text.add(repeated_modifiers(phrase, reading.inflection)) }
   text.add("{masculine}{noun.tail}")
   with_noun(phrase, reading, :feminine, text)
+}
+
+fn speaks_of_both(determiner: Modifier?) -> Bool {
+  determiner is some(:like_dieser("jed") | :like_ein("kein"))
 }
 
 fn with_term(phrase: Phrase, reading: Reading, term: NeutralTerm) -> List<Text> {
