@@ -30,8 +30,8 @@
   marks at its mark, or with no capital letter is listed. "BürgerInnen" and "Lehrer/Lehrerin" aren't
   read as inclusive forms.
 - A footnote's number may also follow a noun's closing stars, a marked article or pronoun, or the
-  noun of "der\*die Vorsitzende". A phrase with one in its middle, as in "jede\*r1 Lehrer\*in", isn't
-  reworded. Digits within a compound or after its hyphen belong to it. The list leaves the number out.
+  noun of "der\*die Vorsitzende". It ends a phrase, so "jede\*r1 Lehrer\*in" isn't reworded. Digits
+  within a compound or after its hyphen belong to it. The list leaves the number out.
 - A word that looks like an inclusive form but isn't in the word list is listed, with a guess.
 - A phrase that's already spelled as every suggestion would spell it isn't listed.
 - The case comes from the noun's spelling, its determiner and adjectives, and a preposition right

@@ -161,3 +161,10 @@ test "digits within a compound belong to it" {
   expect output("Das Bürger*innen2go-Team der Covid19-Ärzt*innen, Ärzt*innen-2030", :pair)
     == "Das Bürgerinnen- und Bürger2go-Team der Covid19-Ärztinnen und Covid19-Ärzte, Ärztinnen- und Ärzte-2030"
 }
+
+test "so do those of an ordinary word, though a marked article comes earlier" {
+  start = each("Jede*r.\n\n", "Jede*r darf.\n\nEs fehlt ", "Der*die Ärzt*in hat ")
+  expect run("{start}Klasse5\nLehrer*in", :neutral).text
+    .utf8_lossy()
+    .ends_with("Klasse5\nLehrkraft")
+}

@@ -108,7 +108,7 @@ pub fn read_word(text: Str, start: Size, gap: Gap, before: [Word]) -> Word {
 
   source = without_number(text[start..end])
   var footnote = read_footnote(text[start + source.size..])
-  if not footnote.is_empty() and (spelling.has('*') or may_need_no_mark(source, before)) {
+  if not footnote.is_empty() and (spelling.has('*') or may_need_no_mark(source, gap, before)) {
     spelling.truncate(spelling.size - (end - start - source.size))
     end = start + source.size
   } else {
@@ -143,10 +143,16 @@ fn read_footnote(after: Str) -> Str {
 }
 
 // Tests whether a word could be an inclusive noun all the same, as in "der*die Vorsitzende".
-fn may_need_no_mark(word: Str, before: [Word]) -> Bool {
-  is_capitalized(word)
-    and modifiers.adjective_stem(word.lower_ascii()) is not none
-    and before.last_items(reach).any(other => modifiers.genders(other.key) is not none)
+fn may_need_no_mark(word: Str, gap: Gap, before: [Word]) -> Bool {
+  is_adjectival = is_capitalized(word) and modifiers.adjective_stem(word.lower_ascii()) is not none
+  if not is_adjectival or gap != :space { return false }
+  for other in reverse before.last_items(reach) {
+    if modifiers.genders(other.key) is not none { return true }
+    is_noun = is_capitalized(other.text) and not is_all_capitals(other.text)
+    if is_noun or other.starts_sentence() or modifiers.determiner(other.key) is not none { break }
+  }
+
+  false
 }
 
 // Tests whether a word goes on in the text after it, as in "<b>Bürger*innen</b>büro".
