@@ -26,7 +26,7 @@ check slash 'Lehrer/innen'
 for piece in '„' '"' '` `` ' '<a' '<q>' '](' '*' 'A*in' 'Nette*r ' 'der*die ' '„Lehrer*in“ ' \
   '# `a\n' '> a\n# b\n' '&#' '&quot;' '`Gesetz` ' 'Gesetz<b>' \
   '[' '[a]' '](a "' ']( <' ' <!--' '<a b="' '<q></pre>' 'a“\n\n' '>>' '- ' '[^a]: ' 'Gesetz-e-' 'e-' \
-  'A*in](' '](a (' '](a (b)' 'aber ' ', um '; do
+  'A*in](' '](a (' '](a (b)' 'aber ' ', um ' '1' 'Gesetz1-' 'A*in1' 'A\\*in.' '¹'; do
   awk -v text="$piece" 'BEGIN { for (i = 0; i < 200000; i++) printf "%s", text }' > in
   code=0
   timeout 60 "$PROGRAM" --words words --titles titles --style pair in > out 2> err || code=$?
