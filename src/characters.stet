@@ -27,6 +27,8 @@ pub fn is_word_char(c: Char) -> Bool {
   unicode.is_letter(c) or c.is_digit() or c is '\u{ad}' | '\u{300}'..='\u{36f}'
 }
 
+pub fn is_raised_digit(c: Char) -> Bool { c is '⁰' | '¹' | '²' | '³' | '⁴'..='⁹' }
+
 pub fn is_white(c: Char) -> Bool { c.is_space() or unicode.category(c) == :space_separator }
 
 pub fn is_capitalized(word: Str) -> Bool { char_at(word, 0) is some(c) and unicode.is_upper(c) }

@@ -1,7 +1,9 @@
 // Finds the text between quotation marks. Where the marks don't pair up, it errs toward protecting
 // too much, and calls that stretch doubtful.
 import unicode
-import ./characters { char_at, last_char, end_of_paragraph, is_white, is_word_char, skip_while }
+import ./characters {
+  char_at, last_char, end_of_paragraph, is_raised_digit, is_white, is_word_char, skip_while,
+}
 import ./shields { Shield, Stretch, stretch }
 import ./words { Word }
 
@@ -125,12 +127,15 @@ const unseen_marks = ascii_set("*_\\")
 // This also goes past a footnote's number, so that the mark after one isn't taken for an inch sign.
 fn last_seen(text: Str, all_words: [Word]) -> Char? {
   seen = text.trim_end_chars(unseen_marks)
+  last = try last_char(seen)
+  if not (last.is_digit() or is_raised_digit(last)) { return last }
+
   count = all_words.partition_point(word => word.span.end <= seen.size)
   if all_words[..count].last() is some(word) and word.end_of_footnote() == seen.size {
     return last_char(word.source)
   }
 
-  last_char(seen)
+  last
 }
 
 fn Pairing.close(

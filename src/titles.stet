@@ -89,6 +89,7 @@ fn furthest_end(pieces: [Piece], start: Size) -> Size {
 
 // What was taken for a footnote's number may be a title's own, as in "Programm Schüler*innen2030".
 fn with_digits(word: Word) -> Text {
+  if word.footnote.is_empty() { return word.key }
   number = word.footnote.trim_start_chars("*")
   word.key + number[..number.bytes.skip(0, digits)]
 }

@@ -2,8 +2,8 @@
 // its word here, so that it's never taken for emphasis. Any other stays in the gap between words.
 import unicode
 import ./characters {
-  Span, char_at, digits, follows_heading, is_all_capitals, is_capitalized, is_white, is_word_char,
-  skip_while, soft_hyphen,
+  Span, char_at, digits, follows_heading, is_all_capitals, is_capitalized, is_raised_digit,
+  is_white, is_word_char, skip_while, soft_hyphen,
 }
 import ./modifiers
 import ./shields { Shield }
@@ -89,9 +89,10 @@ pub fn read_word(text: Str, start: Size, gap: Gap, before: [Word]) -> Word {
   if read_contraction(text, start) is some(both) { (spelling, end) = both }
   loop {
     mark_end = end_of_mark(text, end)
+    if mark_end == end { break }
     part_end = mark_end + without_number(text[mark_end..end_of_letters(text, mark_end)]).size
     part = normalized(text[mark_end..part_end])
-    if mark_end == end or part.is_empty() { break }
+    if part.is_empty() { break }
     mark = text[end..mark_end]
     is_mark = marks.has(mark)
     if not (is_noun_ending(part) or (is_mark and is_gender_pair(spelling, part))) { break }
@@ -138,7 +139,7 @@ fn without_number(word: Str) -> Str {
 fn read_footnote(after: Str) -> Str {
   start = after.bytes.skip(0, "*")
   plain_end = after.bytes.skip(start, digits)
-  end = skip_while(after, plain_end, c => c is '⁰' | '¹' | '²' | '³' | '⁴'..='⁹')
+  end = skip_while(after, plain_end, c => is_raised_digit(c))
   if end > start and end_of_letters(after, start) == plain_end { after[..end] } else { "" }
 }
 
