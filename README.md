@@ -114,6 +114,8 @@ Read the result before you publish it.
   already in the house style. Any other address is unchanged and isn't listed, such as one with `://`
   or `@`. So a missing space still hides the forms in `Ärzt*innen/Lehrer*innen.und` and
   `**Lehrer*innen**.und`.
-- Apart from that, a star in an address, such as `amt.example/Lehrer*innen`, is treated as one in
-  code. It isn't escaped or listed, and doesn't count as a partner for a quoted star, though some
-  kinds of Markdown take it for emphasis.
+- A file's name is known by its extension. One that has a space, as in `Lehrer*innen neu.pdf`, or
+  whose extension is missing or a single letter, is read as prose. Put such a name in backticks.
+- Apart from that listing, a star in an address, such as `amt.example/Lehrer*innen`, is treated as
+  one in code. It isn't escaped or listed, and doesn't count as a partner for a quoted star, though
+  some kinds of Markdown take it for emphasis.
