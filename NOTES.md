@@ -1,25 +1,31 @@
 # Notes
 
 ## Open questions about the spec
-- Is it right that a raised footnote number no longer has a say either? Plain digits are to be read
-  as raised ones were, but those hid the words after them from the noun, against rules 2 and 8, so
-  "mit Bürger\*innen¹ betreffenden Fragen" got a dative. Now both are read as if there were no
-  number, so "für Bürger\*innen¹ geltende Regeln" is listed, as it is without one.
-- Should "Lehrer\*innen1.und" be listed? With a raised digit it's rewritten, but it could be a file's
-  name, as "Lehrer\*innen2024.pdf" is. So it's left and listed, as it is with no number.
+- Should an own wording be unused if it could damage emphasis, though it has only allowed
+  characters? "Kinder (alle)" in "\*\*Schüler\*innen\*\*1" would keep the bold from closing, and
+  "1. Klassen" at the start of a line would split an emphasis around it. Rule 11 comes first, so
+  both are reported as unused.
+- Is a star that nothing else closes the editor's emphasis? In "\*Lehrer\*innen" it's taken to be,
+  so that phrase has only `keep`, as do the later ones with a bare star in its paragraph.
 
 ## What must always hold
 1. A quotation or a protected legal title comes out exactly as it went in, whatever footnote numbers
    it carries.
-2. A phrase isn't changed if its case or number is open and the choice would affect its spelling.
+2. A phrase isn't changed if its case or number is open and the choice would affect its spelling,
+   unless the editor has ticked a box for it.
 3. A phrase that's left for review is listed, with a wording for each way of reading it.
 4. A star within a recognized word never opens emphasis, and real emphasis is never damaged.
-5. Nothing changes but the words of the phrases that are rewritten.
+5. Nothing changes but the words of the phrases that are rewritten or ticked. An own wording also
+   replaces what's between its phrase's words.
 6. A phrase is worded or listed the same whether or not a blank line follows the heading above it.
    Rule 1 comes first, so a heading doesn't end a quotation.
 7. No word of a heading changes because of the line under it.
 8. A footnote's number never changes how a noun is worded, and is never lost or repeated.
 9. No address or file name is ever changed.
+10. A tick changes only the phrase whose context it names. Every uncertain phrase without a used
+    tick is still left and listed.
+11. No sheet can change a quotation, a protected title or an address, or damage emphasis.
+12. A fresh sheet with no ticks gives the same text, list and exit code as no sheet.
 
 ## Other rules
 - A star that the command writes is escaped. One in text that has to stay unchanged stays bare,
@@ -32,6 +38,8 @@
 - A footnote's number may also follow a noun's closing stars, a marked article or pronoun, or the
   noun of "der\*die Vorsitzende". It ends a phrase, so "jede\*r1 Lehrer\*in" isn't reworded. Digits
   within a compound or after its hyphen belong to it. The list leaves the number out.
+- A phrase is read as if it had no footnote's number, plain or raised, so "für Bürger\*innen¹ geltende
+  Regeln" is listed. "Lehrer\*innen1.und" is listed as a possible address, but not with a raised digit.
 - A word that looks like an inclusive form but isn't in the word list is listed, with a guess.
 - A phrase that's already spelled as every suggestion would spell it isn't listed.
 - The case comes from the noun's spelling, its determiner and adjectives, and a preposition right
@@ -79,3 +87,18 @@
   address in a quotation or a title, or right after an "@", isn't listed.
 - Indented text is prose, and not code. Code in backticks and tags don't go past a heading's end.
 - A rewritten word loses its soft hyphens, and is written in Unicode's composed form.
+- A context leaves out the text's byte order mark. Its characters are counted as a column's are, and
+  a no-break space counts as white space.
+- Only phrases that would be listed without choices are matched with entries. An entry with no tick
+  counts among those with the same context, and is never reported.
+- A sheet's style may come after blank and `#` lines. No other line may be indented, and a box needs
+  a space before its wording. An empty box with no tick is ignored.
+- A star may close emphasis if it's part of an unusual mark, as in "\*\*Ärzt\*\*innen", if it's in an
+  adjective with no noun within a single star's emphasis, or if such an emphasis is never closed.
+  An underscore beside a mark counts too, but not the one in "Lehrer\_innen". A phrase also has only
+  `keep` if a suggestion could damage emphasis. `--plain` changes none of that.
+- A line break between a phrase's words isn't markup, so an own wording replaces it. Anything there
+  but white space and ordinary punctuation is, and so are a list's dash and a footnote's number.
+- An own wording's spaces have to be plain ones. It's written and carried over as it's typed, apart
+  from the spaces around it and, in the text, its stars' backslashes.
+- Unused ticks are reported after the list, in the sheet's order.
