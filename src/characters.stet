@@ -72,7 +72,10 @@ pub fn end_of_paragraph_or_heading(text: Str, at: Size) -> Size {
 // Tests whether the line under a heading starts at `at`.
 pub fn follows_heading(text: [u8], at: Size) -> Bool {
   before = text[..at].strip_suffix("\n") else return false
-  line = before.cut_last('\n').1 else before.strip_prefix("\u{feff}") else before
+  is_heading(before.cut_last('\n').1 else before.strip_prefix("\u{feff}") else before)
+}
+
+pub fn is_heading(line: [u8]) -> Bool {
   indent = line.skip(0, " ")
   marks_end = line.skip(indent, "#")
   indent <= 3 and 1 <= marks_end - indent <= 6 and line.get(marks_end) is some(' ' | '\t')
