@@ -34,7 +34,13 @@ pub fn rewrite(text: Str, rules: HouseRules) -> Rewritten {
     lists_reviewed(analysis.words, analysis.rulings, result.notices, rules)
   }
 
-  analysis = analyze(text, rules)
+  write(text, analyze(text, rules), rules)
+}
+
+// Carries out the rulings.
+pub fn write(text: Str, analysis: Analysis, rules: HouseRules) -> Rewritten {
+  proved require is_consistent(analysis) and analysis.protection.size == text.size
+
   var draft = make_draft(analysis, rules)
   if rules.escapes_stars {
     unsafe_stars = stars.find_unsafe(text, draft.changes, analysis.protection)

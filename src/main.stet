@@ -3,8 +3,10 @@
 import cli
 import io
 import system
+import ./choices
 import ./document { HouseRules }
 import ./report
+import ./sheets
 import ./styles { Style }
 import ./titles
 import ./word_list { WordList }
@@ -16,6 +18,7 @@ data Options {
   style: Style,           // the style to write
   titles: cli.File?,      // the legal titles to leave as they are, one on each line
   plain: Bool,            // the text isn't Markdown, so write * and not \*
+  ask: Bool,              // print a sheet of the phrases to review, in place of the text
 }
 
 Options is cli.Cli {
@@ -47,13 +50,24 @@ fn run(options: Options) -> u8 {
 
   name = options.file?.text() else "-"
   text = read_text(options.file?.path(), name)
-  rewritten = document.rewrite(text, rules)
-  io.with_stdout(add => add(rewritten.text)) catch e {
+  if not options.ask {
+    rewritten = document.rewrite(text, rules)
+    return finish(rewritten.text, report.format(name, text, rewritten.notices))
+  }
+
+  reviewed = choices.review(text, rules)
+  sheet = sheets.format(options.style, reviewed.questions)
+  finish(sheet, report.format(name, text, reviewed.rewritten.notices))
+}
+
+// Prints the output and what's left to review, and returns the exit code.
+fn finish(output: [u8], to_review: Str) -> u8 {
+  io.with_stdout(add => add(output)) catch e {
     fail Failure.write_failed("the output is incomplete: {e.text()}")
   }
 
-  if rewritten.notices.is_empty() { return 0 }
-  io.print_error(report.format(name, text, rewritten.notices).trim_end())
+  if to_review.is_empty() { return 0 }
+  io.print_error(to_review.trim_end())
   1
 }
 

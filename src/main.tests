@@ -64,3 +64,16 @@ test "a reader that goes away ends the tool with 141" with scenarios {
     expect process.wait_for_exit(1m) == 141
   })
 }
+
+test "--ask prints a sheet in place of the text, and changes nothing else" with scenarios {
+  with_tool(() => {
+    text = "Ärzt*in\nÜber Maler*innen"
+    expect run_command("-w words -s colon --ask", input: text) == CommandResult {
+      ..run_command("-w words -s colon", input: text),
+      stdout: "style: colon\n\n@ Ärzt*in Über \{Maler*innen}\n# the noun isn't in the word list\n"
+        + "[ ] Maler:innen\n[ ] keep\n",
+    }
+
+    expect run_command("-w words -s star --ask in") == CommandResult { stdout: "style: star\n" }
+  })
+}

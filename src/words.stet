@@ -40,6 +40,11 @@ pub fn Word.separator(self) -> Str {
   if @gap == :comma { ", " } else { " " }
 }
 
+// Returns what goes from the first word to the last, without a footnote's number after it.
+pub fn span_of(phrase: [Word]) -> Span {
+  Span { start: phrase[0].span.start, end: phrase[phrase.size - 1].span.end }
+}
+
 const marks = ["*", "\\*", ":", "/", "/-"]
 const emphasis_marks = ascii_set("*_~[]")
 

@@ -1,0 +1,65 @@
+import ./samples
+import ./styles { Style }
+import ./titles
+
+fn rules_for(style: Style, escapes_stars: Bool = true) -> HouseRules {
+  HouseRules { words: samples.list(), titles: titles.parse(samples.title), style, escapes_stars }
+}
+
+fn ask(text: Str, style: Style) -> Text {
+  sheets.format(style, review(text, rules_for(style)).questions)
+}
+
+test "each listed phrase gets an entry, with a box for each suggestion" {
+  text = "# Hilfe für Lehrer*innen\nBürger*innen1 können ab dem 1. März\nklagen. "
+    + "Wir helfen **Lehrer*innen** gern.\n\nDie Datei heißt Lehrer*innen.pdf\n"
+  expect ask(text, :pair).trim_end() == """
+    style: pair
+
+    @ \{Bürger*innen}1 können ab dem 1. März klagen.
+    # the case can't be settled
+    [ ] Bürgerinnen und Bürger
+    [ ] Bürgerinnen und Bürgern
+    [ ] keep
+
+    @ Wir helfen **\{Lehrer*innen}** gern.
+    # the case can't be settled
+    [ ] Lehrerinnen und Lehrer
+    [ ] Lehrerinnen und Lehrern
+    [ ] keep
+
+    @ Die Datei heißt \{Lehrer*innen}.pdf
+    # this may be part of an address, or a space may be missing after it
+    [ ] keep
+    """
+}
+
+test "a phrase that isn't listed gets none" {
+  expect ask(each("", "für Ärzt*innen", "Maler:innen", "„Ärzt*innen“"), :colon) == "style: colon\n"
+}
+
+test "the braces take in the whole phrase, and the suggestions are spelled as in the list" {
+  expect ask("Ja, die *neue*\nMaler:in¹", :star).lines()[2..4]
+    == ["@ Ja, \{die *neue* Maler:in}¹", "# the noun isn't in the word list"]
+  expect ask("Maler:innen", :star).ends_with("\n[ ] Maler\\*innen\n[ ] keep\n")
+}
+
+// Each has one listed phrase, which no sheet may change.
+const untouchable = [
+  "„Wir sind Lehrer*innen“ *so*",
+  "> Wir sind Lehrer*innen *so*",
+  "{samples.title} *so*",
+  "„Wir danken den Lehrer*innen",
+  "„jede*r darf",
+  "Start › Lehrer*innen › so",
+  "den neuen Lehrer*innen.pdf",
+  "[Lehrer*innen]\n\n[Lehrer*innen]: /a",
+]
+
+test "a phrase that may be protected has only the box keep" {
+  [question] = review(each(untouchable), rules_for(each(Style.all))).questions else {
+    panic("one phrase is listed")
+  }
+
+  expect question.suggestions.is_empty()
+}
