@@ -2,6 +2,7 @@
 import ./analyzer { Analysis, analyze }
 import ./contexts
 import ./document { HouseRules, Rewritten }
+import ./emphasis { Emphasis }
 import ./report { Notice }
 import ./sheets { Question }
 import ./words { Word, span_of }
@@ -12,12 +13,17 @@ pub fn review(text: Str, rules: HouseRules) -> Reviewed {
   analysis = analyze(text, rules)
   rewritten = document.write(text, analysis, rules)
   sentences = contexts.find_sentences(text)
+  marks = emphasis.find(text, analysis)
   questions = rewritten.notices.map(notice => {
     phrase = listed_words(analysis, notice)
     Question {
       context: sentences.context(span_of(phrase)),
       doubt: notice.doubt,
-      suggestions: if must_stay(phrase) { [] } else { notice.proposals.map(next => next.text) },
+      suggestions: if must_stay(phrase, marks) {
+        []
+      } else {
+        notice.proposals.map(next => next.text)
+      },
     }
   })
 
@@ -34,4 +40,6 @@ fn listed_words(analysis: Analysis, notice: Notice) -> [Word] {
 }
 
 // Such a phrase stays byte for byte, whatever is ticked.
-fn must_stay(phrase: [Word]) -> Bool { phrase.any(word => word.shield != :open) }
+fn must_stay(phrase: [Word], marks: Emphasis) -> Bool {
+  phrase.any(word => word.shield != :open or marks.may_use(word))
+}

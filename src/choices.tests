@@ -63,3 +63,59 @@ test "a phrase that may be protected has only the box keep" {
 
   expect question.suggestions.is_empty()
 }
+
+// Returns, for each entry, whether it has a box for any suggestion.
+fn offers(text: Str) -> List<Bool> {
+  rules = rules_for(:pair, escapes_stars: each(true, false))
+  review(text, rules).questions.map(question => not question.suggestions.is_empty())
+}
+
+// Each has one listed phrase, with a mark that may belong to emphasis.
+const entangled = [
+  "*Lehrer:in*nen",
+  "**Lehrer**innen",
+  "**Ärzt***innen",
+  "*Lehrer*:innen",
+  "Lehrer:**innen**",
+  "_Lehrer_:innen",
+  "__Lehrer__innen",
+  "die *neue*n Regeln",
+  "*die\nneue*n Regeln für Frauen*",
+  "***neue*n Regeln**",
+  "*Jede*r darf",
+  "\u{feff}*Lehrer*innen",
+  "*Wir helfen **heute** Lehrer*innen",
+]
+
+test "so has one whose star may close emphasis" { expect offers(each(entangled)) == [false] }
+
+test "that leaves the phrases after it alone" {
+  expect offers("{each("*Lehrer:in*nen", "*Neue:r* *neue*n", "**Ärzt**innen")}. Bürger*innen")
+      .last()
+    == true
+  expect offers("*Lehrer*innen{each("\n\n", " und ")}Bürger:innen") == [false, true]
+}
+
+test "any other star has no emphasis to close" {
+  text = each(
+    "*Lehrer*innen*",
+    "**Lehrer*innen**1",
+    "*Wir helfen **Lehrer*innen** gern*",
+    "*so* Lehrer*innen*",
+    "**Jede*r** darf",
+    "*Jede*r darf*",
+    "*Ein*e nette*r Maler*in*",
+    "nette*r",
+    "**nette*r**",
+    "* Lehrer*innen",
+    "2*3 Lehrer*innen",
+    "`*so` \\*so Lehrer*innen",
+    "*so\n\nLehrer*innen",
+    "# *so\nLehrer*innen",
+    "*Lehrer\\*innen",
+    "Lehrer_innen",
+    "*Lehrer\\_innen*",
+    "lehrer*innen",
+  )
+  expect offers(text) == [true]
+}

@@ -64,8 +64,17 @@ pub fn find_unsafe(text: Str, changes: [Edit], shields: [Shield]) -> Set<Size> {
   found
 }
 
+pub fn count_bare(word: Str) -> Size {
+  var count: Size = 0
+  for at, byte in word.bytes {
+    if byte == '*' and not is_escaped(word, at) { count += 1 }
+  }
+
+  count
+}
+
 // Of two backslashes, the first escapes the second.
-fn is_escaped(text: Str, at: Size) -> Bool {
+pub fn is_escaped(text: Str, at: Size) -> Bool {
   backslashes = at - text.bytes[..at].trim_end_chars("\\").size
   backslashes % 2 == 1
 }
