@@ -18,3 +18,61 @@ pub fn format(style: Style, questions: [Question]) -> Text {
 }
 
 fn style_line(style: Style) -> Text { "style: {style.name}" }
+
+pub data Tick { line_number: Int, wording: Text }
+
+pub data Entry { context: Text, tick: Tick? }
+
+pub table Problem | message: Str {
+  not_utf8        | "the line isn't UTF-8"
+  no_style        | "the sheet has to begin with its style"
+  other_style     | "the sheet's style isn't the one given by --style"
+  second_tick     | "this entry already has a tick"
+  empty_tick      | "the ticked box is empty"
+  no_entry        | "a box has to come after an entry's @ line"
+  unknown_line    | "expected an @ line, a box such as [ ] or [x], or a # line"
+}
+
+pub data BadLine { line_number: Int, problem: Problem }
+
+// The entries are in the sheet's order. Boxes with no tick are left out.
+pub fn parse(sheet: [u8], style: Style) -> List<Entry> {
+  var entries = List<Entry>(), has_style = false
+  for index, bytes in (sheet.strip_prefix("\u{feff}") else sheet).split('\n').list() {
+    line_number = index + 1
+    line = bytes.trim_end().utf8() else fail BadLine { line_number, problem: :not_utf8 }
+    if line.is_empty() or line.starts_with("#") { continue }
+
+    if has_style {
+      read_line(edit entries, line, line_number) catch problem {
+        fail BadLine { line_number, problem }
+      }
+    } else if line == style_line(style) {
+      has_style = true
+    } else {
+      fail BadLine {
+        line_number,
+        problem: if line.starts_with("style: ") { :other_style } else { :no_style },
+      }
+    }
+  }
+
+  if not has_style { fail BadLine { line_number: 1, problem: :no_style } }
+  entries
+}
+
+fn read_line(edit entries: List<Entry>, line: Str, line_number: Int) {
+  if line.strip_prefix("@ ") is some(context) { return entries.push(Entry { context, tick: none }) }
+
+  box = line.first_chars("[ ]".size)
+  rest = line[box.size..]
+  if box is not "[ ]" | "[x]" | "[X]" or not (rest.is_empty() or rest.starts_with(" ")) {
+    fail Problem.unknown_line
+  }
+
+  edit entry = entries.last() else fail Problem.no_entry
+  if box == "[ ]" { return }
+  if rest.is_empty() { fail Problem.empty_tick }
+  if entry.tick is not none { fail Problem.second_tick }
+  entry.tick = Tick { line_number, wording: rest.trim_start() }
+}
