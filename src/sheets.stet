@@ -76,3 +76,39 @@ fn read_line(edit entries: List<Entry>, line: Str, line_number: Int) {
   if entry.tick is not none { fail Problem.second_tick }
   entry.tick = Tick { line_number, wording: rest.trim_start() }
 }
+
+pub table Reason | message: Str {
+  no_phrase      | "no listed phrase has this context"
+  other_count    | "the sheet and the text don't have this context equally often"
+}
+
+pub data UnusedTick { line_number: Int, reason: Reason }
+
+// `ticks` has an item for each listed phrase.
+pub data Assignment { ticks: List<Tick?>, unused: List<UnusedTick> }
+
+// Gives each tick to the phrase that it belongs to, if that's certain.
+pub fn assign(entries: [Entry], contexts: [Text]) -> Assignment {
+  phrases_by_context = positions_of(contexts)
+  var ticks = List<Tick?>.filled(contexts.size, none), unused = List<UnusedTick>()
+  for context, group in positions_of(entries.map(entry => entry.context)) {
+    phrases = phrases_by_context.get(context) else []
+    for i, at in group {
+      tick = entries[at].tick else continue
+      if phrases.size == group.size {
+        ticks[phrases[i]] = tick
+      } else {
+        reason: Reason = if phrases.is_empty() { :no_phrase } else { :other_count }
+        unused.push(UnusedTick { line_number: tick.line_number, reason })
+      }
+    }
+  }
+
+  Assignment { ticks, unused }
+}
+
+fn positions_of(contexts: [Text]) -> Map<Text, List<Size>> {
+  var positions = Map<Text, List<Size>>()
+  for at, context in contexts { positions.get_or_insert(context, []).push(at) }
+  positions
+}

@@ -64,3 +64,39 @@ test "so is any other line" {
 test "any bytes are read or refused without a panic" (lines: List<u8>) {
   expect refusal(concat(["style: pair\n@ \{a}\n", lines]))?.line_number is none | some(3..)
 }
+
+type Context = a | b | c
+
+test "entries go to the phrases with their context in order, if there are as many of each" (
+  boxes: List<(Context, Bool)>,
+  phrases: List<Context>,
+  is_revised: Bool,
+) {
+  entries = List.filled_by(boxes.size, i => {
+    (context, is_ticked) = boxes[i]
+    Entry {
+      context: context.name,
+      tick: if is_ticked { Tick { line_number: i, wording: keep } } else { none },
+    }
+  })
+
+  contexts = if is_revised { phrases } else { boxes.reversed().map(box => box.0) }
+  assignment = assign(entries, contexts.map(context => "{context.name}"))
+  for i, (context, is_ticked) in boxes {
+    found = contexts.count(other => other == context)
+    if not is_ticked { continue }
+    if found != boxes.count(box => box.0 == context) {
+      reason: Reason = if found == 0 { :no_phrase } else { :other_count }
+      expect assignment.unused.has(UnusedTick { line_number: i, reason })
+      continue
+    }
+
+    at = assignment.ticks.find(entries[i].tick) else panic("the tick has a phrase")
+    expect contexts[at] == context
+    expect contexts[..at].count(other => other == context)
+      == boxes[..i].count(box => box.0 == context)
+  }
+
+  expect assignment.ticks.count(tick => tick is not none) + assignment.unused.size
+    == boxes.count(box => box.1)
+}
