@@ -1,45 +1,101 @@
-// Asks the editor about each listed phrase.
+// Asks the editor about each listed phrase, and carries out the ticks that can be used.
 import ./analyzer { Analysis, analyze }
 import ./contexts
-import ./document { HouseRules, Rewritten }
+import ./decisions { Suggestion }
+import ./document { Chosen, HouseRules, Rewritten }
+import ./edits { Edit }
 import ./emphasis { Emphasis }
 import ./report { Notice }
-import ./sheets { Question }
+import ./sheets { Answer, Entry, Question, Reason, UnusedTick }
+import ./stars
 import ./words { Word, span_of }
 
-pub data Reviewed { rewritten: Rewritten, questions: List<Question> }
+pub data Reviewed { rewritten: Rewritten, questions: List<Question>, unused: List<UnusedTick> }
 
-pub fn review(text: Str, rules: HouseRules) -> Reviewed {
+// A listed phrase, from the word at `start` to before the one at `end`. It has no suggestions if it
+// has to stay byte for byte.
+data Listed { start: Size, end: Size, suggestions: List<Suggestion> }
+
+pub fn review(text: Str, rules: HouseRules, entries: [Entry]) -> Reviewed {
   analysis = analyze(text, rules)
-  rewritten = document.write(text, analysis, rules)
-  sentences = contexts.find_sentences(text)
+  unanswered = document.write(text, analysis, Chosen(), rules)
   marks = emphasis.find(text, analysis)
-  questions = rewritten.notices.map(notice => {
-    phrase = listed_words(analysis, notice)
-    Question {
-      context: sentences.context(span_of(phrase)),
-      doubt: notice.doubt,
-      suggestions: if must_stay(phrase, marks) {
-        []
-      } else {
-        notice.proposals.map(next => next.text)
-      },
-    }
-  })
+  all_listed = unanswered.notices.map(notice => find_listed(analysis, notice, marks))
+  sentences = contexts.find_sentences(text)
+  all_contexts =
+    all_listed.map(listed => sentences.context(span_of(analysis.words[listed.start..listed.end])))
+  assignment = sheets.assign(entries, all_contexts)
 
-  Reviewed { rewritten, questions }
+  var questions = List<Question>(), chosen = Chosen(), unused = take assignment.unused
+  for i, listed in all_listed {
+    notice = unanswered.notices[i]
+    offered = if listed.suggestions.is_empty() {
+      []
+    } else {
+      notice.proposals.map(next => next.text)
+    }
+
+    questions.push(Question { context: all_contexts[i], doubt: notice.doubt, suggestions: offered })
+    tick = assignment.ticks[i] else continue
+    answer = read_answer(tick.wording, offered) catch reason {
+      unused.push(UnusedTick { line_number: tick.line_number, reason })
+      continue
+    }
+
+    chosen[listed.start] =
+      edits_for(answer, analysis.words[listed.start..listed.end], listed.suggestions, rules)
+  }
+
+  unused.sort_by_int(tick => tick.line_number)
+  rewritten = if chosen.is_empty() {
+    unanswered
+  } else {
+    document.write(text, analysis, chosen, rules)
+  }
+
+  Reviewed { rewritten, questions, unused }
 }
 
-fn listed_words(analysis: Analysis, notice: Notice) -> [Word] {
+fn find_listed(analysis: Analysis, notice: Notice, marks: Emphasis) -> Listed {
   start = analysis.words.partition_point(word => word.span.start < notice.at)
+  ruling = analysis.rulings.get(analysis.rulings.partition_point(next => next.start < start))
+  if ruling is some(found) and found.start == start and found.decision is :review(_, suggestions) {
+    phrase = analysis.words[start..found.end]
+    must_stay = phrase.any(word => word.shield != :open or marks.may_use(word))
+    return Listed { start, end: found.end, suggestions: if must_stay { [] } else { suggestions } }
+  }
 
   // A quoted star is one word, and has no ruling.
-  if notice.doubt == :bare_star { return analysis.words[start..start + 1] }
-  ruling = analysis.rulings[analysis.rulings.partition_point(next => next.start < start)]
-  analysis.words[start..ruling.end]
+  Listed { start, end: start + 1, suggestions: [] }
 }
 
-// Such a phrase stays byte for byte, whatever is ticked.
-fn must_stay(phrase: [Word], marks: Emphasis) -> Bool {
-  phrase.any(word => word.shield != :open or marks.may_use(word))
+fn read_answer(wording: Str, offered: [Text]) -> Answer {
+  if wording == sheets.keep { return :keep }
+  if offered.is_empty() { fail Reason.must_stay }
+
+  meant = stars.unescape(wording)
+  :suggestion(
+    offered.find_where(next => stars.unescape(next) == meant) else fail Reason.not_suggested
+  )
+}
+
+fn edits_for(
+  answer: Answer,
+  phrase: [Word],
+  suggestions: [Suggestion],
+  rules: HouseRules,
+) -> List<Edit> {
+  var changes = List<Edit>()
+  if suggestions.is_empty() { return changes }
+
+  match answer {
+    :suggestion(at) => document.reword(edit changes, phrase, suggestions[at].wording, rules)
+    :keep => for word in phrase {
+      if rules.escapes_stars and stars.count_bare(word.source) > 0 {
+        changes.push(Edit { span: word.span, text: stars.escape_bare(word.source) })
+      }
+    }
+  }
+
+  changes
 }

@@ -7,7 +7,7 @@ fn rules_for(style: Style, escapes_stars: Bool = true) -> HouseRules {
 }
 
 fn ask(text: Str, style: Style) -> Text {
-  sheets.format(style, review(text, rules_for(style)).questions)
+  sheets.format(style, review(text, rules_for(style), []).questions)
 }
 
 test "each listed phrase gets an entry, with a box for each suggestion" {
@@ -45,7 +45,7 @@ test "the braces take in the whole phrase, and the suggestions are spelled as in
 }
 
 // Each has one listed phrase, which no sheet may change.
-const untouchable = [
+const untouchable: List<Text> = [
   "„Wir sind Lehrer*innen“ *so*",
   "> Wir sind Lehrer*innen *so*",
   "{samples.title} *so*",
@@ -57,7 +57,7 @@ const untouchable = [
 ]
 
 test "a phrase that may be protected has only the box keep" {
-  [question] = review(each(untouchable), rules_for(each(Style.all))).questions else {
+  [question] = review(each(untouchable), rules_for(each(Style.all)), []).questions else {
     panic("one phrase is listed")
   }
 
@@ -67,11 +67,11 @@ test "a phrase that may be protected has only the box keep" {
 // Returns, for each entry, whether it has a box for any suggestion.
 fn offers(text: Str) -> List<Bool> {
   rules = rules_for(:pair, escapes_stars: each(true, false))
-  review(text, rules).questions.map(question => not question.suggestions.is_empty())
+  review(text, rules, []).questions.map(question => not question.suggestions.is_empty())
 }
 
 // Each has one listed phrase, with a mark that may belong to emphasis.
-const entangled = [
+const entangled: List<Text> = [
   "*Lehrer:in*nen",
   "**Lehrer**innen",
   "**Ärzt***innen",
@@ -118,4 +118,71 @@ test "any other star has no emphasis to close" {
     "lehrer*innen",
   )
   expect offers(text) == [true]
+}
+
+// What a run gives: its text, the phrases that are still listed, and why any tick was unused.
+data Outcome { text: Text, listed: List<Text> = [], unused: List<Reason> = [] }
+
+// Ticks a wording in each entry of a fresh sheet, in order. An empty one stands for no tick.
+fn choose(text: Str, wordings: [Str], style: Style = :pair, escapes_stars: Bool = true) -> Outcome {
+  rules = rules_for(style, escapes_stars)
+  questions = review(text, rules, []).questions
+  expect questions.size == wordings.size
+
+  entries = List.filled_by(questions.size, i => {
+    tick = sheets.Tick { line_number: i, wording: wordings[i] }
+    Entry { context: questions[i].context, tick: if wordings[i].is_empty() { none } else { tick } }
+  })
+
+  reviewed = review(text, rules, entries)
+  Outcome {
+    text: reviewed.rewritten.text.utf8() else panic("the output is UTF-8"),
+    listed: reviewed.rewritten.notices.map(notice => notice.phrase),
+    unused: reviewed.unused.map(tick => tick.reason),
+  }
+}
+
+test "a ticked suggestion keeps emphasis, line breaks and footnote numbers" {
+  text = "Wir danken den *neuen*\n**Bürger*innen**1 und Ärzt*innen mit Lehrer*innen."
+  expect choose(text, ["den neuen Bürgerinnen und Bürgern", ""], :neutral) == Outcome {
+    text: "Wir danken den *neuen*\n**Bürgerinnen und Bürgern**1 und Ärzt*innen mit Lehrkräften.",
+    listed: ["Ärzt*innen"],
+  }
+}
+
+test "its stars get their backslash in Markdown, however the sheet has them" {
+  wording = each("den*die Ärzt*in", "den\\*die Ärzt\\*in", "den\\*die Ärzt*in")
+  expect choose("ist die *Ärzt:in*", [wording], :star).text == "ist den\\*die *Ärzt\\*in*"
+  expect choose("ist die *Ärzt:in*", [wording], :star, escapes_stars: false).text
+    == "ist den*die *Ärzt*in*"
+}
+
+test "keep leaves the spelling, apart from a backslash for each bare star" {
+  (phrase, kept) = each(
+    ("der*die *nette\\*r* Ma\u{ad}ler*in¹", "der\\*die *nette\\*r* Ma\u{ad}ler\\*in¹"),
+    ("Lehrer*in*nen", "Lehrer\\*in\\*nen"),
+    ("Bu\u{308}rger/-innen", "Bu\u{308}rger/-innen"),
+  )
+
+  keeps = review(phrase, rules_for(:pair), []).questions.map(_ => sheets.keep)
+  expect choose(phrase, keeps) == Outcome { text: kept }
+  expect choose(phrase, keeps, escapes_stars: false) == Outcome { text: phrase }
+}
+
+test "a phrase with only the box keep stays byte for byte, whatever is ticked" {
+  text = each(untouchable + entangled)
+  expect choose(text, ["keep"]) == Outcome { text }
+
+  [notice] = document.rewrite(text, rules_for(:pair)).notices else panic("one phrase is listed")
+  expect choose(text, [each(notice.proposals[0].text, "Kinder")])
+    == Outcome { text, listed: [notice.phrase], unused: [:must_stay] }
+}
+
+test "a quoted star is listed until the choices leave it no partner" {
+  text = "Bürger*innen und Ärzt*innen rufen: „Wir sind Lehrer*innen“"
+  wording = each("keep", "Bürgerinnen und Bürger")
+  expect choose(text, [wording, "", ""]).listed == ["Ärzt*innen", "Lehrer*innen"]
+  expect choose(text, [wording, "keep", ""]).listed == []
+  expect choose(text, [wording, "keep", "keep"]).unused == []
+  expect choose("„Ärzt*in“ „Lehrer*in“", ["keep", ""]).listed == ["Lehrer*in"]
 }

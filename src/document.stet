@@ -15,6 +15,9 @@ pub data HouseRules { words: WordList, titles: Titles, style: Style, escapes_sta
 
 pub data Rewritten { text: List<u8>, notices: List<Notice> }
 
+// The edits for each phrase whose tick is used, by the position of its first word among the words.
+pub type Chosen = Map<Size, List<Edit>>
+
 type Draft { changes: List<Edit> = [], notices: List<Notice> = [] }
 
 pub fn rewrite(text: Str, rules: HouseRules) -> Rewritten {
@@ -34,26 +37,27 @@ pub fn rewrite(text: Str, rules: HouseRules) -> Rewritten {
     lists_reviewed(analysis.words, analysis.rulings, result.notices, rules)
   }
 
-  write(text, analyze(text, rules), rules)
+  write(text, analyze(text, rules), Chosen(), rules)
 }
 
-// Carries out the rulings.
-pub fn write(text: Str, analysis: Analysis, rules: HouseRules) -> Rewritten {
+// Carries out the rulings and the editor's choices.
+pub fn write(text: Str, analysis: Analysis, chosen: Chosen, rules: HouseRules) -> Rewritten {
   proved require is_consistent(analysis) and analysis.protection.size == text.size
 
-  var draft = make_draft(analysis, rules)
+  var draft = make_draft(analysis, chosen, rules)
   if rules.escapes_stars {
     unsafe_stars = stars.find_unsafe(text, draft.changes, analysis.protection)
-    draft.notices.append(
-      analysis.words.filter_map(word => quoted_star(word, unsafe_stars, rules.words))
-    )
+    for i, word in analysis.words {
+      notice = quoted_star(word, unsafe_stars, rules.words) else continue
+      if not chosen.has(i) { draft.notices.push(notice) }
+    }
   }
 
   draft.notices.sort_by_int(notice => notice.at)
   Rewritten { text: edits.apply(text, draft.changes, analysis.protection), notices: draft.notices }
 }
 
-fn make_draft(analysis: Analysis, rules: HouseRules) -> Draft {
+fn make_draft(analysis: Analysis, chosen: Chosen, rules: HouseRules) -> Draft {
   proved require is_consistent(analysis)
   claim edits.fit(result.changes, analysis.protection)
   claim rewords_just(analysis.words, analysis.rulings, result.changes, rules)
@@ -67,7 +71,11 @@ fn make_draft(analysis: Analysis, rules: HouseRules) -> Draft {
     // The new edits come after all the earlier ones, since both words and rulings are in order.
     invariant edits.fit(draft.changes, analysis.protection)
 
-    draft.carry_out(analysis.words[ruling.start..ruling.end], ruling.decision, rules)
+    if ruling.decision is :review(_, _) and chosen.get(ruling.start) is some(changes) {
+      draft.changes.extend(changes)
+    } else {
+      draft.carry_out(analysis.words[ruling.start..ruling.end], ruling.decision, rules)
+    }
   }
 
   draft
@@ -96,10 +104,7 @@ fn Draft.carry_out(edit self, phrase: [Word], decision: Decision, rules: HouseRu
   }
 
   match decision {
-    :rewrite(wording) => for i, word in phrase {
-      text = rules.written(word, wording[i])
-      if text != word.source { @changes.push(Edit { span: word.span, text }) }
-    }
+    :rewrite(wording) => reword(edit @changes, phrase, wording, rules)
     :review(doubt, suggestions) => {
       original = source_line(phrase)
       proposals = suggestions.map(suggestion => {
@@ -116,13 +121,20 @@ fn Draft.carry_out(edit self, phrase: [Word], decision: Decision, rules: HouseRu
   }
 }
 
+pub fn reword(edit changes: List<Edit>, phrase: [Word], wording: [Text], rules: HouseRules) {
+  for i, word in phrase {
+    text = rules.written(word, wording[i])
+    if text != word.source { changes.push(Edit { span: word.span, text }) }
+  }
+}
+
 // A star in a quotation or a title can't be escaped here, so the writer is told about it.
 fn quoted_star(word: Word, unsafe_stars: Set<Size>, list: WordList) -> Notice? {
   if word.shield != :quoted or not word.is_marked() or word.has_odd_mark { return none }
   if not any at in word.span.start..word.span.end { unsafe_stars.has(at) } { return none }
   if nouns.recognize(word, list) is none and modifiers.genders(word.key) is none { return none }
 
-  proposal = Proposal { text: stars.escape(word.source.replace("\\*", "*")), readings: [] }
+  proposal = Proposal { text: stars.escape(stars.unescape(word.source)), readings: [] }
   Notice { at: word.span.start, phrase: word.source, doubt: :bare_star, proposals: [proposal] }
 }
 

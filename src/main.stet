@@ -6,7 +6,7 @@ import system
 import ./choices
 import ./document { HouseRules }
 import ./report
-import ./sheets
+import ./sheets { Entry }
 import ./styles { Style }
 import ./titles
 import ./word_list { WordList }
@@ -19,22 +19,37 @@ data Options {
   titles: cli.File?,      // the legal titles to leave as they are, one on each line
   plain: Bool,            // the text isn't Markdown, so write * and not \*
   ask: Bool,              // print a sheet of the phrases to review, in place of the text
+  choices: cli.File?,     // a sheet with the wordings that you've ticked
 }
 
 Options is cli.Cli {
-  file as "FILE", words as "-w --words LIST", style as "-s --style", titles as "-t --titles LIST"
+  file as "FILE",
+  words as "-w --words LIST",
+  style as "-s --style",
+  titles as "-t --titles LIST",
+  choices as "--choices SHEET"
 }
 
 type Failure = bad_input(Text) | write_failed(Text)
 
+fn read_bytes(path: Path?) -> List<u8> {
+  io.reader_or_stdin(path).read_all() catch e { fail Failure.bad_input("{e}") }
+}
+
 fn read_text(path: Path?, name: Str) -> Text {
-  bytes = io.reader_or_stdin(path).read_all() catch e { fail Failure.bad_input("{e}") }
-  bytes.into_text() else fail Failure.bad_input("{name}: the text isn't UTF-8")
+  read_bytes(path).into_text() else fail Failure.bad_input("{name}: the text isn't UTF-8")
 }
 
 fn read_word_list(file: cli.File) -> WordList {
   text = read_text(file.path(), file.text())
   word_list.parse(text) catch bad {
+    fail Failure.bad_input("{file.text()}:{bad.line_number}: {bad.problem.message}")
+  }
+}
+
+fn read_sheet(file: cli.File, style: Style) -> List<Entry> {
+  bytes = read_bytes(file.path())
+  sheets.parse(bytes, style) catch bad {
     fail Failure.bad_input("{file.text()}:{bad.line_number}: {bad.problem.message}")
   }
 }
@@ -48,16 +63,22 @@ fn run(options: Options) -> u8 {
     escapes_stars: not options.plain,
   }
 
+  entries = if options.choices is some(file) { read_sheet(file, options.style) } else { [] }
   name = options.file?.text() else "-"
   text = read_text(options.file?.path(), name)
-  if not options.ask {
+  if not options.ask and options.choices is none {
     rewritten = document.rewrite(text, rules)
     return finish(rewritten.text, report.format(name, text, rewritten.notices))
   }
 
-  reviewed = choices.review(text, rules)
-  sheet = sheets.format(options.style, reviewed.questions)
-  finish(sheet, report.format(name, text, reviewed.rewritten.notices))
+  reviewed = choices.review(text, rules, entries)
+  var to_review = report.format(name, text, reviewed.rewritten.notices)
+  if options.choices is some(file) {
+    to_review.add(sheets.format_unused(file.text(), reviewed.unused))
+  }
+
+  if not options.ask { return finish(reviewed.rewritten.text, to_review) }
+  finish(sheets.format(options.style, reviewed.questions), to_review)
 }
 
 // Prints the output and what's left to review, and returns the exit code.

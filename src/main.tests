@@ -77,3 +77,78 @@ test "--ask prints a sheet in place of the text, and changes nothing else" with 
     expect run_command("-w words -s star --ask in") == CommandResult { stdout: "style: star\n" }
   })
 }
+
+fn with_sheet(sheet: Str, options: Str, text: Str) -> CommandResult {
+  scenarios.write_file("sheet", sheet)
+  run_command("-w words -t titles --choices sheet {options}", input: text)
+}
+
+test "a tick follows its sentence through a revision, and one that finds none is reported"
+    with scenarios {
+  with_tool(() => {
+    sheet = """
+      style: pair
+
+      @ \{Bürger*innen} können klagen.
+      [x] Bürgerinnen und Bürger
+
+      @ Wir helfen \{Lehrer*innen}.
+      [x] Lehrerinnen und Lehrern
+      """
+    text = "Ein neuer Absatz.\n\nWir helfen\nLehrer*innen. Bürger*innen wird geholfen.\n"
+    expect with_sheet(sheet, "-s pair", text) == CommandResult {
+      exit_code: 1,
+      stdout: text.replace("Lehrer*innen", "Lehrerinnen und Lehrern"),
+      stderr: """
+        -:4:15: Bürger*innen: the case can't be settled
+          nominative or accusative plural: Bürgerinnen und Bürger
+          dative plural: Bürgerinnen und Bürgern
+        sheet:4: unused: no listed phrase has this context
+
+        """,
+    }
+
+    both = "Bürger*innen können klagen. Wir helfen Lehrer*innen."
+    expect with_sheet(sheet, "-s pair", both) == CommandResult {
+      stdout: "Bürgerinnen und Bürger können klagen. Wir helfen Lehrerinnen und Lehrern.",
+    }
+
+    expect with_sheet(sheet, "-s pair", "Wir helfen Lehrer*innen.").exit_code == 1
+  })
+}
+
+test "entries with the same context need as many phrases" with scenarios {
+  with_tool(() => {
+    sheet = """
+      style: pair
+
+      @ - \{Lehrer*innen}
+      [x] Lehrerinnen und Lehrer
+
+      @ - \{Lehrer*innen}
+      [x] Lehrerinnen und Lehrern
+
+      @ - \{Bürger*innen}
+      [x] Bürgerinnen und Bürger
+      """
+    rest = "Es fehlen:\n\n- Bürger*innen\n\nWir helfen:\n\n- Bürger*innen\n"
+    result =
+      with_sheet(sheet, "-s pair", "- Lehrer*innen\n\nWir danken:\n\n- Lehrer*innen\n\n{rest}")
+    expect result.stdout
+      == "- Lehrerinnen und Lehrer\n\nWir danken:\n\n- Lehrerinnen und Lehrern\n\n{rest}"
+    expect result.exit_code == 1
+    expect result.stderr.ends_with("\nsheet:10: unused: {sheets.Reason.other_count.message}\n")
+  })
+}
+
+test "a bad sheet is refused before anything is written" with scenarios {
+  with_tool(() => {
+    options = each("-s neutral", "-s neutral --ask")
+    expect with_sheet("style: pair\n", options, "Lehrer*innen")
+      == refusal("sheet:1: {sheets.Problem.other_style.message}")
+    expect with_sheet("style: neutral\n\n[x] keep", options, "Lehrer*innen")
+      == refusal("sheet:3: {sheets.Problem.no_entry.message}")
+    expect run_command("-w words {options} --choices x in")
+      == refusal("\"x\": no such file or folder")
+  })
+}

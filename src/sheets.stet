@@ -4,6 +4,8 @@ import ./styles { Style }
 
 pub const keep = "keep"
 
+pub type Answer = suggestion(Size) | keep
+
 pub data Question { context: Text, doubt: Doubt, suggestions: List<Text> }
 
 pub fn format(style: Style, questions: [Question]) -> Text {
@@ -80,9 +82,15 @@ fn read_line(edit entries: List<Entry>, line: Str, line_number: Int) {
 pub table Reason | message: Str {
   no_phrase      | "no listed phrase has this context"
   other_count    | "the sheet and the text don't have this context equally often"
+  must_stay      | "this phrase has to stay as it is"
+  not_suggested  | "this isn't one of the suggestions"
 }
 
 pub data UnusedTick { line_number: Int, reason: Reason }
+
+pub fn format_unused(name: Str, unused: [UnusedTick]) -> Text {
+  unused.map(tick => "{name}:{tick.line_number}: unused: {tick.reason.message}\n").join("")
+}
 
 // `ticks` has an item for each listed phrase.
 pub data Assignment { ticks: List<Tick?>, unused: List<UnusedTick> }

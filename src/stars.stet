@@ -20,6 +20,11 @@ pub fn escape(word: Str) -> Text {
   escaped.into_text() else panic("a backslash before an ASCII character keeps UTF-8 valid")
 }
 
+// This is for the author's own spelling, whose other backslashes have to stay as they are.
+pub fn escape_bare(source: Str) -> Text { unescape(source).replace("*", "\\*") }
+
+pub fn unescape(word: Str) -> Text { word.replace("\\*", "*") }
+
 pub spec fn with_escapes(word: [u8]) -> [u8] {
   last = word.last() else return []
   with_escapes(word[..word.size - 1]) + if last is '*' | '\\' { ['\\', last] } else { [last] }
