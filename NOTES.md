@@ -93,10 +93,11 @@
   counts among those with the same context, and is never reported.
 - A sheet's style may come after blank and `#` lines. No other line may be indented, and a box needs
   a space before its wording. An empty box with no tick is ignored.
-- A star may close emphasis if it's part of an unusual mark, as in "\*\*Ärzt\*\*innen", if it's in an
-  adjective with no noun within a single star's emphasis, or if such an emphasis is never closed.
-  An underscore beside a mark counts too, but not the one in "Lehrer\_innen". A phrase also has only
-  `keep` if a suggestion could damage emphasis. `--plain` changes none of that.
+- A star or an underscore may belong to emphasis if its word has an unusual mark and it has a
+  partner, as in "\*\*Ärzt\*\*innen", but never the one in "Lehrer\_innen". Within a single star's
+  emphasis, so may the star of an adjective with no noun, and any star if that emphasis is never
+  closed. A phrase also has only `keep` if a suggestion could damage emphasis. `--plain` changes
+  none of that.
 - A line break between a phrase's words isn't markup, so an own wording replaces it. Anything there
   but white space and ordinary punctuation is, and so are a list's dash and a footnote's number.
 - An own wording's spaces have to be plain ones. It's written and carried over as it's typed, apart

@@ -91,8 +91,9 @@ fn edits_for(
   match answer {
     :suggestion(at) => document.reword(edit changes, phrase, suggestions[at].wording, rules)
     :keep => for word in phrase {
-      if rules.escapes_stars and stars.count_bare(word.source) > 0 {
-        changes.push(Edit { span: word.span, text: stars.escape_bare(word.source) })
+      text = stars.escape_bare(word.source)
+      if rules.escapes_stars and text != word.source {
+        changes.push(Edit { span: word.span, text })
       }
     }
   }

@@ -77,6 +77,7 @@ const entangled: List<Text> = [
   "**Ärzt***innen",
   "*Lehrer*:innen",
   "Lehrer:**innen**",
+  "Lehrer:**innen *so***",
   "_Lehrer_:innen",
   "__Lehrer__innen",
   "die *neue*n Regeln",
@@ -116,8 +117,15 @@ test "any other star has no emphasis to close" {
     "Lehrer_innen",
     "*Lehrer\\_innen*",
     "lehrer*innen",
+    "Lehrer:in*nen",
+    "*so* Lehrer**innen *so*",
+    "Lehrer*_innen\n\nso*",
   )
   expect offers(text) == [true]
+}
+
+test "two unusual marks may be the ends of one emphasis" {
+  expect offers("Lehrer:**innen und Bürger**:innen") == [false, false]
 }
 
 // What a run gives: its text, the phrases that are still listed, and why any tick was unused.
@@ -161,6 +169,7 @@ test "keep leaves the spelling, apart from a backslash for each bare star" {
   (phrase, kept) = each(
     ("der*die *nette\\*r* Ma\u{ad}ler*in¹", "der\\*die *nette\\*r* Ma\u{ad}ler\\*in¹"),
     ("Lehrer*in*nen", "Lehrer\\*in\\*nen"),
+    ("Bürger*innenrät\\_innen", "Bürger\\*innenrät\\_innen"),
     ("Bu\u{308}rger/-innen", "Bu\u{308}rger/-innen"),
   )
 

@@ -1,23 +1,28 @@
 // Follows the author's emphasis through a text, to find where a chosen wording could damage it.
 import ./analyzer { Analysis }
-import ./characters { char_at, end_of_paragraph_or_heading, is_white, is_word_char, last_char }
+import ./characters {
+  char_at, end_of_paragraph_or_heading, is_white, is_word_char, last_char, skip_while,
+}
 import ./modifiers
 import ./stars
 import ./words { Word }
 
 pub type Emphasis {
-  closers: Set<Size> = Set(),  // A word starts at each, whose star may close emphasis.
+  entangled: Set<Size> = Set(),  // A word starts at each, with a mark that may belong to emphasis.
 }
 
 // Markdown tells what a mark can do by the kind of character on each side of it.
 type Neighbor = white | punctuation | letter
 
+// Each kind of mark is followed by itself.
 type Scanner {
   text: Str,
+  mark: u8,
+  found: Emphasis,
   paragraph_end: Size = 0,
-  open_stars: Size = 0,       // This many stars have opened emphasis that hasn't been closed.
+  open_marks: Size = 0,       // This many have opened emphasis that hasn't been closed.
   enclosed: List<Size> = [],  // These words have a star that's a closer if no other turns up.
-  found: Emphasis = Emphasis {},
+  odd_opener: Size? = none,   // This word's unusual mark opens emphasis if a closer turns up.
 }
 
 pub fn find(text: Str, analysis: Analysis) -> Emphasis {
@@ -25,69 +30,79 @@ pub fn find(text: Str, analysis: Analysis) -> Emphasis {
     analysis.rulings.filter(next => next.decision is :review(:no_noun, _)).map(next => next.start)
   )
 
-  var scanner = Scanner { text }, at: Size = 0
-  for i in 0..=analysis.words.size {
-    gap_end = analysis.words.get(i)?.span.start else text.size
-    while at < gap_end {
-      at = if analysis.protection[at] == :markup { at + 1 } else { scanner.read_marks(at) }
-    }
-
-    word = analysis.words.get(i) else break
-    if word.shield != :markup { scanner.read_word(word, is_stray: strays.has(i)) }
-    at = word.span.end
+  var found = Emphasis {}
+  for mark in "*_~".bytes {
+    var scanner = Scanner { text, mark, found }
+    scanner.read_all(analysis, strays)
+    found = take scanner.found
   }
 
-  scanner.move_to(text.size)
-  take scanner.found
+  found
 }
 
 // Tests whether emphasis may depend on a mark within the word.
-pub fn Emphasis.may_use(self, word: Word) -> Bool {
-  (word.has_odd_mark and has_emphasis_mark(word.source)) or @closers.has(word.span.start)
-}
-
-// An underscore between letters, as in "Lehrer_innen", is never emphasis.
-fn has_emphasis_mark(word: Str) -> Bool {
-  stars.count_bare(word) > 0 or any at in 0..word.size {
-    word[at] == '_'
-      and not stars.is_escaped(word, at)
-      and (neighbor(last_char(word[..at])), neighbor(char_at(word, at + 1))) != (:letter, :letter)
-  }
-}
+pub fn Emphasis.may_use(self, word: Word) -> Bool { @entangled.has(word.span.start) }
 
 fn neighbor(next: Char?) -> Neighbor {
   c = next else return :white
-  if is_white(c) or c == '\u{feff}' {
-    :white
-  } else if is_word_char(c) {
-    :letter
-  } else {
-    :punctuation
+  if is_white(c) or c == '\u{feff}' { return :white }
+  if is_word_char(c) { :letter } else { :punctuation }
+}
+
+// `strays` has the positions of the words that are listed for having no noun.
+fn Scanner.read_all(edit self, analysis: Analysis, strays: Set<Size>) {
+  var at: Size = 0
+  for i in 0..=analysis.words.size {
+    gap_end = analysis.words.get(i)?.span.start else @text.size
+    while at < gap_end {
+      at = if @is_bare_mark(at) and analysis.protection[at] != :markup {
+        @read_run(at)
+      } else {
+        at + 1
+      }
+    }
+
+    word = analysis.words.get(i) else break
+    if word.shield != :markup { @read_word(word, is_stray: strays.has(i)) }
+    at = word.span.end
   }
+
+  @move_to(@text.size)
+}
+
+// An underscore between letters, as in "Lehrer_innen", is never emphasis.
+fn Scanner.is_bare_mark(self, at: Size) -> Bool {
+  @text[at] == @mark
+    and not stars.is_escaped(@text, at)
+    and (@mark != '_' or @neighbors(at, at + 1) != (:letter, :letter))
+}
+
+fn Scanner.neighbors(self, start: Size, end: Size) -> (Neighbor, Neighbor) {
+  (neighbor(last_char(@text[..start])), neighbor(char_at(@text, end)))
 }
 
 // No emphasis goes past the end of a paragraph or a heading.
 fn Scanner.move_to(edit self, at: Size) {
   if at < @paragraph_end { return }
-  @found.closers.extend(@enclosed)
+  @found.entangled.extend(@enclosed)
   @enclosed.clear()
-  @open_stars = 0
+  @odd_opener = none
+  @open_marks = 0
   @paragraph_end = end_of_paragraph_or_heading(@text, at)
 }
 
-// Reads the run of marks at `start`, or else one byte, and returns where to go on.
-fn Scanner.read_marks(edit self, start: Size) -> Size {
+// Reads a run of marks between words, and returns its end.
+fn Scanner.read_run(edit self, start: Size) -> Size {
   @move_to(start)
-  if @text[start] != '*' or stars.is_escaped(@text, start) { return start + 1 }
-  end = @text.bytes.skip(start, "*")
-  (before, after) = (neighbor(last_char(@text[..start])), neighbor(char_at(@text, end)))
+  end = skip_while(@text, start, c => c == Char(@mark))
+  (before, after) = @neighbors(start, end)
   can_close = before == :letter or (before == :punctuation and after != :letter)
   can_open = after == :letter or (after == :punctuation and before != :letter)
   is_multiplication = start > 0 and @text[start - 1].is_digit()
-  if can_close and @open_stars > 0 {
+  if can_close and @may_be_open() {
     @close(end - start)
   } else if can_open and not is_multiplication {
-    @open_stars += end - start
+    @open_marks += end - start
   }
 
   end
@@ -95,25 +110,40 @@ fn Scanner.read_marks(edit self, start: Size) -> Size {
 
 fn Scanner.read_word(edit self, word: Word, is_stray: Bool) {
   @move_to(word.span.start)
-  count = stars.count_bare(word.source)
-  if word.has_odd_mark { return @close(count) }
-  if count == 0 or not @needs_single_star() { return }
+  var count: Size = 0
+  for at in word.span.start..word.span.end {
+    if @is_bare_mark(at) { count += 1 }
+  }
 
-  // "*Bürger*innen*" is known for a noun, but "*neue*n" may be an ordinary adjective.
-  is_adjective =
-    modifiers.determiner(word.key) is none and modifiers.genders(word.key)?.is_pronoun == false
-  if is_stray and is_adjective {
-    @found.closers.add(word.span.start)
-    @close(count)
+  if count == 0 { return }
+  is_closer = if word.has_odd_mark {
+    @may_be_open()
   } else {
+    // "*Bürger*innen*" is known for a noun, but "*neue*n" may be an ordinary adjective.
+    is_stray and is_adjective(word) and @needs_single_mark()
+  }
+
+  if is_closer {
+    @found.entangled.add(word.span.start)
+    @close(count)
+  } else if word.has_odd_mark {
+    @odd_opener = word.span.start
+  } else if @needs_single_mark() {
     @enclosed.push(word.span.start)
   }
 }
 
+fn is_adjective(word: Word) -> Bool {
+  modifiers.determiner(word.key) is none and modifiers.genders(word.key)?.is_pronoun == false
+}
+
+fn Scanner.may_be_open(self) -> Bool { @open_marks > 0 or @odd_opener is not none }
+
 // A word's one star can't close the two of bold text.
-fn Scanner.needs_single_star(self) -> Bool { @open_stars % 2 == 1 }
+fn Scanner.needs_single_mark(self) -> Bool { @open_marks % 2 == 1 }
 
 fn Scanner.close(edit self, count: Size) {
-  @open_stars = max(@open_stars - count, 0)
-  if not @needs_single_star() { @enclosed.clear() }
+  if count > @open_marks and @odd_opener.take() is some(opener) { @found.entangled.add(opener) }
+  @open_marks = max(@open_marks - count, 0)
+  if not @needs_single_mark() { @enclosed.clear() }
 }

@@ -21,7 +21,16 @@ pub fn escape(word: Str) -> Text {
 }
 
 // This is for the author's own spelling, whose other backslashes have to stay as they are.
-pub fn escape_bare(source: Str) -> Text { unescape(source).replace("*", "\\*") }
+pub fn escape_bare(source: Str) -> Text {
+  var escaped = "", copied: Size = 0
+  for at, byte in source.bytes {
+    if byte != '*' or is_escaped(source, at) { continue }
+    escaped.add("{source[copied..at]}\\")
+    copied = at
+  }
+
+  escaped + source[copied..]
+}
 
 pub fn unescape(word: Str) -> Text { word.replace("\\*", "*") }
 
@@ -69,15 +78,6 @@ pub fn find_unsafe(text: Str, changes: [Edit], shields: [Shield]) -> Set<Size> {
   found
 }
 
-pub fn count_bare(word: Str) -> Size {
-  var count: Size = 0
-  for at, byte in word.bytes {
-    if byte == '*' and not is_escaped(word, at) { count += 1 }
-  }
-
-  count
-}
-
 // Of two backslashes, the first escapes the second.
 pub fn is_escaped(text: Str, at: Size) -> Bool {
   backslashes = at - text.bytes[..at].trim_end_chars("\\").size
@@ -86,3 +86,4 @@ pub fn is_escaped(text: Str, at: Size) -> Bool {
 
 expect escape("Bürger*innenrät*in") == "Bürger\\*innenrät\\*in"
 expect escape(`a\*b`) == `a\\\*b`
+expect escape_bare(`a*b\*c\\*d\_e`) == `a\*b\*c\\\*d\_e`
