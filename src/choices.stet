@@ -1,5 +1,6 @@
 // Asks the editor about each listed phrase, and carries out the ticks that can be used.
 import ./analyzer { Analysis, analyze }
+import ./characters { is_white, is_word_char }
 import ./contexts
 import ./decisions { Suggestion }
 import ./document { Chosen, HouseRules, Rewritten }
@@ -37,13 +38,13 @@ pub fn review(text: Str, rules: HouseRules, entries: [Entry]) -> Reviewed {
 
     questions.push(Question { context: all_contexts[i], doubt: notice.doubt, suggestions: offered })
     tick = assignment.ticks[i] else continue
-    answer = read_answer(tick.wording, offered) catch reason {
+    phrase = analysis.words[listed.start..listed.end]
+    answer = read_answer(tick.wording, offered, text, phrase) catch reason {
       unused.push(UnusedTick { line_number: tick.line_number, reason })
       continue
     }
 
-    chosen[listed.start] =
-      edits_for(answer, analysis.words[listed.start..listed.end], listed.suggestions, rules)
+    chosen[listed.start] = edits_for(answer, phrase, listed.suggestions, rules)
   }
 
   unused.sort_by_int(tick => tick.line_number)
@@ -69,14 +70,34 @@ fn find_listed(analysis: Analysis, notice: Notice, marks: Emphasis) -> Listed {
   Listed { start, end: start + 1, suggestions: [] }
 }
 
-fn read_answer(wording: Str, offered: [Text]) -> Answer {
+fn read_answer(wording: Str, offered: [Text], text: Str, phrase: [Word]) -> Answer {
   if wording == sheets.keep { return :keep }
   if offered.is_empty() { fail Reason.must_stay }
 
   meant = stars.unescape(wording)
-  :suggestion(
-    offered.find_where(next => stars.unescape(next) == meant) else fail Reason.not_suggested
-  )
+  if offered.find_where(next => stars.unescape(next) == meant) is some(at) {
+    return :suggestion(at)
+  }
+
+  if any i in 1..phrase.size {
+    has_markup(text[phrase[i - 1].span.end..phrase[i].span.start])
+  } {
+    fail Reason.has_markup
+  }
+
+  if not meant.chars.all(c => is_allowed(c)) { fail Reason.bad_character }
+  :own(wording)
+}
+
+// Tests for anything but white space and punctuation. What starts a line may be a list's dash.
+fn has_markup(gap: Str) -> Bool {
+  (first_line, others) = gap.cut('\n')
+  not first_line.chars.all(c => is_white(c) or ",;.:!?()-–—".chars.has(c))
+    or not (others else "").chars.all(c => is_white(c))
+}
+
+fn is_allowed(c: Char) -> Bool {
+  (is_word_char(c) and c != '\u{ad}') or " ,.-()*:/".chars.has(c)
 }
 
 fn edits_for(
@@ -90,6 +111,11 @@ fn edits_for(
 
   match answer {
     :suggestion(at) => document.reword(edit changes, phrase, suggestions[at].wording, rules)
+    :own(wording) => {
+      meant = stars.unescape(wording)
+      text = if rules.escapes_stars { stars.escape(meant) } else { meant }
+      changes.push(Edit { span: span_of(phrase), text })
+    }
     :keep => for word in phrase {
       text = stars.escape_bare(word.source)
       if rules.escapes_stars and text != word.source {

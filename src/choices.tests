@@ -195,3 +195,56 @@ test "a quoted star is listed until the choices leave it no partner" {
   expect choose(text, [wording, "keep", "keep"]).unused == []
   expect choose("„Ärzt*in“ „Lehrer*in“", ["keep", ""]).listed == ["Lehrer*in"]
 }
+
+test "an own wording replaces what's between the braces" {
+  wording = each("den Kindern", "20 (Mit-)Ärzten, d. h. a/b: É", "Bu\u{308}rgern", "Keep")
+  expect choose("Wir danken **den neuen,\n  klugen Ärzt*innen** so.", [wording], :neutral)
+    == Outcome { text: "Wir danken **{wording}** so." }
+  expect choose("Bürger*innen¹ wählen", [wording]) == Outcome { text: "{wording}¹ wählen" }
+}
+
+test "its stars get one backslash in Markdown, and none in plain text" {
+  wording = each("Mitschüler*innen*", "Mitschüler\\*innen\\*")
+  expect choose("*Lehrer:innen*", [wording]).text == "*Mitschüler\\*innen\\**"
+  expect choose("Lehrer:innen", [wording], escapes_stars: false).text == "Mitschüler*innen*"
+}
+
+test "it's unused if markup or a footnote's number stands between the words" {
+  text = each(
+    "den *netten* Ärzt*innen",
+    "den _netten Ärzt*innen_",
+    "den ~~netten~~ Ärzt*innen",
+    "den [Ärzt*innen](a)",
+    "den neuen,¹ klugen Ärzt*innen",
+    "den neuen, „…“ klugen Ärzt*innen",
+    "den neuen, `+` klugen Ärzt*innen",
+    "- den neuen,\n- klugen Ärzt*innen",
+  )
+  outcome = choose(text, ["den Kindern"], :neutral)
+  expect outcome.text == text and outcome.listed.size == 1 and outcome.unused == [:has_markup]
+}
+
+test "and if it has any other character" {
+  other = each(
+    "_",
+    "\\",
+    "\\\\*",
+    "`",
+    "<",
+    "[",
+    "#",
+    "„",
+    "'",
+    "&",
+    "@",
+    "!",
+    ";",
+    "–",
+    "¹",
+    "\t",
+    "\r",
+    "\u{ad}",
+  )
+  expect choose("Bürger*innen", ["a{other}b"])
+    == Outcome { text: "Bürger*innen", listed: ["Bürger*innen"], unused: [:bad_character] }
+}

@@ -4,7 +4,7 @@ import ./styles { Style }
 
 pub const keep = "keep"
 
-pub type Answer = suggestion(Size) | keep
+pub type Answer = suggestion(Size) | own(Text) | keep
 
 pub data Question { context: Text, doubt: Doubt, suggestions: List<Text> }
 
@@ -83,7 +83,8 @@ pub table Reason | message: Str {
   no_phrase      | "no listed phrase has this context"
   other_count    | "the sheet and the text don't have this context equally often"
   must_stay      | "this phrase has to stay as it is"
-  not_suggested  | "this isn't one of the suggestions"
+  has_markup     | "markup stands between the phrase's words"
+  bad_character  | "a wording may only have letters, digits, spaces and ,.-()*:/"
 }
 
 pub data UnusedTick { line_number: Int, reason: Reason }
