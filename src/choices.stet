@@ -21,7 +21,7 @@ pub fn review(text: Str, rules: HouseRules, entries: [Entry]) -> Reviewed {
   analysis = analyze(text, rules)
   unanswered = document.write(text, analysis, Chosen(), rules)
   marks = emphasis.find(text, analysis)
-  all_listed = unanswered.notices.map(notice => find_listed(analysis, notice, marks))
+  all_listed = unanswered.notices.map(notice => find_listed(text, analysis, notice, marks))
   sentences = contexts.find_sentences(text)
   all_contexts =
     all_listed.map(listed => sentences.context(span_of(analysis.words[listed.start..listed.end])))
@@ -39,7 +39,7 @@ pub fn review(text: Str, rules: HouseRules, entries: [Entry]) -> Reviewed {
     questions.push(Question { context: all_contexts[i], doubt: notice.doubt, suggestions: offered })
     tick = assignment.ticks[i] else continue
     phrase = analysis.words[listed.start..listed.end]
-    answer = read_answer(tick.wording, offered, text, phrase) catch reason {
+    answer = read_answer(tick.wording, offered, text, phrase, marks) catch reason {
       unused.push(UnusedTick { line_number: tick.line_number, reason })
       continue
     }
@@ -57,12 +57,13 @@ pub fn review(text: Str, rules: HouseRules, entries: [Entry]) -> Reviewed {
   Reviewed { rewritten, questions, unused }
 }
 
-fn find_listed(analysis: Analysis, notice: Notice, marks: Emphasis) -> Listed {
+fn find_listed(text: Str, analysis: Analysis, notice: Notice, marks: Emphasis) -> Listed {
   start = analysis.words.partition_point(word => word.span.start < notice.at)
   ruling = analysis.rulings.get(analysis.rulings.partition_point(next => next.start < start))
   if ruling is some(found) and found.start == start and found.decision is :review(_, suggestions) {
     phrase = analysis.words[start..found.end]
     must_stay = phrase.any(word => word.shield != :open or marks.may_use(word))
+      or notice.proposals.any(next => marks.may_be_damaged(text, span_of(phrase), next.text))
     return Listed { start, end: found.end, suggestions: if must_stay { [] } else { suggestions } }
   }
 
@@ -70,7 +71,13 @@ fn find_listed(analysis: Analysis, notice: Notice, marks: Emphasis) -> Listed {
   Listed { start, end: start + 1, suggestions: [] }
 }
 
-fn read_answer(wording: Str, offered: [Text], text: Str, phrase: [Word]) -> Answer {
+fn read_answer(
+  wording: Str,
+  offered: [Text],
+  text: Str,
+  phrase: [Word],
+  marks: Emphasis,
+) -> Answer {
   if wording == sheets.keep { return :keep }
   if offered.is_empty() { fail Reason.must_stay }
 
@@ -86,6 +93,7 @@ fn read_answer(wording: Str, offered: [Text], text: Str, phrase: [Word]) -> Answ
   }
 
   if not meant.chars.all(c => is_allowed(c)) { fail Reason.bad_character }
+  if marks.may_be_damaged(text, span_of(phrase), meant) { fail Reason.damages_emphasis }
   :own(wording)
 }
 

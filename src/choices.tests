@@ -248,3 +248,32 @@ test "and if it has any other character" {
   expect choose("Bürger*innen", ["a{other}b"])
     == Outcome { text: "Bürger*innen", listed: ["Bürger*innen"], unused: [:bad_character] }
 }
+
+test "and if the way it starts or ends could damage emphasis" {
+  (text, wording) = each(
+    ("**Bürger*innen**{each("1", "¹", "team")}", each("Kinder (alle)", "Kinder*", "Kinder-")),
+    ("Musik*Lehrer:innen*", "(Mit-)Lehrer"),
+    ("_so (_Bürger*innen_) so_", "(Mit-)Bürger"),
+    ("~~Bürger*innen~~1", "u. a."),
+    ("Bürger*innen*, ja, Frauen*", "Kinder (alle)"),
+    ("\\Bürger*innen *so*", "*Kinder"),
+    ("*Wir helfen\n  Bürger*innen gern*", each("1. Klassen", "- Kindern")),
+  )
+
+  outcome = choose(text, [wording])
+  expect outcome.text == text and outcome.listed.size == 1 and outcome.unused == [:damages_emphasis]
+}
+
+test "punctuation is fine wherever the emphasis still works" {
+  frame = each("**@**", "**@**.", "(*@*)", "_@_, so", "***@***!", "*so @ so*", "*so\n@*", "@1")
+  wording = each("(Mit-)Bürger (alle)", "20 Kinder u. a.")
+  expect choose(frame.replace("@", "Bürger*innen"), [wording])
+    == Outcome { text: frame.replace("@", wording) }
+  expect choose("so\nBürger*innen", ["1. Klassen"]) == Outcome { text: "so\n1. Klassen" }
+}
+
+test "a phrase has only keep if a suggestion could damage emphasis" {
+  expect ask("**Lehrer/in/innen**team", :colon).ends_with("capital letter\n[ ] keep\n")
+  expect offers("Lehrer*in(nen)_so_") == [false]
+  expect offers("**Lehrer*in(nen)**1") == [true]
+}

@@ -1,7 +1,8 @@
 // Follows the author's emphasis through a text, to find where a chosen wording could damage it.
+import unicode
 import ./analyzer { Analysis }
 import ./characters {
-  char_at, end_of_paragraph_or_heading, is_white, is_word_char, last_char, skip_while,
+  Span, char_at, digits, end_of_paragraph_or_heading, is_white, last_char, skip_while,
 }
 import ./modifiers
 import ./stars
@@ -9,10 +10,14 @@ import ./words { Word }
 
 pub type Emphasis {
   entangled: Set<Size> = Set(),  // A word starts at each, with a mark that may belong to emphasis.
+  edges: Set<Size> = Set(),      // The marks beside each depend on the kind of character there.
+  wrapped: Set<Size> = Set(),    // A word starts a line at each, within emphasis.
 }
 
 // Markdown tells what a mark can do by the kind of character on each side of it.
 type Neighbor = white | punctuation | letter
+
+const indentation = ascii_set(" \t")
 
 // Each kind of mark is followed by itself.
 type Scanner {
@@ -43,10 +48,26 @@ pub fn find(text: Str, analysis: Analysis) -> Emphasis {
 // Tests whether emphasis may depend on a mark within the word.
 pub fn Emphasis.may_use(self, word: Word) -> Bool { @entangled.has(word.span.start) }
 
+// Tests whether putting a wording in a phrase's place could change what the marks around it do.
+pub fn Emphasis.may_be_damaged(self, text: Str, phrase: Span, wording: Str) -> Bool {
+  original = text[phrase.start..phrase.end]
+  changes_start = neighbor(char_at(wording, 0)) != neighbor(char_at(original, 0))
+  changes_end = neighbor(last_char(wording)) != neighbor(last_char(original))
+
+  // A backslash before the phrase would cancel that of a star.
+  (changes_start and (@edges.has(phrase.start) or text[..phrase.start].ends_with("\\")))
+    or (changes_end and @edges.has(phrase.end))
+    or (@wrapped.has(phrase.start) and may_start_list(wording))
+}
+
+fn may_start_list(line: Str) -> Bool {
+  line.starts_with("-") or line.cut(' ').0.trim_start_chars(digits) is "." | ")"
+}
+
 fn neighbor(next: Char?) -> Neighbor {
   c = next else return :white
   if is_white(c) or c == '\u{feff}' { return :white }
-  if is_word_char(c) { :letter } else { :punctuation }
+  if unicode.is_punctuation_or_symbol(c) { :punctuation } else { :letter }
 }
 
 // `strays` has the positions of the words that are listed for having no noun.
@@ -98,6 +119,19 @@ fn Scanner.read_run(edit self, start: Size) -> Size {
   (before, after) = @neighbors(start, end)
   can_close = before == :letter or (before == :punctuation and after != :letter)
   can_open = after == :letter or (after == :punctuation and before != :letter)
+
+  // "**(so)**," works as "**so**," does, but "**(so)**1" doesn't close, and "x**(so)**" doesn't
+  // open.
+  ignores_before = match after {
+    :white => true
+    :punctuation => @open_marks >= end - start
+    :letter => before == :punctuation and @mark != '_'
+  }
+
+  ignores_after = before == :white or (before == :punctuation and not @may_be_open())
+  if not ignores_before { @found.edges.add(start) }
+  if not ignores_after { @found.edges.add(end) }
+
   is_multiplication = start > 0 and @text[start - 1].is_digit()
   if can_close and @may_be_open() {
     @close(end - start)
@@ -110,6 +144,10 @@ fn Scanner.read_run(edit self, start: Size) -> Size {
 
 fn Scanner.read_word(edit self, word: Word, is_stray: Bool) {
   @move_to(word.span.start)
+  if @open_marks > 0 and @text[..word.span.start].trim_end_chars(indentation).ends_with("\n") {
+    @found.wrapped.add(word.span.start)
+  }
+
   var count: Size = 0
   for at in word.span.start..word.span.end {
     if @is_bare_mark(at) { count += 1 }

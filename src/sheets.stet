@@ -79,12 +79,13 @@ fn read_line(edit entries: List<Entry>, line: Str, line_number: Int) {
   entry.tick = Tick { line_number, wording: rest.trim_start() }
 }
 
-pub table Reason | message: Str {
-  no_phrase      | "no listed phrase has this context"
-  other_count    | "the sheet and the text don't have this context equally often"
-  must_stay      | "this phrase has to stay as it is"
-  has_markup     | "markup stands between the phrase's words"
-  bad_character  | "a wording may only have letters, digits, spaces and ,.-()*:/"
+pub table Reason   | message: Str {
+  no_phrase        | "no listed phrase has this context"
+  other_count      | "the sheet and the text don't have this context equally often"
+  must_stay        | "this phrase has to stay as it is"
+  has_markup       | "markup stands between the phrase's words"
+  bad_character    | "a wording may only have letters, digits, spaces and ,.-()*:/"
+  damages_emphasis | "the way this starts or ends could damage the emphasis around it"
 }
 
 pub data UnusedTick { line_number: Int, reason: Reason }
