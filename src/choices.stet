@@ -44,6 +44,7 @@ pub fn review(text: Str, rules: HouseRules, entries: [Entry]) -> Reviewed {
       continue
     }
 
+    questions[i].answer = answer
     chosen[listed.start] = edits_for(answer, phrase, listed.suggestions, rules)
   }
 

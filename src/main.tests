@@ -152,3 +152,92 @@ test "a bad sheet is refused before anything is written" with scenarios {
       == refusal("\"x\": no such file or folder")
   })
 }
+
+test "with both options, a fresh sheet has the used ticks" with scenarios {
+  with_tool(() => {
+    sheet = """
+      style: pair
+
+      @ \{Lehrer*innen} streiken.
+      [X] Lehrerinnen und Lehrer
+
+      @ \{Bürger*innen} können klagen.
+      [x] Bürgerinnen und Bürger
+
+      @ Wir helfen \{Ärzt*innen}.
+      [ ] Eltern
+      [x] Kindern
+
+      @ \{Maler*innen} malen.
+      [x] keep
+
+      @ \{Bürger*innen} wird geholfen.
+      [x] Allen!
+      """
+    text =
+      "Wir helfen Ärzt*innen. Bürger*innen wird geholfen. Lehrer*innen streiken. Maler*innen malen."
+    result = with_sheet(sheet, "-s pair", text)
+    expect result.stderr.lines().last_items(2).map(line => line.cut_text(": unused: ").0)
+      == ["sheet:7", "sheet:17"]
+    expect with_sheet(sheet, "-s pair --ask", text) == CommandResult {
+      ..result,
+      stdout: """
+        style: pair
+
+        @ Wir helfen \{Ärzt*innen}.
+        # the case can't be settled
+        [ ] Ärztinnen und Ärzte
+        [ ] Ärztinnen und Ärzten
+        [x] Kindern
+        [ ] keep
+
+        @ \{Bürger*innen} wird geholfen.
+        # the case can't be settled
+        [ ] Bürgerinnen und Bürger
+        [ ] Bürgerinnen und Bürgern
+        [ ] keep
+
+        @ \{Lehrer*innen} streiken.
+        # the case can't be settled
+        [x] Lehrerinnen und Lehrer
+        [ ] Lehrerinnen und Lehrern
+        [ ] keep
+
+        @ \{Maler*innen} malen.
+        # the noun isn't in the word list
+        [ ] Malerinnen und Maler
+        [ ] Malerinnen und Malern
+        [x] keep
+
+        """,
+    }
+  })
+}
+
+test "a sheet from another editor may mix suggestions and own wordings" with scenarios {
+  with_tool(() => {
+    sheet = """
+      \u{feff}style: neutral
+
+      @ Wir danken \{den *neuen* Ärzt*innen}1 herzlich.
+      [x] den neuen Ärztinnen und Ärzten
+      [ ] keep
+
+      @ \{Die Bürger*innen} wählen.
+      # mine
+      [ ] Die Bürgerinnen und Bürger
+      [X] Die Wahlberechtigten\u{20}
+
+      @ Wir helfen \{Lehrer:innen} und den Student*innen.
+      [ ] Lehrkräfte
+      [x] Lehrkräften
+      [ ] keep
+      """
+    text = "Wir danken den *neuen*\nÄrzt*innen1 herzlich. Die Bürger*innen wählen. "
+      + "Wir helfen Lehrer:innen und den Student*innen.\n"
+    expect with_sheet(sheet.replace("\n", "\r\n"), "-s neutral", text) == CommandResult {
+      stdout: "Wir danken den *neuen*\nÄrztinnen und Ärzten1 herzlich. Die Wahlberechtigten wählen. "
+        + "Wir helfen Lehrkräften und den Studierenden.\n",
+    }
+  })
+}

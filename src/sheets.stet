@@ -6,17 +6,26 @@ pub const keep = "keep"
 
 pub type Answer = suggestion(Size) | own(Text) | keep
 
-pub data Question { context: Text, doubt: Doubt, suggestions: List<Text> }
+// It only has an answer if its tick was used.
+pub data Question { context: Text, doubt: Doubt, suggestions: List<Text>, answer: Answer? = none }
 
 pub fn format(style: Style, questions: [Question]) -> Text {
   var sheet = "{style_line(style)}\n"
   for question in questions {
     sheet.add("\n@ {question.context}\n# {question.doubt.message}\n")
-    for suggestion in question.suggestions { sheet.add("[ ] {suggestion}\n") }
-    sheet.add("[ ] {keep}\n")
+    for at, suggestion in question.suggestions {
+      sheet.add(box_line(suggestion, is_ticked: question.answer == :suggestion(at)))
+    }
+
+    if question.answer is some(:own(wording)) { sheet.add(box_line(wording, is_ticked: true)) }
+    sheet.add(box_line(keep, is_ticked: question.answer == :keep))
   }
 
   sheet
+}
+
+fn box_line(wording: Str, is_ticked: Bool) -> Text {
+  "[{if is_ticked { "x" } else { " " }}] {wording}\n"
 }
 
 fn style_line(style: Style) -> Text { "style: {style.name}" }
