@@ -77,6 +77,7 @@ const entangled: List<Text> = [
   "**Ärzt***innen",
   "*Lehrer*:innen",
   "Lehrer:**innen**",
+  "**Lehrer:**innen",
   "Lehrer:**innen *so***",
   "_Lehrer_:innen",
   "__Lehrer__innen",
@@ -109,6 +110,7 @@ test "any other star has no emphasis to close" {
     "nette*r",
     "**nette*r**",
     "* Lehrer*innen",
+    "*Ge**se**tze* Lehrer*innen",
     "2*3 Lehrer*innen",
     "`*so` \\*so Lehrer*innen",
     "*so\n\nLehrer*innen",
@@ -254,6 +256,9 @@ test "and if the way it starts or ends could damage emphasis" {
     ("**Bürger*innen**{each("1", "¹", "team")}", each("Kinder (alle)", "Kinder*", "Kinder-")),
     ("Musik*Lehrer:innen*", "(Mit-)Lehrer"),
     ("_so (_Bürger*innen_) so_", "(Mit-)Bürger"),
+    ("*a _b* Bürger*innen_, c_", "Kinder (alle)"),
+    ("*a *Bürger*innen**, b", "Kinder (alle)"),
+    ("so_***, so** _so* Bürger:innen_***, 20_***, ", "Kinder (alle)"),
     ("~~Bürger*innen~~1", "u. a."),
     ("Bürger*innen*, ja, Frauen*", "Kinder (alle)"),
     ("\\Bürger*innen *so*", "*Kinder"),

@@ -19,30 +19,47 @@ type Neighbor = white | punctuation | letter
 
 const indentation = ascii_set(" \t")
 
-// Each kind of mark is followed by itself.
-type Scanner {
-  text: Str,
-  mark: u8,
-  found: Emphasis,
-  paragraph_end: Size = 0,
-  open_marks: Size = 0,       // This many have opened emphasis that hasn't been closed.
-  enclosed: List<Size> = [],  // These words have a star that's a closer if no other turns up.
-  odd_opener: Size? = none,   // This word's unusual mark opens emphasis if a closer turns up.
+// This is all that decides whether two runs of marks can pair up. A two-sided run can both open and
+// close, and `remainder` is what's left of its size after dividing by three.
+data Kind { mark: u8, remainder: Int, is_two_sided: Bool }
+
+data Run {
+  kind: Kind,
+  span: Span,
+  unpaired: Size,
+  word: Size?,                // If the run is within a word, this is where that starts.
+  enclosed: List<Size> = [],  // These words have a star that closes this run if no other does.
 }
 
+type Scanner {
+  text: Str,
+  paragraph_end: Size = 0,
+  openers: Map<Kind, List<Run>> = Map(),  // With a stack for each kind, no search is long.
+  found: Emphasis = Emphasis {},
+}
+
+// Pairs the marks by CommonMark's rules, but leaves out the stars that are known to be a word's.
 pub fn find(text: Str, analysis: Analysis) -> Emphasis {
   strays = Set.of(
     analysis.rulings.filter(next => next.decision is :review(:no_noun, _)).map(next => next.start)
   )
 
-  var found = Emphasis {}
-  for mark in "*_~".bytes {
-    var scanner = Scanner { text, mark, found }
-    scanner.read_all(analysis, strays)
-    found = take scanner.found
+  var scanner = Scanner { text }, at: Size = 0
+  for i in 0..=analysis.words.size {
+    gap_end = analysis.words.get(i)?.span.start else text.size
+    while at < gap_end {
+      run = if analysis.protection[at] == :markup { none } else { run_at(text, at) }
+      if run is some(found) { scanner.read_between_words(found) }
+      at = run?.span.end else at + 1
+    }
+
+    word = analysis.words.get(i) else break
+    if word.shield != :markup { scanner.read_word(word, is_stray: strays.has(i)) }
+    at = word.span.end
   }
 
-  found
+  scanner.move_to(text.size)
+  take scanner.found
 }
 
 // Tests whether emphasis may depend on a mark within the word.
@@ -70,118 +87,137 @@ fn neighbor(next: Char?) -> Neighbor {
   if unicode.is_punctuation_or_symbol(c) { :punctuation } else { :letter }
 }
 
-// `strays` has the positions of the words that are listed for having no noun.
-fn Scanner.read_all(edit self, analysis: Analysis, strays: Set<Size>) {
-  var at: Size = 0
-  for i in 0..=analysis.words.size {
-    gap_end = analysis.words.get(i)?.span.start else @text.size
-    while at < gap_end {
-      at = if @is_bare_mark(at) and analysis.protection[at] != :markup {
-        @read_run(at)
-      } else {
-        at + 1
-      }
-    }
+fn neighbors(text: Str, span: Span) -> (Neighbor, Neighbor) {
+  (neighbor(last_char(text[..span.start])), neighbor(char_at(text, span.end)))
+}
 
-    word = analysis.words.get(i) else break
-    if word.shield != :markup { @read_word(word, is_stray: strays.has(i)) }
-    at = word.span.end
+fn run_at(text: Str, start: Size) -> Run? {
+  mark = text[start]
+  if mark is not '*' | '_' | '~' or stars.is_escaped(text, start) { return none }
+  span = Span { start, end: skip_while(text, start, c => c == Char(mark)) }
+  size = span.end - start
+
+  // An underscore between letters, as in "Lehrer_innen", is never emphasis.
+  if mark == '_' and size == 1 and neighbors(text, span) == (:letter, :letter) { return none }
+  Run {
+    kind: Kind { mark, remainder: size % 3, is_two_sided: false },
+    span,
+    unpaired: size,
+    word: none,
   }
-
-  @move_to(@text.size)
 }
 
-// An underscore between letters, as in "Lehrer_innen", is never emphasis.
-fn Scanner.is_bare_mark(self, at: Size) -> Bool {
-  @text[at] == @mark
-    and not stars.is_escaped(@text, at)
-    and (@mark != '_' or @neighbors(at, at + 1) != (:letter, :letter))
-}
+fn Kind.two_sided(self) -> Kind { Kind { ..self, is_two_sided: true } }
 
-fn Scanner.neighbors(self, start: Size, end: Size) -> (Neighbor, Neighbor) {
-  (neighbor(last_char(@text[..start])), neighbor(char_at(@text, end)))
+// By the "rule of three", a word's one star can't close the two of bold text.
+fn can_pair(opener: Kind, closer: Kind) -> Bool {
+  is_ambiguous = closer.remainder + opener.remainder == 3
+  opener.mark == closer.mark and not (is_ambiguous and (opener.is_two_sided or closer.is_two_sided))
 }
 
 // No emphasis goes past the end of a paragraph or a heading.
 fn Scanner.move_to(edit self, at: Size) {
   if at < @paragraph_end { return }
-  @found.entangled.extend(@enclosed)
-  @enclosed.clear()
-  @odd_opener = none
-  @open_marks = 0
+  for _, edit runs in @openers {
+    while runs.pop() is some(unclosed) { @found.entangled.extend(unclosed.enclosed) }
+  }
+
   @paragraph_end = end_of_paragraph_or_heading(@text, at)
 }
 
-// Reads a run of marks between words, and returns its end.
-fn Scanner.read_run(edit self, start: Size) -> Size {
-  @move_to(start)
-  end = skip_while(@text, start, c => c == Char(@mark))
-  (before, after) = @neighbors(start, end)
+fn Scanner.read_between_words(edit self, take run: Run) {
+  @move_to(run.span.start)
+  (before, after) = neighbors(@text, run.span)
   can_close = before == :letter or (before == :punctuation and after != :letter)
   can_open = after == :letter or (after == :punctuation and before != :letter)
+  run.kind.is_two_sided = can_open and can_close
 
-  // "**(so)**," works as "**so**," does, but "**(so)**1" doesn't close, and "x**(so)**" doesn't
-  // open.
+  // "(**(so)**)" works as "(**so**)" does, but "x**(so)**" doesn't open, nor "**(so)**1" close.
+  ignores_after = match before {
+    :white => true
+    :punctuation => @find_opener(run.kind.two_sided()) is none
+    :letter => false
+  }
+
+  if can_close { @close(edit run) }
   ignores_before = match after {
     :white => true
-    :punctuation => @open_marks >= end - start
-    :letter => before == :punctuation and @mark != '_'
+    :punctuation => run.unpaired == 0
+    :letter => before == :punctuation and run.kind.mark != '_'
   }
 
-  ignores_after = before == :white or (before == :punctuation and not @may_be_open())
-  if not ignores_before { @found.edges.add(start) }
-  if not ignores_after { @found.edges.add(end) }
-
-  is_multiplication = start > 0 and @text[start - 1].is_digit()
-  if can_close and @may_be_open() {
-    @close(end - start)
-  } else if can_open and not is_multiplication {
-    @open_marks += end - start
-  }
-
-  end
+  if not ignores_before { @found.edges.add(run.span.start) }
+  if not ignores_after { @found.edges.add(run.span.end) }
+  if can_open { @open(run) }
 }
 
 fn Scanner.read_word(edit self, word: Word, is_stray: Bool) {
-  @move_to(word.span.start)
-  if @open_marks > 0 and @text[..word.span.start].trim_end_chars(indentation).ends_with("\n") {
-    @found.wrapped.add(word.span.start)
+  start = word.span.start
+  @move_to(start)
+  if @text[..start].trim_end_chars(indentation).ends_with("\n")
+      and @openers.any((_, runs) => not runs.is_empty()) {
+    @found.wrapped.add(start)
   }
 
-  var count: Size = 0
-  for at in word.span.start..word.span.end {
-    if @is_bare_mark(at) { count += 1 }
+  var at = start
+  while at < word.span.end {
+    run = run_at(@text, at)
+    if run is some(found) { @read_within(word, Run { ..found, word: start }, is_stray) }
+    at = run?.span.end else at + 1
+  }
+}
+
+fn Scanner.read_within(edit self, word: Word, take run: Run, is_stray: Bool) {
+  if word.has_odd_mark {
+    @close(edit run)
+    return @open(run)
   }
 
-  if count == 0 { return }
-  is_closer = if word.has_odd_mark {
-    @may_be_open()
-  } else {
-    // "*Bürger*innen*" is known for a noun, but "*neue*n" may be an ordinary adjective.
-    is_stray and is_adjective(word) and @needs_single_mark()
-  }
+  // "*Bürger*innen*" is known for a noun, but "*neue*n" may be an ordinary adjective.
+  run.kind.is_two_sided = true
+  if is_stray and is_adjective(word) { return @close(edit run) }
 
-  if is_closer {
-    @found.entangled.add(word.span.start)
-    @close(count)
-  } else if word.has_odd_mark {
-    @odd_opener = word.span.start
-  } else if @needs_single_mark() {
-    @enclosed.push(word.span.start)
-  }
+  kind = @find_opener(run.kind) else return
+  edit opener = @openers[kind].last() else panic("it was just found")
+  is_multiplication = last_char(@text[..opener.span.start]) is some('0'..='9')
+  if opener.word is none and not is_multiplication { opener.enclosed.push(word.span.start) }
 }
 
 fn is_adjective(word: Word) -> Bool {
   modifiers.determiner(word.key) is none and modifiers.genders(word.key)?.is_pronoun == false
 }
 
-fn Scanner.may_be_open(self) -> Bool { @open_marks > 0 or @odd_opener is not none }
+// Returns the kind of the nearest run that a closer of this kind can pair with.
+fn Scanner.find_opener(self, closer: Kind) -> Kind? {
+  var nearest: Kind? = none, nearest_end: Size = 0
+  for kind, runs in @openers {
+    if can_pair(kind, closer) and runs.last() is some(last) and last.span.end > nearest_end {
+      (nearest, nearest_end) = (kind, last.span.end)
+    }
+  }
 
-// A word's one star can't close the two of bold text.
-fn Scanner.needs_single_mark(self) -> Bool { @open_marks % 2 == 1 }
+  nearest
+}
 
-fn Scanner.close(edit self, count: Size) {
-  if count > @open_marks and @odd_opener.take() is some(opener) { @found.entangled.add(opener) }
-  @open_marks = max(@open_marks - count, 0)
-  if not @needs_single_mark() { @enclosed.clear() }
+fn Scanner.open(edit self, take run: Run) {
+  if run.unpaired > 0 { @openers.get_or_insert(run.kind, []).push(run) }
+}
+
+fn Scanner.close(edit self, edit closer: Run) {
+  while closer.unpaired > 0 and @find_opener(closer.kind) is some(kind) {
+    var opener = @openers[kind].pop() else panic("it was just found")
+    for _, edit runs in @openers {
+      while runs.last() is some(inner) and inner.span.start > opener.span.start { _ = runs.pop() }
+    }
+
+    @found.entangled.extend([opener.word, closer.word].filter_map(word => word))
+    if not can_pair(kind, closer.kind.two_sided()) {
+      @found.edges.extend([opener.span.end, closer.span.start])
+    }
+
+    count = min(opener.unpaired, closer.unpaired)
+    opener.unpaired -= count
+    closer.unpaired -= count
+    @open(opener)
+  }
 }
