@@ -282,3 +282,15 @@ test "a phrase has only keep if a suggestion could damage emphasis" {
   expect offers("Lehrer*in(nen)_so_") == [false]
   expect offers("**Lehrer*in(nen)**1") == [true]
 }
+
+test "ticks that can be used and those that can't may stand side by side" {
+  text = "Bürger*innen rufen: „Wir sind Lehrer*innen“\n\nWir helfen Ärzt:innen.\n"
+  expect choose(text, ["keep", "", "Mitschüler*innen"]) == Outcome {
+    text: "Bürger\\*innen rufen: „Wir sind Lehrer*innen“\n\nWir helfen Mitschüler\\*innen.\n",
+  }
+
+  kept =
+    "Das {samples.title} gilt *heute*\n\nDie Datei heißt Lehrer*innen.pdf\n\nden *neuen* Ärzt*innen"
+  outcome = choose(kept, ["Bürger\\*innenräte", "Lehrkräfte", "den Kindern"], :neutral)
+  expect outcome.text == kept and outcome.unused == [:must_stay, :must_stay, :has_markup]
+}

@@ -1,16 +1,21 @@
 // Tries the rules in NOTES.md on generated texts, from the outside.
 import sim
 import unicode
+import ./choices { Reviewed }
 import ./document { HouseRules, Rewritten }
 import ./report
 import ./samples
+import ./sheets
 import ./styles { Style }
 import ./titles
 
-fn run(text: Str, style: Style) -> (Text, Rewritten) {
+fn rules_for(style: Style) -> HouseRules {
   protected = titles.parse(samples.title)
-  rules = HouseRules { words: samples.list(), titles: protected, style, escapes_stars: true }
-  rewritten = document.rewrite(text, rules)
+  HouseRules { words: samples.list(), titles: protected, style, escapes_stars: true }
+}
+
+fn run(text: Str, style: Style) -> (Text, Rewritten) {
+  rewritten = document.rewrite(text, rules_for(style))
   (rewritten.text.utf8() else panic("the output is UTF-8"), rewritten)
 }
 
@@ -576,4 +581,145 @@ test "a determiner with no noun covers the same people as it does before one" {
   conjunction = if determiner.means_both { "und" } else { "oder" }
   expect notices.flat_map(notice => notice.proposals.map(proposal => proposal.text))
     == ["{feminine} {conjunction} {masculine}"]
+}
+
+// Runs a text with a sheet, and returns the output and the fresh sheet too.
+fn run_with(text: Str, sheet: Str, style: Style) -> (Text, Text, Reviewed) {
+  entries = sheets.parse(sheet, style) catch bad { panic("line {bad.line_number} is refused") }
+  reviewed = choices.review(text, rules_for(style), entries)
+  output = reviewed.rewritten.text.utf8() else panic("the output is UTF-8")
+  (output, sheets.format(style, reviewed.questions), reviewed)
+}
+
+fn fresh_sheet(text: Str, style: Style) -> Text { run_with(text, "style: {style.name}", style).1 }
+
+const own_wordings = [
+  "Kinder", "(Mit-)Schüler*innen", "Kinder (alle)", "\\*a\\*", "u. a.", "1. Klasse", "_a_", "„a",
+]
+
+// Ticks a box or an own wording in most of the entries.
+fn ticked_at_random(sheet: Str) -> Text {
+  var ticked = ""
+  for entry in sheet.split_text("\n\n") {
+    ticked.add("{entry}\n")
+    boxes = entry.lines().filter_map(line => line.strip_prefix("[ ] "))
+    if boxes.is_empty() or Sim.below(4) == 3 { continue }
+    ticked.add(
+      "[x] {if Sim.below(2) == 0 { sim.one_of(boxes) } else { sim.one_of(own_wordings) }}\n"
+    )
+  }
+
+  ticked
+}
+
+fn with_any_mark(prose: Prose) -> Text {
+  written(prose).replace(":", sim.one_of(["*", ":", "\\*"]))
+}
+
+test "a fresh sheet with no ticks gives what no sheet does" (
+  prose: Prose,
+  odd: Text,
+  style: Style,
+) {
+  text = "{with_any_mark(prose)}{odd} „Ärzt*in“ {odd} *so*"
+  sheet = fresh_sheet(text, style)
+  (_, again, reviewed) = run_with(text, sheet, style)
+  expect reviewed.rewritten == run(text, style).1 and reviewed.unused.is_empty() and again == sheet
+  expect sheet.count("\n@ ") == reviewed.rewritten.notices.size
+}
+
+test "carried ticks are all used, and give the same text and list" (prose: Prose, style: Style) {
+  text = with_any_mark(prose)
+  ticked = ticked_at_random(fresh_sheet(text, style))
+  (_, carried, first) = run_with(text, ticked, style)
+  expect carried.count("\n[x] ") + first.unused.size == ticked.count("\n[x] ")
+  expect first.rewritten.notices.size == carried.count("\n@ ") - carried.count("\n[x] ")
+
+  (_, again, second) = run_with(text, carried, style)
+  expect second.rewritten == first.rewritten and second.unused.is_empty() and again == carried
+}
+
+test "a tick changes only its own phrase, wherever its paragraph has moved" (
+  before: Prose,
+  after: Prose,
+  style: Style,
+) {
+  (top, bottom) = ("{with_any_mark(before)}\n\n", "\n\n{with_any_mark(after)}")
+  sheet = "{fresh_sheet("Heute Maler_innen", style)}[x] Kinder\n"
+  text = "{top}Heute Maler_innen{bottom}"
+  (usual, unanswered) = run(text, style)
+  (output, _, reviewed) = run_with(text, sheet, style)
+  expect output == usual.replace("Maler_innen", "Kinder") and reviewed.unused.is_empty()
+  expect reviewed.rewritten.notices
+    == unanswered.notices.filter(next => next.phrase != "Maler_innen")
+
+  revised = text.replace("Heute", "Morgen")
+  stale = run_with(revised, sheet, style).2
+  expect stale.rewritten == run(revised, style).1 and stale.unused.size == 1
+}
+
+test "no sheet changes a quotation, a title, an address or markup" (
+  before: Prose,
+  inside: Prose,
+  after: Prose,
+  quotes: Quotes,
+  style: Style,
+) {
+  kept = sim.one_of([
+    "{quotes.opening}Also {with_any_mark(inside)}so{quotes.closing}",
+    "\n\n„{with_any_mark(inside).replace("\n\n", "\n")}so\n\n",
+    "{samples.title}",
+    "Lehrer*innen.pdf",
+    sim.one_of(hidden_places).replace("@", "Maler*innen"),
+  ])
+
+  text = "{with_any_mark(before)}{kept} *so* {with_any_mark(after)}"
+  expect run_with(text, ticked_at_random(fresh_sheet(text, style)), style).0.contains(kept)
+}
+
+// Pairs the marks of one paragraph by CommonMark's rules, and returns the positions of each pair's
+// two runs among the runs.
+fn emphasis_pairs(paragraph: Str) -> List<(Int, Int)> {
+  runs = delimiters(paragraph)
+  var left = runs.map(next => next.marks.size), pairs = List<(Int, Int)>()
+  for end, closer in runs {
+    for start in reverse 0..end {
+      opener = runs[start]
+      is_ambiguous = (opener.can_close or closer.can_open)
+        and (opener.marks.size + closer.marks.size) % 3 == 0
+        and closer.marks.size % 3 != 0
+      count = min(left[start], left[end])
+      if not (opener.can_open and closer.can_close and opener.marks[0] == closer.marks[0]) {
+        continue
+      }
+
+      if is_ambiguous or count == 0 { continue }
+
+      pairs.push((start, end))
+      for between in start + 1..end { left[between] = 0 }
+      left[start] -= count
+      left[end] -= count
+    }
+  }
+
+  pairs
+}
+
+test "no sheet changes which emphasis marks there are, or how they pair up" (
+  prose: Prose,
+  style: Style,
+) {
+  text = written(prose)
+  output = run_with(text, ticked_at_random(fresh_sheet(text, style)), style).0
+  expect delimiters(output).map(next => next.marks) == delimiters(text).map(next => next.marks)
+  expect output.split_text("\n\n").map(next => emphasis_pairs(next))
+    == text.split_text("\n\n").map(next => emphasis_pairs(next))
+}
+
+test "that holds for each own wording, whatever stands next to the marks" {
+  marks = each("*", "**", "***")
+  inner = "{each("", "(", "so")}{marks}Maler:innen{marks}{each("", ".", "1", "so")}"
+  text = each("@", "*so @ so*", "**so @ so**", "@ so*").replace("@", inner)
+  sheet = "{fresh_sheet(text, :pair)}[x] {each("(a", "a)", "*a*")}"
+  expect emphasis_pairs(run_with(text, sheet, :pair).0) == emphasis_pairs(text)
 }
