@@ -5,6 +5,7 @@ import ./edits { Edit }
 import ./modifiers
 import ./nouns
 import ./report { Notice, Proposal }
+import ./shields { Shield }
 import ./stars
 import ./styles { Style }
 import ./titles { Titles }
@@ -21,20 +22,8 @@ pub type Chosen = Map<Size, List<Edit>>
 type Draft { changes: List<Edit> = [], notices: List<Notice> = [] }
 
 pub fn rewrite(text: Str, rules: HouseRules) -> Rewritten {
-  // The output is the input with the words of the rewritten phrases replaced. No edit touches
-  // protected text, or any part of a phrase under review.
   claim if analyze(text, rules) returns analysis {
-    any changes: List<Edit> {
-      result.text == edits.edited(text.bytes, changes, text.size)
-        and edits.fit(changes, analysis.protection)
-        and rewords_just(analysis.words, analysis.rulings, changes, rules)
-        and spares_reviewed(analysis.words, analysis.rulings, changes)
-    }
-  }
-
-  // Every phrase under review is listed, with each of its suggestions.
-  claim if analyze(text, rules) returns analysis {
-    lists_reviewed(analysis.words, analysis.rulings, result.notices, rules)
+    is_written(text, analysis, Chosen(), rules, result)
   }
 
   write(text, analyze(text, rules), Chosen(), rules)
@@ -43,6 +32,8 @@ pub fn rewrite(text: Str, rules: HouseRules) -> Rewritten {
 // Carries out the rulings and the editor's choices.
 pub fn write(text: Str, analysis: Analysis, chosen: Chosen, rules: HouseRules) -> Rewritten {
   proved require is_consistent(analysis) and analysis.protection.size == text.size
+  proved require are_confined(analysis, chosen)
+  claim is_written(text, analysis, chosen, rules, result)
 
   var draft = make_draft(analysis, chosen, rules)
   if rules.escapes_stars {
@@ -58,15 +49,15 @@ pub fn write(text: Str, analysis: Analysis, chosen: Chosen, rules: HouseRules) -
 }
 
 fn make_draft(analysis: Analysis, chosen: Chosen, rules: HouseRules) -> Draft {
-  proved require is_consistent(analysis)
+  proved require is_consistent(analysis) and are_confined(analysis, chosen)
   claim edits.fit(result.changes, analysis.protection)
-  claim rewords_just(analysis.words, analysis.rulings, result.changes, rules)
-  claim spares_reviewed(analysis.words, analysis.rulings, result.changes)
-  claim lists_reviewed(analysis.words, analysis.rulings, result.notices, rules)
+  claim rewords_just(analysis.words, analysis.rulings, chosen, result.changes, rules)
+  claim spares_reviewed(analysis.words, analysis.rulings, chosen, result.changes)
+  claim lists_reviewed(analysis.words, analysis.rulings, chosen, result.notices, rules)
 
   var draft = Draft {}
   for i, ruling in analysis.rulings {
-    invariant rewords_just(analysis.words, analysis.rulings[..i], draft.changes, rules)
+    invariant rewords_just(analysis.words, analysis.rulings[..i], chosen, draft.changes, rules)
 
     // The new edits come after all the earlier ones, since both words and rulings are in order.
     invariant edits.fit(draft.changes, analysis.protection)
@@ -122,6 +113,10 @@ fn Draft.carry_out(edit self, phrase: [Word], decision: Decision, rules: HouseRu
 }
 
 pub fn reword(edit changes: List<Edit>, phrase: [Word], wording: [Text], rules: HouseRules) {
+  claim (old changes).is_prefix_of(changes) and is_reworded(phrase, wording, changes, rules)
+  claim every change in changes[(old changes).size..] { is_edit_of(phrase, wording, change, rules) }
+  claim if words.are_in_order(phrase, Int.max_value()) { are_apart(changes[(old changes).size..]) }
+
   for i, word in phrase {
     text = rules.written(word, wording[i])
     if text != word.source { changes.push(Edit { span: word.span, text }) }
@@ -166,29 +161,74 @@ fn source_line(phrase: [Word]) -> Text {
 
 // The rest of this file is the terms that the claims above use.
 
-spec fn are_apart(changes: [Edit]) -> Bool {
+// The output is the input with the words of the rewritten phrases replaced, and with the chosen
+// edits. No edit touches protected text. Every other phrase under review is untouched, and is
+// listed with each of its suggestions.
+pub spec fn is_written(
+  text: Str,
+  analysis: Analysis,
+  chosen: Chosen,
+  rules: HouseRules,
+  output: Rewritten,
+) -> Bool {
+  (any changes: List<Edit> {
+    output.text == edits.edited(text.bytes, changes, text.size)
+      and edits.fit(changes, analysis.protection)
+      and rewords_just(analysis.words, analysis.rulings, chosen, changes, rules)
+      and spares_reviewed(analysis.words, analysis.rulings, chosen, changes)
+  }) and lists_reviewed(analysis.words, analysis.rulings, chosen, output.notices, rules)
+}
+
+// The edits that are chosen for a phrase stay within it, and off protected text.
+pub spec fn are_confined(analysis: Analysis, chosen: Chosen) -> Bool {
+  every ruling in analysis.rulings {
+    if ruling.decision is :review(_, _) and chosen.get(ruling.start) is some(changes) {
+      stay_within(phrase_of(analysis.words, ruling), changes, analysis.protection)
+    }
+  }
+}
+
+pub spec fn stay_within(phrase: [Word], changes: [Edit], protection: [Shield]) -> Bool {
+  edits.fit(changes, protection) and every change in changes {
+    phrase.size > 0
+      and phrase[0].span.start <= change.span.start
+      and change.span.end <= phrase[phrase.size - 1].span.end
+  }
+}
+
+pub spec fn are_apart(changes: [Edit]) -> Bool {
   every i in 1..changes.size { changes[i - 1].span.end <= changes[i].span.start }
 }
 
-// Every rewritten phrase has its edits, and there are no others.
-spec fn rewords_just(text: [Word], rulings: [Ruling], changes: [Edit], rules: HouseRules) -> Bool {
+// Every rewritten or ticked phrase has its edits, and there are no others.
+spec fn rewords_just(
+  text: [Word],
+  rulings: [Ruling],
+  chosen: Chosen,
+  changes: [Edit],
+  rules: HouseRules,
+) -> Bool {
   (every ruling in rulings {
     if ruling.decision is :rewrite(wording) {
       is_reworded(phrase_of(text, ruling), wording, changes, rules)
+    } else if chosen.get(ruling.start) is some(wanted) {
+      every change in wanted { changes.has(change) }
     }
   })
     and every change in changes {
       any ruling in rulings {
-        ruling.decision is :rewrite(wording)
-          and is_edit_of(phrase_of(text, ruling), wording, change, rules)
+        match ruling.decision {
+          :rewrite(wording) => is_edit_of(phrase_of(text, ruling), wording, change, rules)
+          :review(_, _) => chosen.get(ruling.start) is some(wanted) and wanted.has(change)
+        }
       }
     }
 }
 
-// No edit reaches into a phrase under review, even between its words.
-spec fn spares_reviewed(text: [Word], rulings: [Ruling], changes: [Edit]) -> Bool {
+// No edit reaches into a phrase under review that has no used tick, even between its words.
+spec fn spares_reviewed(text: [Word], rulings: [Ruling], chosen: Chosen, changes: [Edit]) -> Bool {
   every ruling in rulings {
-    if ruling.decision is :review(_, _) {
+    if ruling.decision is :review(_, _) and not chosen.has(ruling.start) {
       ruling.start < ruling.end <= text.size and every change in changes {
         change.span.end <= text[ruling.start].span.start
           or text[ruling.end - 1].span.end <= change.span.start
@@ -200,11 +240,12 @@ spec fn spares_reviewed(text: [Word], rulings: [Ruling], changes: [Edit]) -> Boo
 spec fn lists_reviewed(
   text: [Word],
   rulings: [Ruling],
+  chosen: Chosen,
   notices: [Notice],
   rules: HouseRules,
 ) -> Bool {
   every ruling in rulings {
-    if ruling.decision is :review(doubt, suggestions) {
+    if ruling.decision is :review(doubt, suggestions) and not chosen.has(ruling.start) {
       is_listed(phrase_of(text, ruling), doubt, suggestions, notices, rules)
     }
   }
@@ -215,7 +256,7 @@ spec fn spelling(word: Word, wording: Str, rules: HouseRules) -> [u8] {
   if rules.escapes_stars { stars.with_escapes(wording.bytes) } else { wording.bytes }
 }
 
-spec fn is_edit_of(phrase: [Word], wording: [Text], change: Edit, rules: HouseRules) -> Bool {
+pub spec fn is_edit_of(phrase: [Word], wording: [Text], change: Edit, rules: HouseRules) -> Bool {
   any i, word in phrase {
     i < wording.size
       and change.span == word.span
@@ -224,7 +265,12 @@ spec fn is_edit_of(phrase: [Word], wording: [Text], change: Edit, rules: HouseRu
 }
 
 // Each word has its edit, unless it's already spelled that way.
-spec fn is_reworded(phrase: [Word], wording: [Text], changes: [Edit], rules: HouseRules) -> Bool {
+pub spec fn is_reworded(
+  phrase: [Word],
+  wording: [Text],
+  changes: [Edit],
+  rules: HouseRules,
+) -> Bool {
   every i, word in phrase {
     i < wording.size
       and (word.source.bytes == spelling(word, wording[i], rules) or any change in changes {

@@ -108,6 +108,11 @@ pub data Assignment { ticks: List<Tick?>, unused: List<UnusedTick> }
 
 // Gives each tick to the phrase that it belongs to, if that's certain.
 pub fn assign(entries: [Entry], contexts: [Text]) -> Assignment {
+  // A phrase only gets the tick of an entry that has exactly its context.
+  claim result.ticks.size == contexts.size and every i, tick in result.ticks {
+    tick is none or any entry in entries { entry.context == contexts[i] and entry.tick == tick }
+  }
+
   phrases_by_context = positions_of(contexts)
   var ticks = List<Tick?>.filled(contexts.size, none), unused = List<UnusedTick>()
   for context, group in positions_of(entries.map(entry => entry.context)) {
@@ -127,6 +132,10 @@ pub fn assign(entries: [Entry], contexts: [Text]) -> Assignment {
 }
 
 fn positions_of(contexts: [Text]) -> Map<Text, List<Size>> {
+  claim every context, group in result {
+    every at in group { at < contexts.size and contexts[at] == context }
+  }
+
   var positions = Map<Text, List<Size>>()
   for at, context in contexts { positions.get_or_insert(context, []).push(at) }
   positions
