@@ -14,8 +14,8 @@ Build it with `stet release -o out/gendern`, and then:
       dative plural: Bürgerinnen und Bürgern
 
 The text goes to standard output, and the list to standard error. With no file, it reads standard
-input. It exits with 0 if there's nothing to review, 1 if there is, 2 for a bad option or input, and
-3 if the output couldn't be written.
+input. It exits with 0 if there's nothing to review, 1 if there is or if a tick is unused, 2 for a
+bad option, input or sheet, and 3 if the output couldn't be written.
 
 | `--style` | `mit dem/der Lehrer/in` becomes |
 |-|-|
@@ -38,6 +38,49 @@ A heading is a line that begins with one to six `#` and then a space or a tab, a
 most. Its forms are rewritten, and the line under it begins a new sentence. Other lines run on as
 wrapped prose, even one that's wholly bold. So put a blank line after any other kind of heading, or
 its last words may set the case of the phrase under it.
+
+## Choosing wordings
+`--ask` prints a sheet in place of the text, with the same list and exit code. Each phrase that
+would be listed without choices has an entry: its context, the reason, and its boxes.
+
+    style: pair
+
+    @ Wir helfen {Bürger/-innen}.
+    # the case can't be settled
+    [ ] Bürgerinnen und Bürger
+    [x] Bürgerinnen und Bürgern
+    [ ] keep
+
+Save it, tick at most one box in each entry with `[x]` or `[X]`, and pass it as `--choices SHEET`. A
+phrase whose tick is used isn't listed, and nor is a quoted star that's left with no partner.
+- A suggestion is written as a settled phrase is, so emphasis, line breaks and footnote numbers
+  stay.
+- Any other wording is your own, and replaces what's between the braces. It may have letters,
+  digits, spaces and `,.-()*:/`. It's unused if markup stands between the phrase's words, or if the
+  way it starts or ends could damage emphasis, as `Kinder (alle)` would in `**Schüler*innen**1`.
+- `keep` leaves the phrase's spelling.
+- Stars in all three get their backslash, unless you pass `--plain`. In a wording, `\*` means `*`.
+- A phrase that is or may be in a quotation, a title, an address or a link's name has only `keep`,
+  and stays byte for byte. So does one whose star may close emphasis, as in `*Lehrer:in*nen`.
+
+The context is the phrase's sentence as it's typed, with one space for each run of white space, and
+at most 200 characters on each side of the braces. Here a sentence ends only at a blank line, before
+and after a heading, and at a `.`, `!` or `?` that directly follows five letters and precedes white
+space.
+
+After a revision, an entry belongs to the listed phrase with exactly its context, wherever that has
+moved. **Changes beyond the context go unnoticed**, so a tick under "Es kommen:" is still used if
+that line becomes "Wir danken:" and a blank line follows it. Entries with the same context go to its
+phrases in order, if there are as many of each. Otherwise their ticks are unused, as is one that
+finds no phrase. An unused tick changes nothing, and is reported as `SHEET:LINE: unused: ` and a
+reason.
+
+With both options you get a fresh sheet that has the used ticks. Send it to a new file, since
+`> SHEET` would empty the old one before it's read.
+
+A sheet may have blank lines, `#` lines, spaces at a line's end, Windows line ends and a byte order
+mark. It's refused, with `SHEET:LINE:` and no output, for a missing or different style, two ticks in
+an entry, an empty ticked box, a box before any entry, or any other line.
 
 ## The lists
 `--words` names the word list, and [lists/words.txt](lists/words.txt) is one to start from. Each
@@ -68,7 +111,7 @@ there too.
 The proofs start from what the command *finds* in a text, and hold whatever that is. They end at the
 finished text and the entries of the list, and say nothing about a run that crashes.
 
-Proved:
+Proved, for a run with no sheet:
 - Every quotation, title and piece of markup that was found is copied to the output. This is also
   checked on every run.
 - Every phrase that's found outside of those is either rewritten or left for review. It's left if it
@@ -83,7 +126,17 @@ Proved:
 - Without `--plain`, each star in a rewritten word has a backslash that makes Markdown show it.
   Within a block of HTML, the backslash may show too.
 
+Proved, for any sheet:
+- Every quotation, title and piece of markup that was found is still copied to the output.
+- A phrase that's left for review is unchanged and listed as above, unless the sheet has a tick in
+  an entry with exactly its context. What a tick changes lies within its phrase, and the other
+  phrases are rewritten as they are with no sheet.
+- A sheet with no ticks gives the same text and list as no sheet, and no tick is reported as unused.
+
 Only tested:
+- Working out a context, and reading and printing a sheet.
+- Which ticks are used, reported and carried over, what they write, and that they don't damage
+  emphasis. Generated texts with random ticks are compared by CommonMark's rules for emphasis.
 - Finding quotations, titles, markup, addresses, headings, words and nouns. Generated texts try 21
   pairs of quotation marks, also within each other.
 - Telling a footnote's number from its word, in titles too, and that it changes no wording.
@@ -105,7 +158,7 @@ Read the result before you publish it.
 - `" a " b " c "`, with spaces on both sides of each mark, is two quotations and not one within
   another. So the forms in b are rewritten.
 - A phrase that's left for review keeps its bare star. Markdown may pair the stars of two such
-  phrases in one paragraph until you've reviewed them.
+  phrases in one paragraph until you've reviewed them. One that has only `keep` keeps it for good.
 - A written star gets its backslash within a block of HTML too, such as a `<table>`, where most
   kinds of Markdown show the backslash.
 - Nothing tells a missing space, as in `Lehrer*innen.und`, from a file's name, as in
