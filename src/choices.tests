@@ -85,6 +85,7 @@ const entangled: List<Text> = [
   "*die\nneue*n Regeln für Frauen*",
   "***neue*n Regeln**",
   "*Jede*r darf",
+  "*Lehrer*innen `so*` amt.example/so*/a",
   "\u{feff}*Lehrer*innen",
   "*Wir helfen **heute** Lehrer*innen",
 ]
@@ -110,6 +111,8 @@ test "any other star has no emphasis to close" {
     "nette*r",
     "**nette*r**",
     "* Lehrer*innen",
+    "(*amt.example*), *https://amt.example/*. Lehrer*innen",
+    "*Lehrer*innen an post@amt.example*",
     "*Ge**se**tze* Lehrer*innen",
     "2*3 Lehrer*innen",
     "`*so` \\*so Lehrer*innen",

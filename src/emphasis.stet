@@ -4,7 +4,9 @@ import ./analyzer { Analysis }
 import ./characters {
   Span, char_at, digits, end_of_paragraph_or_heading, is_white, last_char, skip_while,
 }
+import ./markup
 import ./modifiers
+import ./shields { Shield }
 import ./stars
 import ./words { Word }
 
@@ -44,11 +46,12 @@ pub fn find(text: Str, analysis: Analysis) -> Emphasis {
     analysis.rulings.filter(next => next.decision is :review(:no_noun, _)).map(next => next.start)
   )
 
+  is_hidden = find_hidden(text, analysis.protection)
   var scanner = Scanner { text }, at: Size = 0
   for i in 0..=analysis.words.size {
     gap_end = analysis.words.get(i)?.span.start else text.size
     while at < gap_end {
-      run = if analysis.protection[at] == :markup { none } else { run_at(text, at) }
+      run = if is_hidden[at] { none } else { run_at(text, at) }
       if run is some(found) { scanner.read_between_words(found) }
       at = run?.span.end else at + 1
     }
@@ -60,6 +63,18 @@ pub fn find(text: Str, analysis: Analysis) -> Emphasis {
 
   scanner.move_to(text.size)
   take scanner.found
+}
+
+// Returns, for each byte, whether it's markup. An address is protected along with the punctuation
+// after it, which is left out here, since it closes the emphasis in "*amt.example*".
+fn find_hidden(text: Str, protection: [Shield]) -> List<Bool> {
+  var is_hidden = List.filled(text.size + 1, false)
+  for at, byte in reverse text.bytes {
+    is_hidden[at] =
+      protection[at] == :markup and (is_hidden[at + 1] or not markup.closing_marks.has(byte))
+  }
+
+  is_hidden
 }
 
 // Tests whether emphasis may depend on a mark within the word.

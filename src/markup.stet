@@ -11,7 +11,7 @@ import ./words
 
 const quoting_elements = ["blockquote", "q", "cite"]
 const code_elements = ["code", "pre", "script", "style"]
-const closing_marks = ascii_set(".,;:!?)*_")
+pub const closing_marks = ascii_set(".,;:!?)*_")
 
 data Element { name: Text, start: Size }
 
