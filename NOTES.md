@@ -89,7 +89,7 @@
 - Indented text is prose, and not code. Code in backticks and tags don't go past a heading's end.
 - A rewritten word loses its soft hyphens, and is written in Unicode's composed form.
 - A context leaves out the text's byte order mark. Its characters are counted as a column's are, and
-  a no-break space counts as white space.
+  a no-break space counts as white space, also in a blank line.
 - Only phrases that would be listed without choices are matched with entries. An entry with no tick
   counts among those with the same context, and is never reported.
 - A sheet's style may come after blank and `#` lines. No other line may be indented, and a box needs

@@ -27,7 +27,7 @@ test "it goes on after any other full stop, and after the end of a line" {
 }
 
 test "it ends at a blank line, and before and after a heading" {
-  end = each("\n\n", "\r\n \t\r\n", "\n# Titel\n", "\r\n   ######\tTitel\r\n")
+  end = each("\n\n", "\r\n \t\r\n", "\n\u{a0}\n", "\n# Titel\n", "\r\n   ######\tTitel\r\n")
   expect context_in("a{end}b \{c} d{end}e") == "b \{c} d"
   expect context_in("{each("", "\u{feff}", "a\n")}## b \{c}\nd") == "## b \{c}"
 }
@@ -61,7 +61,7 @@ fn slow_context(marked: Str) -> Text {
     hashes = line.trim_start_chars(" ")
     title = hashes.trim_start_chars("#")
     is_title = line.size - hashes.size <= 3 and hashes != title and title.starts_with(" ")
-    if is_title or line.trim() == "" { "|{line}|" } else { "{line}" }
+    if is_title or unicode.trim(line) == "" { "|{line}|" } else { "{line}" }
   })
 
   chars = "{lines.join(" ").replace("\r", " ").replace("\u{a0}", " ")} ".char_list()
