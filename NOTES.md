@@ -1,12 +1,7 @@
 # Notes
 
 ## Open questions about the spec
-- Should an own wording be unused if it could damage emphasis, though it has only allowed
-  characters? "Kinder (alle)" in "\*\*Schüler\*innen\*\*1" would keep the bold from closing, and
-  "1. Klassen" at the start of a line would split an emphasis around it. Rule 11 comes first, so
-  both are reported as unused.
-- Is a star that nothing else closes the editor's emphasis? In "\*Lehrer\*innen" it's taken to be,
-  so that phrase has only `keep`, as do the later ones with a bare star in its paragraph.
+None.
 
 ## What must always hold
 1. A quotation or a protected legal title comes out exactly as it went in, whatever footnote numbers
@@ -26,12 +21,18 @@
     tick is still left and listed.
 11. No sheet can change a quotation, a protected title or an address, or damage emphasis.
 12. A fresh sheet with no ticks gives the same text, list and exit code as no sheet.
+13. Whatever the neutral style rewrites, the mixed style rewrites to the same words.
+14. Paired words in the mixed style are spelled exactly as the pair style spells them.
 
 ## Other rules
 - A star that the command writes is escaped. One in text that has to stay unchanged stays bare,
   despite rule 4, and is listed if Markdown could pair it with another.
 - In the neutral style, a noun with no neutral term is left and listed, with paired words as the
   suggestion.
+- In the mixed style, a phrase that lacks a term is rewritten or listed as in the pair style, and
+  any other as in the neutral style. "Student\*in(nen)" only lacks one in the singular, so it's
+  listed with a pair for that and the term for the plural. The reason is its open number, unless
+  it's a compound whose term is only suggested.
 - The marks that are read are `*`, `\*`, `:`, `/` and `/-`. A noun with an underscore, with emphasis
   marks at its mark, or with no capital letter is listed. "BürgerInnen" and "Lehrer/Lehrerin" aren't
   read as inclusive forms.
@@ -64,9 +65,10 @@
   article or an adjective, as in "mit dem:der Ärzt:in" for "mit dem Ärzt\*in".
 - A marked pronoun or article with no noun gets the symbol, and is listed in the other styles. An
   adjective with no noun is always listed, and so is such an article if it has a slash.
-- The pair and neutral styles list a noun whose article or adjective may be out of reach, a compound
-  that has two marks, ends in -schaft or -tum or is split by markup, and "Haus- und
-  Zahnärzt\*innen". The neutral style also lists a singular before a relative pronoun.
+- The pair, neutral and mixed styles list a noun whose article or adjective may be out of reach, a
+  compound that has two marks, ends in -schaft or -tum or is split by markup, and "Haus- und
+  Zahnärzt\*innen". A singular that would get a neutral term is also listed before a relative
+  pronoun.
 - After two articles with no mark, as in "der oder die Lehrer\*in", or after "geehrte(r)", the noun
   gets the symbol, and is listed in the other styles.
 - Emphasis stays where it is, so the whole second half of a pair goes inside the noun's emphasis.
@@ -99,6 +101,10 @@
   emphasis, so may the star of an adjective with no noun, and any star if that emphasis is never
   closed. A phrase also has only `keep` if a suggestion could damage emphasis. `--plain` changes
   none of that.
+- A star that nothing else closes is the editor's emphasis. So "\*Lehrer\*innen" has only `keep`, as
+  do the later phrases with a bare star in its paragraph.
+- An own wording is unused if it could damage emphasis, even if it has only allowed characters, as
+  "1. Klassen" could at the start of a line.
 - A line break between a phrase's words isn't markup, so an own wording replaces it. Anything there
   but white space and ordinary punctuation is, and so are a list's dash and a footnote's number.
 - An own wording's spaces have to be plain ones. It's written and carried over as it's typed, apart
