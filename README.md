@@ -21,9 +21,17 @@ bad option, input or sheet, and 3 if the output couldn't be written.
 |-|-|
 | `pair` | `mit der Lehrerin oder dem Lehrer` |
 | `neutral` | `mit der Lehrkraft` |
+| `mixed` | `mit der Lehrkraft`, but `mit der Bürgerin oder dem Bürger` for a noun with no term |
 | `star` | `mit dem\*der Lehrer\*in`, or with `--plain`, `mit dem*der Lehrer*in` |
 | `colon` | `mit dem:der Lehrer:in` |
 | `slash` | `mit dem/der Lehrer/in` |
+
+`mixed` is the neutral style, except that it writes paired words where that style lacks a term. So
+`Die Lehrer*innen danken den Schüler*innen` becomes
+`Die Lehrkräfte danken den Schülerinnen und Schülern`. A term is lacking if the noun's line in the
+word list has none, if it's one such as "Studierende" in the singular, or if it has an adjective and
+the noun is in a compound. A compound whose term is only suggested, such as `Sozialarbeiter*innen`,
+is still listed, and so is one with no term that can't be paired, such as `Anwält*innenbüro`.
 
 The text is UTF-8, and is read as Markdown. Stars are written with a backslash so that they can't
 open emphasis, unless you pass `--plain`. Quotations, block quotes, protected titles, code, tags,

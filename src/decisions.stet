@@ -109,8 +109,7 @@ fn obstacle(phrase: Phrase, style: Style) -> Doubt? {
   is_derived = ["schaft", "tum"].any(suffix => noun.tail.lower_ascii().starts_with(suffix))
   if noun.prefix.has('*') or is_derived or phrase.is_in_split_compound { return :awkward_compound }
   if phrase.may_start_earlier { return :unclear_start }
-  if style == :neutral { return neutral_obstacle(phrase) }
-  if noun.needs_other_stem() { :awkward_compound } else { none }
+  if style == :pair { pair_obstacle(phrase) } else { neutral_obstacle(phrase, style) }
 }
 
 table doubt_about(shield: Shield) -> Doubt? {
@@ -120,14 +119,25 @@ table doubt_about(shield: Shield) -> Doubt? {
   else     => :unclear_quotation
 }
 
-fn neutral_obstacle(phrase: Phrase) -> Doubt? {
+fn pair_obstacle(phrase: Phrase) -> Doubt? {
+  if phrase.noun.needs_other_stem() { :awkward_compound } else { none }
+}
+
+// A missing term stops the neutral style, while the mixed style goes on to paired words.
+fn neutral_obstacle(phrase: Phrase, style: Style) -> Doubt? {
+  var lacks_term = false
   for reading in phrase.readings {
-    term = styles.neutral_term(phrase, reading) else return :no_neutral_term
+    term = styles.neutral_term(phrase, reading) else {
+      if style == :neutral { return :no_neutral_term }
+      lacks_term = true
+      continue
+    }
 
     // "Arbeitskraft" can stand for "Arbeiter*in", but there's no "Mitarbeitskraft".
     if phrase.noun.is_compound() and not term.forms_compounds { return :awkward_compound }
   }
 
+  if lacks_term { return pair_obstacle(phrase) }
   if phrase.may_have_pronoun { :pronoun } else { none }
 }
 

@@ -392,3 +392,23 @@ test "and so is \"kein\" with no noun" {
   expect review("Das hilft keinem*r", :neutral).ends_with("suggestion: keiner und keinem")
   expect review("Eine*r darf", :pair).ends_with("suggestion: Eine oder einer")
 }
+
+test "in the mixed style, a relative pronoun only stops a term" {
+  expect review("mit dem*der Lehrer*in, der es weiß", :mixed)
+    .contains(decisions.Doubt.pronoun.message)
+  expect output("mit dem*der Student*in, der es weiß", :mixed)
+    == "mit der Studentin oder dem Studenten, der es weiß"
+}
+
+test "in the mixed style, a compound that can't be paired may still have a term" {
+  expect review("die Beirät*innenwahl", :mixed).ends_with("suggestion: Beiratsmitgliederwahl")
+  expect review("die Rät*innenwahl", :mixed) == review("die Rät*innenwahl", :pair)
+}
+
+test "in the mixed style, an open number gets a pair for the singular and a term for the plural" {
+  expect review("für Student*in(nen){each("", ", die es wissen")}", :mixed) == """
+    in:1:5: Student*in(nen): the number can't be settled
+      accusative singular: Studentin oder Studenten
+      accusative plural: Studierende
+    """
+}

@@ -2,12 +2,23 @@
 import server/scenarios { CommandResult, run_command, start_command }
 import ./samples
 
+const gazette_words = """
+  Antragsteller, Antragstellers, Antragsteller | Antragstellerin | die antragstellende Person, Person, Personen
+  Anwalt, Anwalts, Anwälte | Anwältin
+  Arbeiter, Arbeiters, Arbeiter | Arbeiterin | die Arbeitskraft, Arbeitskraft, Arbeitskräfte
+  Bürger, Bürgers, Bürger | Bürgerin
+  Lehrer, Lehrers, Lehrer | Lehrerin | die Lehrkraft, Lehrkraft, Lehrkräfte | compounds
+  Schüler, Schülers, Schüler | Schülerin
+  Student, Studenten, Studenten | Studentin | Studierende
+  """
+
 fn with_tool(scene: fn()) {
   scenarios.run(
     main,
     autostart: false,
     files: [
       ("words", samples.word_list_text),
+      ("gazette", gazette_words),
       ("bad", "\nLehrer\n"),
       ("in", "Ärzt:innen\n"),
       ("titles", samples.title),
@@ -239,5 +250,117 @@ test "a sheet from another editor may mix suggestions and own wordings" with sce
       stdout: "Wir danken den *neuen*\nÄrztinnen und Ärzten1 herzlich. Die Wahlberechtigten wählen. "
         + "Wir helfen Lehrkräften und den Studierenden.\n",
     }
+  })
+}
+
+test "the mixed style writes a term where there is one, and else paired words" with scenarios {
+  (text, expected) = each(
+    (
+      "Die Lehrer*innen danken den Schüler*innen.",
+      "Die Lehrkräfte danken den Schülerinnen und Schülern.",
+    ),
+    (
+      "Wir reden mit dem/der Bürger/in und mit dem/der Lehrer/in.",
+      "Wir reden mit der Bürgerin oder dem Bürger und mit der Lehrkraft.",
+    ),
+    (
+      "Die Student:innen kommen. Jede:r Student:in zahlt.",
+      "Die Studierenden kommen. Jede Studentin und jeder Student zahlt.",
+    ),
+    (
+      "Wir suchen eine:n neue:n Student:in.",
+      "Wir suchen eine neue Studentin oder einen neuen Studenten.",
+    ),
+    (
+      "Das Bürger*innenbüro hilft den Musiklehrer*innen.",
+      "Das Bürgerinnen- und Bürgerbüro hilft den Musiklehrkräften.",
+    ),
+    ("Das gilt für Antragsteller*innen.", "Das gilt für antragstellende Personen."),
+    (
+      "Wir reden mit den Erstantragsteller*innen.",
+      "Wir reden mit den Erstantragstellerinnen und Erstantragstellern.",
+    ),
+  )
+
+  with_tool(() => {
+    expect run_command("-w gazette -s mixed", input: text) == CommandResult { stdout: expected }
+  })
+}
+
+test "the neutral style still lists what the mixed style pairs" with scenarios {
+  with_tool(() => {
+    text = "Die Lehrer*innen danken den Schüler*innen.\n"
+    expect run_command("-w gazette -s neutral", input: text) == CommandResult {
+      exit_code: 1,
+      stdout: "Die Lehrkräfte danken den Schüler*innen.\n",
+      stderr: "-:1:25: den Schüler*innen: the word list has no neutral term for this form\n"
+        + "  suggestion: den Schülerinnen und Schülern\n",
+    }
+  })
+}
+
+test "the mixed style keeps emphasis, footnote numbers, quotations and titles" with scenarios {
+  with_tool(() => {
+    title = "Gesetz über die Beteiligung der Bürger*innen"
+    scenarios.write_file("laws", title)
+    kept = "herzlich.\n\nSie sagte: „Das gilt für Schüler:innen.“\n\nDas {title} gilt für"
+    text = "# Hilfe für **Schüler*innen**\n\nWir danken den *neuen*\nBürger*innen1 {kept} Lehrer*innen.\n"
+    expect run_command("-w gazette -s mixed -t laws", input: text) == CommandResult {
+      stdout: "# Hilfe für **Schülerinnen und Schüler**\n\n"
+        + "Wir danken den *neuen*\nBürgerinnen und Bürgern1 {kept} Lehrkräfte.\n",
+    }
+  })
+}
+
+test "the mixed style asks about doubtful compounds, and only takes its own sheets" with scenarios {
+  with_tool(() => {
+    text = "Wir danken den Schüler*innen. Das gilt für Sozialarbeiter*innen. Das Anwält*innenbüro hilft.\n"
+    expect run_command("-w gazette -s mixed --ask", input: text) == CommandResult {
+      exit_code: 1,
+      stdout: """
+        style: mixed
+
+        @ Das gilt für \{Sozialarbeiter*innen}.
+        # the compound may not work with another noun in it
+        [ ] Sozialarbeitskräfte
+        [ ] keep
+
+        @ Das \{Anwält*innenbüro} hilft.
+        # the compound may not work with another noun in it
+        [ ] Anwältinnen- und Anwältebüro
+        [ ] keep
+
+        """,
+      stderr: """
+        -:1:44: Sozialarbeiter*innen: the compound may not work with another noun in it
+          suggestion: Sozialarbeitskräfte
+        -:1:70: Anwält*innenbüro: the compound may not work with another noun in it
+          suggestion: Anwältinnen- und Anwältebüro
+
+        """,
+    }
+
+    entries = """
+      @ Das gilt für \{Sozialarbeiter*innen}.
+      [x] Sozialarbeiterinnen und Sozialarbeiter
+
+      @ Das \{Anwält*innenbüro} hilft.
+      [x] Anwaltsbüro
+      """
+    scenarios.write_file("sheet", "style: mixed\n\n{entries}")
+    expect run_command("-w gazette -s mixed --choices sheet", input: text) == CommandResult {
+      stdout: "Wir danken den Schülerinnen und Schülern. "
+        + "Das gilt für Sozialarbeiterinnen und Sozialarbeiter. Das Anwaltsbüro hilft.\n",
+    }
+
+    other_style = refusal("sheet:1: {sheets.Problem.other_style.message}")
+    expect with_sheet("style: neutral\n\n{entries}", "-s mixed", text) == other_style
+    expect with_sheet("style: mixed\n\n{entries}", "-s neutral", text) == other_style
+  })
+}
+
+test "the help names every style" with scenarios {
+  with_tool(() => {
+    expect run_command("--help").stdout.contains("pair, neutral, mixed, star, colon, slash")
   })
 }

@@ -10,6 +10,7 @@ import ./words { Word }
 pub table Style | symbol: Str? {
   pair          | none
   neutral       | none
+  mixed         | none
   star          | "*"
   colon         | ":"
   slash         | "/"
@@ -18,11 +19,11 @@ pub table Style | symbol: Str? {
 // Returns the text that takes the place of each word, so what's between words is never touched.
 pub fn wording(phrase: Phrase, reading: Reading, style: Style) -> List<Text> {
   if style.symbol is some(symbol) { return with_symbol(phrase, reading, symbol) }
-  if style == :neutral and neutral_term(phrase, reading) is some(term) {
+  if style is :neutral | :mixed and neutral_term(phrase, reading) is some(term) {
     return with_term(phrase, reading, term)
   }
 
-  // Paired words are also what's suggested in place of a neutral term that's missing.
+  // In place of a missing term, the mixed style writes paired words, and the neutral suggests them.
   paired(phrase, reading)
 }
 
