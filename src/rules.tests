@@ -486,6 +486,19 @@ test "the printed list has each phrase's place, and each of its wordings" (
   expect printed.is_empty()
 }
 
+test "the mixed style only lists what the neutral style does, and never for want of a term" (
+  prose: Prose,
+) {
+  text = with_any_mark(prose)
+  left_by_neutral = run(text, :neutral).1.notices
+  for notice in run(text, :mixed).1.notices {
+    expect notice.doubt != :no_neutral_term
+    expect left_by_neutral.any(
+      other => other.at == notice.at and other.proposals == notice.proposals
+    )
+  }
+}
+
 test "no text makes it panic, and one with no mark is unchanged" (text: Text, style: Style) {
   output = run(text, style).0
   expect output == text or text.has('*') or text.has(':') or text.has('/')

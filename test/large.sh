@@ -3,6 +3,7 @@
 set -eu
 
 echo 'Lehrer, Lehrers, Lehrer | Lehrerin | die Lehrkraft, Lehrkraft, Lehrkräfte' > words
+echo 'Schüler, Schülers, Schüler | Schülerin' >> words
 echo 'Gesetz über Lehrer*innen' > titles
 
 paragraphs() {
@@ -18,9 +19,13 @@ check() {
 paragraphs 'Lehrer/-innen' > in
 check pair 'Lehrerinnen und Lehrern'
 check neutral 'Lehrkräften'
+check mixed 'Lehrkräften'
 check star 'Lehrer*innen'
 check colon 'Lehrer:innen'
 check slash 'Lehrer/innen'
+
+paragraphs 'Schüler/-innen' > in
+check mixed 'Schülerinnen und Schülern'
 
 # None of these has a listed noun to rewrite, so each has to come out as it went in.
 for piece in '„' '"' '` `` ' '<a' '<q>' '](' '*' 'A*in' 'Nette*r ' 'der*die ' '„Lehrer*in“ ' \

@@ -1,0 +1,76 @@
+// Compares the mixed style with the neutral and the pair style, for each kind of term.
+import ./document { HouseRules, Rewritten }
+import ./styles { Style }
+import ./titles
+import ./word_list
+
+// When the neutral style lacks a term. This is written by hand, and not read from the line.
+type Lack = nowhere | everywhere | in_singular | in_compounds
+
+// "Anwalt" can't be paired at the start of a compound, and "Student" can.
+table Masculine | stem: Str | columns: Str {
+  anwalt        | "Anwält"  | "Anwalt, Anwalts, Anwälte | Anwältin"
+  student       | "Student" | "Student, Studenten, Studenten | Studentin"
+}
+
+table Term            | lack: Lack    | columns: Str {
+  missing             | :everywhere   | ""
+  noun                | :nowhere      | "| das Mitglied, Mitglieds, Mitglieder"
+  compound_noun       | :nowhere      | "| die Kraft, Kraft, Kräfte | compounds"
+  participle          | :in_singular  | "| Studierende"
+  compound_participle | :in_singular  | "| Studierende | compounds"
+  with_adjective      | :in_compounds | "| die beratende Person, Person, Personen"
+}
+
+table Shape     | is_singular: Bool | is_compound: Bool | frame: Str {
+  singular      | true              | false             | "@*in"
+  plural        | false             | false             | "@*innen"
+  singular_head | true              | true              | "Ex-@*in"
+  plural_head   | false             | true              | "Ex-@*innen"
+  singular_tail | true              | true              | "@*in-Ausweis"
+  plural_tail   | false             | true              | "@*innenbüro"
+  derived       | false             | true              | "@*innenschaft"
+}
+
+// Some settle the case, and each of the others gives a reason for doubt.
+const sentences = [
+  "für @",
+  "Mit den neuen **@**1 geht es.",
+  "Jede*r neue*r @ zahlt.",
+  "mit dem/der @, der es weiß",
+  "@ wird geholfen.",
+  "der oder die @",
+  "Haus- und @",
+  "„für @",
+]
+
+fn run(text: Str, masculine: Masculine, term: Term, style: Style) -> Rewritten {
+  words = word_list.parse("{masculine.columns} {term.columns}") catch _ {
+    panic("the list is valid")
+  }
+
+  document.rewrite(text, HouseRules { words, titles: titles.parse(""), style, escapes_stars: true })
+}
+
+test "a phrase is worded or listed as in the pair style if it lacks a term, and else as in the neutral" {
+  (masculine, term, shape) = (each(Masculine.all), each(Term.all), each(Shape.all))
+  text = each(sentences).replace("@", shape.frame.replace("@", masculine.stem))
+  is_lacking = match term.lack {
+    :nowhere => false
+    :everywhere => true
+    :in_singular => shape.is_singular
+    :in_compounds => shape.is_compound
+  }
+
+  expect run(text, masculine, term, :mixed)
+    == run(text, masculine, term, if is_lacking { :pair } else { :neutral })
+}
+
+test "a compound with an open number is listed for its term, if that's only suggested" {
+  (term, doubt) =
+    each((Term.participle, "awkward_compound"), (Term.compound_participle, "open_number"))
+  notices = run("für Werkstudent*in(nen)", :student, term, :mixed).notices
+  expect notices.map(notice => notice.doubt.name) == [doubt]
+  expect notices[0].proposals.map(proposal => proposal.text)
+    == ["Werkstudentin oder Werkstudenten", "Werkstudierende"]
+}
