@@ -141,7 +141,19 @@ Proved, for any sheet:
   phrases are rewritten as they are with no sheet.
 - A sheet with no ticks gives the same text and list as no sheet, and no tick is reported as unused.
 
+Proved of each phrase in the mixed style:
+- If the neutral style rewrites it, so does the mixed style, to the same words.
+- If a term was found for each of its cases and numbers, and the neutral style leaves it, so does
+  the mixed style, for the same reason.
+- If a term was found for none of them, it's rewritten just if the pair style rewrites it, and to
+  the same words.
+- It's never left with the reason that there's no neutral term.
+- Its paired words, written or suggested, are spelled as in the pair style.
+- A term that's only suggested in compounds is never written in one unasked.
+
 Only tested:
+- Finding a phrase's term, and that the mixed style lists a phrase with no term for the same reason
+  as the pair style.
 - Working out a context, and reading and printing a sheet.
 - Which ticks are used, reported and carried over, what they write, and that they don't damage
   emphasis. Generated texts with random ticks are compared by CommonMark's rules for emphasis.

@@ -66,6 +66,16 @@ pub fn decide(phrase: Phrase, style: Style) -> Decision {
     }
   }
 
+  // Only the neutral style leaves a phrase for want of a term.
+  claim if result is :review(:no_neutral_term, _) { style == :neutral }
+
+  // A term that's only suggested in compounds is never written in one.
+  claim if result is :rewrite(_) and style is :neutral | :mixed and phrase.noun.is_compound() {
+    every reading in phrase.readings {
+      styles.neutral_term(phrase, reading)?.forms_compounds != false
+    }
+  }
+
   wordings = phrase.readings.map(reading => wording(phrase, reading, style))
   doubt = obstacle(phrase, style)
   if doubt is none and wordings.first() is some(first) and wordings.all(other => other == first) {
@@ -73,6 +83,49 @@ pub fn decide(phrase: Phrase, style: Style) -> Decision {
   }
 
   :review(doubt else what_is_open(phrase), suggest(phrase.readings, wordings))
+}
+
+// Whatever the neutral style rewrites, the mixed style rewrites to the same words.
+pub proof fn mixed_keeps_neutral_rewrites(phrase: Phrase) {
+  claim if decide(phrase, :neutral) returns neutral and decide(phrase, :mixed) returns mixed {
+    if neutral is :rewrite(_) { mixed == neutral }
+  }
+
+  compare_obstacles(phrase)
+}
+
+// A phrase that has a term is never rewritten where the neutral style would leave it.
+pub proof fn mixed_keeps_neutral_doubts(phrase: Phrase) {
+  require every reading in phrase.readings { styles.neutral_term(phrase, reading) is not none }
+
+  claim if decide(phrase, :neutral) returns neutral and decide(phrase, :mixed) returns mixed {
+    if neutral is :review(doubt, _) { mixed is :review(mixed_doubt, _) and mixed_doubt == doubt }
+  }
+
+  compare_obstacles(phrase)
+}
+
+// A phrase that has no term is rewritten just if the pair style rewrites it, and to the same words.
+pub proof fn mixed_pairs_the_rest(phrase: Phrase) {
+  require every reading in phrase.readings { styles.neutral_term(phrase, reading) is none }
+
+  claim if decide(phrase, :pair) returns pair and decide(phrase, :mixed) returns mixed {
+    if pair is :rewrite(_) or mixed is :rewrite(_) { mixed == pair }
+  }
+
+  compare_obstacles(phrase)
+}
+
+proof fn compare_obstacles(phrase: Phrase) {
+  claim if obstacle(phrase, :neutral) is none { obstacle(phrase, :mixed) is none }
+  claim if every reading in phrase.readings { styles.neutral_term(phrase, reading) is not none } {
+    obstacle(phrase, :mixed) == obstacle(phrase, :neutral)
+  }
+
+  claim if not phrase.readings.is_empty()
+      and every reading in phrase.readings { styles.neutral_term(phrase, reading) is none } {
+    obstacle(phrase, :mixed) == obstacle(phrase, :pair)
+  }
 }
 
 // Decides about a marked pronoun, article or adjective that's in no phrase. Returns none for any

@@ -27,6 +27,15 @@ pub fn wording(phrase: Phrase, reading: Reading, style: Style) -> List<Text> {
   paired(phrase, reading)
 }
 
+// Written or suggested, the mixed style's terms are the neutral style's, and its pairs are the pair
+// style's.
+pub proof fn mixed_has_no_wording_of_its_own(phrase: Phrase, reading: Reading) {
+  claim wording(phrase, reading, :mixed) == wording(phrase, reading, :neutral)
+  claim if neutral_term(phrase, reading) is none {
+    wording(phrase, reading, :mixed) == wording(phrase, reading, :pair)
+  }
+}
+
 // Words a pronoun, an article or an adjective that has no noun.
 pub fn stray_wording(word: Word, genders: Genders, style: Style) -> Text {
   if style.symbol is some(symbol) { return word.text.replace("*", symbol) }
