@@ -116,15 +116,18 @@ any of its words are taken for a footnote's number, but those that it has in the
 there too.
 
 ## How sure it is
-The proofs start from what the command *finds* in a text, and hold whatever that is. They end at the
-finished text and the entries of the list, and say nothing about a run that crashes.
+The command first *finds* things in a text: quotations, titles, markup, and phrases with their
+possible cases and numbers. The proofs cover what it then does with them, in a run that doesn't
+crash. The finding and the German wordings are only tested, so **an exit code of 0 doesn't prove
+that the text is right**. A form that's missed, or mistaken for markup or a quotation, may stay
+unchanged and unlisted. A phrase that's misread may be rewritten wrongly, and not be listed either.
 
 Proved, for a run with no sheet:
 - Every quotation, title and piece of markup that was found is copied to the output. This is also
   checked on every run.
-- Every phrase that's found outside of those is either rewritten or left for review. It's left if it
-  may be quoted, if it's also a link's name, if it was found to begin an address, or if its noun
-  isn't in the word list.
+- Every phrase that's found outside of those is either rewritten or left for review. It's always
+  left if it was found to be possibly quoted, to be a link's name, to begin an address, or to have a
+  noun that isn't in the word list.
 - A phrase is only rewritten if every case and number that was found for it gives the same wording.
   If they all do, and there's no other reason for doubt, it is rewritten.
 - The output is the input with just the words of the rewritten phrases replaced by their wordings.
@@ -143,17 +146,17 @@ Proved, for any sheet:
 
 Proved of each phrase in the mixed style:
 - If the neutral style rewrites it, so does the mixed style, to the same words.
-- If a term was found for each of its cases and numbers, and the neutral style leaves it, so does
-  the mixed style, for the same reason.
-- If a term was found for none of them, it's rewritten just if the pair style rewrites it, and to
-  the same words.
+- If it has a neutral term in every case and number that it may have, and the neutral style leaves
+  it, so does the mixed style, for the same reason.
+- If it has a term in none of them, the mixed style rewrites it when the pair style does, to the
+  same words, and otherwise leaves it.
 - It's never left with the reason that there's no neutral term.
 - Its paired words, written or suggested, are spelled as in the pair style.
-- A term that's only suggested in compounds is never written in one unasked.
+- A term that's only suggested in compounds is never written in one, unless you tick it.
 
 Only tested:
-- Finding a phrase's term, and that the mixed style lists a phrase with no term for the same reason
-  as the pair style.
+- Finding a phrase's term, and whether its noun is in a compound.
+- That the mixed style lists a phrase with no term for the same reason as the pair style.
 - Working out a context, and reading and printing a sheet.
 - Which ticks are used, reported and carried over, what they write, and that they don't damage
   emphasis. Generated texts with random ticks are compared by CommonMark's rules for emphasis.
@@ -165,7 +168,7 @@ Only tested:
 - The other reasons for doubt, the German wordings themselves, and the rules about headings.
 - Telling a star in a word from emphasis, that emphasis still works beside a new wording, and
   listing a quoted star that Markdown could pair with another.
-- Reading the files, writing the output, printing the list and the exit codes.
+- Reading the options and files, writing the output, printing the list and the exit codes.
 
 ## Limits
 Read the result before you publish it.
