@@ -412,3 +412,8 @@ test "in the mixed style, an open number gets a pair for the singular and a term
       accusative plural: Studierende
     """
 }
+
+test "a comma on the line above a heading starts no relative clause in it" {
+  expect output("Liebe Leute,\n## Die Lehrer*innen kommen\n", :neutral)
+    == "Liebe Leute,\n## Die Lehrkräfte kommen\n"
+}
