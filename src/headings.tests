@@ -39,12 +39,12 @@ table Piece     | text: Str {
 
 fn line(pieces: [Piece]) -> Text { pieces.map(piece => piece.text).join(" ") }
 
-// `top` is the text as far as the end of a heading's line.
+// `top` is the text as far as the start or the end of a heading's line.
 fn expect_independent(top: Str, newline: Str, below: Str, style: Style) {
   (top_output, top_notices) = run(top, style)
   (output, notices) = run("{top}{below}", style)
 
-  // The heading is worded and listed as it is with nothing under it.
+  // The top is worded and listed as it is with nothing under it.
   expect output.starts_with(top_output) and notices.first_items(top_notices.size) == top_notices
 
   // A blank line makes no difference to the rest.
@@ -73,4 +73,20 @@ test "that holds for any two pieces that meet at the end of a heading" {
     "{each(Piece.all).text} Student*innen",
     each(Style.pair, Style.neutral),
   )
+}
+
+test "so are a heading and the text above it" (
+  above: List<Piece>,
+  heading: List<Piece>,
+  style: Style,
+) {
+  newline = sim.one_of(["\n", "\r\n"])
+  marker = "{" ".repeat(Sim.below(4))}{"#".repeat(1 + Sim.below(6))}{sim.one_of([" ", "\t"])}"
+  expect_independent("{line(above)}{newline}", newline, "{marker}{line(heading)}", style)
+}
+
+test "that holds for any two pieces that meet at the start of a heading" {
+  top = "Wir als Lehrer*in {each(Piece.all).text}\n"
+  heading = "## {each(Piece.all).text} {each("Student*innen", "Halter*in`")}"
+  expect_independent(top, "\n", heading, each(Style.pair, Style.neutral))
 }
