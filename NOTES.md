@@ -12,9 +12,9 @@ None.
 4. A star within a recognized word never opens emphasis, and real emphasis is never damaged.
 5. Nothing changes but the words of the phrases that are rewritten or ticked. An own wording also
    replaces what's between its phrase's words.
-6. A phrase is worded or listed the same whether or not a blank line follows the heading above it.
-   Rule 1 comes first, so a heading doesn't end a quotation.
-7. No word of a heading changes because of the line under it.
+6. A phrase is worded or listed the same whether or not there's a blank line before or after a
+   heading. Rule 1 comes first, so a heading doesn't end a quotation.
+7. No word of a heading changes because of the line above it or under it.
 8. A footnote's number never changes how a noun is worded, and is never lost or repeated.
 9. No address or file name is ever changed.
 10. A tick changes only the phrase whose context it names. Every uncertain phrase without a used
@@ -88,7 +88,8 @@ None.
   extension of two to four characters, such as ".PDF" or ".m4a". "Lehrer\*innen.Und" is prose.
 - The noun that begins a listed address may be a compound, or have an unusual mark or no capital. An
   address in a quotation or a title, or right after an "@", isn't listed.
-- Indented text is prose, and not code. Code in backticks and tags don't go past a heading's end.
+- Indented text is prose, and not code. Code in backticks and tags don't run into or out of a
+  heading.
 - A rewritten word loses its soft hyphens, and is written in Unicode's composed form.
 - A context leaves out the text's byte order mark. Its characters are counted as a column's are, and
   a no-break space counts as white space, also in a blank line.

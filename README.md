@@ -43,7 +43,7 @@ they're typed, after the whole new wording, so `den Bürger*innen1` becomes
 `den Bürgerinnen und Bürgern1`.
 
 A heading is a line that begins with one to six `#` and then a space or a tab, after three spaces at
-most. Its forms are rewritten, and the line under it begins a new sentence. Other lines run on as
+most. Its forms are rewritten as if it had a blank line above and under it. Other lines run on as
 wrapped prose, even one that's wholly bold. So put a blank line after any other kind of heading, or
 its last words may set the case of the phrase under it.
 
@@ -177,7 +177,7 @@ Read the result before you publish it.
   Lehrer\*in wäre" and "weil mit 67 Lehrer\*innen aufhören" come out wrong, and aren't listed.
 - Pronouns elsewhere that refer to a reworded noun aren't changed.
 - A heading doesn't end a quotation. One that's still open there protects the lines under it, as far
-  as a blank line. A quoted star is also listed if its only partner is across a heading's end.
+  as a blank line. A quoted star is also listed if its only partner is across a heading's edge.
 - `" a " b " c "`, with spaces on both sides of each mark, is two quotations and not one within
   another. So the forms in b are rewritten.
 - A phrase that's left for review keeps its bare star. Markdown may pair the stars of two such

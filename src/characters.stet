@@ -59,20 +59,21 @@ pub fn end_of_paragraph(text: Str, at: Size) -> Size {
   end
 }
 
-// This is like `end_of_paragraph`, but also stops after a heading.
+// This is like `end_of_paragraph`, but also stops before and after a heading.
 pub fn end_of_paragraph_or_heading(text: Str, at: Size) -> Size {
   var end = end_of_line(text, at)
-  while not (follows_heading(text, end) or text[end..end_of_line(text, end)].is_blank()) {
+  while not (borders_heading(text, end) or text[end..end_of_line(text, end)].is_blank()) {
     end = end_of_line(text, end)
   }
 
   end
 }
 
-// Tests whether the line under a heading starts at `at`.
-pub fn follows_heading(text: [u8], at: Size) -> Bool {
+// Tests whether a heading, or the line under one, starts after a newline at `at`.
+pub fn borders_heading(text: [u8], at: Size) -> Bool {
   before = text[..at].strip_suffix("\n") else return false
-  is_heading(before.cut_last('\n').1 else before.strip_prefix("\u{feff}") else before)
+  is_heading(text[at..])
+    or is_heading(before.cut_last('\n').1 else before.strip_prefix("\u{feff}") else before)
 }
 
 pub fn is_heading(line: [u8]) -> Bool {

@@ -130,7 +130,7 @@ fn can_pair(opener: Kind, closer: Kind) -> Bool {
   opener.mark == closer.mark and not (is_ambiguous and (opener.is_two_sided or closer.is_two_sided))
 }
 
-// No emphasis goes past the end of a paragraph or a heading.
+// No emphasis goes past the end of a paragraph, or into or out of a heading.
 fn Scanner.move_to(edit self, at: Size) {
   if at < @paragraph_end { return }
   for _, edit runs in @openers {

@@ -2,7 +2,7 @@
 // its word here, so that it's never taken for emphasis. Any other stays in the gap between words.
 import unicode
 import ./characters {
-  Span, char_at, digits, follows_heading, is_all_capitals, is_capitalized, is_raised_digit,
+  Span, borders_heading, char_at, digits, is_all_capitals, is_capitalized, is_raised_digit,
   is_white, is_word_char, skip_while, soft_hyphen,
 }
 import ./modifiers
@@ -14,7 +14,7 @@ pub type Gap =
   | comma   // A clause may start here.
   | joined  // It's within a compound, as in "**Bürger*innen**büro" or "„Corona“-Hilfe".
   | sentence
-  | paragraph  // There's a blank line, or the end of a heading.
+  | paragraph  // There's a blank line, or the start or the end of a heading.
   | other
 
 pub data Word {
@@ -70,8 +70,8 @@ pub fn split(text: Str) -> List<Word> {
 
     start = skip_while(text, gap_start, c => not is_word_char(c))
     if start == text.size { return words }
-    is_after_heading = any at in gap_start..start { follows_heading(text, at + 1) }
-    gap = if words.is_empty() or is_after_heading {
+    is_at_heading = any at in gap_start..start { borders_heading(text, at + 1) }
+    gap = if words.is_empty() or is_at_heading {
       Gap.paragraph
     } else {
       classify(text[gap_start..start])
