@@ -168,3 +168,12 @@ test "so do those of an ordinary word, though a marked article comes earlier" {
     .utf8_lossy()
     .ends_with("Klasse5\nLehrkraft")
 }
+
+test "a footnote in Markdown or HTML doesn't hide the participle after a noun" {
+  text = "Wir reden mit Bürger*innen{each("[^1]", "<sup>1</sup>")} betreffenden Fragen."
+  rewritten = run(text, :pair)
+  expect rewritten.text == text.bytes
+  expect rewritten.notices.map(notice => notice.doubt.name) == ["open_case"]
+  expect output("Wir reden mit Bürger:innen[^2].", :pair)
+    == "Wir reden mit Bürgerinnen und Bürgern[^2]."
+}
