@@ -1,4 +1,4 @@
-// Footnote numbers that are typed as plain digits, as in text that's pasted from a word processor.
+// Footnote numbers, which text that's pasted from a word processor has as plain digits.
 import ./document { HouseRules, Rewritten }
 import ./report { Notice }
 import ./samples
@@ -135,10 +135,7 @@ fn entries(rewritten: Rewritten) -> List<Notice> {
   rewritten.notices.map(notice => Notice { ..notice, at: 0 })
 }
 
-test "a text is worded and listed as it is with no numbers, and keeps each in its place" {
-  text = "{each(numbered_phrases)}{each(sequels)}"
-  style = each(Style.pair, Style.neutral, Style.star)
-  number = each("1", "2030", "¹²")
+fn expect_same_as_with_no_number(text: Str, number: Str, style: Style) {
   plain = run(text.replace("^", ""), style)
   numbered = run(text.replace("^", number), style)
   expect entries(numbered) == entries(plain)
@@ -151,8 +148,48 @@ test "a text is worded and listed as it is with no numbers, and keeps each in it
   }
 }
 
+test "a text is worded and listed as it is with no numbers, and keeps each in its place" {
+  text = "{each(numbered_phrases)}{each(sequels)}"
+  style = each(Style.pair, Style.neutral, Style.star)
+  expect_same_as_with_no_number(text, each("1", "2030", "¹²", "1,2", "[^1]", "<sup>1</sup>"), style)
+}
+
+test "that holds however the number is typed" {
+  text = "{each("mit Bürger*innen^", "mit dem*der **Lehrer*in**^")}{each(sequels)}"
+  expect_same_as_with_no_number(text, each(samples.footnotes), each(Style.pair, Style.neutral))
+}
+
+test "and if it follows an ordinary word, punctuation or emphasis" {
+  text = each(
+    "So ist es.^ Liebe Bürger*innen",
+    "So ist es.^ Halter*in gesucht",
+    "weil dem Gesetz^ nach Lehrer*innen fehlen",
+    "meiner Meinung^ nach Lehrer*innen",
+    "mit^ Lehrer*innen",
+    "mit _Lehrer*innen_^ betreffenden Fragen",
+    "ein Antrag,^ den Lehrer*innen stellen",
+    "für eine*n Ärzt*in^ oder Lehrer*in",
+  )
+  expect_same_as_with_no_number(text, each(samples.footnotes), each(Style.pair, Style.neutral))
+}
+
+test "nor does any other markup, or a number after a space, hide a participle" {
+  noun = each("[@](a.html)", "[@][a]", "@</b>", "@<br>", "@ [1]", "@ [1, 2]", "@ [^a]", "@ 1")
+  text = "mit {noun.replace("@", "Lehrer*innen")} betreffenden Fragen"
+  expect run(text, :pair).notices.map(notice => notice.doubt.name) == ["open_case"]
+
+  apart = "mit {noun}{each(",", ".", "\n\n")} betreffende Fragen"
+  expect output(apart.replace("@", "Lehrer*innen"), :neutral) == apart.replace("@", "Lehrkräften")
+}
+
+// Passing over all that's raised or in brackets would pass the tests above.
+test "a form within what looks like a footnote is still rewritten" {
+  text = each("a<sup>1 für @</sup>", "a[1, @]", "a[1](für @)", "a<a href=b>1 @</a>", "a[^ [@]")
+  expect output(text.replace("@", "Ärzt/innen"), :colon) == text.replace("@", "Ärzt:innen")
+}
+
 test "a phrase isn't reworded if that would leave a number in the middle of it" {
-  text = "{each("Jede*r", "Ein*e neue*r")}{each("1", "¹")} Lehrer*in"
+  text = "{each("Jede*r", "Ein*e neue*r")}{each("1", "¹", "[^1]", "<sup>1</sup>")} Lehrer*in"
   rewritten = run(text, each(Style.pair, Style.neutral))
   expect rewritten.text == text.bytes and rewritten.notices.size >= 2
 }
