@@ -39,9 +39,10 @@ None.
 - A footnote's number may also follow a noun's closing stars, a marked article or pronoun, or the
   noun of "der\*die Vorsitzende". It ends a phrase, so "jede\*r1 Lehrer\*in" isn't reworded. Digits
   within a compound or after its hyphen belong to it. The list leaves the number out.
-- A phrase is read as if it had no footnote's number, plain or raised, so "für Bürger\*innen¹
-  geltende Regeln" is listed. "Lehrer\*innen1.und" is listed as a possible address, but not if its
-  digit is raised.
+- A phrase is read as if it had no footnote's number, so "für Bürger\*innen¹ geltende Regeln" is
+  listed. That also goes for markup or any number before the participle. "Lehrer\*innen1.und" is
+  listed as a possible address, but not if its digit is raised.
+- A comma with no space between two footnotes, as in "¹,²", belongs to them.
 - A word that looks like an inclusive form but isn't in the word list is listed, with a guess.
 - A phrase that's already spelled as every suggestion would spell it isn't listed.
 - The case comes from the noun's spelling, its determiner and adjectives, and a preposition right

@@ -40,7 +40,8 @@ that's left for review, gets no backslash.
 
 Digits that end a marked noun are a footnote's number, whether they're plain or raised. They stay as
 they're typed, after the whole new wording, so `den Bürger*innen1` becomes
-`den Bürgerinnen und Bürgern1`.
+`den Bürgerinnen und Bürgern1`. Raised digits, `[^1]`, `[1, 2]`, `<sup>1</sup>` and a linked number
+are footnotes after any word or punctuation, and the sentence is read as if they weren't there.
 
 A heading is a line that begins with one to six `#` and then a space or a tab, after three spaces at
 most. Its forms are rewritten as if it had a blank line above and under it. Other lines run on as
@@ -175,6 +176,8 @@ Read the result before you publish it.
 - The case comes from the words next to the noun and not from the whole sentence. An article that
   could be a pronoun, or a number that could be an age, is read in the usual way. So "Wenn jede\*r
   Lehrer\*in wäre" and "weil mit 67 Lehrer\*innen aufhören" come out wrong, and aren't listed.
+- A footnote has to follow its word with no space, and plain digits after an ordinary word or a full
+  stop are none. Any other counts as a word, which can hide an article or the start of a sentence.
 - Pronouns elsewhere that refer to a reworded noun aren't changed.
 - A heading doesn't end a quotation. One that's still open there protects the lines under it, as far
   as a blank line. A quoted star is also listed if its only partner is across a heading's edge.

@@ -336,10 +336,19 @@ fn may_be_verb(text: [Word], start: Size, i: Size, noun_at: Size) -> Bool {
 
 // In "mit Bürger*innen betreffenden Fragen", the noun is the participle's object.
 fn precedes_participle(text: [Word], at: Size) -> Bool {
-  text.get(at + 1) is some(next)
-    and next.gap == :space
-    and not is_capitalized(next.text)
-    and cues.is_present_participle(next)
+  for i, next in text[at + 1..].first_items(reach) {
+    if not cues.is_aside(next) {
+      is_attached = next.gap == :space or (i > 0 and next.gap == :other)
+      return is_attached and not is_capitalized(next.text) and cues.is_present_participle(next)
+    }
+
+    // The punctuation in markup may not be the sentence's, as in "[Bürger*innen](a.html)".
+    if next.gap == :paragraph or (i == 0 and next.gap != :space and next.shield != :markup) {
+      break
+    }
+  }
+
+  false
 }
 
 // In "Haus- und Zahnärzt*innen", the first word borrows its head from the noun.

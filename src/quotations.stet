@@ -128,7 +128,7 @@ const unseen_marks = ascii_set("*_\\")
 fn last_seen(text: Str, all_words: [Word]) -> Char? {
   seen = text.trim_end_chars(unseen_marks)
   last = try last_char(seen)
-  if not (last.is_digit() or is_raised_digit(last)) { return last }
+  if not (last.is_digit() or is_raised_digit(last) or last is ']' | '>' | ')') { return last }
 
   count = all_words.partition_point(word => word.span.end <= seen.size)
   if all_words[..count].last() is some(word) and word.end_of_footnote() == seen.size {

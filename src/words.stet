@@ -2,9 +2,10 @@
 // its word here, so that it's never taken for emphasis. Any other stays in the gap between words.
 import unicode
 import ./characters {
-  Span, borders_heading, char_at, digits, is_all_capitals, is_capitalized, is_raised_digit,
-  is_white, is_word_char, skip_while, soft_hyphen,
+  Span, borders_heading, char_at, digits, is_all_capitals, is_capitalized, is_white, is_word_char,
+  last_char, skip_while, soft_hyphen,
 }
+import ./footnotes
 import ./modifiers
 import ./shields { Shield }
 
@@ -68,20 +69,42 @@ pub fn split(text: Str) -> List<Word> {
   loop {
     invariant gap_start <= text.size and are_in_order(words, gap_start)
 
-    start = skip_while(text, gap_start, c => not is_word_char(c))
+    (between, start) = read_gap(text, gap_start)
     if start == text.size { return words }
     is_at_heading = any at in gap_start..start { borders_heading(text, at + 1) }
-    gap = if words.is_empty() or is_at_heading {
-      Gap.paragraph
-    } else {
-      classify(text[gap_start..start])
-    }
+    gap = if words.is_empty() or is_at_heading { Gap.paragraph } else { classify(between) }
 
     // A footnote's number is in neither a word nor a gap, so it has no say in how they're read.
     word = read_word(text, start, gap, words)
     gap_start = word.end_of_footnote()
     words.push(word)
   }
+}
+
+// Returns what comes before the next word, without its footnotes, and where that word starts.
+fn read_gap(text: Str, start: Size) -> (Text, Size) {
+  claim start <= result.1 <= text.size
+
+  var gap = "", at = start
+  while char_at(text, at) is some(c) {
+    end = skip_attached_footnote(text, at)
+    if end > at {
+      at = end
+      continue
+    }
+
+    if is_word_char(c) { break }
+    gap.push_char(c)
+    at += c.utf8_size()
+  }
+
+  (gap, at)
+}
+
+// After a space, a number in brackets may count something, or start a footnote's own text.
+fn skip_attached_footnote(text: Str, at: Size) -> Size {
+  is_attached = last_char(text[..at]) is some(c) and not is_white(c)
+  if is_attached { footnotes.skip(text, at) } else { at }
 }
 
 pub fn read_word(text: Str, start: Size, gap: Gap, before: [Word]) -> Word {
@@ -113,7 +136,7 @@ pub fn read_word(text: Str, start: Size, gap: Gap, before: [Word]) -> Word {
   }
 
   source = without_number(text[start..end])
-  var footnote = read_footnote(text[start + source.size..])
+  var footnote = read_footnote(text, start + source.size)
   if not footnote.is_empty() and (spelling.has('*') or may_need_no_mark(source, gap, before)) {
     spelling.truncate(spelling.size - (end - start - source.size))
     end = start + source.size
@@ -140,12 +163,12 @@ fn without_number(word: Str) -> Str {
   if letters.is_empty() or letters.ends_with("-") { word } else { letters }
 }
 
-// Returns the number that the text after a word starts with, as in "Ärzt*in1" and "**Ärzt*in**¹".
-fn read_footnote(after: Str) -> Str {
-  start = after.bytes.skip(0, "*")
-  plain_end = after.bytes.skip(start, digits)
-  end = skip_while(after, plain_end, c => is_raised_digit(c))
-  if end > start and end_of_letters(after, start) == plain_end { after[..end] } else { "" }
+// Returns the number after the word that ends at `at`, as in "Ärzt*in1" and "**Ärzt*in**[^1]".
+fn read_footnote(text: Str, at: Size) -> Str {
+  start = text.bytes.skip(at, "*")
+  if end_of_letters(text, start) != text.bytes.skip(start, digits) { return "" }
+  end = footnotes.skip(text, footnotes.skip_plain(text, start))
+  if end > start { text[at..end] } else { "" }
 }
 
 // Tests whether a word could be an inclusive noun all the same, as in "der*die Vorsitzende".

@@ -45,14 +45,25 @@ test "gaps" {
   ]
 }
 
-test "words are in order, and cover every letter" (text: Text) {
+fn without_footnotes(text: Str) -> Text {
+  var rest = "", at: Size = 0
+  while char_at(text, at) is some(c) {
+    end = footnotes.skip(text, at)
+    if end == at { rest.push_char(c) }
+    at = max(end, at + c.utf8_size())
+  }
+
+  rest
+}
+
+test "words are in order, and cover every letter outside of footnotes" (text: Text) {
   var end = 0
   for word in split(text) {
     expect word.span.start >= end and word.source == text[word.span.start..word.span.end]
-    expect not text[end..word.span.start].chars.any(c => is_word_char(c))
-    expect not word.footnote.chars.any(c => unicode.is_letter(c))
+    expect not without_footnotes(text[end..word.span.start]).chars.any(c => is_word_char(c))
+    expect not without_footnotes(word.footnote).chars.any(c => unicode.is_letter(c))
     end = word.end_of_footnote()
   }
 
-  expect not text[end..].chars.any(c => is_word_char(c))
+  expect not without_footnotes(text[end..]).chars.any(c => is_word_char(c))
 }

@@ -1,0 +1,107 @@
+// Reads the numbers that refer to footnotes. Each function returns where those at `start` end,
+// which is `start` if there are none.
+import ./characters {
+  borders_heading, char_at, digits, end_of_line, is_raised_digit, is_white, is_word_char,
+  skip_while,
+}
+
+// "<a href=a><sup>[[1]](b)</sup></a>" is this deep. With a limit, no search is repeated often.
+const deepest = 4
+
+// Reads plain digits, as in "12" and "1,2". Only what's before them can tell if they're a footnote.
+pub fn skip_plain(text: Str, start: Size) -> Size {
+  var end = start, next = start
+  loop {
+    digits_end = text.bytes.skip(next, digits)
+    if digits_end == next or (char_at(text, digits_end) is some(c) and is_word_char(c)) { break }
+    end = digits_end
+    if text.get(end) != ',' { break }
+    next = end + 1
+  }
+
+  end
+}
+
+// Reads any other kind, as in "¹", "[^a]", "[1, 2]" and "<sup>1</sup>,<sup>2</sup>".
+pub fn skip(text: Str, start: Size) -> Size {
+  var end = end_of_one(text, start, depth: 1) else return start
+  loop {
+    next = if text.get(end) == ',' { end + 1 } else { end }
+    end = end_of_one(text, next, depth: 1) else return end
+  }
+}
+
+fn end_of_one(text: Str, start: Size, depth: Int) -> Size? {
+  if depth > deepest { return none }
+  match try char_at(text, start) {
+    '[' if text.get(start + 1) == '^' => end_of_name(text, start + 2, '[', ']')
+    '[' => {
+      end = try end_of_numbers(text, start + 1, "]", depth)
+      if text.get(end) == '(' { end_of_name(text, end + 1, '(', ')') else end } else { end }
+    }
+    '\\' if text.get(start + 1) == '[' => end_of_numbers(text, start + 2, "\\]", depth)
+    '<' => match try read_tag(text, start) {
+      ("sup", end) => end_of_superscript(text, end, depth)
+      ("a", end) => end_of_numbers(text, end, "</a>", depth)
+      else => none
+    }
+    c if is_raised_digit(c) => skip_while(text, start, next => is_raised_digit(next))
+    else => none
+  }
+}
+
+// Reads a footnote's name or a link's target, and the bracket after it.
+fn end_of_name(text: Str, start: Size, opening: Char, closing: Char) -> Size? {
+  last = skip_while(text, start, c => c != opening and c != closing and not is_white(c))
+  if char_at(text, last) == closing { last + 1 } else { none }
+}
+
+// Reads a list such as "3–5; 7a", and the closing mark after it.
+fn end_of_numbers(text: Str, start: Size, closing: Str, depth: Int) -> Size? {
+  var at = start, has_number = false
+  while not text[at..].first_bytes(closing.size).equals_no_case_ascii(closing) {
+    c = try char_in_paragraph(text, at)
+    is_suffix = c is 'a'..='z' and text[at - 1].is_digit()
+    if is_suffix or is_white(c) or c is ',' | ';' | '-' | '–' | ')' {
+      at += c.utf8_size()
+    } else {
+      at = if c.is_digit() { at + 1 } else { try end_of_one(text, at, depth + 1) }
+      has_number = true
+    }
+  }
+
+  if has_number { at + closing.size } else { none }
+}
+
+// Whatever is raised counts, unless it has a mark, and so may hold an inclusive form.
+fn end_of_superscript(text: Str, start: Size, depth: Int) -> Size? {
+  var at = start
+  loop {
+    c = try char_in_paragraph(text, at)
+    if c is '*' | ':' | '/' | '_' { return none }
+    if c == '<' {
+      (name, end) = try read_tag(text, at)
+      if name == "/sup" { return end }
+      if name == "sup" { return none }
+      at = end
+    } else {
+      at = end_of_one(text, at, depth + 1) else (at + c.utf8_size())
+    }
+  }
+}
+
+// Returns a tag's name in lower case, with its slash if it has one, and the tag's end.
+fn read_tag(text: Str, start: Size) -> (Text, Size)? {
+  name_end = skip_while(text, start + 1, c => c is 'a'..='z' | 'A'..='Z' | '/')
+  if text.get(name_end) is not some(' ' | '>') { return none }
+  last = skip_while(text, name_end, c => c is not '<' | '>' | '\n')
+  if text.get(last) == '>' { (text[start + 1..name_end].lower_ascii(), last + 1) } else { none }
+}
+
+// A footnote may be wrapped, but not around a blank line or a heading.
+fn char_in_paragraph(text: Str, at: Size) -> Char? {
+  c = try char_at(text, at)
+  is_end = c == '\n'
+    and (borders_heading(text, at + 1) or text[at + 1..end_of_line(text, at + 1)].is_blank())
+  if is_end { none } else { c }
+}
