@@ -214,3 +214,14 @@ test "a footnote in Markdown or HTML doesn't hide the participle after a noun" {
   expect output("Wir reden mit Bürger:innen[^2].", :pair)
     == "Wir reden mit Bürgerinnen und Bürgern[^2]."
 }
+
+test "a title is protected with two footnotes, a linked one or a tag in capitals" {
+  start = each(
+    "Gesetz<sup>1, 2</sup> über die ",
+    "Gesetz[1, 2] über die ",
+    "Gesetz<sup><a href=\"#f1\">1</a></sup> über die ",
+    "Gesetz über die<BR>",
+  )
+  kept = "Das {start}Beteiligung der Bürger*innen gilt"
+  expect output("{kept} für Lehrer*innen.", :mixed) == "{kept} für Lehrkräfte."
+}
