@@ -41,7 +41,8 @@ test "a title with a footnote's number is protected" {
 
 test "that holds for a number after any of its words, or after all of them" {
   title = each(title_list.lines()).replace("*", each("*", "/"))
-  number = each("1", "007", "2030", "1,2", "3-5", "**4", ",6", "²", "12345678901234567890123")
+  number =
+    each("1", "007", "2030", "1,2", "1, 2", "3-5", "**4", ",6", "²", "12345678901234567890123")
   end = each(0..=title.size)
   rest = title.bytes[end..]
   if not (rest.is_empty() or rest.starts_with(" ") or rest.starts_with("-Ä")) { return }

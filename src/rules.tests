@@ -8,6 +8,7 @@ import ./samples
 import ./sheets
 import ./styles { Style }
 import ./titles
+import ./characters
 
 fn rules_for(style: Style) -> HouseRules {
   protected = titles.parse(samples.title)
@@ -264,6 +265,19 @@ test "a title is protected whatever markup is within it" {
   expect run("{text} für Ärzt*innen", :colon).0 == "{text} für Ärzt:innen"
 }
 
+test "and whatever footnote follows any of its words, with or without a space" {
+  footnote = "{each("", " ", "\n")}{each(samples.footnotes)}"
+  kept = "Gesetz{each("", footnote)} über{each("", footnote)} Bürger*innenräte{each("", footnote)}"
+  expect run("{kept} für Ärzt*innen", :colon).0 == "{kept} für Ärzt:innen"
+}
+
+test "and however a tag within it is spelled" {
+  name = each("br", "b", "i", "u", "em", "strong", "span", "small", "sub", "wbr", "p", "li", "td")
+  tag = "<{each(name, name.upper_ascii(), characters.capitalized(name))}{each("", "/", " /")}>"
+  kept = samples.title.replace(" ", each("{tag}", " {tag}", "{tag} "))
+  expect run("{kept} für Ärzt*innen", :colon).0 == "{kept} für Ärzt:innen"
+}
+
 test "a title is protected wherever a word of it is broken" {
   title = each("Gesetz über Bürger*innenräte", "Gesetzen über Bürger:innenräte")
   start = title.first_chars(each(1..title.char_count()))
@@ -290,8 +304,7 @@ test "a title is protected however its letters are spelled" {
 }
 
 test "other words within it make it ordinary text" {
-  text =
-    "Gesetz {each("nicht", "<b>nicht</b>", "[nicht](a)", "& mehr", "2", "[nicht]")} über Bürger"
+  text = "Gesetz {each("nicht", "<b>nicht</b>", "[nicht](a)", "& mehr", "2", "[nicht]", "<Name>")} über Bürger"
   expect run("{text}*innenräte", :colon).0 == "{text}:innenräte"
 }
 
