@@ -89,6 +89,8 @@ None.
   extension of two to four characters, such as ".PDF" or ".m4a". "Lehrer\*innen.Und" is prose.
 - The noun that begins a listed address may be a compound, or have an unusual mark or no capital. An
   address in a quotation or a title, or right after an "@", isn't listed.
+- A name with a capital in angle brackets is a placeholder, and so prose, unless it has an attribute
+  or is a common tag, such as `<BR>`.
 - Indented text is prose, and not code. Code in backticks and tags don't run into or out of a
   heading.
 - A rewritten word loses its soft hyphens, and is written in Unicode's composed form.

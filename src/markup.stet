@@ -11,6 +11,13 @@ import ./words
 
 const quoting_elements = ["blockquote", "q", "cite"]
 const code_elements = ["code", "pre", "script", "style"]
+
+// These may stand within a sentence or between its lines, and are tags even in capitals.
+const text_elements = [
+  "a", "abbr", "b", "big", "br", "del", "div", "em", "font", "hr", "i", "ins", "li", "mark", "nobr",
+  "p", "s", "small", "span", "strong", "sub", "sup", "td", "th", "tr", "u", "wbr",
+]
+
 pub const closing_marks = ascii_set(".,;:!?)*_")
 
 data Element { name: Text, start: Size }
@@ -193,11 +200,18 @@ fn Scanner.read_tag(edit self, start: Size) -> Size? {
       // Markdown still looks for emphasis here, as in any other quotation.
       @found.push(stretch(element.start, start, :quoted))
     }
-  } else if first is 'A'..='Z' and not (inside.words().get(1) else "").has('=') {
-    return none  // It's a placeholder, such as <Name>.
+  } else if is_placeholder(inside) {
+    return none
   }
 
   @keep(start, last + 1)
+}
+
+// Tests what's between angle brackets. "Name" passes, but "BR" and "A HREF=a" don't.
+fn is_placeholder(inside: Str) -> Bool {
+  inside[0] is 'A'..='Z'
+    and not (inside.words().get(1) else "").has('=')
+    and not text_elements.has(inside.trim_suffix("/").trim_end().lower_ascii())
 }
 
 // Returns the position of the first ">" that isn't within an attribute's value, or else of the

@@ -4,6 +4,7 @@
 import html
 import unicode
 import ./characters { Span, digits, is_white, last_char }
+import ./footnotes
 import ./shields { Shield, Stretch, stretch }
 import ./words { Word }
 
@@ -16,6 +17,7 @@ pub type Titles {
 data Piece { letters: Text, word: Span, follows_space: Bool }
 
 const endings = ascii_set("emnrs")
+const footnote_starts = ascii_set("[<\\")
 
 // No word is taken to be broken into more pieces than this.
 const most_pieces = 16
@@ -41,7 +43,8 @@ pub fn Titles.find(self, text: Str, all_words: [Word], markup: [Shield]) -> List
 
   // What looks like markup may really be a part of the title, so it's tried both ways.
   var found = @find_in(pieces_of(text, all_words, word => with_digits(word)))
-  found.append(@find_in(pieces_of(text, all_words, word => as_seen(word, text, markup))))
+  unseen = with_footnotes(text, markup)
+  found.append(@find_in(pieces_of(text, all_words, word => as_seen(word, text, unseen))))
   found.sort_by_int(next => next.span.start)
   found.dedup()
   found
@@ -94,13 +97,29 @@ fn with_digits(word: Word) -> Text {
   word.key + number[..number.bytes.skip(0, digits)]
 }
 
+// A footnote after a space is still among the words, so this shields it as markup.
+fn with_footnotes(text: Str, markup: [Shield]) -> List<Shield> {
+  var unseen = copy markup, at: Size = 0
+  while text[at..].find_in(footnote_starts) is some(offset) {
+    start = at + offset
+    end = footnotes.skip(text, start)
+    for i in start..end { unseen[i] = :markup }
+    at = max(end, start + 1)
+  }
+
+  unseen
+}
+
 // Returns what a reader sees of a word. That's nothing if it's markup, a footnote's number or the
 // name of an entity such as "&nbsp;", and a letter if it's that of one such as "&uuml;".
 fn as_seen(word: Word, text: Str, markup: [Shield]) -> Text {
+  if markup[word.span.start] == :markup { return "" }
+
+  // "Gesetz1, 2"
   before = text[..word.span.start]
-  is_footnote =
-    word.key.to_u64() is not none and (before.ends_with("[") or before.ends_with("<sup>"))
-  if is_footnote or markup[word.span.start] == :markup { return "" }
+  if word.source[0].is_digit() and before.trim_end().bytes is [.., '0'..='9', ','] {
+    return with_digits(word).trim_start_chars(digits)
+  }
 
   opening = ["&", "&#"].first_where(next => before.ends_with(next)) else return with_digits(word)
   seen = html.unescape("{opening}{word.source};")
