@@ -226,3 +226,14 @@ test "a title is protected with two footnotes, a linked one or a tag in capitals
   kept = "Das {start}Beteiligung der Bürger*innen gilt"
   expect output("{kept} für Lehrer*innen.", :mixed) == "{kept} für Lehrkräfte."
 }
+
+test "a quotation ends before a footnote's number, and may still begin with a digit" {
+  (opening, closing) = each(("„", "“"), ("»", "«"))
+  kept = each(
+    "Es heißt: {opening}Das Amt berät.\n\nDas gilt für Bürger*innen.{closing}1",
+    "Es heißt: {opening}Das gilt für Bürger:innen.{closing}12",
+    "Der {opening}1. Preis für Bürger:innen{closing} bleibt.",
+  )
+  expect output("{kept} So gilt es für Lehrer*innen.", :mixed)
+    == "{kept} So gilt es für Lehrkräfte."
+}
