@@ -120,6 +120,59 @@ test "a quotation within another one doesn't end it" {
   expect run(text, :pair).0 == text
 }
 
+// `text` has a ^ wherever a footnote may go.
+fn expect_same_as_with_no_footnote(text: Str) {
+  footnote = each("7", "7,8", "⁷", "[^7]", "<sup>7</sup>")
+  (plain_output, plain) = run(text.replace("^", ""), :pair)
+  (output, rewritten) = run(text.replace("^", footnote), :pair)
+  expect output.replace(footnote, "") == plain_output
+  expect rewritten.notices.map(notice => (notice.phrase, notice.doubt, notice.proposals))
+    == plain.notices.map(notice => (notice.phrase, notice.doubt, notice.proposals))
+}
+
+test "a quotation ends before a footnote just as it does with none" {
+  quotes = each(Quotes.all)
+  inside = "Für Lehrer:innen{each(" ", ".\n\n")}für Ärzt:innen"
+  kept =
+    "{quotes.opening}{inside}{each("", ".", ":", " …", " (so)", " *so*", " 2020")}{quotes.closing}"
+  expect_same_as_with_no_footnote("{kept}^ Das gilt für Bürger:innen. {kept}^")
+}
+
+test "so does one within another, or whose start is lost, or that seemed to end early" {
+  text = each(
+    "„a „für Ärzt:innen.“^ für Ärzt:innen\n\nfür Ärzt:innen“^",
+    "„a ‚für Ärzt:innen‘^ b\n\n‚für Ärzt:innen‘“^",
+    "„a\n\n„für Ärzt:innen.““^",
+    "„a\n\nfür Ärzt:innen. “^",
+    "‚a\n\nfür Ärzt:innen'^",
+    "&bdquo;a\n\nfür Ärzt:innen.&ldquo;^",
+    "*„a\n\nfür Ärzt:innen.“*^",
+    "für Ärzt:innen{each("", ".")}{each("“", "\"", "«", "‘")}^",
+    "„Die 24\" für Ärzt:innen{each("", ".", " (so)")}“^",
+    "‚Klaus’ Rad für Ärzt:innen’^",
+  )
+  expect_same_as_with_no_footnote("{text} für Bürger:innen „so“")
+}
+
+test "the words after its footnote are read as with none" {
+  expect_same_as_with_no_footnote(each("„So.“^ Liebe Bürger:innen", "ein „guter“^ Ärzt:in"))
+}
+
+// Ending a quotation at every mark before a digit would pass the tests above.
+test "a quotation may begin with a digit, and an apostrophe may come before one" {
+  quotes = each(Quotes.all)
+  if quotes is :french | :spaced { return }  // These have a space before the digit.
+  inner = "{quotes.opening}{each("1. Preis", "20", "3D")} für Ärzt:innen{quotes.closing}"
+  kept = each(
+    "{each("", "(", "so:", "so–", "z.B.")}{inner}",
+    "{quotes.opening}So {each("", "(", "so:")}{inner} für Ärzt:innen{quotes.closing}",
+    "{quotes.opening}{each("WM'06", "1'000", "Abi’95")} für Ärzt:innen{quotes.closing}",
+    "WM'06",
+  )
+  (output, rewritten) = run("Ärzt:in, {kept}, Ärzt:in", :slash)
+  expect output == "Ärzt/in, {kept}, Ärzt/in" and rewritten.notices.is_empty()
+}
+
 // Each is a start that the command can't know for one, or that's hidden in markup.
 const lost_starts = [
   "",
