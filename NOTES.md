@@ -4,8 +4,8 @@
 None.
 
 ## What must always hold
-1. A quotation or a protected legal title comes out exactly as it went in, whatever footnote numbers
-   it carries.
+1. A quotation, a protected legal title or an address comes out exactly as it went in, whatever
+   footnotes it carries.
 2. A phrase isn't changed if its case or number is open and the choice would affect its spelling,
    unless the editor has ticked a box for it.
 3. A phrase that's left for review is listed, with a wording for each way of reading it.

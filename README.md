@@ -41,7 +41,8 @@ that's left for review, gets no backslash.
 Digits that end a marked noun are a footnote's number, whether they're plain or raised. They stay as
 they're typed, after the whole new wording, so `den Bürger*innen1` becomes
 `den Bürgerinnen und Bürgern1`. Raised digits, `[^1]`, `[1, 2]`, `<sup>1</sup>` and a linked number
-are footnotes after any word or punctuation, and the sentence is read as if they weren't there.
+are footnotes after any word or punctuation, and so are plain digits after a quotation. The sentence
+is read as if they weren't there.
 
 A heading is a line that begins with one to six `#` and then a space or a tab, after three spaces at
 most. Its forms are rewritten as if it had a blank line above and under it. Other lines run on as
@@ -181,6 +182,10 @@ Read the result before you publish it.
 - Pronouns elsewhere that refer to a reworded noun aren't changed.
 - A heading doesn't end a quotation. One that's still open there protects the lines under it, as far
   as a blank line. A quoted star is also listed if its only partner is across a heading's edge.
+- A quotation ends before a footnote as it does with none. But a mark before a digit may also begin
+  one, as in `Motto:"1 für alle"`, or be an apostrophe, as in `WM'06`. So unless it follows an open
+  quotation's last word or full stop and can't be an apostrophe, it only ends a quotation if the
+  next mark of its kind doesn't look like a closing one.
 - `" a " b " c "`, with spaces on both sides of each mark, is two quotations and not one within
   another. So the forms in b are rewritten.
 - A phrase that's left for review keeps its bare star. Markdown may pair the stars of two such

@@ -4,6 +4,7 @@ import unicode
 import ./characters {
   char_at, last_char, end_of_paragraph, is_raised_digit, is_white, is_word_char, skip_while,
 }
+import ./footnotes
 import ./shields { Shield, Stretch, stretch }
 import ./words { Word }
 
@@ -48,8 +49,9 @@ pub fn find(text: Str, all_words: [Word], markup: [Shield]) -> List<Stretch> {
 
     edit pairing = pairings[Int(family)]
     before = last_seen(text[..at], all_words) else ' '
-    rest = text[end..].trim_start_chars(unseen_marks)
-    after = if rest.starts_with("...") { '…' } else { char_at(rest, 0) else ' ' }
+    is_before_footnote = may_start_footnote(text, end)
+      and pairing.ends_before_number(mark, before, () => is_closed_later(text, end, family, markup))
+    after = if is_before_footnote { ' ' } else { first_seen(text[end..]) }
     match role(mark, before, after, is_inside: not pairing.open.is_empty()) {
       :apostrophe => {}
       :opens => {
@@ -136,6 +138,51 @@ fn last_seen(text: Str, all_words: [Word]) -> Char? {
   }
 
   last
+}
+
+fn first_seen(text: Str) -> Char {
+  seen = text.trim_start_chars(unseen_marks)
+  if seen.starts_with("...") { '…' } else { char_at(seen, 0) else ' ' }
+}
+
+fn may_start_footnote(text: Str, at: Size) -> Bool {
+  first_seen(text[at..]).is_digit() or footnotes.skip(text, at) > at
+}
+
+// Tests whether the number after a mark is a footnote's, as in „so.“1, and not the start of a
+// quotation or the rest of a word, as in "1. Preis" and WM'06.
+fn Pairing.ends_before_number(
+  self,
+  mark: Char,
+  before: Char,
+  is_closed_later: fn() -> Bool,
+) -> Bool {
+  if before is '(' | '[' { return false }
+  may_be_apostrophe = mark is '\'' | '’' and is_word_char(before)
+  opening = @open.last()
+    else return not (is_white(before)
+      or (may_be_apostrophe and not @may_go_on)
+      or is_closed_later())
+
+  // Some writers repeat the opening mark at the start of each paragraph.
+  if is_white(before) and mark == opening.mark and not opening.is_spaced { return false }
+  follows_last_word = is_word_char(before) or before is '.' | '!' | '?' | '…' | ')' | ']' | '%'
+  (follows_last_word and not may_be_apostrophe) or not is_closed_later()
+}
+
+// Tests whether the family's next mark looks like a closing one, as that of „so“ does.
+fn is_closed_later(text: Str, start: Size, family: Family, markup: [Shield]) -> Bool {
+  for (offset, c) in unicode.char_indices(text[start..]) {
+    at = start + offset
+    (mark, end) = read_mark(text, at, c)
+    if family_of(mark) != family or markup[at] != :open { continue }
+    before = last_char(text[..at].trim_end_chars(unseen_marks)) else ' '
+    precedes_letter = unicode.is_letter(first_seen(text[end..]))
+    if family == :single and is_word_char(before) and precedes_letter { continue }
+    return not (mark is '„' | '‚' or is_white(before) or before is '(' | '[' or precedes_letter)
+  }
+
+  false
 }
 
 fn Pairing.close(

@@ -103,8 +103,17 @@ fn read_gap(text: Str, start: Size) -> (Text, Size) {
 
 // After a space, a number in brackets may count something, or start a footnote's own text.
 fn skip_attached_footnote(text: Str, at: Size) -> Size {
-  is_attached = last_char(text[..at]) is some(c) and not is_white(c)
-  if is_attached { footnotes.skip(text, at) } else { at }
+  if is_white(last_char(text[..at]) else ' ') { return at }
+  has_plain = text[at].is_digit() and ends_quotation(text[..at])
+  footnotes.skip(text, if has_plain { footnotes.skip_plain(text, at) } else { at })
+}
+
+// This goes by the last two characters that are seen, since the marks haven't been paired up yet.
+fn ends_quotation(text: Str) -> Bool {
+  var rest = text.trim_end_chars("*")
+  rest.next_back() is some('“' | '”' | '"' | '«' | '»' | '‘' | '’' | '\'' | '‹' | '›')
+    and rest.next_back() is some(before)
+    and not (is_white(before) or before is '(' | '[')
 }
 
 pub fn read_word(text: Str, start: Size, gap: Gap, before: [Word]) -> Word {

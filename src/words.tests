@@ -56,14 +56,21 @@ fn without_footnotes(text: Str) -> Text {
   rest
 }
 
+// Digits after a quotation mark may be a footnote's number too.
+fn has_word(gap: Str) -> Bool {
+  rest = without_footnotes(gap)
+  unquoted = unicode.split_prefix_where(rest, c => not "“”\"«»‘’'‹›".chars.has(c)).0
+  rest.chars.any(c => is_word_char(c) and not c.is_digit()) or unquoted.chars.any(c => c.is_digit())
+}
+
 test "words are in order, and cover every letter outside of footnotes" (text: Text) {
   var end = 0
   for word in split(text) {
     expect word.span.start >= end and word.source == text[word.span.start..word.span.end]
-    expect not without_footnotes(text[end..word.span.start]).chars.any(c => is_word_char(c))
+    expect not has_word(text[end..word.span.start])
     expect not without_footnotes(word.footnote).chars.any(c => unicode.is_letter(c))
     end = word.end_of_footnote()
   }
 
-  expect not without_footnotes(text[end..]).chars.any(c => is_word_char(c))
+  expect not has_word(text[end..])
 }
