@@ -237,3 +237,11 @@ test "a quotation ends before a footnote's number, and may still begin with a di
   expect output("{kept} So gilt es für Lehrer*innen.", :mixed)
     == "{kept} So gilt es für Lehrkräfte."
 }
+
+test "a noun is left and listed if its number has a letter" {
+  text = "Wir danken den Bürger*innen1a."
+  rewritten = run(text, :pair)
+  expect rewritten.text == text.bytes
+  expect report.format("in", text, rewritten.notices)
+    .ends_with("suggestion: den Bürgerinnen und Bürgern\n")
+}
