@@ -41,8 +41,19 @@ test "a title with a footnote's number is protected" {
 
 test "that holds for a number after any of its words, or after all of them" {
   title = each(title_list.lines()).replace("*", each("*", "/"))
-  number =
-    each("1", "007", "2030", "1,2", "1, 2", "3-5", "**4", ",6", "²", "12345678901234567890123")
+  number = each(
+    "1",
+    "007",
+    "2030",
+    "1,2",
+    "1, 2",
+    "3-5",
+    "1a",
+    "**4",
+    ",6",
+    "²",
+    "12345678901234567890123",
+  )
   end = each(0..=title.size)
   rest = title.bytes[end..]
   if not (rest.is_empty() or rest.starts_with(" ") or rest.starts_with("-Ä")) { return }
@@ -244,4 +255,24 @@ test "a noun is left and listed if its number has a letter" {
   expect rewritten.text == text.bytes
   expect report.format("in", text, rewritten.notices)
     .ends_with("suggestion: den Bürgerinnen und Bürgern\n")
+}
+
+test "so is any phrase before such a number or a range, with the wordings that it has with none" {
+  phrase = each("den Bürger*innen", "Lehrer*innen", "mit dem*der Lehrer*in", "ein*e Vorsitzende*r")
+  text = "{phrase}{each("1a", "12B", "1a2", "1-3", "1a-c")} so"
+  expect output(text, :colon) == text.replace("*", ":")
+
+  style = each(Style.pair, Style.neutral, Style.mixed)
+  (numbered, plain) = (run(text, style), run(phrase, style))
+  [notice] = numbered.notices else panic("just the phrase is listed")
+  expect numbered.text == text.bytes and notice.phrase == phrase
+  if plain.notices is [usual] {
+    expect notice.proposals == usual.proposals
+  } else {
+    expect notice.proposals.map(proposal => proposal.text) == [plain.text.utf8_lossy()]
+  }
+}
+
+test "a compound is worded the same whichever that number is" {
+  expect output("die Bürger*innenklasse5a", :pair) == "die Bürgerinnen- und Bürgerklasse5a"
 }
