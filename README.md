@@ -179,6 +179,9 @@ Read the result before you publish it.
   Lehrer\*in wäre" and "weil mit 67 Lehrer\*innen aufhören" come out wrong, and aren't listed.
 - A footnote has to follow its word with no space, and plain digits after an ordinary word or a full
   stop are none. Any other counts as a word, which can hide an article or the start of a sentence.
+- A number with a single letter or a hyphen, as in `Schüler*innen1a` and `Schüler*innen1-3`, may be
+  a footnote's or end a compound. The phrase gets the symbol, and is left and listed in the other
+  styles. Two letters in a row make it a compound, as in `Bürger*innen2go`.
 - Pronouns elsewhere that refer to a reworded noun aren't changed.
 - A heading doesn't end a quotation. One that's still open there protects the lines under it, as far
   as a blank line. A quoted star is also listed if its only partner is across a heading's edge.

@@ -1,5 +1,5 @@
-// Reads the numbers that refer to footnotes. Each function returns where those at `start` end,
-// which is `start` if there are none.
+// Reads the numbers that refer to footnotes. A function that skips them returns where those at
+// `start` end, which is `start` if there are none.
 import ./characters {
   borders_heading, char_at, digits, end_of_line, is_raised_digit, is_white, is_word_char,
   skip_while,
@@ -7,6 +7,19 @@ import ./characters {
 
 // "<a href=a><sup>[[1]](b)</sup></a>" is this deep. With a limit, no search is repeated often.
 const deepest = 4
+
+// Returns where the number that ends a word starts, or else the word's size. It may have hyphens
+// and single letters, as "1-3" and "1a" do.
+pub fn start_of_number(word: Str) -> Size {
+  var start: Size = word.size
+  if word.ends_with("-") { return start }
+  for at, byte in reverse word.bytes {
+    is_single_letter = byte.is_letter() and word.get(at + 1)?.is_letter() != true
+    if byte.is_digit() { start = at } else if not (is_single_letter or byte == '-') { break }
+  }
+
+  start
+}
 
 // Reads plain digits, as in "12" and "1,2". Only what's before them can tell if they're a footnote.
 pub fn skip_plain(text: Str, start: Size) -> Size {

@@ -258,7 +258,7 @@ test "a noun is left and listed if its number has a letter" {
 }
 
 test "so is any phrase before such a number or a range, with the wordings that it has with none" {
-  phrase = each("den Bürger*innen", "Lehrer*innen", "mit dem*der Lehrer*in", "ein*e Vorsitzende*r")
+  phrase = each("den Bürger*innen", "Lehrer*innen", "dem*der Lehrer*in", "ein*e Vorsitzende*r")
   text = "{phrase}{each("1a", "12B", "1a2", "1-3", "1a-c")} so"
   expect output(text, :colon) == text.replace("*", ":")
 

@@ -20,6 +20,7 @@ pub data Phrase {
   may_start_earlier: Bool,     // Words before it might have to change along with the noun.
   may_have_pronoun: Bool,      // It's a singular, and a relative pronoun may follow it.
   is_in_split_compound: Bool,  // The noun's word goes on beyond markup or a quotation mark.
+  has_unclear_number: Bool,    // What follows the noun may or may not be a footnote, as "1a" may.
 }
 
 pub fn Phrase.noun_word(self) -> read Word { @words[@words.size - 1] }
@@ -67,6 +68,8 @@ fn read_phrase(text: [Word], at: Size, noun: PersonalNoun) -> Phrase {
       or (may_be_singular and may_lack_modifiers(text, start, at)),
     may_have_pronoun: may_be_singular and precedes_relative_clause(text, at),
     is_in_split_compound: text[at].gap == :joined or is_joined_to_next(text, at),
+    has_unclear_number: noun.tail.is_empty()
+      and not text[at].plain_number().bytes.all(byte => byte.is_digit()),
   }
 }
 

@@ -92,9 +92,7 @@ fn furthest_end(pieces: [Piece], start: Size) -> Size {
 
 // What was taken for a footnote's number may be a title's own, as in "Programm Schüler*innen2030".
 fn with_digits(word: Word) -> Text {
-  if word.footnote.is_empty() { return word.key }
-  number = word.footnote.trim_start_chars("*")
-  word.key + number[..number.bytes.skip(0, digits)]
+  if word.footnote.is_empty() { word.key } else { word.key + word.plain_number() }
 }
 
 // A footnote after a space is still among the words, so this shields it as markup.
@@ -152,7 +150,7 @@ fn pieces_of(text: Str, all_words: [Word], spelling: fn(Word) -> Text) -> List<P
 fn possible_stems(pieces: [Piece], could_begin: fn(Str) -> Bool) -> List<Text> {
   var word = "", stems = List<Text>()
   for piece in pieces { word.add(piece.letters) }
-  for end in max(word.trim_end_chars(digits).size, 1)..=word.size {
+  for end in max(footnotes.start_of_number(word), 1)..=word.size {
     stem = stem_of(word[..end])
     if not could_begin(stem) { break }
     stems.push(stem)

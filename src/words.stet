@@ -34,6 +34,12 @@ pub fn Word.is_marked(self) -> Bool { @key.has('*') }
 
 pub fn Word.end_of_footnote(self) -> Int { @span.end + @footnote.size }
 
+// Returns as much of its footnote as could be the rest of the word, such as "1" or "1a".
+pub fn Word.plain_number(self) -> Str {
+  number = @footnote.trim_start_chars("*")
+  number[..end_of_letters(number, 0)]
+}
+
 pub fn Word.starts_sentence(self) -> Bool { @gap is :sentence | :paragraph }
 
 // What goes before this word when its phrase is written out again.
@@ -168,15 +174,16 @@ pub fn read_word(text: Str, start: Size, gap: Gap, before: [Word]) -> Word {
 
 // A number by itself or after a hyphen is no footnote's, as in "Ärzt*innen-2030".
 fn without_number(word: Str) -> Str {
-  letters = word.trim_end_chars(digits)
+  letters = word[..footnotes.start_of_number(word)]
   if letters.is_empty() or letters.ends_with("-") { word } else { letters }
 }
 
 // Returns the number after the word that ends at `at`, as in "Ärzt*in1" and "**Ärzt*in**[^1]".
 fn read_footnote(text: Str, at: Size) -> Str {
   start = text.bytes.skip(at, "*")
-  if end_of_letters(text, start) != text.bytes.skip(start, digits) { return "" }
-  end = footnotes.skip(text, footnotes.skip_plain(text, start))
+  letters_end = end_of_letters(text, start)
+  if footnotes.start_of_number(text[start..letters_end]) > 0 { return "" }
+  end = footnotes.skip(text, max(footnotes.skip_plain(text, start), letters_end))
   if end > start { text[at..end] } else { "" }
 }
 
@@ -275,8 +282,9 @@ fn is_noun_ending(part: Str) -> Bool {
 
 fn optional_plural(text: Str, at: Size) -> Str? {
   plural = try optional_plurals.first_where(ending => text[at..].starts_with(ending))
-  after_number = text.bytes.skip(at + plural.size, digits)
-  if char_at(text, after_number) is some(next) and is_word_char(next) { none } else { plural }
+  end = at + plural.size
+  rest = text[end..skip_while(text, end, c => is_word_char(c))]
+  if footnotes.start_of_number(rest) == 0 { plural } else { none }
 }
 
 // Tests whether writing an optional plural as "(nen)" could damage emphasis. That would lose the
