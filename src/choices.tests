@@ -297,3 +297,9 @@ test "ticks that can be used and those that can't may stand side by side" {
   outcome = choose(kept, ["Bürger\\*innenräte", "Lehrkräfte", "den Kindern"], :neutral)
   expect outcome.text == kept and outcome.unused == [:must_stay, :must_stay, :has_markup]
 }
+
+test "an own wording that ends in a digit is unused before a footnote's number" {
+  outcome = choose("Lehrer*innen1 kommen\n", ["Klasse 5"])
+  expect outcome.text == "Lehrer*innen1 kommen\n" and outcome.listed == ["Lehrer*innen"]
+  expect outcome.unused.size == 1
+}
