@@ -303,3 +303,23 @@ test "an own wording that ends in a digit is unused before a footnote's number" 
   expect outcome.text == "Lehrer*innen1 kommen\n" and outcome.listed == ["Lehrer*innen"]
   expect outcome.unused.size == 1
 }
+
+// Returns the numbers that a reader sees, such as "5" and "5.1". Stars of emphasis aren't seen.
+fn numbers(text: Str) -> List<Text> {
+  seen = text.replace("\\*", " ").replace("*", "")
+  seen.split_in(ascii_set_where(c => c is not '0'..='9' | '.' | ',' | '-' | ':' | '/'))
+    .map(part => "{part.trim_chars(ascii_set_where(c => c is not '0'..='9'))}")
+    .filter(part => not part.is_empty())
+}
+
+test "an own wording is used just if a reader can still tell its numbers from the footnote's" {
+  frame = each("@1", "@12,3", "@1a", "**@**1", "**@1**", "@ 1", "@[^1]", "@<sup>1</sup>", "@")
+  wording = "Klasse {each("5", "a")}{each("", "a", ".", ",", "-", ":", "/")}"
+  (text, written) = (frame.replace("@", "Lehrer:innen"), frame.replace("@", wording))
+  outcome = choose(text, [wording])
+  if outcome.unused == [:damages_emphasis] { return }
+  is_clear = numbers(written) == numbers(wording) + numbers(text)
+  expect (outcome.text, outcome.unused.size) == if is_clear { (written, 0) } else { (text, 1) }
+}
+
+expect choose("Lehrer*innen¹", ["Klasse 5"]) == Outcome { text: "Klasse 5¹" }
