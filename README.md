@@ -68,6 +68,8 @@ phrase whose tick is used isn't listed, and nor is a quoted star that's left wit
 - Any other wording is your own, and replaces what's between the braces. It may have letters,
   digits, spaces and `,.-()*:/`. It's unused if markup stands between the phrase's words, or if the
   way it starts or ends could damage emphasis, as `Kinder (alle)` would in `**Schüler*innen**1`.
+  So is one that ends in a number before a footnote's plain digits, as `Klasse 5` and `Klasse 5.`
+  would there.
 - `keep` leaves the phrase's spelling.
 - Stars in all three get their backslash, unless you pass `--plain`. In a wording, `\*` means `*`.
 - A phrase that is or may be in a quotation, a title, an address or a link's name has only `keep`,

@@ -148,7 +148,17 @@ fn read_answer(
   if has_any_markup { fail Reason.has_markup }
   if not meant.chars.all(c => is_allowed(c)) { fail Reason.bad_character }
   if marks.may_be_damaged(text, span, meant) { fail Reason.damages_emphasis }
+  if runs_into_number(meant, text[span.end..]) { fail Reason.hides_footnote }
   :own(wording)
+}
+
+const number_joints = ascii_set(".,-:/")
+
+// Before a footnote's "1", "Klasse 5" would be read as "Klasse 51", and "Klasse 5." as "Klasse
+// 5.1".
+fn runs_into_number(wording: Str, after: Str) -> Bool {
+  wording.trim_end_chars(number_joints).bytes is [.., '0'..='9']
+    and after.trim_start_chars("*").bytes is ['0'..='9', ..]
 }
 
 // Tests for anything but white space and punctuation. What starts a line may be a list's dash.

@@ -95,6 +95,7 @@ pub table Reason   | message: Str {
   has_markup       | "markup stands between the phrase's words"
   bad_character    | "a wording may only have letters, digits, spaces and ,.-()*:/"
   damages_emphasis | "the way this starts or ends could damage the emphasis around it"
+  hides_footnote   | "the number at its end would run into the footnote's"
 }
 
 pub data UnusedTick { line_number: Int, reason: Reason }
