@@ -417,3 +417,11 @@ test "a comma on the line above a heading starts no relative clause in it" {
   expect output("Liebe Leute,\n## Die Lehrer*innen kommen\n", :neutral)
     == "Liebe Leute,\n## Die Lehrkräfte kommen\n"
 }
+
+test "a mark after the whole masculine leaves the case to the words before it" {
+  expect output("Wir danken den Ärzte/innen. Die Rechte der Beamte*innen gelten.", :mixed)
+    == "Wir danken den Ärztinnen und Ärzten. Die Rechte der Beamtinnen und Beamten gelten."
+  expect output("mit dem/der Kollege/in", :mixed) == "mit der Kollegin oder dem Kollegen"
+  expect output("Wir helfen Räten/innen.", :mixed) == "Wir helfen Rätinnen und Räten."
+  expect review("Wir helfen Räte/-innen.", :mixed).ends_with("dative plural: Rätinnen und Räten")
+}
