@@ -402,3 +402,60 @@ test "a pair only starts a compound with a plural that can" {
   expect rewritten.text
     == (if rewritten.notices.is_empty() { "{stem}innen- und {right}büro" } else { text }).bytes
 }
+
+// Each is a whole masculine with no case ending, the feminine's stem, and what follows the mark.
+const whole_masculines = [
+  ("Ärzte", "Ärzt", "innen"),
+  ("Zahnärzte", "Zahnärzt", "innen"),
+  ("Beiräte", "Beirät", "innen"),
+  ("Beamte", "Beamt", "innen"),
+  ("Arzt", "Ärzt", "in"),
+  ("Kollege", "Kolleg", "in"),
+  ("Beamte", "Beamt", "in"),
+  ("Beamter", "Beamt", "in"),
+  ("Kollege", "Kolleg", "in(nen)"),
+  ("Ärzte", "Ärzt", "in(nen)"),
+]
+
+test "a mark after the whole masculine is worded and listed as one after the stem is" {
+  (masculine, stem, ending) = each(whole_masculines)
+  before = each(
+    "",
+    "für",
+    "mit",
+    "die",
+    "den",
+    "der",
+    "mit neuen",
+    "ein*e",
+    "mit dem*der",
+    "des*der",
+    "den*die",
+  )
+  style = each(Style.all)
+  (whole, usual) =
+    (run("{before} {masculine}/{ending}", style), run("{before} {stem}/{ending}", style))
+
+  // The author's spelling stays beside a symbol, and in a phrase that's left.
+  mark = style.symbol else "/"
+  (typed, short) = ("{masculine}{mark}", "{stem}{mark}")
+  expect whole.text.utf8_lossy().replace("{masculine}/", "{stem}/").replace(typed, short)
+    == usual.text.utf8_lossy()
+  if style.symbol is not none { expect whole.text.utf8_lossy().contains(masculine) }
+  expect whole.notices.map(notice => notice.doubt) == usual.notices.map(notice => notice.doubt)
+  expect suggestions(whole).map(text => text.replace(typed, short)) == suggestions(usual)
+}
+
+fn suggestions(rewritten: Rewritten) -> List<Text> {
+  rewritten.notices.flat_map(notice => notice.proposals.map(proposal => proposal.text))
+}
+
+test "a case ending before the mark still settles the case" {
+  (text, right) = each(
+    ("Ärzten/innen", "Ärztinnen und Ärzten"),
+    ("Beamten/innen", "Beamtinnen und Beamten"),
+    ("Arztes/in", "Ärztin oder Arztes"),
+    ("Kollegen/in", "Kollegin oder Kollegen"),
+  )
+  expect outcome(text, :pair, right) == :rewritten
+}
