@@ -48,6 +48,9 @@ None.
 - The case comes from the noun's spelling, its determiner and adjectives, and a preposition right
   before them. Verbs, word order and "und" settle nothing, so a bare "Bürger\*innen" is open even at
   the start of a sentence. A number other than 1 doesn't belong to a singular.
+- A masculine in the nominative shows no case before a mark, so "Ärzte/innen", "Kunde/in" and
+  "Beamter/in" are read as "Ärzt/innen", "Kund/in" and "Beamt/in" are. Any other ending counts, as
+  in "Ärzten/innen".
 - After a comma, and perhaps a preposition, "die", "dem" or "den" may be a relative pronoun, unless
   the clause ends in an infinitive with "zu". One with a mark, before a singular, only may be in the
   nominative or after a word such as "jemand" or "jede\*r".

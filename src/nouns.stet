@@ -35,10 +35,7 @@ pub fn recognize(word: Word, list: WordList) -> PersonalNoun? {
   if left.split('*').all(part => find_head(part, list) is not none)
       and find_head(left, list) is some((at, entry)) {
     head = left[at..]
-    inflections = all_inflections.filter(inflection => {
-      numbers.has(inflection.number) and can_precede_mark(head, entry, inflection)
-    })
-
+    inflections = inflections_before_mark(head, entry, numbers)
     if not inflections.is_empty() {
       recognition: Recognition = if is_regular { :listed } else { :irregular }
       return PersonalNoun { entry, prefix: left[..at], head, tail, inflections, recognition }
@@ -147,12 +144,21 @@ fn find_head(text: Str, list: WordList) -> (Size, read Entry)? {
   none
 }
 
-// Writers put the mark after the feminine's stem, as in "Kolleg*innen", or after the whole
-// masculine, as in "Kollegen*innen".
-fn can_precede_mark(head: Str, entry: Entry, inflection: Inflection) -> Bool {
-  entry.feminine.forms is :regular(_, _, _)
-    and (unicode.equals_no_case(head, entry.stem())
-      or unicode.equals_no_case(head, entry.masculine.form(inflection)))
+// Writers put the mark after the feminine's stem, as in "Ärzt*innen", or after the masculine's
+// nominative, as in "Ärzte*innen", whatever the case. Only an ending such as "Ärzten" shows one.
+fn inflections_before_mark(head: Str, entry: Entry, numbers: [Number]) -> List<Inflection> {
+  if entry.feminine.forms is :adjectival(_) { return [] }
+  possible = all_inflections.filter(inflection => numbers.has(inflection.number))
+  if unicode.equals_no_case(head, entry.stem()) { return possible }
+
+  spelled = possible.filter(next => unicode.equals_no_case(head, entry.masculine.form(next)))
+
+  // The plural of "die Beamten" has a case ending, unlike "Beamte".
+  is_nominative = spelled.any(next => {
+    next.case == :nominative and (next.number == :singular or next.declension == :strong)
+  })
+
+  if is_nominative { possible } else { spelled }
 }
 
 // This is only ever used for a suggestion.
