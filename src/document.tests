@@ -425,3 +425,14 @@ test "a mark after the whole masculine leaves the case to the words before it" {
   expect output("Wir helfen Räten/innen.", :mixed) == "Wir helfen Rätinnen und Räten."
   expect review("Wir helfen Räte/-innen.", :mixed).ends_with("dative plural: Rätinnen und Räten")
 }
+
+test "a noun that shares an article across \"bzw.\" is left and listed" {
+  joint = each("bzw.", "und/oder", "oder auch", "oder ggf.", "resp.")
+  text = "Unterschrift des/der Lehrer/in {joint} Bürger/in"
+  expect output(text, :mixed) == "Unterschrift der Lehrkraft {joint} Bürger/in"
+  expect report.format("in", text, run(text, :mixed).notices).contains("Bürgerin oder Bürgers")
+  expect output("eine*n Ärzt*in {joint} Lehrer*in", :mixed)
+    == "eine Ärztin oder einen Arzt {joint} Lehrer*in"
+  expect output("des/der Lehrer/in {joint} des/der Bürger/in", :mixed)
+    == "der Lehrkraft {joint} der Bürgerin oder des Bürgers"
+}
