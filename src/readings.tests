@@ -459,3 +459,44 @@ test "a case ending before the mark still settles the case" {
   )
   expect outcome(text, :pair, right) == :rewritten
 }
+
+const conjunctions = [
+  "bzw.",
+  "bzw",
+  "resp.",
+  "beziehungsweise",
+  "und/oder",
+  "und / oder",
+  "oder auch",
+  "oder ggf.",
+  "oder aber auch",
+  "bzw. ggf.",
+  "und evtl.",
+  "sowie gegebenenfalls",
+]
+
+test "whatever joins two nouns, articles or parts of a compound, they're read as with \"oder\"" {
+  frame = each(
+    "des*der Lehrer*in @ Bürger*in",
+    "eine*n Ärzt*in @ Halter*in",
+    "eine*n Ärzt*in[^1] @ neue*n Lehrer*in @\nBürger*in",
+    "dem*der Vorsitzenden (@ Student*in)",
+    "als Ärzt*in, @ Lehrer*in",
+    "des*der Lehrer*in @ des*der Bürger*in",
+    "für Lehrer*innen @ Halter*innen",
+    "mit dem @ der Lehrer*in",
+    "für Haus- @ Zahnärzt*innen",
+    "für Ärzt*innen @\n\nHalter*in",
+  )
+  (joint, style) = (each(conjunctions), each(Style.pair, Style.mixed, Style.colon))
+  (joined, usual) = (run(frame.replace("@", joint), style), run(frame.replace("@", "ODER"), style))
+  expect joined.text.utf8_lossy() == usual.text.utf8_lossy().replace("ODER", joint)
+  expect joined.notices.map(notice => notice.doubt) == usual.notices.map(notice => notice.doubt)
+  expect suggestions(joined) == suggestions(usual)
+}
+
+test "markup or a number before the conjunction doesn't hide the first noun" {
+  first = each("<b>Ärzt*in</b>", "[Ärzt*in](a.html)", "Ärzt*in [1]")
+  text = "eine*n {first} {each("oder", "bzw.")} Lehrer*in"
+  expect run(text, :mixed).text.utf8_lossy().ends_with(" Lehrer*in")
+}
