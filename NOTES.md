@@ -73,6 +73,9 @@ None.
   compound that has two marks, ends in -schaft or -tum or is split by markup, and "Haus- und
   Zahnärzt\*innen". A singular that would get a neutral term is also listed before a relative
   pronoun.
+- They list a singular with no article after another marked noun and a conjunction, since the two
+  may share one. A conjunction is "und", "oder", "sowie", "bzw." or "resp.", or several of them,
+  perhaps with "auch", "aber", "ggf." or "evtl." after it. Those full stops end no sentence.
 - After two articles with no mark, as in "der oder die Lehrer\*in", or after "geehrte(r)", the noun
   gets the symbol, and is listed in the other styles.
 - Emphasis stays where it is, so the whole second half of a pair goes inside the noun's emphasis.

@@ -3,7 +3,7 @@
 import ./characters { is_capitalized }
 import ./grammar { Case }
 import ./modifiers
-import ./words { Word }
+import ./words { Word, reach }
 
 // "um", "ohne", "seit", "bis", "statt" and "während" are left out because they can start a clause,
 // and "gegenüber" and "wegen" because they can follow their noun.
@@ -194,6 +194,23 @@ pub fn is_degree_adverb(word: Word) -> Bool {
   word.key is "sehr" | "besonders" | "gut" | "neu" | "rund" | "etwa" | "mindestens" | "höchstens"
 }
 
-pub fn is_conjunction(word: Word) -> Bool { word.key is "und" | "oder" | "sowie" | "bzw" }
+pub fn is_conjunction(word: Word) -> Bool {
+  word.key is "und" | "oder" | "sowie" | "bzw" | "beziehungsweise" | "resp"
+}
+
+const after_conjunction: Set<Text> = set_of("aber auch eventuell evtl gegebenenfalls ggf ggfs")
+
+// Returns where a conjunction starts, if these words end in one. It may have several words, as
+// "und/oder" and "oder auch" do.
+pub fn find_conjunction(before: [Word]) -> Size? {
+  var start: Size? = none
+  for at in reverse max(before.size - reach, 0)..before.size {
+    word = before[at]
+    if is_conjunction(word) { start = at } else if not after_conjunction.has(word.key) { break }
+    if word.gap == :paragraph { break }
+  }
+
+  start
+}
 
 fn set_of(text: Str) -> Set<Text> { Set.of(text.words().map(word => "{word}")) }

@@ -154,8 +154,8 @@ fn follows_twin(text: [Word], at: Size) -> Bool {
   if text[at].is_marked() { return false }
 
   var end = if cues.follows_preposition(text, at) { at - 1 } else { at }
-  if end > 0 and text[end].gap != :paragraph and cues.is_conjunction(text[end - 1]) {
-    end -= 1
+  if text[end].gap != :paragraph and cues.find_conjunction(text[..end]) is some(conjunction) {
+    end = conjunction
   } else if text[end].gap is not :other | :joined {
     return false
   }
@@ -356,11 +356,8 @@ fn precedes_participle(text: [Word], at: Size) -> Bool {
 
 // In "Haus- und Zahnärzt*innen", the first word borrows its head from the noun.
 fn shares_its_head(before: [Word]) -> Bool {
-  match before {
-    [.., last] if last.key.ends_with("-") => true
-    [.., first, last] => first.key.ends_with("-") and cues.is_conjunction(last)
-    else => false
-  }
+  end = cues.find_conjunction(before) else before.size
+  before[..end].last() is some(first) and first.key.ends_with("-")
 }
 
 // Tests whether a singular may have an article or an adjective that wasn't found.
@@ -391,8 +388,11 @@ fn may_lack_modifiers(text: [Word], start: Size, at: Size) -> Bool {
   }
 
   // "ein*e Ärzt*in oder Pfleger*in", "die stellv. Ärzt*in", "ein*e im Team geübte*r Ärzt*in"
-  for back, word in text[..start].last_items(reach).reversed() {
-    is_near = back < 2
+  conjunction = find_conjunction_with_asides(text[..start])
+  if conjunction is some(end) and text[end].gap == :paragraph { return false }
+  for back, word in text[..conjunction else start].last_items(reach).reversed() {
+    // A conjunction counts as one word, however many it has.
+    is_near = back < (if conjunction is none { 2 } else { 1 })
     if modifiers.determiner(word.key) is not none {
       if is_near or word.is_marked() { return true }
     } else if word.is_marked() and (is_capitalized(word.text) or not can_be_adjective(word)) {
@@ -403,6 +403,16 @@ fn may_lack_modifiers(text: [Word], start: Size, at: Size) -> Bool {
   }
 
   false
+}
+
+// This takes in any markup or number before the conjunction, as in "<b>Ärzt*in</b> oder".
+fn find_conjunction_with_asides(before: [Word]) -> Size? {
+  var start = try cues.find_conjunction(before)
+  while start > 0 and before[start].gap != :paragraph and cues.is_aside(before[start - 1]) {
+    start -= 1
+  }
+
+  start
 }
 
 // Tests whether the word at `at` may be followed by a relative clause.

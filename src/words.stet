@@ -78,7 +78,11 @@ pub fn split(text: Str) -> List<Word> {
     (between, start) = read_gap(text, gap_start)
     if start == text.size { return words }
     is_at_heading = any at in gap_start..start { borders_heading(text, at + 1) }
-    gap = if words.is_empty() or is_at_heading { Gap.paragraph } else { classify(between) }
+    gap = if words.is_empty() or is_at_heading {
+      Gap.paragraph
+    } else {
+      classify_after(words[words.size - 1], between)
+    }
 
     // A footnote's number is in neither a word nor a gap, so it has no say in how they're read.
     word = read_word(text, start, gap, words)
@@ -296,6 +300,16 @@ fn may_hold_emphasis(mark: Str, plural: Str, after: Str) -> Bool {
     and after.get(0) is some('*' | '_' | '~')
     and next is some(c)
     and is_word_char(c)
+}
+
+// These join two phrases, so the full stop after one never ends a sentence.
+const abbreviations = ["bzw", "resp", "ggf", "ggfs", "evtl"]
+
+// A gap with such a full stop is still no plain space, which a phrase could run across.
+fn classify_after(previous: Word, gap: Str) -> Gap {
+  if not (gap.starts_with(".") and abbreviations.has(previous.key)) { return classify(gap) }
+  rest = classify(gap[1..])
+  if rest is :space | :joined { :other } else { rest }
 }
 
 fn classify(gap: Str) -> Gap {
