@@ -436,3 +436,8 @@ test "a noun that shares an article across \"bzw.\" is left and listed" {
   expect output("des/der Lehrer/in {joint} des/der Bürger/in", :mixed)
     == "der Lehrkraft {joint} der Bürgerin oder des Bürgers"
 }
+
+test "\"an die\" before a number doesn't settle the case" {
+  expect review("Mit an die 300 Lehrer:innen wurde gesprochen.", :pair)
+    .ends_with("dative plural: die 300 Lehrerinnen und Lehrern")
+}
