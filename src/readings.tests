@@ -500,3 +500,21 @@ test "markup or a number before the conjunction doesn't hide the first noun" {
   text = "eine*n {first} {each("oder", "bzw.")} Lehrer*in"
   expect run(text, :mixed).text.utf8_lossy().ends_with(" Lehrer*in")
 }
+
+test "after \"an die\" or \"um die\" and a number, a plural is offered in every case" {
+  estimate = "{each("an", "um", "Um")} die {each("300", "**zwölf**", "sieben", "2000", "1.000")}"
+  text = "{each("", "Mit ", "Wir schreiben ", "für ")}{estimate} {each("", "neuen ", "neue ")}"
+  (noun, style, forms) = each(
+    ("Lehrer*innen", Style.pair, ["Lehrer", "Lehrern"]),
+    ("Student*innen", Style.neutral, ["Studierende", "Studierenden"]),
+  )
+
+  rewritten = run("{text}{noun}", style)
+  expect rewritten.text == "{text}{noun}".bytes
+  expect forms.all(form => suggestions(rewritten).any(wording => wording.ends_with(form)))
+}
+
+test "any other \"die\" still settles it" {
+  before = each("an die", "um die neuen", "für die 300", "Ruf an. Die 300", "an die 3 Ämter der")
+  expect outcome("{before} Lehrer*innen", :pair, "{before} Lehrerinnen und Lehrer") == :rewritten
+}
