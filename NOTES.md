@@ -57,6 +57,7 @@ None.
 - "aus", "an" and "auf" settle no case if "von" or "vom" is two to four words before them in the
   same clause, as in "vom ersten Tag an". Nor does "nach" where it may follow its own noun, as in
   "dem Gesetz nach".
+- After "an die" or "um die" and a number, a plural's case is always open.
 - A word that may be a verb settles nothing if the words before it could open a sentence by
   themselves, as in "Mit 67 gehen Lehrer\*innen", and so also in "Mit 20 klugen Lehrer\*innen".
 - "Lehrer\*in(nen)" and "Lehrer/-in/-innen" have an open number, and a symbol style writes both

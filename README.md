@@ -179,6 +179,8 @@ Read the result before you publish it.
 - The case comes from the words next to the noun and not from the whole sentence. An article that
   could be a pronoun, or a number that could be an age, is read in the usual way. So "Wenn jede\*r
   Lehrer\*in wäre" and "weil mit 67 Lehrer\*innen aufhören" come out wrong, and aren't listed.
+- `an die 300` may mean "about 300", and so may `um die 300`. So the case is open after both, even
+  in `Wir schreiben an die 300 Lehrer*innen`.
 - A footnote has to follow its word with no space, and plain digits after an ordinary word or a full
   stop are none. Any other counts as a word, which can hide an article or the start of a sentence.
 - A number with a single letter or a hyphen, as in `Schüler*innen1a` and `Schüler*innen1-3`, may be

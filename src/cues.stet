@@ -190,6 +190,20 @@ pub fn is_numeral(word: Word) -> Bool {
   numerals.has(word.key) or (word.key.to_u64() is some(number) and number is not 1900..=2099)
 }
 
+// Tests whether these words end in an estimate such as "an die 300" or "um die 2.000". Its "die"
+// may only mean "about", and then says nothing of the case.
+pub fn ends_in_estimate(before: [Word]) -> Bool {
+  recent = before.last_items(reach)
+  at = recent.find_last_where(word => not is_numeral(word) and word.key.to_u64() is none)
+    else return false
+
+  [.., preposition, article] = recent[..at + 1] else return false
+  preposition.key is "an" | "um"
+    and article.key == "die"
+    and article.gap == :space
+    and recent.get(at + 1)?.gap == :space
+}
+
 pub fn is_degree_adverb(word: Word) -> Bool {
   word.key is "sehr" | "besonders" | "gut" | "neu" | "rund" | "etwa" | "mindestens" | "höchstens"
 }

@@ -274,7 +274,11 @@ fn may_be_unrelated(text: [Word], start: Size, at: Size, readings: [Reading]) ->
     and modifier_of(text[at - 1]) is :adjective(_)
     and not text[start..at].any(word => word.is_marked())
 
+  // "mit an die 300 Lehrer*innen"
+  may_be_estimate = is_plural and any end in start..=at { cues.ends_in_estimate(text[..end]) }
+
   may_be_relative
+    or may_be_estimate
     or may_be_other_word
     or may_be_attribute
     or may_be_idiom
