@@ -131,3 +131,18 @@ test "a sentence, a footnote or an abbreviation after the full stop is no extens
   rewritten = run(text, :colon)
   expect rewritten.text.utf8() == text.replace("*", ":") and rewritten.notices.is_empty()
 }
+
+test "a bracket, an apostrophe or a dash doesn't end an address" {
+  address = "https://amt.example/{each("suche?filter[q]=", "Girls'Day/", "Hilfe–")}Kolleg*innen"
+  rewritten = run("Siehe {address} für Lehrer*innen. [Hilfe für Lehrer*innen]({address})", :mixed)
+  expect rewritten.text.utf8()
+    == "Siehe {address} für Lehrkräfte. [Hilfe für Lehrkräfte]({address})"
+  expect rewritten.notices.is_empty()
+}
+
+test "a file's name with a number in brackets is left and listed" {
+  text = "Öffnen Sie Kolleg:innen[1].pdf jetzt."
+  rewritten = run(text, :pair)
+  expect rewritten.text.utf8() == text
+  expect rewritten.notices == run(text.replace("[1]", ""), :pair).notices
+}
