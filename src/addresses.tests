@@ -146,3 +146,55 @@ test "a file's name with a number in brackets is left and listed" {
   expect rewritten.text.utf8() == text
   expect rewritten.notices == run(text.replace("[1]", ""), :pair).notices
 }
+
+// Each may stand within an address, and also ends a word in prose.
+const joints = [
+  "[q]", "[]", "[a][b]", "[a[1]]", "[", "]", "\\[q\\]", "[^1]", "[Ärzt:in]", "'", "’", "‘", "´",
+  "-s'-", "–", "—", "‑", "-–-",
+]
+
+test "that holds for each of them in each kind of address, and the prose around it is rewritten" {
+  address = each(
+    "https://amt.example/a@b/Lehrer*innen",
+    "https://amt.example/a@Lehrer*innen@b=Ärzt:in",
+    "amt.example/a@Lehrer*innen",
+    "listen/Lehrer*innen@neu.pdf",
+    "/listen@neu/Lehrer*innen",
+    "post.amt@Lehrer*innen",
+  ).replace("@", each(joints))
+  kept = each("@", "(@),", "*@*.", "[@](a)", "[@][zwei Ärzt*innen]", "„@“").replace("@", address)
+  rewritten = run("Ärzt/in {kept} Ärzt/in", :colon)
+  expect rewritten.text.utf8() == "Ärzt:in {kept} Ärzt:in" and rewritten.notices.is_empty()
+}
+
+test "a name that begins with a listed noun and one of them is listed as with a full stop" {
+  text = "für Lehrer*innen{each("[1]", "[1][2]", "[neu]", "–2027", "'s", "[^1]")}.pdf"
+  style = each(Style.all)
+  rewritten = run(text, style)
+  expect rewritten.text.utf8() == text
+  expect rewritten.notices == run("für Lehrer*innen.pdf", style).notices
+}
+
+// Running on to the next space would pass the tests above.
+test "a link's text is still rewritten next to an address, and so is prose with those characters" {
+  text = each(
+    "amt.example:[@](a)",
+    "amt.example,[für @][a]",
+    "Siehe[@](https://amt.example)",
+    "[@][amt.example]",
+    "[Hilfe–@](amt.example)",
+    "@[amt.example]",
+    "@[^vgl.amt]",
+    "@–https://amt.example",
+    "@—www.amt.example",
+    "@[1].Und",
+    "geht's–@[1]",
+    "'amt.example', @",
+    "‚amt.example‘1 @",
+    "https://amt.example/?q='a' @",
+    "https://amt.example – @",
+    "|amt.example|–|@|",
+  )
+  rewritten = run(text.replace("@", "Ärzt*innen"), :colon)
+  expect rewritten.text.utf8() == text.replace("@", "Ärzt:innen") and rewritten.notices.is_empty()
+}
