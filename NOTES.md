@@ -94,6 +94,8 @@ None.
   as "[Bürger\*innen]", whose text is also its name, is left and listed.
 - The name of a host or a file has two small letters right after a full stop, or ends in an
   extension of two to four characters, such as ".PDF" or ".m4a". "Lehrer\*innen.Und" is prose.
+- An address in brackets, or one that begins with "www." or "http", doesn't take in the word before
+  its bracket or dash. So "Kund\*innen–www.amt.example" begins with prose.
 - The noun that begins a listed address may be a compound, or have an unusual mark or no capital. An
   address in a quotation or a title, or right after an "@", isn't listed.
 - A name with a capital in angle brackets is a placeholder, and so prose, unless it has an attribute

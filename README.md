@@ -205,6 +205,11 @@ Read the result before you publish it.
   already in the house style. Any other address is unchanged and isn't listed, such as one with `://`
   or `@`. So a missing space still hides the forms in `Ärzt*innen/Lehrer*innen.und` and
   `**Lehrer*innen**.und`.
+- Brackets, apostrophes and dashes don't end an address, unless a link's text or brackets with a
+  space in them begin or end there. So in `amt.example–Kund*innen`, the form is unchanged and isn't
+  listed. A name that begins with a marked noun and one of these, as `Kund*innen[1].pdf` does, is
+  listed as with a full stop. An apostrophe in an address still counts as a quotation mark if it
+  looks like one.
 - A file's name is known by its extension. One that has a space, as in `Lehrer*innen neu.pdf`, or
   whose extension is missing or a single letter, is read as prose. Put such a name in backticks.
 - Apart from that listing, a star in an address, such as `amt.example/Lehrer*innen`, is treated as

@@ -163,6 +163,10 @@ test "that holds for each of them in each kind of address, and the prose around 
     "post.amt@Lehrer*innen",
   ).replace("@", each(joints))
   kept = each("@", "(@),", "*@*.", "[@](a)", "[@][zwei Ärzt*innen]", "„@“").replace("@", address)
+
+  // To Markdown, a link's text starts at the last bracket that's still open, and that text is
+  // prose.
+  if kept.starts_with("[") and address.count("[") > address.count("]") { return }
   rewritten = run("Ärzt/in {kept} Ärzt/in", :colon)
   expect rewritten.text.utf8() == "Ärzt:in {kept} Ärzt:in" and rewritten.notices.is_empty()
 }
