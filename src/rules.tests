@@ -324,8 +324,27 @@ test "and whatever footnote follows any of its words, with or without a space" {
   expect run("{kept} für Ärzt*innen", :colon).0 == "{kept} für Ärzt:innen"
 }
 
+test "and if the footnote has words, emphasis or a tag with a space in it" {
+  footnote = each(
+    "[1 und 2]",
+    "[Fn. 1]",
+    "<sup>**2**, 3</sup>",
+    "<sup>1 / 2</sup>",
+    "<span class=\"fn\">1</span>",
+    "<sup><a\nhref=\"#f1\">1</a></sup>",
+  )
+  kept = "Gesetz{each("", footnote)} über{footnote} Bürger*innenräte"
+  expect run("{kept} für Ärzt*innen", :colon).0 == "{kept} für Ärzt:innen"
+}
+
+test "and if a footnote with a space in it stands within a word" {
+  kept = "Ge{each("[1, 2]", "<sup>1, 2</sup>", "<b class=a>")}setz über Bürger*innenräte"
+  expect run("{kept} für Ärzt*innen", :colon).0 == "{kept} für Ärzt:innen"
+}
+
 test "and however a tag within it is spelled" {
-  name = each("br", "b", "i", "u", "em", "strong", "span", "small", "sub", "wbr", "p", "li", "td")
+  name =
+    each("br", "b", "i", "u", "em", "strong", "span", "small", "sub", "wbr", "p", "li", "td", "h2")
   tag = "<{each(name, name.upper_ascii(), characters.capitalized(name))}{each("", "/", " /")}>"
   kept = samples.title.replace(" ", each("{tag}", " {tag}", "{tag} "))
   expect run("{kept} für Ärzt*innen", :colon).0 == "{kept} für Ärzt:innen"
