@@ -115,9 +115,10 @@ line has two to four columns, and `#` starts a comment.
 
 `--titles` names the protected legal titles, one on each line, as in
 [lists/titles.txt](lists/titles.txt). A title is also found if it's declined, wrapped or hyphenated,
-spelled with other marks or capitals, or has links, tags or footnotes within it. Those may also
-follow a space. Digits that end any of its words are taken for a footnote's number, but those that
-it has in the list have to be there too. Words in brackets, as in `[Fn. 1]`, make it ordinary text.
+spelled with other marks or capitals, or has links, tags or footnotes within it. Whatever is raised
+or in square brackets right after a word counts as a footnote here, and after a space, numbers do.
+Digits that end any of its words are taken for a footnote's number, but those that it has in the
+list have to be there too.
 
 ## How sure it is
 The command first *finds* things in a text: quotations, titles, markup, and phrases with their

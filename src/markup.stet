@@ -15,8 +15,9 @@ const code_elements = ["code", "pre", "script", "style"]
 
 // These may stand within a sentence or between its lines, and are tags even in capitals.
 const text_elements = [
-  "a", "abbr", "b", "big", "br", "del", "div", "em", "font", "hr", "i", "ins", "li", "mark", "nobr",
-  "p", "s", "small", "span", "strong", "sub", "sup", "td", "th", "tr", "u", "wbr",
+  "a", "abbr", "b", "big", "br", "del", "div", "em", "font", "h1", "h2", "h3", "h4", "h5", "h6",
+  "hr", "i", "ins", "li", "mark", "nobr", "p", "s", "small", "span", "strong", "sub", "sup", "td",
+  "th", "tr", "u", "wbr",
 ]
 
 pub const closing_marks = ascii_set(".,;:!?)*_")

@@ -3,8 +3,9 @@
 // broken, as at the end of a line, so several pieces in a row can make up one of a title's.
 import html
 import unicode
-import ./characters { Span, digits, is_white, last_char }
+import ./characters { Span, digits, is_white, is_word_char, last_char }
 import ./footnotes
+import ./links
 import ./shields { Shield, Stretch, stretch }
 import ./words { Word }
 
@@ -27,7 +28,8 @@ pub fn parse(text: Str) -> Titles {
   var titles = Titles {}
   for line in text.trim_prefix("\u{feff}").lines() {
     if line.trim_start().starts_with("#") { continue }
-    stems = pieces_of(line, words.split(line), word => with_digits(word))
+    no_markup = List.filled(line.size, Shield.open)
+    stems = pieces_of(line, words.split(line), no_markup, word => with_digits(word))
       .map(piece => stem_of(piece.letters))
     first = stems.first() else continue
     titles.by_first_stem.get_or_insert(first, []).push(stems[1..])
@@ -42,9 +44,9 @@ pub fn Titles.find(self, text: Str, all_words: [Word], markup: [Shield]) -> List
   if @by_first_stem.is_empty() { return [] }
 
   // What looks like markup may really be a part of the title, so it's tried both ways.
-  var found = @find_in(pieces_of(text, all_words, word => with_digits(word)))
   unseen = with_footnotes(text, markup)
-  found.append(@find_in(pieces_of(text, all_words, word => as_seen(word, text, unseen))))
+  var found = @find_in(pieces_of(text, all_words, unseen, word => with_digits(word)))
+  found.append(@find_in(pieces_of(text, all_words, unseen, word => as_seen(word, text, unseen))))
   found.sort_by_int(next => next.span.start)
   found.dedup()
   found
@@ -95,17 +97,39 @@ fn with_digits(word: Word) -> Text {
   if word.footnote.is_empty() { word.key } else { word.key + word.plain_number() }
 }
 
-// A footnote after a space is still among the words, so this shields it as markup.
+// Shields whatever may be a footnote as markup, since some are still among the words.
 fn with_footnotes(text: Str, markup: [Shield]) -> List<Shield> {
   var unseen = copy markup, at: Size = 0
   while text[at..].find_in(footnote_starts) is some(offset) {
     start = at + offset
-    end = footnotes.skip(text, start)
+    end = max(footnotes.skip(text, start), end_of_worded_footnote(text, start) else start)
     for i in start..end { unseen[i] = :markup }
     at = max(end, start + 1)
   }
 
   unseen
+}
+
+// Right after a word, whatever is raised or in brackets may be one, as in "Gesetz[Fn. 1]".
+fn end_of_worded_footnote(text: Str, start: Size) -> Size? {
+  if not is_word_char(try last_char(text[..start])) { return none }
+  if links.label_at(text, start) is some(label) {
+    end = start + label.size + 2
+    return if text.get(end) == '(' { none } else { end }  // A link's text may be the title's.
+  }
+
+  if not starts_with_tag(text[start..], "<sup") { return none }
+
+  var at = start
+  loop {
+    at += 1 + try text[at + 1..].find('<')
+    if starts_with_tag(text[at..], "</sup") { return at }
+    if starts_with_tag(text[at..], "<sup") { return none }
+  }
+}
+
+fn starts_with_tag(text: Str, tag: Str) -> Bool {
+  text.first_bytes(tag.size).equals_no_case_ascii(tag)
 }
 
 // Returns what a reader sees of a word. That's nothing if it's markup, a footnote's number or the
@@ -125,13 +149,19 @@ fn as_seen(word: Word, text: Str, markup: [Shield]) -> Text {
   if seen.chars.all(c => unicode.is_letter(c)) { seen } else { "" }
 }
 
-fn pieces_of(text: Str, all_words: [Word], spelling: fn(Word) -> Text) -> List<Piece> {
+fn pieces_of(
+  text: Str,
+  all_words: [Word],
+  markup: [Shield],
+  spelling: fn(Word) -> Text,
+) -> List<Piece> {
   var pieces = List<Piece>(), gap_start: Size = 0, follows_space = false
   for word in all_words {
-    // The space after a hyphen doesn't count, since a line may end there.
-    gap = text[gap_start..word.span.start]
+    // A space in markup doesn't count, and nor does one after a hyphen, since a line may end there.
+    has_space = unicode.char_indices(text[gap_start..word.span.start])
+      .any(((offset, c)) => is_white(c) and markup[gap_start + offset] != :markup)
     is_hyphenated = last_char(text[..gap_start]) is some('-' | '\u{ad}')
-    if gap.chars.any(c => is_white(c)) and not is_hyphenated { follows_space = true }
+    if has_space and not is_hyphenated { follows_space = true }
     gap_start = word.span.end
 
     spelled = unicode.fold_full(spelling(word).replace("*", ""))
