@@ -31,7 +31,9 @@ check mixed 'Schülerinnen und Schülern'
 for piece in '„' '"' '` `` ' '<a' '<q>' '](' '*' 'A*in' 'Nette*r ' 'der*die ' '„Lehrer*in“ ' \
   '# `a\n' '> a\n# b\n' '&#' '&quot;' '`Gesetz` ' 'Gesetz<b>' \
   '[' '[a]' '](a "' ']( <' ' <!--' '<a b="' '<q></pre>' 'a“\n\n' '>>' '- ' '[^a]: ' 'Gesetz-e-' 'e-' \
-  'A*in](' '](a (' '](a (b)' 'aber ' ', um ' '1' 'Gesetz1-' 'A*in1' 'A\\*in.' '¹'; do
+  'A*in](' '](a (' '](a (b)' 'aber ' ', um ' '1' 'Gesetz1-' 'A*in1' 'A\\*in.' '¹' \
+  'a[' 'a[1]' '[1,' '[1](' '<sup>' 'a<sup>' '<sup><b>' '<a>' '[^' '¹,' '1,' '1a' '1-' 'Gesetz[1, 2]' \
+  '„a.“1' '"1' "a'1" "a'" 'a–' 'a.bc–' 'a[b]' 'und/oder ' 'bzw. ' 'an die 3 ' 'a\n# '; do
   awk -v text="$piece" 'BEGIN { for (i = 0; i < 200000; i++) printf "%s", text }' > in
   code=0
   timeout 60 "$PROGRAM" --words words --titles titles --style pair in > out 2> err || code=$?
