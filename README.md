@@ -182,8 +182,9 @@ Read the result before you publish it.
   Lehrer\*in wäre" and "weil mit 67 Lehrer\*innen aufhören" come out wrong, and aren't listed.
 - `an die 300` may mean "about 300", and so may `um die 300`. So the case is open after both, even
   in `Wir schreiben an die 300 Lehrer*innen`.
-- A footnote has to follow its word with no space, and plain digits after an ordinary word or a full
-  stop are none. Any other counts as a word, which can hide an article or the start of a sentence.
+- Outside a title, a footnote after a space is read as a word. So are plain digits after a full
+  stop, and those after an ordinary word belong to it. That can hide an article or the start of a
+  sentence.
 - A number with a single letter or a hyphen, as in `Schüler*innen1a` and `Schüler*innen1-3`, may be
   a footnote's or end a compound. The phrase gets the symbol, and is left and listed in the other
   styles. Two letters in a row make it a compound, as in `Bürger*innen2go`.
@@ -191,9 +192,8 @@ Read the result before you publish it.
 - A heading doesn't end a quotation. One that's still open there protects the lines under it, as far
   as a blank line. A quoted star is also listed if its only partner is across a heading's edge.
 - A quotation ends before a footnote as it does with none. But a mark before a digit may also begin
-  one, as in `Motto:"1 für alle"`, or be an apostrophe, as in `WM'06`. So unless it follows an open
-  quotation's last word or full stop and can't be an apostrophe, it only ends a quotation if the
-  next mark of its kind doesn't look like a closing one.
+  one, as in `Motto:"1 für alle"`, or be an apostrophe, as in `WM'06`. Where that's possible, it
+  only ends a quotation if the next mark of its kind doesn't look like a closing one.
 - `" a " b " c "`, with spaces on both sides of each mark, is two quotations and not one within
   another. So the forms in b are rewritten.
 - A phrase that's left for review keeps its bare star. Markdown may pair the stars of two such

@@ -97,6 +97,8 @@ README.md or NOTES.md names the first six. Unless it says otherwise, each happen
   `Fachleute` is accepted, and gives "Die Fachleuten kommen".
 
 ## 2027-01-09, at ac9c2af
+*Since fixed: bugs 1, 2, 3, 5 and 6, bug 8 for "bzw.", and the first review's "um die 300".*
+
 This second review of the same code looked where the first didn't, and doesn't repeat its findings.
 I ran about 550 hand-written texts through the built program. They tried quotations of several
 paragraphs, footnotes beside quotations and within titles, odd characters in addresses, nouns that

@@ -154,8 +154,7 @@ fn read_answer(
 
 const number_joints = ascii_set(".,-:/")
 
-// Before a footnote's "1", "Klasse 5" would be read as "Klasse 51", and "Klasse 5." as "Klasse
-// 5.1".
+// Before a footnote's "1", a "5" would be read as "51", and a "5." as "5.1".
 fn runs_into_number(wording: Str, after: Str) -> Bool {
   wording.trim_end_chars(number_joints).bytes is [.., '0'..='9']
     and after.trim_start_chars("*").bytes is ['0'..='9', ..]

@@ -159,10 +159,11 @@ fn Pairing.ends_before_number(
 ) -> Bool {
   if before is '(' | '[' { return false }
   may_be_apostrophe = mark is '\'' | '’' and is_word_char(before)
-  opening = @open.last()
-    else return not (is_white(before)
-      or (may_be_apostrophe and not @may_go_on)
-      or is_closed_later())
+  opening = @open.last() else {
+    // The opening mark may be lost, or the last one may not have been the real end.
+    if is_white(before) or (may_be_apostrophe and not @may_go_on) { return false }
+    return not is_closed_later()
+  }
 
   // Some writers repeat the opening mark at the start of each paragraph.
   if is_white(before) and mark == opening.mark and not opening.is_spaced { return false }

@@ -23,7 +23,7 @@ pub data Word {
   source: Str,
   text: Text,     // It's in NFC, without soft hyphens, and has a bare star for each mark.
   key: Text,      // This is `text` in lower case.
-  footnote: Str,  // This is a footnote's number right after `span`, with any stars before it.
+  footnote: Str,  // These are the footnotes right after `span`, with any stars before them.
   gap: Gap,
   goes_on: Bool,           // It has a mark, and is the start of a longer word.
   has_odd_mark: Bool,      // Its mark is an underscore, or is mixed up with emphasis marks.
