@@ -1,28 +1,23 @@
 # Notes
 
-## Open questions about the spec
-None.
-
 ## What must always hold
-1. A quotation, a protected legal title or an address comes out exactly as it went in, whatever
-   footnotes it carries.
+1. A quotation, a protected legal title, an address or a file's name comes out exactly as it went
+   in, whatever footnotes it carries and whatever a sheet says.
 2. A phrase isn't changed if its case or number is open and the choice would affect its spelling,
    unless the editor has ticked a box for it.
-3. A phrase that's left for review is listed, with a wording for each way of reading it.
-4. A star within a recognized word never opens emphasis, and real emphasis is never damaged.
-5. Nothing changes but the words of the phrases that are rewritten or ticked. An own wording also
-   replaces what's between its phrase's words.
-6. A phrase is worded or listed the same whether or not there's a blank line before or after a
-   heading. Rule 1 comes first, so a heading doesn't end a quotation.
-7. No word of a heading changes because of the line above it or under it.
-8. A footnote's number never changes how a noun is worded, and is never lost or repeated.
-9. No address or file name is ever changed.
-10. A tick changes only the phrase whose context it names. Every uncertain phrase without a used
-    tick is still left and listed.
-11. No sheet can change a quotation, a protected title or an address, or damage emphasis.
-12. A fresh sheet with no ticks gives the same text, list and exit code as no sheet.
-13. Whatever the neutral style rewrites, the mixed style rewrites to the same words.
-14. Paired words in the mixed style are spelled exactly as the pair style spells them.
+3. Every uncertain phrase without a used tick is left and listed, with a wording for each way of
+   reading it.
+4. A star within a recognized word never opens emphasis, and real emphasis is never damaged, not
+   even by a sheet.
+5. Nothing changes but the words of the phrases that are rewritten or ticked. A tick changes only
+   the phrase whose context it names, and an own wording also replaces what's between that phrase's
+   words.
+6. A heading and the lines around it are worded and listed as if blank lines were between them, so
+   neither changes a word of the other. Rule 1 comes first, so a heading doesn't end a quotation.
+7. A footnote's number never changes how a noun is worded, and is never lost or repeated.
+8. A fresh sheet with no ticks gives the same text, list and exit code as no sheet.
+9. The mixed style has no wording of its own. Whatever the neutral style rewrites, it rewrites to
+   the same words, and its paired words are spelled exactly as the pair style spells them.
 
 ## Other rules
 - A star that the command writes is escaped. One in text that has to stay unchanged stays bare,
