@@ -1,5 +1,6 @@
 // These tests run the real main on a simulated machine.
 import server/scenarios { CommandResult, run_command, start_command }
+import ./decisions { Doubt }
 import ./samples
 
 const gazette_words = """
@@ -12,6 +13,13 @@ const gazette_words = """
   Student, Studenten, Studenten | Studentin | Studierende
   """
 
+const office_words = """
+  Arzt, Arztes, Ärzte | Ärztin
+  Bürger, Bürgers, Bürger | Bürgerin
+  Lehrer, Lehrers, Lehrer | Lehrerin | die Lehrkraft, Lehrkraft, Lehrkräfte | compounds
+  Vorsitzende | Vorsitzende | der Vorsitz, Vorsitzes, Vorsitze
+  """
+
 fn with_tool(scene: fn()) {
   scenarios.run(
     main,
@@ -19,6 +27,7 @@ fn with_tool(scene: fn()) {
     files: [
       ("words", samples.word_list_text),
       ("gazette", gazette_words),
+      ("office", office_words),
       ("bad", "\nLehrer\n"),
       ("in", "Ärzt:innen\n"),
       ("titles", samples.title),
@@ -362,5 +371,85 @@ test "the mixed style asks about doubtful compounds, and only takes its own shee
 test "the help names every style" with scenarios {
   with_tool(() => {
     expect run_command("--help").stdout.contains("pair, neutral, mixed, star, colon, slash")
+  })
+}
+
+test "a text with markup, footnotes and quotations is rewritten with nothing to review"
+    with scenarios {
+  (style, text, expected) = each(
+    (
+      "star",
+      "*Die Bürger:innen* reden mit dem Ärzt/in und mit dem/der Lehrer/-in.\n",
+      "*Die Bürger\\*innen* reden mit dem\\*der Ärzt\\*in und mit dem\\*der Lehrer\\*in.\n",
+    ),
+    (
+      "slash",
+      "`Ärzt:in` <b title=\"Ärzt:in\">Ärzt*in</b> &bdquo;Ärzt:in&ldquo;\n\n> Ärzt:in\n"
+        + "# Für Ärzt:innen\n\n```\nÄrzt*in\n```\n\nVOM ÄRZT*IN\n",
+      "`Ärzt:in` <b title=\"Ärzt:in\">Ärzt/in</b> &bdquo;Ärzt:in&ldquo;\n\n> Ärzt:in\n"
+        + "# Für Ärzt/innen\n\n```\nÄrzt*in\n```\n\nVOM/VON DER ÄRZT/IN\n",
+    ),
+    (
+      "pair",
+      "Ein*e Vorsitzende*r redet mit den[^1] Bürger*innen. "
+        + "Wir reden mit dem*der Ärzt*in<sup>2</sup>. Der 'Abi'95 für Ärzt:innen' bleibt.\n",
+      "Eine Vorsitzende oder ein Vorsitzender redet mit den[^1] Bürgerinnen und Bürgern. "
+        + "Wir reden mit der Ärztin oder dem Arzt<sup>2</sup>. Der 'Abi'95 für Ärzt:innen' bleibt.\n",
+    ),
+  )
+
+  with_tool(() => {
+    expect run_command("-w office -s {style}", input: text) == CommandResult { stdout: expected }
+  })
+}
+
+test "a plain file keeps its byte order mark and its Windows line ends" with scenarios {
+  with_tool(() => {
+    scenarios.write_file("letter", "\u{feff}Das gilt für Lehrer/-in/-innen.\r\nJede:r darf.\r\n")
+    expect run_command("-w office -s star --plain letter")
+      == CommandResult { stdout: "\u{feff}Das gilt für Lehrer*in(nen).\r\nJede*r darf.\r\n" }
+  })
+}
+
+// Checks that the exit code is 1, and returns the output and the reason for each listed phrase.
+fn run_with_doubts(style: Style, text: Str) -> (Text, List<Doubt>) {
+  result = run_command("-w office -s {style.name}", input: text)
+  expect result.exit_code == 1
+  doubts = result.stderr.lines()
+    .filter_map(line => Doubt.all.first_where(next => line.ends_with(next.message)))
+  (result.stdout, doubts)
+}
+
+test "a phrase with an open number or an unclear start is left and listed" with scenarios {
+  with_tool(() => {
+    text = "Das gilt für Lehrer:in(nen).\n\nDas gilt für Haus- und/oder Zahnärzt:innen.\n\n"
+      + "Sehr geehrte(r) Bürger:in\n\nName d. Lehrer:in\n"
+    expect run_with_doubts(:pair, text)
+      == (text, [:open_number, :unclear_start, :unclear_start, :unclear_start])
+  })
+}
+
+test "a link's name and an unclosed quotation are left and listed" with scenarios {
+  with_tool(() => {
+    kept =
+      "Hilfe für [Bürger*innen]\n\n[Bürger*innen]: /hilfe\n\nSie sagt: „Das gilt für Ärzt/innen."
+    expect run_with_doubts(:colon, "{kept}\n\nDas gilt für Ärzt*innen.\n")
+      == ("{kept}\n\nDas gilt für Ärzt:innen.\n", [:link_label, :unclear_quotation])
+  })
+}
+
+test "a noun before a pronoun, or that isn't in the word list, is left and listed" with scenarios {
+  with_tool(() => {
+    kept = "Wir reden mit dem:der Lehrer:in,[^1] der es weiß. Wir reden mit den Maler:innen."
+    expect run_with_doubts(:neutral, "{kept} Das geht an den:die Vorsitzende:n.\n")
+      == ("{kept} Das geht an den Vorsitz.\n", [:pronoun, :unlisted])
+  })
+}
+
+test "a word list that has a noun twice is refused by the second line's number" with scenarios {
+  with_tool(() => {
+    scenarios.write_file("twice", "Arzt, Arztes, Ärzte | Ärztin\n".repeat(2))
+    expect run_command("-w twice -s pair", input: "Das gilt für Ärzt*innen.\n")
+      == refusal("twice:2: {word_list.Problem.duplicate.message}")
   })
 }
