@@ -66,26 +66,27 @@ fn markup_shields(text: Str, rules: HouseRules) -> List<Shield> {
 }
 
 // Returns the rulings in the text's order.
-fn rule_on_all(text: [Word], rules: HouseRules) -> List<Ruling> {
-  claim are_sound(text, result)
-  claim every ruling in result { rule_on(text, ruling.end - 1, rules) == ruling }
+fn rule_on_all(all_words: [Word], rules: HouseRules) -> List<Ruling> {
+  claim are_sound(all_words, result)
+  claim every ruling in result { rule_on(all_words, ruling.end - 1, rules) == ruling }
 
   // No word is skipped.
-  claim every at in 0..text.size {
-    (any ruling in result { ruling.start <= at < ruling.end }) or rule_on(text, at, rules) is none
+  claim every at in 0..all_words.size {
+    (any ruling in result { ruling.start <= at < ruling.end })
+      or rule_on(all_words, at, rules) is none
   }
 
   // A phrase ends with its noun, so this goes backward, and no word gets into two phrases.
-  var rulings = List<Ruling>(), end = text.size
+  var rulings = List<Ruling>(), end = all_words.size
   while end > 0 {
     invariant every i, ruling in rulings {
       end <= ruling.start
-        and is_sound(text, ruling)
+        and is_sound(all_words, ruling)
         and every j in 0..i { ruling.end <= rulings[j].start }
     }
 
     end -= 1
-    ruling = rule_on(text, end, rules) else continue
+    ruling = rule_on(all_words, end, rules) else continue
     end = ruling.start
     rulings.push(ruling)
   }
@@ -95,24 +96,24 @@ fn rule_on_all(text: [Word], rules: HouseRules) -> List<Ruling> {
 }
 
 // Decides about the word at `at`, or the phrase that ends there.
-fn rule_on(text: [Word], at: Size, rules: HouseRules) -> Ruling? {
-  claim if result is some(ruling) { ruling.end == at + 1 and is_sound(text, ruling) }
+fn rule_on(all_words: [Word], at: Size, rules: HouseRules) -> Ruling? {
+  claim if result is some(ruling) { ruling.end == at + 1 and is_sound(all_words, ruling) }
 
   // Outside of protected text, every phrase and every stray article gets its decision.
-  claim if text[at].shield is :quoted | :markup {
+  claim if all_words[at].shield is :quoted | :markup {
     result is none
-  } else if phrases.find(text, at, rules.words) is some(phrase) {
+  } else if phrases.find(all_words, at, rules.words) is some(phrase) {
     result is some(ruling)
-      and phrase_of(text, ruling) == phrase.words
+      and phrase_of(all_words, ruling) == phrase.words
       and ruling.decision == decisions.decide(phrase, rules.style)
   } else {
-    result?.decision == decisions.decide_stray(text[at], rules.style)
+    result?.decision == decisions.decide_stray(all_words[at], rules.style)
       and (result is none or result?.start == at)
   }
 
-  if text[at].shield is :quoted | :markup { return none }
+  if all_words[at].shield is :quoted | :markup { return none }
   end = at + 1
-  if phrases.find(text, at, rules.words) is some(phrase) {
+  if phrases.find(all_words, at, rules.words) is some(phrase) {
     return Ruling {
       start: end - phrase.words.size,
       end,
@@ -120,21 +121,21 @@ fn rule_on(text: [Word], at: Size, rules: HouseRules) -> Ruling? {
     }
   }
 
-  Ruling { start: at, end, decision: try decisions.decide_stray(text[at], rules.style) }
+  Ruling { start: at, end, decision: try decisions.decide_stray(all_words[at], rules.style) }
 }
 
 // Only unprotected words are rewritten, and a review has something to suggest.
-spec fn is_sound(text: [Word], ruling: Ruling) -> Bool {
-  ruling.start < ruling.end <= text.size and match ruling.decision {
-    :rewrite(_) => every i in ruling.start..ruling.end { text[i].shield == :open }
+spec fn is_sound(all_words: [Word], ruling: Ruling) -> Bool {
+  ruling.start < ruling.end <= all_words.size and match ruling.decision {
+    :rewrite(_) => every i in ruling.start..ruling.end { all_words[i].shield == :open }
     :review(_, suggestions) => not suggestions.is_empty()
   }
 }
 
 // Each ruling is sound, and ends before the next one starts.
-spec fn are_sound(text: [Word], rulings: [Ruling]) -> Bool {
+spec fn are_sound(all_words: [Word], rulings: [Ruling]) -> Bool {
   every i, ruling in rulings {
-    is_sound(text, ruling) and every j in 0..i { rulings[j].end <= ruling.start }
+    is_sound(all_words, ruling) and every j in 0..i { rulings[j].end <= ruling.start }
   }
 }
 
@@ -149,6 +150,10 @@ pub spec fn is_consistent(analysis: Analysis) -> Bool {
     }
 }
 
-pub spec fn phrase_of(text: [Word], ruling: Ruling) -> [Word] {
-  if ruling.start <= ruling.end <= text.size { text[ruling.start..ruling.end] } else { [] }
+pub spec fn phrase_of(all_words: [Word], ruling: Ruling) -> [Word] {
+  if ruling.start <= ruling.end <= all_words.size {
+    all_words[ruling.start..ruling.end]
+  } else {
+    []
+  }
 }

@@ -19,8 +19,8 @@ table cases_after(preposition: Str) -> List<Case>? {
 
 pub fn is_preposition(word: Word) -> Bool { cases_after(word.key) is not none }
 
-pub fn follows_preposition(text: [Word], at: Size) -> Bool {
-  at > 0 and text[at].gap == :space and is_preposition(text[at - 1])
+pub fn follows_preposition(all_words: [Word], at: Size) -> Bool {
+  at > 0 and all_words[at].gap == :space and is_preposition(all_words[at - 1])
 }
 
 // This includes the prepositions that settle no case.

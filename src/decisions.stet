@@ -204,20 +204,20 @@ fn what_is_open(phrase: Phrase) -> Doubt {
 // Puts together the readings that have the same wording.
 fn suggest(readings: [Reading], wordings: [List<Text>]) -> List<Suggestion> {
   require readings.size == wordings.size
-  claim every i, text in wordings {
+  claim every i, texts in wordings {
     any suggestion in result {
-      suggestion.wording == text and suggestion.readings.has(readings[i])
+      suggestion.wording == texts and suggestion.readings.has(readings[i])
     }
   }
 
   claim every suggestion in result {
     every reading in suggestion.readings {
-      any i, text in wordings { text == suggestion.wording and readings[i] == reading }
+      any i, texts in wordings { texts == suggestion.wording and readings[i] == reading }
     }
   }
 
   var suggestions = List<Suggestion>()
-  for i, text in wordings {
+  for i, texts in wordings {
     // A suggestion is complete from the start, with the later readings too.
     invariant every suggestion in suggestions {
       every j, other in wordings {
@@ -229,13 +229,13 @@ fn suggest(readings: [Reading], wordings: [List<Text>]) -> List<Suggestion> {
       any suggestion in suggestions { suggestion.wording == wordings[j] }
     }
 
-    if suggestions.any(suggestion => suggestion.wording == text) { continue }
+    if suggestions.any(suggestion => suggestion.wording == texts) { continue }
     var same = List<Reading>()
     for j in i..wordings.size {
-      if wordings[j] == text { same.push(readings[j]) }
+      if wordings[j] == texts { same.push(readings[j]) }
     }
 
-    suggestions.push(Suggestion { wording: text, readings: same })
+    suggestions.push(Suggestion { wording: texts, readings: same })
   }
 
   suggestions

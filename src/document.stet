@@ -202,7 +202,7 @@ pub spec fn are_apart(changes: [Edit]) -> Bool {
 
 // Every rewritten or ticked phrase has its edits, and there are no others.
 spec fn rewords_just(
-  text: [Word],
+  all_words: [Word],
   rulings: [Ruling],
   chosen: Chosen,
   changes: [Edit],
@@ -210,7 +210,7 @@ spec fn rewords_just(
 ) -> Bool {
   (every ruling in rulings {
     if ruling.decision is :rewrite(wording) {
-      is_reworded(phrase_of(text, ruling), wording, changes, rules)
+      is_reworded(phrase_of(all_words, ruling), wording, changes, rules)
     } else if chosen.get(ruling.start) is some(wanted) {
       every change in wanted { changes.has(change) }
     }
@@ -218,7 +218,7 @@ spec fn rewords_just(
     and every change in changes {
       any ruling in rulings {
         match ruling.decision {
-          :rewrite(wording) => is_edit_of(phrase_of(text, ruling), wording, change, rules)
+          :rewrite(wording) => is_edit_of(phrase_of(all_words, ruling), wording, change, rules)
           :review(_, _) => chosen.get(ruling.start) is some(wanted) and wanted.has(change)
         }
       }
@@ -226,19 +226,24 @@ spec fn rewords_just(
 }
 
 // No edit reaches into a phrase under review that has no used tick, even between its words.
-spec fn spares_reviewed(text: [Word], rulings: [Ruling], chosen: Chosen, changes: [Edit]) -> Bool {
+spec fn spares_reviewed(
+  all_words: [Word],
+  rulings: [Ruling],
+  chosen: Chosen,
+  changes: [Edit],
+) -> Bool {
   every ruling in rulings {
     if ruling.decision is :review(_, _) and not chosen.has(ruling.start) {
-      ruling.start < ruling.end <= text.size and every change in changes {
-        change.span.end <= text[ruling.start].span.start
-          or text[ruling.end - 1].span.end <= change.span.start
+      ruling.start < ruling.end <= all_words.size and every change in changes {
+        change.span.end <= all_words[ruling.start].span.start
+          or all_words[ruling.end - 1].span.end <= change.span.start
       }
     }
   }
 }
 
 spec fn lists_reviewed(
-  text: [Word],
+  all_words: [Word],
   rulings: [Ruling],
   chosen: Chosen,
   notices: [Notice],
@@ -246,7 +251,7 @@ spec fn lists_reviewed(
 ) -> Bool {
   every ruling in rulings {
     if ruling.decision is :review(doubt, suggestions) and not chosen.has(ruling.start) {
-      is_listed(phrase_of(text, ruling), doubt, suggestions, notices, rules)
+      is_listed(phrase_of(all_words, ruling), doubt, suggestions, notices, rules)
     }
   }
 }

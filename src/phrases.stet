@@ -25,74 +25,74 @@ pub data Phrase {
 
 pub fn Phrase.noun_word(self) -> read Word { @words[@words.size - 1] }
 
-// Returns the inclusive phrase that ends with `text[at]`, if there is one.
-pub fn find(text: [Word], at: Size, list: WordList) -> Phrase? {
+// Returns the inclusive phrase that ends with `all_words[at]`, if there is one.
+pub fn find(all_words: [Word], at: Size, list: WordList) -> Phrase? {
   claim if result is some(found) {
-    1 <= found.words.size <= at + 1 and found.words == text[at + 1 - found.words.size..at + 1]
+    1 <= found.words.size <= at + 1 and found.words == all_words[at + 1 - found.words.size..at + 1]
   }
 
   // With no reading there would be nothing to suggest, and the phrase wouldn't be listed.
   claim if result is some(found) { not found.readings.is_empty() }
 
   // No marked noun is passed over.
-  claim if text[at].is_marked() and nouns.recognize(text[at], list) is not none {
+  claim if all_words[at].is_marked() and nouns.recognize(all_words[at], list) is not none {
     result is not none
   }
 
-  if text[at].is_marked() {
-    return read_phrase(text, at, try nouns.recognize(text[at], list))
+  if all_words[at].is_marked() {
+    return read_phrase(all_words, at, try nouns.recognize(all_words[at], list))
   }
 
-  if not text[..at].last_items(reach).any(word => word.is_marked()) { return none }
+  if not all_words[..at].last_items(reach).any(word => word.is_marked()) { return none }
 
   // "Vorsitzende" is an adjective in "der*die Vorsitzende Richter".
-  if text.get(at + 1) is some(next) and next.gap == :space and is_capitalized(next.text) {
+  if all_words.get(at + 1) is some(next) and next.gap == :space and is_capitalized(next.text) {
     return none
   }
 
-  phrase = read_phrase(text, at, try nouns.recognize_adjectival(text[at], list))
+  phrase = read_phrase(all_words, at, try nouns.recognize_adjectival(all_words[at], list))
   if phrase.words.any(word => word.is_marked()) { phrase } else { none }
 }
 
-fn read_phrase(text: [Word], at: Size, noun: PersonalNoun) -> Phrase {
-  from text
+fn read_phrase(all_words: [Word], at: Size, noun: PersonalNoun) -> Phrase {
+  from all_words
 
-  (start, readings) = settle(text, at, noun)
+  (start, readings) = settle(all_words, at, noun)
   may_be_singular = noun.tail.is_empty() and noun.inflections[0].number == :singular
   Phrase {
-    words: text[start..at + 1],
-    modifiers: text[start..at].map(word => modifier_of(word)),
+    words: all_words[start..at + 1],
+    modifiers: all_words[start..at].map(word => modifier_of(word)),
     noun,
     readings,
-    may_start_earlier: shares_its_head(text[..at])
-      or (may_be_singular and may_lack_modifiers(text, start, at)),
-    may_have_pronoun: may_be_singular and precedes_relative_clause(text, at),
-    is_in_split_compound: text[at].gap == :joined or is_joined_to_next(text, at),
+    may_start_earlier: shares_its_head(all_words[..at])
+      or (may_be_singular and may_lack_modifiers(all_words, start, at)),
+    may_have_pronoun: may_be_singular and precedes_relative_clause(all_words, at),
+    is_in_split_compound: all_words[at].gap == :joined or is_joined_to_next(all_words, at),
     has_unclear_number: noun.tail.is_empty()
-      and not text[at].plain_number().bytes.all(byte => byte.is_digit()),
+      and not all_words[at].plain_number().bytes.all(byte => byte.is_digit()),
   }
 }
 
-fn is_joined_to_next(text: [Word], at: Size) -> Bool {
-  text[at].goes_on or text.get(at + 1)?.gap == :joined
+fn is_joined_to_next(all_words: [Word], at: Size) -> Bool {
+  all_words[at].goes_on or all_words.get(at + 1)?.gap == :joined
 }
 
 // Returns where the phrase starts, and its readings.
-fn settle(text: [Word], at: Size, noun: PersonalNoun) -> (Size, List<Reading>) {
-  if not noun.tail.is_empty() or is_joined_to_next(text, at) {
+fn settle(all_words: [Word], at: Size, noun: PersonalNoun) -> (Size, List<Reading>) {
+  if not noun.tail.is_empty() or is_joined_to_next(all_words, at) {
     // Within a compound the noun isn't declined, and "Studierenden-" has its weak form.
     inflection = Inflection { ..noun.inflections[0], case: :nominative, declension: :weak }
     return (at, [Reading { inflection, is_bare: true }])
   }
 
-  start = find_start(text, at)
+  start = find_start(all_words, at)
   has_one_number = noun.inflections.all(next => next.number == noun.inflections[0].number)
-  has_twin = noun.inflections[0].number == :singular and follows_twin(text, start)
+  has_twin = noun.inflections[0].number == :singular and follows_twin(all_words, start)
   if start < at and has_one_number and not has_twin {
-    var readings = agreeing_readings(text, start, at, noun)
+    var readings = agreeing_readings(all_words, start, at, noun)
     if not readings.is_empty() {
-      if may_be_unrelated(text, start, at, readings) {
-        readings.append(bare_readings(text, at, noun))
+      if may_be_unrelated(all_words, start, at, readings) {
+        readings.append(bare_readings(all_words, at, noun))
       }
 
       return (start, readings)
@@ -100,20 +100,20 @@ fn settle(text: [Word], at: Size, noun: PersonalNoun) -> (Size, List<Reading>) {
   }
 
   // An article that's out of reach could call for any form.
-  if noun.inflections[0].number == :singular and may_lack_modifiers(text, at, at) {
+  if noun.inflections[0].number == :singular and may_lack_modifiers(all_words, at, at) {
     return (at, noun.inflections.map(inflection => Reading { inflection, is_bare: true }))
   }
 
-  (at, bare_readings(text, at, noun))
+  (at, bare_readings(all_words, at, noun))
 }
 
 // Goes back to the determiner or the preposition, or else to the first word that's surely an
 // adjective.
-fn find_start(text: [Word], noun_at: Size) -> Size {
+fn find_start(all_words: [Word], noun_at: Size) -> Size {
   var start = noun_at
   for at in reverse max(noun_at - reach, 0)..noun_at {
-    word = text[at]
-    next = text[at + 1]
+    word = all_words[at]
+    next = all_words[at + 1]
     is_before_adjective =
       at + 1 < noun_at and (can_be_adjective(next) or cues.is_degree_adverb(next))
 
@@ -149,24 +149,25 @@ fn find_start(text: [Word], noun_at: Size) -> Size {
 
 // Tests whether the determiner at `at` follows one for the other gender, as in "der / die" and "für
 // den neuen oder für die neue". Neither can be changed without the other.
-fn follows_twin(text: [Word], at: Size) -> Bool {
-  determiner = modifiers.determiner(text[at].key) else return false
-  if text[at].is_marked() { return false }
+fn follows_twin(all_words: [Word], at: Size) -> Bool {
+  determiner = modifiers.determiner(all_words[at].key) else return false
+  if all_words[at].is_marked() { return false }
 
-  var end = if cues.follows_preposition(text, at) { at - 1 } else { at }
-  if text[end].gap != :paragraph and cues.find_conjunction(text[..end]) is some(conjunction) {
+  var end = if cues.follows_preposition(all_words, at) { at - 1 } else { at }
+  if all_words[end].gap != :paragraph
+      and cues.find_conjunction(all_words[..end]) is some(conjunction) {
     end = conjunction
-  } else if text[end].gap is not :other | :joined {
+  } else if all_words[end].gap is not :other | :joined {
     return false
   }
 
   for i in reverse max(end - reach, 0)..end {
-    if text[i + 1].gap == :paragraph { break }
-    if modifiers.determiner(text[i].key) is some(other) {
+    if all_words[i + 1].gap == :paragraph { break }
+    if modifiers.determiner(all_words[i].key) is some(other) {
       return other == determiner or other is :contraction(_, _) or determiner is :contraction(_, _)
     }
 
-    if not can_be_adjective(text[i]) { break }
+    if not can_be_adjective(all_words[i]) { break }
   }
 
   false
@@ -190,15 +191,20 @@ fn modifier_of(word: Word) -> Modifier {
   :fixed(word.key)
 }
 
-fn agreeing_readings(text: [Word], start: Size, at: Size, noun: PersonalNoun) -> List<Reading> {
-  phrase_modifiers = text[start..at].map(word => modifier_of(word))
-  cases = cues.governed_cases(text[..start], text[start])
+fn agreeing_readings(
+  all_words: [Word],
+  start: Size,
+  at: Size,
+  noun: PersonalNoun,
+) -> List<Reading> {
+  phrase_modifiers = all_words[start..at].map(word => modifier_of(word))
+  cases = cues.governed_cases(all_words[..start], all_words[start])
 
   // With no determiner or preposition in sight, there may be a determiner further back, as in "die
   // für Sie zuständigen Berater*innen".
   must_be_strong = phrase_modifiers[0] is :adjective(_) | :fixed(_)
     and (cases is not none
-      or (noun.inflections[0].number == :singular and not may_lack_modifiers(text, start, at)))
+      or (noun.inflections[0].number == :singular and not may_lack_modifiers(all_words, start, at)))
 
   noun.inflections
     .filter(inflection => {
@@ -206,7 +212,7 @@ fn agreeing_readings(text: [Word], start: Size, at: Size, noun: PersonalNoun) ->
         and (inflection.declension == :strong or not must_be_strong)
         and every i in 0..phrase_modifiers.size {
           is_last = i == phrase_modifiers.size - 1
-          agrees(text[start + i], phrase_modifiers[i], inflection, is_last)
+          agrees(all_words[start + i], phrase_modifiers[i], inflection, is_last)
         }
     })
     .map(inflection => Reading { inflection, is_bare: false })
@@ -223,19 +229,19 @@ fn agrees(word: Word, modifier: Modifier, inflection: Inflection, is_last: Bool)
       and modifier.form(:masculine, inflection) != modifier.form(:feminine, inflection))
 }
 
-fn bare_readings(text: [Word], at: Size, noun: PersonalNoun) -> List<Reading> {
-  cases = if precedes_participle(text, at) {
+fn bare_readings(all_words: [Word], at: Size, noun: PersonalNoun) -> List<Reading> {
+  cases = if precedes_participle(all_words, at) {
     none
   } else {
-    cues.governed_cases(text[..at], text[at])
+    cues.governed_cases(all_words[..at], all_words[at])
   }
 
   // German has no genitive without a determiner or an adjective, but one such as "kluger" in
   // "Rechte kluger Bürger*innen" may not have been recognized.
   may_have_adjective = at > 0
-    and text[at].gap == :space
-    and can_be_adjective(text[at - 1])
-    and text[at - 1].key.ends_with("er")
+    and all_words[at].gap == :space
+    and can_be_adjective(all_words[at - 1])
+    and all_words[at - 1].key.ends_with("er")
 
   likely = noun.inflections.filter(inflection => {
     inflection.declension == :strong
@@ -248,53 +254,54 @@ fn bare_readings(text: [Word], at: Size, noun: PersonalNoun) -> List<Reading> {
 }
 
 // Tests whether the words from `start` might only agree with the noun by chance.
-fn may_be_unrelated(text: [Word], start: Size, at: Size, readings: [Reading]) -> Bool {
-  first = text[start]
-  after_preposition = cues.follows_preposition(text, start)
+fn may_be_unrelated(all_words: [Word], start: Size, at: Size, readings: [Reading]) -> Bool {
+  first = all_words[start]
+  after_preposition = cues.follows_preposition(all_words, start)
   opener = if after_preposition { start - 1 } else { start }
   after_determiner = opener > 0
-    and text[opener].gap == :space
-    and modifiers.determiner(text[opener - 1].key) is not none
+    and all_words[opener].gap == :space
+    and modifiers.determiner(all_words[opener - 1].key) is not none
 
   is_plural = readings[0].inflection.number == :plural
   may_be_relative = modifier_of(first) is :definite | :like_dieser("welch")
-    and find_clause_start(text, start) is some(clause_start)
-    and (is_plural or may_be_relative_before_singular(text[..clause_start], first, readings))
+    and find_clause_start(all_words, start) is some(clause_start)
+    and (is_plural or may_be_relative_before_singular(all_words[..clause_start], first, readings))
 
   // "das meinen Bürger*innen", "zum einen Lehrer*in"
   may_be_other_word = not after_preposition
     and (first.key is "meinen" | "ihr" | "sein" or (first.key == "einen" and after_determiner))
 
   // "den für alle zuständigen Berater*innen"
-  may_be_attribute = after_preposition and after_determiner and can_be_adjective(text[at - 1])
+  may_be_attribute = after_preposition and after_determiner and can_be_adjective(all_words[at - 1])
 
   // "am liebsten Lehrer*in", "unter anderem Lehrer*in"
   may_be_idiom = not is_plural
     and modifier_of(first) is :contraction(_, _) | :adjective(_)
-    and modifier_of(text[at - 1]) is :adjective(_)
-    and not text[start..at].any(word => word.is_marked())
+    and modifier_of(all_words[at - 1]) is :adjective(_)
+    and not all_words[start..at].any(word => word.is_marked())
 
   // "mit an die 300 Lehrer*innen"
-  may_be_estimate = is_plural and any end in start..=at { cues.ends_in_estimate(text[..end]) }
+  may_be_estimate = is_plural and any end in start..=at { cues.ends_in_estimate(all_words[..end]) }
 
   may_be_relative
     or may_be_estimate
     or may_be_other_word
     or may_be_attribute
     or may_be_idiom
-    or precedes_participle(text, at)
-    or any i in start..at { may_be_verb(text, start, i, at) }
+    or precedes_participle(all_words, at)
+    or any i in start..at { may_be_verb(all_words, start, i, at) }
 }
 
 // Returns the position of the word after the comma, if a relative pronoun could stand at `at`.
-fn find_clause_start(text: [Word], at: Size) -> Size? {
-  has_preposition = at > 0 and text[at].gap == :space and cues.can_precede_relative(text[at - 1])
+fn find_clause_start(all_words: [Word], at: Size) -> Size? {
+  has_preposition =
+    at > 0 and all_words[at].gap == :space and cues.can_precede_relative(all_words[at - 1])
   opener = if has_preposition { at - 1 } else { at }
-  if cues.starts_infinitive(text[opener..]) { return none }
+  if cues.starts_infinitive(all_words[opener..]) { return none }
   for i in reverse max(opener - reach, 0)..=opener {
-    if i < opener and not cues.is_aside(text[i]) { break }
-    if text[i].gap == :comma { return i }
-    if text[i].gap == :paragraph { break }
+    if i < opener and not cues.is_aside(all_words[i]) { break }
+    if all_words[i].gap == :comma { return i }
+    if all_words[i].gap == :paragraph { break }
   }
 
   none
@@ -315,35 +322,35 @@ fn may_be_relative_before_singular(before: [Word], article: Word, readings: [Rea
 
 // Tests whether the word at `i`, in the phrase from `start` to `noun_at`, could be a verb. For
 // that, the words before it have to be a phrase by themselves.
-fn may_be_verb(text: [Word], start: Size, i: Size, noun_at: Size) -> Bool {
-  word = text[i]
-  after_preposition = cues.follows_preposition(text, start)
+fn may_be_verb(all_words: [Word], start: Size, i: Size, noun_at: Size) -> Bool {
+  word = all_words[i]
+  after_preposition = cues.follows_preposition(all_words, start)
   if i == start and not after_preposition { return cues.is_verb_lookalike(word) }
   if modifier_of(word) is not :adjective(_) or cues.is_surely_adjective(word) { return false }
 
   // "nach wie vor fehlen Bürger*innen"
-  if i == start { return cues.may_close_phrase(text[..start]) }
+  if i == start { return cues.may_close_phrase(all_words[..start]) }
   if i + 1 < noun_at and not word.key.ends_with("en") { return false }
 
-  previous = text[i - 1]
+  previous = all_words[i - 1]
   match modifier_of(previous) {
     // "Alle helfen Bürger*innen"
     :adjective(_) | :like_dieser(_) => true
 
     // "Aber den kennen Bürger*innen"
-    :definite =>
-      previous.starts_sentence() or (not previous.is_marked() and cues.ends_in_opener(text[..i]))
+    :definite => previous.starts_sentence()
+      or (not previous.is_marked() and cues.ends_in_opener(all_words[..i]))
 
     // "Mit 67 gehen Bürger*innen"
     :fixed(_) => cues.is_numeral(previous)
-      and cues.ends_in_opener(text[..if after_preposition { start } else { start + 1 }])
+      and cues.ends_in_opener(all_words[..if after_preposition { start } else { start + 1 }])
     :like_ein(_) | :contraction(_, _) => false
   }
 }
 
 // In "mit Bürger*innen betreffenden Fragen", the noun is the participle's object.
-fn precedes_participle(text: [Word], at: Size) -> Bool {
-  for i, next in text[at + 1..].first_items(reach) {
+fn precedes_participle(all_words: [Word], at: Size) -> Bool {
+  for i, next in all_words[at + 1..].first_items(reach) {
     if not cues.is_aside(next) {
       is_attached = next.gap == :space or (i > 0 and next.gap == :other)
       return is_attached and not is_capitalized(next.text) and cues.is_present_participle(next)
@@ -365,17 +372,19 @@ fn shares_its_head(before: [Word]) -> Bool {
 }
 
 // Tests whether a singular may have an article or an adjective that wasn't found.
-fn may_lack_modifiers(text: [Word], start: Size, at: Size) -> Bool {
-  first = text[start]
+fn may_lack_modifiers(all_words: [Word], start: Size, at: Size) -> Bool {
+  first = all_words[start]
   if start < at and modifiers.determiner(first.key) is not none { return false }
   if start == 0 or first.gap == :paragraph { return false }
 
-  previous = text[start - 1]
-  if cues.governed_cases(text[..start], first) is not none { return false }
+  previous = all_words[start - 1]
+  if cues.governed_cases(all_words[..start], first) is not none { return false }
   if previous.key == "als" and first.gap == :space { return false }
 
   // "die für Sie zuständige Ärzt*in"
-  if text[start..at].any(word => can_be_adjective(word) and not word.is_marked()) { return true }
+  if all_words[start..at].any(word => can_be_adjective(word) and not word.is_marked()) {
+    return true
+  }
 
   // "befähigte Ärzt*in", "ein „guter“ Ärzt*in"
   is_attached = first.gap is :space | :other
@@ -392,9 +401,9 @@ fn may_lack_modifiers(text: [Word], start: Size, at: Size) -> Bool {
   }
 
   // "ein*e Ärzt*in oder Pfleger*in", "die stellv. Ärzt*in", "ein*e im Team geübte*r Ärzt*in"
-  conjunction = find_conjunction_with_asides(text[..start])
-  if conjunction is some(end) and text[end].gap == :paragraph { return false }
-  for back, word in text[..conjunction else start].last_items(reach).reversed() {
+  conjunction = find_conjunction_with_asides(all_words[..start])
+  if conjunction is some(end) and all_words[end].gap == :paragraph { return false }
+  for back, word in all_words[..conjunction else start].last_items(reach).reversed() {
     // A conjunction counts as one word, however many it has.
     is_near = back < (if conjunction is none { 2 } else { 1 })
     if modifiers.determiner(word.key) is not none {
@@ -420,13 +429,13 @@ fn find_conjunction_with_asides(before: [Word]) -> Size? {
 }
 
 // Tests whether the word at `at` may be followed by a relative clause.
-fn precedes_relative_clause(text: [Word], at: Size) -> Bool {
-  for next in at + 1..min(at + reach, text.size) {
-    word = text[next]
+fn precedes_relative_clause(all_words: [Word], at: Size) -> Bool {
+  for next in at + 1..min(at + reach, all_words.size) {
+    word = all_words[next]
     if word.gap == :paragraph { break }
     if modifier_of(word) is :definite | :like_dieser("welch")
         or word.key.cut('*').0 is "dessen" | "deren" {
-      return find_clause_start(text, next) is some(start) and start > at
+      return find_clause_start(all_words, next) is some(start) and start > at
     }
 
     if not (cues.is_aside(word) or cues.can_precede_relative(word)) { break }
