@@ -65,10 +65,10 @@ test "a name that begins with a listed noun is unchanged, and gets the usual sug
 
   [notice] = rewritten.notices else panic("just the phrase is listed")
   if spaced.notices is [usual] {
-    expect notice.phrase == usual.phrase and notice.proposals == usual.proposals
+    expect notice.phrase == usual.phrase and notice.suggestions == usual.suggestions
   } else {
-    [proposal] = notice.proposals else panic("there's one wording")
-    expect spaced.text.utf8() == "{phrase.replace(notice.phrase, proposal.text)}. So"
+    [suggestion] = notice.suggestions else panic("there's one wording")
+    expect spaced.text.utf8() == "{phrase.replace(notice.phrase, suggestion.text)}. So"
   }
 }
 

@@ -68,8 +68,8 @@ fn answer_all(
   var answers = Answers { unused: take assignment.unused }
   for i, listed in all_listed {
     notice = notices[i]
-    proposals = notice.proposals.map(next => next.text)
-    offered = if listed.suggestions.is_empty() { [] } else { proposals }
+    lines = notice.suggestions.map(next => next.text)
+    offered = if listed.suggestions.is_empty() { [] } else { lines }
     answers.questions.push(Question {
       context: all_contexts[i],
       doubt: notice.doubt,
@@ -110,7 +110,7 @@ fn find_listed(text: Str, analysis: Analysis, notice: Notice, marks: Emphasis) -
   if ruling is some(found) and found.start == start and found.decision is :review(_, suggestions) {
     phrase = analysis.words[start..found.end]
     must_stay = phrase.any(word => word.shield != :open or marks.may_use(word))
-      or notice.proposals.any(next => marks.may_be_damaged(text, span_of(phrase), next.text))
+      or notice.suggestions.any(next => marks.may_be_damaged(text, span_of(phrase), next.text))
     return Listed { start, end: found.end, suggestions: if must_stay { [] } else { suggestions } }
   }
 
@@ -148,15 +148,15 @@ fn read_answer(
   if has_any_markup { fail Reason.has_markup }
   if not meant.chars.all(c => is_allowed(c)) { fail Reason.bad_character }
   if marks.may_be_damaged(text, span, meant) { fail Reason.damages_emphasis }
-  if runs_into_number(meant, text[span.end..]) { fail Reason.hides_footnote }
+  if runs_into_footnote(meant, text[span.end..]) { fail Reason.hides_footnote }
   :own(wording)
 }
 
-const number_joints = ascii_set(".,-:/")
+const digit_separators = ascii_set(".,-:/")
 
 // Before a footnote's "1", a "5" would be read as "51", and a "5." as "5.1".
-fn runs_into_number(wording: Str, after: Str) -> Bool {
-  wording.trim_end_chars(number_joints).bytes is [.., '0'..='9']
+fn runs_into_footnote(wording: Str, after: Str) -> Bool {
+  wording.trim_end_chars(digit_separators).bytes is [.., '0'..='9']
     and after.trim_start_chars("*").bytes is ['0'..='9', ..]
 }
 

@@ -188,7 +188,7 @@ test "a phrase with only the box keep stays byte for byte, whatever is ticked" {
   expect choose(text, ["keep"]) == Outcome { text }
 
   [notice] = document.rewrite(text, rules_for(:pair)).notices else panic("one phrase is listed")
-  expect choose(text, [each(notice.proposals[0].text, "Kinder")])
+  expect choose(text, [each(notice.suggestions[0].text, "Kinder")])
     == Outcome { text, listed: [notice.phrase], unused: [:must_stay] }
 }
 

@@ -16,13 +16,15 @@ pub table Doubt     | message: Str {
   address           | "this may be part of an address, or a space may be missing after it"
   unclear_start     | "the words before it may have to change too"
   awkward_compound  | "the compound may not work with another noun in it"
-  unclear_number    | "the number after it may be a footnote's, or the rest of a compound"
+  unclear_footnote  | "the number after it may be a footnote's, or the rest of a compound"
   no_neutral_term   | "the word list has no neutral term for this form"
   pronoun           | "the pronoun after it may have to change too"
   no_noun           | "this doesn't clearly belong to a listed noun"
   bare_star         | "this has to stay as it is, but Markdown may take its star for emphasis"
 }
 
+// One way to word a phrase, and the readings that it's right for. `wording` has a text for each of
+// the phrase's words, with bare stars. The editor sees it as a `report.PrintedSuggestion`.
 pub data Suggestion { wording: List<Text>, readings: List<Reading> }
 
 pub type Decision = rewrite(List<Text>) | review(Doubt, List<Suggestion>)
@@ -162,7 +164,7 @@ fn obstacle(phrase: Phrase, style: Style) -> Doubt? {
 
   is_derived = ["schaft", "tum"].any(suffix => noun.tail.lower_ascii().starts_with(suffix))
   if noun.prefix.has('*') or is_derived or phrase.is_in_split_compound { return :awkward_compound }
-  if phrase.has_unclear_number { return :unclear_number }
+  if phrase.has_unclear_footnote { return :unclear_footnote }
   if phrase.may_start_earlier { return :unclear_start }
   if style == :pair { pair_obstacle(phrase) } else { neutral_obstacle(phrase, style) }
 }

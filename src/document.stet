@@ -4,7 +4,7 @@ import ./decisions { Decision, Doubt, Suggestion }
 import ./edits { Edit }
 import ./modifiers
 import ./nouns
-import ./report { Notice, Proposal }
+import ./report { Notice, PrintedSuggestion }
 import ./shields { Shield }
 import ./stars
 import ./styles { Style }
@@ -98,16 +98,21 @@ fn Draft.carry_out(edit self, phrase: [Word], decision: Decision, rules: HouseRu
     :rewrite(wording) => reword(edit @changes, phrase, wording, rules)
     :review(doubt, suggestions) => {
       original = source_line(phrase)
-      proposals = suggestions.map(suggestion => {
-        Proposal {
+      printed = suggestions.map(suggestion => {
+        PrintedSuggestion {
           text: rules.written_line(phrase, suggestion.wording),
           readings: suggestion.readings,
         }
       })
 
       // There's nothing to review if the phrase is already in the house style.
-      if proposals.all(proposal => proposal.text == original) { return }
-      @notices.push(Notice { at: phrase[0].span.start, phrase: original, doubt, proposals })
+      if printed.all(next => next.text == original) { return }
+      @notices.push(Notice {
+        at: phrase[0].span.start,
+        phrase: original,
+        doubt,
+        suggestions: printed,
+      })
     }
   }
 }
@@ -129,8 +134,8 @@ fn quoted_star(word: Word, unsafe_stars: Set<Size>, list: WordList) -> Notice? {
   if not any at in word.span.start..word.span.end { unsafe_stars.has(at) } { return none }
   if nouns.recognize(word, list) is none and modifiers.genders(word.key) is none { return none }
 
-  proposal = Proposal { text: stars.escape(stars.unescape(word.source)), readings: [] }
-  Notice { at: word.span.start, phrase: word.source, doubt: :bare_star, proposals: [proposal] }
+  escaped = PrintedSuggestion { text: stars.escape(stars.unescape(word.source)), readings: [] }
+  Notice { at: word.span.start, phrase: word.source, doubt: :bare_star, suggestions: [escaped] }
 }
 
 // A word that stays the same keeps its bytes, including any soft hyphens.
@@ -302,10 +307,10 @@ spec fn is_listed(
     notice.at == phrase.first()?.span.start
       and notice.phrase.bytes == original
       and notice.doubt == doubt
-      and notice.proposals.size == suggestions.size
-      and every i, proposal in notice.proposals {
-        proposal.text.bytes == suggested_line(phrase, suggestions[i].wording, rules, phrase.size)
-          and proposal.readings == suggestions[i].readings
+      and notice.suggestions.size == suggestions.size
+      and every i, printed in notice.suggestions {
+        printed.text.bytes == suggested_line(phrase, suggestions[i].wording, rules, phrase.size)
+          and printed.readings == suggestions[i].readings
       }
   }
 }

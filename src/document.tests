@@ -378,7 +378,7 @@ test "a pair after \"kein\" is joined by \"und\"" {
 test "so is one that's suggested" {
   text = "Kein*e Bürger*in fehlt. Kein*e Lehrer*in fehlt."
   expect output(text, :neutral) == "Kein*e Bürger*in fehlt. Keine Lehrkraft fehlt."
-  expect run(text, :neutral).notices.flat_map(notice => notice.proposals.map(next => next.text))
+  expect run(text, :neutral).notices.flat_map(notice => notice.suggestions.map(next => next.text))
     == ["Keine Bürgerin und kein Bürger"]
   expect review("Hier ist keine Ärzt*in", :pair) == """
     in:1:10: keine Ärzt*in: the case can't be settled

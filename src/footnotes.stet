@@ -10,7 +10,7 @@ const deepest = 4
 
 // Returns where the number that ends a word starts, or else the word's size. It may have hyphens
 // and single letters, as "1-3" and "1a" do.
-pub fn start_of_number(word: Str) -> Size {
+pub fn start_of_digits(word: Str) -> Size {
   var start: Size = word.size
   if word.ends_with("-") { return start }
   for at, byte in reverse word.bytes {
@@ -49,13 +49,13 @@ fn end_of_one(text: Str, start: Size, depth: Int) -> Size? {
   match try char_at(text, start) {
     '[' if text.get(start + 1) == '^' => end_of_name(text, start + 2, '[', ']')
     '[' => {
-      end = try end_of_numbers(text, start + 1, "]", depth)
+      end = try end_of_list(text, start + 1, "]", depth)
       if text.get(end) == '(' { end_of_name(text, end + 1, '(', ')') else end } else { end }
     }
-    '\\' if text.get(start + 1) == '[' => end_of_numbers(text, start + 2, "\\]", depth)
+    '\\' if text.get(start + 1) == '[' => end_of_list(text, start + 2, "\\]", depth)
     '<' => match try read_tag(text, start) {
       ("sup", end) => end_of_superscript(text, end, depth)
-      ("a", end) => end_of_numbers(text, end, "</a>", depth)
+      ("a", end) => end_of_list(text, end, "</a>", depth)
       else => none
     }
     c if is_raised_digit(c) => skip_while(text, start, next => is_raised_digit(next))
@@ -70,8 +70,8 @@ fn end_of_name(text: Str, start: Size, opening: Char, closing: Char) -> Size? {
 }
 
 // Reads a list such as "3–5; 7a", and the closing mark after it.
-fn end_of_numbers(text: Str, start: Size, closing: Str, depth: Int) -> Size? {
-  var at = start, has_number = false
+fn end_of_list(text: Str, start: Size, closing: Str, depth: Int) -> Size? {
+  var at = start, has_item = false
   while not text[at..].first_bytes(closing.size).equals_no_case_ascii(closing) {
     c = try char_in_paragraph(text, at)
     is_suffix = c is 'a'..='z' and text[at - 1].is_digit()
@@ -79,11 +79,11 @@ fn end_of_numbers(text: Str, start: Size, closing: Str, depth: Int) -> Size? {
       at += c.utf8_size()
     } else {
       at = if c.is_digit() { at + 1 } else { try end_of_one(text, at, depth + 1) }
-      has_number = true
+      has_item = true
     }
   }
 
-  if has_number { at + closing.size } else { none }
+  if has_item { at + closing.size } else { none }
 }
 
 // Whatever is raised counts, unless it has a mark, and so may hold an inclusive form.

@@ -267,9 +267,9 @@ test "so is any phrase before such a number or a range, with the wordings that i
   [notice] = numbered.notices else panic("just the phrase is listed")
   expect numbered.text == text.bytes and notice.phrase == phrase
   if plain.notices is [usual] {
-    expect notice.proposals == usual.proposals
+    expect notice.suggestions == usual.suggestions
   } else {
-    expect notice.proposals.map(proposal => proposal.text) == [plain.text.utf8_lossy()]
+    expect notice.suggestions.map(suggestion => suggestion.text) == [plain.text.utf8_lossy()]
   }
 }
 

@@ -71,6 +71,6 @@ test "a compound with an open number is listed for its term, if that's only sugg
     each((Term.participle, "awkward_compound"), (Term.compound_participle, "open_number"))
   notices = run("für Werkstudent*in(nen)", :student, term, :mixed).notices
   expect notices.map(notice => notice.doubt.name) == [doubt]
-  expect notices[0].proposals.map(proposal => proposal.text)
+  expect notices[0].suggestions.map(suggestion => suggestion.text)
     == ["Werkstudentin oder Werkstudenten", "Werkstudierende"]
 }

@@ -20,7 +20,7 @@ pub data Phrase {
   may_start_earlier: Bool,     // Words before it might have to change along with the noun.
   may_have_pronoun: Bool,      // It's a singular, and a relative pronoun may follow it.
   is_in_split_compound: Bool,  // The noun's word goes on beyond markup or a quotation mark.
-  has_unclear_number: Bool,    // What follows the noun may or may not be a footnote, as "1a" may.
+  has_unclear_footnote: Bool,  // What follows the noun may or may not be a footnote, as "1a" may.
 }
 
 pub fn Phrase.noun_word(self) -> read Word { @words[@words.size - 1] }
@@ -68,8 +68,8 @@ fn read_phrase(all_words: [Word], at: Size, noun: PersonalNoun) -> Phrase {
       or (may_be_singular and may_lack_modifiers(all_words, start, at)),
     may_have_pronoun: may_be_singular and precedes_relative_clause(all_words, at),
     is_in_split_compound: all_words[at].gap == :joined or is_joined_to_next(all_words, at),
-    has_unclear_number: noun.tail.is_empty()
-      and not all_words[at].plain_number().bytes.all(byte => byte.is_digit()),
+    has_unclear_footnote: noun.tail.is_empty()
+      and not all_words[at].footnote_digits().bytes.all(byte => byte.is_digit()),
   }
 }
 

@@ -28,7 +28,7 @@ fn outcome(text: Str, style: Style, right: Str) -> Outcome {
   if output != text { return :wrong(output) }
 
   offered = rewritten.notices.flat_map(notice => {
-    notice.proposals.map(proposal => text.replace(notice.phrase, proposal.text))
+    notice.suggestions.map(suggestion => text.replace(notice.phrase, suggestion.text))
   })
 
   if offered.has(right) { :suggested } else { :wrong(offered.join(" | ")) }
@@ -343,8 +343,8 @@ test "a noun whose article is out of reach is offered in every form that it can 
   )
 
   notices = run("{article} {between} {noun}", :pair).notices
-  expect notices[notices.size - 1].proposals.any(
-    proposal => proposal.text.ends_with(" oder {right}")
+  expect notices[notices.size - 1].suggestions.any(
+    suggestion => suggestion.text.ends_with(" oder {right}")
   )
 }
 
@@ -447,7 +447,7 @@ test "a mark after the whole masculine is worded and listed as one after the ste
 }
 
 fn suggestions(rewritten: Rewritten) -> List<Text> {
-  rewritten.notices.flat_map(notice => notice.proposals.map(proposal => proposal.text))
+  rewritten.notices.flat_map(notice => notice.suggestions.map(suggestion => suggestion.text))
 }
 
 test "a case ending before the mark still settles the case" {

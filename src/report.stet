@@ -4,9 +4,11 @@ import ./grammar { Case, Number }
 import ./phrases { Reading }
 import ./words { Word }
 
-pub data Proposal { text: Text, readings: List<Reading> }
+// A `decisions.Suggestion` as the list and the sheet show it: on one line, and with its stars
+// escaped as the output's are.
+pub data PrintedSuggestion { text: Text, readings: List<Reading> }
 
-pub data Notice { at: Size, phrase: Text, doubt: Doubt, proposals: List<Proposal> }
+pub data Notice { at: Size, phrase: Text, doubt: Doubt, suggestions: List<PrintedSuggestion> }
 
 // Puts a phrase on one line, with `texts` in place of its words and no emphasis.
 pub fn one_line(phrase: [Word], texts: [Text]) -> Text {
@@ -41,9 +43,14 @@ pub fn format(name: Str, text: Str, notices: [Notice]) -> Text {
 
     counted = notice.at
     report.add("{name}:{line}:{column}: {notice.phrase}: {notice.doubt.message}\n")
-    for proposal in notice.proposals {
-      label = if notice.proposals.size == 1 { "suggestion" } else { describe(proposal.readings) }
-      report.add("  {label}: {proposal.text}\n")
+    for suggestion in notice.suggestions {
+      label = if notice.suggestions.size == 1 {
+        "suggestion"
+      } else {
+        describe(suggestion.readings)
+      }
+
+      report.add("  {label}: {suggestion.text}\n")
     }
   }
 

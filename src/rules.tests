@@ -126,8 +126,8 @@ fn expect_same_as_with_no_footnote(text: Str) {
   (plain_output, plain) = run(text.replace("^", ""), :pair)
   (output, rewritten) = run(text.replace("^", footnote), :pair)
   expect output.replace(footnote, "") == plain_output
-  expect rewritten.notices.map(notice => (notice.phrase, notice.doubt, notice.proposals))
-    == plain.notices.map(notice => (notice.phrase, notice.doubt, notice.proposals))
+  expect rewritten.notices.map(notice => (notice.phrase, notice.doubt, notice.suggestions))
+    == plain.notices.map(notice => (notice.phrase, notice.doubt, notice.suggestions))
 }
 
 test "a quotation ends before a footnote just as it does with none" {
@@ -516,7 +516,7 @@ test "every old mark that's left is in a listed phrase" (prose: Prose, style: St
   if style == :colon { return }
   (output, rewritten) = run(written(prose), style)
   expect output.count(":") == rewritten.notices.sum(notice => notice.phrase.count(":"))
-  expect rewritten.notices.all(notice => not notice.proposals.is_empty())
+  expect rewritten.notices.all(notice => not notice.suggestions.is_empty())
 }
 
 // None of these has a quotation or an address around the @.
@@ -555,11 +555,11 @@ test "the printed list has each phrase's place, and each of its wordings" (
     column = (before.cut_last('\n').1 else before).char_count() + 1
     expect printed.pop()
       == "in:{before.count("\n") + 1}:{column}: {notice.phrase}: {notice.doubt.message}"
-    for proposal in notice.proposals {
+    for suggestion in notice.suggestions {
       (label, wording) = (printed.pop() else "").cut_text(": ")
-      expect wording == proposal.text
-      if notice.proposals.size == 1 { continue }
-      for reading in proposal.readings {
+      expect wording == suggestion.text
+      if notice.suggestions.size == 1 { continue }
+      for reading in suggestion.readings {
         expect label.split(',').any(
           part => part.contains(reading.inflection.case.name)
             and part.ends_with(reading.inflection.number.name)
@@ -579,7 +579,7 @@ test "the mixed style only lists what the neutral style does, and never for want
   for notice in run(text, :mixed).1.notices {
     expect notice.doubt != :no_neutral_term
     expect left_by_neutral.any(
-      other => other.at == notice.at and other.proposals == notice.proposals
+      other => other.at == notice.at and other.suggestions == notice.suggestions
     )
   }
 }
@@ -623,7 +623,7 @@ test "a sentence comes out right, or else is unchanged and has the right suggest
   text = sentence.frame.replace("@", noun)
   (output, rewritten) = run(text, style)
   if rewritten.notices is [notice] {
-    expect output == text and notice.proposals.any(proposal => proposal.text.ends_with(right))
+    expect output == text and notice.suggestions.any(suggestion => suggestion.text.ends_with(right))
   } else {
     expect output == sentence.frame.replace("@", right) and rewritten.notices.is_empty()
   }
@@ -662,7 +662,8 @@ test "a singular pair covers the same people as its determiner, written or sugge
   (output, rewritten) = run("{marked} Ärzt{mark}in", style)
   wordings = match style {
     :pair => [output]
-    else => rewritten.notices.flat_map(notice => notice.proposals.map(proposal => proposal.text))
+    else =>
+      rewritten.notices.flat_map(notice => notice.suggestions.map(suggestion => suggestion.text))
   }
 
   conjunction = if determiner.means_both { "und" } else { "oder" }
@@ -677,7 +678,7 @@ test "a determiner with no noun covers the same people as it does before one" {
   marked = each("{feminine}:{masculine}", "{masculine}:{feminine}")
   notices = run("{marked} kann", each(Style.pair, Style.neutral)).1.notices
   conjunction = if determiner.means_both { "und" } else { "oder" }
-  expect notices.flat_map(notice => notice.proposals.map(proposal => proposal.text))
+  expect notices.flat_map(notice => notice.suggestions.map(suggestion => suggestion.text))
     == ["{feminine} {conjunction} {masculine}"]
 }
 

@@ -94,7 +94,7 @@ fn furthest_end(pieces: [Piece], start: Size) -> Size {
 
 // What was taken for a footnote's number may be a title's own, as in "Programm Schüler*innen2030".
 fn with_digits(word: Word) -> Text {
-  if word.footnote.is_empty() { word.key } else { word.key + word.plain_number() }
+  if word.footnote.is_empty() { word.key } else { word.key + word.footnote_digits() }
 }
 
 // Shields whatever may be a footnote as markup, since some are still among the words.
@@ -180,7 +180,7 @@ fn pieces_of(
 fn possible_stems(pieces: [Piece], could_begin: fn(Str) -> Bool) -> List<Text> {
   var word = "", stems = List<Text>()
   for piece in pieces { word.add(piece.letters) }
-  for end in max(footnotes.start_of_number(word), 1)..=word.size {
+  for end in max(footnotes.start_of_digits(word), 1)..=word.size {
     stem = stem_of(word[..end])
     if not could_begin(stem) { break }
     stems.push(stem)

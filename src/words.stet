@@ -35,7 +35,7 @@ pub fn Word.is_marked(self) -> Bool { @key.has('*') }
 pub fn Word.end_of_footnote(self) -> Int { @span.end + @footnote.size }
 
 // Returns as much of its footnote as could be the rest of the word, such as "1" or "1a".
-pub fn Word.plain_number(self) -> Str {
+pub fn Word.footnote_digits(self) -> Str {
   number = @footnote.trim_start_chars("*")
   number[..end_of_letters(number, 0)]
 }
@@ -178,7 +178,7 @@ pub fn read_word(text: Str, start: Size, gap: Gap, before: [Word]) -> Word {
 
 // A number by itself or after a hyphen is no footnote's, as in "Ärzt*innen-2030".
 fn without_number(word: Str) -> Str {
-  letters = word[..footnotes.start_of_number(word)]
+  letters = word[..footnotes.start_of_digits(word)]
   if letters.is_empty() or letters.ends_with("-") { word } else { letters }
 }
 
@@ -186,7 +186,7 @@ fn without_number(word: Str) -> Str {
 fn read_footnote(text: Str, at: Size) -> Str {
   start = text.bytes.skip(at, "*")
   letters_end = end_of_letters(text, start)
-  if footnotes.start_of_number(text[start..letters_end]) > 0 { return "" }
+  if footnotes.start_of_digits(text[start..letters_end]) > 0 { return "" }
   end = footnotes.skip(text, max(footnotes.skip_plain(text, start), letters_end))
   if end > start { text[at..end] } else { "" }
 }
@@ -288,7 +288,7 @@ fn optional_plural(text: Str, at: Size) -> Str? {
   plural = try optional_plurals.first_where(ending => text[at..].starts_with(ending))
   end = at + plural.size
   rest = text[end..skip_while(text, end, c => is_word_char(c))]
-  if footnotes.start_of_number(rest) == 0 { plural } else { none }
+  if footnotes.start_of_digits(rest) == 0 { plural } else { none }
 }
 
 // Tests whether writing an optional plural as "(nen)" could damage emphasis. That would lose the
