@@ -4,6 +4,13 @@ import unicode
 // A range of bytes, which includes its start but not its end.
 pub data Span { start: Size, end: Size } where start <= end
 
+pub const byte_order_mark = '\u{feff}'
+
+// Returns where a file's text starts, which is after its byte order mark if it has one.
+pub fn start_of_text(file: [u8]) -> Size {
+  if file.decode_char(0) is some((first, size)) and first == byte_order_mark { size } else { 0 }
+}
+
 pub fn char_at(text: Str, at: Size) -> Char? {
   var rest = text[at..]
   rest.next_char()
@@ -72,12 +79,16 @@ pub fn end_of_paragraph_or_heading(text: Str, at: Size) -> Size {
 // Tests whether a heading, or the line under one, starts after a newline at `at`.
 pub fn borders_heading(text: [u8], at: Size) -> Bool {
   before = text[..at].strip_suffix("\n") else return false
-  is_heading(text[at..])
-    or is_heading(before.cut_last('\n').1 else before.strip_prefix("\u{feff}") else before)
+  is_heading(text[at..]) or is_heading(before.cut_last('\n').1 else before[start_of_text(before)..])
 }
 
 pub fn is_heading(line: [u8]) -> Bool {
   indent = line.skip(0, " ")
   marks_end = line.skip(indent, "#")
   indent <= 3 and 1 <= marks_end - indent <= 6 and line.get(marks_end) is some(' ' | '\t')
+}
+
+test "a text starts after one byte order mark" {
+  expect start_of_text(each("\u{feff}", "\u{feff}a", "\u{feff}\u{feff}")) == 3
+  expect start_of_text(each("", "a\u{feff}")) == 0 and start_of_text([0xef, 0xbb]) == 0
 }

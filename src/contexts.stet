@@ -1,7 +1,7 @@
 // A phrase's context is its sentence, on one line. It's how a sheet's entry finds the phrase again
 // after a revision, so a change here would make the ticks in existing sheets unused.
 import unicode
-import ./characters { Span, char_at, end_of_line, is_heading, is_white }
+import ./characters { Span, char_at, end_of_line, is_heading, is_white, start_of_text }
 
 const most_characters = 200  // This is for each side of the phrase.
 
@@ -12,7 +12,7 @@ const letters_before_end = 5
 pub type Sentences { text: Str, bounds: List<Size> }
 
 pub fn find_sentences(text: Str) -> Sentences {
-  var start: Size = text.size - text.trim_prefix("\u{feff}").size
+  var start = start_of_text(text)
   var bounds: List<Size> = [start]
   while start < text.size {
     end = end_of_line(text, start)

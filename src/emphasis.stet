@@ -2,7 +2,8 @@
 import unicode
 import ./analyzer { Analysis }
 import ./characters {
-  Span, char_at, digits, end_of_paragraph_or_heading, is_white, last_char, skip_while,
+  Span, byte_order_mark, char_at, digits, end_of_paragraph_or_heading, is_white, last_char,
+  skip_while,
 }
 import ./markup
 import ./modifiers
@@ -98,7 +99,7 @@ fn may_start_list(line: Str) -> Bool {
 
 fn neighbor(next: Char?) -> Neighbor {
   c = next else return :white
-  if is_white(c) or c == '\u{feff}' { return :white }
+  if is_white(c) or c == byte_order_mark { return :white }
   if unicode.is_punctuation_or_symbol(c) { :punctuation } else { :letter }
 }
 

@@ -2,7 +2,7 @@
 // and footnotes, and block quotes.
 import ./characters {
   Span, char_at, digits, end_of_line, end_of_paragraph_or_heading, is_white, is_word_char,
-  skip_while,
+  skip_while, start_of_text,
 }
 import ./links
 import ./nouns
@@ -38,8 +38,8 @@ type Scanner {
 }
 
 pub fn find(text: Str, list: WordList) -> List<Stretch> {
-  var scanner = Scanner { text }, at: Size = text.size - text.trim_prefix("\u{feff}").size
-  start = at
+  start = start_of_text(text)
+  var scanner = Scanner { text }, at = start
   while at < text.size {
     if at >= scanner.inline_limit { scanner.inline_limit = end_of_paragraph_or_heading(text, at) }
     block_end = if at == start or text[at - 1] == '\n' { scanner.read_block(at) } else { none }

@@ -1,4 +1,5 @@
 // The list of phrases that are left for review.
+import ./characters { start_of_text }
 import ./decisions { Doubt }
 import ./grammar { Case, Number }
 import ./phrases { Reading }
@@ -35,7 +36,7 @@ pub spec fn space_before(phrase: [Word], i: Int) -> [u8] {
 
 // The notices have to be in the text's order. A column counts characters.
 pub fn format(name: Str, text: Str, notices: [Notice]) -> Text {
-  var report = "", line = 1, column = 1, counted = text.size - text.trim_prefix("\u{feff}").size
+  var report = "", line = 1, column = 1, counted = start_of_text(text)
   for notice in notices {
     for c in text[counted..notice.at].chars {
       if c == '\n' { (line, column) = (line + 1, 1) } else { column += 1 }

@@ -1,4 +1,5 @@
 // The sheet on which the editor ticks wordings. README.md describes its format.
+import ./characters { start_of_text }
 import ./decisions { Doubt }
 import ./styles { Style }
 
@@ -49,7 +50,7 @@ pub data BadLine { line_number: Int, problem: Problem }
 // The entries are in the sheet's order. Boxes with no tick are left out.
 pub fn parse(sheet: [u8], style: Style) -> List<Entry> {
   var entries = List<Entry>(), has_style = false
-  for index, bytes in (sheet.strip_prefix("\u{feff}") else sheet).split('\n').list() {
+  for index, bytes in sheet[start_of_text(sheet)..].split('\n').list() {
     line_number = index + 1
     line = bytes.trim_end().utf8() else fail BadLine { line_number, problem: :not_utf8 }
     if line.is_empty() or line.starts_with("#") { continue }

@@ -3,7 +3,7 @@
 // broken, as at the end of a line, so several pieces in a row can make up one of a title's.
 import html
 import unicode
-import ./characters { Span, digits, is_white, is_word_char, last_char }
+import ./characters { Span, digits, is_white, is_word_char, last_char, start_of_text }
 import ./footnotes
 import ./links
 import ./shields { Shield, Stretch, stretch }
@@ -26,7 +26,7 @@ const most_pieces = 16
 // Each line is a title, unless it starts with #.
 pub fn parse(text: Str) -> Titles {
   var titles = Titles {}
-  for line in text.trim_prefix("\u{feff}").lines() {
+  for line in text[start_of_text(text)..].lines() {
     if line.trim_start().starts_with("#") { continue }
     no_markup = List.filled(line.size, Shield.open)
     stems = pieces_of(line, words.split(line), no_markup, word => with_digits(word))

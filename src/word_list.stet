@@ -1,5 +1,6 @@
 // The supplied list of personal nouns. README.md describes its format.
 import unicode
+import ./characters { start_of_text }
 import ./grammar { Forms, Gender, Noun, all_inflections }
 
 // A term such as "Lehrkraft", or "antragstellende Person", whose adjective is kept as a stem.
@@ -26,7 +27,7 @@ pub data BadLine { line_number: Int, problem: Problem }
 
 pub fn parse(text: Str) -> WordList {
   var list = WordList {}, seen = Set<Text>()
-  normalized = unicode.nfc(text.trim_prefix("\u{feff}"))
+  normalized = unicode.nfc(text[start_of_text(text)..])
   for index, line in normalized.lines() {
     content = line.cut('#').0
     if content.is_blank() { continue }
