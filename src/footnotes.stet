@@ -4,6 +4,7 @@ import ./characters {
   borders_heading, char_at, digits, end_of_line, is_raised_digit, is_white, is_word_char,
   skip_while,
 }
+import ./tags { Tag }
 
 // "<a href=a><sup>[[1]](b)</sup></a>" is this deep. With a limit, no search is repeated often.
 const deepest = 4
@@ -53,9 +54,9 @@ fn end_of_one(text: Str, start: Size, depth: Int) -> Size? {
       if text.get(end) == '(' { end_of_name(text, end + 1, '(', ')') else end } else { end }
     }
     '\\' if text.get(start + 1) == '[' => end_of_list(text, start + 2, "\\]", depth)
-    '<' => match try read_tag(text, start) {
-      ("sup", end) => end_of_superscript(text, end, depth)
-      ("a", end) => end_of_list(text, end, "</a>", depth)
+    '<' => match try tags.read_simple(text, start) {
+      Tag { name: "sup", is_closing: false, end } => end_of_superscript(text, end, depth)
+      Tag { name: "a", is_closing: false, end } => end_of_list(text, end, "</a>", depth)
       else => none
     }
     c if is_raised_digit(c) => skip_while(text, start, next => is_raised_digit(next))
@@ -93,22 +94,16 @@ fn end_of_superscript(text: Str, start: Size, depth: Int) -> Size? {
     c = try char_in_paragraph(text, at)
     if c is '*' | ':' | '/' | '_' { return none }
     if c == '<' {
-      (name, end) = try read_tag(text, at)
-      if name == "/sup" { return end }
-      if name == "sup" { return none }
-      at = end
+      tag = try tags.read_simple(text, at)
+      if tag.name == "sup" {
+        return if tag.is_closing { tag.end } else { none }
+      }
+
+      at = tag.end
     } else {
       at = end_of_one(text, at, depth + 1) else (at + c.utf8_size())
     }
   }
-}
-
-// Returns a tag's name in lower case, with its slash if it has one, and the tag's end.
-fn read_tag(text: Str, start: Size) -> (Text, Size)? {
-  name_end = skip_while(text, start + 1, c => c is 'a'..='z' | 'A'..='Z' | '/')
-  if text.get(name_end) is not some(' ' | '>') { return none }
-  last = skip_while(text, name_end, c => c is not '<' | '>' | '\n')
-  if text.get(last) == '>' { (text[start + 1..name_end].lower_ascii(), last + 1) } else { none }
 }
 
 // A footnote may be wrapped, but not around a blank line or a heading.

@@ -7,18 +7,9 @@ import ./characters {
 import ./links
 import ./nouns
 import ./shields { Stretch, stretch }
+import ./tags
 import ./word_list { WordList }
 import ./words
-
-const quoting_elements = ["blockquote", "q", "cite"]
-const code_elements = ["code", "pre", "script", "style"]
-
-// These may stand within a sentence or between its lines, and are tags even in capitals.
-const text_elements = [
-  "a", "abbr", "b", "big", "br", "del", "div", "em", "font", "h1", "h2", "h3", "h4", "h5", "h6",
-  "hr", "i", "ins", "li", "mark", "nobr", "p", "s", "small", "span", "strong", "sub", "sup", "td",
-  "th", "tr", "u", "wbr",
-]
 
 pub const closing_marks = ascii_set(".,;:!?)*_")
 
@@ -241,49 +232,19 @@ fn Scanner.read_comment(edit self, start: Size, limit: Size) -> Size? {
 }
 
 fn Scanner.read_tag(edit self, start: Size) -> Size? {
-  first = try @text.get(start + 1)
-  if not (first.is_letter() or first is '/' | '!') { return none }
-  last = try find_tag_end(@text[..@inline_limit], start + 1)
-  inside = @text[start + 1..last]
-  name = (inside.trim_prefix("/").words().first() else "").lower_ascii()
-  if quoting_elements.has(name) or code_elements.has(name) {
-    if first != '/' {
-      @open_elements.push(Element { name, start })
-    } else if @open_elements.last()?.name == name and @open_elements.pop() is some(element) {
-      if code_elements.has(name) { return @keep(element.start, last + 1) }
+  tag = try tags.read(@text[..@inline_limit], start)
+  if not (tag.is_quoting() or tag.is_code()) { return @keep(start, tag.end) }
 
-      // Markdown still looks for emphasis here, as in any other quotation.
-      @found.push(stretch(element.start, start, :quoted))
-    }
-  } else if is_placeholder(inside) {
-    return none
+  if not tag.is_closing {
+    @open_elements.push(Element { name: tag.name, start })
+  } else if @open_elements.last()?.name == tag.name and @open_elements.pop() is some(element) {
+    if tag.is_code() { return @keep(element.start, tag.end) }
+
+    // Markdown still looks for emphasis here, as in any other quotation.
+    @found.push(stretch(element.start, start, :quoted))
   }
 
-  @keep(start, last + 1)
-}
-
-// Tests what's between angle brackets. "Name" passes, but "BR" and "A HREF=a" don't.
-fn is_placeholder(inside: Str) -> Bool {
-  inside[0] is 'A'..='Z'
-    and not (inside.words().get(1) else "").has('=')
-    and not text_elements.has(inside.trim_suffix("/").trim_end().lower_ascii())
-}
-
-// Returns the position of the first ">" that isn't within an attribute's value, or else of the
-// first one at all.
-fn find_tag_end(text: Str, start: Size) -> Size? {
-  var quote: u8? = none, first: Size? = none
-  for at in start..text.size {
-    match text[at] {
-      '<' => break
-      '>' if quote is none => return at
-      '>' => first = first else at
-      '"' | '\'' if quote is none and text[at - 1] == '=' => quote = text[at]
-      other => if quote == other { quote = none }
-    }
-  }
-
-  first
+  @keep(start, tag.end)
 }
 
 // Returns the end of what could be an address, or of the prose that runs up to one with no space.

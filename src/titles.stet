@@ -7,6 +7,7 @@ import ./characters { Span, digits, is_white, is_word_char, last_char, start_of_
 import ./footnotes
 import ./links
 import ./shields { Shield, Stretch, stretch }
+import ./tags
 import ./words { Word }
 
 pub type Titles {
@@ -118,18 +119,14 @@ fn end_of_worded_footnote(text: Str, start: Size) -> Size? {
     return if text.get(end) == '(' { none } else { end }  // A link's text may be the title's.
   }
 
-  if not starts_with_tag(text[start..], "<sup") { return none }
+  if not tags.starts_with(text[start..], "<sup") { return none }
 
   var at = start
   loop {
     at += 1 + try text[at + 1..].find('<')
-    if starts_with_tag(text[at..], "</sup") { return at }
-    if starts_with_tag(text[at..], "<sup") { return none }
+    if tags.starts_with(text[at..], "</sup") { return at }
+    if tags.starts_with(text[at..], "<sup") { return none }
   }
-}
-
-fn starts_with_tag(text: Str, tag: Str) -> Bool {
-  text.first_bytes(tag.size).equals_no_case_ascii(tag)
 }
 
 // Returns what a reader sees of a word. That's nothing if it's markup, a footnote's number or the
