@@ -1,11 +1,11 @@
 // Follows the author's emphasis through a text, to find where a chosen wording could damage it.
 import unicode
+import ./addresses
 import ./analyzer { Analysis }
 import ./characters {
   Span, byte_order_mark, char_at, digits, end_of_paragraph_or_heading, is_white, last_char,
   skip_while,
 }
-import ./markup
 import ./modifiers
 import ./shields { Shield }
 import ./stars
@@ -72,7 +72,7 @@ fn find_hidden(text: Str, protection: [Shield]) -> List<Bool> {
   var is_hidden = List.filled(text.size + 1, false)
   for at, byte in reverse text.bytes {
     is_hidden[at] =
-      protection[at] == :markup and (is_hidden[at + 1] or not markup.closing_marks.has(byte))
+      protection[at] == :markup and (is_hidden[at + 1] or not addresses.closing_marks.has(byte))
   }
 
   is_hidden

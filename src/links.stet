@@ -23,14 +23,14 @@ pub fn defined_by(line: Str) -> Str? {
 // Returns where the target that starts after a "](" ends, which is usually at its ")".
 pub fn end_of_target(text: Str, start: Size) -> Size {
   end = end_of_title(text, start)
-  if text.get(end) == ')' { end } else { end_of_address(text, start) }
+  if text.get(end) == ')' { end } else { end_of_destination(text, start) }
 }
 
-// Skips an address, the title after it if there is one, and the space around them.
+// Skips a link's destination, the title after it if there is one, and the space around them.
 fn end_of_title(text: Str, start: Size) -> Size {
-  address = skip_space(text, start)
-  title =
-    skip_space(text, end_of_enclosed(text, address, '<', '>') else end_of_address(text, address))
+  first = skip_space(text, start)
+  destination_end = end_of_enclosed(text, first, '<', '>') else end_of_destination(text, first)
+  title = skip_space(text, destination_end)
   end = end_of_enclosed(text, title, '"', '"')
     else end_of_enclosed(text, title, '\'', '\'')
     else end_of_parentheses(text, title)
@@ -38,7 +38,8 @@ fn end_of_title(text: Str, start: Size) -> Size {
   skip_space(text, end)
 }
 
-fn end_of_address(text: Str, start: Size) -> Size {
+// Unlike an address in prose, this may have any character but a space or an unpaired ")".
+fn end_of_destination(text: Str, start: Size) -> Size {
   var depth = 1
   for at in start..text.size {
     if text[at] == '(' { depth += 1 } else if text[at] == ')' { depth -= 1 }
