@@ -85,8 +85,12 @@ pub fn borders_heading(text: [u8], at: Size) -> Bool {
 pub fn is_heading(line: [u8]) -> Bool {
   indent = line.skip(0, " ")
   marks_end = line.skip(indent, "#")
-  indent <= 3 and 1 <= marks_end - indent <= 6 and line.get(marks_end) is some(' ' | '\t')
+  indent <= 3
+    and is_heading_mark(line[indent..marks_end])
+    and line.get(marks_end) is some(' ' | '\t')
 }
+
+pub fn is_heading_mark(word: [u8]) -> Bool { 1 <= word.size <= 6 and word.all(byte => byte == '#') }
 
 test "a text starts after one byte order mark" {
   expect start_of_text(each("\u{feff}", "\u{feff}a", "\u{feff}\u{feff}")) == 3

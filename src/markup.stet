@@ -2,8 +2,8 @@
 // and footnotes, and block quotes.
 import ./addresses
 import ./characters {
-  Span, char_at, digits, end_of_line, end_of_paragraph_or_heading, is_word_char, skip_while,
-  start_of_text,
+  Span, char_at, digits, end_of_line, end_of_paragraph_or_heading, is_heading_mark, is_word_char,
+  skip_while, start_of_text,
 }
 import ./links
 import ./shields { Stretch, stretch }
@@ -93,10 +93,12 @@ fn without_list_markers(line: Str) -> Str {
   rest
 }
 
+// This doesn't ask `is_heading`, for two reasons. An indented line is never taken to end a quote,
+// which errs toward protecting too much. And a bare "#" does end one, as it does in Markdown,
+// though it has no words that could make it a heading elsewhere.
 fn continues_quote(line: Str) -> Bool {
   first = line.words().first() else return false
-  starts_block = first is "-" | "*" | "+" | "#" | "##" | "###" | "####" | "#####" | "######"
-    or fence_of(first) is not none
+  starts_block = first is "-" | "*" | "+" or is_heading_mark(first) or fence_of(first) is not none
   not (starts_block and line.starts_with(first))
 }
 

@@ -18,6 +18,11 @@ test "block quotes" {
   expect stretches("\u{feff}- > a\r\n- b") == "quoted(- > a\r\n)"
 }
 
+test "a block quote ends at a bare #, but not at an indented heading" {
+  expect stretches("> a\n#\nb") == "quoted(> a\n)"
+  expect stretches("> a\n  # b") == "quoted(> a\n  # b)"
+}
+
 test "an arrow or a comparison doesn't start a block quote" {
   expect stretches("-> a\n5 > 3\n1. > b") == "quoted(1. > b)"
 }
