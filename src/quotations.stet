@@ -2,22 +2,12 @@
 // too much, and calls that stretch doubtful.
 import unicode
 import ./characters {
-  char_at, last_char, end_of_paragraph, is_raised_digit, is_white, is_word_char, skip_while,
+  char_at, last_char, end_of_paragraph, is_raised_digit, is_white, is_word_char,
 }
 import ./footnotes
+import ./quotation_marks { Family, always_opens, family_of, is_opening_bracket, looks_closing }
 import ./shields { Shield, Stretch, stretch }
 import ./words { Word }
-
-// Marks of one family can pair up, since writers often mix them, as in „so".
-type Family = double | single | double_angle | single_angle
-
-table family_of(mark: Char) -> Family? {
-  '„' or '“' or '”' or '"'  => :double
-  '‚' or '‘' or '’' or '\'' => :single
-  '»' or '«'                => :double_angle
-  '›' or '‹'                => :single_angle
-  else                      => none
-}
 
 type Role = opens | closes | apostrophe
 
@@ -36,7 +26,7 @@ pub fn find(text: Str, all_words: [Word], markup: [Shield]) -> List<Stretch> {
   var paragraph_start: Size = 0, paragraph_end: Size = 0
   var pairings = Family.all.map(_ => Pairing {})
   for (at, c) in unicode.char_indices(text) {
-    (mark, end) = read_mark(text, at, c)
+    (mark, end) = quotation_marks.read(text, at, c)
     family = family_of(mark) else continue
     if markup[at] != :open or at < mark_end { continue }
     mark_end = end
@@ -77,52 +67,6 @@ pub fn find(text: Str, all_words: [Word], markup: [Shield]) -> List<Stretch> {
   found
 }
 
-// Returns the character that `c`, which is at `at`, stands for, and where its spelling ends.
-fn read_mark(text: Str, at: Size, c: Char) -> (Char, Size) {
-  if doubled_mark(c) is some(mark) and char_at(text, at + 1) == c { return (mark, at + 2) }
-  if c == '&' {
-    end = skip_while(text, at + 1, next => is_word_char(next) or next == '#')
-    if text.get(end) == ';' and entity(text[at + 1..end]) is some(mark) { return (mark, end + 1) }
-  }
-
-  (c, at + c.utf8_size())
-}
-
-// These are typed twice, as in ,,so" and >>so<<.
-table doubled_mark(c: Char) -> Char? {
-  ','  => '„'
-  '>'  => '»'
-  '<'  => '«'
-  else => none
-}
-
-fn entity(name: Str) -> Char? {
-  number = name.strip_prefix("#") else return named_mark(name)
-  code = if number.get(0) is some('x' | 'X') {
-    number[1..].parse_digits(16)
-  } else {
-    number.parse_digits(10)
-  }
-
-  Char.of(try u32.of(try code))
-}
-
-table named_mark(name: Str) -> Char? {
-  "bdquo"  => '„'
-  "ldquo"  => '“'
-  "rdquo"  => '”'
-  "quot"   => '"'
-  "sbquo"  => '‚'
-  "lsquo"  => '‘'
-  "rsquo"  => '’'
-  "apos"   => '\''
-  "raquo"  => '»'
-  "laquo"  => '«'
-  "rsaquo" => '›'
-  "lsaquo" => '‹'
-  else     => none
-}
-
 // Markdown doesn't show emphasis marks and escapes.
 const unseen_marks = ascii_set("*_\\")
 
@@ -157,7 +101,7 @@ fn Pairing.ends_before_number(
   before: Char,
   is_closed_later: fn() -> Bool,
 ) -> Bool {
-  if before is '(' | '[' { return false }
+  if is_opening_bracket(before) { return false }
   may_be_apostrophe = mark is '\'' | '’' and is_word_char(before)
   opening = @open.last() else {
     // The opening mark may be lost, or the last one may not have been the real end.
@@ -175,12 +119,12 @@ fn Pairing.ends_before_number(
 fn is_closed_later(text: Str, start: Size, family: Family, markup: [Shield]) -> Bool {
   for (offset, c) in unicode.char_indices(text[start..]) {
     at = start + offset
-    (mark, end) = read_mark(text, at, c)
+    (mark, end) = quotation_marks.read(text, at, c)
     if family_of(mark) != family or markup[at] != :open { continue }
     before = last_char(text[..at].trim_end_chars(unseen_marks)) else ' '
     precedes_letter = unicode.is_letter(first_seen(text[end..]))
     if family == :single and is_word_char(before) and precedes_letter { continue }
-    return not (mark is '„' | '‚' or is_white(before) or before is '(' | '[' or precedes_letter)
+    return looks_closing(mark, before) and not precedes_letter
   }
 
   false
@@ -225,16 +169,15 @@ fn may_belong_to_word(mark: Char, before: Char) -> Bool {
 // Tests whether a mark that's taken to open a quotation could be the real end of the last one, as
 // in „der 24" Monitor (neu)“.
 fn Pairing.may_end_late(self, mark: Char, before: Char, after: Char) -> Bool {
-  if not @open.is_empty() or mark is '„' | '‚' or mark == @spaced_mark { return false }
-  is_attached = not (is_white(before) or before is '(' | '[')
-  can_follow_end(after) or (is_attached and not is_word_char(after))
+  if not @open.is_empty() or always_opens(mark) or mark == @spaced_mark { return false }
+  can_follow_end(after) or (looks_closing(mark, before) and not is_word_char(after))
 }
 
 fn can_follow_end(c: Char) -> Bool { is_white(c) or c is '.' | ',' | ';' | ':' | '!' | '?' | ')' }
 
 // Most marks open a quotation in one country and close it in another, so their neighbors decide.
 fn role(mark: Char, before: Char, after: Char, is_inside: Bool) -> Role {
-  if mark is '„' | '‚' { return :opens }
+  if always_opens(mark) { return :opens }
   if family_of(mark) == :single and is_word_char(before) and is_word_char(after) {
     return :apostrophe
   }

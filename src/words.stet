@@ -7,6 +7,7 @@ import ./characters {
 }
 import ./footnotes
 import ./modifiers
+import ./quotation_marks
 import ./shields { Shield }
 
 // What separates a word from the one before it.
@@ -121,9 +122,8 @@ fn skip_attached_footnote(text: Str, at: Size) -> Size {
 // This goes by the last two characters that are seen, since the marks haven't been paired up yet.
 fn ends_quotation(text: Str) -> Bool {
   var rest = text.trim_end_chars("*")
-  rest.next_back() is some('“' | '”' | '"' | '«' | '»' | '‘' | '’' | '\'' | '‹' | '›')
-    and rest.next_back() is some(before)
-    and not (is_white(before) or before is '(' | '[')
+  mark = rest.next_back() else return false
+  rest.next_back() is some(before) and quotation_marks.looks_closing(mark, before)
 }
 
 pub fn read_word(text: Str, start: Size, gap: Gap, before: [Word]) -> Word {
