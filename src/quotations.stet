@@ -1,5 +1,9 @@
 // Finds the text between quotation marks. Where the marks don't pair up, it errs toward protecting
 // too much, and calls that stretch doubtful.
+//
+// Each mark goes through three steps. `find` works out what stands on each side of it, which takes
+// `is_footnote_after` if that's a number. Then `role` alone decides whether it opens or closes, and
+// its family's Pairing is brought up to date.
 import unicode
 import ./characters {
   char_at, last_char, end_of_paragraph, is_raised_digit, is_white, is_word_char,
@@ -9,9 +13,22 @@ import ./quotation_marks { Family, always_opens, family_of, is_opening_bracket, 
 import ./shields { Shield, Stretch, stretch }
 import ./words { Word }
 
+// What follows a mark. A footnote belongs to what's before it, so it sets the mark off from the
+// next word as a space does.
+table Sequel  | sets_off: Bool | can_follow_end: Bool {
+  word        | false          | false
+  space       | true           | true
+  footnote    | true           | true
+  punctuation | false          | true
+  lead_in     | false          | false  // A quotation may begin with "…" or "(".
+  other       | false          | false
+}
+
+data Mark { char: Char, before: Char, after: Sequel }
+
 type Role = opens | closes | apostrophe
 
-data Opening { mark: Char, at: Size, paragraph_end: Size, is_spaced: Bool }
+data Opening { char: Char, at: Size, paragraph_end: Size, is_spaced: Bool }
 
 type Pairing {
   open: List<Opening> = [],
@@ -26,8 +43,8 @@ pub fn find(text: Str, all_words: [Word], markup: [Shield]) -> List<Stretch> {
   var paragraph_start: Size = 0, paragraph_end: Size = 0
   var pairings = Family.all.map(_ => Pairing {})
   for (at, c) in unicode.char_indices(text) {
-    (mark, end) = quotation_marks.read(text, at, c)
-    family = family_of(mark) else continue
+    (char, end) = quotation_marks.read(text, at, c)
+    family = family_of(char) else continue
     if markup[at] != :open or at < mark_end { continue }
     mark_end = end
     while at >= paragraph_end {
@@ -39,20 +56,29 @@ pub fn find(text: Str, all_words: [Word], markup: [Shield]) -> List<Stretch> {
 
     edit pairing = pairings[Int(family)]
     before = last_seen(text[..at], all_words) else ' '
-    is_before_footnote = may_start_footnote(text, end)
-      and pairing.ends_before_number(mark, before, () => is_closed_later(text, end, family, markup))
-    after = if is_before_footnote { ' ' } else { first_seen(text[end..]) }
-    match role(mark, before, after, is_inside: not pairing.open.is_empty()) {
+    has_footnote = may_start_footnote(text, end)
+      and pairing.is_footnote_after(
+        char,
+        before,
+        () => next_looks_closing(text, end, family, markup),
+      )
+    mark = Mark {
+      char,
+      before,
+      after: if has_footnote { :footnote } else { sequel_of(text[end..]) },
+    }
+
+    match role(mark, is_inside: not pairing.open.is_empty()) {
       :apostrophe => {}
       :opens => {
-        if pairing.may_end_late(mark, before, after) and pairing.last_closing is some(start) {
+        if pairing.may_end_late(mark) and pairing.last_closing is some(start) {
           found.push(stretch(start, at, :doubtful))
           pairing.may_go_on = false
         }
 
-        pairing.open.push(Opening { mark, at, paragraph_end, is_spaced: is_white(after) })
+        pairing.open.push(Opening { char, at, paragraph_end, is_spaced: mark.after.sets_off })
       }
-      :closes => if pairing.close(mark, before, end, paragraph_start) is some(quotation) {
+      :closes => if pairing.close(mark, end, paragraph_start) is some(quotation) {
         found.push(quotation)
       }
     }
@@ -84,9 +110,17 @@ fn last_seen(text: Str, all_words: [Word]) -> Char? {
   last
 }
 
-fn first_seen(text: Str) -> Char {
-  seen = text.trim_start_chars(unseen_marks)
-  if seen.starts_with("...") { '…' } else { char_at(seen, 0) else ' ' }
+fn first_seen(text: Str) -> Char { char_at(text.trim_start_chars(unseen_marks), 0) else ' ' }
+
+fn sequel_of(after: Str) -> Sequel {
+  if after.trim_start_chars(unseen_marks).starts_with("...") { return :lead_in }
+  match first_seen(after) {
+    '.' | ',' | ';' | ':' | '!' | '?' | ')' => :punctuation
+    '…' | '(' => :lead_in
+    c if is_word_char(c) => :word
+    c if is_white(c) => :space
+    else => :other
+  }
 }
 
 fn may_start_footnote(text: Str, at: Size) -> Bool {
@@ -94,51 +128,65 @@ fn may_start_footnote(text: Str, at: Size) -> Bool {
 }
 
 // Tests whether the number after a mark is a footnote's, as in „so.“1, and not the start of a
-// quotation or the rest of a word, as in "1. Preis" and WM'06.
-fn Pairing.ends_before_number(
-  self,
-  mark: Char,
-  before: Char,
-  is_closed_later: fn() -> Bool,
-) -> Bool {
+// quotation or the rest of a word, as in "1. Preis" and WM'06. If it could be either, it's no
+// footnote's where a later mark is there to end the quotation. That takes a search, so it comes
+// last.
+fn Pairing.is_footnote_after(self, char: Char, before: Char, has_later_end: fn() -> Bool) -> Bool {
   if is_opening_bracket(before) { return false }
-  may_be_apostrophe = mark is '\'' | '’' and is_word_char(before)
+  may_be_apostrophe = char is '\'' | '’' and is_word_char(before)
   opening = @open.last() else {
     // The opening mark may be lost, or the last one may not have been the real end.
     if is_white(before) or (may_be_apostrophe and not @may_go_on) { return false }
-    return not is_closed_later()
+    return not has_later_end()
   }
 
   // Some writers repeat the opening mark at the start of each paragraph.
-  if is_white(before) and mark == opening.mark and not opening.is_spaced { return false }
+  if is_white(before) and char == opening.char and not opening.is_spaced { return false }
   follows_last_word = is_word_char(before) or before is '.' | '!' | '?' | '…' | ')' | ']' | '%'
-  (follows_last_word and not may_be_apostrophe) or not is_closed_later()
+  (follows_last_word and not may_be_apostrophe) or not has_later_end()
 }
 
-// Tests whether the family's next mark looks like a closing one, as that of „so“ does.
-fn is_closed_later(text: Str, start: Size, family: Family, markup: [Shield]) -> Bool {
+// Guesses about the family's next mark. That one has no role yet, since its role will depend on
+// what's decided now. A digit after it counts for nothing, as it may be another footnote's.
+fn next_looks_closing(text: Str, start: Size, family: Family, markup: [Shield]) -> Bool {
   for (offset, c) in unicode.char_indices(text[start..]) {
     at = start + offset
-    (mark, end) = quotation_marks.read(text, at, c)
-    if family_of(mark) != family or markup[at] != :open { continue }
+    (char, end) = quotation_marks.read(text, at, c)
+    if family_of(char) != family or markup[at] != :open { continue }
     before = last_char(text[..at].trim_end_chars(unseen_marks)) else ' '
     precedes_letter = unicode.is_letter(first_seen(text[end..]))
-    if family == :single and is_word_char(before) and precedes_letter { continue }
-    return looks_closing(mark, before) and not precedes_letter
+    if precedes_letter and may_be_within_word(char, before) { continue }
+    return looks_closing(char, before) and not precedes_letter
   }
 
   false
 }
 
-fn Pairing.close(
-  edit self,
-  mark: Char,
-  before: Char,
-  end: Size,
-  paragraph_start: Size,
-) -> Stretch? {
+// Most marks open a quotation in one country and close it in another, so their neighbors decide.
+fn role(mark: Mark, is_inside: Bool) -> Role {
+  precedes_word = mark.after == :word
+  if always_opens(mark.char) { return :opens }
+  if precedes_word and may_be_within_word(mark.char, mark.before) { return :apostrophe }
+  if mark.char is '”' | '’' { return :closes }
+  if is_word_char(mark.before) != precedes_word {
+    return if precedes_word { :opens } else { :closes }
+  }
+
+  if not is_inside {
+    return if mark.before is '.' | '!' | '?' and mark.after != :lead_in { :closes } else { :opens }
+  }
+
+  if is_white(mark.before) and not mark.after.can_follow_end { :opens } else { :closes }
+}
+
+// If the word goes on after such a mark, it's an apostrophe, as in "geht's".
+fn may_be_within_word(char: Char, before: Char) -> Bool {
+  family_of(char) == :single and is_word_char(before)
+}
+
+fn Pairing.close(edit self, mark: Mark, end: Size, paragraph_start: Size) -> Stretch? {
   opening = @open.pop() else {
-    if @last_closing is none and may_belong_to_word(mark, before) { return none }
+    if @last_closing is none and mark.may_end_word() { return none }
 
     // The last mark may have been an apostrophe or an inch sign, and this one the real end. With no
     // last mark, the opening one may be mistyped, or hidden in what looks like code.
@@ -150,46 +198,25 @@ fn Pairing.close(
   }
 
   @last_closing = end
-  @may_go_on = may_belong_to_word(mark, before)
-  @spaced_mark = if opening.is_spaced and is_white(before) { opening.mark } else { none }
-  is_unmistakable = opening.mark is not '"' | '\'' and not opening.is_spaced and not @may_go_on
+  @may_go_on = mark.may_end_word()
+  @spaced_mark = if opening.is_spaced and is_white(mark.before) { opening.char } else { none }
+  is_unmistakable = opening.char is not '"' | '\'' and not opening.is_spaced and not @may_go_on
 
   // "Start › Amt › Anträge"
-  may_be_path = @spaced_mark == mark and mark is '»' | '«' | '›' | '‹'
+  may_be_path = @spaced_mark == mark.char and mark.char is '»' | '«' | '›' | '‹'
   is_sure = (end <= opening.paragraph_end or is_unmistakable) and not may_be_path
   stretch(opening.at, end, if is_sure { :quoted } else { :doubtful })
 }
 
 // Tests whether a closing mark could be an inch sign, or the apostrophe of "Klaus'".
-fn may_belong_to_word(mark: Char, before: Char) -> Bool {
-  (mark is '"' | '”' and before.is_digit())
-    or (mark is '\'' | '’' and before.lower_ascii() is 's' | 'ß' | 'x' | 'z')
+fn Mark.may_end_word(self) -> Bool {
+  (@char is '"' | '”' and @before.is_digit())
+    or (@char is '\'' | '’' and @before.lower_ascii() is 's' | 'ß' | 'x' | 'z')
 }
 
 // Tests whether a mark that's taken to open a quotation could be the real end of the last one, as
 // in „der 24" Monitor (neu)“.
-fn Pairing.may_end_late(self, mark: Char, before: Char, after: Char) -> Bool {
-  if not @open.is_empty() or always_opens(mark) or mark == @spaced_mark { return false }
-  can_follow_end(after) or (looks_closing(mark, before) and not is_word_char(after))
-}
-
-fn can_follow_end(c: Char) -> Bool { is_white(c) or c is '.' | ',' | ';' | ':' | '!' | '?' | ')' }
-
-// Most marks open a quotation in one country and close it in another, so their neighbors decide.
-fn role(mark: Char, before: Char, after: Char, is_inside: Bool) -> Role {
-  if always_opens(mark) { return :opens }
-  if family_of(mark) == :single and is_word_char(before) and is_word_char(after) {
-    return :apostrophe
-  }
-
-  if mark is '”' | '’' { return :closes }
-  if is_word_char(before) != is_word_char(after) {
-    return if is_word_char(after) { :opens } else { :closes }
-  }
-
-  if not is_inside {
-    return if before is '.' | '!' | '?' and after is not '…' | '(' { :closes } else { :opens }
-  }
-
-  if is_white(before) and not can_follow_end(after) { :opens } else { :closes }
+fn Pairing.may_end_late(self, mark: Mark) -> Bool {
+  if not @open.is_empty() or always_opens(mark.char) or mark.char == @spaced_mark { return false }
+  mark.after.can_follow_end or (looks_closing(mark.char, mark.before) and mark.after != :word)
 }
