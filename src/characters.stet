@@ -21,6 +21,12 @@ pub fn last_char(text: Str) -> Char? {
   rest.next_back()
 }
 
+// Markdown doesn't show emphasis marks and escapes.
+pub const unseen_marks = ascii_set("*_\\")
+
+// Returns the first character that a reader sees, or a space if there's none.
+pub fn first_seen(text: Str) -> Char { char_at(text.trim_start_chars(unseen_marks), 0) else ' ' }
+
 // Returns where the run of characters that starts at `start` and passes the test ends.
 pub fn skip_while(text: Str, start: Size, passes: fn(Char) -> Bool) -> Size {
   start + unicode.split_prefix_where(text[start..], passes).0.size
@@ -32,6 +38,18 @@ pub const soft_hyphen = "\u{ad}"
 // Soft hyphens count as parts of a word, and so do the dots of an umlaut that are stored apart.
 pub fn is_word_char(c: Char) -> Bool {
   unicode.is_letter(c) or c.is_digit() or c is '\u{ad}' | '\u{300}'..='\u{36f}'
+}
+
+// A word includes its inner hyphens, and the last one of "Schüler- und Elternrat".
+pub fn end_of_letters(text: Str, start: Size) -> Size {
+  var end = skip_while(text, start, c => is_word_char(c))
+  while end > start and text.get(end) == '-' and char_at(text, end + 1) is some(next) {
+    if is_white(next) or next is ',' | '/' | ')' { return end + 1 }
+    if not is_word_char(next) { break }
+    end = skip_while(text, end + 1, c => is_word_char(c))
+  }
+
+  end
 }
 
 pub fn is_raised_digit(c: Char) -> Bool { c is '⁰' | '¹' | '²' | '³' | '⁴'..='⁹' }

@@ -6,7 +6,7 @@
 // its family's Pairing is brought up to date.
 import unicode
 import ./characters {
-  char_at, last_char, end_of_paragraph, is_raised_digit, is_white, is_word_char,
+  end_of_paragraph, first_seen, is_white, is_word_char, last_char, unseen_marks,
 }
 import ./footnotes
 import ./quotation_marks { Family, always_opens, family_of, is_opening_bracket, looks_closing }
@@ -56,7 +56,7 @@ pub fn find(text: Str, all_words: [Word], markup: [Shield]) -> List<Stretch> {
 
     edit pairing = pairings[Int(family)]
     before = last_seen(text[..at], all_words) else ' '
-    has_footnote = may_start_footnote(text, end)
+    has_footnote = footnotes.may_start_at(text, end)
       and pairing.is_footnote_after(
         char,
         before,
@@ -93,24 +93,13 @@ pub fn find(text: Str, all_words: [Word], markup: [Shield]) -> List<Stretch> {
   found
 }
 
-// Markdown doesn't show emphasis marks and escapes.
-const unseen_marks = ascii_set("*_\\")
-
-// This also goes past a footnote's number, so that the mark after one isn't taken for an inch sign.
+// This goes past a form's footnote, so that the mark after one isn't taken for an inch sign.
 fn last_seen(text: Str, all_words: [Word]) -> Char? {
   seen = text.trim_end_chars(unseen_marks)
   last = try last_char(seen)
-  if not (last.is_digit() or is_raised_digit(last) or last is ']' | '>' | ')') { return last }
-
-  count = all_words.partition_point(word => word.span.end <= seen.size)
-  if all_words[..count].last() is some(word) and word.end_of_footnote() == seen.size {
-    return last_char(word.source)
-  }
-
-  last
+  if not footnotes.can_end_with(last) { return last }
+  if words.ending_at(all_words, seen.size) is some(word) { last_char(word.source) } else { last }
 }
-
-fn first_seen(text: Str) -> Char { char_at(text.trim_start_chars(unseen_marks), 0) else ' ' }
 
 fn sequel_of(after: Str) -> Sequel {
   if after.trim_start_chars(unseen_marks).starts_with("...") { return :lead_in }
@@ -121,10 +110,6 @@ fn sequel_of(after: Str) -> Sequel {
     c if is_white(c) => :space
     else => :other
   }
-}
-
-fn may_start_footnote(text: Str, at: Size) -> Bool {
-  first_seen(text[at..]).is_digit() or footnotes.skip(text, at) > at
 }
 
 // Tests whether the number after a mark is a footnote's, as in „so.“1, and not the start of a

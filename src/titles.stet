@@ -3,11 +3,9 @@
 // broken, as at the end of a line, so several pieces in a row can make up one of a title's.
 import html
 import unicode
-import ./characters { Span, digits, is_white, is_word_char, last_char, start_of_text }
+import ./characters { Span, digits, is_white, last_char, start_of_text }
 import ./footnotes
-import ./links
 import ./shields { Shield, Stretch, stretch }
-import ./tags
 import ./words { Word }
 
 pub type Titles {
@@ -19,7 +17,6 @@ pub type Titles {
 data Piece { letters: Text, word: Span, follows_space: Bool }
 
 const endings = ascii_set("emnrs")
-const footnote_starts = ascii_set("[<\\")
 
 // No word is taken to be broken into more pieces than this.
 const most_pieces = 16
@@ -45,7 +42,7 @@ pub fn Titles.find(self, text: Str, all_words: [Word], markup: [Shield]) -> List
   if @by_first_stem.is_empty() { return [] }
 
   // What looks like markup may really be a part of the title, so it's tried both ways.
-  unseen = with_footnotes(text, markup)
+  unseen = with_footnotes_hidden(text, markup)
   var found = @find_in(pieces_of(text, all_words, unseen, word => with_digits(word)))
   found.append(@find_in(pieces_of(text, all_words, unseen, word => as_seen(word, text, unseen))))
   found.sort_by_int(next => next.span.start)
@@ -98,35 +95,13 @@ fn with_digits(word: Word) -> Text {
   if word.footnote.is_empty() { word.key } else { word.key + word.footnote_digits() }
 }
 
-// Shields whatever may be a footnote as markup, since some are still among the words.
-fn with_footnotes(text: Str, markup: [Shield]) -> List<Shield> {
-  var unseen = copy markup, at: Size = 0
-  while text[at..].find_in(footnote_starts) is some(offset) {
-    start = at + offset
-    end = max(footnotes.skip(text, start), end_of_worded_footnote(text, start) else start)
-    for i in start..end { unseen[i] = :markup }
-    at = max(end, start + 1)
+fn with_footnotes_hidden(text: Str, markup: [Shield]) -> List<Shield> {
+  var unseen = copy markup
+  for span in footnotes.find_possible(text) {
+    for at in span.start..span.end { unseen[at] = :markup }
   }
 
   unseen
-}
-
-// Right after a word, whatever is raised or in brackets may be one, as in "Gesetz[Fn. 1]".
-fn end_of_worded_footnote(text: Str, start: Size) -> Size? {
-  if not is_word_char(try last_char(text[..start])) { return none }
-  if links.label_at(text, start) is some(label) {
-    end = start + label.size + 2
-    return if text.get(end) == '(' { none } else { end }  // A link's text may be the title's.
-  }
-
-  if not tags.starts_with(text[start..], "<sup") { return none }
-
-  var at = start
-  loop {
-    at += 1 + try text[at + 1..].find('<')
-    if tags.starts_with(text[at..], "</sup") { return at }
-    if tags.starts_with(text[at..], "<sup") { return none }
-  }
 }
 
 // Returns what a reader sees of a word. That's nothing if it's markup, a footnote's number or the
@@ -134,9 +109,8 @@ fn end_of_worded_footnote(text: Str, start: Size) -> Size? {
 fn as_seen(word: Word, text: Str, markup: [Shield]) -> Text {
   if markup[word.span.start] == :markup { return "" }
 
-  // "Gesetz1, 2"
   before = text[..word.span.start]
-  if word.source[0].is_digit() and before.trim_end().bytes is [.., '0'..='9', ','] {
+  if footnotes.continues_list(before, word.source) {
     return with_digits(word).trim_start_chars(digits)
   }
 

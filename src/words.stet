@@ -2,12 +2,11 @@
 // its word here, so that it's never taken for emphasis. Any other stays in the gap between words.
 import unicode
 import ./characters {
-  Span, borders_heading, char_at, digits, is_all_capitals, is_capitalized, is_white, is_word_char,
-  last_char, skip_while, soft_hyphen,
+  Span, borders_heading, char_at, end_of_letters, is_all_capitals, is_capitalized, is_white,
+  is_word_char, skip_while, soft_hyphen,
 }
 import ./footnotes
 import ./modifiers
-import ./quotation_marks
 import ./shields { Shield }
 
 // What separates a word from the one before it.
@@ -24,7 +23,7 @@ pub data Word {
   source: Str,
   text: Text,     // It's in NFC, without soft hyphens, and has a bare star for each mark.
   key: Text,      // This is `text` in lower case.
-  footnote: Str,  // These are the footnotes right after `span`, with any stars before them.
+  footnote: Str,  // Only an inclusive form has one. footnotes.stet says where the others go.
   gap: Gap,
   goes_on: Bool,           // It has a mark, and is the start of a longer word.
   has_odd_mark: Bool,      // Its mark is an underscore, or is mixed up with emphasis marks.
@@ -51,6 +50,12 @@ pub fn Word.separator(self) -> Str {
 // Returns what goes from the first word to the last, without a footnote's number after it.
 pub fn span_of(phrase: [Word]) -> Span {
   Span { start: phrase[0].span.start, end: phrase[phrase.size - 1].span.end }
+}
+
+// Returns the word that ends at `end`, together with its footnote if it has one.
+pub fn ending_at(all_words: [Word], end: Size) -> read Word? {
+  word = try all_words[..all_words.partition_point(next => next.span.end <= end)].last()
+  if word.end_of_footnote() == end { word } else { none }
 }
 
 const marks = ["*", "\\*", ":", "/", "/-"]
@@ -85,7 +90,7 @@ pub fn split(text: Str) -> List<Word> {
       classify_after(words[words.size - 1], between)
     }
 
-    // A footnote's number is in neither a word nor a gap, so it has no say in how they're read.
+    // A word's footnote is in neither the word nor the next gap, so it has no say in either.
     word = read_word(text, start, gap, words)
     gap_start = word.end_of_footnote()
     words.push(word)
@@ -98,7 +103,7 @@ fn read_gap(text: Str, start: Size) -> (Text, Size) {
 
   var gap = "", at = start
   while char_at(text, at) is some(c) {
-    end = skip_attached_footnote(text, at)
+    end = footnotes.skip_in_gap(text, at)
     if end > at {
       at = end
       continue
@@ -112,20 +117,6 @@ fn read_gap(text: Str, start: Size) -> (Text, Size) {
   (gap, at)
 }
 
-// After a space, a number in brackets may count something, or start a footnote's own text.
-fn skip_attached_footnote(text: Str, at: Size) -> Size {
-  if is_white(last_char(text[..at]) else ' ') { return at }
-  has_plain = text[at].is_digit() and ends_quotation(text[..at])
-  footnotes.skip(text, if has_plain { footnotes.skip_plain(text, at) } else { at })
-}
-
-// This goes by the last two characters that are seen, since the marks haven't been paired up yet.
-fn ends_quotation(text: Str) -> Bool {
-  var rest = text.trim_end_chars("*")
-  mark = rest.next_back() else return false
-  rest.next_back() is some(before) and quotation_marks.looks_closing(mark, before)
-}
-
 pub fn read_word(text: Str, start: Size, gap: Gap, before: [Word]) -> Word {
   from text
 
@@ -137,7 +128,8 @@ pub fn read_word(text: Str, start: Size, gap: Gap, before: [Word]) -> Word {
   loop {
     mark_end = end_of_mark(text, end)
     if mark_end == end { break }
-    part_end = mark_end + without_number(text[mark_end..end_of_letters(text, mark_end)]).size
+    part_end =
+      mark_end + footnotes.without_digits(text[mark_end..end_of_letters(text, mark_end)]).size
     part = normalized(text[mark_end..part_end])
     if part.is_empty() { break }
     mark = text[end..mark_end]
@@ -154,8 +146,8 @@ pub fn read_word(text: Str, start: Size, gap: Gap, before: [Word]) -> Word {
     }
   }
 
-  source = without_number(text[start..end])
-  var footnote = read_footnote(text, start + source.size)
+  source = footnotes.without_digits(text[start..end])
+  var footnote = footnotes.after_form(text, start + source.size)
   if not footnote.is_empty() and (spelling.has('*') or may_need_no_mark(source, gap, before)) {
     spelling.truncate(spelling.size - (end - start - source.size))
     end = start + source.size
@@ -174,21 +166,6 @@ pub fn read_word(text: Str, start: Size, gap: Gap, before: [Word]) -> Word {
     goes_on: key.has('*') and continues(key, text[end + footnote.size..]),
     has_odd_mark,
   }
-}
-
-// A number by itself or after a hyphen is no footnote's, as in "Ärzt*innen-2030".
-fn without_number(word: Str) -> Str {
-  letters = word[..footnotes.start_of_digits(word)]
-  if letters.is_empty() or letters.ends_with("-") { word } else { letters }
-}
-
-// Returns the number after the word that ends at `at`, as in "Ärzt*in1" and "**Ärzt*in**[^1]".
-fn read_footnote(text: Str, at: Size) -> Str {
-  start = text.bytes.skip(at, "*")
-  letters_end = end_of_letters(text, start)
-  if footnotes.start_of_digits(text[start..letters_end]) > 0 { return "" }
-  end = footnotes.skip(text, max(footnotes.skip_plain(text, start), letters_end))
-  if end > start { text[at..end] } else { "" }
 }
 
 // Tests whether a word could be an inclusive noun all the same, as in "der*die Vorsitzende".
@@ -253,18 +230,6 @@ fn read_contraction(text: Str, start: Size) -> (Text, Size)? {
 
 fn is_gender_pair(left: Str, right: Str) -> Bool {
   modifiers.genders(unicode.lower_simple("{left}*{right}")) is not none
-}
-
-// A word includes its inner hyphens, and the last one of "Schüler- und Elternrat".
-fn end_of_letters(text: Str, start: Size) -> Size {
-  var end = skip_while(text, start, c => is_word_char(c))
-  while end > start and text.get(end) == '-' and char_at(text, end + 1) is some(next) {
-    if is_white(next) or next is ',' | '/' | ')' { return end + 1 }
-    if not is_word_char(next) { break }
-    end = skip_while(text, end + 1, c => is_word_char(c))
-  }
-
-  end
 }
 
 fn end_of_mark(text: Str, start: Size) -> Size {

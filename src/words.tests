@@ -48,7 +48,7 @@ test "gaps" {
 fn without_footnotes(text: Str) -> Text {
   var rest = "", at: Size = 0
   while char_at(text, at) is some(c) {
-    end = footnotes.skip(text, at)
+    end = footnotes.skip_explicit(text, at)
     if end == at { rest.push_char(c) }
     at = max(end, at + c.utf8_size())
   }
@@ -73,4 +73,21 @@ test "words are in order, and cover every letter outside of footnotes" (text: Te
   }
 
   expect not has_word(text[end..])
+}
+
+test "a footnote is kept by a form, dropped from a gap, or read like any other text" {
+  (text, read) = each(
+    ("Ärzt*in1 so", "Ärzt*in^1 so"),
+    ("Ärzt*in[^a] so", "Ärzt*in^[^a] so"),
+    ("der*die Vorsitzende1", "der*die Vorsitzende^1"),
+    ("„Ja“1 so“¹ so", "Ja so so"),
+    ("Amt[1] Amt1", "Amt Amt1"),
+    ("so.[1] so.2", "so so 2"),
+    ("so [1] so 2", "so 1 so 2"),
+    ("Amt[Fn. 1]", "Amt Fn 1"),
+  )
+  expect split(text)
+      .map(word => if word.footnote.is_empty() { word.text } else { "{word.text}^{word.footnote}" })
+      .join(" ")
+    == read
 }
