@@ -122,39 +122,21 @@ pub fn read_word(text: Str, start: Size, gap: Gap, before: [Word]) -> Word {
 
   claim result.span.start == start and result.end_of_footnote() <= text.size
 
-  var end = end_of_letters(text, start), has_odd_mark = false
-  var spelling = normalized(text[start..end])
-  if read_contraction(text, start) is some(both) { (spelling, end) = both }
-  loop {
-    mark_end = end_of_mark(text, end)
-    if mark_end == end { break }
-    part_end =
-      mark_end + footnotes.without_digits(text[mark_end..end_of_letters(text, mark_end)]).size
-    part = normalized(text[mark_end..part_end])
-    if part.is_empty() { break }
-    mark = text[end..mark_end]
-    is_mark = marks.has(mark)
-    if not (is_noun_ending(part) or (is_mark and is_gender_pair(spelling, part))) { break }
-    if not is_mark { has_odd_mark = true }
-    spelling.add("*{part}")
-    end = part_end
-    if part == "in" and optional_plural(text, end) is some(plural) {
-      spelling.add("(nen)")
-      end += plural.size
-      if may_hold_emphasis(mark, plural, text[end..]) { has_odd_mark = true }
-      break
-    }
-  }
+  Parts { marked, last, has_odd_mark } = read_parts(text, start)
+  bare = footnotes.without_digits(text[start..last.end])
+  possible_footnote = footnotes.after_form(text, start + bare.size)
 
-  source = footnotes.without_digits(text[start..end])
-  var footnote = footnotes.after_form(text, start + source.size)
-  if not footnote.is_empty() and (spelling.has('*') or may_need_no_mark(source, gap, before)) {
-    spelling.truncate(spelling.size - (end - start - source.size))
-    end = start + source.size
+  // Only an inclusive form has a footnote. The digits that end any other word are its own.
+  has_footnote = not possible_footnote.is_empty()
+    and (not marked.is_empty() or may_need_no_mark(bare, gap, before))
+  (end, footnote) = if has_footnote {
+    (start + bare.size, possible_footnote)
   } else {
-    footnote = ""
+    (last.end, "")
   }
 
+  ending = normalized(text[last.start..end])
+  spelling = if marked.is_empty() { ending } else { marked + ending }
   key = unicode.lower_simple(spelling)
   Word {
     span: Span { start, end },
@@ -165,6 +147,46 @@ pub fn read_word(text: Str, start: Size, gap: Gap, before: [Word]) -> Word {
     gap,
     goes_on: key.has('*') and continues(key, text[end + footnote.size..]),
     has_odd_mark,
+  }
+}
+
+// A word whose end isn't settled yet, since its last part may end in a footnote's digits. `marked`
+// spells what comes before that part, and is empty if the word has no mark.
+data Parts { marked: Text, last: Span, has_odd_mark: Bool = false }
+
+fn read_parts(text: Str, start: Size) -> Parts {
+  var parts = if read_contraction(text, start) is some((both, end)) {
+    Parts { marked: both, last: Span { start: end, end } }
+  } else {
+    Parts { marked: "", last: Span { start, end: end_of_letters(text, start) } }
+  }
+
+  loop {
+    mark_end = end_of_mark(text, parts.last.end)
+    mark = text[parts.last.end..mark_end]
+    if mark.is_empty() { return parts }
+
+    letters = footnotes.without_digits(text[mark_end..end_of_letters(text, mark_end)])
+    (left, right) = (normalized(text[parts.last.start..parts.last.end]), normalized(letters))
+    if right.is_empty() { return parts }
+
+    is_mark = marks.has(mark)
+    if not (is_noun_ending(right) or (is_mark and is_gender_pair(parts.marked + left, right))) {
+      return parts
+    }
+
+    end = mark_end + letters.size
+    parts.marked.add("{left}*")
+    parts.last = Span { start: mark_end, end }
+    if not is_mark { parts.has_odd_mark = true }
+    if right == "in" and optional_plural(text, end) is some(plural) {
+      plural_end = end + plural.size
+      return Parts {
+        marked: "{parts.marked}in(nen)",
+        last: Span { start: plural_end, end: plural_end },
+        has_odd_mark: parts.has_odd_mark or may_hold_emphasis(mark, plural, text[plural_end..]),
+      }
+    }
   }
 }
 
@@ -213,6 +235,7 @@ fn is_hyphen(c: Char) -> Bool { c is '-' | '\u{2010}' | '\u{2011}' }
 fn read_contraction(text: Str, start: Size) -> (Text, Size)? {
   for (short, long) in modifiers.contractions {
     for (left, right) in [(short, long), (long, short)] {
+      if text[start].lower_ascii() != left[0] { continue }  // This is only for speed.
       written = text.slice(start, start + left.size) else continue
       if not written.equals_no_case_ascii(left) { continue }
       mark_end = end_of_mark(text, start + left.size)
