@@ -208,23 +208,4 @@ pub fn is_degree_adverb(word: Word) -> Bool {
   word.key is "sehr" | "besonders" | "gut" | "neu" | "rund" | "etwa" | "mindestens" | "höchstens"
 }
 
-pub fn is_conjunction(word: Word) -> Bool {
-  word.key is "und" | "oder" | "sowie" | "bzw" | "beziehungsweise" | "resp"
-}
-
-const after_conjunction: Set<Text> = set_of("aber auch eventuell evtl gegebenenfalls ggf ggfs")
-
-// Returns where a conjunction starts, if these words end in one. It may have several words, as
-// "und/oder" and "oder auch" do.
-pub fn find_conjunction(before: [Word]) -> Size? {
-  var start: Size? = none
-  for at in reverse max(before.size - reach, 0)..before.size {
-    word = before[at]
-    if is_conjunction(word) { start = at } else if not after_conjunction.has(word.key) { break }
-    if word.gap == :paragraph { break }
-  }
-
-  start
-}
-
 fn set_of(text: Str) -> Set<Text> { Set.of(text.words().map(word => "{word}")) }

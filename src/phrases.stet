@@ -1,6 +1,7 @@
 // Finds the words that belong to a noun, and every case and number that the phrase could have.
 // An extra reading only sends a phrase to review, but a missing one can spoil a sentence.
 import ./characters { is_all_capitals, is_capitalized }
+import ./conjunctions
 import ./cues
 import ./grammar { Inflection }
 import ./modifiers { Modifier }
@@ -125,7 +126,7 @@ fn find_start(all_words: [Word], noun_at: Size) -> Size {
     // A footnote's number ends a phrase, or it would be left in the middle of the new wording.
     is_adjacent = next.gap == :space and word.footnote.is_empty()
     if word.shield != :open or not (is_adjacent or is_listing) { break }
-    if cues.is_conjunction(next) and not can_list { break }
+    if conjunctions.joins(next) and not can_list { break }
     if modifiers.determiner(word.key) is not none {
       return if is_listing { start } else { at }
     }
@@ -138,7 +139,7 @@ fn find_start(all_words: [Word], noun_at: Size) -> Size {
     }
 
     is_filler = cues.is_numeral(word)
-      or (cues.is_conjunction(word) and is_before_adjective)
+      or (conjunctions.joins(word) and is_before_adjective)
       or (cues.is_degree_adverb(word) and at + 1 < noun_at)
     if not is_filler { break }
     if cues.is_degree_adverb(word) and start == at + 1 { start = at }
@@ -154,8 +155,7 @@ fn follows_twin(all_words: [Word], at: Size) -> Bool {
   if all_words[at].is_marked() { return false }
 
   var end = if cues.follows_preposition(all_words, at) { at - 1 } else { at }
-  if all_words[end].gap != :paragraph
-      and cues.find_conjunction(all_words[..end]) is some(conjunction) {
+  if all_words[end].gap != :paragraph and conjunctions.find(all_words[..end]) is some(conjunction) {
     end = conjunction
   } else if all_words[end].gap is not :other | :joined {
     return false
@@ -367,7 +367,7 @@ fn precedes_participle(all_words: [Word], at: Size) -> Bool {
 
 // In "Haus- und Zahnärzt*innen", the first word borrows its head from the noun.
 fn shares_its_head(before: [Word]) -> Bool {
-  end = cues.find_conjunction(before) else before.size
+  end = conjunctions.find(before) else before.size
   before[..end].last() is some(first) and first.key.ends_with("-")
 }
 
@@ -420,7 +420,7 @@ fn may_lack_modifiers(all_words: [Word], start: Size, at: Size) -> Bool {
 
 // This takes in any markup or number before the conjunction, as in "<b>Ärzt*in</b> oder".
 fn find_conjunction_with_asides(before: [Word]) -> Size? {
-  var start = try cues.find_conjunction(before)
+  var start = try conjunctions.find(before)
   while start > 0 and before[start].gap != :paragraph and cues.is_aside(before[start - 1]) {
     start -= 1
   }

@@ -5,6 +5,7 @@ import ./characters {
   Span, borders_heading, char_at, end_of_letters, is_all_capitals, is_capitalized, is_white,
   is_word_char, skip_while, soft_hyphen,
 }
+import ./conjunctions
 import ./footnotes
 import ./modifiers
 import ./shields { Shield }
@@ -290,12 +291,10 @@ fn may_hold_emphasis(mark: Str, plural: Str, after: Str) -> Bool {
     and is_word_char(c)
 }
 
-// These join two phrases, so the full stop after one never ends a sentence.
-const abbreviations = ["bzw", "resp", "ggf", "ggfs", "evtl"]
-
-// A gap with such a full stop is still no plain space, which a phrase could run across.
+// The full stop of "bzw." ends no sentence, but its gap is still no plain space, which a phrase
+// could run across.
 fn classify_after(previous: Word, gap: Str) -> Gap {
-  if not (gap.starts_with(".") and abbreviations.has(previous.key)) { return classify(gap) }
+  if not (gap.starts_with(".") and conjunctions.is_abbreviation(previous)) { return classify(gap) }
   rest = classify(gap[1..])
   if rest is :space | :joined { :other } else { rest }
 }
