@@ -1,5 +1,6 @@
 // What joins two nouns or articles. A conjunction may have several words, as "und/oder", "oder
 // auch" and "bzw. ggf." do, and its first word is always one that joins.
+import ./asides
 import ./words { Word, reach }
 
 // An adverb is only part of a conjunction after a word that joins.
@@ -32,6 +33,12 @@ pub fn find(before: [Word]) -> Size? {
   }
 
   start
+}
+
+// This takes in the asides before the conjunction, as in "<b>Ärzt*in</b> oder". They have no limit,
+// since a link's target may have any number of words.
+pub fn find_with_asides(before: [Word]) -> Size? {
+  asides.skip_back(before, try find(before), most: before.size)
 }
 
 test "a conjunction starts at its first word that joins" {

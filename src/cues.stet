@@ -39,11 +39,6 @@ pub fn starts_infinitive(clause: [Word]) -> Bool {
   previous.key == "zu" or (has_infix and not is_capitalized(last.text))
 }
 
-// Tests for markup, or for a number that may be a footnote's. It can stand anywhere in a sentence.
-pub fn is_aside(word: Word) -> Bool {
-  word.shield is :address | :markup or word.key.to_u64() is not none
-}
-
 // The last word of each of these doesn't govern what follows.
 const idioms = [
   "bis zu", "ab und zu", "nach wie vor", "nach und nach", "was für", "meinung nach", "ansicht nach",

@@ -10,7 +10,7 @@
 //   a closing quotation mark      dropped         dropped         skip_in_gap
 //   an ordinary word              dropped         in that word    skip_in_gap
 //   other punctuation             dropped         a word          skip_in_gap
-//   white space                   words or gap    a word          cues.is_aside
+//   white space                   words or gap    a word          asides.stet
 //
 // A form keeps its footnote, because the new wording has to go before it, and a phrase can't run
 // across it. One that's dropped is in no word and no gap, so the sentence is read without it. The

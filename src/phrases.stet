@@ -1,5 +1,6 @@
 // Finds the words that belong to a noun, and every case and number that the phrase could have.
 // An extra reading only sends a phrase to review, but a missing one can spoil a sentence.
+import ./asides { is_aside }
 import ./characters { is_all_capitals, is_capitalized }
 import ./conjunctions
 import ./cues
@@ -298,13 +299,8 @@ fn find_clause_start(all_words: [Word], at: Size) -> Size? {
     at > 0 and all_words[at].gap == :space and cues.can_precede_relative(all_words[at - 1])
   opener = if has_preposition { at - 1 } else { at }
   if cues.starts_infinitive(all_words[opener..]) { return none }
-  for i in reverse max(opener - reach, 0)..=opener {
-    if i < opener and not cues.is_aside(all_words[i]) { break }
-    if all_words[i].gap == :comma { return i }
-    if all_words[i].gap == :paragraph { break }
-  }
-
-  none
+  start = asides.skip_back(all_words, opener, most: reach)
+  start + try all_words[start..opener + 1].find_last_where(word => word.gap == :comma)
 }
 
 // "die Ärzt*in ist", "ein Land, in dem Ärzt*in ein Beruf ist". In the other cases, an article with
@@ -350,19 +346,17 @@ fn may_be_verb(all_words: [Word], start: Size, i: Size, noun_at: Size) -> Bool {
 
 // In "mit Bürger*innen betreffenden Fragen", the noun is the participle's object.
 fn precedes_participle(all_words: [Word], at: Size) -> Bool {
-  for i, next in all_words[at + 1..].first_items(reach) {
-    if not cues.is_aside(next) {
-      is_attached = next.gap == :space or (i > 0 and next.gap == :other)
-      return is_attached and not is_capitalized(next.text) and cues.is_present_participle(next)
-    }
+  next = asides.find_next(all_words, at, reach, word => is_aside(word)) else return false
+  (first, participle) = (all_words[at + 1], all_words[next])
 
-    // The punctuation in markup may not be the sentence's, as in "[Bürger*innen](a.html)".
-    if next.gap == :paragraph or (i == 0 and next.gap != :space and next.shield != :markup) {
-      break
-    }
+  // The punctuation in markup may not be the sentence's, as in "[Bürger*innen](a.html)".
+  is_attached = if next == at + 1 {
+    participle.gap == :space
+  } else {
+    (first.gap == :space or first.shield == :markup) and participle.gap is :space | :other
   }
 
-  false
+  is_attached and not is_capitalized(participle.text) and cues.is_present_participle(participle)
 }
 
 // In "Haus- und Zahnärzt*innen", the first word borrows its head from the noun.
@@ -401,7 +395,7 @@ fn may_lack_modifiers(all_words: [Word], start: Size, at: Size) -> Bool {
   }
 
   // "ein*e Ärzt*in oder Pfleger*in", "die stellv. Ärzt*in", "ein*e im Team geübte*r Ärzt*in"
-  conjunction = find_conjunction_with_asides(all_words[..start])
+  conjunction = conjunctions.find_with_asides(all_words[..start])
   if conjunction is some(end) and all_words[end].gap == :paragraph { return false }
   for back, word in all_words[..conjunction else start].last_items(reach).reversed() {
     // A conjunction counts as one word, however many it has.
@@ -418,28 +412,19 @@ fn may_lack_modifiers(all_words: [Word], start: Size, at: Size) -> Bool {
   false
 }
 
-// This takes in any markup or number before the conjunction, as in "<b>Ärzt*in</b> oder".
-fn find_conjunction_with_asides(before: [Word]) -> Size? {
-  var start = try conjunctions.find(before)
-  while start > 0 and before[start].gap != :paragraph and cues.is_aside(before[start - 1]) {
-    start -= 1
-  }
-
-  start
-}
-
 // Tests whether the word at `at` may be followed by a relative clause.
 fn precedes_relative_clause(all_words: [Word], at: Size) -> Bool {
-  for next in at + 1..min(at + reach, all_words.size) {
-    word = all_words[next]
-    if word.gap == :paragraph { break }
-    if modifier_of(word) is :definite | :like_dieser("welch")
-        or word.key.cut('*').0 is "dessen" | "deren" {
-      return find_clause_start(all_words, next) is some(start) and start > at
-    }
+  // A preposition may come first. A pronoun counts even if it's markup, which errs toward listing.
+  next = asides.find_next(all_words, at, reach - 1, word => {
+    (is_aside(word) or cues.can_precede_relative(word)) and not can_be_relative_pronoun(word)
+  }) else return false
 
-    if not (cues.is_aside(word) or cues.can_precede_relative(word)) { break }
-  }
+  can_be_relative_pronoun(all_words[next])
+    and find_clause_start(all_words, next) is some(start)
+    and start > at
+}
 
-  false
+fn can_be_relative_pronoun(word: Word) -> Bool {
+  modifier_of(word) is :definite | :like_dieser("welch")
+    or word.key.cut('*').0 is "dessen" | "deren"
 }
