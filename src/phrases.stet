@@ -128,7 +128,7 @@ fn find_start(all_words: [Word], noun_at: Size) -> Size {
     is_adjacent = next.gap == :space and word.footnote.is_empty()
     if word.shield != :open or not (is_adjacent or is_listing) { break }
     if conjunctions.joins(next) and not can_list { break }
-    if modifiers.determiner(word.key) is not none {
+    if is_determiner(word) {
       return if is_listing { start } else { at }
     }
 
@@ -259,9 +259,8 @@ fn may_be_unrelated(all_words: [Word], start: Size, at: Size, readings: [Reading
   first = all_words[start]
   after_preposition = cues.follows_preposition(all_words, start)
   opener = if after_preposition { start - 1 } else { start }
-  after_determiner = opener > 0
-    and all_words[opener].gap == :space
-    and modifiers.determiner(all_words[opener - 1].key) is not none
+  after_determiner =
+    opener > 0 and all_words[opener].gap == :space and is_determiner(all_words[opener - 1])
 
   is_plural = readings[0].inflection.number == :plural
   may_be_relative = modifier_of(first) is :definite | :like_dieser("welch")
@@ -312,7 +311,7 @@ fn may_be_relative_before_singular(before: [Word], article: Word, readings: [Rea
   not article.is_marked()
     or previous.key.starts_with("jemand")
     or previous.key.starts_with("niemand")
-    or (previous.is_marked() and modifiers.determiner(previous.key) is not none)
+    or (previous.is_marked() and is_determiner(previous))
     or modifiers.genders(previous.key)?.is_pronoun == true
 }
 
@@ -367,49 +366,82 @@ fn shares_its_head(before: [Word]) -> Bool {
 
 // Tests whether a singular may have an article or an adjective that wasn't found.
 fn may_lack_modifiers(all_words: [Word], start: Size, at: Size) -> Bool {
-  first = all_words[start]
-  if start < at and modifiers.determiner(first.key) is not none { return false }
-  if start == 0 or first.gap == :paragraph { return false }
-
-  previous = all_words[start - 1]
-  if cues.governed_cases(all_words[..start], first) is not none { return false }
-  if previous.key == "als" and first.gap == :space { return false }
+  if has_clear_start(all_words, start, at) { return false }
 
   // "die für Sie zuständige Ärzt*in"
-  if all_words[start..at].any(word => can_be_adjective(word) and not word.is_marked()) {
-    return true
-  }
+  all_words[start..at].any(word => can_be_adjective(word) and not word.is_marked())
+    or may_be_modifier_before(all_words[start - 1], all_words[start])
+    or may_have_earlier_article(all_words, start)
+}
 
+// Nothing more can belong to a phrase that has its determiner, starts a paragraph, or directly
+// follows a preposition or "als".
+fn has_clear_start(all_words: [Word], start: Size, at: Size) -> Bool {
+  first = all_words[start]
+  (start < at and is_determiner(first))
+    or start == 0
+    or first.gap == :paragraph
+    or cues.governed_cases(all_words[..start], first) is not none
+    or (all_words[start - 1].key == "als" and first.gap == :space)
+}
+
+// Tests whether the word right before a phrase's first may be a modifier that wasn't recognized.
+fn may_be_modifier_before(previous: Word, first: Word) -> Bool {
   // "befähigte Ärzt*in", "ein „guter“ Ärzt*in"
-  is_attached = first.gap is :space | :other
-  if is_attached and (cues.looks_like_adjective(previous) or previous.shield != :open) {
-    return true
-  }
+  may_be_adjective = first.gap is :space | :other
+    and (cues.looks_like_adjective(previous) or previous.shield != :open)
 
   // "Name d. Ärzt*in"
-  if previous.key == "d" { return true }
+  is_short_article = previous.key == "d"
 
   // "geehrte(r) Ärzt*in"
-  if previous.key is "e" | "m" | "n" | "r" | "s" and previous.gap is :comma | :joined {
-    return true
+  is_loose_ending = previous.key is "e" | "m" | "n" | "r" | "s" and previous.gap is :comma | :joined
+
+  may_be_adjective or is_short_article or is_loose_ending
+}
+
+fn may_have_earlier_article(all_words: [Word], start: Size) -> Bool {
+  first = all_words[start]
+
+  // An article can be shared across a conjunction, as in "ein*e Ärzt*in oder Pfleger*in".
+  if conjunctions.find_with_asides(all_words[..start]) is some(conjunction) {
+    earlier = words_within_reach(all_words, conjunction)
+    return may_lend_article(earlier.last_items(1), first) or has_spare_article(earlier)
   }
 
-  // "ein*e Ärzt*in oder Pfleger*in", "die stellv. Ärzt*in", "ein*e im Team geübte*r Ärzt*in"
-  conjunction = conjunctions.find_with_asides(all_words[..start])
-  if conjunction is some(end) and all_words[end].gap == :paragraph { return false }
-  for back, word in all_words[..conjunction else start].last_items(reach).reversed() {
-    // A conjunction counts as one word, however many it has.
-    is_near = back < (if conjunction is none { 2 } else { 1 })
-    if modifiers.determiner(word.key) is not none {
-      if is_near or word.is_marked() { return true }
-    } else if word.is_marked() and (is_capitalized(word.text) or not can_be_adjective(word)) {
-      return is_near and not first.starts_sentence()
-    }
+  // It can also be one unknown word away, as in "die stellv. Ärzt*in".
+  earlier = words_within_reach(all_words, start)
+  may_lend_article(earlier.last_items(2), first) or has_spare_article(earlier)
+}
 
-    if word.gap == :paragraph { break }
+// Tests these neighbors of a phrase for an article, or for a marked noun that may share its own.
+fn may_lend_article(neighbors: [Word], first: Word) -> Bool {
+  nearest =
+    neighbors.last_where(word => is_determiner(word) or may_be_marked_noun(word)) else return false
+  is_determiner(nearest) or not first.starts_sentence()
+}
+
+// Tests for a marked article that no marked noun has taken, as in "ein*e im Team geübte*r".
+fn has_spare_article(earlier: [Word]) -> Bool {
+  for word in reverse earlier {
+    if word.is_marked() and is_determiner(word) { return true }
+    if may_be_marked_noun(word) { break }
   }
 
   false
+}
+
+fn is_determiner(word: Word) -> Bool { modifiers.determiner(word.key) is not none }
+
+fn may_be_marked_noun(word: Word) -> Bool {
+  word.is_marked() and (is_capitalized(word.text) or not can_be_adjective(word))
+}
+
+// Returns the last few words before the one at `end`, in the same paragraph.
+fn words_within_reach(all_words: [Word], end: Size) -> [Word] {
+  var start = end
+  while start > max(end - reach, 0) and all_words[start].gap != :paragraph { start -= 1 }
+  all_words[start..end]
 }
 
 // Tests whether the word at `at` may be followed by a relative clause.
