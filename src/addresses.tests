@@ -1,20 +1,13 @@
 // Forms in what may be the name of a host or a file, or else prose with a space missing.
-import ./document { HouseRules, Rewritten }
+import ./helpers { markdown }
 import ./report
 import ./samples
 import ./styles { Style }
-import ./titles
-
-fn run(text: Str, style: Style) -> Rewritten {
-  protected = titles.parse(samples.title)
-  rules = HouseRules { words: samples.list(), titles: protected, style, escapes_stars: true }
-  document.rewrite(text, rules)
-}
 
 test "a form before a full stop with no space is left and listed" {
   text = "Wir danken den Lehrer*innen.und den Bürger*innen."
-  rewritten = run(text, :pair)
-  expect rewritten.text.utf8() == "Wir danken den Lehrer*innen.und den Bürgerinnen und Bürgern."
+  rewritten = markdown.run(text, :pair)
+  expect rewritten.text == "Wir danken den Lehrer*innen.und den Bürgerinnen und Bürgern."
   expect report.format("in", text, rewritten.notices).trim_end() == """
     in:1:12: den Lehrer*innen: this may be part of an address, or a space may be missing after it
       suggestion: den Lehrerinnen und Lehrern
@@ -22,16 +15,16 @@ test "a form before a full stop with no space is left and listed" {
 }
 
 test "so is one that starts a file's name" {
-  rewritten = run("Die Datei heißt Lehrer*innen.pdf und ist für Bürger*innen.", :colon)
-  expect rewritten.text.utf8() == "Die Datei heißt Lehrer*innen.pdf und ist für Bürger:innen."
-  expect rewritten.notices.map(notice => notice.doubt.name) == ["address"]
+  rewritten = markdown.run("Die Datei heißt Lehrer*innen.pdf und ist für Bürger*innen.", :colon)
+  expect rewritten.text == "Die Datei heißt Lehrer*innen.pdf und ist für Bürger:innen."
+  expect rewritten.doubts() == ["address"]
 }
 
 test "other addresses aren't listed, and nor is one that's in the house style" {
   text = "Siehe Lehrer:innen.pdf, `Lehrer*innen.pdf`, [hier](Lehrer*innen.pdf), "
     + "https://amt.example/Lehrer*innen.html und Lehrer*innen@amt.example."
-  rewritten = run(text, :colon)
-  expect rewritten.text.utf8() == text and rewritten.notices.is_empty()
+  rewritten = markdown.run(text, :colon)
+  expect rewritten.text == text and rewritten.notices.is_empty()
 }
 
 const listed_phrases = [
@@ -53,12 +46,12 @@ test "a name that begins with a listed noun is unchanged, and gets the usual sug
   phrase = each(listed_phrases).replace("*", each("*", "\\*", ":", "/", "/-"))
   style = each(Style.all)
   text = "{phrase}.{each(name_ends)}"
-  rewritten = run(text, style)
-  expect rewritten.text.utf8() == text
+  rewritten = markdown.run(text, style)
+  expect rewritten.text == text
   expect rewritten.notices.all(notice => notice.doubt.message.contains("address"))
 
-  spaced = run("{phrase}. So", style)
-  if spaced.notices.is_empty() and spaced.text.utf8() == "{phrase}. So" {
+  spaced = markdown.run("{phrase}. So", style)
+  if spaced.notices.is_empty() and spaced.text == "{phrase}. So" {
     expect rewritten.notices.is_empty()
     return
   }
@@ -68,7 +61,7 @@ test "a name that begins with a listed noun is unchanged, and gets the usual sug
     expect notice.phrase == usual.phrase and notice.suggestions == usual.suggestions
   } else {
     [suggestion] = notice.suggestions else panic("there's one wording")
-    expect spaced.text.utf8() == "{phrase.replace(notice.phrase, suggestion.text)}. So"
+    expect spaced.text == "{phrase.replace(notice.phrase, suggestion.text)}. So"
   }
 }
 
@@ -99,19 +92,19 @@ const other_addresses = [
 
 test "any other address is unchanged and unlisted, and its star is like one in code" {
   text = "„Ärzt*in“ {each(other_addresses).replace("*", each("*", "\\*", ":"))}"
-  rewritten = run(text, each(Style.all))
-  expect rewritten.text.utf8() == text and rewritten.notices.is_empty()
+  rewritten = markdown.run(text, each(Style.all))
+  expect rewritten.text == text and rewritten.notices.is_empty()
 }
 
 test "a title isn't listed for a missing space after it" {
   text = "{samples.title}.und".replace(" über", each(" über", "[^a] über"))
-  rewritten = run(text, each(Style.all))
-  expect rewritten.text.utf8() == text and rewritten.notices.is_empty()
+  rewritten = markdown.run(text, each(Style.all))
+  expect rewritten.text == text and rewritten.notices.is_empty()
 }
 
 test "a file's name isn't changed if its extension is in capitals, or has a digit" {
   text = "für Lehrer*innen.{each("PDF", "m4a")}"
-  expect run(text, :pair).text.utf8() == text
+  expect markdown.run(text, :pair).text == text
 }
 
 test "that holds for the usual kinds of file, wherever the name has its form" {
@@ -119,8 +112,8 @@ test "that holds for the usual kinds of file, wherever the name has its form" {
   name = each("Lehrer*innen", "Liste_Lehrer*innen", "listen/Lehrer*innen-2027")
   file = "{name}.{each(extension, extension.upper_ascii())}"
   text = each("für @", "für @.", "(@), so", "für *@*!").replace("@", file)
-  rewritten = run(text, each(Style.all))
-  expect rewritten.text.utf8() == text
+  rewritten = markdown.run(text, each(Style.all))
+  expect rewritten.text == text
   expect rewritten.notices.size == if name == "Lehrer*innen" { 1 } else { 0 }
 }
 
@@ -128,23 +121,23 @@ test "that holds for the usual kinds of file, wherever the name has its form" {
 test "a sentence, a footnote or an abbreviation after the full stop is no extension" {
   text = each("@.Und", "@.12", "@.12Die", "@.EU-Recht", "@.AUSSERDEM", "z.B.IT-@", "Nr.3a/@")
     .replace("@", "Lehrer*innen")
-  rewritten = run(text, :colon)
-  expect rewritten.text.utf8() == text.replace("*", ":") and rewritten.notices.is_empty()
+  rewritten = markdown.run(text, :colon)
+  expect rewritten.text == text.replace("*", ":") and rewritten.notices.is_empty()
 }
 
 test "a bracket, an apostrophe or a dash doesn't end an address" {
   address = "https://amt.example/{each("suche?filter[q]=", "Girls'Day/", "Hilfe–")}Kolleg*innen"
-  rewritten = run("Siehe {address} für Lehrer*innen. [Hilfe für Lehrer*innen]({address})", :mixed)
-  expect rewritten.text.utf8()
-    == "Siehe {address} für Lehrkräfte. [Hilfe für Lehrkräfte]({address})"
+  rewritten =
+    markdown.run("Siehe {address} für Lehrer*innen. [Hilfe für Lehrer*innen]({address})", :mixed)
+  expect rewritten.text == "Siehe {address} für Lehrkräfte. [Hilfe für Lehrkräfte]({address})"
   expect rewritten.notices.is_empty()
 }
 
 test "a file's name with a number in brackets is left and listed" {
   text = "Öffnen Sie Kolleg:innen[1].pdf jetzt."
-  rewritten = run(text, :pair)
-  expect rewritten.text.utf8() == text
-  expect rewritten.notices == run(text.replace("[1]", ""), :pair).notices
+  rewritten = markdown.run(text, :pair)
+  expect rewritten.text == text
+  expect rewritten.notices == markdown.run(text.replace("[1]", ""), :pair).notices
 }
 
 // Each may stand within an address, and also ends a word in prose.
@@ -167,16 +160,16 @@ test "that holds for each of them in each kind of address, and the prose around 
   // To Markdown, a link's text starts at the last bracket that's still open, and that text is
   // prose.
   if kept.starts_with("[") and address.count("[") > address.count("]") { return }
-  rewritten = run("Ärzt/in {kept} Ärzt/in", :colon)
-  expect rewritten.text.utf8() == "Ärzt:in {kept} Ärzt:in" and rewritten.notices.is_empty()
+  rewritten = markdown.run("Ärzt/in {kept} Ärzt/in", :colon)
+  expect rewritten.text == "Ärzt:in {kept} Ärzt:in" and rewritten.notices.is_empty()
 }
 
 test "a name that begins with a listed noun and one of them is listed as with a full stop" {
   text = "für Lehrer*innen{each("[1]", "[1][2]", "[neu]", "–2027", "'s", "[^1]")}.pdf"
   style = each(Style.all)
-  rewritten = run(text, style)
-  expect rewritten.text.utf8() == text
-  expect rewritten.notices == run("für Lehrer*innen.pdf", style).notices
+  rewritten = markdown.run(text, style)
+  expect rewritten.text == text
+  expect rewritten.notices == markdown.run("für Lehrer*innen.pdf", style).notices
 }
 
 // Running on to the next space would pass the tests above.
@@ -199,6 +192,6 @@ test "a link's text is still rewritten next to an address, and so is prose with 
     "https://amt.example – @",
     "|amt.example|–|@|",
   )
-  rewritten = run(text.replace("@", "Ärzt*innen"), :colon)
-  expect rewritten.text.utf8() == text.replace("@", "Ärzt:innen") and rewritten.notices.is_empty()
+  rewritten = markdown.run(text.replace("@", "Ärzt*innen"), :colon)
+  expect rewritten.text == text.replace("@", "Ärzt:innen") and rewritten.notices.is_empty()
 }

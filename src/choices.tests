@@ -1,13 +1,9 @@
+import ./helpers { Setup, decoded, markdown, plain }
 import ./samples
 import ./styles { Style }
-import ./titles
-
-fn rules_for(style: Style, escapes_stars: Bool = true) -> HouseRules {
-  HouseRules { words: samples.list(), titles: titles.parse(samples.title), style, escapes_stars }
-}
 
 fn ask(text: Str, style: Style) -> Text {
-  sheets.format(style, review(text, rules_for(style), []).questions)
+  sheets.format(style, review(text, markdown.rules(style), []).questions)
 }
 
 test "each listed phrase gets an entry, with a box for each suggestion" {
@@ -57,7 +53,7 @@ const untouchable: List<Text> = [
 ]
 
 test "a phrase that may be protected has only the box keep" {
-  [question] = review(each(untouchable), rules_for(each(Style.all)), []).questions else {
+  [question] = review(each(untouchable), markdown.rules(each(Style.all)), []).questions else {
     panic("one phrase is listed")
   }
 
@@ -66,7 +62,7 @@ test "a phrase that may be protected has only the box keep" {
 
 // Returns, for each entry, whether it has a box for any suggestion.
 fn offers(text: Str) -> List<Bool> {
-  rules = rules_for(:pair, escapes_stars: each(true, false))
+  rules = each(markdown, plain).rules(:pair)
   review(text, rules, []).questions.map(question => not question.suggestions.is_empty())
 }
 
@@ -137,8 +133,8 @@ test "two unusual marks may be the ends of one emphasis" {
 data Outcome { text: Text, listed: List<Text> = [], unused: List<Reason> = [] }
 
 // Ticks a wording in each entry of a fresh sheet, in order. An empty one stands for no tick.
-fn choose(text: Str, wordings: [Str], style: Style = :pair, escapes_stars: Bool = true) -> Outcome {
-  rules = rules_for(style, escapes_stars)
+fn choose(text: Str, wordings: [Str], style: Style = :pair, setup: Setup = markdown) -> Outcome {
+  rules = setup.rules(style)
   questions = review(text, rules, []).questions
   expect questions.size == wordings.size
 
@@ -149,7 +145,7 @@ fn choose(text: Str, wordings: [Str], style: Style = :pair, escapes_stars: Bool 
 
   reviewed = review(text, rules, entries)
   Outcome {
-    text: reviewed.rewritten.text.utf8() else panic("the output is UTF-8"),
+    text: decoded(reviewed.rewritten).text,
     listed: reviewed.rewritten.notices.map(notice => notice.phrase),
     unused: reviewed.unused.map(tick => tick.reason),
   }
@@ -166,8 +162,7 @@ test "a ticked suggestion keeps emphasis, line breaks and footnote numbers" {
 test "its stars get their backslash in Markdown, however the sheet has them" {
   wording = each("den*die Ärzt*in", "den\\*die Ärzt\\*in", "den\\*die Ärzt*in")
   expect choose("ist die *Ärzt:in*", [wording], :star).text == "ist den\\*die *Ärzt\\*in*"
-  expect choose("ist die *Ärzt:in*", [wording], :star, escapes_stars: false).text
-    == "ist den*die *Ärzt*in*"
+  expect choose("ist die *Ärzt:in*", [wording], :star, setup: plain).text == "ist den*die *Ärzt*in*"
 }
 
 test "keep leaves the spelling, apart from a backslash for each bare star" {
@@ -178,16 +173,16 @@ test "keep leaves the spelling, apart from a backslash for each bare star" {
     ("Bu\u{308}rger/-innen", "Bu\u{308}rger/-innen"),
   )
 
-  keeps = review(phrase, rules_for(:pair), []).questions.map(_ => sheets.keep)
+  keeps = review(phrase, markdown.rules(:pair), []).questions.map(_ => sheets.keep)
   expect choose(phrase, keeps) == Outcome { text: kept }
-  expect choose(phrase, keeps, escapes_stars: false) == Outcome { text: phrase }
+  expect choose(phrase, keeps, setup: plain) == Outcome { text: phrase }
 }
 
 test "a phrase with only the box keep stays byte for byte, whatever is ticked" {
   text = each(untouchable + entangled)
   expect choose(text, ["keep"]) == Outcome { text }
 
-  [notice] = document.rewrite(text, rules_for(:pair)).notices else panic("one phrase is listed")
+  [notice] = markdown.run(text, :pair).notices else panic("one phrase is listed")
   expect choose(text, [each(notice.suggestions[0].text, "Kinder")])
     == Outcome { text, listed: [notice.phrase], unused: [:must_stay] }
 }
@@ -211,7 +206,7 @@ test "an own wording replaces what's between the braces" {
 test "its stars get one backslash in Markdown, and none in plain text" {
   wording = each("Mitschüler*innen*", "Mitschüler\\*innen\\*")
   expect choose("*Lehrer:innen*", [wording]).text == "*Mitschüler\\*innen\\**"
-  expect choose("Lehrer:innen", [wording], escapes_stars: false).text == "Mitschüler*innen*"
+  expect choose("Lehrer:innen", [wording], setup: plain).text == "Mitschüler*innen*"
 }
 
 test "it's unused if markup or a footnote's number stands between the words" {

@@ -1,18 +1,7 @@
 // Tries the rules about headings on generated texts, from the outside.
 import sim
-import ./document { HouseRules }
-import ./report { Notice }
-import ./samples
+import ./helpers { Output, markdown }
 import ./styles { Style }
-import ./titles
-
-// Returns the output, and the notices without their positions.
-fn run(text: Str, style: Style) -> (Text, List<Notice>) {
-  rules = HouseRules { words: samples.list(), titles: titles.parse(""), style, escapes_stars: true }
-  rewritten = document.rewrite(text, rules)
-  output = rewritten.text.into_text() else panic("the output is UTF-8")
-  (output, rewritten.notices.map(notice => Notice { ..notice, at: 0 }))
-}
 
 // Each piece can affect its neighbors, or be affected by them. None is a quotation mark, since a
 // quotation may run on from a heading.
@@ -41,15 +30,16 @@ fn line(pieces: [Piece]) -> Text { pieces.map(piece => piece.text).join(" ") }
 
 // `top` is the text as far as the start or the end of a heading's line.
 fn expect_independent(top: Str, newline: Str, below: Str, style: Style) {
-  (top_output, top_notices) = run(top, style)
-  (output, notices) = run("{top}{below}", style)
+  alone = markdown.run(top, style).without_positions()
+  both = markdown.run("{top}{below}", style).without_positions()
 
   // The top is worded and listed as it is with nothing under it.
-  expect output.starts_with(top_output) and notices.first_items(top_notices.size) == top_notices
+  expect both.text.starts_with(alone.text)
+    and both.notices.first_items(alone.notices.size) == alone.notices
 
   // A blank line makes no difference to the rest.
-  expect run("{top}{newline}{below}", style)
-    == ("{top_output}{newline}{output[top_output.size..]}", notices)
+  expect markdown.run("{top}{newline}{below}", style).without_positions()
+    == Output { text: "{alone.text}{newline}{both.text[alone.text.size..]}", notices: both.notices }
 }
 
 test "a heading and the text under it are worded as if a blank line were between them" (

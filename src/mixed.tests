@@ -1,8 +1,5 @@
 // Compares the mixed style with the neutral and the pair style, for each kind of term.
-import ./document { HouseRules, Rewritten }
-import ./styles { Style }
-import ./titles
-import ./word_list
+import ./helpers { Setup }
 
 // When the neutral style lacks a term. This is written by hand, and not read from the line.
 type Lack = nowhere | everywhere | in_singular | in_compounds
@@ -44,12 +41,8 @@ const sentences = [
   "„für @",
 ]
 
-fn run(text: Str, masculine: Masculine, term: Term, style: Style) -> Rewritten {
-  words = word_list.parse("{masculine.columns} {term.columns}") catch _ {
-    panic("the list is valid")
-  }
-
-  document.rewrite(text, HouseRules { words, titles: titles.parse(""), style, escapes_stars: true })
+fn with_line(masculine: Masculine, term: Term) -> Setup {
+  Setup { words: "{masculine.columns} {term.columns}" }
 }
 
 test "a phrase is worded or listed as in the pair style if it lacks a term, and else as in the neutral" {
@@ -62,14 +55,14 @@ test "a phrase is worded or listed as in the pair style if it lacks a term, and 
     :in_compounds => shape.is_compound
   }
 
-  expect run(text, masculine, term, :mixed)
-    == run(text, masculine, term, if is_lacking { :pair } else { :neutral })
+  setup = with_line(masculine, term)
+  expect setup.run(text, :mixed) == setup.run(text, if is_lacking { :pair } else { :neutral })
 }
 
 test "a compound with an open number is listed for its term, if that's only suggested" {
   (term, doubt) =
     each((Term.participle, "awkward_compound"), (Term.compound_participle, "open_number"))
-  notices = run("für Werkstudent*in(nen)", :student, term, :mixed).notices
+  notices = with_line(:student, term).run("für Werkstudent*in(nen)", :mixed).notices
   expect notices.map(notice => notice.doubt.name) == [doubt]
   expect notices[0].suggestions.map(suggestion => suggestion.text)
     == ["Werkstudentin oder Werkstudenten", "Werkstudierende"]

@@ -1,29 +1,16 @@
 // Looks for a missing reading, which the claims on `decide` can't notice. All the right wordings
 // here are written by hand.
-import ./document { HouseRules, Rewritten }
 import ./grammar { Case }
+import ./helpers { Setup, plain }
 import ./samples
 import ./styles { Style }
-import ./titles
-import ./word_list
 
 type Outcome = rewritten | suggested | wrong(Text)
 
-fn run(text: Str, style: Style) -> Rewritten {
-  rules = HouseRules {
-    words: samples.list(),
-    titles: titles.parse(""),
-    style,
-    escapes_stars: false,
-  }
-
-  document.rewrite(text, rules)
-}
-
 // `right` is the text with one phrase reworded.
 fn outcome(text: Str, style: Style, right: Str) -> Outcome {
-  rewritten = run(text, style)
-  output = rewritten.text.into_text() else panic("the output is UTF-8")
+  rewritten = plain.run(text, style)
+  output = rewritten.text
   if output == right and rewritten.notices.is_empty() { return :rewritten }
   if output != text { return :wrong(output) }
 
@@ -300,8 +287,8 @@ expect outcome("für 1 Ärzt*in", :pair, "für 1 Ärztin oder 1 Arzt") == :rewri
 fn expect_only_symbol(text: Str) {
   expect outcome(text, :colon, text.replace("r*in", "r:in")) == :rewritten
 
-  rewritten = run(text, each(Style.pair, Style.neutral))
-  expect rewritten.text == text.bytes and rewritten.notices.size == 1
+  rewritten = plain.run(text, each(Style.pair, Style.neutral))
+  expect rewritten.text == text and rewritten.notices.size == 1
 }
 
 test "a noun isn't reworded if both genders are written out before it, with no mark" {
@@ -342,7 +329,7 @@ test "a noun whose article is out of reach is offered in every form that it can 
     ("jeweils {adjective}", "{adjective} {masculine}"),
   )
 
-  notices = run("{article} {between} {noun}", :pair).notices
+  notices = plain.run("{article} {between} {noun}", :pair).notices
   expect notices[notices.size - 1].suggestions.any(
     suggestion => suggestion.text.ends_with(" oder {right}")
   )
@@ -388,19 +375,18 @@ test "a pair only starts a compound with a plural that can" {
     ("Ingenieur", "Ingenieur"),
     ("Chef", "Chef"),
   )
-  list = word_list.parse("""
+  words = """
     {samples.word_list_text}
     Anwalt, Anwalts, Anwälte | Anwältin
     Freund, Freundes, Freunde | Freundin
     Ingenieur, Ingenieurs, Ingenieure | Ingenieurin
     Chef, Chefs, Chefs | Chefin
-    """)
+    """
 
   text = "{stem}*innenbüro"
-  rules = HouseRules { words: list, titles: titles.parse(""), style: :pair, escapes_stars: false }
-  rewritten = document.rewrite(text, rules)
+  rewritten = Setup { ..plain, words }.run(text, :pair)
   expect rewritten.text
-    == (if rewritten.notices.is_empty() { "{stem}innen- und {right}büro" } else { text }).bytes
+    == if rewritten.notices.is_empty() { "{stem}innen- und {right}büro" } else { text }
 }
 
 // Each is a whole masculine with no case ending, the feminine's stem, and what follows the mark.
@@ -433,21 +419,18 @@ test "a mark after the whole masculine is worded and listed as one after the ste
     "den*die",
   )
   style = each(Style.all)
-  (whole, usual) =
-    (run("{before} {masculine}/{ending}", style), run("{before} {stem}/{ending}", style))
+  (whole, usual) = (
+    plain.run("{before} {masculine}/{ending}", style),
+    plain.run("{before} {stem}/{ending}", style),
+  )
 
   // The author's spelling stays beside a symbol, and in a phrase that's left.
   mark = style.symbol else "/"
   (typed, short) = ("{masculine}{mark}", "{stem}{mark}")
-  expect whole.text.utf8_lossy().replace("{masculine}/", "{stem}/").replace(typed, short)
-    == usual.text.utf8_lossy()
-  if style.symbol is not none { expect whole.text.utf8_lossy().contains(masculine) }
-  expect whole.notices.map(notice => notice.doubt) == usual.notices.map(notice => notice.doubt)
-  expect suggestions(whole).map(text => text.replace(typed, short)) == suggestions(usual)
-}
-
-fn suggestions(rewritten: Rewritten) -> List<Text> {
-  rewritten.notices.flat_map(notice => notice.suggestions.map(suggestion => suggestion.text))
+  expect whole.text.replace("{masculine}/", "{stem}/").replace(typed, short) == usual.text
+  if style.symbol is not none { expect whole.text.contains(masculine) }
+  expect whole.doubts() == usual.doubts()
+  expect whole.suggestions().map(text => text.replace(typed, short)) == usual.suggestions()
 }
 
 test "a case ending before the mark still settles the case" {
@@ -489,16 +472,17 @@ test "whatever joins two nouns, articles or parts of a compound, they're read as
     "für Ärzt*innen @\n\nHalter*in",
   )
   (joint, style) = (each(conjunctions), each(Style.pair, Style.mixed, Style.colon))
-  (joined, usual) = (run(frame.replace("@", joint), style), run(frame.replace("@", "ODER"), style))
-  expect joined.text.utf8_lossy() == usual.text.utf8_lossy().replace("ODER", joint)
-  expect joined.notices.map(notice => notice.doubt) == usual.notices.map(notice => notice.doubt)
-  expect suggestions(joined) == suggestions(usual)
+  (joined, usual) =
+    (plain.run(frame.replace("@", joint), style), plain.run(frame.replace("@", "ODER"), style))
+  expect joined.text == usual.text.replace("ODER", joint)
+  expect joined.doubts() == usual.doubts()
+  expect joined.suggestions() == usual.suggestions()
 }
 
 test "markup or a number before the conjunction doesn't hide the first noun" {
   first = each("<b>Ärzt*in</b>", "[Ärzt*in](a.html)", "Ärzt*in [1]")
   text = "eine*n {first} {each("oder", "bzw.")} Lehrer*in"
-  expect run(text, :mixed).text.utf8_lossy().ends_with(" Lehrer*in")
+  expect plain.run(text, :mixed).text.ends_with(" Lehrer*in")
 }
 
 test "after \"an die\" or \"um die\" and a number, a plural is offered in every case" {
@@ -509,9 +493,9 @@ test "after \"an die\" or \"um die\" and a number, a plural is offered in every 
     ("Student*innen", Style.neutral, ["Studierende", "Studierenden"]),
   )
 
-  rewritten = run("{text}{noun}", style)
-  expect rewritten.text == "{text}{noun}".bytes
-  expect forms.all(form => suggestions(rewritten).any(wording => wording.ends_with(form)))
+  rewritten = plain.run("{text}{noun}", style)
+  expect rewritten.text == "{text}{noun}"
+  expect forms.all(form => rewritten.suggestions().any(wording => wording.ends_with(form)))
 }
 
 test "any other \"die\" still settles it" {

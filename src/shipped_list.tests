@@ -1,21 +1,15 @@
 // Tries the word list that comes with the command.
-import ./document { HouseRules, Rewritten }
-import ./styles { Style }
-import ./titles
-import ./word_list { WordList }
+import ./helpers { Setup }
 
 const list_file: [u8] = embed "../lists/words.txt"
+const shipped = Setup { words: list_file.utf8_lossy(), escapes_stars: false }
 
-fn run(text: Str, style: Style) -> Rewritten {
-  list = word_list.parse(list_file.utf8_lossy()) catch _ { panic("the list is valid") }
-  rules = HouseRules { words: list, titles: titles.parse(""), style, escapes_stars: false }
-  document.rewrite(text, rules)
-}
+expect shipped.rules(:pair).words.find("bürger") is not none
 
 test "a neutral term isn't written where it means something else" {
   text = "den {each("Volksvertreter", "Handelsvertreter", "Zugbegleiter", "Rechtspfleger")}*innen"
-  rewritten = run(text, :neutral)
-  expect rewritten.text.utf8() == text and rewritten.notices.size == 1
+  rewritten = shipped.run(text, :neutral)
+  expect rewritten.text == text and rewritten.notices.size == 1
 }
 
 // These are the only words with Leiter, Pfleger or Vertreter that get a neutral term unasked.
@@ -33,26 +27,26 @@ table Approved     | noun: Str          | singular: Str        | dative_plural: 
 
 test "an approved word is rewritten" {
   word = each(Approved.all)
-  rewritten = run("des*der {word.noun}*in, mit {word.noun}*innen", :neutral)
-  expect rewritten.text.utf8() == "der {word.singular}, mit {word.dative_plural}"
+  rewritten = shipped.run("des*der {word.noun}*in, mit {word.noun}*innen", :neutral)
+  expect rewritten.text == "der {word.singular}, mit {word.dative_plural}"
 }
 
 test "any compound of one is only suggested, though it's rewritten in the other styles" {
   word = each(Approved.all)
   frame = each("Ober_", "Tier_", "IT-@", "@konferenz", "@-Treffen")
   text = "mit {fill(frame, "{word.noun}*innen")}"
-  neutral = run(text, :neutral)
-  expect neutral.text.utf8() == text
-  expect neutral.notices.map(notice => notice.doubt.name) == ["awkward_compound"]
+  neutral = shipped.run(text, :neutral)
+  expect neutral.text == text
+  expect neutral.doubts() == ["awkward_compound"]
 
-  expect run(text, :colon).text.utf8() == text.replace("*", ":")
+  expect shipped.run(text, :colon).text == text.replace("*", ":")
   paired = if frame.starts_with("@") {
     "{word.noun}innen- und {fill(frame, word.noun)}"
   } else {
     "{fill(frame, word.noun)}innen und {fill(frame, word.noun)}n"
   }
 
-  expect run(text, :pair).text.utf8() == "mit {paired}"
+  expect shipped.run(text, :pair).text == "mit {paired}"
 }
 
 // An @ keeps the noun's capital, and an _ doesn't.

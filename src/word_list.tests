@@ -43,7 +43,3 @@ test "a mistake is refused with its line" {
 test "no text makes the parser panic" (text: Text) {
   _ = parse(text) catch _ { return }
 }
-
-const shipped: [u8] = embed "../lists/words.txt"
-
-expect parse(shipped.utf8_lossy()).find("bürger") is not none
