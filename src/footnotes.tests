@@ -1,9 +1,7 @@
 // Footnote numbers, which text that's pasted from a word processor has as plain digits.
-import ./document { HouseRules, Rewritten }
-import ./report { Notice }
+import ./helpers { Setup, expect_same_as_with_no_footnote, markdown }
 import ./samples
 import ./styles { Style }
-import ./titles
 
 const title_list = """
   Gesetz über die Beteiligung der Bürger*innen
@@ -15,28 +13,19 @@ const title_list = """
   Landes-Ärzt*innenordnung
   """
 
-fn run(text: Str, style: Style) -> Rewritten {
-  protected = titles.parse(title_list)
-  rules = HouseRules { words: samples.list(), titles: protected, style, escapes_stars: true }
-  document.rewrite(text, rules)
-}
-
-// Checks that nothing is listed, and returns the output.
-fn output(text: Str, style: Style) -> Text {
-  rewritten = run(text, style)
-  expect rewritten.notices.is_empty()
-  rewritten.text.utf8_lossy()
-}
+const with_titles = Setup { titles: title_list }
 
 test "a title with a footnote's number is protected" {
-  expect output("Das Gesetz über die Beteiligung der Bürger*innen1 gilt für Lehrer*innen2.", :colon)
-    == "Das Gesetz über die Beteiligung der Bürger*innen1 gilt für Lehrer:innen2."
+  expect with_titles.settled(
+    "Das Gesetz über die Beteiligung der Bürger*innen1 gilt für Lehrer*innen2.",
+    :colon,
+  ) == "Das Gesetz über die Beteiligung der Bürger*innen1 gilt für Lehrer:innen2."
 
   text = each(
     "Nach dem Gesetz12 über die Beteiligung der Bürger*innen gilt die Lehrer/-innenbildungsverordnung3 weiter.",
     "Das Programm Student*innen2030 läuft.",
   )
-  expect output(text, :colon) == text
+  expect with_titles.settled(text, :colon) == text
 }
 
 test "that holds for a number after any of its words, or after all of them" {
@@ -58,12 +47,12 @@ test "that holds for a number after any of its words, or after all of them" {
   rest = title.bytes[end..]
   if not (rest.is_empty() or rest.starts_with(" ") or rest.starts_with("-Ä")) { return }
   kept = each("{title[..end]}{number}{title[end..]}", "{title.replace(" ", "{number} ")}{number}")
-  expect run("{kept} für Kolleg*innen", :colon).text.utf8() == "{kept} für Kolleg:innen"
+  expect with_titles.run("{kept} für Kolleg*innen", :colon).text == "{kept} für Kolleg:innen"
 }
 
 test "a declined title may have one too" {
   kept = "des Gesetzes1 über das2 Beteiligung den3 Bürger/innen4"
-  expect output(kept, each(Style.all)) == kept
+  expect with_titles.settled(kept, each(Style.all)) == kept
 }
 
 // Ignoring all digits would pass the tests above.
@@ -78,16 +67,16 @@ test "a title's own digits have to be there" {
     "G9 der*die Lehrer*in",
     "1 geht um Lehrer*in(nen)",
   )
-  expect output(text, :colon) == text.replace("*", ":")
+  expect with_titles.settled(text, :colon) == text.replace("*", ":")
 }
 
 test "a footnote's number comes after the whole new wording" {
-  expect output(
+  expect markdown.settled(
     "Wir reden mit dem*der Lehrer*in1 und den Bürger*innen12. Das Bürger*innenbüro3 ist zu.",
     :pair,
   )
     == "Wir reden mit der Lehrerin oder dem Lehrer1 und den Bürgerinnen und Bürgern12. Das Bürgerinnen- und Bürgerbüro3 ist zu."
-  expect output(
+  expect markdown.settled(
     "Wir reden mit dem:der Lehrer:in1 und mit Lehrer:innen2. Viele Student:innen3 kamen.",
     :neutral,
   ) == "Wir reden mit der Lehrkraft1 und mit Lehrkräften2. Viele Studierende3 kamen."
@@ -95,9 +84,7 @@ test "a footnote's number comes after the whole new wording" {
 
 test "it doesn't settle an open case" {
   text = "Bürger*innen1 können klagen."
-  rewritten = run(text, :pair)
-  expect rewritten.text == text.bytes
-  expect report.format("in", text, rewritten.notices).trim_end() == """
+  expect markdown.listed(text, :pair) == """
     in:1:1: Bürger*innen: the case can't be settled
       nominative or accusative plural: Bürgerinnen und Bürger
       dative plural: Bürgerinnen und Bürgern
@@ -142,33 +129,19 @@ const sequels = [
   "\" und Ärzt*in^",
 ]
 
-// Leaves out where each phrase is, since a number moves what comes after it.
-fn entries(rewritten: Rewritten) -> List<Notice> {
-  rewritten.notices.map(notice => Notice { ..notice, at: 0 })
-}
-
-fn expect_same_as_with_no_number(text: Str, number: Str, style: Style) {
-  plain = run(text.replace("^", ""), style)
-  numbered = run(text.replace("^", number), style)
-  expect entries(numbered) == entries(plain)
-
-  // What follows each number is the same, so it's still at the end of its phrase.
-  parts = numbered.text.utf8_lossy().split_text(number).map(part => "{part}")
-  expect parts.join("") == plain.text.utf8_lossy() and parts.size == text.count("^") + 1
-  for i, typed in text.split('^').list() {
-    if i > 0 { expect parts[i].first_chars(2) == typed.first_chars(2) }
-  }
-}
-
 test "a text is worded and listed as it is with no numbers, and keeps each in its place" {
   text = "{each(numbered_phrases)}{each(sequels)}"
   style = each(Style.pair, Style.neutral, Style.star)
-  expect_same_as_with_no_number(text, each("1", "2030", "¹²", "1,2", "[^1]", "<sup>1</sup>"), style)
+  expect_same_as_with_no_footnote(
+    text,
+    each("1", "2030", "¹²", "1,2", "[^1]", "<sup>1</sup>"),
+    style,
+  )
 }
 
 test "that holds however the number is typed" {
   text = "{each("mit Bürger*innen^", "mit dem*der **Lehrer*in**^")}{each(sequels)}"
-  expect_same_as_with_no_number(text, each(samples.footnotes), each(Style.pair, Style.neutral))
+  expect_same_as_with_no_footnote(text, each(samples.footnotes), each(Style.pair, Style.neutral))
 }
 
 test "and if it follows an ordinary word, punctuation or emphasis" {
@@ -182,48 +155,48 @@ test "and if it follows an ordinary word, punctuation or emphasis" {
     "ein Antrag,^ den Lehrer*innen stellen",
     "für eine*n Ärzt*in^ oder Lehrer*in",
   )
-  expect_same_as_with_no_number(text, each(samples.footnotes), each(Style.pair, Style.neutral))
+  expect_same_as_with_no_footnote(text, each(samples.footnotes), each(Style.pair, Style.neutral))
 }
 
 test "nor does any other markup, or a number after a space, hide a participle" {
   noun = each("[@](a.html)", "[@][a]", "@</b>", "@<br>", "@ [1]", "@ [1, 2]", "@ [^a]", "@ 1")
   text = "mit {noun.replace("@", "Lehrer*innen")} betreffenden Fragen"
-  expect run(text, :pair).notices.map(notice => notice.doubt.name) == ["open_case"]
+  expect markdown.run(text, :pair).doubts() == ["open_case"]
 
   apart = "mit {noun}{each(",", ".", "\n\n")} betreffende Fragen"
-  expect output(apart.replace("@", "Lehrer*innen"), :neutral) == apart.replace("@", "Lehrkräften")
+  expect markdown.settled(apart.replace("@", "Lehrer*innen"), :neutral)
+    == apart.replace("@", "Lehrkräften")
 }
 
 // Passing over all that's raised or in brackets would pass the tests above.
 test "a form within what looks like a footnote is still rewritten" {
   text = each("a<sup>1 für @</sup>", "a[1, @]", "a[1](für @)", "a<a href=b>1 @</a>", "a[^ [@]")
-  expect output(text.replace("@", "Ärzt/innen"), :colon) == text.replace("@", "Ärzt:innen")
+  expect markdown.settled(text.replace("@", "Ärzt/innen"), :colon)
+    == text.replace("@", "Ärzt:innen")
 }
 
 test "a phrase isn't reworded if that would leave a number in the middle of it" {
   text = "{each("Jede*r", "Ein*e neue*r")}{each("1", "¹", "[^1]", "<sup>1</sup>")} Lehrer*in"
-  rewritten = run(text, each(Style.pair, Style.neutral))
-  expect rewritten.text == text.bytes and rewritten.notices.size >= 2
+  rewritten = markdown.run(text, each(Style.pair, Style.neutral))
+  expect rewritten.text == text and rewritten.notices.size >= 2
 }
 
 test "digits within a compound belong to it" {
-  expect output("Das Bürger*innen2go-Team der Covid19-Ärzt*innen, Ärzt*innen-2030", :pair)
+  expect markdown.settled("Das Bürger*innen2go-Team der Covid19-Ärzt*innen, Ärzt*innen-2030", :pair)
     == "Das Bürgerinnen- und Bürger2go-Team der Covid19-Ärztinnen und Covid19-Ärzte, Ärztinnen- und Ärzte-2030"
 }
 
 test "so do those of an ordinary word, though a marked article comes earlier" {
   start = each("Jede*r.\n\n", "Jede*r darf.\n\nEs fehlt ", "Der*die Ärzt*in hat ")
-  expect run("{start}Klasse5\nLehrer*in", :neutral).text
-    .utf8_lossy()
-    .ends_with("Klasse5\nLehrkraft")
+  expect markdown.run("{start}Klasse5\nLehrer*in", :neutral).text.ends_with("Klasse5\nLehrkraft")
 }
 
 test "a footnote in Markdown or HTML doesn't hide the participle after a noun" {
   text = "Wir reden mit Bürger*innen{each("[^1]", "<sup>1</sup>")} betreffenden Fragen."
-  rewritten = run(text, :pair)
-  expect rewritten.text == text.bytes
-  expect rewritten.notices.map(notice => notice.doubt.name) == ["open_case"]
-  expect output("Wir reden mit Bürger:innen[^2].", :pair)
+  rewritten = markdown.run(text, :pair)
+  expect rewritten.text == text
+  expect rewritten.doubts() == ["open_case"]
+  expect markdown.settled("Wir reden mit Bürger:innen[^2].", :pair)
     == "Wir reden mit Bürgerinnen und Bürgern[^2]."
 }
 
@@ -235,7 +208,7 @@ test "a title is protected with two footnotes, a linked one or a tag in capitals
     "Gesetz über die<BR>",
   )
   kept = "Das {start}Beteiligung der Bürger*innen gilt"
-  expect output("{kept} für Lehrer*innen.", :mixed) == "{kept} für Lehrkräfte."
+  expect with_titles.settled("{kept} für Lehrer*innen.", :mixed) == "{kept} für Lehrkräfte."
 }
 
 test "a quotation ends before a footnote's number, and may still begin with a digit" {
@@ -245,34 +218,32 @@ test "a quotation ends before a footnote's number, and may still begin with a di
     "Es heißt: {opening}Das gilt für Bürger:innen.{closing}12",
     "Der {opening}1. Preis für Bürger:innen{closing} bleibt.",
   )
-  expect output("{kept} So gilt es für Lehrer*innen.", :mixed)
+  expect markdown.settled("{kept} So gilt es für Lehrer*innen.", :mixed)
     == "{kept} So gilt es für Lehrkräfte."
 }
 
 test "a noun is left and listed if its number has a letter" {
   text = "Wir danken den Bürger*innen1a."
-  rewritten = run(text, :pair)
-  expect rewritten.text == text.bytes
-  expect report.format("in", text, rewritten.notices)
-    .ends_with("suggestion: den Bürgerinnen und Bürgern\n")
+  expect markdown.listed(text, :pair).ends_with("suggestion: den Bürgerinnen und Bürgern")
 }
 
 test "so is any phrase before such a number or a range, with the wordings that it has with none" {
   phrase = each("den Bürger*innen", "Lehrer*innen", "dem*der Lehrer*in", "ein*e Vorsitzende*r")
   text = "{phrase}{each("1a", "12B", "1a2", "1-3", "1a-c")} so"
-  expect output(text, :colon) == text.replace("*", ":")
+  expect markdown.settled(text, :colon) == text.replace("*", ":")
 
   style = each(Style.pair, Style.neutral, Style.mixed)
-  (numbered, plain) = (run(text, style), run(phrase, style))
+  (numbered, plain) = (markdown.run(text, style), markdown.run(phrase, style))
   [notice] = numbered.notices else panic("just the phrase is listed")
-  expect numbered.text == text.bytes and notice.phrase == phrase
+  expect numbered.text == text and notice.phrase == phrase
   if plain.notices is [usual] {
     expect notice.suggestions == usual.suggestions
   } else {
-    expect notice.suggestions.map(suggestion => suggestion.text) == [plain.text.utf8_lossy()]
+    expect notice.suggestions.map(suggestion => suggestion.text) == [plain.text]
   }
 }
 
 test "a compound is worded the same whichever that number is" {
-  expect output("die Bürger*innenklasse5a", :pair) == "die Bürgerinnen- und Bürgerklasse5a"
+  expect markdown.settled("die Bürger*innenklasse5a", :pair)
+    == "die Bürgerinnen- und Bürgerklasse5a"
 }

@@ -26,6 +26,34 @@ pub fn Setup.run(self, text: Str, style: Style) -> Output {
   decoded(document.rewrite(text, @rules(style)))
 }
 
+// Checks that nothing is listed, and returns the new text.
+pub fn Setup.settled(self, text: Str, style: Style) -> Text {
+  output = @run(text, style)
+  expect output.notices.is_empty()
+  output.text
+}
+
+// Checks that the text is unchanged, and returns the printed list without its final newline.
+pub fn Setup.listed(self, text: Str, style: Style) -> Text {
+  output = @run(text, style)
+  expect output.text == text
+  report.format("in", text, output.notices).trim_end()
+}
+
+// `text` has a ^ wherever the footnote goes.
+pub fn expect_same_as_with_no_footnote(text: Str, footnote: Str, style: Style) {
+  without = markdown.run(text.replace("^", ""), style).without_positions()
+  numbered = markdown.run(text.replace("^", footnote), style).without_positions()
+  expect numbered.notices == without.notices
+
+  // What follows each footnote is the same, so it's still at the end of its phrase.
+  parts = numbered.text.split_text(footnote).map(part => "{part}")
+  expect parts.join("") == without.text and parts.size == text.count("^") + 1
+  for i, typed in text.split('^').list() {
+    if i > 0 { expect parts[i].first_chars(2) == typed.first_chars(2) }
+  }
+}
+
 pub data Output { text: Text, notices: List<Notice> }
 
 pub fn decoded(rewritten: Rewritten) -> Output {

@@ -1,24 +1,13 @@
 // Tries the rules in NOTES.md on generated texts, from the outside.
 import sim
 import unicode
-import ./choices { Reviewed }
-import ./document { HouseRules, Rewritten }
+import ./choices
+import ./characters
+import ./helpers { Output, Setup, decoded, expect_same_as_with_no_footnote, markdown }
 import ./report
 import ./samples
-import ./sheets
+import ./sheets { UnusedTick }
 import ./styles { Style }
-import ./titles
-import ./characters
-
-fn rules_for(style: Style) -> HouseRules {
-  protected = titles.parse(samples.title)
-  HouseRules { words: samples.list(), titles: protected, style, escapes_stars: true }
-}
-
-fn run(text: Str, style: Style) -> (Text, Rewritten) {
-  rewritten = document.rewrite(text, rules_for(style))
-  (rewritten.text.utf8() else panic("the output is UTF-8"), rewritten)
-}
 
 // Every mark here is a colon, so each star and underscore in a text is emphasis.
 table Token        | text: Str {
@@ -100,14 +89,14 @@ test "quotations and titles come out as they went in" (
   words = "{sim.one_of(first_words)}{written(inside)}{sim.one_of(last_words)}"
   marked = words.replace(":", sim.one_of([":", "*", "\\*", "/"]))
   kept = sim.one_of(["{quotes.opening}{marked}{quotes.closing}", "{samples.title}"])
-  expect run("{written(before)}{kept} {written(after)}", style).0.contains(kept)
+  expect markdown.run("{written(before)}{kept} {written(after)}", style).text.contains(kept)
 }
 
 test "that holds for every pair of marks, whatever stands next to them" {
   quotes = each(Quotes.all)
   kept = "{quotes.opening}{each(first_words)}für Lehrer*innen {each(last_words)}{quotes.closing}"
   text = each("@", "Sie sagt: @, ja.", "(*@*)", "@ und @", "# @\n\n@").replace("@", kept)
-  expect run(text, :pair).0 == text
+  expect markdown.run(text, :pair).text == text
 }
 
 test "a quotation within another one doesn't end it" {
@@ -117,25 +106,18 @@ test "a quotation within another one doesn't end it" {
   if outer == :spaced and inner == :spaced { return }
   quoted = "{inner.opening}{each("", "… ")}für Ärzt*innen{each("", " (so)")}{inner.closing}"
   text = "{outer.opening}Für Lehrer*innen {quoted} für Lehrer*innen{each("", " …")}{outer.closing}"
-  expect run(text, :pair).0 == text
+  expect markdown.run(text, :pair).text == text
 }
 
-// `text` has a ^ wherever a footnote may go.
-fn expect_same_as_with_no_footnote(text: Str) {
-  footnote = each("7", "7,8", "⁷", "[^7]", "<sup>7</sup>")
-  (plain_output, plain) = run(text.replace("^", ""), :pair)
-  (output, rewritten) = run(text.replace("^", footnote), :pair)
-  expect output.replace(footnote, "") == plain_output
-  expect rewritten.notices.map(notice => (notice.phrase, notice.doubt, notice.suggestions))
-    == plain.notices.map(notice => (notice.phrase, notice.doubt, notice.suggestions))
-}
+// No text in these tests has a 7 of its own.
+const sevens = ["7", "7,8", "⁷", "[^7]", "<sup>7</sup>"]
 
 test "a quotation ends before a footnote just as it does with none" {
   quotes = each(Quotes.all)
   inside = "Für Lehrer:innen{each(" ", ".\n\n")}für Ärzt:innen"
   kept =
     "{quotes.opening}{inside}{each("", ".", ":", " …", " (so)", " *so*", " 2020")}{quotes.closing}"
-  expect_same_as_with_no_footnote("{kept}^ Das gilt für Bürger:innen. {kept}^")
+  expect_same_as_with_no_footnote("{kept}^ Das gilt für Bürger:innen. {kept}^", each(sevens), :pair)
 }
 
 test "so does one within another, or whose start is lost, or that seemed to end early" {
@@ -151,11 +133,15 @@ test "so does one within another, or whose start is lost, or that seemed to end 
     "„Die 24\" für Ärzt:innen{each("", ".", " (so)")}“^",
     "‚Klaus’ Rad für Ärzt:innen’^",
   )
-  expect_same_as_with_no_footnote("{text} für Bürger:innen „so“")
+  expect_same_as_with_no_footnote("{text} für Bürger:innen „so“", each(sevens), :pair)
 }
 
 test "the words after its footnote are read as with none" {
-  expect_same_as_with_no_footnote(each("„So.“^ Liebe Bürger:innen", "ein „guter“^ Ärzt:in"))
+  expect_same_as_with_no_footnote(
+    each("„So.“^ Liebe Bürger:innen", "ein „guter“^ Ärzt:in"),
+    each(sevens),
+    :pair,
+  )
 }
 
 // Ending a quotation at every mark before a digit would pass the tests above.
@@ -169,8 +155,8 @@ test "a quotation may begin with a digit, and an apostrophe may come before one"
     "{quotes.opening}{each("WM'06", "1'000", "Abi’95")} für Ärzt:innen{quotes.closing}",
     "WM'06",
   )
-  (output, rewritten) = run("Ärzt:in, {kept}, Ärzt:in", :slash)
-  expect output == "Ärzt/in, {kept}, Ärzt/in" and rewritten.notices.is_empty()
+  output = markdown.run("Ärzt:in, {kept}, Ärzt:in", :slash)
+  expect output.text == "Ärzt/in, {kept}, Ärzt/in" and output.notices.is_empty()
 }
 
 // Each is a start that the command can't know for one, or that's hidden in markup.
@@ -181,7 +167,7 @@ const lost_starts = [
   "\u{201f}",
   ",",
   "``",
-  "So.\"§ 5 ",
+  "So.\" 5 ",
   "so\"[…] ",
   "`„` ",
   "> „Ja\n\n",
@@ -190,29 +176,29 @@ const lost_starts = [
 test "a quotation whose start is lost is still kept" (inside: Prose, style: Style) {
   words = written(inside).replace("\n\n", "\n")
   text = "{sim.one_of(lost_starts)}{words}so{sim.one_of(["“", "”", "\"", "«", "»", "‘", "’", "'"])}"
-  expect run(text, style).0 == text
+  expect markdown.run(text, style).text == text
 }
 
 test "its forms are listed, and those outside of its paragraph are rewritten" {
   closing = each("“", "”", "\"", "«", "»", "‘", "’", "'", "‹", "›", "&ldquo;", "<<")
   kept = "{each(lost_starts)}für\nÄrzt*innen {each("so", "so.", "*so*")}{closing}"
-  (output, rewritten) = run("Ärzt*in\n\n{kept}\n\nÄrzt*in", :colon)
-  expect output == "Ärzt:in\n\n{kept}\n\nÄrzt:in"
-  expect rewritten.notices.map(notice => notice.doubt.name) == ["unclear_quotation"]
+  output = markdown.run("Ärzt*in\n\n{kept}\n\nÄrzt*in", :colon)
+  expect output.text == "Ärzt:in\n\n{kept}\n\nÄrzt:in"
+  expect output.doubts() == ["unclear_quotation"]
 }
 
 test "a block quote is kept wherever it starts, as far as Markdown takes it" {
   start = each("", "   ", "- ", "-\t", "*  ", "1. ", "1)\t", "- 1. ", "[^1]: ")
   next = each("> ", ">", "", "  ", "#1 ", "#so ", "-5 ", "*so* ", "+1 ")
   kept = "{start}> Ärzt*in\n{next}Ärzt*in\n{each("\n", "# ", "- ", "-\t")}"
-  expect run("{kept}Ärzt*in", :colon).0 == "{kept}Ärzt:in"
+  expect markdown.run("{kept}Ärzt*in", :colon).text == "{kept}Ärzt:in"
 }
 
 // Protecting everything would pass the tests above.
 test "the forms before and after a quotation are rewritten" {
   quotes = each(Quotes.all)
   kept = "{quotes.opening}für Lehrer*innen {each(last_words)}{quotes.closing}"
-  expect run("Ärzt*in {kept} Ärzt*in {kept} Ärzt*in", :colon).0
+  expect markdown.run("Ärzt*in {kept} Ärzt*in {kept} Ärzt*in", :colon).text
     == "Ärzt:in {kept} Ärzt:in {kept} Ärzt:in"
 }
 
@@ -250,13 +236,13 @@ const hidden_places = [
 
 test "markup comes out as it went in" (before: Prose, form: Token, after: Prose, style: Style) {
   kept = sim.one_of(hidden_places).replace("@", form.text.replace(" ", "-"))
-  expect run("{written(before)}{kept} {written(after)}", style).0.contains(kept)
+  expect markdown.run("{written(before)}{kept} {written(after)}", style).text.contains(kept)
 }
 
 test "that holds for each kind, and the forms around it are rewritten" {
   kept = each(hidden_places).replace("@", each("Ärzt*innen", "Ärzt/innen"))
-  (output, rewritten) = run("Ärzt*in {kept} Ärzt*in {kept} Ärzt*in", :colon)
-  expect output == "Ärzt:in {kept} Ärzt:in {kept} Ärzt:in" and rewritten.notices.is_empty()
+  output = markdown.run("Ärzt*in {kept} Ärzt*in {kept} Ärzt*in", :colon)
+  expect output.text == "Ärzt:in {kept} Ärzt:in {kept} Ärzt:in" and output.notices.is_empty()
 }
 
 test "a link's text is left and listed just if it's also the name of its target" {
@@ -273,9 +259,9 @@ test "a link's text is left and listed just if it's also the name of its target"
   definition = "[{each("für Ärzt*innen", "FÜR  ÄRZT*INNEN")}]: /a"
   frame = each("{link}\n\n{definition}", "{definition}\n\n{link}")
   text = frame.replace("@", "für Ärzt*innen")
-  (output, rewritten) = run(text, each(Style.pair, Style.star, Style.colon))
-  expect output.contains(definition)
-  expect (output == text, rewritten.notices.size) == if is_name { (true, 1) } else { (false, 0) }
+  output = markdown.run(text, each(Style.pair, Style.star, Style.colon))
+  expect output.text.contains(definition)
+  expect (output.text == text, output.notices.size) == if is_name { (true, 1) } else { (false, 0) }
 }
 
 // What may stand between two words of a title.
@@ -315,13 +301,13 @@ const title_breaks = [
 test "a title is protected whatever markup is within it" {
   text =
     "laut [Gesetzes{each(title_gaps)}über{each(title_gaps)}Bürger{each("*", "\\*", "/-")}innenräte"
-  expect run("{text} für Ärzt*innen", :colon).0 == "{text} für Ärzt:innen"
+  expect markdown.run("{text} für Ärzt*innen", :colon).text == "{text} für Ärzt:innen"
 }
 
 test "and whatever footnote follows any of its words, with or without a space" {
   footnote = "{each("", " ", "\n")}{each(samples.footnotes)}"
   kept = "Gesetz{each("", footnote)} über{each("", footnote)} Bürger*innenräte{each("", footnote)}"
-  expect run("{kept} für Ärzt*innen", :colon).0 == "{kept} für Ärzt:innen"
+  expect markdown.run("{kept} für Ärzt*innen", :colon).text == "{kept} für Ärzt:innen"
 }
 
 test "and if the footnote has words, emphasis or a tag with a space in it" {
@@ -334,12 +320,12 @@ test "and if the footnote has words, emphasis or a tag with a space in it" {
     "<sup><a\nhref=\"#f1\">1</a></sup>",
   )
   kept = "Gesetz{each("", footnote)} über{footnote} Bürger*innenräte"
-  expect run("{kept} für Ärzt*innen", :colon).0 == "{kept} für Ärzt:innen"
+  expect markdown.run("{kept} für Ärzt*innen", :colon).text == "{kept} für Ärzt:innen"
 }
 
 test "and if a footnote with a space in it stands within a word" {
   kept = "Ge{each("[1, 2]", "<sup>1, 2</sup>", "<b class=a>")}setz über Bürger*innenräte"
-  expect run("{kept} für Ärzt*innen", :colon).0 == "{kept} für Ärzt:innen"
+  expect markdown.run("{kept} für Ärzt*innen", :colon).text == "{kept} für Ärzt:innen"
 }
 
 test "and however a tag within it is spelled" {
@@ -347,14 +333,14 @@ test "and however a tag within it is spelled" {
     each("br", "b", "i", "u", "em", "strong", "span", "small", "sub", "wbr", "p", "li", "td", "h2")
   tag = "<{each(name, name.upper_ascii(), characters.capitalized(name))}{each("", "/", " /")}>"
   kept = samples.title.replace(" ", each("{tag}", " {tag}", "{tag} "))
-  expect run("{kept} für Ärzt*innen", :colon).0 == "{kept} für Ärzt:innen"
+  expect markdown.run("{kept} für Ärzt*innen", :colon).text == "{kept} für Ärzt:innen"
 }
 
 test "a title is protected wherever a word of it is broken" {
   title = each("Gesetz über Bürger*innenräte", "Gesetzen über Bürger:innenräte")
   start = title.first_chars(each(1..title.char_count()))
   kept = "{start}{each(title_breaks)}{title[start.size..]}"
-  expect run("{kept} für Ärzt*innen", :slash).0 == "{kept} für Ärzt/innen"
+  expect markdown.run("{kept} für Ärzt*innen", :slash).text == "{kept} für Ärzt/innen"
 }
 
 test "a title is protected however its letters are spelled" {
@@ -365,19 +351,13 @@ test "a title is protected however its letters are spelled" {
     title.replace("ö", each("o\u{308}", "&ouml;", "&#246;", "&#xF6;")),
     title.replace("für", "f&uuml;r"),
   )
-  rules = HouseRules {
-    words: samples.list(),
-    titles: titles.parse(title),
-    style: :colon,
-    escapes_stars: true,
-  }
-
-  expect document.rewrite("{kept} für Ärzt*innen", rules).text == "{kept} für Ärzt:innen".bytes
+  expect Setup { titles: title }.run("{kept} für Ärzt*innen", :colon).text
+    == "{kept} für Ärzt:innen"
 }
 
 test "other words within it make it ordinary text" {
   text = "Gesetz {each("nicht", "<b>nicht</b>", "[nicht](a)", "& mehr", "2", "[nicht]", "<Name>")} über Bürger"
-  expect run("{text}*innenräte", :colon).0 == "{text}:innenräte"
+  expect markdown.run("{text}*innenräte", :colon).text == "{text}:innenräte"
 }
 
 // An escaped star isn't emphasis.
@@ -390,7 +370,7 @@ test "emphasis, sentences and lines are never added, lost or reordered" (
   style: Style,
 ) {
   text = written(prose)
-  expect layout(run(text, style).0) == layout(text)
+  expect layout(markdown.run(text, style).text) == layout(text)
 }
 
 // A run of stars or underscores, and whether it can open or close emphasis by CommonMark's rules.
@@ -409,8 +389,8 @@ fn neighbor(c: Char) -> Neighbor {
 }
 
 // The texts here have no backslash but those before stars.
-fn delimiters(markdown: Str) -> List<Delimiter> {
-  chars = " {markdown.replace("\\*", "!")} ".char_list()
+fn delimiters(text: Str) -> List<Delimiter> {
+  chars = " {text.replace("\\*", "!")} ".char_list()
   var found = List<Delimiter>()
   for start, c in chars {
     if c is not '*' | '_' or chars[start - 1] == c { continue }
@@ -432,7 +412,7 @@ test "every emphasis mark can open and close just what it could before" (
   style: Style,
 ) {
   text = written(prose)
-  expect delimiters(run(text, style).0) == delimiters(text)
+  expect delimiters(markdown.run(text, style).text) == delimiters(text)
 }
 
 test "emphasis that ends within a word still closes" {
@@ -446,7 +426,7 @@ test "emphasis that ends within a word still closes" {
   )
   emphasis = each("*", "**", "_")
   text = "für {emphasis}{form}{emphasis}{each("nen", "innen", "team", "-Team", "(nen)", ".")}"
-  output = run(text, each(Style.all)).0
+  output = markdown.run(text, each(Style.all)).text
 
   // After a new "(nen)" the last mark may be able to open too, but Markdown tries closing first.
   expect delimiters(output).map(next => (next.marks, next.can_close))
@@ -455,19 +435,19 @@ test "emphasis that ends within a word still closes" {
 
 // Together with the tests above, this shows that emphasis is safe beside star forms too.
 fn expect_same_as_with_colons(with_colons: Str, mark: Str, style: Style) {
-  expected = run(with_colons, style).0
-  (output, rewritten) = run(with_colons.replace(":", mark), style)
+  expected = markdown.run(with_colons, style).text
+  output = markdown.run(with_colons.replace(":", mark), style)
 
   // The colon style writes colons too, so there an old mark can't be told from a new one.
-  expect output.replace(":", mark) == expected.replace(":", mark)
-  if style != :colon { expect not output.has(':') }
+  expect output.text.replace(":", mark) == expected.replace(":", mark)
+  if style != :colon { expect not output.text.has(':') }
 
   // Each star that's bare is real emphasis, or is in a listed phrase.
-  expect bare_stars(output)
-    == bare_stars(with_colons) + rewritten.notices.sum(notice => bare_stars(notice.phrase))
+  expect bare_stars(output.text)
+    == bare_stars(with_colons) + output.notices.sum(notice => bare_stars(notice.phrase))
 }
 
-fn bare_stars(markdown: Str) -> Int { markdown.count("*") - markdown.count("\\*") }
+fn bare_stars(text: Str) -> Int { text.count("*") - text.count("\\*") }
 
 test "star forms are read as colon forms are, whatever emphasis is beside them" (
   prose: Prose,
@@ -508,15 +488,14 @@ test "a quoted star is listed just if its paragraph has another bare star" {
   )
 
   text = each("{kept} {other}", "{other} {kept}")
-  notices = run(text, :star).1.notices
-  expect notices.map(notice => notice.doubt.name) == if is_bare { ["bare_star"] } else { [] }
+  expect markdown.run(text, :star).doubts() == if is_bare { ["bare_star"] } else { [] }
 }
 
 test "every old mark that's left is in a listed phrase" (prose: Prose, style: Style) {
   if style == :colon { return }
-  (output, rewritten) = run(written(prose), style)
-  expect output.count(":") == rewritten.notices.sum(notice => notice.phrase.count(":"))
-  expect rewritten.notices.all(notice => not notice.suggestions.is_empty())
+  output = markdown.run(written(prose), style)
+  expect output.text.count(":") == output.notices.sum(notice => notice.phrase.count(":"))
+  expect output.notices.all(notice => not notice.suggestions.is_empty())
 }
 
 // None of these has a quotation or an address around the @.
@@ -534,9 +513,9 @@ const lookalikes = [
 
 test "a form in what only resembles protected text is rewritten or listed" {
   text = each(lookalikes).replace("@", each(Token.all).text)
-  (output, rewritten) = run(text, each(Style.pair, Style.neutral, Style.star, Style.slash))
-  left = output.replace("https:", "").count(":")
-  expect left == rewritten.notices.sum(notice => notice.phrase.count(":"))
+  output = markdown.run(text, each(Style.pair, Style.neutral, Style.star, Style.slash))
+  left = output.text.replace("https:", "").count(":")
+  expect left == output.notices.sum(notice => notice.phrase.count(":"))
 }
 
 test "the printed list has each phrase's place, and each of its wordings" (
@@ -545,7 +524,7 @@ test "the printed list has each phrase's place, and each of its wordings" (
 ) {
   text = written(prose)
   start = sim.one_of(["", "\u{feff}"])
-  notices = run("{start}{text}", style).1.notices
+  notices = markdown.run("{start}{text}", style).notices
   var printed = report.format("in", "{start}{text}", notices).lines().map(line => "{line}")
   printed.reverse()
   for notice in notices {
@@ -575,8 +554,8 @@ test "the mixed style only lists what the neutral style does, and never for want
   prose: Prose,
 ) {
   text = with_any_mark(prose)
-  left_by_neutral = run(text, :neutral).1.notices
-  for notice in run(text, :mixed).1.notices {
+  left_by_neutral = markdown.run(text, :neutral).notices
+  for notice in markdown.run(text, :mixed).notices {
     expect notice.doubt != :no_neutral_term
     expect left_by_neutral.any(
       other => other.at == notice.at and other.suggestions == notice.suggestions
@@ -585,7 +564,7 @@ test "the mixed style only lists what the neutral style does, and never for want
 }
 
 test "no text makes it panic, and one with no mark is unchanged" (text: Text, style: Style) {
-  output = run(text, style).0
+  output = markdown.run(text, style).text
   expect output == text or text.has('*') or text.has(':') or text.has('/')
 }
 
@@ -621,11 +600,12 @@ test "a sentence comes out right, or else is unchanged and has the right suggest
   )
 
   text = sentence.frame.replace("@", noun)
-  (output, rewritten) = run(text, style)
-  if rewritten.notices is [notice] {
-    expect output == text and notice.suggestions.any(suggestion => suggestion.text.ends_with(right))
+  output = markdown.run(text, style)
+  if output.notices is [notice] {
+    expect output.text == text
+      and notice.suggestions.any(suggestion => suggestion.text.ends_with(right))
   } else {
-    expect output == sentence.frame.replace("@", right) and rewritten.notices.is_empty()
+    expect output.text == sentence.frame.replace("@", right) and output.notices.is_empty()
   }
 }
 
@@ -659,11 +639,10 @@ test "a singular pair covers the same people as its determiner, written or sugge
   style = each(Style.pair, Style.neutral)
 
   // "Ärzt*in" has no neutral term, so that style suggests the pair.
-  (output, rewritten) = run("{marked} Ärzt{mark}in", style)
+  output = markdown.run("{marked} Ärzt{mark}in", style)
   wordings = match style {
-    :pair => [output]
-    else =>
-      rewritten.notices.flat_map(notice => notice.suggestions.map(suggestion => suggestion.text))
+    :pair => [output.text]
+    else => output.suggestions()
   }
 
   conjunction = if determiner.means_both { "und" } else { "oder" }
@@ -676,18 +655,16 @@ test "a determiner with no noun covers the same people as it does before one" {
   forms = each(determiner.forms.split_text(", ").list())
   [feminine, masculine] = forms.words().list() else panic("there are two forms")
   marked = each("{feminine}:{masculine}", "{masculine}:{feminine}")
-  notices = run("{marked} kann", each(Style.pair, Style.neutral)).1.notices
+  output = markdown.run("{marked} kann", each(Style.pair, Style.neutral))
   conjunction = if determiner.means_both { "und" } else { "oder" }
-  expect notices.flat_map(notice => notice.suggestions.map(suggestion => suggestion.text))
-    == ["{feminine} {conjunction} {masculine}"]
+  expect output.suggestions() == ["{feminine} {conjunction} {masculine}"]
 }
 
-// Runs a text with a sheet, and returns the output and the fresh sheet too.
-fn run_with(text: Str, sheet: Str, style: Style) -> (Text, Text, Reviewed) {
+// Runs a text with a sheet. Returns the output, the fresh sheet, and the ticks that are unused.
+fn run_with(text: Str, sheet: Str, style: Style) -> (Output, Text, List<UnusedTick>) {
   entries = sheets.parse(sheet, style) catch bad { panic("line {bad.line_number} is refused") }
-  reviewed = choices.review(text, rules_for(style), entries)
-  output = reviewed.rewritten.text.utf8() else panic("the output is UTF-8")
-  (output, sheets.format(style, reviewed.questions), reviewed)
+  reviewed = choices.review(text, markdown.rules(style), entries)
+  (decoded(reviewed.rewritten), sheets.format(style, reviewed.questions), reviewed.unused)
 }
 
 fn fresh_sheet(text: Str, style: Style) -> Text { run_with(text, "style: {style.name}", style).1 }
@@ -722,20 +699,20 @@ test "a fresh sheet with no ticks gives what no sheet does" (
 ) {
   text = "{with_any_mark(prose)}{odd} „Ärzt*in“ {odd} *so*"
   sheet = fresh_sheet(text, style)
-  (_, again, reviewed) = run_with(text, sheet, style)
-  expect reviewed.rewritten == run(text, style).1 and reviewed.unused.is_empty() and again == sheet
-  expect sheet.count("\n@ ") == reviewed.rewritten.notices.size
+  (output, again, unused) = run_with(text, sheet, style)
+  expect output == markdown.run(text, style) and unused.is_empty() and again == sheet
+  expect sheet.count("\n@ ") == output.notices.size
 }
 
 test "carried ticks are all used, and give the same text and list" (prose: Prose, style: Style) {
   text = with_any_mark(prose)
   ticked = ticked_at_random(fresh_sheet(text, style))
-  (_, carried, first) = run_with(text, ticked, style)
-  expect carried.count("\n[x] ") + first.unused.size == ticked.count("\n[x] ")
-  expect first.rewritten.notices.size == carried.count("\n@ ") - carried.count("\n[x] ")
+  (first, carried, unused) = run_with(text, ticked, style)
+  expect carried.count("\n[x] ") + unused.size == ticked.count("\n[x] ")
+  expect first.notices.size == carried.count("\n@ ") - carried.count("\n[x] ")
 
-  (_, again, second) = run_with(text, carried, style)
-  expect second.rewritten == first.rewritten and second.unused.is_empty() and again == carried
+  (second, again, still_unused) = run_with(text, carried, style)
+  expect second == first and still_unused.is_empty() and again == carried
 }
 
 test "a tick changes only its own phrase, wherever its paragraph has moved" (
@@ -746,15 +723,14 @@ test "a tick changes only its own phrase, wherever its paragraph has moved" (
   (top, bottom) = ("{with_any_mark(before)}\n\n", "\n\n{with_any_mark(after)}")
   sheet = "{fresh_sheet("Heute Maler_innen", style)}[x] Kinder\n"
   text = "{top}Heute Maler_innen{bottom}"
-  (usual, unanswered) = run(text, style)
-  (output, _, reviewed) = run_with(text, sheet, style)
-  expect output == usual.replace("Maler_innen", "Kinder") and reviewed.unused.is_empty()
-  expect reviewed.rewritten.notices
-    == unanswered.notices.filter(next => next.phrase != "Maler_innen")
+  usual = markdown.run(text, style)
+  (output, _, unused) = run_with(text, sheet, style)
+  expect output.text == usual.text.replace("Maler_innen", "Kinder") and unused.is_empty()
+  expect output.notices == usual.notices.filter(next => next.phrase != "Maler_innen")
 
   revised = text.replace("Heute", "Morgen")
-  stale = run_with(revised, sheet, style).2
-  expect stale.rewritten == run(revised, style).1 and stale.unused.size == 1
+  (stale, _, stale_ticks) = run_with(revised, sheet, style)
+  expect stale == markdown.run(revised, style) and stale_ticks.size == 1
 }
 
 test "no sheet changes a quotation, a title, an address or markup" (
@@ -773,7 +749,7 @@ test "no sheet changes a quotation, a title, an address or markup" (
   ])
 
   text = "{with_any_mark(before)}{kept} *so* {with_any_mark(after)}"
-  expect run_with(text, ticked_at_random(fresh_sheet(text, style)), style).0.contains(kept)
+  expect run_with(text, ticked_at_random(fresh_sheet(text, style)), style).0.text.contains(kept)
 }
 
 // Pairs the marks of one paragraph by CommonMark's rules, and returns the positions of each pair's
@@ -809,7 +785,7 @@ test "no sheet changes which emphasis marks there are, or how they pair up" (
   style: Style,
 ) {
   text = written(prose)
-  output = run_with(text, ticked_at_random(fresh_sheet(text, style)), style).0
+  output = run_with(text, ticked_at_random(fresh_sheet(text, style)), style).0.text
   expect delimiters(output).map(next => next.marks) == delimiters(text).map(next => next.marks)
   expect output.split_text("\n\n").map(next => emphasis_pairs(next))
     == text.split_text("\n\n").map(next => emphasis_pairs(next))
@@ -820,5 +796,5 @@ test "that holds for each own wording, whatever stands next to the marks" {
   inner = "{each("", "(", "so")}{marks}Maler:innen{marks}{each("", ".", "1", "so")}"
   text = each("@", "*so @ so*", "**so @ so**", "@ so*").replace("@", inner)
   sheet = "{fresh_sheet(text, :pair)}[x] {each("(a", "a)", "*a*")}"
-  expect emphasis_pairs(run_with(text, sheet, :pair).0) == emphasis_pairs(text)
+  expect emphasis_pairs(run_with(text, sheet, :pair).0.text) == emphasis_pairs(text)
 }
