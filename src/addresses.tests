@@ -14,13 +14,13 @@ test "a form before a full stop with no space is left and listed" {
     """
 }
 
-test "so is one that starts a file's name" {
+test "a form that starts a file's name is left and listed" {
   rewritten = markdown.run("Die Datei heißt Lehrer*innen.pdf und ist für Bürger*innen.", :colon)
   expect rewritten.text == "Die Datei heißt Lehrer*innen.pdf und ist für Bürger:innen."
   expect rewritten.doubts() == ["address"]
 }
 
-test "other addresses aren't listed, and nor is one that's in the house style" {
+test "an address in code, a link or a URL isn't listed, and nor is one that's in the house style" {
   text = "Siehe Lehrer:innen.pdf, `Lehrer*innen.pdf`, [hier](Lehrer*innen.pdf), "
     + "https://amt.example/Lehrer*innen.html und Lehrer*innen@amt.example."
   rewritten = markdown.run(text, :colon)
@@ -90,7 +90,7 @@ const other_addresses = [
   "\n\n> Lehrer*innen.pdf\n\n",
 ]
 
-test "any other address is unchanged and unlisted, and its star is like one in code" {
+test "an address that doesn't begin as prose is unchanged and unlisted, and its star is like one in code" {
   text = "„Ärzt*in“ {each(other_addresses).replace("*", each("*", "\\*", ":"))}"
   rewritten = markdown.run(text, each(Style.all))
   expect rewritten.text == text and rewritten.notices.is_empty()
@@ -107,7 +107,7 @@ test "a file's name isn't changed if its extension is in capitals, or has a digi
   expect markdown.run(text, :pair).text == text
 }
 
-test "that holds for the usual kinds of file, wherever the name has its form" {
+test "a file's name is unchanged for the usual extensions, wherever the name has its form" {
   extension = each("pdf", "docx", "html", "jpeg", "mp3", "m4a", "7z", "3gp", "p12")
   name = each("Lehrer*innen", "Liste_Lehrer*innen", "listen/Lehrer*innen-2027")
   file = "{name}.{each(extension, extension.upper_ascii())}"
@@ -146,7 +146,7 @@ const joints = [
   "-s'-", "–", "—", "‑", "-–-",
 ]
 
-test "that holds for each of them in each kind of address, and the prose around it is rewritten" {
+test "no joint ends any kind of address, and the prose around it is rewritten" {
   address = each(
     "https://amt.example/a@b/Lehrer*innen",
     "https://amt.example/a@Lehrer*innen@b=Ärzt:in",
@@ -164,7 +164,7 @@ test "that holds for each of them in each kind of address, and the prose around 
   expect rewritten.text == "Ärzt:in {kept} Ärzt:in" and rewritten.notices.is_empty()
 }
 
-test "a name that begins with a listed noun and one of them is listed as with a full stop" {
+test "a name that begins with a listed noun and a joint is listed as with a full stop" {
   text = "für Lehrer*innen{each("[1]", "[1][2]", "[neu]", "–2027", "'s", "[^1]")}.pdf"
   style = each(Style.all)
   rewritten = markdown.run(text, style)
@@ -173,7 +173,7 @@ test "a name that begins with a listed noun and one of them is listed as with a 
 }
 
 // Running on to the next space would pass the tests above.
-test "a link's text is still rewritten next to an address, and so is prose with those characters" {
+test "a link's text is still rewritten next to an address, and so is prose with joints" {
   text = each(
     "amt.example:[@](a)",
     "amt.example,[für @][a]",

@@ -30,7 +30,7 @@ test "each listed phrase gets an entry, with a box for each suggestion" {
     """
 }
 
-test "a phrase that isn't listed gets none" {
+test "a phrase that isn't listed gets no entry" {
   expect ask(each("", "für Ärzt*innen", "Maler:innen", "„Ärzt*innen“"), :colon) == "style: colon\n"
 }
 
@@ -86,16 +86,18 @@ const entangled: List<Text> = [
   "*Wir helfen **heute** Lehrer*innen",
 ]
 
-test "so has one whose star may close emphasis" { expect offers(each(entangled)) == [false] }
+test "a phrase whose star may close emphasis has only the box keep" {
+  expect offers(each(entangled)) == [false]
+}
 
-test "that leaves the phrases after it alone" {
+test "a star that may close emphasis leaves the later phrases their suggestions" {
   expect offers("{each("*Lehrer:in*nen", "*Neue:r* *neue*n", "**Ärzt**innen")}. Bürger*innen")
       .last()
     == true
   expect offers("*Lehrer*innen{each("\n\n", " und ")}Bürger:innen") == [false, true]
 }
 
-test "any other star has no emphasis to close" {
+test "a phrase whose star has no emphasis to close gets its suggestions" {
   text = each(
     "*Lehrer*innen*",
     "**Lehrer*innen**1",
@@ -159,7 +161,7 @@ test "a ticked suggestion keeps emphasis, line breaks and footnote numbers" {
   }
 }
 
-test "its stars get their backslash in Markdown, however the sheet has them" {
+test "a ticked suggestion's stars get their backslash in Markdown, however the sheet has them" {
   wording = each("den*die Ärzt*in", "den\\*die Ärzt\\*in", "den\\*die Ärzt*in")
   expect choose("ist die *Ärzt:in*", [wording], :star).text == "ist den\\*die *Ärzt\\*in*"
   expect choose("ist die *Ärzt:in*", [wording], :star, setup: plain).text == "ist den*die *Ärzt*in*"
@@ -203,13 +205,13 @@ test "an own wording replaces what's between the braces" {
   expect choose("Bürger*innen¹ wählen", [wording]) == Outcome { text: "{wording}¹ wählen" }
 }
 
-test "its stars get one backslash in Markdown, and none in plain text" {
+test "an own wording's stars get one backslash in Markdown, and none in plain text" {
   wording = each("Mitschüler*innen*", "Mitschüler\\*innen\\*")
   expect choose("*Lehrer:innen*", [wording]).text == "*Mitschüler\\*innen\\**"
   expect choose("Lehrer:innen", [wording], setup: plain).text == "Mitschüler*innen*"
 }
 
-test "it's unused if markup or a footnote's number stands between the words" {
+test "an own wording is unused if markup or a footnote's number stands between the words" {
   text = each(
     "den *netten* Ärzt*innen",
     "den _netten Ärzt*innen_",
@@ -224,7 +226,7 @@ test "it's unused if markup or a footnote's number stands between the words" {
   expect outcome.text == text and outcome.listed.size == 1 and outcome.unused == [:has_markup]
 }
 
-test "and if it has any other character" {
+test "an own wording is unused if it has a character that isn't allowed" {
   other = each(
     "_",
     "\\",
@@ -249,7 +251,7 @@ test "and if it has any other character" {
     == Outcome { text: "Bürger*innen", listed: ["Bürger*innen"], unused: [:bad_character] }
 }
 
-test "and if the way it starts or ends could damage emphasis" {
+test "an own wording is unused if the way it starts or ends could damage emphasis" {
   (text, wording) = each(
     ("**Bürger*innen**{each("1", "¹", "team")}", each("Kinder (alle)", "Kinder*", "Kinder-")),
     ("Musik*Lehrer:innen*", "(Mit-)Lehrer"),
@@ -267,7 +269,7 @@ test "and if the way it starts or ends could damage emphasis" {
   expect outcome.text == text and outcome.listed.size == 1 and outcome.unused == [:damages_emphasis]
 }
 
-test "punctuation is fine wherever the emphasis still works" {
+test "an own wording may start or end with punctuation wherever the emphasis still works" {
   frame = each("**@**", "**@**.", "(*@*)", "_@_, so", "***@***!", "*so @ so*", "*so\n@*", "@1")
   wording = each("(Mit-)Bürger (alle)", "20 Kinder u. a.")
   expect choose(frame.replace("@", "Bürger*innen"), [wording])

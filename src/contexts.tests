@@ -19,20 +19,20 @@ test "a sentence ends after five letters, before white space" {
   expect context_in("\{Ärzt*innen}. So") == "\{Ärzt*innen}."
 }
 
-test "it goes on after any other full stop, and after the end of a line" {
+test "a sentence goes on after a full stop that lacks five letters or a space, and after a line's end" {
   other =
     each("März. ", "12345. ", "innen1. ", "innen*. ", "innen.“ ", "innen.", "innen... ", "innen: ")
   expect context_in("a {other}\{b} {other}c") == "a {other}\{b} {other}c"
   expect context_in("- a\n- \{b}\n#c\n    # d") == "- a - \{b} #c # d"
 }
 
-test "it ends at a blank line, and before and after a heading" {
+test "a sentence ends at a blank line, and before and after a heading" {
   end = each("\n\n", "\r\n \t\r\n", "\n\u{a0}\n", "\n# Titel\n", "\r\n   ######\tTitel\r\n")
   expect context_in("a{end}b \{c} d{end}e") == "b \{c} d"
   expect context_in("{each("", "\u{feff}", "a\n")}## b \{c}\nd") == "## b \{c}"
 }
 
-test "a side is cut after its white space is collapsed, and then trimmed" {
+test "a context's side is cut after its white space is collapsed, and then trimmed" {
   (full, nearly) = ("ä".repeat(199), "ä".repeat(198))
   expect context_in("x{full} \n \{a} \n {full}x") == "{full} \{a} {full}"
   expect context_in("x  {nearly} \{a} {nearly}  x") == "{nearly} \{a} {nearly}"
@@ -55,7 +55,7 @@ const pieces = [
 
 type Piece = Int where 0 <= it < pieces.size
 
-// This follows the ticket's words. It puts a bar at each sentence's end, and then cuts the text up.
+// This follows README.md's words. It puts a bar at each sentence's end, and then cuts the text up.
 fn slow_context(marked: Str) -> Text {
   lines = marked.split('\n').map(line => {
     hashes = line.trim_start_chars(" ")

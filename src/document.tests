@@ -37,7 +37,7 @@ test "quotations stay as they are" {
     == "Ärzt:in „Ärzt*in, ‚Ärzt/in‘“ Ärzt:in \"Ärzt*in\n\nÄrzt:in"
 }
 
-test "so do those that start in an unusual way" {
+test "a quotation that starts in an unusual way stays as it is" {
   text = each(
     "Sie sagt: ”für Ärzt*innen”",
     "Sie sagt: ,für Ärzt*innen‘",
@@ -60,7 +60,7 @@ test "a protected title stays as it is" {
     == "Bürger:innenräte laut des *Gesetzes über Bürger/innenräte*"
 }
 
-test "even if it's hyphenated, or has a numbered footnote" {
+test "a title stays as it is if it's hyphenated, or has a numbered footnote" {
   text = each("Ge-\nsetz über Bürger*innenräte", "Gesetz<sup>1</sup> über Bürger*innenräte")
   expect plain.run(text, :colon).text == text
 }
@@ -90,7 +90,7 @@ test "a doubtful word is left and listed, unless it's already in the house style
     """
 }
 
-test "paired words in the plural" {
+test "a plural is paired with \"und\", in its case" {
   expect plain.run("Liebe Bürger*innen,", :pair).text == "Liebe Bürgerinnen und Bürger,"
   expect plain.run("mit *Zahnärzt:innen*", :pair).text == "mit *Zahnärztinnen und Zahnärzten*"
   expect plain.run("die Beamt/-innen, den Räten/innen", :pair).text
@@ -99,7 +99,7 @@ test "paired words in the plural" {
   expect plain.run("AN ALLE BÜRGER*INNEN", :pair).text == "AN ALLE BÜRGERINNEN UND BÜRGER"
 }
 
-test "paired words in the singular" {
+test "a singular pair repeats its article and its adjectives" {
   expect plain.run("Der*die neue Ärzt*in", :pair).text == "Die neue Ärztin oder der neue Arzt"
   expect plain.run("des/der **Ärzt/in**", :pair).text == "der **Ärztin oder des Arztes**"
   expect plain.run("eine*n nette*n, kluge*n Student*in", :pair).text
@@ -111,7 +111,7 @@ test "paired words in the singular" {
   expect plain.run("Wer als Lehrer*in kommt", :pair).text == "Wer als Lehrerin oder Lehrer kommt"
 }
 
-test "paired words at the start of a compound" {
+test "a pair at the start of a compound shares the rest of the word" {
   expect plain.run("im Bürger*innenbüro", :pair).text == "im Bürgerinnen- und Bürgerbüro"
   expect plain.run("ärzt*innennah", :pair).text == "ärztinnen- und ärztenah"
 }
@@ -134,7 +134,7 @@ test "a verb before the noun doesn't settle its case" {
   expect plain.listed(text, :neutral).contains(decisions.Doubt.open_case.message)
 }
 
-test "and so does an open number" {
+test "an open number only matters if it affects the spelling" {
   expect plain.run("für Lehrer/-in/-innen", :colon).text == "für Lehrer:in(nen)"
   expect plain.listed("für Lehrer*in(nen)", :pair) == """
     in:1:5: Lehrer*in(nen): the number can't be settled
@@ -164,7 +164,7 @@ test "a noun isn't reworded without the words that may belong to it" {
   expect plain.listed(text, :pair).contains(decisions.Doubt.unclear_start.message)
 }
 
-test "its suggestions include the genitive" {
+test "a noun whose article may be out of reach is also suggested in the genitive" {
   expect plain.listed("Name {each("des*der stellv.", "d.")} Lehrer*in", :pair)
     .contains("genitive singular: Lehrerin oder Lehrers")
 }
@@ -175,7 +175,7 @@ test "an article isn't changed without its twin" {
   expect plain.run("mit der oder dem Lehrer*in", :colon).text == "mit der oder dem Lehrer:in"
 }
 
-test "some compounds are only suggested" {
+test "a pair is only suggested in a word that ends in -schaft, or has two marks" {
   expect plain.listed(each("Lehrer*innenschaft", "die Bürger*innenrät*innen"), :pair)
     .contains(decisions.Doubt.awkward_compound.message)
 }
@@ -235,7 +235,7 @@ test "a relative pronoun is seen after \"ohne\", and after a footnote" {
   expect plain.listed(text, :pair).contains(decisions.Doubt.open_case.message)
 }
 
-test "nouns that are declined like adjectives" {
+test "a noun that's declined like an adjective is worded in each style" {
   expect plain.run("ein/e Vorsitzende/r", :colon).text == "ein:e Vorsitzende:r"
   expect plain.run("ein*e Vorsitzende*r", :pair).text == "eine Vorsitzende oder ein Vorsitzender"
   expect plain.run("der/die Vorsitzende/r", :pair).text == "die Vorsitzende oder der Vorsitzende"
@@ -257,7 +257,7 @@ test "a pronoun or an article with no noun gets the symbol" {
     == "Jede:r, der:die kommt, zeigt seinen:ihren Pass. Er:sie darf."
 }
 
-test "it's listed if it can't be reworded, or may not be inclusive" {
+test "a pronoun or an article with no noun is listed if it can't be reworded, or may not be inclusive" {
   expect plain.listed("Jede*r darf", :pair) == """
     in:1:1: Jede*r: this doesn't clearly belong to a listed noun
       suggestion: Jede und jeder
@@ -324,7 +324,7 @@ test "a heading has one to six # and a space or a tab, after three spaces at mos
     .contains(decisions.Doubt.open_case.message)
 }
 
-test "any other line runs on, and the forms in a heading are rewritten" {
+test "a line that only resembles a heading runs on, and the forms in a heading are rewritten" {
   line = each("mit", "**Wir reden mit**", "#mit", "####### mit", "    # mit", "\t# mit", "a # mit")
   expect plain.run("## Hilfe für Lehrer*innen\n{line}\nBürger*innen.", :pair).text
     == "## Hilfe für Lehrerinnen und Lehrer\n{line}\nBürgerinnen und Bürgern."
@@ -364,7 +364,7 @@ test "a pair after \"kein\" is joined by \"und\"" {
   expect plain.run("KEIN*E VORSITZENDE*R", :pair).text == "KEINE VORSITZENDE UND KEIN VORSITZENDER"
 }
 
-test "so is one that's suggested" {
+test "a pair that's suggested after \"kein\" is joined by \"und\"" {
   text = "Kein*e Bürger*in fehlt. Kein*e Lehrer*in fehlt."
   expect plain.run(text, :neutral).text == "Kein*e Bürger*in fehlt. Keine Lehrkraft fehlt."
   expect plain.run(text, :neutral).suggestions() == ["Keine Bürgerin und kein Bürger"]
@@ -375,7 +375,7 @@ test "so is one that's suggested" {
     """
 }
 
-test "and so is \"kein\" with no noun" {
+test "\"kein\" with no noun is suggested with \"und\"" {
   expect plain.listed("Keine*r darf", :pair).ends_with("suggestion: Keine und keiner")
   expect plain.listed("Das hilft keinem*r", :neutral).ends_with("suggestion: keiner und keinem")
   expect plain.listed("Eine*r darf", :pair).ends_with("suggestion: Eine oder einer")

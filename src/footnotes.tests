@@ -28,7 +28,7 @@ test "a title with a footnote's number is protected" {
   expect with_titles.settled(text, :colon) == text
 }
 
-test "that holds for a number after any of its words, or after all of them" {
+test "a title is protected with a number after any of its words, or after all of them" {
   title = each(title_list.lines()).replace("*", each("*", "/"))
   number = each(
     "1",
@@ -50,7 +50,7 @@ test "that holds for a number after any of its words, or after all of them" {
   expect with_titles.run("{kept} für Kolleg*innen", :colon).text == "{kept} für Kolleg:innen"
 }
 
-test "a declined title may have one too" {
+test "a declined title is protected with a number after each word" {
   kept = "des Gesetzes1 über das2 Beteiligung den3 Bürger/innen4"
   expect with_titles.settled(kept, each(Style.all)) == kept
 }
@@ -82,7 +82,7 @@ test "a footnote's number comes after the whole new wording" {
   ) == "Wir reden mit der Lehrkraft1 und mit Lehrkräften2. Viele Studierende3 kamen."
 }
 
-test "it doesn't settle an open case" {
+test "a footnote's number doesn't settle an open case" {
   text = "Bürger*innen1 können klagen."
   expect markdown.listed(text, :pair) == """
     in:1:1: Bürger*innen: the case can't be settled
@@ -139,12 +139,12 @@ test "a text is worded and listed as it is with no numbers, and keeps each in it
   )
 }
 
-test "that holds however the number is typed" {
+test "a phrase is worded and listed as with no footnote, however the footnote is typed" {
   text = "{each("mit Bürger*innen^", "mit dem*der **Lehrer*in**^")}{each(sequels)}"
   expect_same_as_with_no_footnote(text, each(samples.footnotes), each(Style.pair, Style.neutral))
 }
 
-test "and if it follows an ordinary word, punctuation or emphasis" {
+test "a footnote after an ordinary word, punctuation or emphasis changes no wording" {
   text = each(
     "So ist es.^ Liebe Bürger*innen",
     "So ist es.^ Halter*in gesucht",
@@ -158,7 +158,7 @@ test "and if it follows an ordinary word, punctuation or emphasis" {
   expect_same_as_with_no_footnote(text, each(samples.footnotes), each(Style.pair, Style.neutral))
 }
 
-test "nor does any other markup, or a number after a space, hide a participle" {
+test "neither markup nor a number after a space hides the participle after a noun" {
   noun = each("[@](a.html)", "[@][a]", "@</b>", "@<br>", "@ [1]", "@ [1, 2]", "@ [^a]", "@ 1")
   text = "mit {noun.replace("@", "Lehrer*innen")} betreffenden Fragen"
   expect markdown.run(text, :pair).doubts() == ["open_case"]
@@ -186,7 +186,7 @@ test "digits within a compound belong to it" {
     == "Das Bürgerinnen- und Bürger2go-Team der Covid19-Ärztinnen und Covid19-Ärzte, Ärztinnen- und Ärzte-2030"
 }
 
-test "so do those of an ordinary word, though a marked article comes earlier" {
+test "an ordinary word keeps its digits, though a marked article comes earlier" {
   start = each("Jede*r.\n\n", "Jede*r darf.\n\nEs fehlt ", "Der*die Ärzt*in hat ")
   expect markdown.run("{start}Klasse5\nLehrer*in", :neutral).text.ends_with("Klasse5\nLehrkraft")
 }
@@ -227,7 +227,7 @@ test "a noun is left and listed if its number has a letter" {
   expect markdown.listed(text, :pair).ends_with("suggestion: den Bürgerinnen und Bürgern")
 }
 
-test "so is any phrase before such a number or a range, with the wordings that it has with none" {
+test "a phrase before \"1a\" or \"1-3\" is left and listed, with the wordings that it has without them" {
   phrase = each("den Bürger*innen", "Lehrer*innen", "dem*der Lehrer*in", "ein*e Vorsitzende*r")
   text = "{phrase}{each("1a", "12B", "1a2", "1-3", "1a-c")} so"
   expect markdown.settled(text, :colon) == text.replace("*", ":")
@@ -243,7 +243,7 @@ test "so is any phrase before such a number or a range, with the wordings that i
   }
 }
 
-test "a compound is worded the same whichever that number is" {
+test "a compound that ends in \"5a\" is reworded, whether or not that's a footnote" {
   expect markdown.settled("die Bürger*innenklasse5a", :pair)
     == "die Bürgerinnen- und Bürgerklasse5a"
 }

@@ -4,7 +4,7 @@ fn paradigm(gender: Gender, forms: Forms, declension: Declension) -> Text {
   inflections(declension).map(inflection => noun.form(inflection)).join(" ")
 }
 
-test "regular nouns" {
+test "regular nouns have the forms that a grammar book gives" {
   expect paradigm(:masculine, :regular("Arzt", "Arztes", "Ärzte"), :weak)
     == "Arzt Arzt Arzt Arztes Ärzte Ärzte Ärzten Ärzte"
   expect paradigm(:masculine, :regular("Kunde", "Kunden", "Kunden"), :weak)

@@ -55,7 +55,7 @@ test "a heading and the text under it are worded as if a blank line were between
 }
 
 // Random texts seldom have just the right words at this spot.
-test "that holds for any two pieces that meet at the end of a heading" {
+test "no two pieces affect each other across the end of a heading" {
   top = "# Wir als Lehrer*in {each(Piece.all).text}\n"
   expect_independent(
     top,
@@ -65,7 +65,7 @@ test "that holds for any two pieces that meet at the end of a heading" {
   )
 }
 
-test "so are a heading and the text above it" (
+test "a heading and the text above it are worded as if a blank line were between them" (
   above: List<Piece>,
   heading: List<Piece>,
   style: Style,
@@ -75,7 +75,7 @@ test "so are a heading and the text above it" (
   expect_independent("{line(above)}{newline}", newline, "{marker}{line(heading)}", style)
 }
 
-test "that holds for any two pieces that meet at the start of a heading" {
+test "no two pieces affect each other across the start of a heading" {
   top = "Wir als Lehrer*in {each(Piece.all).text}\n"
   heading = "## {each(Piece.all).text} {each("Student*innen", "Halter*in`")}"
   expect_independent(top, "\n", heading, each(Style.pair, Style.neutral))

@@ -6,14 +6,14 @@ fn stretches(text: Str) -> Text {
     .join(" ")
 }
 
-test "code" {
+test "code in backticks or a fence is markup, and an unclosed fence is doubtful" {
   expect stretches("a `b` ``c ` d`` \\`e `f\n\ng`") == "markup(`b`) markup(``c ` d``)"
   expect stretches("a\n```sh\nb\n\nc\n```\nd") == "markup(```sh\nb\n\nc\n```\n)"
   expect stretches("```a``` b") == "markup(```a```)"
   expect stretches("a\n~~~\nb\n\nc") == "doubtful(~~~\nb\n\nc)"
 }
 
-test "block quotes" {
+test "a block quote starts at a line's >, and goes on to a blank line or a list's next item" {
   expect stretches("a > b\n> c\nd\n\ne") == "quoted(> c\nd\n)"
   expect stretches("\u{feff}- > a\r\n- b") == "quoted(- > a\r\n)"
 }
@@ -27,7 +27,7 @@ test "an arrow or a comparison doesn't start a block quote" {
   expect stretches("-> a\n5 > 3\n1. > b") == "quoted(1. > b)"
 }
 
-test "tags" {
+test "tags and code elements are markup, a quoting element is quoted, and a placeholder is prose" {
   expect stretches("a < b <i id=x>c</i> <Name>") == "markup(<i id=x>) markup(</i>)"
   expect stretches("A<B und x=1, C>D <A HREF=x>") == "markup(<A HREF=x>)"
   expect stretches("<q>a</q> b") == "markup(<q>) quoted(<q>a) markup(</q>)"
@@ -35,7 +35,7 @@ test "tags" {
   expect stretches("<pre>a\n\nb") == "markup(<pre>) doubtful(<pre>a\n\nb)"
 }
 
-test "addresses" {
+test "addresses and links' targets are markup" {
   address = each("https://a/Lehrer/in", "amt.example/Lehrer:innen", "lehrer/in@amt", "/Lehrer/in")
   expect stretches("„{address}“ Lehrer/innen, bzw./oder z.B. so") == "markup({address})"
   expect stretches("[a](b (Ärzt:in(nen))) c") == "markup(](b (Ärzt:in(nen)))"

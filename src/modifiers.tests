@@ -16,7 +16,7 @@ test "determiners have the forms that a grammar book gives" {
   expect paradigm("vom", :feminine) == "von der"
 }
 
-test "the usual short forms are read and written" {
+test "the usual short forms of two genders are read and written" {
   (key, masculine, feminine) = each(
     ("der*die", "der", "die"),
     ("dem*der", "dem", "der"),
@@ -32,7 +32,7 @@ test "the usual short forms are read and written" {
   expect abbreviate(masculine, feminine) == key
 }
 
-test "other orders and spellings are read too" {
+test "a short form is also read in the other order, and in other spellings" {
   expect genders(each("die*der", "einer*m", "einem*er", "eine*ein", "sie*er")) is not none
   expect genders("eine*m")?.feminine == "einer" and genders("euer*e")?.feminine == "eure"
   expect genders(each("der*das", "der*der", "und*oder", "kind*er", "die", "der*die*das")) is none

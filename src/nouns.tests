@@ -31,7 +31,7 @@ test "a lookalike isn't taken for a listed noun" {
   expect recognized(text)?.recognition == :unlisted
 }
 
-test "an odd spelling of a listed noun" {
+test "a listed noun with an odd mark or no capital is irregular" {
   expect recognized(each("Bürger_innen", "**Bürger***innen", "bürger*innen"))?.recognition
     == :irregular
 }

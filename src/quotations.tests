@@ -4,7 +4,7 @@ fn stretches(text: Str) -> Text {
     .join(" ")
 }
 
-test "every usual pair of marks" {
+test "every usual pair of marks makes a quotation" {
   (open, close) = each(
     ("„", "“"),
     ("„", "\""),
@@ -51,7 +51,7 @@ test "apostrophes and inch signs don't start or cut short a quotation" {
   expect stretches("'a'\n\nKlaus' b") == "quoted('a')"
 }
 
-test "that holds if the real end follows punctuation, or is in a later paragraph" {
+test "an inch sign doesn't cut short a quotation whose end follows punctuation, or is in a later paragraph" {
   expect stretches("„24\" a (b)“") == "quoted(„24\") doubtful( a (b)) doubtful(“)"
   expect stretches("„24\" a\n\nb“ c") == "quoted(„24\") doubtful( a\n\nb“)"
   expect stretches("‚Klaus’ a\n\nb‘ c") == "quoted(‚Klaus’) doubtful( a\n\nb‘)"
@@ -67,6 +67,6 @@ test "a mark in code doesn't count" {
   expect find("\"a\"", [], [:markup, :open, :open]) == [stretch(0, 3, :doubtful)]
 }
 
-test "no other entity is a mark" {
+test "an entity for anything else, or a broken one, is no quotation mark" {
   expect stretches("a &amp; &quot b &#; &#x; &#99999999999999999999; &#xD800; geht&#39;s &") == ""
 }

@@ -78,7 +78,7 @@ test "a singular comes out right, or else is unchanged and has the right suggest
   expect outcome(text, style, sentence.frame.replace("@", right)) is :rewritten | :suggested
 }
 
-test "so does a bare singular after words that only seem to govern it" {
+test "a bare singular gets its right wording after words that only seem to govern it" {
   frame = each(bare_singulars)
   (noun, style, right) = each(
     ("Student*in", Style.pair, "Studentin oder Student"),
@@ -88,7 +88,7 @@ test "so does a bare singular after words that only seem to govern it" {
     | :suggested
 }
 
-test "so does a plural after an idiom, or after an adjective that isn't known" {
+test "a plural gets its right wording after an idiom, or after an adjective that isn't known" {
   (frame, pair, neutral) = each(
     ("Nach wie vor fehlen @.", "Lehrer", "Studierende"),
     ("Nach wie vor fehlen 20 @.", "Lehrer", "Studierende"),
@@ -147,12 +147,12 @@ test "no verb sets the case, whatever comes before it and after it" {
   expect_right_plural("{start} {before}@.", masculine, neutral)
 }
 
-test "nor does a verb or an adverb that's spelled like an adjective" {
+test "a verb or an adverb that's spelled like an adjective doesn't set the case" {
   word = each("befragten", "beteiligten", "motivierten", "lieben", "mischen", "enden", "inzwischen")
   expect_right_plural("Wir {word} {each("", "20 ")}@.", "Lehrer", "Studierende")
 }
 
-test "nor does an auxiliary after any pronoun, or \"nach\" after its own noun" {
+test "neither an auxiliary after a pronoun nor \"nach\" after its own noun sets the case" {
   before = each(
     "Für die müssen",
     "Keine haben",
@@ -202,7 +202,7 @@ test "a relative pronoun isn't taken for an article, however its clause starts" 
   expect_right_plural("das{start} @ zu kämpfen haben", "Lehrer", "Studierende")
 }
 
-test "nor is the gender changed before one" {
+test "a noun's gender isn't changed before a relative pronoun, however its clause starts" {
   after = "{each(clause_starts)}{each(clause_prepositions)}{each("den", "dessen")} es geht"
   expect outcome("mit dem Lehrer*in{after}", :neutral, "mit der Lehrkraft{after}") == :suggested
 }
@@ -300,7 +300,7 @@ test "a noun isn't reworded if both genders are written out before it, with no m
   expect_only_symbol(each("{one}{joint}{other}", "{other}{joint}{one}") + " Lehrer*in")
 }
 
-test "nor if an ending is in brackets, or after an underscore" {
+test "a noun isn't reworded after an ending that's in brackets, or follows an underscore" {
   before =
     each("Sehr geehrte<r>", "ein<e>", "eine<n> neue<n>", "als neue<r>", "ein<e> sehr kluge<r>")
   (opening, closing) = each(("(", ")"), ("_", ""), ("(-", ")"))
@@ -498,7 +498,7 @@ test "after \"an die\" or \"um die\" and a number, a plural is offered in every 
   expect forms.all(form => rewritten.suggestions().any(wording => wording.ends_with(form)))
 }
 
-test "any other \"die\" still settles it" {
+test "\"die\" settles the case if it begins no estimate" {
   before = each("an die", "um die neuen", "für die 300", "Ruf an. Die 300", "an die 3 Ämter der")
   expect outcome("{before} Lehrer*innen", :pair, "{before} Lehrerinnen und Lehrer") == :rewritten
 }

@@ -92,7 +92,7 @@ test "quotations and titles come out as they went in" (
   expect markdown.run("{written(before)}{kept} {written(after)}", style).text.contains(kept)
 }
 
-test "that holds for every pair of marks, whatever stands next to them" {
+test "a quotation is kept for every pair of marks, whatever stands next to them" {
   quotes = each(Quotes.all)
   kept = "{quotes.opening}{each(first_words)}für Lehrer*innen {each(last_words)}{quotes.closing}"
   text = each("@", "Sie sagt: @, ja.", "(*@*)", "@ und @", "# @\n\n@").replace("@", kept)
@@ -120,7 +120,7 @@ test "a quotation ends before a footnote just as it does with none" {
   expect_same_as_with_no_footnote("{kept}^ Das gilt für Bürger:innen. {kept}^", each(sevens), :pair)
 }
 
-test "so does one within another, or whose start is lost, or that seemed to end early" {
+test "a footnote changes nothing after a quotation that's nested, has lost its start or seemed to end early" {
   text = each(
     "„a „für Ärzt:innen.“^ für Ärzt:innen\n\nfür Ärzt:innen“^",
     "„a ‚für Ärzt:innen‘^ b\n\n‚für Ärzt:innen‘“^",
@@ -136,7 +136,7 @@ test "so does one within another, or whose start is lost, or that seemed to end 
   expect_same_as_with_no_footnote("{text} für Bürger:innen „so“", each(sevens), :pair)
 }
 
-test "the words after its footnote are read as with none" {
+test "the words after a quotation's footnote are read as with none" {
   expect_same_as_with_no_footnote(
     each("„So.“^ Liebe Bürger:innen", "ein „guter“^ Ärzt:in"),
     each(sevens),
@@ -179,7 +179,7 @@ test "a quotation whose start is lost is still kept" (inside: Prose, style: Styl
   expect markdown.run(text, style).text == text
 }
 
-test "its forms are listed, and those outside of its paragraph are rewritten" {
+test "the forms in a quotation whose start is lost are listed, and those outside its paragraph are rewritten" {
   closing = each("“", "”", "\"", "«", "»", "‘", "’", "'", "‹", "›", "&ldquo;", "<<")
   kept = "{each(lost_starts)}für\nÄrzt*innen {each("so", "so.", "*so*")}{closing}"
   output = markdown.run("Ärzt*in\n\n{kept}\n\nÄrzt*in", :colon)
@@ -239,7 +239,7 @@ test "markup comes out as it went in" (before: Prose, form: Token, after: Prose,
   expect markdown.run("{written(before)}{kept} {written(after)}", style).text.contains(kept)
 }
 
-test "that holds for each kind, and the forms around it are rewritten" {
+test "each kind of markup is kept, and the forms around it are rewritten" {
   kept = each(hidden_places).replace("@", each("Ärzt*innen", "Ärzt/innen"))
   output = markdown.run("Ärzt*in {kept} Ärzt*in {kept} Ärzt*in", :colon)
   expect output.text == "Ärzt:in {kept} Ärzt:in {kept} Ärzt:in" and output.notices.is_empty()
@@ -304,13 +304,13 @@ test "a title is protected whatever markup is within it" {
   expect markdown.run("{text} für Ärzt*innen", :colon).text == "{text} für Ärzt:innen"
 }
 
-test "and whatever footnote follows any of its words, with or without a space" {
+test "a title is protected whatever footnote follows any of its words, with or without a space" {
   footnote = "{each("", " ", "\n")}{each(samples.footnotes)}"
   kept = "Gesetz{each("", footnote)} über{each("", footnote)} Bürger*innenräte{each("", footnote)}"
   expect markdown.run("{kept} für Ärzt*innen", :colon).text == "{kept} für Ärzt:innen"
 }
 
-test "and if the footnote has words, emphasis or a tag with a space in it" {
+test "a title is protected if its footnote has words, emphasis or a tag with a space in it" {
   footnote = each(
     "[1 und 2]",
     "[Fn. 1]",
@@ -323,12 +323,12 @@ test "and if the footnote has words, emphasis or a tag with a space in it" {
   expect markdown.run("{kept} für Ärzt*innen", :colon).text == "{kept} für Ärzt:innen"
 }
 
-test "and if a footnote with a space in it stands within a word" {
+test "a title is protected if a footnote with a space in it stands within a word" {
   kept = "Ge{each("[1, 2]", "<sup>1, 2</sup>", "<b class=a>")}setz über Bürger*innenräte"
   expect markdown.run("{kept} für Ärzt*innen", :colon).text == "{kept} für Ärzt:innen"
 }
 
-test "and however a tag within it is spelled" {
+test "a title is protected however a tag within it is spelled" {
   name =
     each("br", "b", "i", "u", "em", "strong", "span", "small", "sub", "wbr", "p", "li", "td", "h2")
   tag = "<{each(name, name.upper_ascii(), characters.capitalized(name))}{each("", "/", " /")}>"
@@ -355,7 +355,7 @@ test "a title is protected however its letters are spelled" {
     == "{kept} für Ärzt:innen"
 }
 
-test "other words within it make it ordinary text" {
+test "other words within a title make it ordinary text" {
   text = "Gesetz {each("nicht", "<b>nicht</b>", "[nicht](a)", "& mehr", "2", "[nicht]", "<Name>")} über Bürger"
   expect markdown.run("{text}*innenräte", :colon).text == "{text}:innenräte"
 }
@@ -456,7 +456,7 @@ test "star forms are read as colon forms are, whatever emphasis is beside them" 
   expect_same_as_with_colons(written(prose), sim.one_of(["*", "\\*"]), style)
 }
 
-test "that holds for each form in each kind of emphasis" {
+test "each star form is read as its colon form is, in each kind of emphasis" {
   form = each(Token.all).text
   text = each(
     "*@*",
@@ -563,7 +563,10 @@ test "the mixed style only lists what the neutral style does, and never for want
   }
 }
 
-test "no text makes it panic, and one with no mark is unchanged" (text: Text, style: Style) {
+test "no text makes the rewriting panic, and one with no mark is unchanged" (
+  text: Text,
+  style: Style,
+) {
   output = markdown.run(text, style).text
   expect output == text or text.has('*') or text.has(':') or text.has('/')
 }
@@ -791,7 +794,7 @@ test "no sheet changes which emphasis marks there are, or how they pair up" (
     == text.split_text("\n\n").map(next => emphasis_pairs(next))
 }
 
-test "that holds for each own wording, whatever stands next to the marks" {
+test "no own wording changes how emphasis pairs up, whatever stands next to the marks" {
   marks = each("*", "**", "***")
   inner = "{each("", "(", "so")}{marks}Maler:innen{marks}{each("", ".", "1", "so")}"
   text = each("@", "*so @ so*", "**so @ so**", "@ so*").replace("@", inner)

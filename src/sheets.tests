@@ -55,7 +55,7 @@ test "a bad line is refused by its number" {
     == BadLine { line_number: 2, problem: :not_utf8 }
 }
 
-test "so is any other line" {
+test "a line that's no entry, box or comment is refused" {
   line = each("b", "äöü", "[] b", "[v] b", "[x]b", " [x] b", " # b", "@", "@\{b}", "style: pair")
   expect refusal("style: pair\n@ \{a}\n{line}")
     == BadLine { line_number: 3, problem: :unknown_line }

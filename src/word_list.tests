@@ -6,7 +6,7 @@ test "a noun is found by its stem or by a masculine form" {
   expect entry.neutral is none and list.find("lehrer") is none
 }
 
-test "each kind of neutral term" {
+test "each kind of neutral term is read" {
   expect parse_entry("Beamte | Beamtin | Bedienstete").neutral?.noun.forms
     == :adjectival("Bedienstet")
   expect parse_entry("Beamte | Beamtin | das Mitglied, Mitglieds, Mitglieder | compounds").neutral

@@ -18,7 +18,7 @@ test "a mark joins the two forms of an article, an adjective or a pronoun" {
   expect split("Vom/von der in der*im").map(word => word.text) == ["Vom*von der", "in der*im"]
 }
 
-test "hyphens, capitals and other spellings" {
+test "a word keeps its hyphens and capitals, and its other spellings are made uniform" {
   expect spellings("IT-Berater*innen- und Lehrer*in--so") == "IT-Berater*innen- und Lehrer*in so"
   expect spellings("BÜRGER*INNENBÜRO Bürger*Innen") == "BÜRGER*INNENBÜRO Bürger*Innen"
   expect spellings("Bu\u{308}r\u{ad}ger:innen") == "Bürger*innen"
@@ -30,7 +30,7 @@ test "a mark that's mixed up with emphasis is noticed" {
   expect not split("**Bürger*innen**")[0].has_odd_mark
 }
 
-test "gaps" {
+test "a gap is classified by its punctuation and its line breaks" {
   expect split("a **b**\r\n[c], d. e\n* f\n \ng/h - i\u{a0}j").map(word => word.gap) == [
     :paragraph,
     :space,
