@@ -1,76 +1,15 @@
 // Tries the rules in NOTES.md on generated texts, from the outside.
 import sim
 import unicode
-import ./choices
 import ./characters
+import ./choices
+import ./commonmark { delimiters, emphasis_pairs }
+import ./generators { Prose, Token, with_any_mark, written }
 import ./helpers { Output, Setup, decoded, expect_same_as_with_no_footnote, markdown }
 import ./report
-import ./samples
+import ./samples { Quotes }
 import ./sheets { UnusedTick }
 import ./styles { Style }
-
-// Every mark here is a colon, so each star and underscore in a text is emphasis.
-table Token        | text: Str {
-  plural           | "Bürger:innen"
-  singular         | "Lehrer:in"
-  either_number    | "Ärzt:in(nen)"
-  compound         | "Student:innenwerk"
-  adjectival       | "Vorsitzende:r"
-  unlisted         | "Maler:innen"
-  article          | "der:die"
-  indefinite       | "Eine:n"
-  contraction      | "vom:von der"
-  plain_article    | "den"
-  adjective        | "neuen"
-  marked_adjective | "nette:n"
-  preposition      | "mit"
-  conjunction      | "und"
-  number           | "20"
-  verb             | "helfen"
-}
-
-table Separator | text: Str {
-  space         | " "
-  line          | "\r\n"
-  paragraph     | "\n\n"
-  comma         | ", "
-  period        | ". "
-  open_star     | " *"
-  close_star    | "* "
-  bold          | "** _"
-  open_bold     | " **"
-  close_both    | "_***, "
-}
-
-type Prose = List<(Token, Separator)>
-
-fn written(prose: Prose) -> Text {
-  prose.map(((token, separator)) => "{token.text}{separator.text}").join("")
-}
-
-table Quotes      | opening: Str | closing: Str {
-  german          | "„"          | "“"
-  half_straight   | "„"          | "\""
-  polish          | "„"          | "”"
-  english         | "“"          | "”"
-  straight        | "\""         | "\""
-  escaped         | "\\\""       | "\\\""
-  commas          | ",,"         | "\""
-  angles          | "»"          | "«"
-  swiss           | "«"          | "»"
-  french          | "«\u{a0}"    | "\u{a0}»"
-  spaced          | "\" "        | " \""
-  german_single   | "‚"          | "‘"
-  english_single  | "‘"          | "’"
-  straight_single | "'"          | "'"
-  single_angles   | "›"          | "‹"
-  swiss_single    | "‹"          | "›"
-  ascii_angles    | "Ja >>"      | "<<"  // At the start of a line it would be a block quote.
-  ascii_swiss     | "<<"         | ">>"
-  capital_q       | "<Q>"        | "</Q>"
-  q               | "<q>"        | "</q>"
-  cite            | "<cite>"     | "</cite>"
-}
 
 // What a quotation may start with, and end with.
 const first_words = [
@@ -202,45 +141,13 @@ test "the forms before and after a quotation are rewritten" {
     == "Ärzt:in {kept} Ärzt:in {kept} Ärzt:in"
 }
 
-// Each place in Markdown or HTML where a form isn't prose.
-const hidden_places = [
-  "`@`",
-  "\n```\n@\n```\n",
-  "\n```\n```sh\n@\n```\n",
-  "\n~~~~\n~~~\n\n@\n~~~~\n",
-  "<code>@</code>",
-  "<CODE>@</CODE>",
-  "<pre></code> @</pre>",
-  "<a href=@>",
-  "<A HREF=@>",
-  "<img alt=\"a > @\">",
-  "<img alt='a > @'>",
-  "<!-- @ -->",
-  "<!-- a > b < @ -->",
-  "\n<!-- a\n\n@\n\n-->\n",
-  "https://amt.example/a...b/@",
-  "amt.example/a(www.@)",
-  "[a](@)",
-  "[a]( @ )",
-  "[a](<b @>)",
-  "[a](b \"@\")",
-  "[a](b (@))",
-  "[a][@]",
-  "[a][für @]",
-  "a[^@]",
-  "\n\n[^@]: a\n\n",
-  "\n\n[@]: a\n\n",
-  "\n\n[a]: @\n\n",
-  "\n\n[a]: <b @> 'für @'\n\n",
-]
-
 test "markup comes out as it went in" (before: Prose, form: Token, after: Prose, style: Style) {
-  kept = sim.one_of(hidden_places).replace("@", form.text.replace(" ", "-"))
+  kept = sim.one_of(samples.hidden_places).replace("@", form.text.replace(" ", "-"))
   expect markdown.run("{written(before)}{kept} {written(after)}", style).text.contains(kept)
 }
 
 test "each kind of markup is kept, and the forms around it are rewritten" {
-  kept = each(hidden_places).replace("@", each("Ärzt*innen", "Ärzt/innen"))
+  kept = each(samples.hidden_places).replace("@", each("Ärzt*innen", "Ärzt/innen"))
   output = markdown.run("Ärzt*in {kept} Ärzt*in {kept} Ärzt*in", :colon)
   expect output.text == "Ärzt:in {kept} Ärzt:in {kept} Ärzt:in" and output.notices.is_empty()
 }
@@ -371,40 +278,6 @@ test "emphasis, sentences and lines are never added, lost or reordered" (
 ) {
   text = written(prose)
   expect layout(markdown.run(text, style).text) == layout(text)
-}
-
-// A run of stars or underscores, and whether it can open or close emphasis by CommonMark's rules.
-data Delimiter { marks: Text, can_open: Bool, can_close: Bool }
-
-type Neighbor = white | punctuation | letter
-
-fn neighbor(c: Char) -> Neighbor {
-  if c.is_space() {
-    :white
-  } else if unicode.is_letter(c) or c.is_digit() {
-    :letter
-  } else {
-    :punctuation
-  }
-}
-
-// The texts here have no backslash but those before stars.
-fn delimiters(text: Str) -> List<Delimiter> {
-  chars = " {text.replace("\\*", "!")} ".char_list()
-  var found = List<Delimiter>()
-  for start, c in chars {
-    if c is not '*' | '_' or chars[start - 1] == c { continue }
-    var end = start
-    while chars[end] == c { end += 1 }
-    (before, after) = (neighbor(chars[start - 1]), neighbor(chars[end]))
-    found.push(Delimiter {
-      marks: "{c}".repeat(end - start),
-      can_open: after == :letter or (after == :punctuation and before != :letter),
-      can_close: before == :letter or (before == :punctuation and after != :letter),
-    })
-  }
-
-  found
 }
 
 test "every emphasis mark can open and close just what it could before" (
@@ -691,10 +564,6 @@ fn ticked_at_random(sheet: Str) -> Text {
   ticked
 }
 
-fn with_any_mark(prose: Prose) -> Text {
-  written(prose).replace(":", sim.one_of(["*", ":", "\\*"]))
-}
-
 test "a fresh sheet with no ticks gives what no sheet does" (
   prose: Prose,
   odd: Text,
@@ -748,39 +617,11 @@ test "no sheet changes a quotation, a title, an address or markup" (
     "\n\n„{with_any_mark(inside).replace("\n\n", "\n")}so\n\n",
     "{samples.title}",
     "Lehrer*innen.pdf",
-    sim.one_of(hidden_places).replace("@", "Maler*innen"),
+    sim.one_of(samples.hidden_places).replace("@", "Maler*innen"),
   ])
 
   text = "{with_any_mark(before)}{kept} *so* {with_any_mark(after)}"
   expect run_with(text, ticked_at_random(fresh_sheet(text, style)), style).0.text.contains(kept)
-}
-
-// Pairs the marks of one paragraph by CommonMark's rules, and returns the positions of each pair's
-// two runs among the runs.
-fn emphasis_pairs(paragraph: Str) -> List<(Int, Int)> {
-  runs = delimiters(paragraph)
-  var left = runs.map(next => next.marks.size), pairs = List<(Int, Int)>()
-  for end, closer in runs {
-    for start in reverse 0..end {
-      opener = runs[start]
-      is_ambiguous = (opener.can_close or closer.can_open)
-        and (opener.marks.size + closer.marks.size) % 3 == 0
-        and closer.marks.size % 3 != 0
-      count = min(left[start], left[end])
-      if not (opener.can_open and closer.can_close and opener.marks[0] == closer.marks[0]) {
-        continue
-      }
-
-      if is_ambiguous or count == 0 { continue }
-
-      pairs.push((start, end))
-      for between in start + 1..end { left[between] = 0 }
-      left[start] -= count
-      left[end] -= count
-    }
-  }
-
-  pairs
 }
 
 test "no sheet changes which emphasis marks there are, or how they pair up" (

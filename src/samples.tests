@@ -1,4 +1,4 @@
-// The word list and the title that the tests share.
+// The word list, the title and the other samples that several files of tests use.
 import ./word_list { WordList }
 
 pub const word_list_text = """
@@ -42,3 +42,60 @@ pub const footnotes = [
 pub fn list() -> WordList {
   word_list.parse(word_list_text) catch _ { panic("the list is valid") }
 }
+
+// The pairs of marks that can stand around a quotation.
+pub table Quotes  | opening: Str | closing: Str {
+  german          | "„"          | "“"
+  half_straight   | "„"          | "\""
+  polish          | "„"          | "”"
+  english         | "“"          | "”"
+  straight        | "\""         | "\""
+  escaped         | "\\\""       | "\\\""
+  commas          | ",,"         | "\""
+  angles          | "»"          | "«"
+  swiss           | "«"          | "»"
+  french          | "«\u{a0}"    | "\u{a0}»"
+  spaced          | "\" "        | " \""
+  german_single   | "‚"          | "‘"
+  english_single  | "‘"          | "’"
+  straight_single | "'"          | "'"
+  single_angles   | "›"          | "‹"
+  swiss_single    | "‹"          | "›"
+  ascii_angles    | "Ja >>"      | "<<"  // At the start of a line it would be a block quote.
+  ascii_swiss     | "<<"         | ">>"
+  capital_q       | "<Q>"        | "</Q>"
+  q               | "<q>"        | "</q>"
+  cite            | "<cite>"     | "</cite>"
+}
+
+// Each place in Markdown or HTML where a form isn't prose.
+pub const hidden_places = [
+  "`@`",
+  "\n```\n@\n```\n",
+  "\n```\n```sh\n@\n```\n",
+  "\n~~~~\n~~~\n\n@\n~~~~\n",
+  "<code>@</code>",
+  "<CODE>@</CODE>",
+  "<pre></code> @</pre>",
+  "<a href=@>",
+  "<A HREF=@>",
+  "<img alt=\"a > @\">",
+  "<img alt='a > @'>",
+  "<!-- @ -->",
+  "<!-- a > b < @ -->",
+  "\n<!-- a\n\n@\n\n-->\n",
+  "https://amt.example/a...b/@",
+  "amt.example/a(www.@)",
+  "[a](@)",
+  "[a]( @ )",
+  "[a](<b @>)",
+  "[a](b \"@\")",
+  "[a](b (@))",
+  "[a][@]",
+  "[a][für @]",
+  "a[^@]",
+  "\n\n[^@]: a\n\n",
+  "\n\n[@]: a\n\n",
+  "\n\n[a]: @\n\n",
+  "\n\n[a]: <b @> 'für @'\n\n",
+]
