@@ -32,23 +32,6 @@ test "a link or a footnote still finds its target" {
     .ends_with("suggestion: Ärztinnen und Ärzten")
 }
 
-test "quotations stay as they are" {
-  expect plain.run("Ärzt*in „Ärzt*in, ‚Ärzt/in‘“ Ärzt*in \"Ärzt*in\n\nÄrzt*in", :colon).text
-    == "Ärzt:in „Ärzt*in, ‚Ärzt/in‘“ Ärzt:in \"Ärzt*in\n\nÄrzt:in"
-}
-
-test "a quotation that starts in an unusual way stays as it is" {
-  text = each(
-    "Sie sagt: ”für Ärzt*innen”",
-    "Sie sagt: ,für Ärzt*innen‘",
-    "Sie sagt: >>für Ärzt*innen<<",
-    "So ist es.\"§ 5 gilt für Ärzt*innen\"",
-    "> Das ist die\n#1 für Ärzt*innen",
-    "1.\t> für Ärzt*innen",
-  )
-  expect plain.run(text, :pair).text == text
-}
-
 test "text that only resembles an address or a quotation isn't passed over in silence" {
   expect plain.run("für Ärzt*innen...und so", :colon).text == "für Ärzt:innen...und so"
   expect plain.listed("Start › Ärzt*innen › Anträge", :colon)

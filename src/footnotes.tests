@@ -1,6 +1,6 @@
 // Footnote numbers, which text that's pasted from a word processor has as plain digits.
 import ./helpers { Setup, expect_same_as_with_no_footnote, markdown }
-import ./samples
+import ./samples { Quotes }
 import ./styles { Style }
 
 const title_list = """
@@ -246,4 +246,39 @@ test "a phrase before \"1a\" or \"1-3\" is left and listed, with the wordings th
 test "a compound that ends in \"5a\" is reworded, whether or not that's a footnote" {
   expect markdown.settled("die Bürger*innenklasse5a", :pair)
     == "die Bürgerinnen- und Bürgerklasse5a"
+}
+
+// No text in these tests has a 7 of its own.
+const sevens = ["7", "7,8", "⁷", "[^7]", "<sup>7</sup>"]
+
+test "a quotation ends before a footnote just as it does with none" {
+  quotes = each(Quotes.all)
+  inside = "Für Lehrer:innen{each(" ", ".\n\n")}für Ärzt:innen"
+  kept =
+    "{quotes.opening}{inside}{each("", ".", ":", " …", " (so)", " *so*", " 2020")}{quotes.closing}"
+  expect_same_as_with_no_footnote("{kept}^ Das gilt für Bürger:innen. {kept}^", each(sevens), :pair)
+}
+
+test "a footnote changes nothing after a quotation that's nested, has lost its start or seemed to end early" {
+  text = each(
+    "„a „für Ärzt:innen.“^ für Ärzt:innen\n\nfür Ärzt:innen“^",
+    "„a ‚für Ärzt:innen‘^ b\n\n‚für Ärzt:innen‘“^",
+    "„a\n\n„für Ärzt:innen.““^",
+    "„a\n\nfür Ärzt:innen. “^",
+    "‚a\n\nfür Ärzt:innen'^",
+    "&bdquo;a\n\nfür Ärzt:innen.&ldquo;^",
+    "*„a\n\nfür Ärzt:innen.“*^",
+    "für Ärzt:innen{each("", ".")}{each("“", "\"", "«", "‘")}^",
+    "„Die 24\" für Ärzt:innen{each("", ".", " (so)")}“^",
+    "‚Klaus’ Rad für Ärzt:innen’^",
+  )
+  expect_same_as_with_no_footnote("{text} für Bürger:innen „so“", each(sevens), :pair)
+}
+
+test "the words after a quotation's footnote are read as with none" {
+  expect_same_as_with_no_footnote(
+    each("„So.“^ Liebe Bürger:innen", "ein „guter“^ Ärzt:in"),
+    each(sevens),
+    :pair,
+  )
 }

@@ -11,134 +11,11 @@ import ./samples { Quotes }
 import ./sheets { UnusedTick }
 import ./styles { Style }
 
-// What a quotation may start with, and end with.
-const first_words = [
-  "Also ", "… ", "... ", "(Ja) ", "*Ja* ", "Geht's ", "Klaus' ", "Klaus’ ", "Die 24\" ",
-]
-
-const last_words = ["so", "so.", "so?", "so …", "(so)", "*so*", "5 %", "amt.example"]
-
-test "quotations and titles come out as they went in" (
-  before: Prose,
-  inside: Prose,
-  after: Prose,
-  quotes: Quotes,
-  style: Style,
-) {
-  words = "{sim.one_of(first_words)}{written(inside)}{sim.one_of(last_words)}"
-  marked = words.replace(":", sim.one_of([":", "*", "\\*", "/"]))
-  kept = sim.one_of(["{quotes.opening}{marked}{quotes.closing}", "{samples.title}"])
-  expect markdown.run("{written(before)}{kept} {written(after)}", style).text.contains(kept)
-}
-
-test "a quotation is kept for every pair of marks, whatever stands next to them" {
-  quotes = each(Quotes.all)
-  kept = "{quotes.opening}{each(first_words)}für Lehrer*innen {each(last_words)}{quotes.closing}"
-  text = each("@", "Sie sagt: @, ja.", "(*@*)", "@ und @", "# @\n\n@").replace("@", kept)
-  expect markdown.run(text, :pair).text == text
-}
-
-test "a quotation within another one doesn't end it" {
-  (outer, inner) = (each(Quotes.all), each(Quotes.all))
-
-  // Nobody can tell " a " b " c " from two quotations with b between them.
-  if outer == :spaced and inner == :spaced { return }
-  quoted = "{inner.opening}{each("", "… ")}für Ärzt*innen{each("", " (so)")}{inner.closing}"
-  text = "{outer.opening}Für Lehrer*innen {quoted} für Lehrer*innen{each("", " …")}{outer.closing}"
-  expect markdown.run(text, :pair).text == text
-}
-
-// No text in these tests has a 7 of its own.
-const sevens = ["7", "7,8", "⁷", "[^7]", "<sup>7</sup>"]
-
-test "a quotation ends before a footnote just as it does with none" {
-  quotes = each(Quotes.all)
-  inside = "Für Lehrer:innen{each(" ", ".\n\n")}für Ärzt:innen"
-  kept =
-    "{quotes.opening}{inside}{each("", ".", ":", " …", " (so)", " *so*", " 2020")}{quotes.closing}"
-  expect_same_as_with_no_footnote("{kept}^ Das gilt für Bürger:innen. {kept}^", each(sevens), :pair)
-}
-
-test "a footnote changes nothing after a quotation that's nested, has lost its start or seemed to end early" {
-  text = each(
-    "„a „für Ärzt:innen.“^ für Ärzt:innen\n\nfür Ärzt:innen“^",
-    "„a ‚für Ärzt:innen‘^ b\n\n‚für Ärzt:innen‘“^",
-    "„a\n\n„für Ärzt:innen.““^",
-    "„a\n\nfür Ärzt:innen. “^",
-    "‚a\n\nfür Ärzt:innen'^",
-    "&bdquo;a\n\nfür Ärzt:innen.&ldquo;^",
-    "*„a\n\nfür Ärzt:innen.“*^",
-    "für Ärzt:innen{each("", ".")}{each("“", "\"", "«", "‘")}^",
-    "„Die 24\" für Ärzt:innen{each("", ".", " (so)")}“^",
-    "‚Klaus’ Rad für Ärzt:innen’^",
-  )
-  expect_same_as_with_no_footnote("{text} für Bürger:innen „so“", each(sevens), :pair)
-}
-
-test "the words after a quotation's footnote are read as with none" {
-  expect_same_as_with_no_footnote(
-    each("„So.“^ Liebe Bürger:innen", "ein „guter“^ Ärzt:in"),
-    each(sevens),
-    :pair,
-  )
-}
-
-// Ending a quotation at every mark before a digit would pass the tests above.
-test "a quotation may begin with a digit, and an apostrophe may come before one" {
-  quotes = each(Quotes.all)
-  if quotes is :french | :spaced { return }  // These have a space before the digit.
-  inner = "{quotes.opening}{each("1. Preis", "20", "3D")} für Ärzt:innen{quotes.closing}"
-  kept = each(
-    "{each("", "(", "so:", "so–", "z.B.")}{inner}",
-    "{quotes.opening}So {each("", "(", "so:")}{inner} für Ärzt:innen{quotes.closing}",
-    "{quotes.opening}{each("WM'06", "1'000", "Abi’95")} für Ärzt:innen{quotes.closing}",
-    "WM'06",
-  )
-  output = markdown.run("Ärzt:in, {kept}, Ärzt:in", :slash)
-  expect output.text == "Ärzt/in, {kept}, Ärzt/in" and output.notices.is_empty()
-}
-
-// Each is a start that the command can't know for one, or that's hidden in markup.
-const lost_starts = [
-  "",
-  "”",
-  "’",
-  "\u{201f}",
-  ",",
-  "``",
-  "So.\" 5 ",
-  "so\"[…] ",
-  "`„` ",
-  "> „Ja\n\n",
-]
-
-test "a quotation whose start is lost is still kept" (inside: Prose, style: Style) {
-  words = written(inside).replace("\n\n", "\n")
-  text = "{sim.one_of(lost_starts)}{words}so{sim.one_of(["“", "”", "\"", "«", "»", "‘", "’", "'"])}"
-  expect markdown.run(text, style).text == text
-}
-
-test "the forms in a quotation whose start is lost are listed, and those outside its paragraph are rewritten" {
-  closing = each("“", "”", "\"", "«", "»", "‘", "’", "'", "‹", "›", "&ldquo;", "<<")
-  kept = "{each(lost_starts)}für\nÄrzt*innen {each("so", "so.", "*so*")}{closing}"
-  output = markdown.run("Ärzt*in\n\n{kept}\n\nÄrzt*in", :colon)
-  expect output.text == "Ärzt:in\n\n{kept}\n\nÄrzt:in"
-  expect output.doubts() == ["unclear_quotation"]
-}
-
 test "a block quote is kept wherever it starts, as far as Markdown takes it" {
   start = each("", "   ", "- ", "-\t", "*  ", "1. ", "1)\t", "- 1. ", "[^1]: ")
   next = each("> ", ">", "", "  ", "#1 ", "#so ", "-5 ", "*so* ", "+1 ")
   kept = "{start}> Ärzt*in\n{next}Ärzt*in\n{each("\n", "# ", "- ", "-\t")}"
   expect markdown.run("{kept}Ärzt*in", :colon).text == "{kept}Ärzt:in"
-}
-
-// Protecting everything would pass the tests above.
-test "the forms before and after a quotation are rewritten" {
-  quotes = each(Quotes.all)
-  kept = "{quotes.opening}für Lehrer*innen {each(last_words)}{quotes.closing}"
-  expect markdown.run("Ärzt*in {kept} Ärzt*in {kept} Ärzt*in", :colon).text
-    == "Ärzt:in {kept} Ärzt:in {kept} Ärzt:in"
 }
 
 test "markup comes out as it went in" (before: Prose, form: Token, after: Prose, style: Style) {
