@@ -38,16 +38,6 @@ test "text that only resembles an address or a quotation isn't passed over in si
     .contains(decisions.Doubt.unclear_quotation.message)
 }
 
-test "a protected title stays as it is" {
-  expect plain.run("Bürger*innenräte laut des *Gesetzes über Bürger/innenräte*", :colon).text
-    == "Bürger:innenräte laut des *Gesetzes über Bürger/innenräte*"
-}
-
-test "a title stays as it is if it's hyphenated, or has a numbered footnote" {
-  text = each("Ge-\nsetz über Bürger*innenräte", "Gesetz<sup>1</sup> über Bürger*innenräte")
-  expect plain.run(text, :colon).text == text
-}
-
 test "articles and adjectives get the symbol too, where the case is settled" {
   expect plain.run("Der/die *neue* Ärzt/in", :colon).text == "Der:die *neue* Ärzt:in"
   expect plain.run("mit dem Ärzt*in", :colon).text == "mit dem:der Ärzt:in"

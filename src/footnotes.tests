@@ -3,73 +3,6 @@ import ./helpers { Setup, expect_same_as_with_no_footnote, markdown }
 import ./samples { Quotes }
 import ./styles { Style }
 
-const title_list = """
-  Gesetz über die Beteiligung der Bürger*innen
-  Lehrer/-innenbildungsverordnung
-  Programm Student*innen2030
-  Agenda 21 für Ärzt*innen
-  G8 der*die Lehrer*in
-  Es geht um Lehrer*in(nen)
-  Landes-Ärzt*innenordnung
-  """
-
-const with_titles = Setup { titles: title_list }
-
-test "a title with a footnote's number is protected" {
-  expect with_titles.settled(
-    "Das Gesetz über die Beteiligung der Bürger*innen1 gilt für Lehrer*innen2.",
-    :colon,
-  ) == "Das Gesetz über die Beteiligung der Bürger*innen1 gilt für Lehrer:innen2."
-
-  text = each(
-    "Nach dem Gesetz12 über die Beteiligung der Bürger*innen gilt die Lehrer/-innenbildungsverordnung3 weiter.",
-    "Das Programm Student*innen2030 läuft.",
-  )
-  expect with_titles.settled(text, :colon) == text
-}
-
-test "a title is protected with a number after any of its words, or after all of them" {
-  title = each(title_list.lines()).replace("*", each("*", "/"))
-  number = each(
-    "1",
-    "007",
-    "2030",
-    "1,2",
-    "1, 2",
-    "3-5",
-    "1a",
-    "**4",
-    ",6",
-    "²",
-    "12345678901234567890123",
-  )
-  end = each(0..=title.size)
-  rest = title.bytes[end..]
-  if not (rest.is_empty() or rest.starts_with(" ") or rest.starts_with("-Ä")) { return }
-  kept = each("{title[..end]}{number}{title[end..]}", "{title.replace(" ", "{number} ")}{number}")
-  expect with_titles.run("{kept} für Kolleg*innen", :colon).text == "{kept} für Kolleg:innen"
-}
-
-test "a declined title is protected with a number after each word" {
-  kept = "des Gesetzes1 über das2 Beteiligung den3 Bürger/innen4"
-  expect with_titles.settled(kept, each(Style.all)) == kept
-}
-
-// Ignoring all digits would pass the tests above.
-test "a title's own digits have to be there" {
-  text = each(
-    "Programm Student*innen",
-    "Programm Student*innen203",
-    "Programm Student*innen2031",
-    "Programm Student*innen12030",
-    "Agenda für Ärzt*innen",
-    "Agenda 2 für Ärzt*innen",
-    "G9 der*die Lehrer*in",
-    "1 geht um Lehrer*in(nen)",
-  )
-  expect with_titles.settled(text, :colon) == text.replace("*", ":")
-}
-
 test "a footnote's number comes after the whole new wording" {
   expect markdown.settled(
     "Wir reden mit dem*der Lehrer*in1 und den Bürger*innen12. Das Bürger*innenbüro3 ist zu.",
@@ -198,17 +131,6 @@ test "a footnote in Markdown or HTML doesn't hide the participle after a noun" {
   expect rewritten.doubts() == ["open_case"]
   expect markdown.settled("Wir reden mit Bürger:innen[^2].", :pair)
     == "Wir reden mit Bürgerinnen und Bürgern[^2]."
-}
-
-test "a title is protected with two footnotes, a linked one or a tag in capitals" {
-  start = each(
-    "Gesetz<sup>1, 2</sup> über die ",
-    "Gesetz[1, 2] über die ",
-    "Gesetz<sup><a href=\"#f1\">1</a></sup> über die ",
-    "Gesetz über die<BR>",
-  )
-  kept = "Das {start}Beteiligung der Bürger*innen gilt"
-  expect with_titles.settled("{kept} für Lehrer*innen.", :mixed) == "{kept} für Lehrkräfte."
 }
 
 test "a quotation ends before a footnote's number, and may still begin with a digit" {

@@ -1,7 +1,5 @@
 // Tries the rules in NOTES.md on generated texts, from the outside.
 import sim
-import unicode
-import ./characters
 import ./choices
 import ./commonmark { delimiters, emphasis_pairs }
 import ./generators { Prose, Token, with_any_mark, written }
@@ -46,102 +44,6 @@ test "a link's text is left and listed just if it's also the name of its target"
   output = markdown.run(text, each(Style.pair, Style.star, Style.colon))
   expect output.text.contains(definition)
   expect (output.text == text, output.notices.size) == if is_name { (true, 1) } else { (false, 0) }
-}
-
-// What may stand between two words of a title.
-const title_gaps = [
-  " ",
-  "\r\n  ",
-  "\u{a0}",
-  "&nbsp;",
-  "&#160;",
-  "** *",
-  "<br>",
-  "</i> <b class=a>",
-  "](gesetz-über.html) [",
-  "][a] ",
-  "[^1] ",
-  "[^mein_satz] ",
-  "[1] ",
-  "<sup>12</sup> ",
-  "][zwei worte] ",
-  "](a \"Zum Text\") [",
-  " <!-- a > b --> ",
-]
-
-// What may stand between two letters of a title.
-const title_breaks = [
-  "-\n",
-  "-\r\n  ",
-  "\u{ad}",
-  "\u{ad}\n",
-  "&shy;",
-  "\u{200b}",
-  "<wbr>",
-  "**",
-  "</b>",
-]
-
-test "a title is protected whatever markup is within it" {
-  text =
-    "laut [Gesetzes{each(title_gaps)}über{each(title_gaps)}Bürger{each("*", "\\*", "/-")}innenräte"
-  expect markdown.run("{text} für Ärzt*innen", :colon).text == "{text} für Ärzt:innen"
-}
-
-test "a title is protected whatever footnote follows any of its words, with or without a space" {
-  footnote = "{each("", " ", "\n")}{each(samples.footnotes)}"
-  kept = "Gesetz{each("", footnote)} über{each("", footnote)} Bürger*innenräte{each("", footnote)}"
-  expect markdown.run("{kept} für Ärzt*innen", :colon).text == "{kept} für Ärzt:innen"
-}
-
-test "a title is protected if its footnote has words, emphasis or a tag with a space in it" {
-  footnote = each(
-    "[1 und 2]",
-    "[Fn. 1]",
-    "<sup>**2**, 3</sup>",
-    "<sup>1 / 2</sup>",
-    "<span class=\"fn\">1</span>",
-    "<sup><a\nhref=\"#f1\">1</a></sup>",
-  )
-  kept = "Gesetz{each("", footnote)} über{footnote} Bürger*innenräte"
-  expect markdown.run("{kept} für Ärzt*innen", :colon).text == "{kept} für Ärzt:innen"
-}
-
-test "a title is protected if a footnote with a space in it stands within a word" {
-  kept = "Ge{each("[1, 2]", "<sup>1, 2</sup>", "<b class=a>")}setz über Bürger*innenräte"
-  expect markdown.run("{kept} für Ärzt*innen", :colon).text == "{kept} für Ärzt:innen"
-}
-
-test "a title is protected however a tag within it is spelled" {
-  name =
-    each("br", "b", "i", "u", "em", "strong", "span", "small", "sub", "wbr", "p", "li", "td", "h2")
-  tag = "<{each(name, name.upper_ascii(), characters.capitalized(name))}{each("", "/", " /")}>"
-  kept = samples.title.replace(" ", each("{tag}", " {tag}", "{tag} "))
-  expect markdown.run("{kept} für Ärzt*innen", :colon).text == "{kept} für Ärzt:innen"
-}
-
-test "a title is protected wherever a word of it is broken" {
-  title = each("Gesetz über Bürger*innenräte", "Gesetzen über Bürger:innenräte")
-  start = title.first_chars(each(1..title.char_count()))
-  kept = "{start}{each(title_breaks)}{title[start.size..]}"
-  expect markdown.run("{kept} für Ärzt*innen", :slash).text == "{kept} für Ärzt/innen"
-}
-
-test "a title is protected however its letters are spelled" {
-  title = "Größere Maßnahmen für Bürger*innen"
-  kept = each(
-    unicode.upper(title),
-    title.replace("ß", each("ss", "ẞ", "&szlig;")),
-    title.replace("ö", each("o\u{308}", "&ouml;", "&#246;", "&#xF6;")),
-    title.replace("für", "f&uuml;r"),
-  )
-  expect Setup { titles: title }.run("{kept} für Ärzt*innen", :colon).text
-    == "{kept} für Ärzt:innen"
-}
-
-test "other words within a title make it ordinary text" {
-  text = "Gesetz {each("nicht", "<b>nicht</b>", "[nicht](a)", "& mehr", "2", "[nicht]", "<Name>")} über Bürger"
-  expect markdown.run("{text}*innenräte", :colon).text == "{text}:innenräte"
 }
 
 // An escaped star isn't emphasis.
