@@ -18,20 +18,6 @@ test "in Markdown, a star that's written can't open emphasis" {
     == "*Bürger\\*innen* und Lehrer\\*innen und Ärzt\\*innen"
 }
 
-test "code, addresses and block quotes stay as they are" {
-  expect plain.run(
-    "`Ärzt*in` [Ärzt*in](/Ärzt/in) <b>Ärzt*in</b>\n\n> Ärzt*in\n\nÄrzt*in",
-    :colon,
-  ).text == "`Ärzt*in` [Ärzt:in](/Ärzt/in) <b>Ärzt:in</b>\n\n> Ärzt*in\n\nÄrzt:in"
-}
-
-test "a link or a footnote still finds its target" {
-  expect plain.listed("Text[^Ärzt*innen]\n\n[^Ärzt*innen]: so\n\n[a]: Ärzt/innen/index", :colon)
-    == ""
-  expect plain.listed("mit [Ärzt*innen]\n\n[Ärzt*innen]: /a", :pair)
-    .ends_with("suggestion: Ärztinnen und Ärzten")
-}
-
 test "text that only resembles an address or a quotation isn't passed over in silence" {
   expect plain.run("für Ärzt*innen...und so", :colon).text == "für Ärzt:innen...und so"
   expect plain.listed("Start › Ärzt*innen › Anträge", :colon)
@@ -278,57 +264,6 @@ test "a phrase takes in its adverb, but not the nouns before it" {
   expect plain.run("DER*DIE NEUE LEHRER*IN", :neutral).text == "DIE NEUE LEHRKRAFT"
 }
 
-test "a heading's last words don't belong to the phrase under it" {
-  newline = each("\n", "\r\n")
-  expect plain.listed("## Das steht Ihnen zu{newline}Bürger*innen erhalten Wohngeld.", :pair) == """
-    in:2:1: Bürger*innen: the case can't be settled
-      nominative or accusative plural: Bürgerinnen und Bürger
-      dative plural: Bürgerinnen und Bürgern
-    """
-  expect plain.listed("# Für alle{newline}Student*innen können teilnehmen.", :neutral)
-    .contains(decisions.Doubt.open_case.message)
-  expect plain.run("## Machen Sie mit{newline}Die Lehrer*innen helfen gern.", :pair).text
-    == "## Machen Sie mit{newline}Die Lehrerinnen und Lehrer helfen gern."
-}
-
-test "a heading has one to six # and a space or a tab, after three spaces at most" {
-  start = each("# ", "###### ", "#\t", "   ## ", "\u{feff}# ", "Hallo\n# ", "# Hallo\n## ")
-  expect plain.listed("{start}Machen Sie mit\nBürger*innen", :pair)
-    .contains(decisions.Doubt.open_case.message)
-}
-
-test "a line that only resembles a heading runs on, and the forms in a heading are rewritten" {
-  line = each("mit", "**Wir reden mit**", "#mit", "####### mit", "    # mit", "\t# mit", "a # mit")
-  expect plain.run("## Hilfe für Lehrer*innen\n{line}\nBürger*innen.", :pair).text
-    == "## Hilfe für Lehrerinnen und Lehrer\n{line}\nBürgerinnen und Bürgern."
-}
-
-test "a heading is worded without the line under it" {
-  expect plain.run("# Der*die\nLehrer*in", :neutral).text == "# Der*die\nLehrkraft"
-  expect plain.run("# Kommen Sie als Lehrer*in, mit\nDer Ausflug", :neutral).text
-    == "# Kommen Sie als Lehrkraft, mit\nDer Ausflug"
-}
-
-test "code and tags don't run on from a heading" {
-  (opening, closing) = each(("So geht`s", "gibt`s"), ("Wenn a <b", "a> b"))
-  expect plain.run("# {opening} für Ärzt*innen\nFür Ärzt*innen {closing}", :colon).text
-    == "# {opening} für Ärzt:innen\nFür Ärzt:innen {closing}"
-}
-
-test "quotations and titles are protected across the end of a heading" {
-  quoted = each(
-    "# „Für Ärzt*innen\nfür Ärzt*innen“",
-    "# \"Für Ärzt*innen\nfür Ärzt*innen\"",
-    "# <q>Für Ärzt*innen\nfür Ärzt*innen</q>",
-    "> Zitat\n  # Titel\nfür Ärzt*innen",
-    "# Gesetz über\nBürger*innenräte",
-  )
-  expect plain.listed(quoted, :pair) == ""
-  expect plain.listed("# „Titel\nfür Ärzt*innen", :pair)
-    .contains(decisions.Doubt.unclear_quotation.message)
-  expect markdown.listed("# *Titel*\n„Ärzt*in“", :pair).contains(decisions.Doubt.bare_star.message)
-}
-
 test "a pair after \"kein\" is joined by \"und\"" {
   expect plain.run("Kein*e Bürger*in darf benachteiligt werden.", :pair).text
     == "Keine Bürgerin und kein Bürger darf benachteiligt werden."
@@ -372,11 +307,6 @@ test "in the mixed style, an open number gets a pair for the singular and a term
       accusative singular: Studentin oder Studenten
       accusative plural: Studierende
     """
-}
-
-test "a comma on the line above a heading starts no relative clause in it" {
-  expect plain.run("Liebe Leute,\n## Die Lehrer*innen kommen\n", :neutral).text
-    == "Liebe Leute,\n## Die Lehrkräfte kommen\n"
 }
 
 test "a mark after the whole masculine leaves the case to the words before it" {

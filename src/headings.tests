@@ -1,6 +1,7 @@
-// Tries the rules about headings on generated texts, from the outside.
+// Tries the rules about headings from the outside, first on generated texts and then on examples.
 import sim
-import ./helpers { Output, markdown }
+import ./decisions
+import ./helpers { Output, markdown, plain }
 import ./styles { Style }
 
 // Each piece can affect its neighbors, or be affected by them. None is a quotation mark, since a
@@ -79,4 +80,60 @@ test "no two pieces affect each other across the start of a heading" {
   top = "Wir als Lehrer*in {each(Piece.all).text}\n"
   heading = "## {each(Piece.all).text} {each("Student*innen", "Halter*in`")}"
   expect_independent(top, "\n", heading, each(Style.pair, Style.neutral))
+}
+
+test "a heading's last words don't belong to the phrase under it" {
+  newline = each("\n", "\r\n")
+  expect plain.listed("## Das steht Ihnen zu{newline}Bürger*innen erhalten Wohngeld.", :pair) == """
+    in:2:1: Bürger*innen: the case can't be settled
+      nominative or accusative plural: Bürgerinnen und Bürger
+      dative plural: Bürgerinnen und Bürgern
+    """
+  expect plain.listed("# Für alle{newline}Student*innen können teilnehmen.", :neutral)
+    .contains(decisions.Doubt.open_case.message)
+  expect plain.run("## Machen Sie mit{newline}Die Lehrer*innen helfen gern.", :pair).text
+    == "## Machen Sie mit{newline}Die Lehrerinnen und Lehrer helfen gern."
+}
+
+test "a heading has one to six # and a space or a tab, after three spaces at most" {
+  start = each("# ", "###### ", "#\t", "   ## ", "\u{feff}# ", "Hallo\n# ", "# Hallo\n## ")
+  expect plain.listed("{start}Machen Sie mit\nBürger*innen", :pair)
+    .contains(decisions.Doubt.open_case.message)
+}
+
+test "a line that only resembles a heading runs on, and the forms in a heading are rewritten" {
+  line = each("mit", "**Wir reden mit**", "#mit", "####### mit", "    # mit", "\t# mit", "a # mit")
+  expect plain.run("## Hilfe für Lehrer*innen\n{line}\nBürger*innen.", :pair).text
+    == "## Hilfe für Lehrerinnen und Lehrer\n{line}\nBürgerinnen und Bürgern."
+}
+
+test "a heading is worded without the line under it" {
+  expect plain.run("# Der*die\nLehrer*in", :neutral).text == "# Der*die\nLehrkraft"
+  expect plain.run("# Kommen Sie als Lehrer*in, mit\nDer Ausflug", :neutral).text
+    == "# Kommen Sie als Lehrkraft, mit\nDer Ausflug"
+}
+
+test "code and tags don't run on from a heading" {
+  (opening, closing) = each(("So geht`s", "gibt`s"), ("Wenn a <b", "a> b"))
+  expect plain.run("# {opening} für Ärzt*innen\nFür Ärzt*innen {closing}", :colon).text
+    == "# {opening} für Ärzt:innen\nFür Ärzt:innen {closing}"
+}
+
+test "quotations and titles are protected across the end of a heading" {
+  quoted = each(
+    "# „Für Ärzt*innen\nfür Ärzt*innen“",
+    "# \"Für Ärzt*innen\nfür Ärzt*innen\"",
+    "# <q>Für Ärzt*innen\nfür Ärzt*innen</q>",
+    "> Zitat\n  # Titel\nfür Ärzt*innen",
+    "# Gesetz über\nBürger*innenräte",
+  )
+  expect plain.listed(quoted, :pair) == ""
+  expect plain.listed("# „Titel\nfür Ärzt*innen", :pair)
+    .contains(decisions.Doubt.unclear_quotation.message)
+  expect markdown.listed("# *Titel*\n„Ärzt*in“", :pair).contains(decisions.Doubt.bare_star.message)
+}
+
+test "a comma on the line above a heading starts no relative clause in it" {
+  expect plain.run("Liebe Leute,\n## Die Lehrer*innen kommen\n", :neutral).text
+    == "Liebe Leute,\n## Die Lehrkräfte kommen\n"
 }

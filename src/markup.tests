@@ -1,4 +1,8 @@
+import sim
+import ./generators { Prose, Token, written }
+import ./helpers { markdown, plain }
 import ./samples
+import ./styles { Style }
 
 fn stretches(text: Str) -> Text {
   find(text, samples.list())
@@ -59,4 +63,55 @@ test "any mix of markup gives stretches of whole characters" (pieces: List<Piece
   text = pieces.map(piece => piece.text).join("")
   expect find(text, samples.list())
     .all(next => text.slice(next.span.start, next.span.end) is not none)
+}
+
+test "code, addresses and block quotes stay as they are" {
+  expect plain.run(
+    "`Ärzt*in` [Ärzt*in](/Ärzt/in) <b>Ärzt*in</b>\n\n> Ärzt*in\n\nÄrzt*in",
+    :colon,
+  ).text == "`Ärzt*in` [Ärzt:in](/Ärzt/in) <b>Ärzt:in</b>\n\n> Ärzt*in\n\nÄrzt:in"
+}
+
+test "a link or a footnote still finds its target" {
+  expect plain.listed("Text[^Ärzt*innen]\n\n[^Ärzt*innen]: so\n\n[a]: Ärzt/innen/index", :colon)
+    == ""
+  expect plain.listed("mit [Ärzt*innen]\n\n[Ärzt*innen]: /a", :pair)
+    .ends_with("suggestion: Ärztinnen und Ärzten")
+}
+
+test "a block quote is kept wherever it starts, as far as Markdown takes it" {
+  start = each("", "   ", "- ", "-\t", "*  ", "1. ", "1)\t", "- 1. ", "[^1]: ")
+  next = each("> ", ">", "", "  ", "#1 ", "#so ", "-5 ", "*so* ", "+1 ")
+  kept = "{start}> Ärzt*in\n{next}Ärzt*in\n{each("\n", "# ", "- ", "-\t")}"
+  expect markdown.run("{kept}Ärzt*in", :colon).text == "{kept}Ärzt:in"
+}
+
+test "markup comes out as it went in" (before: Prose, form: Token, after: Prose, style: Style) {
+  kept = sim.one_of(samples.hidden_places).replace("@", form.text.replace(" ", "-"))
+  expect markdown.run("{written(before)}{kept} {written(after)}", style).text.contains(kept)
+}
+
+test "each kind of markup is kept, and the forms around it are rewritten" {
+  kept = each(samples.hidden_places).replace("@", each("Ärzt*innen", "Ärzt/innen"))
+  output = markdown.run("Ärzt*in {kept} Ärzt*in {kept} Ärzt*in", :colon)
+  expect output.text == "Ärzt:in {kept} Ärzt:in {kept} Ärzt:in" and output.notices.is_empty()
+}
+
+test "a link's text is left and listed just if it's also the name of its target" {
+  (link, is_name) = each(
+    ("[@]", true),
+    ("![@]", true),
+    ("[@][]", true),
+    ("[@](a)", false),
+    ("[@][a]", false),
+    ("[so @]", false),
+    ("\n\n[a]: das ist @", false),
+  )
+
+  definition = "[{each("für Ärzt*innen", "FÜR  ÄRZT*INNEN")}]: /a"
+  frame = each("{link}\n\n{definition}", "{definition}\n\n{link}")
+  text = frame.replace("@", "für Ärzt*innen")
+  output = markdown.run(text, each(Style.pair, Style.star, Style.colon))
+  expect output.text.contains(definition)
+  expect (output.text == text, output.notices.size) == if is_name { (true, 1) } else { (false, 0) }
 }

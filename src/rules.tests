@@ -9,43 +9,6 @@ import ./samples { Quotes }
 import ./sheets { UnusedTick }
 import ./styles { Style }
 
-test "a block quote is kept wherever it starts, as far as Markdown takes it" {
-  start = each("", "   ", "- ", "-\t", "*  ", "1. ", "1)\t", "- 1. ", "[^1]: ")
-  next = each("> ", ">", "", "  ", "#1 ", "#so ", "-5 ", "*so* ", "+1 ")
-  kept = "{start}> Ärzt*in\n{next}Ärzt*in\n{each("\n", "# ", "- ", "-\t")}"
-  expect markdown.run("{kept}Ärzt*in", :colon).text == "{kept}Ärzt:in"
-}
-
-test "markup comes out as it went in" (before: Prose, form: Token, after: Prose, style: Style) {
-  kept = sim.one_of(samples.hidden_places).replace("@", form.text.replace(" ", "-"))
-  expect markdown.run("{written(before)}{kept} {written(after)}", style).text.contains(kept)
-}
-
-test "each kind of markup is kept, and the forms around it are rewritten" {
-  kept = each(samples.hidden_places).replace("@", each("Ärzt*innen", "Ärzt/innen"))
-  output = markdown.run("Ärzt*in {kept} Ärzt*in {kept} Ärzt*in", :colon)
-  expect output.text == "Ärzt:in {kept} Ärzt:in {kept} Ärzt:in" and output.notices.is_empty()
-}
-
-test "a link's text is left and listed just if it's also the name of its target" {
-  (link, is_name) = each(
-    ("[@]", true),
-    ("![@]", true),
-    ("[@][]", true),
-    ("[@](a)", false),
-    ("[@][a]", false),
-    ("[so @]", false),
-    ("\n\n[a]: das ist @", false),
-  )
-
-  definition = "[{each("für Ärzt*innen", "FÜR  ÄRZT*INNEN")}]: /a"
-  frame = each("{link}\n\n{definition}", "{definition}\n\n{link}")
-  text = frame.replace("@", "für Ärzt*innen")
-  output = markdown.run(text, each(Style.pair, Style.star, Style.colon))
-  expect output.text.contains(definition)
-  expect (output.text == text, output.notices.size) == if is_name { (true, 1) } else { (false, 0) }
-}
-
 // An escaped star isn't emphasis.
 fn layout(text: Str) -> List<u8> {
   text.replace("\\*", "").bytes.filter(byte => byte is '*' | '_' | '.' | '\r' | '\n')
