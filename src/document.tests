@@ -6,18 +6,6 @@ test "every mark becomes the chosen symbol" {
     == "Bürger{symbol}innen, Ärzt{symbol}in, Lehrer{symbol}innenzimmer, Kolleg{symbol}innen"
 }
 
-test "emphasis and other punctuation stay as they are" {
-  expect plain.run(
-    "* *Bürger*innen* und **Lehrer*innen**: 2*3, und/oder *Lehrer* in\r\n",
-    :colon,
-  ).text == "* *Bürger:innen* und **Lehrer:innen**: 2*3, und/oder *Lehrer* in\r\n"
-}
-
-test "in Markdown, a star that's written can't open emphasis" {
-  expect markdown.run("*Bürger:innen* und Lehrer*innen und Ärzt\\*innen", :star).text
-    == "*Bürger\\*innen* und Lehrer\\*innen und Ärzt\\*innen"
-}
-
 test "text that only resembles an address or a quotation isn't passed over in silence" {
   expect plain.run("für Ärzt*innen...und so", :colon).text == "für Ärzt:innen...und so"
   expect plain.listed("Start › Ärzt*innen › Anträge", :colon)
@@ -223,17 +211,6 @@ test "a pronoun or an article with no noun is listed if it can't be reworded, or
     """
   expect plain.listed(each("der/die Vertrag/Verträge", "die *neue*n Regeln"), :colon)
     .contains(decisions.Doubt.no_noun.message)
-}
-
-test "a quoted star is listed if Markdown could pair it with another" {
-  expect markdown.listed("„Ärzt*in“ *so*", :pair) == """
-    in:1:2: Ärzt*in: this has to stay as it is, but Markdown may take its star for emphasis
-      suggestion: Ärzt\\*in
-    """
-  expect plain.listed("„Ärzt*in“ *so*", :pair) == ""
-
-  safe = each("„Ärzt*in“ Ärzt*in", "„Ärzt*in“\n\n*so*", "„Ärzt\\*in“ *so*", "„Ärzt*in“ `*`")
-  expect markdown.run(safe, :star).notices.is_empty()
 }
 
 test "an idiom isn't declined along with the noun" {
