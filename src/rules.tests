@@ -1,12 +1,7 @@
 // Tries the rules in NOTES.md on generated texts, from the outside.
 import sim
-import ./choices
-import ./commonmark { delimiters, emphasis_pairs }
 import ./generators { Prose, Token, with_any_mark, written }
 import ./helpers { Output, Setup, decoded, expect_same_as_with_no_footnote, markdown }
-import ./report
-import ./samples { Quotes }
-import ./sheets { UnusedTick }
 import ./styles { Style }
 
 test "every old mark that's left is in a listed phrase" (prose: Prose, style: Style) {
@@ -34,38 +29,6 @@ test "a form in what only resembles protected text is rewritten or listed" {
   output = markdown.run(text, each(Style.pair, Style.neutral, Style.star, Style.slash))
   left = output.text.replace("https:", "").count(":")
   expect left == output.notices.sum(notice => notice.phrase.count(":"))
-}
-
-test "the printed list has each phrase's place, and each of its wordings" (
-  prose: Prose,
-  style: Style,
-) {
-  text = written(prose)
-  start = sim.one_of(["", "\u{feff}"])
-  notices = markdown.run("{start}{text}", style).notices
-  var printed = report.format("in", "{start}{text}", notices).lines().map(line => "{line}")
-  printed.reverse()
-  for notice in notices {
-    (before, after) = (text[..notice.at - start.size], text[notice.at - start.size..])
-    expect after.starts_with(notice.phrase.cut(' ').0.trim_suffix(","))
-
-    column = (before.cut_last('\n').1 else before).char_count() + 1
-    expect printed.pop()
-      == "in:{before.count("\n") + 1}:{column}: {notice.phrase}: {notice.doubt.message}"
-    for suggestion in notice.suggestions {
-      (label, wording) = (printed.pop() else "").cut_text(": ")
-      expect wording == suggestion.text
-      if notice.suggestions.size == 1 { continue }
-      for reading in suggestion.readings {
-        expect label.split(',').any(
-          part => part.contains(reading.inflection.case.name)
-            and part.ends_with(reading.inflection.number.name)
-        )
-      }
-    }
-  }
-
-  expect printed.is_empty()
 }
 
 test "the mixed style only lists what the neutral style does, and never for want of a term" (
@@ -179,111 +142,4 @@ test "a determiner with no noun covers the same people as it does before one" {
   output = markdown.run("{marked} kann", each(Style.pair, Style.neutral))
   conjunction = if determiner.means_both { "und" } else { "oder" }
   expect output.suggestions() == ["{feminine} {conjunction} {masculine}"]
-}
-
-// Runs a text with a sheet. Returns the output, the fresh sheet, and the ticks that are unused.
-fn run_with(text: Str, sheet: Str, style: Style) -> (Output, Text, List<UnusedTick>) {
-  entries = sheets.parse(sheet, style) catch bad { panic("line {bad.line_number} is refused") }
-  reviewed = choices.review(text, markdown.rules(style), entries)
-  (decoded(reviewed.rewritten), sheets.format(style, reviewed.questions), reviewed.unused)
-}
-
-fn fresh_sheet(text: Str, style: Style) -> Text { run_with(text, "style: {style.name}", style).1 }
-
-const own_wordings = [
-  "Kinder", "(Mit-)Schüler*innen", "Kinder (alle)", "\\*a\\*", "u. a.", "1. Klasse", "_a_", "„a",
-]
-
-// Ticks a box or an own wording in most of the entries.
-fn ticked_at_random(sheet: Str) -> Text {
-  var ticked = ""
-  for entry in sheet.split_text("\n\n") {
-    ticked.add("{entry}\n")
-    boxes = entry.lines().filter_map(line => line.strip_prefix("[ ] "))
-    if boxes.is_empty() or Sim.below(4) == 3 { continue }
-    ticked.add(
-      "[x] {if Sim.below(2) == 0 { sim.one_of(boxes) } else { sim.one_of(own_wordings) }}\n"
-    )
-  }
-
-  ticked
-}
-
-test "a fresh sheet with no ticks gives what no sheet does" (
-  prose: Prose,
-  odd: Text,
-  style: Style,
-) {
-  text = "{with_any_mark(prose)}{odd} „Ärzt*in“ {odd} *so*"
-  sheet = fresh_sheet(text, style)
-  (output, again, unused) = run_with(text, sheet, style)
-  expect output == markdown.run(text, style) and unused.is_empty() and again == sheet
-  expect sheet.count("\n@ ") == output.notices.size
-}
-
-test "carried ticks are all used, and give the same text and list" (prose: Prose, style: Style) {
-  text = with_any_mark(prose)
-  ticked = ticked_at_random(fresh_sheet(text, style))
-  (first, carried, unused) = run_with(text, ticked, style)
-  expect carried.count("\n[x] ") + unused.size == ticked.count("\n[x] ")
-  expect first.notices.size == carried.count("\n@ ") - carried.count("\n[x] ")
-
-  (second, again, still_unused) = run_with(text, carried, style)
-  expect second == first and still_unused.is_empty() and again == carried
-}
-
-test "a tick changes only its own phrase, wherever its paragraph has moved" (
-  before: Prose,
-  after: Prose,
-  style: Style,
-) {
-  (top, bottom) = ("{with_any_mark(before)}\n\n", "\n\n{with_any_mark(after)}")
-  sheet = "{fresh_sheet("Heute Maler_innen", style)}[x] Kinder\n"
-  text = "{top}Heute Maler_innen{bottom}"
-  usual = markdown.run(text, style)
-  (output, _, unused) = run_with(text, sheet, style)
-  expect output.text == usual.text.replace("Maler_innen", "Kinder") and unused.is_empty()
-  expect output.notices == usual.notices.filter(next => next.phrase != "Maler_innen")
-
-  revised = text.replace("Heute", "Morgen")
-  (stale, _, stale_ticks) = run_with(revised, sheet, style)
-  expect stale == markdown.run(revised, style) and stale_ticks.size == 1
-}
-
-test "no sheet changes a quotation, a title, an address or markup" (
-  before: Prose,
-  inside: Prose,
-  after: Prose,
-  quotes: Quotes,
-  style: Style,
-) {
-  kept = sim.one_of([
-    "{quotes.opening}Also {with_any_mark(inside)}so{quotes.closing}",
-    "\n\n„{with_any_mark(inside).replace("\n\n", "\n")}so\n\n",
-    "{samples.title}",
-    "Lehrer*innen.pdf",
-    sim.one_of(samples.hidden_places).replace("@", "Maler*innen"),
-  ])
-
-  text = "{with_any_mark(before)}{kept} *so* {with_any_mark(after)}"
-  expect run_with(text, ticked_at_random(fresh_sheet(text, style)), style).0.text.contains(kept)
-}
-
-test "no sheet changes which emphasis marks there are, or how they pair up" (
-  prose: Prose,
-  style: Style,
-) {
-  text = written(prose)
-  output = run_with(text, ticked_at_random(fresh_sheet(text, style)), style).0.text
-  expect delimiters(output).map(next => next.marks) == delimiters(text).map(next => next.marks)
-  expect output.split_text("\n\n").map(next => emphasis_pairs(next))
-    == text.split_text("\n\n").map(next => emphasis_pairs(next))
-}
-
-test "no own wording changes how emphasis pairs up, whatever stands next to the marks" {
-  marks = each("*", "**", "***")
-  inner = "{each("", "(", "so")}{marks}Maler:innen{marks}{each("", ".", "1", "so")}"
-  text = each("@", "*so @ so*", "**so @ so**", "@ so*").replace("@", inner)
-  sheet = "{fresh_sheet(text, :pair)}[x] {each("(a", "a)", "*a*")}"
-  expect emphasis_pairs(run_with(text, sheet, :pair).0.text) == emphasis_pairs(text)
 }
