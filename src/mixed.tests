@@ -1,5 +1,7 @@
 // Compares the mixed style with the neutral and the pair style, for each kind of term.
-import ./helpers { Setup }
+import ./decisions
+import ./generators { Prose, with_any_mark }
+import ./helpers { Setup, markdown, plain }
 
 // When the neutral style lacks a term. This is written by hand, and not read from the line.
 type Lack = nowhere | everywhere | in_singular | in_compounds
@@ -66,4 +68,37 @@ test "a compound with an open number is listed for its term, if that's only sugg
   expect notices.map(notice => notice.doubt.name) == [doubt]
   expect notices[0].suggestions.map(suggestion => suggestion.text)
     == ["Werkstudentin oder Werkstudenten", "Werkstudierende"]
+}
+
+test "in the mixed style, a relative pronoun only stops a term" {
+  expect plain.listed("mit dem*der Lehrer*in, der es weiß", :mixed)
+    .contains(decisions.Doubt.pronoun.message)
+  expect plain.run("mit dem*der Student*in, der es weiß", :mixed).text
+    == "mit der Studentin oder dem Studenten, der es weiß"
+}
+
+test "in the mixed style, a compound that can't be paired may still have a term" {
+  expect plain.listed("die Beirät*innenwahl", :mixed).ends_with("suggestion: Beiratsmitgliederwahl")
+  expect plain.listed("die Rät*innenwahl", :mixed) == plain.listed("die Rät*innenwahl", :pair)
+}
+
+test "in the mixed style, an open number gets a pair for the singular and a term for the plural" {
+  expect plain.listed("für Student*in(nen){each("", ", die es wissen")}", :mixed) == """
+    in:1:5: Student*in(nen): the number can't be settled
+      accusative singular: Studentin oder Studenten
+      accusative plural: Studierende
+    """
+}
+
+test "the mixed style only lists what the neutral style does, and never for want of a term" (
+  prose: Prose,
+) {
+  text = with_any_mark(prose)
+  left_by_neutral = markdown.run(text, :neutral).notices
+  for notice in markdown.run(text, :mixed).notices {
+    expect notice.doubt != :no_neutral_term
+    expect left_by_neutral.any(
+      other => other.at == notice.at and other.suggestions == notice.suggestions
+    )
+  }
 }
