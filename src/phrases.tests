@@ -1,3 +1,6 @@
+import ./decisions
+import ./helpers { plain }
+import ./report
 import ./samples
 
 // Gives the words of the text's last phrase, and then the cases that it can have.
@@ -54,3 +57,94 @@ test "words that may agree with the noun by chance settle nothing" {
 }
 
 expect analysis("den Bürger*innenbüros") == "Bürger*innenbüros: nom"
+
+test "a verb before the noun doesn't settle its case" {
+  text = each(
+    "Aller Voraussicht nach fehlen Lehrer*innen.",
+    "Mit 67 gehen Lehrer*innen in Rente.",
+    "Wir befragten Student*innen.",
+  )
+  expect plain.listed(text, :neutral).contains(decisions.Doubt.open_case.message)
+}
+
+test "a noun isn't reworded without the words that may belong to it" {
+  text = each(
+    "eine befähigte, geübte Ärzt*in",
+    "die stellv. Ärzt*in",
+    "ein „guter“ Ärzt*in",
+    "die für Sie zuständige Ärzt*in",
+    "ein*e im Team geübte*r Ärzt*in",
+    "Maler*in oder Ärzt*in",
+    "die Haus- und Zahnärzt*innen",
+    "für (Fach-)Ärzt*innen",
+  )
+  expect plain.listed(text, :pair).contains(decisions.Doubt.unclear_start.message)
+}
+
+test "a noun whose article may be out of reach is also suggested in the genitive" {
+  expect plain.listed("Name {each("des*der stellv.", "d.")} Lehrer*in", :pair)
+    .contains("genitive singular: Lehrerin oder Lehrers")
+}
+
+test "an article isn't changed without its twin" {
+  expect plain.listed("mit einem oder einer Lehrer*in", :neutral)
+    .contains(decisions.Doubt.unclear_start.message)
+  expect plain.run("mit der oder dem Lehrer*in", :colon).text == "mit der oder dem Lehrer:in"
+}
+
+test "\"des\" after a comma is no relative pronoun" {
+  expect plain.run("im Namen der Stadt, des Ärzt*in", :pair).text
+    == "im Namen der Stadt, der Ärztin oder des Arztes"
+}
+
+test "a noun's gender isn't changed before a relative pronoun" {
+  expect plain.listed("mit dem Lehrer*in, {each("der", "für den", "dessen")} es", :neutral)
+    .contains(decisions.Doubt.pronoun.message)
+}
+
+test "a relative pronoun is seen after \"ohne\", and after a footnote" {
+  text =
+    each("ein Plan, ohne den Lehrer*innen scheitern", "ein Antrag,[^1] den Lehrer*innen stellen")
+  expect plain.listed(text, :pair).contains(decisions.Doubt.open_case.message)
+}
+
+test "an idiom isn't declined along with the noun" {
+  expect plain.run("vor allem Lehrer*in", :pair).text == "vor allem Lehrerin oder Lehrer"
+  expect plain.listed("unter anderem Lehrer*in", :neutral).contains(": anderem Lehrkraft")
+}
+
+test "a phrase takes in its adverb, but not the nouns before it" {
+  expect plain.run("Hallo. Sehr geehrte*r Lehrer*in, liebe*r Kolleg*in", :pair).text
+    == "Hallo. Sehr geehrte Lehrerin oder sehr geehrter Lehrer, liebe*r Kolleg*in"
+  expect plain.run("für Lehrer*innen und neue Bürger*innen", :pair).text
+    == "für Lehrerinnen und Lehrer und neue Bürgerinnen und Bürger"
+  expect plain.run("als Vorsitzende*r und neue*r Ärzt*in", :pair).text
+    == "als Vorsitzende oder Vorsitzender und neue*r Ärzt*in"
+  expect plain.run("DER*DIE NEUE LEHRER*IN", :neutral).text == "DIE NEUE LEHRKRAFT"
+}
+
+test "a mark after the whole masculine leaves the case to the words before it" {
+  expect plain.run("Wir danken den Ärzte/innen. Die Rechte der Beamte*innen gelten.", :mixed).text
+    == "Wir danken den Ärztinnen und Ärzten. Die Rechte der Beamtinnen und Beamten gelten."
+  expect plain.run("mit dem/der Kollege/in", :mixed).text == "mit der Kollegin oder dem Kollegen"
+  expect plain.run("Wir helfen Räten/innen.", :mixed).text == "Wir helfen Rätinnen und Räten."
+  expect plain.listed("Wir helfen Räte/-innen.", :mixed)
+    .ends_with("dative plural: Rätinnen und Räten")
+}
+
+test "a noun that shares an article across \"bzw.\" is left and listed" {
+  joint = each("bzw.", "und/oder", "oder auch", "oder ggf.", "resp.")
+  text = "Unterschrift des/der Lehrer/in {joint} Bürger/in"
+  expect plain.run(text, :mixed).text == "Unterschrift der Lehrkraft {joint} Bürger/in"
+  expect report.format("in", text, plain.run(text, :mixed).notices)
+    .contains("Bürgerin oder Bürgers")
+  expect plain.run("eine*n Ärzt*in {joint} Lehrer*in", :mixed).text
+    == "eine Ärztin oder einen Arzt {joint} Lehrer*in"
+  expect plain.run("des/der Lehrer/in {joint} des/der Bürger/in", :mixed).text
+    == "der Lehrkraft {joint} der Bürgerin oder des Bürgers"
+}
+
+test "\"an die\" before a number doesn't settle the case" {
+  expect plain.listed("Mit an die 300 Lehrer:innen wurde gesprochen.", :pair)
+    .ends_with("dative plural: die 300 Lehrerinnen und Lehrern")
+}

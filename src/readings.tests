@@ -1,7 +1,7 @@
 // Looks for a missing reading, which the claims on `decide` can't notice. All the right wordings
 // here are written by hand.
 import ./grammar { Case }
-import ./helpers { Setup, plain }
+import ./helpers { Setup, markdown, plain }
 import ./samples
 import ./styles { Style }
 
@@ -501,4 +501,45 @@ test "after \"an die\" or \"um die\" and a number, a plural is offered in every 
 test "\"die\" settles the case if it begins no estimate" {
   before = each("an die", "um die neuen", "für die 300", "Ruf an. Die 300", "an die 3 Ämter der")
   expect outcome("{before} Lehrer*innen", :pair, "{before} Lehrerinnen und Lehrer") == :rewritten
+}
+
+// Each sentence has the right wordings for "Lehrer*innen" and "Student*innen", written by hand.
+table Sentence    | frame: Str                     | pair: Str | neutral: Str {
+  subject         | "@ lernen."                    | "Lehrer"  | "Studierende"
+  fronted_object  | "@ wird geholfen."             | "Lehrern" | "Studierenden"
+  article         | "Wir loben die @."             | "Lehrer"  | "Studierenden"
+  dative          | "Wir danken allen neuen @."    | "Lehrern" | "Studierenden"
+  genitive        | "Rechte vieler @"              | "Lehrer"  | "Studierender"
+  relative        | "Ämter, die @ helfen"          | "Lehrern" | "Studierenden"
+  relative_object | "ein Rat, den @ geben"         | "Lehrer"  | "Studierende"
+  relative_place  | "ein Ort, an dem @ wohnen"     | "Lehrer"  | "Studierende"
+  infinitive      | "um @ zu helfen"               | "Lehrern" | "Studierenden"
+  without         | "ohne @ zu schaden"            | "Lehrern" | "Studierenden"
+  since           | "seit @ zahlen"                | "Lehrer"  | "Studierende"
+  postposition    | "weil der Reihe nach @ kommen" | "Lehrer"  | "Studierende"
+  up_to           | "Es kommen bis zu 20 @."       | "Lehrer"  | "Studierende"
+  year            | "weil für 2027 @ gedankt wird" | "Lehrern" | "Studierenden"
+  pronoun         | "Viele danken @."              | "Lehrern" | "Studierenden"
+  adverb          | "Wir helfen lieber @."         | "Lehrern" | "Studierenden"
+  far_article     | "die hier wohnenden @"         | "Lehrer"  | "Studierenden"
+  gerundive       | "die zu ehrenden @"            | "Lehrer"  | "Studierenden"
+  participle      | "für @ dienende Zwecke"        | "Lehrern" | "Studierenden"
+  both            | "die ersten beiden @"          | "Lehrer"  | "Studierenden"
+}
+
+test "a sentence comes out right, or else is unchanged and has the right suggestion" {
+  sentence = each(Sentence.all)
+  (noun, style, right) = each(
+    ("Lehrer*innen", Style.pair, "Lehrerinnen und {sentence.pair}"),
+    ("Student*innen", Style.neutral, "{sentence.neutral}"),
+  )
+
+  text = sentence.frame.replace("@", noun)
+  output = markdown.run(text, style)
+  if output.notices is [notice] {
+    expect output.text == text
+      and notice.suggestions.any(suggestion => suggestion.text.ends_with(right))
+  } else {
+    expect output.text == sentence.frame.replace("@", right) and output.notices.is_empty()
+  }
 }
