@@ -1,5 +1,5 @@
 // Footnote numbers, which text that's pasted from a word processor has as plain digits.
-import ./helpers { Setup, expect_same_as_with_no_footnote, markdown }
+import ./helpers { expect_same_as_with_no_footnote, markdown }
 import ./samples { Quotes }
 import ./styles { Style }
 

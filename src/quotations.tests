@@ -131,7 +131,7 @@ test "a quotation within another one doesn't end it" {
   expect markdown.run(text, :pair).text == text
 }
 
-// Ending a quotation at every mark before a digit would pass the tests above.
+// Ending a quotation at every mark before a digit would pass the tests in footnotes.tests.
 test "a quotation may begin with a digit, and an apostrophe may come before one" {
   quotes = each(Quotes.all)
   if quotes is :french | :spaced { return }  // These have a space before the digit.
