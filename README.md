@@ -1,21 +1,32 @@
 # gendern
 
-Rewrites inclusive forms of German personal nouns, such as "Bürger\*innen", "Ärzt:in" and
-"Lehrer/-innen", in one house style. It adjusts articles and adjectives where it can settle the
-case, and lists the phrases that it can't be sure of, with suggested wordings.
+`gendern` is a command for editors of German texts. Authors write words for people in several
+inclusive forms, such as "Bürger\*innen", "Ärzt:in" and "Lehrer/-innen", and this command rewrites
+them in one house style. It adjusts articles and adjectives where it can settle the case. A phrase
+that it can't be sure of is left as it is, and listed with suggested wordings. Quotations and legal
+titles stay as they're written.
 
-Build it with `stet release -o out/gendern`, and then:
+It can still get a phrase wrong, so read the result before you publish it. The [limits](#limits) say
+what to look out for.
 
-    $ echo 'Der*die Lehrer*in dankt den *Schüler:innen*. Wir helfen Bürger/-innen.' > brief.md
-    $ out/gendern --words lists/words.txt --titles lists/titles.txt --style pair brief.md
-    Die Lehrerin oder der Lehrer dankt den *Schülerinnen und Schülern*. Wir helfen Bürger/-innen.
-    brief.md:1:57: Bürger/-innen: the case can't be settled
+## Rewriting a text
+Build the command with `stet release -o out/gendern`. Then give it a word list, a style and a text.
+
+    $ echo 'Der*die Lehrer*in dankt den *Schüler:innen* herzlich. Wir helfen Bürger/-innen.' > brief.md
+    $ out/gendern --words lists/words.txt --titles lists/titles.txt --style pair brief.md > neu.md
+    brief.md:1:66: Bürger/-innen: the case can't be settled
       nominative or accusative plural: Bürgerinnen und Bürger
       dative plural: Bürgerinnen und Bürgern
+    $ cat neu.md
+    Die Lehrerin oder der Lehrer dankt den *Schülerinnen und Schülern* herzlich. Wir helfen Bürger/-innen.
 
-The text goes to standard output, and the list to standard error. With no file, it reads standard
-input. It exits with 0 if there's nothing to review, 1 if there is or if a tick is unused, 2 for a
-bad option, input or sheet, and 3 if the output couldn't be written.
+The new text goes to standard output, and the list of phrases to review goes to standard error. With
+no file, the command reads standard input. It exits with 0 if there's nothing to review, 1 if there
+is or if a tick is unused, 2 for a bad option, input or sheet, and 3 if the output couldn't be
+written.
+
+The text has to be UTF-8, and is read as Markdown. A star is written with a backslash so that it
+can't open emphasis, unless you pass `--plain`.
 
 | `--style` | `mit dem/der Lehrer/in` becomes |
 |-|-|
@@ -26,32 +37,18 @@ bad option, input or sheet, and 3 if the output couldn't be written.
 | `colon` | `mit dem:der Lehrer:in` |
 | `slash` | `mit dem/der Lehrer/in` |
 
-`mixed` is the neutral style, except that it writes paired words where that style lacks a term. So
-`Die Lehrer*innen danken den Schüler*innen` becomes
-`Die Lehrkräfte danken den Schülerinnen und Schülern`. A term is lacking if the noun's line in the
-word list has none, if it's one such as "Studierende" in the singular, or if it has an adjective and
-the noun is in a compound. A compound whose term is only suggested, such as `Sozialarbeiter*innen`,
-is still listed, and so is one with no term that can't be paired, such as `Anwält*innenbüro`.
+Where the word list has no neutral term, `neutral` leaves the phrase and suggests paired words,
+while `mixed` writes them. In any style, a form whose noun isn't in the word list is left and
+listed, with a guess at its wording.
 
-The text is UTF-8, and is read as Markdown. Stars are written with a backslash so that they can't
-open emphasis, unless you pass `--plain`. Quotations, block quotes, protected titles, code, tags,
-addresses and the names of links and footnotes are left as they are. A star in those, or in a phrase
-that's left for review, gets no backslash.
+## Choosing wordings for the listed phrases
+You can settle the listed phrases on a sheet, without editing the text. First, run the command with
+`--ask`, which prints the sheet in place of the text, with the same list and exit code.
 
-Digits that end a marked noun are a footnote's number, whether they're plain or raised. They stay as
-they're typed, after the whole new wording, so `den Bürger*innen1` becomes
-`den Bürgerinnen und Bürgern1`. Raised digits, `[^1]`, `[1, 2]`, `<sup>1</sup>` and a linked number
-are footnotes after any word or punctuation, and so are plain digits after a quotation. The sentence
-is read as if they weren't there.
+    $ out/gendern --words lists/words.txt --titles lists/titles.txt --style pair --ask brief.md > sheet.txt
 
-A heading is a line that begins with one to six `#` and then a space or a tab, after three spaces at
-most. Its forms are rewritten as if it had a blank line above and under it. Other lines run on as
-wrapped prose, even one that's wholly bold. So put a blank line after any other kind of heading, or
-its last words may set the case of the phrase under it.
-
-## Choosing wordings
-`--ask` prints a sheet in place of the text, with the same list and exit code. Each phrase that
-would be listed without choices has an entry: its context, the reason, and its boxes.
+Then open sheet.txt in an editor. Each listed phrase has an entry, with its sentence, the reason for
+doubt and some boxes. Tick at most one box in each entry, with `[x]` or `[X]`.
 
     style: pair
 
@@ -61,38 +58,19 @@ would be listed without choices has an entry: its context, the reason, and its b
     [x] Bürgerinnen und Bürgern
     [ ] keep
 
-Save it, tick at most one box in each entry with `[x]` or `[X]`, and pass it as `--choices SHEET`. A
-phrase whose tick is used isn't listed, and nor is a quoted star that's left with no partner.
-- A suggestion is written as a settled phrase is, so emphasis, line breaks and footnote numbers
-  stay.
-- Any other wording is your own, and replaces what's between the braces. It may have letters,
-  digits, spaces and `,.-()*:/`. It's unused if markup stands between the phrase's words, or if the
-  way it starts or ends could damage emphasis, as `Kinder (alle)` would in `**Schüler*innen**1`.
-  So is one that ends in a number before a footnote's plain digits, as `Klasse 5` and `Klasse 5.`
-  would there.
-- `keep` leaves the phrase's spelling.
-- Stars in all three get their backslash, unless you pass `--plain`. In a wording, `\*` means `*`.
-- A phrase that is or may be in a quotation, a title, an address or a link's name has only `keep`,
-  and stays byte for byte. So does one whose star may close emphasis, as in `*Lehrer:in*nen`.
+Last, run the command on the original text again, and pass the sheet with `--choices`.
 
-The context is the phrase's sentence as it's typed, with one space for each run of white space, and
-at most 200 characters on each side of the braces. Here a sentence ends only at a blank line, before
-and after a heading, and at a `.`, `!` or `?` that directly follows five letters and precedes white
-space.
+    $ out/gendern --words lists/words.txt --titles lists/titles.txt --style pair --choices sheet.txt brief.md
+    Die Lehrerin oder der Lehrer dankt den *Schülerinnen und Schülern* herzlich. Wir helfen Bürgerinnen und Bürgern.
 
-After a revision, an entry belongs to the listed phrase with exactly its context, wherever that has
-moved. **Changes beyond the context go unnoticed**, so a tick under "Es kommen:" is still used if
-that line becomes "Wir danken:" and a blank line follows it. Entries with the same context go to its
-phrases in order, if there are as many of each. Otherwise their ticks are unused, as is one that
-finds no phrase. An unused tick changes nothing, and is reported as `SHEET:LINE: unused: ` and a
+`keep` leaves the phrase's spelling. You can also add a box with a wording of your own, such as
+`[x] allen`, which replaces what's between the braces. A phrase whose tick is used is no longer
+listed. A tick that can't be used changes nothing, and is reported as `SHEET:LINE: unused: ` and a
 reason.
 
-With both options you get a fresh sheet that has the used ticks. Send it to a new file, since
-`> SHEET` would empty the old one before it's read.
-
-A sheet may have blank lines, `#` lines, spaces at a line's end, Windows line ends and a byte order
-mark. It's refused, with `SHEET:LINE:` and no output, for a missing or different style, two ticks in
-an entry, an empty ticked box, a box before any entry, or any other line.
+The sheet still works after the text is revised, since an entry finds its phrase by its sentence. To
+get a fresh sheet that has the used ticks, pass both `--ask` and `--choices`. Send it to a new file,
+since `> SHEET` would empty the old one before it's read.
 
 ## The lists
 `--words` names the word list, and [lists/words.txt](lists/words.txt) is one to start from. Each
@@ -104,30 +82,32 @@ line has two to four columns, and `#` starts a comment.
     Beamte | Beamtin | die verbeamtete Person, Person, Personen
     Vorsitzende | Vorsitzende
 
-1. The masculine: its nominative, genitive and plural. A noun that's declined like an adjective is
-   one word that ends in -e.
-2. The feminine.
-3. A neutral term, with its article and perhaps an adjective. One such as "Studierende" has no
-   article, and is only used in the plural.
-4. `compounds`, if the neutral term also works in compounds, as in "Musiklehrkräfte". Otherwise such
-   a compound is only suggested, unless it has a line of its own, as "Schulleiter" does. A listed
-   noun is always *recognized* in compounds.
+1. The first column has the masculine's nominative, genitive and plural. A noun that's declined like
+   an adjective is one word that ends in -e.
+2. The second has the feminine.
+3. The third may have a neutral term, with its article and perhaps an adjective. One such as
+   "Studierende" has no article, and is only used in the plural.
+4. The fourth says `compounds` if the neutral term also works in compounds, as in "Musiklehrkräfte".
+   Otherwise such a compound is only suggested, unless it has a line of its own, as "Schulleiter"
+   does.
+
+A listed noun is also recognized in most compounds, such as `Zahnärzt*in` and `Bürger*innenbüro`. It
+isn't in `Rechtsanwalt/in`, which lacks the feminine's umlaut, or in `Bürger*Innenbüro`, which has a
+capital after the mark.
 
 `--titles` names the protected legal titles, one on each line, as in
-[lists/titles.txt](lists/titles.txt). A title is also found if it's declined, wrapped or hyphenated,
-spelled with other marks or capitals, or has links, tags or footnotes within it. Whatever is raised
-or in square brackets right after a word counts as a footnote here, and after a space, numbers do.
-Digits that end any of its words are taken for a footnote's number, but those that it has in the
-list have to be there too.
+[lists/titles.txt](lists/titles.txt). A line that starts with `#` is a comment. A title is also
+found if it's declined, wrapped or hyphenated, spelled with other marks or capitals, or has links,
+tags or footnotes within it.
 
-## How sure it is
+## What is proved, and what is only tested
 The command first *finds* things in a text: quotations, titles, markup, and phrases with their
 possible cases and numbers. The proofs cover what it then does with them, in a run that doesn't
 crash. The finding and the German wordings are only tested, so **an exit code of 0 doesn't prove
 that the text is right**. A form that's missed, or mistaken for markup or a quotation, may stay
 unchanged and unlisted. A phrase that's misread may be rewritten wrongly, and not be listed either.
 
-Proved, for a run with no sheet:
+These things are proved for a run with no sheet:
 - Every quotation, title and piece of markup that was found is copied to the output. This is also
   checked on every run.
 - Every phrase that's found outside of those is either rewritten or left for review. It's always
@@ -142,14 +122,14 @@ Proved, for a run with no sheet:
 - Without `--plain`, each star in a rewritten word has a backslash that makes Markdown show it.
   Within a block of HTML, the backslash may show too.
 
-Proved, for any sheet:
+These are proved for any sheet:
 - Every quotation, title and piece of markup that was found is still copied to the output.
 - A phrase that's left for review is unchanged and listed as above, unless the sheet has a tick in
   an entry with exactly its context. What a tick changes lies within its phrase, and the other
   phrases are rewritten as they are with no sheet.
 - A sheet with no ticks gives the same text and list as no sheet, and no tick is reported as unused.
 
-Proved of each phrase in the mixed style:
+These are proved of each phrase in the mixed style:
 - If the neutral style rewrites it, so does the mixed style, to the same words.
 - If it has a neutral term in every case and number that it may have, and the neutral style leaves
   it, so does the mixed style, for the same reason.
@@ -159,7 +139,7 @@ Proved of each phrase in the mixed style:
 - Its paired words, written or suggested, are spelled as in the pair style.
 - A term that's only suggested in compounds is never written in one, unless you tick it.
 
-Only tested:
+These jobs are only tested:
 - Finding a phrase's term, and whether its noun is in a compound.
 - That the mixed style lists a phrase with no term for the same reason as the pair style.
 - Working out a context, and reading and printing a sheet.
@@ -203,8 +183,8 @@ Read the result before you publish it.
 - Nothing tells a missing space, as in `Lehrer*innen.und`, from a file's name, as in
   `Lehrer*innen.pdf`. So if what looks like the name of a host or a file begins with a marked noun
   from the word list, directly followed by the full stop, the phrase is left and listed, unless it's
-  already in the house style. Any other address is unchanged and isn't listed, such as one with `://`
-  or `@`. So a missing space still hides the forms in `Ärzt*innen/Lehrer*innen.und` and
+  already in the house style. Any other address is unchanged and isn't listed, such as one with
+  `://` or `@`. So a missing space still hides the forms in `Ärzt*innen/Lehrer*innen.und` and
   `**Lehrer*innen**.und`.
 - Brackets, apostrophes and dashes don't end an address, unless a link's text or brackets with a
   space in them begin or end there. So in `amt.example–Kund*innen`, the form is unchanged and isn't
@@ -216,3 +196,84 @@ Read the result before you publish it.
 - Apart from that listing, a star in an address, such as `amt.example/Lehrer*innen`, is treated as
   one in code. It isn't escaped or listed, and doesn't count as a partner for a quoted star, though
   some kinds of Markdown take it for emphasis.
+
+## Fine points
+[NOTES.md](NOTES.md) has the remaining rules, down to the details of grammar.
+
+### What's left alone
+Quotations, block quotes, protected titles, code, tags, addresses and the names of links and
+footnotes are left as they are. A star in those, or in a phrase that's left for review, gets no
+backslash. So Markdown may pair the stars of two such phrases in one paragraph until you've reviewed
+them, and one that has only `keep` keeps its bare star for good.
+
+A quotation ends before a footnote as it does with none. But a mark before a digit may also begin
+one, as in `Motto:"1 für alle"`, or be an apostrophe, as in `WM'06`. Where that's possible, it only
+ends a quotation if the next mark of its kind doesn't look like a closing one.
+
+Brackets, apostrophes and dashes don't end an address, unless a link's text or brackets with a space
+in them begin or end there. An address is unchanged and isn't listed, unless it may be prose with a
+space missing, as the limits describe. A star in one, such as `amt.example/Lehrer*innen`, is treated
+as one in code. It isn't escaped, and doesn't count as a partner for a quoted star, though some
+kinds of Markdown take it for emphasis.
+
+### Footnotes
+Digits that end a marked noun are a footnote's number, whether they're plain or raised. They stay as
+they're typed, after the whole new wording, so `den Bürger*innen1` becomes
+`den Bürgerinnen und Bürgern1`. Raised digits, `[^1]`, `[1, 2]`, `<sup>1</sup>` and a linked number
+are footnotes after any word or punctuation, and so are plain digits after a quotation. The sentence
+is read as if they weren't there.
+
+Within a title, whatever is raised or in square brackets right after a word counts as a footnote,
+and after a space, numbers do. Digits that end any of its words are taken for a footnote's number,
+but those that it has in the list have to be there too.
+
+### Headings
+A heading is a line that begins with one to six `#` and then a space or a tab, after three spaces at
+most. Its forms are rewritten as if it had a blank line above and under it. Other lines run on as
+wrapped prose.
+
+### The mixed style
+`Die Lehrer*innen danken den Schüler*innen` becomes
+`Die Lehrkräfte danken den Schülerinnen und Schülern`. A term is lacking if the noun's line in the
+word list has none, if it's one such as "Studierende" in the singular, or if it has an adjective and
+the noun is in a compound. A phrase that lacks one is rewritten or listed as in the pair style, and
+any other as in the neutral style. So a compound whose term is only suggested, such as
+`Sozialarbeiter*innen`, is still listed, and so is one with no term that can't be paired, such as
+`Anwält*innenbüro`.
+
+### Sheets
+Each phrase that would be listed without choices has an entry. A quoted star is no longer listed
+once the choices leave it no partner.
+- A ticked suggestion is written as a settled phrase is, so emphasis, line breaks and footnote
+  numbers stay.
+- Any other wording but `keep` is your own. It may have letters, digits, spaces and `,.-()*:/`. It's
+  unused if markup stands between the phrase's words, or if the way it starts or ends could damage
+  emphasis, as `Kinder (alle)` would in `**Schüler*innen**1`. So is one that ends in a number before
+  a footnote's plain digits, as `Klasse 5` and `Klasse 5.` would there.
+- Stars get their backslash whichever box is ticked, unless you pass `--plain`. In a wording, `\*`
+  means `*`.
+- A phrase that is or may be in a quotation, a title, an address or a link's name has only `keep`,
+  and stays byte for byte. So does one whose star may close emphasis, as in `*Lehrer:in*nen`.
+
+An entry's `@` line is its context. That's the phrase's sentence as it's typed, with one space for
+each run of white space, and at most 200 characters on each side of the braces. Here a sentence ends
+only at a blank line, before and after a heading, and at a `.`, `!` or `?` that directly follows
+five letters and precedes white space.
+
+An entry belongs to the listed phrase with exactly its context, wherever that has moved. Entries
+with the same context go to its phrases in order, if there are as many of each. Otherwise their
+ticks are unused, as is one that finds no phrase.
+
+A sheet may have blank lines, `#` lines, spaces at a line's end, Windows line ends and a byte order
+mark. It's refused, with `SHEET:LINE:` and no output, for a missing or different style, two ticks in
+an entry, an empty ticked box, a box before any entry, or any other line.
+
+## Working on the code
+src/main.stet reads the files. src/analyzer.stet splits a text into words, finds what's protected,
+and gets a decision for each phrase. src/document.stet carries the decisions out, and
+src/choices.stet adds a sheet's ticks. Each module begins with a comment on what it's for.
+
+The tests of a topic are in the file of that name, such as src/titles.tests. They share
+helpers.tests, samples.tests, generators.tests and commonmark.tests. The scripts in test/ run the
+built command, also on large texts. A change has to pass `stet prove --thorough` and
+`stet test --thorough --scripts`.
