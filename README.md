@@ -156,46 +156,95 @@ These jobs are only tested:
 - Reading the options and files, writing the output, printing the list and the exit codes.
 
 ## Limits
-Read the result before you publish it.
-- The case comes from the words next to the noun and not from the whole sentence. An article that
-  could be a pronoun, or a number that could be an age, is read in the usual way. So "Wenn jede\*r
-  Lehrer\*in wäre" and "weil mit 67 Lehrer\*innen aufhören" come out wrong, and aren't listed.
+The examples are for the mixed style and the lists in lists/, unless they say otherwise.
+
+### A form comes out wrong, and isn't listed
+These are mistakes of grammar:
+- The case comes from the words next to the noun, and not from the whole sentence. A word that could
+  be an article is read as one, and a number that could be an age is read as a count. So
+  `Wenn jede*r Lehrer*in wäre`, `Wir sind alle Student*innen`, `weil mit 67 Lehrer*innen aufhören`,
+  `die Frist, innerhalb der Student*innen sich anmelden` and `die Lehrer*innen gewährten Zulagen`
+  come out wrong.
+- A pronoun elsewhere isn't changed, so `Der*die Lehrer*in der Klasse, der viel arbeitet` becomes
+  `Die Lehrkraft der Klasse, der viel arbeitet`.
+- "jeden" after "ein" is misread, so `einer jeden Lehrer*in` becomes `einer jede Lehrkraft`. In
+  `eines*einer jeden Bürger*in`, the article is listed, but no tick can mend the rest.
+- An adjective that's never declined is declined all the same, so `ein*e super Lehrer*in` becomes
+  `eine supe Lehrkraft`.
+- A case ending after a second slash is left hanging, so `den Mitarbeiter/innen/n` becomes
+  `den Mitarbeitenden/n`.
+- A pair repeats a compound only from its last slash, full stop or space, so `CDU/CSU-Kolleg*innen`
+  becomes `CDU/CSU-Kolleginnen und CSU-Kollegen`.
+- Any term in the word list that's one word ending in -e is declined like "Studierende". So the term
+  `Fachleute` gives `die Fachleuten`.
+- Plain digits after an ordinary word belong to it, which can hide an article. So `dem1 Lehrer*in`
+  becomes `dem1 Lehrkraft`.
+- A line that's no Markdown heading runs on, even if it's wholly bold. Under
+  `**Das Amt teilt mit**`, `Bürger*innen zahlen nichts` gets "Bürgern". Put a blank line after such
+  a heading.
+- A tick doesn't notice a change beyond its context. One for a phrase under "Es kommen:" is still
+  used if that line becomes "Wir danken:" and a blank line follows it.
+
+These change something that should have stayed:
+- Some quotations aren't found, such as `´für Ärzt*innen´` and `,für Ärzt*innen des Kreises'`. And
+  `" a " b " c "`, with spaces on both sides of each mark, is two quotations and not one within
+  another, so the forms in b are rewritten.
+- A title is only protected where its whole line is found. If the line ends in `(LehrAV)` or in a
+  `#` comment, the title is rewritten where it's cited without that. So is a longer word that begins
+  with a title, such as `Lehrer*innenbildungsverordnungsentwurf`.
+- A file's name is known by its extension. One that has a space, as in `für Lehrer*innen neu.pdf`,
+  or whose extension is missing or a single letter, is read as prose. Put such a name in backticks.
+- A hashtag is reworded, so `#Kund*innen` becomes `#Kundinnen und Kunden`.
+- A link to a reworded heading breaks, as `[oben](#hilfe-für-bürgerinnen)` does. So does the link
+  `[Bürger*innen]` if its definition has the address on the next line.
+- A written star gets its backslash within a block of HTML too, such as a `<table>`, where most
+  kinds of Markdown show the backslash.
+
+### A form is skipped
+It stays unchanged and isn't listed, and its bare star may open emphasis.
+- Some spellings aren't read. They include `BürgerInnen`, `Lehrer/Lehrerin`, `Arzt*Ärztin`,
+  `Kaufmann*frau`, `Kolleg*inn*en`, `Student/inn/en`, `Bürger*Innenbüro`, and the second noun of
+  `Lehramtsstudent/-innen und -anwärter/-innen`. Nor is `Bürger/-innen` if its hyphen is a
+  non-breaking one, or ends a line.
+- Prose with a missing space may be taken for an address, as `Ärzt*innen/Lehrer*innen.und`,
+  `**Lehrer*innen**.und` and `amt.example–Kund*innen` are.
+- So may a price per person, as in `20 €/Teilnehmer/in`, and a name with a full stop, as in
+  `ver.di-Kolleg*innen`. In a table with no padding, an address hides the cell next to it, as in
+  `|Hilfe für Bürger:innen|info@amt.example|`.
+- A placeholder may be taken for markup, as in `<hier Namen der Bürger*innen eintragen>` and
+  `[Datum][Unterschrift der Bürger:innen]`.
+- A block quote runs on over a numbered item, an indented item or a `---` right under it. So
+  `2. Das gilt für Lehrer:innen.` is skipped under an item that ends in `> Ein Zitat.`
+- A title is also found across the end of a sentence or a heading, as in
+  `Das regelt das Gesetz. Über die Beteiligung der Bürger*innen entscheidet der Rat.`
+
+### A form is listed needlessly, or with poor suggestions
+- Verbs and word order settle no case, so `Wir helfen Bürger*innen` is listed.
 - `an die 300` may mean "about 300", and so may `um die 300`. So the case is open after both, even
   in `Wir schreiben an die 300 Lehrer*innen`.
-- Outside a title, a footnote after a space is read as a word. So are plain digits after a full
-  stop, and those after an ordinary word belong to it. That can hide an article or the start of a
-  sentence.
+- Outside a title, a footnote after a space is read as a word, and so are plain digits after a full
+  stop. That can hide an article or the start of a sentence, as in `den [^a] Bürger*innen` and
+  `So ist es.1 Liebe Bürger*innen`.
 - A number with a single letter or a hyphen, as in `Schüler*innen1a` and `Schüler*innen1-3`, may be
   a footnote's or end a compound. The phrase gets the symbol, and is left and listed in the other
   styles. Two letters in a row make it a compound, as in `Bürger*innen2go`.
-- Pronouns elsewhere that refer to a reworded noun aren't changed.
-- A heading doesn't end a quotation. One that's still open there protects the lines under it, as far
-  as a blank line. A quoted star is also listed if its only partner is across a heading's edge.
-- A quotation ends before a footnote as it does with none. But a mark before a digit may also begin
-  one, as in `Motto:"1 für alle"`, or be an apostrophe, as in `WM'06`. Where that's possible, it
-  only ends a quotation if the next mark of its kind doesn't look like a closing one.
-- `" a " b " c "`, with spaces on both sides of each mark, is two quotations and not one within
-  another. So the forms in b are rewritten.
-- A phrase that's left for review keeps its bare star. Markdown may pair the stars of two such
-  phrases in one paragraph until you've reviewed them. One that has only `keep` keeps it for good.
-- A written star gets its backslash within a block of HTML too, such as a `<table>`, where most
-  kinds of Markdown show the backslash.
 - Nothing tells a missing space, as in `Lehrer*innen.und`, from a file's name, as in
   `Lehrer*innen.pdf`. So if what looks like the name of a host or a file begins with a marked noun
   from the word list, directly followed by the full stop, the phrase is left and listed, unless it's
-  already in the house style. Any other address is unchanged and isn't listed, such as one with
-  `://` or `@`. So a missing space still hides the forms in `Ärzt*innen/Lehrer*innen.und` and
-  `**Lehrer*innen**.und`.
-- Brackets, apostrophes and dashes don't end an address, unless a link's text or brackets with a
-  space in them begin or end there. So in `amt.example–Kund*innen`, the form is unchanged and isn't
-  listed. A name that begins with a marked noun and one of these, as `Kund*innen[1].pdf` does, is
-  listed as with a full stop. An apostrophe in an address still counts as a quotation mark if it
-  looks like one.
-- A file's name is known by its extension. One that has a space, as in `Lehrer*innen neu.pdf`, or
-  whose extension is missing or a single letter, is read as prose. Put such a name in backticks.
-- Apart from that listing, a star in an address, such as `amt.example/Lehrer*innen`, is treated as
-  one in code. It isn't escaped or listed, and doesn't count as a partner for a quoted star, though
-  some kinds of Markdown take it for emphasis.
+  already in the house style. That also goes for a bracket, an apostrophe or a dash after the noun,
+  as in `Kund*innen[1].pdf`, but not for an address with `://` or `@`.
+- A dash in an address can get the next phrase listed, as in
+  `https://amt.example/Hilfe–Neu. Die Lehrer*innen kommen.` So can an apostrophe that looks like a
+  quotation mark, as in `https://amt.example/'Kund*innen und die Lehrer*innen`.
+- A heading doesn't end a quotation. One that's still open there, as in `# „Titel`, gets the forms
+  under it listed, as far as a blank line. A quoted star is also listed if its only partner is
+  across a heading's edge.
+- `Rechtsanwalt/in` is listed as a noun that isn't in the word list, and "Rechtsanwaltin" is
+  suggested. `Rechtsanwält/in` is recognized.
+- A noun after "und" may lack its genitive. For `Rechte älterer Lehrer*innen und Student*innen`,
+  "Studierender" isn't among the suggestions.
+- A term's adjective gets a capital after most abbreviations, so "Antragstellende Personen" is
+  suggested for `z. B. Antragsteller*innen`.
 
 ## Fine points
 [NOTES.md](NOTES.md) has the remaining rules, down to the details of grammar.
