@@ -57,17 +57,9 @@ pub fn find(text: Str, all_words: [Word], markup: [Shield]) -> List<Stretch> {
     edit pairing = pairings[Int(family)]
     before = last_seen(text[..at], all_words) else ' '
     has_footnote = footnotes.may_start_at(text, end)
-      and pairing.is_footnote_after(
-        char,
-        before,
-        () => next_looks_closing(text, end, family, markup),
-      )
-    mark = Mark {
-      char,
-      before,
-      after: if has_footnote { :footnote } else { sequel_of(text[end..]) },
-    }
-
+      and pairing.is_footnote_after(char, before, () => is_closed_later(text, end, family, markup))
+    after: Sequel = if has_footnote { :footnote } else { sequel_of(text[end..]) }
+    mark = Mark { char, before, after }
     match role(mark, is_inside: not pairing.open.is_empty()) {
       :apostrophe => {}
       :opens => {
@@ -113,9 +105,8 @@ fn sequel_of(after: Str) -> Sequel {
 }
 
 // Tests whether the number after a mark is a footnote's, as in „so.“1, and not the start of a
-// quotation or the rest of a word, as in "1. Preis" and WM'06. If it could be either, it's no
-// footnote's where a later mark is there to end the quotation. That takes a search, so it comes
-// last.
+// quotation or the rest of a word, as in "1. Preis" and WM'06. If it could be either, it's a
+// footnote's unless a later mark can end the quotation. That takes a search, so it's asked last.
 fn Pairing.is_footnote_after(self, char: Char, before: Char, has_later_end: fn() -> Bool) -> Bool {
   if is_opening_bracket(before) { return false }
   may_be_apostrophe = char is '\'' | '’' and is_word_char(before)
@@ -131,9 +122,9 @@ fn Pairing.is_footnote_after(self, char: Char, before: Char, has_later_end: fn()
   (follows_last_word and not may_be_apostrophe) or not has_later_end()
 }
 
-// Guesses about the family's next mark. That one has no role yet, since its role will depend on
-// what's decided now. A digit after it counts for nothing, as it may be another footnote's.
-fn next_looks_closing(text: Str, start: Size, family: Family, markup: [Shield]) -> Bool {
+// Tests whether the family's next mark looks like a closing one. It can't be given its role yet,
+// since that will depend on this mark's. A digit after it may be another footnote, and is ignored.
+fn is_closed_later(text: Str, start: Size, family: Family, markup: [Shield]) -> Bool {
   for (offset, c) in unicode.char_indices(text[start..]) {
     at = start + offset
     (char, end) = quotation_marks.read(text, at, c)

@@ -1,8 +1,7 @@
 // Reads the tags of HTML. There are three ways, since a mistake costs each caller something else.
 // - `read` decides what's protected as markup, so it takes a tag in any shape, but no placeholder.
 // - `read_simple` decides what's a footnote, which a sentence is then read without. It's strict, so
-//   that no prose is dropped. It also runs before a paragraph's end is known, so it keeps to a
-//   line.
+//   that no prose is dropped, and keeps to one line, since no paragraph's end is known yet.
 // - `starts_with` decides what a title may have within it. It's lax, since a title that's missed is
 //   rewritten.
 import ./characters { skip_while }
