@@ -38,8 +38,8 @@ can't open emphasis, unless you pass `--plain`.
 | `slash` | `mit dem/der Lehrer/in` |
 
 Where the word list has no neutral term, `neutral` leaves the phrase and suggests paired words,
-while `mixed` writes them. In any style, a form whose noun isn't in the word list is left and
-listed, with a guess at its wording.
+while `mixed` writes them. A form whose noun isn't in the word list is never rewritten. It's listed
+with a guess at its wording, unless it's already spelled that way.
 
 ## Choosing wordings for the listed phrases
 You can settle the listed phrases on a sheet, without editing the text. First, run the command with
@@ -68,9 +68,9 @@ Last, run the command on the original text again, and pass the sheet with `--cho
 listed. A tick that can't be used changes nothing, and is reported as `SHEET:LINE: unused: ` and a
 reason.
 
-The sheet still works after the text is revised, since an entry finds its phrase by its sentence. To
-get a fresh sheet that has the used ticks, pass both `--ask` and `--choices`. Send it to a new file,
-since `> SHEET` would empty the old one before it's read.
+A tick still works after the text is revised, so long as its sentence hasn't changed. To get a fresh
+sheet that has the used ticks, pass both `--ask` and `--choices`. Send it to a new file, since
+`> SHEET` would empty the old one before it's read.
 
 ## The lists
 `--words` names the word list, and [lists/words.txt](lists/words.txt) is one to start from. Each
